@@ -1,0 +1,18 @@
+// What the marriage office offers. A form shows the message that follows each `where`.
+import json { Json }
+
+pub type Name = Text
+  where not it.is_blank() and it.char_count() <= 80, "Enter a name of up to 80 characters."
+
+pub type Note = Text where it.char_count() <= 300, "Keep this to 300 characters."
+
+pub type Dollars = Decimal(2)
+pub type Fee = Dollars where 0 <= it <= 1_000, "Enter a fee from 0 to 1,000 dollars."
+
+// Which of the page's six colors a kind is drawn in.
+pub type Hue = Int where 1 <= it <= 6
+
+// A kind of certificate. The fee is for one copy.
+pub data Kind { key id: Text, name: Name, description: Note, fee: Fee, hue: Hue }
+
+pub Kind is Json  // All of it is meant for everyone who is signed in.

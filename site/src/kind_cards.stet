@@ -1,0 +1,71 @@
+// The kinds on the clerk's list, and the dialog for adding one.
+import editing { Draft }
+import icons { Icon }
+import widgets/dialog
+import ../../share/certificates { Kind }
+import ../../src/kinds { KindDetails }
+import ./layout { Field }
+import ./wording
+
+pub view KindCards(offered: List<Kind>) {
+  var is_adding = false
+
+  <section class="stack">
+    <header class="row">
+      <h2>"Kinds of certificate"</h2>
+      <button class="end" on.click={@is_adding = true}>
+        <Icon name={icons.plus}/>"Add a kind"
+      </button>
+    </header>
+    if offered.is_empty() {
+      <p class="empty">"Nothing is on offer yet."</p>
+    }
+    <div class="kinds">
+      for kind in offered { <KindCard kind={kind}/> }
+    </div>
+    if @is_adding { <NewKindDialog on.close={@is_adding = false}/> }
+  </section>
+}
+
+view KindCard(kind: Kind) {
+  <article class="card kind tint-{kind.hue}">
+    <h3>{kind.name}</h3>
+    <p class="muted">{kind.description}</p>
+    <footer class="row">
+      <strong class="fee">"{wording.money(kind.fee)} a copy"</strong>
+    </footer>
+  </article>
+}
+
+view NewKindDialog(on.close) {
+  var draft = Draft<KindDetails>.blank()
+
+  <dialog.Dialog aria-label="Add a kind" on.close={on.close()}>
+    <form
+      edits={edit @draft}
+      key="new"
+      on.submit={
+        _ = await Server.kinds.add(form)
+        await on.close()
+      }
+    >
+      <h2>"Add a kind"</h2>
+      <KindFields draft={edit @draft} on.cancel={on.close()}/>
+    </form>
+  </dialog.Dialog>
+}
+
+view KindFields(edit draft: Draft<KindDetails>, on.cancel) {
+  <Field label="Name" value={edit @draft.name} required autofocus/>
+  <div><label>"Description" <textarea value={edit @draft.description}></textarea></label></div>
+  <Field
+    label="Fee for each copy, in dollars"
+    inputmode="decimal"
+    value={edit @draft.fee}
+    required
+  />
+  <footer>
+    <button class="primary">"Save"</button>
+    <button type="button" on.click={on.cancel()}>"Cancel"</button>
+  </footer>
+}

@@ -1,0 +1,33 @@
+// The kinds of certificate on offer, which clerks keep.
+import calls
+import unicode
+import server/backend { Staff, Tx, User }
+import ../share/certificates { Fee, Hue, Kind, Name, Note }
+import ./access
+import ./state { State }
+
+pub data KindDetails { name: Name, description: Note = "", fee: Fee }
+
+export query list(user: User, db: State) -> List<Kind> { access.kinds(db, user) }
+
+export mutation add(_clerk: Staff, edit db: State, edit tx: Tx, details: KindDetails) -> Text {
+  id = tx.new_id()
+  save(edit db, id, details, least_used_hue(db))
+  id
+}
+
+fn save(edit db: State, id: Str, details: KindDetails, hue: Hue) {
+  KindDetails { name, description, fee } = details
+  others = db.kinds.all().values().filter(kind => kind.id != id)
+  if others.any(kind => unicode.name_key(kind.name) == unicode.name_key(name)) {
+    fail calls.invalid("There's already a kind with that name.", field: "name")
+  }
+
+  db.kinds.put(id, Kind { id, name, description, fee, hue })
+}
+
+fn least_used_hue(db: State) -> Hue {
+  kinds = db.kinds.all().values()
+  hues: List<Hue> = [1, 2, 3, 4, 5, 6]
+  hues.min_by(hue => kinds.count(kind => kind.hue == hue)) else 1
+}
