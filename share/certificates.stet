@@ -16,3 +16,10 @@ pub type Hue = Int where 1 <= it <= 6
 pub data Kind { key id: Text, name: Name, description: Note, fee: Fee, hue: Hue }
 
 pub Kind is Json  // All of it is meant for everyone who is signed in.
+
+// The part of a kind that a clerk types.
+pub data KindDetails { name: Name, description: Note = "", fee: Fee }
+
+pub fn Kind.details(self) -> KindDetails {
+  KindDetails { name: @name, description: @description, fee: @fee }
+}

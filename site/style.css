@@ -18,6 +18,7 @@
 .brand { font-family: var(--font-heading) }
 .account { display: flex; align-items: center; gap: .5rem; color: inherit; text-decoration: none }
 .account span { max-width: 12rem; overflow: hidden; text-overflow: ellipsis; white-space: nowrap }
+.row-buttons { --gap: .1rem; flex-wrap: nowrap }
 .short-form { max-width: 28rem }
 
 .sign-in { width: 100%; max-width: 24rem; margin-inline: auto }

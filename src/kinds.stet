@@ -1,12 +1,10 @@
 // The kinds of certificate on offer, which clerks keep.
-import calls
+import calls { Edit, Seen }
 import unicode
 import server/backend { Staff, Tx, User }
-import ../share/certificates { Fee, Hue, Kind, Name, Note }
+import ../share/certificates { Hue, Kind, KindDetails }
 import ./access
 import ./state { State }
-
-pub data KindDetails { name: Name, description: Note = "", fee: Fee }
 
 export query list(user: User, db: State) -> List<Kind> { access.kinds(db, user) }
 
@@ -14,6 +12,24 @@ export mutation add(_clerk: Staff, edit db: State, edit tx: Tx, details: KindDet
   id = tx.new_id()
   save(edit db, id, details, least_used_hue(db))
   id
+}
+
+export mutation update(
+  _clerk: Staff,
+  edit db: State,
+  id: Text,
+  change: Edit<KindDetails>,
+) -> KindDetails {
+  saved = db.kinds.get(id) else fail calls.not_found("That kind has been removed from the list.")
+  details = change.over(saved.details())
+  save(edit db, id, details, saved.hue)
+  details
+}
+
+export mutation remove(_clerk: Staff, edit db: State, id: Text, seen: Seen<KindDetails>) {
+  saved = db.kinds.get(id) else return
+  seen.check_unchanged(saved.details())
+  db.kinds.remove(id)
 }
 
 fn save(edit db: State, id: Str, details: KindDetails, hue: Hue) {

@@ -1,10 +1,11 @@
-// The kinds on the clerk's list, and the dialog for adding one.
+// The kinds on the clerk's list, and the dialogs for adding and editing one.
+import calls
 import editing { Draft }
 import icons { Icon }
 import widgets/dialog
-import ../../share/certificates { Kind }
-import ../../src/kinds { KindDetails }
-import ./layout { Field }
+import ../../share/certificates { Kind, KindDetails }
+import ../../src/kinds
+import ./layout { EditAndRemove, Field }
 import ./wording
 
 pub view KindCards(offered: List<Kind>) {
@@ -28,12 +29,25 @@ pub view KindCards(offered: List<Kind>) {
 }
 
 view KindCard(kind: Kind) {
+  live decision = calls.deciding_on(kind.details())
+  var is_editing = false
+
+  fn remove() {
+    if await dialog.confirm("Remove {kind.name}?", accept: "Remove", is_destructive: true) {
+      await Server.kinds.remove(kind.id, @decision.seen)
+    }
+  }
+
   <article class="card kind tint-{kind.hue}">
     <h3>{kind.name}</h3>
     <p class="muted">{kind.description}</p>
     <footer class="row">
       <strong class="fee">"{wording.money(kind.fee)} a copy"</strong>
+      <EditAndRemove name={kind.name} on.change={@is_editing = true} on.remove={await remove()}/>
     </footer>
+    if @is_editing {
+      <EditKindDialog kind={kind} on.close={@is_editing = false}/>
+    }
   </article>
 }
 
@@ -50,6 +64,24 @@ view NewKindDialog(on.close) {
       }
     >
       <h2>"Add a kind"</h2>
+      <KindFields draft={edit @draft} on.cancel={on.close()}/>
+    </form>
+  </dialog.Dialog>
+}
+
+view EditKindDialog(kind: Kind, on.close) {
+  var draft = Draft.of(kind.details())
+
+  <dialog.Dialog aria-label="Edit a kind" on.close={on.close()}>
+    <form
+      edits={edit @draft}
+      key={kind.id}
+      on.submit={
+        await Server.kinds.update(kind.id, form)
+        await on.close()
+      }
+    >
+      <h2>"Edit a kind"</h2>
       <KindFields draft={edit @draft} on.cancel={on.close()}/>
     </form>
   </dialog.Dialog>

@@ -63,3 +63,15 @@ view NavLink(section: Str, children: view()) {
 // An input and its label. If what's typed is refused, Stet puts the reason after the label, inside
 // the div.
 pub view Field(label: Str, ...input) {<div><label>{label} <input .../></label></div>}
+
+// The two buttons at the end of a row or a card.
+pub view EditAndRemove(name: Str, on.change, on.remove) {
+  <div class="row end row-buttons">
+    <button class="ghost icon small" aria-label="Edit {name}" on.click={on.change()}>
+      <Icon name={icons.pencil}/>
+    </button>
+    <button class="ghost icon small" aria-label="Remove {name}" on.click={await on.remove()}>
+      <Icon name={icons.trash_2}/>
+    </button>
+  </div>
+}
