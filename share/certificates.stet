@@ -23,3 +23,13 @@ pub data KindDetails { name: Name, description: Note = "", fee: Fee }
 pub fn Kind.details(self) -> KindDetails {
   KindDetails { name: @name, description: @description, fee: @fee }
 }
+
+pub type Days = Int where 0 <= it <= 365, "Enter a number of days from 0 to 365."
+
+// What the other office does with a copy. One that's returned after 0 days is handed straight back.
+pub type Handling = kept | returned(Days)
+
+// Something that a certificate is needed for, such as a new passport.
+pub data Use { name: Name, kind_id: Text, handling: Handling, advice: Note = "" }
+
+pub Use is Json  // A clerk types all of it, and everyone may read it.

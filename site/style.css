@@ -15,6 +15,13 @@
 .tint-5 { --tint: light-dark(#ab4a2c, #ee9a7e) }
 .tint-6 { --tint: light-dark(#56616e, #aab5c2) }
 
+.kind-tag { display: inline-flex; align-items: center; gap: .4em; color: var(--tint); font-weight: 550 }
+.kind-tag::before { content: ""; flex: none; width: .6em; height: .6em; border-radius: 2px; background: var(--tint) }
+
+/* A title with smaller words under it. */
+.titled { display: grid; justify-items: start; overflow-wrap: anywhere }
+.titled small { color: var(--muted-foreground) }
+
 .brand { font-family: var(--font-heading) }
 .account { display: flex; align-items: center; gap: .5rem; color: inherit; text-decoration: none }
 .account span { max-width: 12rem; overflow: hidden; text-overflow: ellipsis; white-space: nowrap }

@@ -13,6 +13,7 @@ test "each route keeps users apart" with scenarios {
     :shared("/_calls/account/join"),
     :shared("/_calls/reset/*"),
     :shared("/_calls/kinds/list"),
+    :shared("/_calls/uses/list"),
   ])
 }
 
@@ -48,7 +49,13 @@ fn set_up_users(name: Str) -> Customer {
     people: [user],
     staff: [copy admin, copy clerk],  // They may see every user's data.
     staff_only: [
-      "/_calls/people/*", "/_calls/kinds/add", "/_calls/kinds/update", "/_calls/kinds/remove",
+      "/_calls/people/*",
+      "/_calls/kinds/add",
+      "/_calls/kinds/update",
+      "/_calls/kinds/remove",
+      "/_calls/uses/add",
+      "/_calls/uses/update",
+      "/_calls/uses/remove",
     ],
     refused: [(signed_out, "/_calls/account/my_name"), (clerk, only_for_admins)],
     leavers: [(leaver, admin.new_call(Server.people.set_disabled(leaver_id, true)))],

@@ -29,6 +29,10 @@ export mutation update(
 export mutation remove(_clerk: Staff, edit db: State, id: Text, seen: Seen<KindDetails>) {
   saved = db.kinds.get(id) else return
   seen.check_unchanged(saved.details())
+  if db.uses.all_with_key(it => it.kind, id).values().first() is some(use) {
+    fail calls.invalid("{use.name} still needs this kind. Change or remove that use first.")
+  }
+
   db.kinds.remove(id)
 }
 

@@ -3,17 +3,24 @@
 import server/members
 import server/saved_state
 import server/store
-import ../share/certificates { Kind }
+import ../share/certificates { Kind, Use }
 import ./roles { Role }
 
 // A form shows the message that follows each `where`.
 pub type UserName = Text
   where not it.is_blank() and it.char_count() <= 100, "Enter a name of up to 100 characters."
 
+pub data UseIndexes { kind: store.Index<Text> }
+
+pub UseIndexes is store.Indexes<Text, Use> {
+  fn add_keys(edit self, _id: Text, use: Use) { @kind.add(use.kind_id) }
+}
+
 pub type State {
   // By user id. Show these to others, and not email addresses.
   pub names: store.Table<Text, UserName> = store.Table(),
-  pub kinds: store.Table<Text, Kind> = store.Table(),  // by id
+  pub kinds: store.Table<Text, Kind> = store.Table(),                            // by id
+  pub uses: store.Table<Text, Use, store.InMemory, UseIndexes> = store.Table(),  // by id
 }
 
 pub State is store.Tables
@@ -39,14 +46,27 @@ pub State is saved_state.Stored {
   // This runs after every change, whichever mutation, job or sign-up made it. If a rule is broken,
   // nothing is saved. Each `proved require` has the prover show that no mutation breaks its rule.
   fn rules(before: State, after: State, edit tx: saved_state.Tx) {
-    State { names, kinds } = after
+    State { names, kinds, uses } = after
     is_clerk = tx.role >= Role.clerk.rank()
 
     only_own_name = names.all_changes(before.names, (member_id, _, _) => member_id == tx.user_id)
     tx.guard_rule("only a clerk can set someone else's name", only_own_name or is_clerk)
 
     is_same_list = kinds.all_changes(before.kinds, (_, _, _) => false)
+      and uses.all_changes(before.uses, (_, _, _) => false)
     kept_list = tx.keeps_rule("only a clerk changes the list", is_clerk or is_same_list)
     proved require kept_list
+  }
+
+  // These also hold for the rows that a release starts with.
+  fn invariants(before: State, after: State, edit checks: saved_state.Checks) {
+    State { kinds, uses, .. } = after
+    has_kinds = uses.all_new_values(before.uses, use => use.kind_id, id => kinds.has(id))
+      and kinds.all_changes(
+        before.kinds,
+        (id, _, _) => kinds.has(id) or uses.count_by(it => it.kind, id) == 0,
+      )
+    kept_kinds = checks.keeps_rule("every use needs a kind that's on the list", has_kinds)
+    proved require kept_kinds
   }
 }

@@ -2,10 +2,12 @@
 // would notice if a rule were weakened or removed.
 
 const standard = Kind { id: "standard", name: "Standard", description: "", fee: 15, hue: 1 }
+const passport = Use { name: "Passport", kind_id: "standard", handling: :kept }
 
 fn sample_state() -> State {
   var sample = State {}
   sample.kinds.insert("standard", standard)
+  sample.uses.insert("passport", passport)
   sample
 }
 
@@ -28,4 +30,10 @@ test "only a clerk changes the list" {
   user_id = each("clerk", "ann", "")
   cheaper = Kind { ..standard, fee: 1 }
   expect is_allowed(user_id, db => db.kinds.put("standard", cheaper)) == (user_id == "clerk")
+  expect is_allowed(user_id, db => db.uses.remove("passport")) == (user_id == "clerk")
+}
+
+test "every use needs a kind that's on the list" {
+  expect not is_allowed("clerk", db => db.kinds.remove("standard"))
+  expect not is_allowed("clerk", db => db.uses.put("visa", Use { ..passport, kind_id: "gone" }))
 }

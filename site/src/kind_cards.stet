@@ -5,7 +5,7 @@ import icons { Icon }
 import widgets/dialog
 import ../../share/certificates { Kind, KindDetails }
 import ../../src/kinds
-import ./layout { EditAndRemove, Field }
+import ./layout { EditAndRemove, Field, SaveOrCancel }
 import ./wording
 
 pub view KindCards(offered: List<Kind>) {
@@ -96,8 +96,5 @@ view KindFields(edit draft: Draft<KindDetails>, on.cancel) {
     value={edit @draft.fee}
     required
   />
-  <footer>
-    <button class="primary">"Save"</button>
-    <button type="button" on.click={on.cancel()}>"Cancel"</button>
-  </footer>
+  <SaveOrCancel on.cancel={on.cancel()}/>
 }

@@ -4,6 +4,7 @@ import icons { Icon }
 import router
 import widgets/dialog
 import widgets/toasts
+import ../../share/certificates { Kind }
 import ../../src/account
 import ./sign_in { SignInAgain }
 
@@ -75,3 +76,12 @@ pub view EditAndRemove(name: Str, on.change, on.remove) {
     </button>
   </div>
 }
+
+pub view SaveOrCancel(on.cancel) {
+  <footer>
+    <button class="primary">"Save"</button>
+    <button type="button" on.click={on.cancel()}>"Cancel"</button>
+  </footer>
+}
+
+pub view KindTag(kind: Kind) { <span class="kind-tag tint-{kind.hue}">{kind.name}</span> }

@@ -1,10 +1,13 @@
-// The clerk's list: the kinds of certificate on offer.
+// The clerk's list: the kinds of certificate on offer, and the common uses for them.
+import ../../src/kinds
+import ../../src/uses
 import ./kind_cards { KindCards }
 import ./layout { Shell }
-import ../../src/kinds
+import ./use_table { UseTable }
 
 view ListScreen() at "/list" in Shell {
   live offered = await Server.kinds.list()
+  live listed = await Server.uses.list()
 
   <title>"The list"</title>
   <header>
@@ -14,4 +17,5 @@ view ListScreen() at "/list" in Shell {
     </hgroup>
   </header>
   <KindCards offered={@offered}/>
+  <UseTable listed={@listed} offered={@offered}/>
 }

@@ -1,0 +1,123 @@
+import test_tabs { css }
+import server/scenarios { TestClient }
+import ../share/certificates { Handling, KindDetails }
+import ./account { joined, signed_in }
+import ./kinds
+import ./main { play }
+
+with scenarios
+
+// The ids of the list that most scenes start from.
+pub data Office {
+  clerk: TestClient,
+  standard: Text,
+  apostille: Text,
+  bank: Text,
+  license: Text,
+  passport: Text,
+  visa: Text,
+}
+
+// The standard kind costs $15, and the apostille $40.
+pub fn open_office() -> Office {
+  clerk = signed_in("admin")
+  standard = clerk.send(Server.kinds.add(KindDetails { name: "Standard", fee: 15 }))
+  apostille = clerk.send(Server.kinds.add(KindDetails { name: "Apostille", fee: 40 }))
+  Office {
+    bank: add_use(clerk, "Bank", standard, :returned(0)),
+    license: add_use(clerk, "License", standard, :returned(10)),
+    passport: add_use(clerk, "Passport", standard, :kept),
+    visa: add_use(clerk, "Visa", apostille, :returned(30)),
+    clerk,
+    standard,
+    apostille,
+  }
+}
+
+fn add_use(clerk: TestClient, name: Str, kind_id: Str, handling: Handling) -> Text {
+  clerk.send(Server.uses.add(Use { name, kind_id, handling }))
+}
+
+pub fn Office.use(self, id: Str) -> Use {
+  copy (@clerk.send(Server.uses.list()).first_where(it => it.id == id) else panic("not listed")).use
+}
+
+pub fn Office.change_use(self, id: Str, use: Use) {
+  _ = @clerk.send(Server.uses.update(id, Edit.of(@use(id), use)))
+}
+
+pub fn Office.remove_use(self, id: Str) { @clerk.send(Server.uses.remove(id, Seen.of(@use(id)))) }
+
+pub fn Office.remove_apostille(self) {
+  details = KindDetails { name: "Apostille", fee: 40 }
+  @clerk.send(Server.kinds.remove(@apostille, Seen.of(details)))
+}
+
+test "the list shows each use's kind, and what happens to its copy" with test_tabs {
+  play(() => {
+    tab = open_office().clerk.open_tab("/list")
+    expect tab.texts(css("tbody strong")) == ["Bank", "License", "Passport", "Visa"]
+    expect tab.texts(css("tbody .kind-tag")) == ["Standard", "Standard", "Standard", "Apostille"]
+    expect tab.texts(css("tbody .handling"))
+      == ["Handed straight back", "Returned after 10 days", "Kept", "Returned after 30 days"]
+  })
+}
+
+test "a clerk adds a use, edits it and removes it" with test_tabs {
+  play(() => {
+    office = open_office()
+    tab = office.clerk.open_tab("/list")
+    tab.click("Add a use")
+    tab.type("What it's for", "Pension")
+    tab.type("Kind it needs", "Apostille")
+    tab.click("It's returned")
+    tab.type("Days until it's back, or 0 if it's handed straight back", "400")
+    tab.click("Save")
+    expect tab.is_visible("Enter a number of days from 0 to 365.")
+    tab.type("Days until it's back, or 0 if it's handed straight back", "1")
+    tab.click("Save")
+    id = office.clerk.send(Server.uses.list())[4].id
+    expect office.use(id)
+      == Use { name: "Pension", kind_id: office.apostille, handling: :returned(1) }
+
+    tab.click("Edit Pension")
+    tab.click("It's kept")
+    tab.click("Save")
+    expect office.use(id).handling == :kept
+    tab.click("Remove Pension")
+    tab.click("Remove")
+    expect tab.count(css("tbody strong")) == 4
+  })
+}
+
+test "a use needs a name of its own and a kind that's on offer" {
+  play(() => {
+    office = open_office()
+    expect add_use(office.clerk, "bank", office.standard, :kept) fails e
+      and e.message == "There's already a use with that name."
+    expect add_use(office.clerk, "Pension", "gone", :kept) fails e
+      and e.message == "That kind is no longer on offer. Choose another."
+  })
+}
+
+test "a kind can't be removed while a use needs it" {
+  play(() => {
+    office = open_office()
+    expect office.remove_apostille() fails e
+      and e.message == "Visa still needs this kind. Change or remove that use first."
+    office.remove_use(office.visa)
+    office.remove_apostille()
+  })
+}
+
+test "a couple reads the uses, but can't change them" {
+  play(() => {
+    (office, ann) = (open_office(), joined("ann"))
+    expect ann.send(Server.uses.list()).size == 4
+    bank = office.use(office.bank)
+    expect add_use(ann, "Pension", office.standard, :kept) fails e and e.kind is :forbidden
+    expect ann.send(Server.uses.update(office.bank, Edit.of(bank, bank))) fails e
+      and e.kind is :forbidden
+    expect ann.send(Server.uses.remove(office.bank, Seen.of(bank))) fails e and e.kind is :forbidden
+  })
+}
