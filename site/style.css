@@ -26,6 +26,7 @@
 .account { display: flex; align-items: center; gap: .5rem; color: inherit; text-decoration: none }
 .account span { max-width: 12rem; overflow: hidden; text-overflow: ellipsis; white-space: nowrap }
 .row-buttons { --gap: .1rem; flex-wrap: nowrap }
+td dialog { text-align: start; white-space: normal }
 .short-form { max-width: 28rem }
 
 .sign-in { width: 100%; max-width: 24rem; margin-inline: auto }

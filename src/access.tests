@@ -53,6 +53,7 @@ fn set_up_users(name: Str) -> Customer {
       "/_calls/kinds/add",
       "/_calls/kinds/update",
       "/_calls/kinds/remove",
+      "/_calls/typical_list/load",
       "/_calls/uses/add",
       "/_calls/uses/update",
       "/_calls/uses/remove",

@@ -10,7 +10,7 @@ export query list(user: User, db: State) -> List<Kind> { access.kinds(db, user) 
 
 export mutation add(_clerk: Staff, edit db: State, edit tx: Tx, details: KindDetails) -> Text {
   id = tx.new_id()
-  save(edit db, id, details, least_used_hue(db))
+  insert(edit db, id, details)
   id
 }
 
@@ -34,6 +34,11 @@ export mutation remove(_clerk: Staff, edit db: State, id: Text, seen: Seen<KindD
   }
 
   db.kinds.remove(id)
+}
+
+pub fn insert(edit db: State, id: Str, details: KindDetails) {
+  hue = least_used_hue(db)
+  save(edit db, id, details, hue)
 }
 
 fn save(edit db: State, id: Str, details: KindDetails, hue: Hue) {

@@ -5,7 +5,8 @@ import icons { Icon }
 import widgets/dialog
 import ../../share/certificates { Kind, KindDetails }
 import ../../src/kinds
-import ./layout { EditAndRemove, Field, SaveOrCancel }
+import ../../src/typical_list
+import ./layout { EditAndRemove, Field, KindTag, SaveOrCancel }
 import ./wording
 
 pub view KindCards(offered: List<Kind>) {
@@ -19,7 +20,15 @@ pub view KindCards(offered: List<Kind>) {
       </button>
     </header>
     if offered.is_empty() {
-      <p class="empty">"Nothing is on offer yet."</p>
+      <div class="empty">
+        <p>"Nothing is on offer yet."</p>
+        <button class="primary" on.click={await Server.typical_list.load()}>
+          "Start from a typical list"
+        </button>
+        <small>
+          "It has three kinds and twelve uses. Check its fees and days against your own."
+        </small>
+      </div>
     }
     <div class="kinds">
       for kind in offered { <KindCard kind={kind}/> }
@@ -38,8 +47,8 @@ view KindCard(kind: Kind) {
     }
   }
 
-  <article class="card kind tint-{kind.hue}">
-    <h3>{kind.name}</h3>
+  <article class="card kind">
+    <h3><KindTag kind={kind}/></h3>
     <p class="muted">{kind.description}</p>
     <footer class="row">
       <strong class="fee">"{wording.money(kind.fee)} a copy"</strong>
