@@ -1,22 +1,64 @@
 // Works out the fewest copies that will do for some errands.
 import ./certificates { Kind }
 import ./copies { Errand, PlannedCopy }
+import ./demand { demand, none_is_spare, reusing, served, supply, supply_meets_demand }
 
 // Takes the errands by date, and gives each a copy of its kind that's home by then, or else a new
 // one. So a copy is only added on a day when all the others of its kind are out.
 pub fn plan(errands: [Errand]) -> List<PlannedCopy> {
+  claim is_permutation(served(result), errands)
+  claim has_none_spare(result)
+  claim never panics
+
   var planned = List<PlannedCopy>()
-  for errand in errands.sorted_by(it => it.date.day_number()) { assign(edit planned, errand) }
+  by_date = errands.sorted_by(it => it.date.day_number())
+  for done, errand in by_date {
+    invariant is_permutation(served(planned), by_date[..done]) and has_none_spare(planned)
+
+    assign(edit planned, errand)
+  }
+
   planned
 }
 
 fn assign(edit planned: List<PlannedCopy>, errand: Errand) {
+  proved require every it in served(planned) { it.date.day_number() <= errand.date.day_number() }
+  proved require has_none_spare(planned)
+  claim is_permutation(served(planned), served(old planned) + [errand])
+  claim has_none_spare(planned)
+
+  // allow(slow-guard): A copy has only a few errands.
   match planned.find_where(it => is_free_for(it, errand)) {
-    some(at) => planned[at].errands.push(errand)
-    none => planned.push(PlannedCopy { kind: errand.kind, errands: [errand] })
+    some(at) => {
+      planned[at].errands.push(errand)
+      proof reusing(old planned, planned, at, errand)
+    }
+    none => {
+      planned.push(PlannedCopy { kind: errand.kind, errands: [errand] })
+      proof none_is_spare(planned, errand.kind, errand.date.day_number())
+    }
   }
 }
 
 fn is_free_for(planned: PlannedCopy, errand: Errand) -> Bool {
   planned.kind == errand.kind and planned.errands.all(it => it.is_back_before(errand.date))
+}
+
+// For each kind, there's a day when all of its copies are needed.
+spec fn has_none_spare(planned: [PlannedCopy]) -> Bool {
+  every kind: Kind {
+    any day: Int { supply(planned, kind) <= demand(served(planned), kind, day) }
+  }
+}
+
+// Any other copies that would do for the same errands include at least as many of each kind.
+pub proof fn is_fewest(errands: [Errand], other: [PlannedCopy], kind: Kind) {
+  require is_permutation(served(other), errands)
+  claim supply(plan(errands), kind) <= supply(other, kind)
+
+  prove every day: Int {
+    demand(served(plan(errands)), kind, day) <= supply(other, kind)
+  } by {
+    supply_meets_demand(other, kind, day)
+  }
 }
