@@ -1,9 +1,13 @@
 import server/access_test { Customer }
-import server/scenarios { anonymous }
+import server/scenarios { TestClient, anonymous }
 import server/two_worlds
+import ../share/certificates { KindDetails, Use }
 import ./account { joined, signed_in }
+import ./errands { tick }
 import ./main { play }
 import ./people { invited }
+import ./kinds
+import ./uses
 
 // This fails if a user can see or change what's another's, or use what's only for staff. It finds
 // each export by itself. What the app means to share is listed here.
@@ -14,6 +18,7 @@ test "each route keeps users apart" with scenarios {
     :shared("/_calls/reset/*"),
     :shared("/_calls/kinds/list"),
     :shared("/_calls/uses/list"),
+    :shared_input("/_calls/errands/set_ticked", "use_id"),
   ])
 }
 
@@ -45,6 +50,7 @@ fn set_up_users(name: Str) -> Customer {
   expect signed_out.post("/_calls/sign_out", "").status() == 204
   ((clerk, _), (leaver, leaver_id)) =
     (invited("clerk-{name}", :clerk), invited("left-{name}", :clerk))
+  _ = tick(user, listed_use(admin, name), 5)
   Customer {
     people: [user],
     staff: [copy admin, copy clerk],  // They may see every user's data.
@@ -61,4 +67,11 @@ fn set_up_users(name: Str) -> Customer {
     refused: [(signed_out, "/_calls/account/my_name"), (clerk, only_for_admins)],
     leavers: [(leaver, admin.new_call(Server.people.set_disabled(leaver_id, true)))],
   }
+}
+
+// Both users share a server, so each gets a use of their own. Its name mustn't look like theirs.
+fn listed_use(clerk: TestClient, user_name: Str) -> Text {
+  name = certificates.Name.of("Number {user_name.size}") else panic("that's a name")
+  kind_id = clerk.send(Server.kinds.add(KindDetails { name, fee: 15 }))
+  clerk.send(Server.uses.add(Use { name, kind_id, handling: :kept }))
 }

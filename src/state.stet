@@ -1,9 +1,11 @@
 // What the server saves, and the rules that it follows. Rows are held in memory, and each change is
 // synced to a log on disk before the reply is sent.
 import server/members
+import server/private_rows { Private }
 import server/saved_state
 import server/store
 import ../share/certificates { Kind, Use }
+import ./choices { Choice }
 import ./roles { Role }
 
 // A form shows the message that follows each `where`.
@@ -21,6 +23,9 @@ pub type State {
   pub names: store.Table<Text, UserName> = store.Table(),
   pub kinds: store.Table<Text, Kind> = store.Table(),                            // by id
   pub uses: store.Table<Text, Use, store.InMemory, UseIndexes> = store.Table(),  // by id
+
+  // What each couple has ticked and not yet ordered, by user id.
+  pub forms: store.Table<Text, Private<List<Choice>>> = store.Table(),
 }
 
 pub State is store.Tables
@@ -46,7 +51,7 @@ pub State is saved_state.Stored {
   // This runs after every change, whichever mutation, job or sign-up made it. If a rule is broken,
   // nothing is saved. Each `proved require` has the prover show that no mutation breaks its rule.
   fn rules(before: State, after: State, edit tx: saved_state.Tx) {
-    State { names, kinds, uses } = after
+    State { names, kinds, uses, forms } = after
     is_clerk = tx.role >= Role.clerk.rank()
 
     only_own_name = names.all_changes(before.names, (member_id, _, _) => member_id == tx.user_id)
@@ -56,6 +61,13 @@ pub State is saved_state.Stored {
       and uses.all_changes(before.uses, (_, _, _) => false)
     kept_list = tx.keeps_rule("only a clerk changes the list", is_clerk or is_same_list)
     proved require kept_list
+
+    only_own_form = forms.all_changes(before.forms, (id, _, form) => {
+      id == tx.user_id and (form is none or form?.owner == id)
+    })
+
+    kept_forms = tx.keeps_rule("only its couple changes an order form", only_own_form)
+    proved require kept_forms
   }
 
   // These also hold for the rows that a release starts with.

@@ -37,3 +37,9 @@ test "every use needs a kind that's on the list" {
   expect not is_allowed("clerk", db => db.kinds.remove("standard"))
   expect not is_allowed("clerk", db => db.uses.put("visa", Use { ..passport, kind_id: "gone" }))
 }
+
+test "only its couple changes an order form" {
+  (user_id, owner) = (each("ann", "bo", "clerk"), each("ann", "bo"))
+  expect is_allowed(user_id, db => db.forms.put("ann", Private(owner, List<Choice>())))
+    == (user_id == "ann" and owner == "ann")
+}

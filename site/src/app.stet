@@ -2,17 +2,23 @@
 import calls { CallError }
 import router
 import site
+import ../../src/account
 import ./layout { Layout, Shell }
 import ./account_screen
 import ./list_screen
 import ./people_screen
+import ./plan_screen
 import ./reset_screens
 import ./sign_in { SignInForm }
 
 const config = site.Config {}
 
 view Home() at "/" in Shell {
-  task go_to_work { router.replace("/list") }
+  live is_clerk = await Server.account.is_clerk()
+
+  task go_to_work {
+    if @is_clerk { router.replace("/list") } else { router.replace("/plan") }
+  }
 }
 
 // This takes a screen's place if there's no such address, or if a query that the screen awaits is

@@ -42,6 +42,7 @@ pub view Shell(children: view()) in Layout {
           <NavLink section="list"><Icon name={icons.book_open}/>"The list"</NavLink>
           <NavLink section="people"><Icon name={icons.users}/>"People"</NavLink>
         }
+        <NavLink section="plan"><Icon name={icons.list_checks}/>"Order form"</NavLink>
       </nav>
       <div class="row">
         <a class="account" href="/account" aria-label="Your account">

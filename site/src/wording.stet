@@ -1,6 +1,7 @@
 // How amounts, days and the like are put into words, so that every screen says them alike.
 import locale
 import ../../share/certificates { Dollars, Handling }
+import ../../src/choices { Problem }
 
 pub fn money(amount: Dollars) -> Text { locale.money(amount, "USD") }
 
@@ -10,4 +11,14 @@ pub fn handling(how: Handling) -> Text {
     :returned(0) => "Handed straight back"
     :returned(days) => "Returned after {days.with_noun("day", "days")}"
   }
+}
+
+pub fn copies(count: Int) -> Text { count.with_noun("copy", "copies") }
+pub fn errands(count: Int) -> Text { count.with_noun("errand", "errands") }
+
+pub table problem(why: Problem) -> Str {
+  :not_offered   => "The office no longer offers this. Please remove it."
+  :no_date       => "When will you hand it over?"
+  :date_passed   => "That date has passed."
+  :too_far_ahead => "Choose a date in the next two years."
 }

@@ -1,0 +1,7 @@
+.checklist { display: grid; gap: .25rem; margin: 0; padding: 0; list-style: none }
+.checklist > li { display: grid; gap: .4rem; padding: .5rem .75rem; border: 1px solid transparent; border-radius: var(--radius) }
+.checklist > li:hover { background: var(--muted) }
+.checklist > li.ticked { border-color: var(--border); background: var(--card) }
+.checklist label { cursor: pointer }
+.details { display: grid; gap: .4rem; padding: 0 0 .25rem 1.7rem }
+.problem:not(.danger) { color: var(--primary-text) }

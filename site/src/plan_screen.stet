@@ -1,0 +1,35 @@
+// The order form. A couple ticks errands on one side, and sees the copies for them on the other.
+import ../../src/errands
+import ../../src/uses
+import ./checklist { Checklist }
+import ./layout { Shell }
+import ./order_lines { OrderLines }
+
+view PlanScreen() at "/plan" in Shell {
+  live listed = await Server.uses.list()
+  live sheet = await Server.errands.mine()
+
+  <title>"Plan your copies"</title>
+  <header>
+    <hgroup>
+      <h1>"How many certificates do you need?"</h1>
+      <p>
+        "Tick your errands and date them. A copy that comes back can go out again, so you may need fewer than you think."
+      </p>
+    </hgroup>
+  </header>
+  <div class="planner">
+    <section class="stack">
+      <h2>"Your errands"</h2>
+      <Checklist listed={@listed} sheet={@sheet}/>
+    </section>
+    <section class="stack">
+      <h2>"Your copies"</h2>
+      if @sheet.copies.is_empty() {
+        <p class="empty">"Tick an errand and give it a date, and its copy appears here."</p>
+      } else {
+        <OrderLines planned={@sheet.copies}/>
+      }
+    </section>
+  </div>
+}

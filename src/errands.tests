@@ -1,0 +1,111 @@
+// A scene starts on Monday, March 1, 2027.
+import tasks
+import test_tabs { css }
+import server/scenarios { TestClient, becomes_true, kill, start, wait }
+import ../share/certificates { Use }
+import ../share/planner { march }
+import ./account { joined }
+import ./main { play }
+import ./uses { open_office }
+
+with scenarios
+
+// Ticks a use and dates it, and returns the errand's id.
+pub fn tick(couple: TestClient, use_id: Str, day: Int) -> Text {
+  couple.send(Server.errands.set_ticked(use_id, true))
+  row = couple.send(Server.errands.mine()).rows.last() else panic("it was just ticked")
+  couple.send(Server.errands.set_date(row.id, march(day)))
+  copy row.id
+}
+
+fn problems(couple: TestClient) -> List<Problem?> {
+  couple.send(Server.errands.mine()).rows.map(row => row.problem)
+}
+
+test "the order follows a couple's ticks and dates" with test_tabs {
+  play(() => {
+    _ = open_office()
+    tab = joined("ann").open_tab("/plan")
+    for (name, date) in [
+      ("Visa", "2027-03-02"), ("License", "2027-03-05"), ("Passport", "2027-03-15"),
+    ] {
+      tab.click(name)
+      expect tab.is_visible("When will you hand it over?")
+      tab.type("Date for {name}", date)
+    }
+
+    expect tab.texts(css(".order-lines li")) == [
+      "2 × Standard at $15.00 $30.00",
+      "1 × Apostille at $40.00 $40.00",
+      "3 copies for 3 errands $70.00",
+    ]
+
+    tab.type("Date for Passport", "2027-03-16")
+    expect tab.texts(css(".order-lines .total")) == ["2 copies for 3 errands $55.00"]
+    tab.click("Visa")
+    tab.reload()
+    expect tab.texts(css(".order-lines .total")) == ["1 copy for 2 errands $15.00"]
+    expect tab.value("Date for License") == "2027-03-05" and not tab.is_checked("Visa")
+  })
+}
+
+test "a date can be from today to two years ahead" {
+  play(() => {
+    (office, ann) = (open_office(), joined("ann"))
+    _ = tick(ann, office.bank, 0)
+    _ = tick(ann, office.license, 1)
+    _ = tick(ann, office.passport, 731)
+    _ = tick(ann, office.visa, 732)
+    expect problems(ann) == [some(:date_passed), none, none, some(:too_far_ahead)]
+    wait(24h)
+    expect problems(ann) == [some(:date_passed), some(:date_passed), none, none]
+  })
+}
+
+test "a form follows the clerk's changes, and says when an errand has gone" with test_tabs {
+  play(() => {
+    (office, ann) = (open_office(), joined("ann"))
+    _ = (tick(ann, office.bank, 2), tick(ann, office.passport, 9))
+    tab = ann.open_tab("/plan")
+    office.change_use(office.bank, Use { ..office.use(office.bank), kind_id: office.apostille })
+    expect becomes_true(5s, () => tab.texts(css(".total")) == ["2 copies for 2 errands $55.00"])
+
+    office.remove_use(office.bank)
+    expect becomes_true(
+      5s,
+      () => tab.is_visible("The office no longer offers this. Please remove it."),
+    )
+    tab.click("Remove Bank")
+    expect problems(ann) == [none]
+    expect ann.send(Server.errands.set_ticked(office.bank, true)) fails e
+      and e.message == "The office no longer lists that errand."
+  })
+}
+
+test "partners who tick at the same time lose nothing, and get no errand twice" {
+  play(() => {
+    (office, ann) = (open_office(), joined("ann"))
+    ticked = [office.bank, office.visa, office.bank]
+    simulate(only: [], () => {
+      _ = tasks.map_index(3, i => ann.post_call(Server.errands.set_ticked(ticked[i], true)))
+    })
+
+    kill()
+    start([])
+    expect ann.send(Server.errands.mine()).rows.map(row => row.name).sorted() == ["Bank", "Visa"]
+  })
+}
+
+test "nobody else sees or changes a couple's form, not even a clerk" {
+  play(() => {
+    (office, ann) = (open_office(), joined("ann"))
+    id = tick(ann, office.bank, 2)
+    for other in [joined("bo"), office.clerk] {
+      expect other.send(Server.errands.mine()).rows.is_empty()
+      expect other.send(Server.errands.set_date(id, none)) fails e and e.kind is :not_found
+      other.send(Server.errands.remove(id))
+    }
+
+    expect problems(ann) == [none]
+  })
+}
