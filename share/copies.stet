@@ -11,6 +11,14 @@ pub fn Errand.is_back_before(self, date: Date) -> Bool {
   @handling is :returned(days) and @date.day_number() + days < date.day_number()
 }
 
+// The day that the copy comes back, or else the day that it's given up.
+pub fn Errand.last_day(self) -> Date {
+  match @handling {
+    :kept => @date
+    :returned(days) => @date.plus_days(days) else panic("no errand is planned for the year 9999")
+  }
+}
+
 // One certificate, and its errands in the order that it goes on them. The `where` is tested
 // wherever one is made, saved or read.
 pub data PlannedCopy { kind: Kind, errands: List<Errand> }

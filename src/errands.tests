@@ -1,6 +1,6 @@
 // A scene starts on Monday, March 1, 2027.
 import tasks
-import test_tabs { css }
+import test_tabs { BrowserTab, css }
 import server/scenarios { TestClient, becomes_true, kill, start, wait }
 import ../share/certificates { Use }
 import ../share/planner { march }
@@ -46,6 +46,42 @@ test "the order follows a couple's ticks and dates" with test_tabs {
     tab.reload()
     expect tab.texts(css(".order-lines .total")) == ["1 copy for 2 errands $15.00"]
     expect tab.value("Date for License") == "2027-03-05" and not tab.is_checked("Visa")
+  })
+}
+
+// Gives where each match starts and ends, in days along a track that's `days` long.
+fn days_covered(tab: BrowserTab, selector: Str, days: F64) -> List<(F64, F64)> {
+  track = tab.bounding_boxes(css(".track"))[0]
+  tab.bounding_boxes(css(selector)).map(box => {
+    from = (box.x - track.x) * days / track.width
+    (from.round(), (from + box.width * days / track.width).round())
+  })
+}
+
+test "the timeline shows which copy goes where, and for which days" with test_tabs {
+  play(() => {
+    (office, ann) = (open_office(), joined("ann"))
+    for (use_id, day) in [
+      (office.passport, 20),
+      (office.visa, 5),
+      (office.bank, 8),
+      (office.license, 1),
+    ] {
+      _ = tick(ann, use_id, day)
+    }
+
+    tab = ann.open_tab("/plan")
+    expect tab.texts(css(".lane h3")) == ["Copy 1 Standard", "Copy 2 Apostille", "Copy 3 Standard"]
+    expect tab.texts(css("#copy-1 strong")) == ["License", "Passport"]
+    expect tab.texts(css(".lane small"))
+      == ["Mar 1, back Mar 11", "Mar 20, kept", "Mar 5, back Apr 4", "Mar 8, back the same day"]
+
+    // The visa's copy is out until the 35th day, so the drawing is 40 days wide.
+    expect days_covered(tab, ".track .bar", 40.0)
+      == [(0.0, 11.0), (19.0, 40.0), (4.0, 35.0), (7.0, 8.0)]
+    expect days_covered(tab, ".track .at-home", 40.0) == [(11.0, 19.0)]
+    expect tab.texts(css(".axis span")) == ["Mar 1", "Mar 8", "Mar 15", "Mar 22", "Mar 29"]
+    expect days_covered(tab, ".axis span", 40.0).map(it => it.0) == [0.0, 7.0, 14.0, 21.0, 28.0]
   })
 }
 

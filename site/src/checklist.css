@@ -3,5 +3,5 @@
 .checklist > li:hover { background: var(--muted) }
 .checklist > li.ticked { border-color: var(--border); background: var(--card) }
 .checklist label { cursor: pointer }
-.details { display: grid; gap: .4rem; padding: 0 0 .25rem 1.7rem }
+.details { display: grid; gap: .4rem; padding: 0 0 .25rem 1.5rem }
 .problem:not(.danger) { color: var(--primary-text) }

@@ -1,6 +1,9 @@
 .planner { display: grid; gap: 2rem 2.5rem; align-items: start; grid-template-columns: minmax(0, 1fr) }
 .planner > section { margin: 0 }
 
-@media (min-width: 60rem) {
+@media screen and (min-width: 60rem) {
   .planner { grid-template-columns: 24rem minmax(0, 1fr) }
+
+  /* The copies stay in view while the couple works down the checklist. */
+  .planner > .answer { position: sticky; top: 4.5rem; max-height: calc(100dvh - 5.5rem); overflow-y: auto }
 }

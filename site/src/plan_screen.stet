@@ -4,6 +4,7 @@ import ../../src/uses
 import ./checklist { Checklist }
 import ./layout { Shell }
 import ./order_lines { OrderLines }
+import ./timeline { Timeline }
 
 view PlanScreen() at "/plan" in Shell {
   live listed = await Server.uses.list()
@@ -23,11 +24,12 @@ view PlanScreen() at "/plan" in Shell {
       <h2>"Your errands"</h2>
       <Checklist listed={@listed} sheet={@sheet}/>
     </section>
-    <section class="stack">
+    <section class="stack answer">
       <h2>"Your copies"</h2>
       if @sheet.copies.is_empty() {
         <p class="empty">"Tick an errand and give it a date, and its copy appears here."</p>
       } else {
+        <Timeline planned={@sheet.copies}/>
         <OrderLines planned={@sheet.copies}/>
       }
     </section>

@@ -1,6 +1,8 @@
 // How amounts, days and the like are put into words, so that every screen says them alike.
 import locale
+import time { Date }
 import ../../share/certificates { Dollars, Handling }
+import ../../share/copies { Errand }
 import ../../src/choices { Problem }
 
 pub fn money(amount: Dollars) -> Text { locale.money(amount, "USD") }
@@ -21,4 +23,18 @@ pub table problem(why: Problem) -> Str {
   :no_date       => "When will you hand it over?"
   :date_passed   => "That date has passed."
   :too_far_ahead => "Choose a date in the next two years."
+}
+
+// Leaves out the year if it's the same as that of `near`.
+pub fn short_date(date: Date, near: Date) -> Text {
+  locale.date(date, if date.year == near.year { :month_and_day } else { :medium })
+}
+
+pub fn trip(errand: Errand, near: Date) -> Text {
+  out = short_date(errand.date, near)
+  match errand.handling {
+    :kept => "{out}, kept"
+    :returned(0) => "{out}, back the same day"
+    :returned(_) => "{out}, back {short_date(errand.last_day(), near)}"
+  }
 }

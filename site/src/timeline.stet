@@ -1,0 +1,59 @@
+// The drawing of which copy goes where. Each errand has a line of its own, so that no two labels
+// or bars ever overlap.
+import icons { Icon }
+import time { Date }
+import ../../share/copies { Errand, PlannedCopy }
+import ./layout { KindTag }
+import ./time_scale { TimeScale }
+import ./wording
+
+pub view Timeline(planned: List<PlannedCopy>) {
+  scale = TimeScale.covering(copies.errands_of(planned)) else return
+
+  <figure class="timeline" aria-label="Which copy goes where">
+    <div class="axis" aria-hidden="true">
+      for date in scale.ticks() key date.day_number() {
+        <span style.left="{scale.start_of(date)}%">{wording.short_date(date, scale.first)}</span>
+      }
+    </div>
+    for i, planned_copy in planned key i {
+      <CopyLane number={i + 1} planned={planned_copy} scale={scale}/>
+    }
+    <figcaption>
+      <span><i class="bar"></i>"Out, and coming back"</span>
+      <span><i class="at-home"></i>"At home"</span>
+      <span><i class="bar kept"></i>"Kept for good"</span>
+    </figcaption>
+  </figure>
+}
+
+view CopyLane(number: Int, planned: PlannedCopy, scale: TimeScale) {
+  <div class="lane tint-{planned.kind.hue}" id="copy-{number}">
+    <h3><Icon name={icons.file_badge}/>"Copy {number} " <KindTag kind={planned.kind}/></h3>
+    <ol>
+      for i, errand in planned.errands {
+        home_since = if i > 0 { some(planned.errands[i - 1].last_day()) } else { none }
+        <Leg errand={errand} home_since={home_since} scale={scale}/>
+      }
+    </ol>
+  </div>
+}
+
+view Leg(errand: Errand, home_since: Date?, scale: TimeScale) {
+  live is_kept = errand.handling is :kept
+  live start = scale.start_of(errand.date)
+  live end = if @is_kept { 100.0 } else { scale.end_of(errand.last_day()) }
+
+  <li>
+    <div class="titled">
+      <strong>{errand.name}</strong>
+      <small>{wording.trip(errand, scale.first)}</small>
+    </div>
+    <div class="track" aria-hidden="true">
+      if home_since is some(since) {
+        <i class="at-home" style.left="{scale.end_of(since)}%" style.right="{100.0 - @start}%"></i>
+      }
+      <i class="bar" class.kept={@is_kept} style.left="{@start}%" style.right="{100.0 - @end}%"></i>
+    </div>
+  </li>
+}
