@@ -19,6 +19,8 @@ test "each route keeps users apart" with scenarios {
     :shared("/_calls/kinds/list"),
     :shared("/_calls/uses/list"),
     :shared_input("/_calls/errands/set_ticked", "use_id"),
+    :shared_input("/_calls/errands/add_another", "use_id"),
+    :shared_input("/_calls/errands/add_own", "kind_id"),
   ])
 }
 

@@ -1,11 +1,16 @@
 // What a couple has ticked, and how that becomes errands by the clerk's list as it stands today.
 import time { Date }
-import ../share/certificates { Name }
+import ../share/certificates { Name, Use }
 import ../share/copies { Errand }
 import ./state { State }
 
-// The name is only for telling the couple which use has gone, if the clerk removes it.
-pub data Choice { id: Text, use_id: Text, name: Name, date: Date? = none }
+// A listed use's name is only for telling the couple which has gone, if the clerk removes it.
+pub type Reason = listed(use_id: Text, name: Name) | own(Use)
+
+// Tells two errands for the same use apart, as when both partners need a passport.
+pub type Whose = Text where it.char_count() <= 30, "Keep this to 30 characters."
+
+pub data Choice { id: Text, reason: Reason, whose: Whose = "", date: Date? = none }
 
 pub const max_choices = 30
 const max_days_ahead = 730
@@ -15,11 +20,31 @@ pub type Problem = not_offered | no_date | date_passed | too_far_ahead
 
 pub fn last_allowed(today: Date) -> Date { today.plus_days(max_days_ahead) else today }
 
+pub fn Choice.use_id(self) -> Text? {
+  if @reason is :listed(use_id, _) { use_id } else { none }
+}
+
+pub fn Choice.use(self, db: State) -> Use? {
+  match @reason {
+    :listed(use_id, _) => db.uses.get(use_id)
+    :own(use) => use
+  }
+}
+
+pub fn Choice.title(self, db: State) -> Text {
+  name = match @reason {
+    :listed(use_id, old_name) => db.uses.get(use_id)?.name else old_name
+    :own(use) => use.name
+  }
+
+  if @whose.is_blank() { name } else { "{name} ({@whose.trim()})" }
+}
+
 pub fn Choice.as_errand(self, db: State, today: Date) -> Errand fails Problem {
-  use = db.uses.get(@use_id) else fail Problem.not_offered
+  use = @use(db) else fail Problem.not_offered
   kind = db.kinds.get(use.kind_id) else fail Problem.not_offered
   date = @date else fail Problem.no_date
   if date < today { fail Problem.date_passed }
   if date > last_allowed(today) { fail Problem.too_far_ahead }
-  Errand { id: @id, name: use.name, kind, date, handling: use.handling }
+  Errand { id: @id, name: @title(db), kind, date, handling: use.handling }
 }

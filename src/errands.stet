@@ -4,14 +4,27 @@ import calls
 import time { Date }
 import server/backend { Now, ServerZone, Tx, User }
 import server/private_rows { Private }
+import ../share/certificates { Handling, Kind, Use }
 import ../share/copies { Errand, PlannedCopy }
 import ../share/planner
 import ./access
-import ./choices { Choice, Problem, max_choices }
+import ./choices { Choice, Problem, Reason, Whose, max_choices }
+import ./kinds
 import ./office_day
 import ./state { State }
 
-pub data ErrandRow { key id: Text, use_id: Text, name: Text, date: Date?, problem: Problem? = none }
+pub data Need { kind: Kind, handling: Handling }
+
+// `use_id` is none for an errand of the couple's own, and `need` for one that's no longer offered.
+pub data ErrandRow {
+  key id: Text,
+  use_id: Text?,
+  name: Text,
+  whose: Whose,
+  need: Need?,
+  date: Date?,
+  problem: Problem? = none,
+}
 
 // `copies` is the plan for the rows that have no problem.
 pub data OrderForm {
@@ -25,13 +38,7 @@ export query mine(user: User, db: State, now: Now, zone: ServerZone) -> OrderFor
   today = office_day.today(zone, now)
   var rows = List<ErrandRow>(), errands = List<Errand>()
   for choice in access.own_choices(db, user) {
-    var row = ErrandRow {
-      id: choice.id,
-      use_id: choice.use_id,
-      name: choice.name,
-      date: choice.date,
-    }
-
+    var row = row_for(db, choice)
     errands.push(choice.as_errand(db, today)) catch problem { row.problem = problem }
     rows.push(row)
   }
@@ -44,17 +51,44 @@ export query mine(user: User, db: State, now: Now, zone: ServerZone) -> OrderFor
   }
 }
 
+fn row_for(db: State, choice: Choice) -> ErrandRow {
+  ErrandRow {
+    id: choice.id,
+    use_id: choice.use_id(),
+    name: choice.title(db),
+    whose: choice.whose,
+    need: need_of(db, choice),
+    date: choice.date,
+  }
+}
+
+fn need_of(db: State, choice: Choice) -> Need? {
+  use = try choice.use(db)
+  Need { kind: try db.kinds.get(use.kind_id), handling: use.handling }
+}
+
 // This takes the new value and doesn't toggle, so two partners who tick one box get one errand.
 export mutation set_ticked(user: User, edit db: State, edit tx: Tx, use_id: Text, is_ticked: Bool) {
   var chosen = access.own_choices(db, user)
   if not is_ticked {
-    chosen.retain(choice => choice.use_id != use_id)
-  } else if not chosen.any(choice => choice.use_id == use_id) {
-    use = db.uses.get(use_id) else fail calls.not_found("The office no longer lists that errand.")
-    chosen.push(Choice { id: tx.new_id(), use_id, name: use.name })
+    chosen.retain(choice => choice.use_id() != use_id)
+  } else if not chosen.any(choice => choice.use_id() == use_id) {
+    chosen.push(Choice { id: tx.new_id(), reason: listed(db, use_id) })
   }
 
   save(edit db, tx, chosen)
+}
+
+export mutation add_another(user: User, edit db: State, edit tx: Tx, use_id: Text) {
+  another = Choice { id: tx.new_id(), reason: listed(db, use_id) }
+  save(edit db, tx, access.own_choices(db, user) + [another])
+}
+
+// allow(mass-assignment): The couple types every field, and it's only saved on their own form.
+export mutation add_own(user: User, edit db: State, edit tx: Tx, use: Use) {
+  kinds.check_offered(db, use.kind_id)
+  own = Choice { id: tx.new_id(), reason: :own(use) }
+  save(edit db, tx, access.own_choices(db, user) + [own])
 }
 
 export mutation set_date(user: User, edit db: State, edit tx: Tx, id: Text, date: Date?) {
@@ -64,8 +98,20 @@ export mutation set_date(user: User, edit db: State, edit tx: Tx, id: Text, date
   save(edit db, tx, chosen)
 }
 
+export mutation set_whose(user: User, edit db: State, edit tx: Tx, id: Text, whose: Whose) {
+  var chosen = access.own_choices(db, user)
+  at = position(chosen, id)
+  chosen[at].whose = whose
+  save(edit db, tx, chosen)
+}
+
 export mutation remove(user: User, edit db: State, edit tx: Tx, id: Text) {
   save(edit db, tx, access.own_choices(db, user).filter(choice => choice.id != id))
+}
+
+fn listed(db: State, use_id: Str) -> Reason {
+  use = db.uses.get(use_id) else fail calls.not_found("The office no longer lists that errand.")
+  :listed(use_id, use.name)
 }
 
 fn position(chosen: [Choice], id: Str) -> Int {

@@ -2,7 +2,6 @@
 import tasks
 import test_tabs { BrowserTab, css }
 import server/scenarios { TestClient, becomes_true, kill, start, wait }
-import ../share/certificates { Use }
 import ../share/planner { march }
 import ./account { joined }
 import ./main { play }
@@ -82,6 +81,53 @@ test "the timeline shows which copy goes where, and for which days" with test_ta
     expect days_covered(tab, ".track .at-home", 40.0) == [(11.0, 19.0)]
     expect tab.texts(css(".axis span")) == ["Mar 1", "Mar 8", "Mar 15", "Mar 22", "Mar 29"]
     expect days_covered(tab, ".axis span", 40.0).map(it => it.0) == [0.0, 7.0, 14.0, 21.0, 28.0]
+  })
+}
+
+test "both partners can run the same errand, each with a copy" with test_tabs {
+  play(() => {
+    (office, ann) = (open_office(), joined("ann"))
+    _ = tick(ann, office.passport, 3)
+    tab = ann.open_tab("/plan")
+    tab.click("Add another Passport")
+    tab.type("Whose Passport 2", "Sam")
+    tab.type("Date for Passport 2", "2027-03-09")
+    expect tab.texts(css(".lane strong")) == ["Passport", "Passport (Sam)"]
+    expect tab.texts(css(".total")) == ["2 copies for 2 errands $30.00"]
+    tab.click("Remove Passport")
+    expect tab.texts(css(".lane strong")) == ["Passport (Sam)"]
+  })
+}
+
+test "an errand of a couple's own shares copies, for as long as its kind is offered"
+    with test_tabs {
+  play(() => {
+    (office, ann) = (open_office(), joined("ann"))
+    _ = tick(ann, office.visa, 1)
+    tab = ann.open_tab("/plan")
+    tab.click("Add an errand of your own")
+    tab.type("What it's for", "Parish register")
+    tab.type("Kind it needs", "Apostille")
+    tab.click("It's kept")
+    tab.click("Save")
+    tab.type("Date for Parish register", "2027-04-01")
+    expect tab.texts(css("#copy-1 strong")) == ["Visa", "Parish register"]
+
+    office.remove_use(office.visa)
+    office.remove_apostille()
+    expect problems(ann) == [some(:not_offered), some(:not_offered)]
+    own = Use { name: "Consulate", kind_id: office.apostille, handling: :kept }
+    expect ann.send(Server.errands.add_own(own)) fails e
+      and e.message.contains("no longer on offer")
+  })
+}
+
+test "a form holds 30 errands" {
+  play(() => {
+    (office, ann) = (open_office(), joined("ann"))
+    for _ in 0..30 { ann.send(Server.errands.add_another(office.bank)) }
+    expect ann.send(Server.errands.set_ticked(office.visa, true)) fails e
+      and e.message == "One order can cover up to 30 errands."
   })
 }
 

@@ -36,6 +36,13 @@ export mutation remove(_clerk: Staff, edit db: State, id: Text, seen: Seen<KindD
   db.kinds.remove(id)
 }
 
+// For a form that has a field `kind_id`.
+pub fn check_offered(db: State, id: Str) {
+  if not db.kinds.has(id) {
+    fail calls.invalid("That kind is no longer on offer. Choose another.", field: "kind_id")
+  }
+}
+
 pub fn insert(edit db: State, id: Str, details: KindDetails) {
   hue = least_used_hue(db)
   save(edit db, id, details, hue)

@@ -5,6 +5,7 @@ import unicode
 import server/backend { Staff, Tx, User }
 import ../share/certificates { Kind, Use }
 import ./access
+import ./kinds
 import ./state { State }
 
 pub data ListedUse { key id: Text, use: Use, kind: Kind }
@@ -43,10 +44,7 @@ export mutation remove(_clerk: Staff, edit db: State, id: Text, seen: Seen<Use>)
 }
 
 fn save(edit db: State, id: Str, use: Use) {
-  if not db.kinds.has(use.kind_id) {
-    fail calls.invalid("That kind is no longer on offer. Choose another.", field: "kind_id")
-  }
-
+  kinds.check_offered(db, use.kind_id)
   for row in db.uses.all() {
     if row.key() != id and unicode.name_key(row.value().name) == unicode.name_key(use.name) {
       fail calls.invalid("There's already a use with that name.", field: "name")

@@ -4,4 +4,8 @@
 .checklist > li.ticked { border-color: var(--border); background: var(--card) }
 .checklist label { cursor: pointer }
 .details { display: grid; gap: .4rem; padding: 0 0 .25rem 1.5rem }
-.problem:not(.danger) { color: var(--primary-text) }
+.fields { display: flex; align-items: center; justify-content: space-between; gap: .35rem }
+.fields > :global(input) { flex: 1 1 0; min-width: 0 }
+.fields > :global(input[type=date]) { flex-basis: 3rem }
+.again { justify-self: start; color: var(--muted-foreground); font-size: .8rem; font-weight: 400; text-decoration: none }
+.again:hover { color: var(--primary-text) }

@@ -1,23 +1,26 @@
 // The errands that a couple can tick. Each change shows at once, and is saved in the background.
 import icons { Icon }
+import ../../share/certificates { Handling, Kind }
 import ../../src/errands { ErrandRow, OrderForm }
 import ../../src/uses { ListedUse }
+import ./errand_fields { DateField, ProblemNote, RemoveButton, WhoseField }
 import ./layout { KindTag }
 import ./wording
 
 pub view Checklist(listed: List<ListedUse>, sheet: OrderForm) {
-  live unlisted = sheet.rows.filter(row => not listed.any(it => it.id == row.use_id))
+  live unlisted = sheet.rows.filter(row => not listed.any(it => row.use_id == it.id))
 
   if listed.is_empty() {
     <p class="empty">"The office hasn't listed any errands yet. Please come back later."</p>
   }
   <ul class="checklist">
-    for row in @unlisted { <UnlistedItem row={row}/> }
     for entry in listed { <ListedItem entry={entry} sheet={sheet}/> }
+    for row in @unlisted { <UnlistedItem row={row} sheet={sheet}/> }
   </ul>
 }
 
 view ListedItem(entry: ListedUse, sheet: OrderForm) {
+  live name = entry.use.name
   live rows = sheet.rows.filter(row => row.use_id == entry.id)
   live is_ticked = Server.errands.set_ticked.pending_for(entry.id)?.is_ticked else (@rows.size > 0)
 
@@ -25,65 +28,59 @@ view ListedItem(entry: ListedUse, sheet: OrderForm) {
     <label>
       <input
         type="checkbox"
-        aria-label={entry.use.name}
+        aria-label={@name}
         checked={@is_ticked}
         on.change={Server.errands.set_ticked(entry.id, checked)}
       />
-      <span class="titled">
-        <strong>{entry.use.name}</strong>
-        <small><KindTag kind={entry.kind}/> " · {wording.handling(entry.use.handling)}"</small>
-      </span>
+      <Title name={@name} kind={entry.kind} handling={entry.use.handling}/>
     </label>
     if @is_ticked {
       <div class="details">
-        if not entry.use.advice.is_blank() { <small class="muted">{entry.use.advice}</small> }
-        for row in @rows {
-          <DateField row={row} name={entry.use.name} sheet={sheet}/>
+        if not entry.use.advice.is_blank() {
+          <small class="muted">{entry.use.advice}</small>
         }
+        for i, row in @rows {
+          label = if i == 0 { "{@name}" } else { "{@name} {i + 1}" }
+          <div class="fields">
+            <DateField row={row} name={label} sheet={sheet}/>
+            if @rows.size > 1 or not row.whose.is_empty() {
+              <WhoseField row={row} name={label}/>
+              <RemoveButton row={row} name={label}/>
+            }
+          </div>
+          <ProblemNote row={row}/>
+        }
+        <button
+          class="link again"
+          aria-label="Add another {@name}"
+          on.click={await Server.errands.add_another(entry.id)}
+        >
+          <Icon name={icons.plus}/>"Add another, as for your partner"
+        </button>
       </div>
     }
   </li>
 }
 
-// The clerk has removed this one's use since it was ticked.
-view UnlistedItem(row: ErrandRow) {
+// This is an errand of the couple's own, or one that the clerk has removed since it was ticked.
+view UnlistedItem(row: ErrandRow, sheet: OrderForm) {
   <li class="ticked">
-    <div class="row">
-      <strong>{row.name}</strong>
-      <button
-        class="ghost icon small end"
-        aria-label="Remove {row.name}"
-        on.click={await Server.errands.remove(row.id)}
-      >
-        <Icon name={icons.x}/>
-      </button>
+    <div class="fields">
+      if row.need is some(need) {
+        <Title name={row.name} kind={need.kind} handling={need.handling}/>
+      } else {
+        <strong>{row.name}</strong>
+      }
+      <RemoveButton row={row} name={row.name}/>
     </div>
+    if row.need is not none { <DateField row={row} name={row.name} sheet={sheet}/> }
     <ProblemNote row={row}/>
   </li>
 }
 
-view DateField(row: ErrandRow, name: Str, sheet: OrderForm) {
-  live date = if Server.errands.set_date.pending_for(row.id) is some(sent) {
-    sent.date
-  } else {
-    row.date
-  }
-
-  <input
-    type="date"
-    aria-label="Date for {name}"
-    min="{sheet.today}"
-    max="{sheet.last_allowed}"
-    value={@date}
-    on.change={Server.errands.set_date(row.id, value)}
-  />
-  <ProblemNote row={row}/>
-}
-
-view ProblemNote(row: ErrandRow) {
-  if row.problem is some(problem) {
-    <small class="problem" class.danger={problem != :no_date} role="status">
-      {wording.problem(problem)}
-    </small>
-  }
+view Title(name: Str, kind: Kind, handling: Handling) {
+  <span class="titled">
+    <strong>{name}</strong>
+    <small><KindTag kind={kind}/> " · {wording.handling(handling)}"</small>
+  </span>
 }

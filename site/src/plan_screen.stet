@@ -1,12 +1,15 @@
 // The order form. A couple ticks errands on one side, and sees the copies for them on the other.
 import ../../src/errands
+import ../../src/kinds
 import ../../src/uses
 import ./checklist { Checklist }
 import ./layout { Shell }
 import ./order_lines { OrderLines }
+import ./own_errand { OwnErrandButton }
 import ./timeline { Timeline }
 
 view PlanScreen() at "/plan" in Shell {
+  live offered = await Server.kinds.list()
   live listed = await Server.uses.list()
   live sheet = await Server.errands.mine()
 
@@ -23,6 +26,7 @@ view PlanScreen() at "/plan" in Shell {
     <section class="stack">
       <h2>"Your errands"</h2>
       <Checklist listed={@listed} sheet={@sheet}/>
+      if not @offered.is_empty() { <OwnErrandButton offered={@offered}/> }
     </section>
     <section class="stack answer">
       <h2>"Your copies"</h2>
