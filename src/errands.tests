@@ -84,6 +84,19 @@ test "the timeline shows which copy goes where, and for which days" with test_ta
   })
 }
 
+test "a couple takes a tip, and needs one copy fewer" with test_tabs {
+  play(() => {
+    (office, ann) = (open_office(), joined("ann"))
+    _ = (tick(ann, office.license, 1), tick(ann, office.passport, 9))
+    tab = ann.open_tab("/plan")
+    expect tab.texts(css(".tip p"))
+      == ["If Passport can wait until Mar 12, you'll need one copy fewer and save $15.00."]
+    tab.click("Move Passport to Mar 12")
+    expect tab.texts(css(".total")) == ["1 copy for 2 errands $15.00"]
+    expect tab.value("Date for Passport") == "2027-03-12" and tab.count(css(".tip")) == 0
+  })
+}
+
 test "both partners can run the same errand, each with a copy" with test_tabs {
   play(() => {
     (office, ann) = (open_office(), joined("ann"))

@@ -6,6 +6,7 @@ import ./checklist { Checklist }
 import ./layout { Shell }
 import ./order_lines { OrderLines }
 import ./own_errand { OwnErrandButton }
+import ./saving_tips { SavingTips }
 import ./timeline { Timeline }
 
 view PlanScreen() at "/plan" in Shell {
@@ -34,6 +35,7 @@ view PlanScreen() at "/plan" in Shell {
         <p class="empty">"Tick an errand and give it a date, and its copy appears here."</p>
       } else {
         <Timeline planned={@sheet.copies}/>
+        <SavingTips sheet={@sheet}/>
         <OrderLines planned={@sheet.copies}/>
       }
     </section>

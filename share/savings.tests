@@ -1,0 +1,45 @@
+import ./planner { apostille, errand, march }
+
+fn found(errands: List<Errand>, last_day: Int = 700) -> List<(Text, Date)> {
+  find(errands, march(last_day)).map(saving => (saving.errand.name, saving.new_date))
+}
+
+test "of the delays that save a copy, the shortest is offered" {
+  errands: List<Errand> = [errand("passport", 1, :returned(42)), errand("bank", 3, :returned(0))]
+  expect found(errands) == [("passport", march(4))]
+}
+
+test "each kind gets a saving of its own, unless that would be too far ahead" {
+  errands: List<Errand> = [
+    errand("license", 1, :returned(10)),
+    errand("deed", 9, :kept),
+    errand("visa", 1, :returned(30), apostille),
+    errand("register", 2, :kept, apostille),
+  ]
+
+  expect found(errands) == [("deed", march(12)), ("register", march(32))]
+  expect found(errands, last_day: 31) == [("deed", march(12))]
+}
+
+test "nothing is offered if no delay would help" {
+  expect found([errand("deed", 1, :kept), errand("pension", 5, :kept)]).is_empty()
+  expect found([errand("bank", 1, :returned(0)), errand("deed", 2, :kept)]).is_empty()
+}
+
+type Small = Int where 0 <= it <= 8
+
+test "no shorter delay saves a copy, trying every errand on every day" (
+  drawn: List<(Small, Small?)>,
+) {
+  var errands = List<Errand>()
+  for i, (day, away) in drawn[..min(drawn.size, 5)] {
+    errands.push(errand("{i}", day, if away is some(days) { :returned(days) } else { :kept }))
+  }
+
+  saves_a_copy = List.filled_by(20, i => i + 1).filter(delay => errands.any(moved => {
+    later = Errand { ..moved, date: moved.date.plus_days(delay) else panic("that's a date") }
+    planner.plan(errands.filter(it => it != moved) + [later]).size < planner.plan(errands).size
+  }))
+
+  expect find(errands, march(700)).first().map(it => it.delay()) == saves_a_copy.first()
+}
