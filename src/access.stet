@@ -1,8 +1,11 @@
 // Who may see and do what. An export that's only for clerks says so by taking a `Staff`.
+import calls
 import server/backend { User }
 import server/private_rows
 import ../share/certificates { Kind, Use }
 import ./choices { Choice }
+import ./order { Order }
+import ./roles { Role }
 import ./state { State }
 
 // Everyone who is signed in may read the clerk's list.
@@ -16,3 +19,16 @@ pub fn own_choices(db: State, user: User) -> List<Choice> {
   stored = db.forms.get(user.id) else return []
   stored.read(private_rows.read_as(user.id)) else panic("a rule keeps each form under its owner")
 }
+
+// An order is for its couple and the clerks. Anyone else is told the same as if there were none.
+pub fn order(db: State, user: User, id: Str) -> Order {
+  claim if succeeds {
+    db.orders.row(id) is some(row) and (row.owner == user.id or user.role >= Role.clerk.rank())
+  }
+
+  stored = db.orders.get(id) else fail no_such_order()
+  reader = if user.role >= Role.clerk.rank() { stored.owner } else { user.id }
+  stored.read(private_rows.read_as(reader)) else fail no_such_order()
+}
+
+fn no_such_order() -> calls.CallError { calls.not_found("You have no order at this address.") }

@@ -1,10 +1,11 @@
 import server/access_test { Customer }
 import server/scenarios { TestClient, anonymous }
 import server/two_worlds
-import ../share/certificates { KindDetails, Use }
+import ../share/certificates { KindDetails, Name, Use }
 import ./account { joined, signed_in }
 import ./errands { tick }
 import ./main { play }
+import ./orders { order_for }
 import ./people { invited }
 import ./kinds
 import ./uses
@@ -52,7 +53,9 @@ fn set_up_users(name: Str) -> Customer {
   expect signed_out.post("/_calls/sign_out", "").status() == 204
   ((clerk, _), (leaver, leaver_id)) =
     (invited("clerk-{name}", :clerk), invited("left-{name}", :clerk))
-  _ = tick(user, listed_use(admin, name), 5)
+  use_id = listed_use(admin, name)
+  _ = order_for(user, Name.of(name) else panic("that's a name"), use_id, 5)
+  _ = tick(user, use_id, 5)
   Customer {
     people: [user],
     staff: [copy admin, copy clerk],  // They may see every user's data.
@@ -73,7 +76,7 @@ fn set_up_users(name: Str) -> Customer {
 
 // Both users share a server, so each gets a use of their own. Its name mustn't look like theirs.
 fn listed_use(clerk: TestClient, user_name: Str) -> Text {
-  name = certificates.Name.of("Number {user_name.size}") else panic("that's a name")
+  name = Name.of("Number {user_name.size}") else panic("that's a name")
   kind_id = clerk.send(Server.kinds.add(KindDetails { name, fee: 15 }))
   clerk.send(Server.uses.add(Use { name, kind_id, handling: :kept }))
 }

@@ -17,8 +17,8 @@ import ./people
 import ./routes
 import ./state { database }
 
-// Only these functions can look inside a private row.
-claim never uses private_rows.read_as except [access.own_choices]
+// Only these functions can look inside a private row. The last is private to the store's rules.
+claim never uses private_rows.read_as except [access.own_choices, access.order, state.opened]
 
 fn main() {
   system.private_file_modes()  // so that this machine's other users can't read what it saves

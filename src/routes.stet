@@ -5,6 +5,7 @@ import ./account
 import ./account_mail
 import ./errands
 import ./kinds
+import ./orders
 import ./people
 import ./reset
 import ./state { database }
@@ -23,6 +24,7 @@ pub fn add(edit router: backend.Router) {
   account.add_routes(edit router)
   errands.add_routes(edit router)
   kinds.add_routes(edit router)
+  orders.add_routes(edit router)
   people.add_routes(edit router)
   reset.add_routes(edit router)
   typical_list.add_routes(edit router)

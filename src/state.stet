@@ -6,6 +6,7 @@ import server/saved_state
 import server/store
 import ../share/certificates { Kind, Use }
 import ./choices { Choice }
+import ./order { Order }
 import ./roles { Role }
 
 // A form shows the message that follows each `where`.
@@ -18,6 +19,12 @@ pub UseIndexes is store.Indexes<Text, Use> {
   fn add_keys(edit self, _id: Text, use: Use) { @kind.add(use.kind_id) }
 }
 
+pub data OrderIndexes { owner: store.Index<Text> }
+
+pub OrderIndexes is store.Indexes<Text, Private<Order>> {
+  fn add_keys(edit self, _id: Text, row: Private<Order>) { @owner.add(row.owner) }
+}
+
 pub type State {
   // By user id. Show these to others, and not email addresses.
   pub names: store.Table<Text, UserName> = store.Table(),
@@ -26,6 +33,7 @@ pub type State {
 
   // What each couple has ticked and not yet ordered, by user id.
   pub forms: store.Table<Text, Private<List<Choice>>> = store.Table(),
+  pub orders: store.Table<Text, Private<Order>, store.InMemory, OrderIndexes> = store.Table(),
 }
 
 pub State is store.Tables
@@ -51,7 +59,7 @@ pub State is saved_state.Stored {
   // This runs after every change, whichever mutation, job or sign-up made it. If a rule is broken,
   // nothing is saved. Each `proved require` has the prover show that no mutation breaks its rule.
   fn rules(before: State, after: State, edit tx: saved_state.Tx) {
-    State { names, kinds, uses, forms } = after
+    State { names, kinds, uses, forms, orders } = after
     is_clerk = tx.role >= Role.clerk.rank()
 
     only_own_name = names.all_changes(before.names, (member_id, _, _) => member_id == tx.user_id)
@@ -68,6 +76,23 @@ pub State is saved_state.Stored {
 
     kept_forms = tx.keeps_rule("only its couple changes an order form", only_own_form)
     proved require kept_forms
+
+    begins_right = orders.all_changes(before.orders, (_, was, now) => {
+      was is not none
+        or (now is some(row) and row.owner == tx.user_id and opened(row).status == :waiting)
+    })
+
+    kept_beginnings = tx.keeps_rule("a new order is its sender's, and is waiting", begins_right)
+    proved require kept_beginnings
+
+    is_unaltered = orders.all_changes(before.orders, (_, was, now) => {
+      submitted = was else return true
+      row = now else return false
+      row.owner == submitted.owner and opened(row).contents == opened(submitted).contents
+    })
+
+    kept_contents = tx.keeps_rule("nothing alters or removes a submitted order", is_unaltered)
+    proved require kept_contents
   }
 
   // These also hold for the rows that a release starts with.
@@ -81,4 +106,8 @@ pub State is saved_state.Stored {
     kept_kinds = checks.keeps_rule("every use needs a kind that's on the list", has_kinds)
     proved require kept_kinds
   }
+}
+
+fn opened(row: Private<Order>) -> Order {
+  row.read(private_rows.read_as(row.owner)) else panic("its owner can read a row")
 }

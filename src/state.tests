@@ -1,13 +1,29 @@
 // These tests break each rule in `State.rules` on purpose. The mutations never do, so nothing else
 // would notice if a rule were weakened or removed.
+import ../share/copies { PlannedCopy }
+import ../share/planner { errand, standard }
+import ./order { Contents, Status }
+import ./orders { marriage_of }
 
-const standard = Kind { id: "standard", name: "Standard", description: "", fee: 15, hue: 1 }
 const passport = Use { name: "Passport", kind_id: "standard", handling: :kept }
 
+fn order_row(owner: Str, status: Status = :waiting, kind: Kind = standard) -> Private<Order> {
+  planned = PlannedCopy { kind, errands: [errand("Passport", 5, :kept, kind)] }
+  contents = Contents {
+    marriage: marriage_of("Ann"),
+    copies: [planned],
+    submitted_at: Moment.epoch(),
+  }
+
+  Private(owner, Order { contents, status, status_since: Moment.epoch() })
+}
+
+// Ann has an order that's waiting.
 fn sample_state() -> State {
   var sample = State {}
   sample.kinds.insert("standard", standard)
   sample.uses.insert("passport", passport)
+  sample.orders.insert("1", order_row("ann"))
   sample
 }
 
@@ -42,4 +58,18 @@ test "only its couple changes an order form" {
   (user_id, owner) = (each("ann", "bo", "clerk"), each("ann", "bo"))
   expect is_allowed(user_id, db => db.forms.put("ann", Private(owner, List<Choice>())))
     == (user_id == "ann" and owner == "ann")
+}
+
+test "a new order is its sender's, and is waiting" {
+  expect is_allowed("bo", db => db.orders.put("2", order_row("bo")))
+  expect not is_allowed(each("ann", "clerk"), db => db.orders.put("2", order_row("bo")))
+  expect not is_allowed("bo", db => db.orders.put("2", order_row("bo", :ready)))
+}
+
+test "nothing alters or removes a submitted order" {
+  user_id = each("ann", "bo", "clerk")
+  repriced = order_row("ann", kind: Kind { ..standard, fee: 99 })
+  expect not is_allowed(user_id, db => db.orders.put("1", repriced))
+  expect not is_allowed(user_id, db => db.orders.put("1", order_row("bo")))
+  expect not is_allowed(user_id, db => db.orders.remove("1"))
 }

@@ -1,0 +1,100 @@
+// Submitting an order, and reading it afterward.
+import calls { Seen }
+import time { Date }
+import server/backend { Now, ServerZone, Tx, User }
+import server/private_rows { Private }
+import ../share/bill
+import ../share/certificates { Dollars }
+import ../share/copies { PlannedCopy }
+import ../share/planner
+import ./access
+import ./choices { Choice }
+import ./errands
+import ./office_day
+import ./order { Contents, Marriage, Order, Status }
+import ./state { State }
+
+// An order as a row of a list.
+pub data Summary {
+  key id: Text,
+  reference: Text,
+  couple: Text,
+  status: Status,
+  first_needed: Date,
+  lines: List<bill.Line>,
+  total: Dollars,
+}
+
+pub data Details { summary: Summary, contents: Contents, status_since: Moment }
+
+pub fn Summary.new(id: Str, saved: Order) -> Summary {
+  Summary {
+    id,
+    reference: order.reference(id),
+    couple: saved.contents.marriage.couple(),
+    status: saved.status,
+    first_needed: saved.contents.first_needed(),
+    lines: bill.lines(saved.contents.copies),
+    total: bill.total(saved.contents.copies),
+  }
+}
+
+// Gives the newest first.
+export query mine(user: User, db: State) -> List<Summary> {
+  ids = db.orders.all_with_key(it => it.owner, user.id).reversed().keys()
+  ids.map(id => Summary(id, access.order(db, user, id)))
+}
+
+export query one(user: User, db: State, id: Text) -> Details {
+  saved = access.order(db, user, id)
+  Details {
+    summary: Summary(id, saved),
+    contents: saved.contents,
+    status_since: saved.status_since,
+  }
+}
+
+// Turns the couple's form into an order, empties the form, and returns the order's id.
+// allow(mass-assignment): `seen` is only compared. The copies that are saved are planned here.
+export mutation submit(
+  user: User,
+  edit db: State,
+  edit tx: Tx,
+  now: Now,
+  zone: ServerZone,
+  seen: Seen<List<PlannedCopy>>,
+  marriage: Marriage,
+) -> Text {
+  planned = plan_in_full(db, access.own_choices(db, user), office_day.today(zone, now))
+  seen.check_unchanged(
+    planned,
+    message: "Your copies or their fees have changed. Please look again.",
+  )
+  if marriage.wedding_date > order.first_date(planned) {
+    fail calls.invalid("The wedding can't be after your first errand.", field: "wedding_date")
+  }
+
+  id = tx.new_id()
+  contents = Contents { marriage, copies: planned, submitted_at: now }
+  db.orders.insert(id, Private(tx.user_id, Order { contents, status_since: now }))
+  errands.save(edit db, tx, [])
+  id
+}
+
+// Unlike the form's own preview, this refuses sooner than leave an errand out.
+fn plan_in_full(db: State, chosen: [Choice], today: Date) -> List<PlannedCopy> {
+  if chosen.is_empty() {
+    fail calls.invalid("There are no errands on your form. If you've ordered, see Your orders.")
+  }
+
+  planner.plan(chosen.map(choice => choice.as_errand(db, today) catch problem {
+    fail calls.invalid("{choice.title(db)} {refusal(problem)}.")
+  }))
+}
+
+table refusal(problem: choices.Problem) -> Str {
+  :not_offered   => "is no longer offered, so please remove it"
+  :no_date       => "needs a date"
+  :date_passed   => "has a date that has passed"
+  :too_far_ahead => "needs a date in the next two years"
+}

@@ -1,0 +1,153 @@
+import calls { Edit, ExportCall }
+import tasks
+import server/scenarios { TestClient, anonymous, kill, start, wait }
+import ../share/certificates { KindDetails, Name, Use }
+import ../share/planner { march }
+import ./account { joined }
+import ./errands { tick }
+import ./main { play }
+import ./uses { open_office }
+import ./kinds
+
+with scenarios
+
+pub fn marriage_of(first_spouse: Name, wedding_day: Int = 0) -> Marriage {
+  Marriage { first_spouse, second_spouse: "Sam", wedding_date: march(wedding_day) }
+}
+
+// The call that a couple's page would make for their form as it stands now.
+pub fn submission(couple: TestClient, marriage: Marriage = marriage_of("Ann")) -> ExportCall<Text> {
+  Server.orders.submit(Seen.of(couple.send(Server.errands.mine()).copies), marriage)
+}
+
+// Orders one errand's copy, and returns the order's id.
+pub fn order_for(couple: TestClient, name: Name, use_id: Str, day: Int) -> Text {
+  _ = tick(couple, use_id, day)
+  couple.send(submission(couple, marriage_of(name)))
+}
+
+test "an order has the copies that were planned, and empties the form" {
+  play(() => {
+    (office, ann) = (open_office(), joined("ann"))
+    _ = (tick(ann, office.passport, 20), tick(ann, office.visa, 9), tick(ann, office.bank, 4))
+    order = ann.send(Server.orders.one(ann.send(submission(ann))))
+    expect order.contents.copies.map(it => it.errands.map(errand => errand.name).join(" "))
+      == ["Bank Passport", "Visa"]
+    expect order.summary.first_needed == march(4) and order.summary.total == 55
+    expect order.summary.status == :waiting and order.summary.couple == "Ann & Sam"
+    expect ann.send(Server.errands.mine()).rows.is_empty()
+  })
+}
+
+test "nothing that the clerk does to the list alters an order, and nor does a restart" {
+  play(() => {
+    (office, ann) = (open_office(), joined("ann"))
+    _ = tick(ann, office.bank, 2)
+    id = order_for(ann, "Ann", office.visa, 9)
+    submitted = ann.send(Server.orders.one(id))
+
+    dearer =
+      Edit.of(KindDetails { name: "Standard", fee: 15 }, KindDetails { name: "Plain", fee: 99 })
+    _ = office.clerk.send(Server.kinds.update(office.standard, dearer))
+    office.change_use(office.bank, Use {
+      name: "Lender",
+      kind_id: office.standard,
+      handling: :kept,
+    })
+
+    office.remove_use(office.visa)
+    office.remove_apostille()
+    kill()
+    start([])
+    expect ann.send(Server.orders.one(id)) == submitted
+    expect office.clerk.send(Server.orders.one(id)).contents == submitted.contents
+  })
+}
+
+test "an order is refused if the list or the form changed since the couple looked" {
+  play(() => {
+    (office, ann) = (open_office(), joined("ann"))
+    _ = tick(ann, office.bank, 2)
+    as_shown = submission(ann)
+    match each("the clerk", "a partner") {
+      "the clerk" =>
+        office.change_use(office.bank, Use { ..office.use(office.bank), handling: :kept })
+      else => _ = tick(ann, office.visa, 5)
+    }
+
+    expect ann.send(as_shown) fails e
+      and e.message == "Your copies or their fees have changed. Please look again."
+    expect ann.send(Server.orders.mine()).is_empty()
+  })
+}
+
+test "a caller can't order copies of their own devising" {
+  play(() => {
+    (office, ann) = (open_office(), joined("ann"))
+    _ = (tick(ann, office.bank, 2), tick(ann, office.visa, 2))
+    fewer = ann.send(Server.errands.mine()).copies.filter(it => it.kind.name == "Standard")
+    expect ann.send(Server.orders.submit(Seen.of(fewer), marriage_of("Ann"))) fails e
+      and e.code == "changed_elsewhere"
+  })
+}
+
+test "an order isn't placed with an errand left out, and the refusal says which" {
+  play(() => {
+    (office, ann) = (open_office(), joined("ann"))
+    expect ann.send(submission(ann)) fails e and e.message.starts_with("There are no errands")
+    _ = tick(ann, office.bank, 9)
+    ann.send(Server.errands.set_ticked(office.visa, true))
+    expect ann.send(submission(ann)) fails e and e.message == "Visa needs a date."
+
+    _ = tick(ann, office.visa, 1)
+    yesterdays = submission(ann)
+    wait(24h)
+    expect ann.send(yesterdays) fails e and e.message == "Visa has a date that has passed."
+    office.remove_use(office.visa)
+    expect ann.send(submission(ann)) fails e and e.message.starts_with("Visa is no longer offered")
+  })
+}
+
+test "the wedding can be as late as the first errand" {
+  play(() => {
+    (office, ann) = (open_office(), joined("ann"))
+    _ = (tick(ann, office.visa, 20), tick(ann, office.bank, 9))
+    expect ann.send(submission(ann, marriage_of("Ann", 10))) fails e
+      and e.message == "The wedding can't be after your first errand."
+    _ = ann.send(submission(ann, marriage_of("Ann", 9)))
+  })
+}
+
+test "partners who both press Submit get one order" {
+  play(() => {
+    (office, ann) = (open_office(), joined("ann"))
+    _ = tick(ann, office.bank, 2)
+    call = submission(ann)
+    replies = simulate(only: [], () => tasks.map_index(2, _ => ann.post_call(call).status()))
+    expect replies.count(status => status == 200) == 1
+    expect ann.send(Server.orders.mine()).size == 1
+  })
+}
+
+test "an order is saved once, even if the server crashes or its disk fails" {
+  play(() => {
+    (office, ann) = (open_office(), joined("ann"))
+    _ = tick(ann, office.bank, 2)
+    (call, same_press) = (submission(ann), ann.with_header("idempotency-key", "press"))
+    _ = simulate(() => same_press.post_call(call))
+    id = same_press.send(call)
+    expect ann.send(Server.orders.mine()).map(it => it.id) == [id]
+  })
+}
+
+test "a couple sees only their own orders, newest first" {
+  play(() => {
+    (office, ann, bo) = (open_office(), joined("ann"), joined("bo"))
+    first = order_for(ann, "Ann", office.bank, 2)
+    _ = order_for(bo, "Bo", office.bank, 3)
+    second = order_for(ann, "Ann", office.visa, 4)
+    expect ann.send(Server.orders.mine()).map(it => it.id) == [second, first]
+    expect bo.send(Server.orders.one(first)) fails e and e.kind is :not_found
+    expect anonymous().send(Server.orders.one(first)) fails e and e.kind is :signed_out
+  })
+}
