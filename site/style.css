@@ -22,6 +22,13 @@
 .titled { display: grid; justify-items: start; overflow-wrap: anywhere }
 .titled small { color: var(--muted-foreground) }
 
+/* A timeline, with its order beside it. */
+.beside { display: grid; gap: 1.5rem 2rem; align-items: start; grid-template-columns: minmax(0, 1fr) }
+
+@media (min-width: 60rem) {
+  .beside { grid-template-columns: minmax(0, 1fr) 22rem }
+}
+
 .brand { font-family: var(--font-heading) }
 .account { display: flex; align-items: center; gap: .5rem; color: inherit; text-decoration: none }
 .account span { max-width: 12rem; overflow: hidden; text-overflow: ellipsis; white-space: nowrap }

@@ -6,9 +6,12 @@ import ../../src/account
 import ./layout { Layout, Shell }
 import ./account_screen
 import ./list_screen
+import ./order_screen
+import ./orders_screen
 import ./people_screen
 import ./plan_screen
 import ./reset_screens
+import ./review_screen
 import ./sign_in { SignInForm }
 
 const config = site.Config {}

@@ -6,7 +6,9 @@ import widgets/dialog
 import widgets/toasts
 import ../../share/certificates { Kind }
 import ../../src/account
+import ../../src/order { Status }
 import ./sign_in { SignInAgain }
+import ./wording
 
 // Goes around every screen.
 pub view Layout(children: view()) {
@@ -43,6 +45,7 @@ pub view Shell(children: view()) in Layout {
           <NavLink section="people"><Icon name={icons.users}/>"People"</NavLink>
         }
         <NavLink section="plan"><Icon name={icons.list_checks}/>"Order form"</NavLink>
+        <NavLink section="orders"><Icon name={icons.mail}/>"Your orders"</NavLink>
       </nav>
       <div class="row">
         <a class="account" href="/account" aria-label="Your account">
@@ -86,3 +89,9 @@ pub view SaveOrCancel(on.cancel) {
 }
 
 pub view KindTag(kind: Kind) { <span class="kind-tag tint-{kind.hue}">{kind.name}</span> }
+
+pub view StatusBadge(status: Status) {
+  <span class="badge" class.warning={status == :waiting} class.success={status == :ready}>
+    {wording.status(status)}
+  </span>
+}

@@ -6,4 +6,5 @@
 
   /* The copies stay in view while the couple works down the checklist. */
   .planner > .answer { position: sticky; top: 4.5rem; max-height: calc(100dvh - 5.5rem); overflow-y: auto }
+  .checkout { position: sticky; bottom: 0; padding: .5rem .25rem .25rem; background: var(--background) }
 }

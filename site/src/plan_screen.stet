@@ -1,5 +1,8 @@
 // The order form. A couple ticks errands on one side, and sees the copies for them on the other.
-import ../../src/errands
+import icons { Icon }
+import locale
+import router
+import ../../src/errands { OrderForm }
 import ../../src/kinds
 import ../../src/uses
 import ./checklist { Checklist }
@@ -36,8 +39,31 @@ view PlanScreen() at "/plan" in Shell {
       } else {
         <Timeline planned={@sheet.copies}/>
         <SavingTips sheet={@sheet}/>
-        <OrderLines planned={@sheet.copies}/>
+        <div class="stack checkout">
+          <OrderLines planned={@sheet.copies}/>
+          <ReviewButton sheet={@sheet}/>
+        </div>
       }
     </section>
+  </div>
+}
+
+view ReviewButton(sheet: OrderForm) {
+  live unfinished = sheet.rows.filter(row => row.problem is not none).map(row => row.name)
+
+  <div class="row">
+    if not @unfinished.is_empty() {
+      <small class="warning" role="status">
+        "Before you order, see to {locale.list(@unfinished)}."
+      </small>
+    }
+    <button
+      class="primary end"
+      disabled={not @unfinished.is_empty()}
+      on.click={router.push("/plan/review")}
+    >
+      "Review and order"
+      <Icon name={icons.arrow_right}/>
+    </button>
   </div>
 }

@@ -1,9 +1,11 @@
 // How amounts, days and the like are put into words, so that every screen says them alike.
 import locale
 import time { Date }
+import ../../share/bill
 import ../../share/certificates { Dollars, Handling }
 import ../../share/copies { Errand }
 import ../../src/choices { Problem }
+import ../../src/order { Status }
 
 pub fn money(amount: Dollars) -> Text { locale.money(amount, "USD") }
 
@@ -37,4 +39,15 @@ pub fn trip(errand: Errand, near: Date) -> Text {
     :returned(0) => "{out}, back the same day"
     :returned(_) => "{out}, back {short_date(errand.last_day(), near)}"
   }
+}
+
+pub fn lines(ordered: [bill.Line]) -> Text {
+  ordered.map(line => "{line.count} {line.kind.name}").join(", ")
+}
+
+pub table status(current: Status) -> Str {
+  :waiting   => "Being prepared"
+  :ready     => "Ready to collect"
+  :collected => "Collected"
+  :withdrawn => "Withdrawn"
 }

@@ -1,0 +1,94 @@
+// A couple's scenes with an order, through the page. orders.tests calls the server directly.
+import test_tabs { BrowserTab, css }
+import server/scenarios { wait }
+import ../share/certificates { Use }
+import ./account { joined }
+import ./errands { tick }
+import ./main { play }
+import ./orders { order_for }
+import ./uses { open_office }
+
+with scenarios, test_tabs
+
+fn fill_in(tab: BrowserTab) {
+  tab.type("One spouse's full name", "Ann Lee")
+  tab.type("The other's full name", "Sam Roy")
+  tab.type("Wedding date", "2027-02-14")
+}
+
+test "a couple reviews their order, submits it and finds it again" {
+  play(() => {
+    (office, ann) = (open_office(), joined("ann"))
+    _ = (tick(ann, office.visa, 9), tick(ann, office.passport, 20), tick(ann, office.bank, 22))
+    tab = ann.open_tab("/")
+    tab.click("Review and order")
+    fill_in(tab)
+    tab.type("Anything the clerk should know", "Lee was Li on the license.")
+    tab.click("Submit the order")
+
+    id = ann.send(Server.orders.mine())[0].id
+    expect tab.address() == "/orders/{id}" and tab.texts(css("h1")) == ["Ann Lee & Sam Roy"]
+    expect tab.texts(css(".facts dd"))
+      == ["Mar 9, 2027", "Feb 14, 2027", "Mar 1, 2027", "Lee was Li on the license."]
+    expect tab.texts(css(".lane strong")) == ["Visa", "Passport", "Bank"]
+    expect tab.texts(css(".total")) == ["3 copies for 3 errands $70.00"]
+
+    tab.click("Your orders")
+    expect tab.texts(css(".list a")) == ["2 Standard, 1 Apostille"]
+    expect tab.texts(css(".list small")) == ["Order {reference(id)} · first needed Mar 9, 2027"]
+    expect tab.is_visible("$70.00") and tab.is_visible("Being prepared")
+  })
+}
+
+test "the form says what's left to do before it can be ordered" {
+  play(() => {
+    (office, ann) = (open_office(), joined("ann"))
+    _ = (tick(ann, office.visa, 9), tick(ann, office.bank, -3))
+    tab = ann.open_tab("/plan")
+    expect tab.is_visible("Before you order, see to Bank.") and tab.is_disabled("Review and order")
+    tab.visit("/plan/review")
+    fill_in(tab)
+    tab.click("Submit the order")
+    expect tab.is_visible("Bank has a date that has passed.")
+    expect tab.value("One spouse's full name") == "Ann Lee"
+  })
+}
+
+test "a change that arrives during the review stops the first press" {
+  play(() => {
+    (office, ann) = (open_office(), joined("ann"))
+    _ = tick(ann, office.bank, 9)
+    tab = ann.open_tab("/plan/review")
+    fill_in(tab)
+    office.change_use(office.bank, Use { ..office.use(office.bank), kind_id: office.apostille })
+    wait(3s)
+    tab.click("Submit the order")
+    expect tab.has_text(css("body"), "changed") and ann.send(Server.orders.mine()).is_empty()
+    tab.click("Submit the order")
+    expect ann.send(Server.orders.mine())[0].total == 40
+  })
+}
+
+test "an order is placed once, whatever the network does" {
+  play(() => {
+    (office, ann) = (open_office(), joined("ann"))
+    _ = tick(ann, office.bank, 9)
+    tab = ann.open_tab("/plan/review")
+    fill_in(tab)
+    tab.set_network(each(:lost_request(1), :lost_reply(1), :repeat(5s)), only: "orders/submit")
+    tab.click("Submit the order")
+    wait(45s)
+    [placed] = ann.send(Server.orders.mine()) else panic("there should be just one")
+    expect tab.address() == "/orders/{placed.id}"
+  })
+}
+
+test "a stranger who has an order's address sees nothing of it" {
+  play(() => {
+    id = order_for(joined("ann"), "Ann", open_office().bank, 9)
+    tab = joined("bo").open_tab("/orders/{id}")
+    expect tab.is_visible("You have no order at this address.")
+    tab.visit("/orders")
+    expect tab.is_visible("You haven't ordered any certificates yet.")
+  })
+}
