@@ -61,6 +61,7 @@ fn set_up_users(name: Str) -> Customer {
     staff: [copy admin, copy clerk],  // They may see every user's data.
     staff_only: [
       "/_calls/people/*",
+      "/_calls/desk/*",
       "/_calls/kinds/add",
       "/_calls/kinds/update",
       "/_calls/kinds/remove",

@@ -21,7 +21,29 @@ pub fn first_date(planned: [PlannedCopy]) -> Date {
 
 pub type Status = waiting | ready | collected | withdrawn
 
-pub data Order { contents: Contents, status: Status = :waiting, status_since: Moment }
+pub type Mover = clerk | couple | nobody
+
+// A clerk can take each of their own steps back, in case it was the wrong order.
+pub table who_moves(from: Status, to: Status) -> Mover {
+  :waiting   | :ready                 => :clerk
+  :ready     | :waiting or :collected => :clerk
+  :collected | :ready                 => :clerk
+  :waiting   | :withdrawn             => :couple
+  _          | _                      => :nobody
+}
+
+// `moves` counts the changes of status, so that one that's made and taken back still shows.
+pub data Order {
+  contents: Contents,
+  status: Status = :waiting,
+  status_since: Moment,
+  moves: Int = 0,
+}
+
+// What someone has seen of an order when they decide to move it. The rest can't change.
+pub data Progress { key id: Text, status: Status, moves: Int }
+
+pub fn Order.progress(self, id: Str) -> Progress { Progress { id, status: @status, moves: @moves } }
 
 // What a couple says at the counter. It's from the random end of the order's id.
 pub fn reference(id: Str) -> Text { id[max(0, id.size - 6)..].upper_ascii() }

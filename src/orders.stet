@@ -11,7 +11,7 @@ import ./access
 import ./choices { Choice }
 import ./errands
 import ./office_day
-import ./order { Contents, Marriage, Order, Status }
+import ./order { Contents, Marriage, Order, Progress, Status }
 import ./state { State }
 
 // An order as a row of a list.
@@ -19,7 +19,7 @@ pub data Summary {
   key id: Text,
   reference: Text,
   couple: Text,
-  status: Status,
+  progress: Progress,
   first_needed: Date,
   lines: List<bill.Line>,
   total: Dollars,
@@ -32,7 +32,7 @@ pub fn Summary.new(id: Str, saved: Order) -> Summary {
     id,
     reference: order.reference(id),
     couple: saved.contents.marriage.couple(),
-    status: saved.status,
+    progress: saved.progress(id),
     first_needed: saved.contents.first_needed(),
     lines: bill.lines(saved.contents.copies),
     total: bill.total(saved.contents.copies),
@@ -79,6 +79,14 @@ export mutation submit(
   db.orders.insert(id, Private(tx.user_id, Order { contents, status_since: now }))
   errands.save(edit db, tx, [])
   id
+}
+
+// The caller has checked that this user may make the move.
+pub fn move(edit db: State, tx: Tx, id: Str, saved: Order, status: Status) -> Progress {
+  owner = db.orders.get(id)?.owner else panic("an order is never removed")
+  moved = Order { ..saved, status, status_since: tx.now, moves: saved.moves + 1 }
+  db.orders.put(id, Private(owner, moved))
+  moved.progress(id)
 }
 
 // Unlike the form's own preview, this refuses sooner than leave an errand out.

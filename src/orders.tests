@@ -34,7 +34,7 @@ test "an order has the copies that were planned, and empties the form" {
     expect order.contents.copies.map(it => it.errands.map(errand => errand.name).join(" "))
       == ["Bank Passport", "Visa"]
     expect order.summary.first_needed == march(4) and order.summary.total == 55
-    expect order.summary.status == :waiting and order.summary.couple == "Ann & Sam"
+    expect order.summary.progress.status == :waiting and order.summary.couple == "Ann & Sam"
     expect ann.send(Server.errands.mine()).rows.is_empty()
   })
 }

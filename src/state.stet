@@ -19,10 +19,13 @@ pub UseIndexes is store.Indexes<Text, Use> {
   fn add_keys(edit self, _id: Text, use: Use) { @kind.add(use.kind_id) }
 }
 
-pub data OrderIndexes { owner: store.Index<Text> }
+pub data OrderIndexes { owner: store.Index<Text>, status: store.Index<Text> }
 
 pub OrderIndexes is store.Indexes<Text, Private<Order>> {
-  fn add_keys(edit self, _id: Text, row: Private<Order>) { @owner.add(row.owner) }
+  fn add_keys(edit self, _id: Text, row: Private<Order>) {
+    @owner.add(row.owner)
+    @status.add(row.read_for_index(@status).status.name)
+  }
 }
 
 pub type State {
@@ -93,6 +96,21 @@ pub State is saved_state.Stored {
 
     kept_contents = tx.keeps_rule("nothing alters or removes a submitted order", is_unaltered)
     proved require kept_contents
+
+    moves_right = orders.all_changes(before.orders, (_, was, now) => {
+      (some(old_row), some(row)) = (was, now) else return true
+      match (opened(old_row).status, opened(row).status) {
+        (:waiting, :withdrawn) => row.owner == tx.user_id
+        (:withdrawn, _) | (_, :withdrawn) => false
+        else => is_clerk
+      }
+    })
+
+    kept_moves = tx.keeps_rule(
+      "only a clerk marks an order, and only its couple withdraws it, before it's ready",
+      moves_right,
+    )
+    proved require kept_moves
   }
 
   // These also hold for the rows that a release starts with.

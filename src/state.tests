@@ -18,12 +18,12 @@ fn order_row(owner: Str, status: Status = :waiting, kind: Kind = standard) -> Pr
   Private(owner, Order { contents, status, status_since: Moment.epoch() })
 }
 
-// Ann has an order that's waiting.
+// Ann has an order with each status, under that status's name.
 fn sample_state() -> State {
   var sample = State {}
   sample.kinds.insert("standard", standard)
   sample.uses.insert("passport", passport)
-  sample.orders.insert("1", order_row("ann"))
+  for status in Status.all { sample.orders.insert(status.name, order_row("ann", status)) }
   sample
 }
 
@@ -61,15 +61,27 @@ test "only its couple changes an order form" {
 }
 
 test "a new order is its sender's, and is waiting" {
-  expect is_allowed("bo", db => db.orders.put("2", order_row("bo")))
-  expect not is_allowed(each("ann", "clerk"), db => db.orders.put("2", order_row("bo")))
-  expect not is_allowed("bo", db => db.orders.put("2", order_row("bo", :ready)))
+  expect is_allowed("bo", db => db.orders.put("new", order_row("bo")))
+  expect not is_allowed(each("ann", "clerk"), db => db.orders.put("new", order_row("bo")))
+  expect not is_allowed("bo", db => db.orders.put("new", order_row("bo", :ready)))
 }
 
 test "nothing alters or removes a submitted order" {
   user_id = each("ann", "bo", "clerk")
   repriced = order_row("ann", kind: Kind { ..standard, fee: 99 })
-  expect not is_allowed(user_id, db => db.orders.put("1", repriced))
-  expect not is_allowed(user_id, db => db.orders.put("1", order_row("bo")))
-  expect not is_allowed(user_id, db => db.orders.remove("1"))
+  expect not is_allowed(user_id, db => db.orders.put("waiting", repriced))
+  expect not is_allowed(user_id, db => db.orders.put("waiting", order_row("bo")))
+  expect not is_allowed(user_id, db => db.orders.remove("waiting"))
+}
+
+fn may_move(user_id: Str, from: Status, to: Status) -> Bool {
+  is_allowed(user_id, db => db.orders.put(from.name, order_row("ann", to)))
+}
+
+test "only a clerk marks an order, and only its couple withdraws it, before it's ready" {
+  user_id = each("ann", "bo", "clerk")
+  expect may_move(user_id, :waiting, :ready) == (user_id == "clerk")
+  expect may_move(user_id, :ready, :collected) == (user_id == "clerk")
+  expect may_move(user_id, :waiting, :withdrawn) == (user_id == "ann")
+  expect not may_move(user_id, :ready, :withdrawn) and not may_move(user_id, :withdrawn, :waiting)
 }

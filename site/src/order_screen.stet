@@ -15,7 +15,7 @@ view OrderScreen(id: Text) at "/orders/{id}" in Shell {
   <header>
     <hgroup>
       <h1>{@summary.couple}</h1>
-      <p>"Order {@summary.reference} " <StatusBadge status={@summary.status}/></p>
+      <p>"Order {@summary.reference} " <StatusBadge status={@summary.progress.status}/></p>
     </hgroup>
   </header>
   <div class="beside">

@@ -27,6 +27,6 @@ view OrderRow(summary: Summary) {
       <small>"Order {summary.reference} · first needed {locale.date(summary.first_needed)}"</small>
     </div>
     <span class="number">{wording.money(summary.total)}</span>
-    <StatusBadge status={summary.status}/>
+    <StatusBadge status={summary.progress.status}/>
   </li>
 }
