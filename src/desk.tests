@@ -1,5 +1,7 @@
 import tasks
-import server/scenarios { TestClient }
+import test_tabs { css }
+import server/scenarios { TestClient, becomes_true, wait }
+import ../share/certificates { Name }
 import ./account { joined }
 import ./errands { tick }
 import ./main { play }
@@ -80,5 +82,61 @@ test "a couple can't see the desk, or mark their own order" {
     expect couples_in(ann, :waiting) fails e and e.kind is :forbidden
     expect ann.send(Server.desk.workload()) fails e and e.kind is :forbidden
     expect mark_as(ann, id, :ready) fails e and e.kind is :forbidden
+  })
+}
+
+// ## Through the page
+
+test "the desk shows what's waiting, what it comes to and how soon it's needed" with test_tabs {
+  play(() => {
+    (office, ann) = (open_office(), joined("ann"))
+    for (name, day) in [("Far", 10), ("Week", 9), ("Late", 1), ("Next", 3), ("Now", 2)] {
+      _ = order_for(ann, Name.of(name) else panic("that's a name"), office.bank, day)
+    }
+
+    mark_as(office.clerk, order_for(ann, "Done", office.bank, 4), :ready)
+    _ = (tick(ann, office.passport, 40), tick(ann, office.license, 41))
+    big = order_for(ann, "Big", office.visa, 60)
+    wait(24h)
+
+    tab = office.clerk.open_tab("/")
+    expect tab.texts(css(".stats dd")) == ["6", "4", "8"]
+    expect tab.texts(css("[role=tab]"))
+      == ["Waiting (6)", "Ready (1)", "Collected (0)", "Withdrawn (0)"]
+    expect tab.texts(css("tbody a"))
+      == ["Late & Sam", "Now & Sam", "Next & Sam", "Week & Sam", "Far & Sam", "Big & Sam"]
+    expect tab.texts(css(".needed")) == [
+      "Mar 1, 2027 Overdue",
+      "Mar 2, 2027 Today",
+      "Mar 3, 2027 Tomorrow",
+      "Mar 9, 2027 In 7 days",
+      "Mar 10, 2027",
+      "Apr 9, 2027",
+    ]
+
+    tab.type("Name or order number", order.reference(big))
+    expect becomes_true(3s, () => tab.texts(css(".lines")) == ["2 Standard, 1 Apostille"])
+    expect tab.texts(css(".to-pay")) == ["$70.00"]
+  })
+}
+
+test "a clerk marks an order ready, undoes that, and sees it through" with test_tabs {
+  play(() => {
+    (office, ann) = (open_office(), joined("ann"))
+    id = order_for(ann, "Ann", office.bank, 20)
+    (tab, anns_tab) = (office.clerk.open_tab("/desk"), ann.open_tab("/orders/{id}"))
+    expect not anns_tab.is_visible("Mark ready")
+    tab.click("Mark ready: Ann & Sam")
+    expect tab.is_visible("There are no orders here.")
+    tab.click("Undo")
+    tab.click("Mark ready: Ann & Sam")
+    expect becomes_true(5s, () => anns_tab.is_visible("Ready to collect"))
+
+    tab.click("Ready (1)")
+    tab.click("Ann & Sam")
+    tab.click("Mark collected: Ann & Sam")
+    expect progress_of(ann, id).status == :collected
+    tab.click("Not collected after all")
+    expect progress_of(ann, id).status == :ready
   })
 }

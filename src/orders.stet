@@ -1,5 +1,6 @@
 // Submitting an order, and reading it afterward.
 import calls { Seen }
+import fields
 import time { Date }
 import server/backend { Now, ServerZone, Tx, User }
 import server/private_rows { Private }
@@ -24,6 +25,8 @@ pub data Summary {
   lines: List<bill.Line>,
   total: Dollars,
 }
+
+pub Summary is fields.Fields
 
 pub data Details { summary: Summary, contents: Contents, status_since: Moment }
 

@@ -5,6 +5,7 @@ import site
 import ../../src/account
 import ./layout { Layout, Shell }
 import ./account_screen
+import ./desk_screen
 import ./list_screen
 import ./order_screen
 import ./orders_screen
@@ -20,7 +21,7 @@ view Home() at "/" in Shell {
   live is_clerk = await Server.account.is_clerk()
 
   task go_to_work {
-    if @is_clerk { router.replace("/list") } else { router.replace("/plan") }
+    if @is_clerk { router.replace("/desk") } else { router.replace("/plan") }
   }
 }
 

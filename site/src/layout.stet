@@ -41,6 +41,7 @@ pub view Shell(children: view()) in Layout {
       <a class="brand" href="/"><Icon name={icons.scroll_text}/>"Marriage Office"</a>
       <nav>
         if @is_clerk {
+          <NavLink section="desk"><Icon name={icons.inbox}/>"Desk"</NavLink>
           <NavLink section="list"><Icon name={icons.book_open}/>"The list"</NavLink>
           <NavLink section="people"><Icon name={icons.users}/>"People"</NavLink>
         }

@@ -1,14 +1,17 @@
 // One submitted order, for its couple or a clerk.
 import locale
 import time { Date }
+import ../../src/account
 import ../../src/order { Contents }
 import ../../src/orders
 import ./layout { Shell, StatusBadge }
+import ./marking { NextStepButton, StepBackButton }
 import ./order_lines { OrderLines }
 import ./timeline { Timeline }
 
 view OrderScreen(id: Text) at "/orders/{id}" in Shell {
   live details = await Server.orders.one(id)
+  live is_clerk = await Server.account.is_clerk()
   live summary = @details.summary
 
   <title>"Order {@summary.reference}"</title>
@@ -17,6 +20,12 @@ view OrderScreen(id: Text) at "/orders/{id}" in Shell {
       <h1>{@summary.couple}</h1>
       <p>"Order {@summary.reference} " <StatusBadge status={@summary.progress.status}/></p>
     </hgroup>
+    <div class="row">
+      if @is_clerk {
+        <StepBackButton progress={@summary.progress}/>
+        <NextStepButton summary={@summary} class="primary"/>
+      }
+    </div>
   </header>
   <div class="beside">
     <Timeline planned={@details.contents.copies}/>

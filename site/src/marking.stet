@@ -1,0 +1,63 @@
+// A clerk's buttons for moving an order along, and back.
+import calls { Seen }
+import widgets/toasts
+import ../../src/desk
+import ../../src/order { Progress, Status }
+import ../../src/orders { Summary }
+
+table next_step(status: Status) -> Status? {
+  :waiting => some(:ready)
+  :ready   => some(:collected)
+  else     => none
+}
+
+table step_back(status: Status) -> Status? {
+  :ready     => some(:waiting)
+  :collected => some(:ready)
+  else       => none
+}
+
+pub view NextStepButton(summary: Summary, ...button) {
+  live decision = calls.deciding_on(summary.progress)
+
+  if next_step(summary.progress.status) is some(status) {
+    <button
+      aria-label="Mark {status.name}: {summary.couple}"
+      disabled={mark.running_for(summary.id)}
+      on.click={mark(summary.id, summary.couple, @decision.seen, status)}
+      ...
+    >
+      "Mark {status.name}"
+    </button>
+  }
+}
+
+pub view StepBackButton(progress: Progress) {
+  live decision = calls.deciding_on(progress)
+
+  if step_back(progress.status) is some(status) {
+    <button class="ghost" on.click={_ = await Server.desk.mark(@decision.seen, status)}>
+      "Not {progress.status.name} after all"
+    </button>
+  }
+}
+
+// These are outside the button's view, since that leaves the tray along with its order.
+action mark(id: Text, couple: Text, seen: Seen<Progress>, status: Status) {
+  skip if running for id
+
+  marked = await Server.desk.mark(seen, status)
+  offer_undo(couple, marked, seen.value.status)
+}
+
+action offer_undo(couple: Text, marked: Progress, previous: Status) {
+  overlap if running
+
+  if await toasts.show_with_button(
+    "Marked {marked.status.name}: {couple}",
+    "Undo",
+    kind: :success,
+  ) {
+    _ = await Server.desk.mark(Seen.of(marked), previous)
+  }
+}
