@@ -31,4 +31,13 @@ pub fn order(db: State, user: User, id: Str) -> Order {
   stored.read(private_rows.read_as(reader)) else fail no_such_order()
 }
 
+pub fn owns_order(db: State, user: User, id: Str) -> Bool { db.orders.get(id)?.owner == user.id }
+
+// For what a clerk can't do on a couple's behalf.
+pub fn own_order(db: State, user: User, id: Str) -> Order {
+  found = order(db, user, id)
+  if not owns_order(db, user, id) { fail calls.forbidden("Only the couple can do that.") }
+  found
+}
+
 fn no_such_order() -> calls.CallError { calls.not_found("You have no order at this address.") }

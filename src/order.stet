@@ -2,6 +2,7 @@
 import time { Date }
 import ../share/certificates { Name, Note }
 import ../share/copies { PlannedCopy }
+import ./choices { Choice }
 
 // What the clerk needs to find the record.
 pub data Marriage { first_spouse: Name, second_spouse: Name, wedding_date: Date, note: Note = "" }
@@ -9,9 +10,13 @@ pub data Marriage { first_spouse: Name, second_spouse: Name, wedding_date: Date,
 pub fn Marriage.couple(self) -> Text { "{@first_spouse.trim()} & {@second_spouse.trim()}" }
 
 // What the couple submitted. The copies hold their own names, kinds, fees and days, so nothing
-// here is ever looked up in the clerk's list.
-pub data Contents { marriage: Marriage, copies: List<PlannedCopy>, submitted_at: Moment }
-  where not copies.is_empty()
+// here is ever looked up in the clerk's list. `chosen` is the form as it was, for starting over.
+pub data Contents {
+  marriage: Marriage,
+  copies: List<PlannedCopy>,
+  chosen: List<Choice>,
+  submitted_at: Moment,
+} where not copies.is_empty()
 
 pub fn Contents.first_needed(self) -> Date { first_date(@copies) }
 

@@ -1,8 +1,10 @@
 // A couple's scenes with an order, through the page. orders.tests calls the server directly.
+import calls { Seen }
 import test_tabs { BrowserTab, css }
 import server/scenarios { wait }
 import ../share/certificates { Use }
 import ./account { joined }
+import ./desk { mark_as, progress_of }
 import ./errands { tick }
 import ./main { play }
 import ./orders { order_for }
@@ -90,5 +92,36 @@ test "a stranger who has an order's address sees nothing of it" {
     expect tab.is_visible("You have no order at this address.")
     tab.visit("/orders")
     expect tab.is_visible("You haven't ordered any certificates yet.")
+  })
+}
+
+test "a couple withdraws an order, and starts over from its errands" {
+  play(() => {
+    (office, ann) = (open_office(), joined("ann"))
+    _ = tick(ann, office.license, 4)
+    id = order_for(ann, "Ann", office.bank, 20)
+    _ = tick(ann, office.passport, 30)
+    tab = ann.open_tab("/orders/{id}")
+    tab.click("Withdraw the order")
+    tab.click("Withdraw")
+    expect tab.is_visible("You withdrew this order on Mar 1, 2027.")
+    tab.click("Put its errands back on the form")
+    ann.send(Server.orders.plan_again(id))
+    expect tab.texts(css(".lane strong")) == ["License", "Bank", "Passport"]
+    expect ann.send(Server.errands.mine()).rows.size == 3
+  })
+}
+
+test "a couple whose order is ready is told what to ask for and what to pay" {
+  play(() => {
+    (office, ann) = (open_office(), joined("ann"))
+    id = order_for(ann, "Ann", office.visa, 20)
+    mark_as(office.clerk, id, :ready)
+    tab = ann.open_tab("/orders/{id}")
+    expect tab.texts(css(".news p"))
+      == ["Your order is ready. Ask for {reference(id)} at the counter, where you'll pay $40.00."]
+    expect not tab.is_visible("Withdraw the order")
+    expect ann.send(Server.orders.withdraw(Seen.of(progress_of(ann, id)))) fails e
+      and e.message == "The office has already made your copies, so please ask at the counter."
   })
 }

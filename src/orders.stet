@@ -1,4 +1,4 @@
-// Submitting an order, and reading it afterward.
+// Submitting an order, reading it afterward, and withdrawing it.
 import calls { Seen }
 import fields
 import time { Date }
@@ -28,7 +28,14 @@ pub data Summary {
 
 pub Summary is fields.Fields
 
-pub data Details { summary: Summary, contents: Contents, status_since: Moment }
+pub data Details {
+  summary: Summary,
+  marriage: Marriage,
+  copies: List<PlannedCopy>,
+  submitted_at: Moment,
+  status_since: Moment,
+  is_own: Bool,
+}
 
 pub fn Summary.new(id: Str, saved: Order) -> Summary {
   Summary {
@@ -52,8 +59,11 @@ export query one(user: User, db: State, id: Text) -> Details {
   saved = access.order(db, user, id)
   Details {
     summary: Summary(id, saved),
-    contents: saved.contents,
+    marriage: saved.contents.marriage,
+    copies: saved.contents.copies,
+    submitted_at: saved.contents.submitted_at,
     status_since: saved.status_since,
+    is_own: access.owns_order(db, user, id),
   }
 }
 
@@ -68,7 +78,8 @@ export mutation submit(
   seen: Seen<List<PlannedCopy>>,
   marriage: Marriage,
 ) -> Text {
-  planned = plan_in_full(db, access.own_choices(db, user), office_day.today(zone, now))
+  chosen = access.own_choices(db, user)
+  planned = plan_in_full(db, chosen, office_day.today(zone, now))
   seen.check_unchanged(
     planned,
     message: "Your copies or their fees have changed. Please look again.",
@@ -78,10 +89,34 @@ export mutation submit(
   }
 
   id = tx.new_id()
-  contents = Contents { marriage, copies: planned, submitted_at: now }
+  contents = Contents { marriage, copies: planned, chosen, submitted_at: now }
   db.orders.insert(id, Private(tx.user_id, Order { contents, status_since: now }))
   errands.save(edit db, tx, [])
   id
+}
+
+export mutation withdraw(user: User, edit db: State, edit tx: Tx, seen: Seen<Progress>) {
+  id = seen.value.id
+  saved = access.own_order(db, user, id)
+  if saved.status == :withdrawn { return }
+  if order.who_moves(saved.status, :withdrawn) != :couple {
+    fail calls.invalid("The office has already made your copies, so please ask at the counter.")
+  }
+
+  seen.check_unchanged(saved.progress(id))
+  _ = move(edit db, tx, id, saved, :withdrawn)
+}
+
+// Adds a withdrawn order's errands to the form, apart from any that are there already.
+export mutation plan_again(user: User, edit db: State, edit tx: Tx, id: Text) {
+  saved = access.own_order(db, user, id)
+  if saved.status != :withdrawn {
+    fail calls.invalid("Withdraw this order first, so that you don't order its copies twice.")
+  }
+
+  chosen = access.own_choices(db, user)
+  missing = saved.contents.chosen.filter(choice => not chosen.any(it => it.id == choice.id))
+  errands.save(edit db, tx, chosen + missing)
 }
 
 // The caller has checked that this user may make the move.

@@ -4,6 +4,7 @@ import server/scenarios { TestClient, anonymous, kill, start, wait }
 import ../share/certificates { KindDetails, Name, Use }
 import ../share/planner { march }
 import ./account { joined }
+import ./desk { mark_as, progress_of }
 import ./errands { tick }
 import ./main { play }
 import ./uses { open_office }
@@ -31,7 +32,7 @@ test "an order has the copies that were planned, and empties the form" {
     (office, ann) = (open_office(), joined("ann"))
     _ = (tick(ann, office.passport, 20), tick(ann, office.visa, 9), tick(ann, office.bank, 4))
     order = ann.send(Server.orders.one(ann.send(submission(ann))))
-    expect order.contents.copies.map(it => it.errands.map(errand => errand.name).join(" "))
+    expect order.copies.map(it => it.errands.map(errand => errand.name).join(" "))
       == ["Bank Passport", "Visa"]
     expect order.summary.first_needed == march(4) and order.summary.total == 55
     expect order.summary.progress.status == :waiting and order.summary.couple == "Ann & Sam"
@@ -60,7 +61,7 @@ test "nothing that the clerk does to the list alters an order, and nor does a re
     kill()
     start([])
     expect ann.send(Server.orders.one(id)) == submitted
-    expect office.clerk.send(Server.orders.one(id)).contents == submitted.contents
+    expect office.clerk.send(Server.orders.one(id)).copies == submitted.copies
   })
 }
 
@@ -149,5 +150,40 @@ test "a couple sees only their own orders, newest first" {
     expect ann.send(Server.orders.mine()).map(it => it.id) == [second, first]
     expect bo.send(Server.orders.one(first)) fails e and e.kind is :not_found
     expect anonymous().send(Server.orders.one(first)) fails e and e.kind is :signed_out
+  })
+}
+
+test "only its couple can withdraw an order or start over from it" {
+  play(() => {
+    (office, ann, bo) = (open_office(), joined("ann"), joined("bo"))
+    id = order_for(ann, "Ann", office.bank, 2)
+    withdrawing = Server.orders.withdraw(Seen.of(progress_of(ann, id)))
+    expect bo.send(withdrawing) fails e and e.kind is :not_found
+    expect office.clerk.send(withdrawing) fails e and e.kind is :forbidden
+    expect ann.send(Server.orders.plan_again(id)) fails e and e.message.starts_with("Withdraw this")
+
+    ann.send(withdrawing)
+    expect bo.send(Server.orders.plan_again(id)) fails e and e.kind is :not_found
+    expect office.clerk.send(Server.orders.plan_again(id)) fails e and e.kind is :forbidden
+    expect mark_as(office.clerk, id, :ready) fails e
+      and e.message == "The couple has withdrawn this order."
+  })
+}
+
+test "if an order is withdrawn just as it's marked ready, only one of the two happens" {
+  play(() => {
+    (office, ann) = (open_office(), joined("ann"))
+    id = order_for(ann, "Ann", office.bank, 2)
+    seen = Seen.of(progress_of(ann, id))
+    replies = simulate(only: [], () => tasks.map_index(2, i => {
+      if i == 0 {
+        ann.post_call(Server.orders.withdraw(seen))
+      } else {
+        office.clerk.post_call(Server.desk.mark(seen, :ready))
+      }
+    }))
+
+    is_withdrawn = progress_of(ann, id).status == :withdrawn
+    expect replies.map(reply => reply.status() == 200) == [is_withdrawn, not is_withdrawn]
   })
 }

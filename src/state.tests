@@ -12,6 +12,7 @@ fn order_row(owner: Str, status: Status = :waiting, kind: Kind = standard) -> Pr
   contents = Contents {
     marriage: marriage_of("Ann"),
     copies: [planned],
+    chosen: [],
     submitted_at: Moment.epoch(),
   }
 

@@ -1,12 +1,12 @@
 // One submitted order, for its couple or a clerk.
+import icons { Icon }
 import locale
-import time { Date }
 import ../../src/account
-import ../../src/order { Contents }
-import ../../src/orders
+import ../../src/orders { Details }
 import ./layout { Shell, StatusBadge }
 import ./marking { NextStepButton, StepBackButton }
 import ./order_lines { OrderLines }
+import ./order_news { OrderNews }
 import ./timeline { Timeline }
 
 view OrderScreen(id: Text) at "/orders/{id}" in Shell {
@@ -20,33 +20,35 @@ view OrderScreen(id: Text) at "/orders/{id}" in Shell {
       <h1>{@summary.couple}</h1>
       <p>"Order {@summary.reference} " <StatusBadge status={@summary.progress.status}/></p>
     </hgroup>
-    <div class="row">
+    <div class="row actions">
+      <button class="ghost" on.click={Window.print()}><Icon name={icons.printer}/>"Print"</button>
       if @is_clerk {
         <StepBackButton progress={@summary.progress}/>
         <NextStepButton summary={@summary} class="primary"/>
       }
     </div>
   </header>
+  if @details.is_own { <OrderNews details={@details}/> }
   <div class="beside">
-    <Timeline planned={@details.contents.copies}/>
+    <Timeline planned={@details.copies}/>
     <aside class="card stack">
-      <OrderLines planned={@details.contents.copies}/>
-      <Facts contents={@details.contents} first_needed={@summary.first_needed}/>
+      <OrderLines planned={@details.copies}/>
+      <Facts details={@details}/>
     </aside>
   </div>
 }
 
-view Facts(contents: Contents, first_needed: Date) {
+view Facts(details: Details) {
   <dl class="facts">
     <dt>"First needed"</dt>
-    <dd>{locale.date(first_needed)}</dd>
+    <dd>{locale.date(details.summary.first_needed)}</dd>
     <dt>"Wedding date"</dt>
-    <dd>{locale.date(contents.marriage.wedding_date)}</dd>
+    <dd>{locale.date(details.marriage.wedding_date)}</dd>
     <dt>"Submitted"</dt>
-    <dd>{locale.moment_date(contents.submitted_at)}</dd>
-    if not contents.marriage.note.is_blank() {
+    <dd>{locale.moment_date(details.submitted_at)}</dd>
+    if not details.marriage.note.is_blank() {
       <dt>"Note"</dt>
-      <dd>{contents.marriage.note}</dd>
+      <dd>{details.marriage.note}</dd>
     }
   </dl>
 }
