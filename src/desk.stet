@@ -8,6 +8,7 @@ import ./access
 import ./office_day
 import ./order { Progress, Status }
 import ./orders { Summary }
+import ./ready_mail
 import ./state { State }
 
 pub data Tray { status: Status, count: Int }
@@ -60,5 +61,6 @@ export mutation mark(
     fail calls.invalid("An order that's {saved.status.name} can't be marked {status.name}.")
   }
 
+  ready_mail.note_move(edit tx, id, saved.status, status)
   orders.move(edit db, tx, id, saved, status)
 }

@@ -8,6 +8,7 @@ import ./errands
 import ./kinds
 import ./orders
 import ./people
+import ./ready_mail
 import ./reset
 import ./state { database }
 import ./typical_list
@@ -34,6 +35,7 @@ pub fn add(edit router: backend.Router) {
   backend.add_sign_out(edit router, database)
   router.background(() => account_mail.send_codes(database))
   router.background(() => account_mail.send_links(database))
+  router.background(() => ready_mail.send_all())
 }
 
 // Says who sent each request.

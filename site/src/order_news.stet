@@ -33,7 +33,7 @@ pub view OrderNews(details: Details) {
   <div class="news" class.ready={@summary.progress.status == :ready} role="status">
     match @summary.progress.status {
       :waiting => {
-        <p>"The office has your order. This page will say when it's ready."</p>
+        <p>"The office has your order. We'll email you when it's ready."</p>
         <button on.click={await withdraw()}>"Withdraw the order"</button>
       }
       :ready => <p>

@@ -1,0 +1,41 @@
+import server/scenarios { checkpoint, kill, last_as_reply, start, wait }
+import ./account { joined }
+import ./desk { mark_as }
+import ./main { play }
+import ./orders { order_for }
+import ./uses { open_office }
+
+with scenarios
+
+test "a couple is mailed once when their order is ready, even across a restart" {
+  play(() => {
+    (office, ann, _) = (open_office(), joined("ann"), joined("bo"))
+    (id, since) = (order_for(ann, "Ann", office.visa, 9), checkpoint())
+    mark_as(office.clerk, id, :ready)
+    kill()
+    start([])
+    wait(2m)
+    mark_as(office.clerk, id, :collected)
+    mark_as(office.clerk, id, :ready)
+    wait(2m)
+
+    expect since.outgoing_calls("MAIL bo@example.com").is_empty()
+    sent = since.outgoing_calls("MAIL ann@example.com")
+    expect sent.size == 1
+    body = copy last_as_reply(sent).body
+    expect body.contains("Ask for {order.reference(id)}") and not body.contains("Visa")
+    expect body.contains("https://app.example/orders/{id}")
+  })
+}
+
+test "no mail goes out if the clerk takes it back within a minute" {
+  play(() => {
+    office = open_office()
+    (id, since) = (order_for(joined("ann"), "Ann", office.visa, 9), checkpoint())
+    mark_as(office.clerk, id, :ready)
+    wait(50s)
+    mark_as(office.clerk, id, :waiting)
+    wait(10m)
+    expect since.outgoing_calls("MAIL ann@example.com").is_empty()
+  })
+}
