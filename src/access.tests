@@ -1,14 +1,17 @@
+import calls { Seen }
 import server/access_test { Customer }
 import server/scenarios { TestClient, anonymous }
 import server/two_worlds
 import ../share/certificates { KindDetails, Name, Use }
 import ./account { joined, signed_in }
+import ./desk { progress_of }
 import ./errands { tick }
 import ./main { play }
-import ./orders { order_for }
+import ./orders { order_for, submission }
 import ./people { invited }
 import ./kinds
-import ./uses
+import ./typical_list
+import ./uses { open_office }
 
 // This fails if a user can see or change what's another's, or use what's only for staff. It finds
 // each export by itself. What the app means to share is listed here.
@@ -30,14 +33,46 @@ test "each route keeps users apart" with scenarios {
 test "only staff can tell what a member's email address is" with scenarios {
   set_time_limit(5m)
   two_worlds.run(play, worlds => {
-    (admin, (bo, _)) = (signed_in("admin"), invited("bo"))
+    (office, admin, (bo, _)) = (open_office(), signed_in("admin"), invited("bo"))
     _ = worlds.secretly_either(
       owner: admin,
       outsiders: [bo, anonymous()],
       () => admin.post_call(Server.people.invite("Ann", "ann@example.com", :couple)),
       () => admin.post_call(Server.people.invite("Ann", "amy@example.com", :couple)),
     )
+    try_the_rest(bo, office.bank)
   })
+}
+
+test "another couple can't tell that Ann has ordered" with scenarios {
+  set_time_limit(5m)
+  two_worlds.run(play, worlds => {
+    (office, ann, bo) = (open_office(), joined("ann"), joined("bo"))
+    _ = tick(ann, office.visa, 9)
+    submitting = submission(ann)
+    _ = worlds.secretly(owner: ann, outsiders: [bo, anonymous()], () => ann.post_call(submitting))
+    try_the_rest(bo, office.bank)
+  })
+}
+
+test "not even a clerk can tell what's on Ann's form" with scenarios {
+  set_time_limit(5m)
+  two_worlds.run(play, worlds => {
+    (office, ann, bo) = (open_office(), joined("ann"), joined("bo"))
+    ticking = Server.errands.set_ticked(office.visa, true)
+    _ = worlds.secretly(owner: ann, outsiders: [office.clerk, bo], () => ann.post_call(ticking))
+    for outsider in [copy office.clerk, bo] { try_the_rest(outsider, office.bank) }
+  })
+}
+
+// two_worlds can't make up these calls by itself, so an outsider sends each of them here.
+fn try_the_rest(outsider: TestClient, use_id: Str) {
+  withdrawn = order_for(outsider, "Bo", use_id, 9)
+  outsider.send(Server.orders.withdraw(Seen.of(progress_of(outsider, withdrawn))))
+  outsider.send(Server.orders.plan_again(withdrawn))
+  waiting = progress_of(outsider, order_for(outsider, "Bo", use_id, 9))
+  _ = outsider.post_call(Server.desk.mark(Seen.of(waiting), :ready))
+  _ = outsider.post_call(Server.typical_list.load())
 }
 
 // List what a lower role may use after `except`, so that a route that's added later is refused too.
@@ -53,9 +88,7 @@ fn set_up_users(name: Str) -> Customer {
   expect signed_out.post("/_calls/sign_out", "").status() == 204
   ((clerk, _), (leaver, leaver_id)) =
     (invited("clerk-{name}", :clerk), invited("left-{name}", :clerk))
-  use_id = listed_use(admin, name)
-  _ = order_for(user, Name.of(name) else panic("that's a name"), use_id, 5)
-  _ = tick(user, use_id, 5)
+  place_orders(user, Name.of(name) else panic("that's a name"), listed_use(admin, name))
   Customer {
     people: [user],
     staff: [copy admin, copy clerk],  // They may see every user's data.
@@ -73,6 +106,15 @@ fn set_up_users(name: Str) -> Customer {
     refused: [(signed_out, "/_calls/account/my_name"), (clerk, only_for_admins)],
     leavers: [(leaver, admin.new_call(Server.people.set_disabled(leaver_id, true)))],
   }
+}
+
+// Leaves the couple with a withdrawn order, a waiting one, and errands on their form.
+fn place_orders(couple: TestClient, name: Name, use_id: Str) {
+  withdrawn = order_for(couple, name, use_id, 5)
+  _ = order_for(couple, name, use_id, 6)
+  couple.send(Server.orders.withdraw(Seen.of(progress_of(couple, withdrawn))))
+  couple.send(Server.orders.plan_again(withdrawn))
+  couple.send(Server.errands.add_another(use_id))
 }
 
 // Both users share a server, so each gets a use of their own. Its name mustn't look like theirs.
