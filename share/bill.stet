@@ -6,7 +6,7 @@ pub data Line { kind: Kind, count: Int }
 
 pub fn Line.amount(self) -> Dollars { Dollars(@kind.fee) * @count }
 
-// Gives a line for each kind, in the order of the clerk's list.
+// Gives a line for each kind. Going by their ids puts them in the order of the clerk's list.
 pub fn lines(planned: [PlannedCopy]) -> List<Line> {
   var kinds = List<Kind>()
   for it in planned {

@@ -41,10 +41,26 @@ pub fn Choice.title(self, db: State) -> Text {
 }
 
 pub fn Choice.as_errand(self, db: State, today: Date) -> Errand fails Problem {
+  claim if succeeds { is_errand_for(result, self, db) and today <= result.date }
+
   use = @use(db) else fail Problem.not_offered
   kind = db.kinds.get(use.kind_id) else fail Problem.not_offered
   date = @date else fail Problem.no_date
   if date < today { fail Problem.date_passed }
   if date > last_allowed(today) { fail Problem.too_far_ahead }
   Errand { id: @id, name: @title(db), kind, date, handling: use.handling }
+}
+
+// The errand has the couple's date, and the kind and the handling that its use has on the list.
+pub spec fn is_errand_for(errand: Errand, choice: Choice, db: State) -> Bool {
+  required = match choice.reason {
+    :listed(use_id, _) => db.uses.row(use_id)
+    :own(use) => some(use)
+  }
+
+  errand.id == choice.id
+    and choice.date == errand.date
+    and required is some(use)
+    and db.kinds.row(use.kind_id) == errand.kind
+    and errand.handling == use.handling
 }

@@ -6,7 +6,7 @@ import server/backend { Now, ServerZone, Tx, User }
 import server/private_rows { Private }
 import ../share/bill
 import ../share/certificates { Dollars }
-import ../share/copies { PlannedCopy }
+import ../share/copies { Errand, PlannedCopy }
 import ../share/planner
 import ./access
 import ./choices { Choice }
@@ -78,8 +78,10 @@ export mutation submit(
   seen: Seen<List<PlannedCopy>>,
   marriage: Marriage,
 ) -> Text {
+  claim if succeeds { db.orders.row(result) is some(row) and state.copies_in(row) == seen.value }
+
   chosen = access.own_choices(db, user)
-  planned = plan_in_full(db, chosen, office_day.today(zone, now))
+  planned = planner.plan(all_errands(db, chosen, office_day.today(zone, now)))
   seen.check_unchanged(
     planned,
     message: "Your copies or their fees have changed. Please look again.",
@@ -128,14 +130,24 @@ pub fn move(edit db: State, tx: Tx, id: Str, saved: Order, status: Status) -> Pr
 }
 
 // Unlike the form's own preview, this refuses sooner than leave an errand out.
-fn plan_in_full(db: State, chosen: [Choice], today: Date) -> List<PlannedCopy> {
+fn all_errands(db: State, chosen: [Choice], today: Date) -> List<Errand> {
+  claim if succeeds {
+    result.size == chosen.size > 0
+      and every i, choice in chosen { choices.is_errand_for(result[i], choice, db) }
+  }
+
   if chosen.is_empty() {
     fail calls.invalid("There are no errands on your form. If you've ordered, see Your orders.")
   }
 
-  planner.plan(chosen.map(choice => choice.as_errand(db, today) catch problem {
-    fail calls.invalid("{choice.title(db)} {refusal(problem)}.")
-  }))
+  var found = List<Errand>()
+  for choice in chosen {
+    found.push(choice.as_errand(db, today)) catch problem {
+      fail calls.invalid("{choice.title(db)} {refusal(problem)}.")
+    }
+  }
+
+  found
 }
 
 table refusal(problem: choices.Problem) -> Str {

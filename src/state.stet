@@ -5,6 +5,7 @@ import server/private_rows { Private }
 import server/saved_state
 import server/store
 import ../share/certificates { Kind, Use }
+import ../share/copies { PlannedCopy }
 import ./choices { Choice }
 import ./order { Order }
 import ./roles { Role }
@@ -125,6 +126,9 @@ pub State is saved_state.Stored {
     proved require kept_kinds
   }
 }
+
+// For claims, which never run and so can't give anything away.
+pub spec fn copies_in(row: Private<Order>) -> [PlannedCopy] { opened(row).contents.copies }
 
 fn opened(row: Private<Order>) -> Order {
   row.read(private_rows.read_as(row.owner)) else panic("its owner can read a row")

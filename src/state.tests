@@ -1,6 +1,5 @@
 // These tests break each rule in `State.rules` on purpose. The mutations never do, so nothing else
 // would notice if a rule were weakened or removed.
-import ../share/copies { PlannedCopy }
 import ../share/planner { errand, standard }
 import ./order { Contents, Status }
 import ./orders { marriage_of }

@@ -58,6 +58,7 @@ action offer_undo(couple: Text, marked: Progress, previous: Status) {
     "Undo",
     kind: :success,
   ) {
+    // allow(unchecked-edit): This is what the clerk just saved, and any later move refuses it.
     _ = await Server.desk.mark(Seen.of(marked), previous)
   }
 }
