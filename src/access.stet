@@ -31,12 +31,10 @@ pub fn order(db: State, user: User, id: Str) -> Order {
   stored.read(private_rows.read_as(reader)) else fail no_such_order()
 }
 
-pub fn owns_order(db: State, user: User, id: Str) -> Bool { db.orders.get(id)?.owner == user.id }
-
 // For what a clerk can't do on a couple's behalf.
 pub fn own_order(db: State, user: User, id: Str) -> Order {
   found = order(db, user, id)
-  if not owns_order(db, user, id) { fail calls.forbidden("Only the couple can do that.") }
+  if db.orders.get(id)?.owner != user.id { fail calls.forbidden("Only the couple can do that.") }
   found
 }
 

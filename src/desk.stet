@@ -7,7 +7,7 @@ import server/backend { Now, ServerZone, Staff, Tx, User }
 import ./access
 import ./office_day
 import ./order { Progress, Status }
-import ./orders { Summary }
+import ./orders { Details, Summary }
 import ./ready_mail
 import ./state { State }
 
@@ -38,6 +38,10 @@ export query list(clerk: Staff, db: State, status: Status, query: Query) -> Serv
   found.sort_by(it => (it.first_needed.day_number(), it.id[..]))
   if query.order("first_needed").is_descending { found.reverse() }
   query.page_of(found)
+}
+
+export query one(clerk: Staff, db: State, id: Text) -> Details {
+  Details(id, access.order(db, User.of_staff(clerk), id))
 }
 
 fn in_tray(db: State, clerk: Staff, status: Status) -> List<Summary> {

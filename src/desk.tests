@@ -11,12 +11,16 @@ import ./uses { open_office }
 
 with scenarios
 
-pub fn progress_of(reader: TestClient, id: Str) -> Progress {
-  reader.send(Server.orders.one(id)).summary.progress
+pub fn progress_of(couple: TestClient, id: Str) -> Progress {
+  couple.send(Server.orders.one(id)).summary.progress
+}
+
+fn on_desk(clerk: TestClient, id: Str) -> Seen<Progress> {
+  Seen.of(clerk.send(Server.desk.one(id)).summary.progress)
 }
 
 pub fn mark_as(clerk: TestClient, id: Str, status: Status) {
-  _ = clerk.send(Server.desk.mark(Seen.of(progress_of(clerk, id)), status))
+  _ = clerk.send(Server.desk.mark(on_desk(clerk, id), status))
 }
 
 fn couples_in(clerk: TestClient, status: Status, query: Query = Query {}) -> List<Text> {
@@ -57,7 +61,7 @@ test "of two clerks who mark one order at once, the second is told" {
     office = open_office()
     id = order_for(joined("ann"), "Ann", office.bank, 20)
     clerks = [copy office.clerk, invited("cy", :clerk).0]
-    marking = Server.desk.mark(Seen.of(progress_of(office.clerk, id)), :ready)
+    marking = Server.desk.mark(on_desk(office.clerk, id), :ready)
     replies = simulate(only: [], () => tasks.map_index(2, i => clerks[i].post_call(marking)))
     expect replies.count(reply => reply.status() == 200) == 1
     expect replies.count(reply => reply.contains("Another clerk has just marked this order.")) == 1
@@ -68,7 +72,7 @@ test "a late press doesn't mark an order that has been sent back since" {
   play(() => {
     office = open_office()
     id = order_for(joined("ann"), "Ann", office.bank, 20)
-    late = Server.desk.mark(Seen.of(progress_of(office.clerk, id)), :ready)
+    late = Server.desk.mark(on_desk(office.clerk, id), :ready)
     mark_as(office.clerk, id, :ready)
     mark_as(office.clerk, id, :waiting)
     expect office.clerk.send(late) fails e and e.code == "changed_elsewhere"
@@ -81,7 +85,9 @@ test "a couple can't see the desk, or mark their own order" {
     id = order_for(ann, "Ann", open_office().bank, 20)
     expect couples_in(ann, :waiting) fails e and e.kind is :forbidden
     expect ann.send(Server.desk.workload()) fails e and e.kind is :forbidden
-    expect mark_as(ann, id, :ready) fails e and e.kind is :forbidden
+    expect on_desk(ann, id) fails e and e.kind is :forbidden
+    expect ann.send(Server.desk.mark(Seen.of(progress_of(ann, id)), :ready)) fails e
+      and e.kind is :forbidden
   })
 }
 

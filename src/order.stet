@@ -13,6 +13,7 @@ pub fn Marriage.couple(self) -> Text { "{@first_spouse.trim()} & {@second_spouse
 // here is ever looked up in the clerk's list. `chosen` is the form as it was, for starting over.
 pub data Contents {
   marriage: Marriage,
+  email: Text,
   copies: List<PlannedCopy>,
   chosen: List<Choice>,
   submitted_at: Moment,

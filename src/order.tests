@@ -30,8 +30,13 @@ test "a couple reviews their order, submits it and finds it again" {
 
     id = ann.send(Server.orders.mine())[0].id
     expect tab.address() == "/orders/{id}" and tab.texts(css("h1")) == ["Ann Lee & Sam Roy"]
-    expect tab.texts(css(".facts dd"))
-      == ["Mar 9, 2027", "Feb 14, 2027", "Mar 1, 2027", "Lee was Li on the license."]
+    expect tab.texts(css(".facts dd")) == [
+      "Mar 9, 2027",
+      "Feb 14, 2027",
+      "Mar 1, 2027",
+      "ann@example.com",
+      "Lee was Li on the license.",
+    ]
     expect tab.texts(css(".lane strong")) == ["Visa", "Passport", "Bank"]
     expect tab.texts(css(".total")) == ["3 copies for 3 errands $70.00"]
 

@@ -31,10 +31,10 @@ pub Summary is fields.Fields
 pub data Details {
   summary: Summary,
   marriage: Marriage,
+  email: Text,
   copies: List<PlannedCopy>,
   submitted_at: Moment,
   status_since: Moment,
-  is_own: Bool,
 }
 
 pub fn Summary.new(id: Str, saved: Order) -> Summary {
@@ -49,6 +49,18 @@ pub fn Summary.new(id: Str, saved: Order) -> Summary {
   }
 }
 
+pub fn Details.new(id: Str, saved: Order) -> Details {
+  Contents { marriage, email, copies, submitted_at, .. } = saved.contents
+  Details {
+    summary: Summary(id, saved),
+    marriage,
+    email,
+    copies,
+    submitted_at,
+    status_since: saved.status_since,
+  }
+}
+
 // Gives the newest first.
 export query mine(user: User, db: State) -> List<Summary> {
   ids = db.orders.all_with_key(it => it.owner, user.id).reversed().keys()
@@ -56,15 +68,7 @@ export query mine(user: User, db: State) -> List<Summary> {
 }
 
 export query one(user: User, db: State, id: Text) -> Details {
-  saved = access.order(db, user, id)
-  Details {
-    summary: Summary(id, saved),
-    marriage: saved.contents.marriage,
-    copies: saved.contents.copies,
-    submitted_at: saved.contents.submitted_at,
-    status_since: saved.status_since,
-    is_own: access.owns_order(db, user, id),
-  }
+  Details(id, access.own_order(db, user, id))
 }
 
 // Turns the couple's form into an order, empties the form, and returns the order's id.
@@ -78,7 +82,9 @@ export mutation submit(
   seen: Seen<List<PlannedCopy>>,
   marriage: Marriage,
 ) -> Text {
-  claim if succeeds { db.orders.row(result) is some(row) and state.copies_in(row) == seen.value }
+  claim if succeeds {
+    db.orders.row(result) is some(row) and state.copies_in(row) == seen.value
+  }
 
   chosen = access.own_choices(db, user)
   planned = planner.plan(all_errands(db, chosen, office_day.today(zone, now)))
@@ -91,7 +97,8 @@ export mutation submit(
   }
 
   id = tx.new_id()
-  contents = Contents { marriage, copies: planned, chosen, submitted_at: now }
+  email = tx.members.get(tx.user_id)?.name else panic("whoever is signed in is a member")
+  contents = Contents { marriage, email, copies: planned, chosen, submitted_at: now }
   db.orders.insert(id, Private(tx.user_id, Order { contents, status_since: now }))
   errands.save(edit db, tx, [])
   id

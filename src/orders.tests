@@ -61,7 +61,7 @@ test "nothing that the clerk does to the list alters an order, and nor does a re
     kill()
     start([])
     expect ann.send(Server.orders.one(id)) == submitted
-    expect office.clerk.send(Server.orders.one(id)).copies == submitted.copies
+    expect office.clerk.send(Server.desk.one(id)) == submitted
   })
 }
 

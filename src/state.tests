@@ -11,6 +11,7 @@ fn order_row(owner: Str, status: Status = :waiting, kind: Kind = standard) -> Pr
   contents = Contents {
     marriage: marriage_of("Ann"),
     copies: [planned],
+    email: "ann@example.com",
     chosen: [],
     submitted_at: Moment.epoch(),
   }

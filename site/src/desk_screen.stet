@@ -85,7 +85,7 @@ view Figures(workload: Workload) {
 view Cell(row: Summary, field: Text, today: Date) {
   match field {
     "couple" => <div class="titled">
-      <a href="/orders/{row.id}">{row.couple}</a>
+      <a href="/desk/{row.id}">{row.couple}</a>
       <small>{row.reference}</small>
     </div>
     "first_needed" => <span class="needed">

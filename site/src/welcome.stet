@@ -26,7 +26,9 @@ pub view Welcome() {
     <hgroup>
       <p class="office"><Icon name={icons.scroll_text}/>"Marriage Office"</p>
       <h1>"How many marriage certificates?"</h1>
-      <p>"Probably fewer than you think. Tell us your errands, and we'll work out the fewest copies, reusing those that get handed back."</p>
+      <p>
+        "Probably fewer than you think. Tell us your errands, and we'll work out the fewest copies, reusing those that get handed back."
+      </p>
     </hgroup>
     <div class="door"><SignInForm/></div>
     <div class="example">
