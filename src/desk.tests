@@ -146,3 +146,18 @@ test "a clerk marks an order ready, undoes that, and sees it through" with test_
     expect progress_of(ann, id).status == :ready
   })
 }
+
+test "Undo is for the latest order, and doesn't hold the clerk on the page" with test_tabs {
+  play(() => {
+    (office, ann) = (open_office(), joined("ann"))
+    for name in [Name("Ann"), "Bo", "Cy"] { _ = order_for(ann, name, office.bank, 20) }
+    tab = office.clerk.open_tab("/desk")
+    tab.click("Mark ready: Ann & Sam")
+    tab.click("Mark ready: Bo & Sam")
+    tab.click("Undo")
+    expect couples_in(office.clerk, :ready) == ["Ann & Sam"]
+    tab.click("Mark ready: Cy & Sam")
+    tab.reload()
+    expect tab.browser_messages().is_empty()
+  })
+}

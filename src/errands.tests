@@ -97,6 +97,24 @@ test "a couple takes a tip, and needs one copy fewer" with test_tabs {
   })
 }
 
+test "a date can be typed a key at a time on a slow connection" with test_tabs {
+  play(() => {
+    (office, ann) = (open_office(), joined("ann"))
+    _ = tick(ann, office.bank, 9)
+    tab = ann.open_tab("/plan")
+    tab.set_network(:late_request(300ms))
+    tab.focus("Date for Bank")
+    for key in "04052027".chars {
+      tab.press("{key}")
+      wait(200ms)
+    }
+
+    wait(5s)
+    expect tab.value("Date for Bank") == "2027-04-05"
+    expect ann.send(Server.errands.mine()).rows[0].date == march(36)
+  })
+}
+
 test "both partners can run the same errand, each with a copy" with test_tabs {
   play(() => {
     (office, ann) = (open_office(), joined("ann"))

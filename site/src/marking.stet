@@ -42,23 +42,31 @@ pub view StepBackButton(progress: Progress) {
   }
 }
 
-// These are outside the button's view, since that leaves the tray along with its order.
+// What follows is outside the button's view, since that leaves the tray along with its order.
+
+data Marked { couple: Text, progress: Progress, previous: Status }
+
+var last_marked: Marked? = none
+
 action mark(id: Text, couple: Text, seen: Seen<Progress>, status: Status) {
   skip if running for id
 
-  marked = await Server.desk.mark(seen, status)
-  offer_undo(couple, marked, seen.value.status)
+  progress = await Server.desk.mark(seen, status)
+  @last_marked = Marked { couple, progress, previous: seen.value.status }
 }
 
-action offer_undo(couple: Text, marked: Progress, previous: Status) {
-  overlap if running
+// If an action waited on the toast, the browser would warn of an unsaved change while it showed.
+task offer_undo {
+  restart on @last_marked
 
-  if await toasts.show_with_button(
-    "Marked {marked.status.name}: {couple}",
-    "Undo",
-    kind: :success,
-  ) {
-    // allow(unchecked-edit): This is what the clerk just saved, and any later move refuses it.
-    _ = await Server.desk.mark(Seen.of(marked), previous)
-  }
+  marked = @last_marked else return
+  news = "Marked {marked.progress.status.name}: {marked.couple}"
+  if await toasts.show_with_button(news, "Undo", kind: :success) { undo(marked) }
+}
+
+action undo(marked: Marked) {
+  queue if running
+
+  // allow(unchecked-edit): This is what the clerk just saved, and any later move refuses it.
+  _ = await Server.desk.mark(Seen.of(marked.progress), marked.previous)
 }
