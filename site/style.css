@@ -29,6 +29,15 @@
   .beside { grid-template-columns: minmax(0, 1fr) 22rem }
 }
 
+/* This keeps toasts clear of a phone's navigation bar. */
+@media (max-width: 48rem) {
+  .toasts { --toasts-inset: auto 1rem 4.5rem auto }
+}
+
+@media print {
+  .shell > header > .row { display: none }
+}
+
 .brand { font-family: var(--font-heading) }
 .account { display: flex; align-items: center; gap: .5rem; color: inherit; text-decoration: none }
 .account span { max-width: 12rem; overflow: hidden; text-overflow: ellipsis; white-space: nowrap }

@@ -25,6 +25,7 @@ test "the order follows a couple's ticks and dates" with test_tabs {
   play(() => {
     _ = open_office()
     tab = joined("ann").open_tab("/plan")
+    expect tab.texts(css(".answer li")) == ["Standard $15.00 a copy", "Apostille $40.00 a copy"]
     for (name, date) in [
       ("Visa", "2027-03-02"), ("License", "2027-03-05"), ("Passport", "2027-03-15"),
     ] {
@@ -41,6 +42,8 @@ test "the order follows a couple's ticks and dates" with test_tabs {
 
     tab.type("Date for Passport", "2027-03-16")
     expect tab.texts(css(".order-lines .total")) == ["2 copies for 3 errands $55.00"]
+    tab.resize(390, 800)
+    expect tab.texts(css(".running-total")) == ["See your 2 copies · $55.00"]
     tab.click("Visa")
     tab.reload()
     expect tab.texts(css(".order-lines .total")) == ["1 copy for 2 errands $15.00"]

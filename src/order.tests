@@ -41,9 +41,9 @@ test "a couple reviews their order, submits it and finds it again" {
     expect tab.texts(css(".total")) == ["3 copies for 3 errands $70.00"]
 
     tab.click("Your orders")
-    expect tab.texts(css(".list a")) == ["2 Standard, 1 Apostille"]
-    expect tab.texts(css(".list small")) == ["Order {reference(id)} · first needed Mar 9, 2027"]
-    expect tab.is_visible("$70.00") and tab.is_visible("Being prepared")
+    expect tab.texts(css(".orders strong")) == ["2 Standard, 1 Apostille · $70.00"]
+    expect tab.texts(css(".orders small")) == ["First needed Mar 9, 2027"]
+    expect tab.is_visible("Order {reference(id)}") and tab.is_visible("Being prepared")
   })
 }
 
@@ -52,7 +52,8 @@ test "the form says what's left to do before it can be ordered" {
     (office, ann) = (open_office(), joined("ann"))
     _ = (tick(ann, office.visa, 9), tick(ann, office.bank, -3))
     tab = ann.open_tab("/plan")
-    expect tab.is_visible("Before you order, see to Bank.") and tab.is_disabled("Review and order")
+    expect tab.is_visible("Before you order, date or remove Bank.")
+      and tab.is_disabled("Review and order")
     tab.visit("/plan/review")
     fill_in(tab)
     tab.click("Submit the order")

@@ -10,7 +10,8 @@ test "a new office starts from the typical list, which loads only once" with tes
   play(() => {
     clerk = signed_in("admin")
     expect joined("ann").send(Server.typical_list.load()) fails e and e.kind is :forbidden
-    tab = clerk.open_tab("/list")
+    tab = clerk.open_tab("/")
+    tab.click("Start the list")
     tab.click("Start from a typical list")
     expect tab.texts(css(".kind h3")) == ["Standard", "Extended", "Apostille"]
 

@@ -55,7 +55,7 @@ view ListedItem(entry: ListedUse, sheet: OrderForm) {
           aria-label="Add another {@name}"
           on.click={await Server.errands.add_another(entry.id)}
         >
-          <Icon name={icons.plus}/>"Add another, as for your partner"
+          <Icon name={icons.plus}/>"Add another, such as your partner's"
         </button>
       </div>
     }

@@ -4,6 +4,7 @@ import time { Date }
 import extra/data_table { Query }
 import widgets/tabs
 import ../../src/desk { Workload }
+import ../../src/kinds
 import ../../src/order { Status }
 import ../../src/orders { Summary }
 import ./layout { Shell }
@@ -17,6 +18,7 @@ view DeskScreen(
   edit page: Int = 1,
   edit page_size: Int = 25,
 ) at "/desk" in Shell {
+  live offered = await Server.kinds.list()
   live workload = await Server.desk.workload()
   live found = await Server.desk.list(@tray, Query {
     search: @search,
@@ -46,6 +48,9 @@ view DeskScreen(
 
   <title>"Order desk"</title>
   <h1>"Order desk"</h1>
+  if @offered.is_empty() {
+    <p class="alert warning"><span>"Couples can't order until something is on offer. " <a href="/list">"Start the list"</a></span></p>
+  }
   <Figures workload={@workload}/>
   <div class="stack">
     <div class="row">
@@ -61,7 +66,7 @@ view DeskScreen(
       >
         view label(status) { "{tray_name(status)} ({count_in(@workload, status)})" }
       </tabs.Tabs>
-      <div class="end"><data_table.Search table={@table} label="Name or order number"/></div>
+      <div class="end search"><data_table.Search table={@table} label="Name or order number"/></div>
     </div>
     <tabs.Panel id="trays" class="stack">
       <data_table.Table table={@table} label="Orders" empty="There are no orders here.">

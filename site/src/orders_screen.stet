@@ -15,18 +15,20 @@ view OrdersScreen() at "/orders" in Shell {
       <a class="button primary" href="/plan">"Work out how many you need"</a>
     </div>
   }
-  <ul class="list">
-    for summary in @mine { <OrderRow summary={summary}/> }
+  <ul class="orders">
+    for summary in @mine { <OrderCard summary={summary}/> }
   </ul>
 }
 
-view OrderRow(summary: Summary) {
-  <li>
-    <div>
-      <a href="/orders/{summary.id}">{wording.lines(summary.lines)}</a>
-      <small>"Order {summary.reference} · first needed {locale.date(summary.first_needed)}"</small>
+view OrderCard(summary: Summary) {
+  <li class="card stack">
+    <div class="row">
+      <a href="/orders/{summary.id}">"Order {summary.reference}"</a>
+      <span class="end"><StatusBadge status={summary.progress.status}/></span>
     </div>
-    <span class="number">{wording.money(summary.total)}</span>
-    <StatusBadge status={summary.progress.status}/>
+    <div class="titled">
+      <strong>"{wording.lines(summary.lines)} · {wording.money(summary.total)}"</strong>
+      <small>"First needed {locale.date(summary.first_needed)}"</small>
+    </div>
   </li>
 }

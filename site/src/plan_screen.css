@@ -1,10 +1,15 @@
 .planner { display: grid; gap: 2rem 2.5rem; align-items: start; grid-template-columns: minmax(0, 1fr) }
-.planner > section { margin: 0 }
+.planner > section { margin: 0; scroll-margin-top: 4.5rem }
+.placeholder { border: 1px dashed var(--border); border-radius: var(--radius) }
+
+/* On a narrow screen the copies are far below, so their total follows the couple down. */
+.running-total { position: sticky; bottom: 4.5rem; justify-self: center; align-self: center; box-shadow: 0 2px 12px #0004 }
 
 @media screen and (min-width: 60rem) {
   .planner { grid-template-columns: 24rem minmax(0, 1fr) }
 
   /* The copies stay in view while the couple works down the checklist. */
   .planner > .answer { position: sticky; top: 4.5rem; max-height: calc(100dvh - 5.5rem); overflow-y: auto }
+  .running-total { display: none }
   .checkout { position: sticky; bottom: 0; padding: .5rem .25rem .25rem; background: var(--background) }
 }

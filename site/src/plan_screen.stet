@@ -2,15 +2,18 @@
 import icons { Icon }
 import locale
 import router
+import ../../share/bill
+import ../../share/certificates { Kind }
 import ../../src/errands { OrderForm }
 import ../../src/kinds
 import ../../src/uses
 import ./checklist { Checklist }
-import ./layout { Shell }
+import ./layout { KindTag, Shell }
 import ./order_lines { OrderLines }
 import ./own_errand { OwnErrandButton }
 import ./saving_tips { SavingTips }
 import ./timeline { Timeline }
+import ./wording
 
 view PlanScreen() at "/plan" in Shell {
   live offered = await Server.kinds.list()
@@ -31,11 +34,17 @@ view PlanScreen() at "/plan" in Shell {
       <h2>"Your errands"</h2>
       <Checklist listed={@listed} sheet={@sheet}/>
       if not @offered.is_empty() { <OwnErrandButton offered={@offered}/> }
+      if not @sheet.copies.is_empty() {
+        <a class="button primary running-total" href="#copies">
+          "See your {wording.copies(@sheet.copies.size)} · {wording.money(bill.total(@sheet.copies))}"
+          <Icon name={icons.arrow_down}/>
+        </a>
+      }
     </section>
-    <section class="stack answer">
+    <section class="stack answer" id="copies">
       <h2>"Your copies"</h2>
       if @sheet.copies.is_empty() {
-        <p class="empty">"Tick an errand and give it a date, and its copy appears here."</p>
+        <BeforeAnyCopies offered={@offered}/>
       } else {
         <Timeline planned={@sheet.copies}/>
         <SavingTips sheet={@sheet}/>
@@ -48,13 +57,29 @@ view PlanScreen() at "/plan" in Shell {
   </div>
 }
 
+view BeforeAnyCopies(offered: List<Kind>) {
+  <div class="empty placeholder">
+    <Icon name={icons.chart_gantt}/>
+    <p>"Tick an errand and give it a date, and we'll draw which copy goes where."</p>
+  </div>
+  if not offered.is_empty() { <h3>"The kinds on offer"</h3> }
+  <ul class="list">
+    for kind in offered {
+      <li>
+        <div><KindTag kind={kind}/><small>{kind.description}</small></div>
+        "{wording.money(kind.fee)} a copy"
+      </li>
+    }
+  </ul>
+}
+
 view ReviewButton(sheet: OrderForm) {
   live unfinished = sheet.rows.filter(row => row.problem is not none).map(row => row.name)
 
   <div class="row">
     if not @unfinished.is_empty() {
       <small class="warning" role="status">
-        "Before you order, see to {locale.list(@unfinished)}."
+        "Before you order, date or remove {locale.list(@unfinished)}."
       </small>
     }
     <button

@@ -23,7 +23,7 @@ view ReviewScreen() at "/plan/review" in Shell {
     <div class="stack">
       for row in @sheet.rows if row.problem is not none {
         <p class="alert warning">
-          "{row.name} isn't in this plan yet. Go back and see to it first."
+          "{row.name} isn't in this plan yet. Go back, and date it or remove it."
         </p>
       }
       if @sheet.rows.is_empty() {

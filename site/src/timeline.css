@@ -15,7 +15,8 @@
   border-left: 1px solid var(--muted-foreground);
   color: var(--muted-foreground);
   font-size: .75rem;
-  white-space: nowrap;
+  line-height: 1.15;
+  max-width: 14%;
 }
 
 .lane {

@@ -23,6 +23,7 @@ pub view Timeline(planned: List<PlannedCopy>) {
       <span><i class="bar"></i>"Out, and coming back"</span>
       <span><i class="at-home"></i>"At home"</span>
       <span><i class="bar kept"></i>"Kept for good"</span>
+      <span>"A copy can go out again the day after it's back."</span>
     </figcaption>
   </figure>
 }
