@@ -1,0 +1,1 @@
+.person-buttons { --gap: .1rem; justify-content: end }
