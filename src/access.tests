@@ -6,10 +6,10 @@ import ../share/certificates { KindDetails, Name, Use }
 import ./account { joined, signed_in }
 import ./desk { progress_of }
 import ./errands { tick }
+import ./kinds
 import ./main { play }
 import ./orders { order_for, submission }
 import ./people { invited }
-import ./kinds
 import ./typical_list
 import ./uses { open_office }
 

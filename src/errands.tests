@@ -4,7 +4,7 @@ import test_tabs { BrowserTab, css }
 import server/scenarios { TestClient, becomes_true, kill, start, wait }
 import ../share/planner { march }
 import ./account { joined }
-import ./main { play }
+import ./main { play, play_in_zone }
 import ./uses { open_office }
 
 with scenarios
@@ -156,10 +156,16 @@ test "an errand of a couple's own shares copies, for as long as its kind is offe
   })
 }
 
-test "a form holds 30 errands" {
+test "a form holds 30 errands" with test_tabs {
   play(() => {
     (office, ann) = (open_office(), joined("ann"))
-    for _ in 0..30 { ann.send(Server.errands.add_another(office.bank)) }
+    for _ in 0..30 { ann.send(Server.errands.add_another(office.license)) }
+    for i, row in ann.send(Server.errands.mine()).rows {
+      ann.send(Server.errands.set_date(row.id, march(1 + i)))
+    }
+
+    // Each copy is out for 11 days, and the errands are a day apart.
+    expect ann.open_tab("/plan").texts(css(".total")) == ["11 copies for 30 errands $165.00"]
     expect ann.send(Server.errands.set_ticked(office.visa, true)) fails e
       and e.message == "One order can cover up to 30 errands."
   })
@@ -175,6 +181,16 @@ test "a date can be from today to two years ahead" {
     expect problems(ann) == [some(:date_passed), none, none, some(:too_far_ahead)]
     wait(24h)
     expect problems(ann) == [some(:date_passed), some(:date_passed), none, none]
+  })
+}
+
+test "today is the office's date, and not UTC's" {
+  play_in_zone("HST10", () => {
+    ann = joined("ann")
+    _ = tick(ann, open_office().bank, 0)
+    expect problems(ann) == [none]
+    wait(1h)
+    expect problems(ann) == [some(:date_passed)]
   })
 }
 

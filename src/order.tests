@@ -56,6 +56,10 @@ test "the form says what's left to do before it can be ordered" {
       and tab.is_disabled("Review and order")
     tab.visit("/plan/review")
     fill_in(tab)
+    tab.type("Wedding date", "0027-02-14")
+    tab.click("Submit the order")
+    expect tab.is_visible("Enter the year in full.")
+    fill_in(tab)
     tab.click("Submit the order")
     expect tab.is_visible("Bank has a date that has passed.")
     expect tab.value("One spouse's full name") == "Ann Lee"

@@ -110,10 +110,12 @@ test "a kind can't be removed while a use needs it" {
   })
 }
 
-test "a couple reads the uses, but can't change them" {
+test "a couple reads the uses, but can't change them" with test_tabs {
   play(() => {
     (office, ann) = (open_office(), joined("ann"))
     expect ann.send(Server.uses.list()).size == 4
+    tab = ann.open_tab("/list")
+    expect tab.is_visible("Only clerks can change the list.") and not tab.is_visible("Add a use")
     bank = office.use(office.bank)
     expect add_use(ann, "Pension", office.standard, :kept) fails e and e.kind is :forbidden
     expect ann.send(Server.uses.update(office.bank, Edit.of(bank, bank))) fails e

@@ -49,7 +49,11 @@ view DeskScreen(
   <title>"Order desk"</title>
   <h1>"Order desk"</h1>
   if @offered.is_empty() {
-    <p class="alert warning"><span>"Couples can't order until something is on offer. " <a href="/list">"Start the list"</a></span></p>
+    <p class="alert warning">
+      <span>
+        "Couples can't order until something is on offer. " <a href="/list">"Start the list"</a>
+      </span>
+    </p>
   }
   <Figures workload={@workload}/>
   <div class="stack">

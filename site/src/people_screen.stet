@@ -13,14 +13,17 @@ view PeopleScreen() at "/people" in Shell {
     data_table.column("role", "Role", filter: true),
     data_table.actions_column("Actions", width: 380),
   ]
-  live table = data_table.table(@everyone, person => person.id, @columns, default_sort: "-role,name")
+  live table =
+    data_table.table(@everyone, person => person.id, @columns, default_sort: "-role,name")
 
   <title>"People"</title>
   <h1>"People"</h1>
   <DataTable table={@table} label="People">
     view cell(person, field) {
       match field {
-        "name" => <div class="titled"><strong>{person.name}</strong><small>{person.email}</small></div>
+        "name" => <div class="titled">
+          <strong>{person.name}</strong><small>{person.email}</small>
+        </div>
         "role" => {
           {person.role.name}
           if person.is_invited { ", invited" }
@@ -69,7 +72,7 @@ view PersonButtons(person: Person, is_admin: Bool) {
       }
       verb = if person.is_disabled { "Enable" } else { "Disable" }
       <button
-          class="ghost small"
+        class="ghost small"
         aria-label="{verb} {person.email}"
         on.click={await Server.people.set_disabled(person.id, not person.is_disabled)}
       >
