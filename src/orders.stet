@@ -136,7 +136,7 @@ pub fn move(edit db: State, tx: Tx, id: Str, saved: Order, status: Status) -> Pr
   moved.progress(id)
 }
 
-// Unlike the form's own preview, this refuses sooner than leave an errand out.
+// Unlike the form's own preview, this refuses an errand that has a problem, so none is left out.
 fn all_errands(db: State, chosen: [Choice], today: Date) -> List<Errand> {
   claim if succeeds {
     result.size == chosen.size > 0

@@ -30,13 +30,14 @@ pub OrderIndexes is store.Indexes<Text, Private<Order>> {
 }
 
 pub type State {
-  // By user id. Show these to others, and not email addresses.
-  pub names: store.Table<Text, UserName> = store.Table(),
+  pub names: store.Table<Text, UserName> = store.Table(),                        // by user id
   pub kinds: store.Table<Text, Kind> = store.Table(),                            // by id
   pub uses: store.Table<Text, Use, store.InMemory, UseIndexes> = store.Table(),  // by id
 
   // What each couple has ticked and not yet ordered, by user id.
   pub forms: store.Table<Text, Private<List<Choice>>> = store.Table(),
+
+  // By id. A row's owner is its couple, and only access.stet and the rules below can look inside.
   pub orders: store.Table<Text, Private<Order>, store.InMemory, OrderIndexes> = store.Table(),
 }
 
@@ -82,29 +83,18 @@ pub State is saved_state.Stored {
     proved require kept_forms
 
     begins_right = orders.all_changes(before.orders, (_, was, now) => {
-      was is not none
-        or (now is some(row) and row.owner == tx.user_id and opened(row).status == :waiting)
+      was is not none or is_new_order_of(tx.user_id, now)
     })
 
     kept_beginnings = tx.keeps_rule("a new order is its sender's, and is waiting", begins_right)
     proved require kept_beginnings
 
-    is_unaltered = orders.all_changes(before.orders, (_, was, now) => {
-      submitted = was else return true
-      row = now else return false
-      row.owner == submitted.owner and opened(row).contents == opened(submitted).contents
-    })
-
-    kept_contents = tx.keeps_rule("nothing alters or removes a submitted order", is_unaltered)
+    none_altered = orders.all_changes(before.orders, (_, was, now) => is_unaltered(was, now))
+    kept_contents = tx.keeps_rule("nothing alters or removes a submitted order", none_altered)
     proved require kept_contents
 
     moves_right = orders.all_changes(before.orders, (_, was, now) => {
-      (some(old_row), some(row)) = (was, now) else return true
-      match (opened(old_row).status, opened(row).status) {
-        (:waiting, :withdrawn) => row.owner == tx.user_id
-        (:withdrawn, _) | (_, :withdrawn) => false
-        else => is_clerk
-      }
+      is_fair_move(was, now, tx.user_id, is_clerk)
     })
 
     kept_moves = tx.keeps_rule(
@@ -124,6 +114,26 @@ pub State is saved_state.Stored {
       )
     kept_kinds = checks.keeps_rule("every use needs a kind that's on the list", has_kinds)
     proved require kept_kinds
+  }
+}
+
+fn is_new_order_of(user_id: Str, now: Private<Order>?) -> Bool {
+  now is some(row) and row.owner == user_id and opened(row).status == :waiting
+}
+
+fn is_unaltered(was: Private<Order>?, now: Private<Order>?) -> Bool {
+  submitted = was else return true
+  row = now else return false
+  row.owner == submitted.owner and opened(row).contents == opened(submitted).contents
+}
+
+// This doesn't use `order.who_moves`, as the mutations do, so that it would catch a slip there.
+fn is_fair_move(was: Private<Order>?, now: Private<Order>?, user_id: Str, is_clerk: Bool) -> Bool {
+  (some(old_row), some(row)) = (was, now) else return true
+  match (opened(old_row).status, opened(row).status) {
+    (:waiting, :withdrawn) => row.owner == user_id
+    (:withdrawn, _) | (_, :withdrawn) => false
+    else => is_clerk
   }
 }
 
