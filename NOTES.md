@@ -24,3 +24,25 @@ Who sees and does what
 - A clerk keeps the list and sees every submitted order. Nobody but the couple sees or changes errands that haven't been submitted.
 - An admin is a clerk who also gives out roles.
 - Every use on the list needs a kind that's on the list.
+
+## Other rules that people will notice
+The order form
+- It's saved as it's filled in, and follows the clerk's list until it's submitted. If the clerk removes a ticked use, or the kind that a couple's own errand needs, the couple has to remove that errand.
+- An errand's date is from the office's today to 730 days ahead. An errand without such a date is left off the timeline, and stops the order.
+- A form holds up to 30 errands. A use can be on it more than once, and unticking it removes them all.
+- A couple can add an errand of their own, with any kind that's on offer.
+- A tip only ever moves one errand, and only to a later date.
+- Submitting takes both spouses' names and a wedding date that's no later than the first errand. It empties the form.
+
+Orders
+- An order is waiting, then ready, then collected. A clerk can take either step back.
+- Each order is planned by itself, so it doesn't reuse the copies of an earlier one.
+- To change a waiting order, its couple withdraws it and puts its errands back on the form.
+- The couple is emailed a minute after their order is marked ready, unless it has been moved again by then.
+- On the desk, orders with the same first date come in the order that they were submitted.
+- A clerk can order certificates too, and can mark their own order.
+
+The list
+- No two kinds share a name, and nor do two uses.
+- A fee is from $0 to $1,000 for each copy, and a copy is returned after 0 to 365 days.
+- The typical list can only be loaded while there are no kinds.
