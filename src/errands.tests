@@ -25,6 +25,13 @@ test "the order follows a couple's ticks and dates" with test_tabs {
   play(() => {
     _ = open_office()
     tab = joined("ann").open_tab("/plan")
+    expect tab.texts(css(".checklist small")) == [
+      "Standard · Handed straight back",
+      "Standard · Returned after 10 days",
+      "Standard · Kept",
+      "Apostille · Returned after 30 days",
+    ]
+
     expect tab.texts(css(".answer li")) == ["Standard $15.00 a copy", "Apostille $40.00 a copy"]
     for (name, date) in [
       ("Visa", "2027-03-02"), ("License", "2027-03-05"), ("Passport", "2027-03-15"),
@@ -84,6 +91,14 @@ test "the timeline shows which copy goes where, and for which days" with test_ta
     expect days_covered(tab, ".track .at-home", 40.0) == [(11.0, 19.0)]
     expect tab.texts(css(".axis span")) == ["Mar 1", "Mar 8", "Mar 15", "Mar 22", "Mar 29"]
     expect days_covered(tab, ".axis span", 40.0).map(it => it.0) == [0.0, 7.0, 14.0, 21.0, 28.0]
+  })
+}
+
+test "a date in another year says so" with test_tabs {
+  play(() => {
+    ann = joined("ann")
+    _ = tick(ann, open_office().visa, 300)
+    expect ann.open_tab("/plan").texts(css(".lane small")) == ["Dec 25, back Jan 24, 2028"]
   })
 }
 

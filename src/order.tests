@@ -111,10 +111,11 @@ test "a couple withdraws an order, and starts over from its errands" {
     _ = tick(ann, office.license, 4)
     id = order_for(ann, "Ann", office.bank, 20)
     _ = tick(ann, office.passport, 30)
+    wait(24h)
     tab = ann.open_tab("/orders/{id}")
     tab.click("Withdraw the order")
     tab.click("Withdraw")
-    expect tab.is_visible("You withdrew this order on Mar 1, 2027.")
+    expect tab.is_visible("You withdrew this order on Mar 2, 2027.")
     tab.click("Put its errands back on the form")
     ann.send(Server.orders.plan_again(id))
     expect tab.texts(css(".lane strong")) == ["License", "Bank", "Passport"]
