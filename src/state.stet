@@ -98,7 +98,7 @@ pub State is saved_state.Stored {
     })
 
     kept_moves = tx.keeps_rule(
-      "only a clerk marks an order, and only its couple withdraws it, before it's ready",
+      "a clerk moves an order one step at a time, and only its couple withdraws it, while it waits",
       moves_right,
     )
     proved require kept_moves
@@ -132,8 +132,9 @@ fn is_fair_move(was: Private<Order>?, now: Private<Order>?, user_id: Str, is_cle
   (some(old_row), some(row)) = (was, now) else return true
   match (opened(old_row).status, opened(row).status) {
     (:waiting, :withdrawn) => row.owner == user_id
-    (:withdrawn, _) | (_, :withdrawn) => false
-    else => is_clerk
+    (:waiting, :ready) | (:ready, :collected) => is_clerk
+    (:ready, :waiting) | (:collected, :ready) => is_clerk
+    else => false
   }
 }
 

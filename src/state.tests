@@ -69,20 +69,30 @@ test "a new order is its sender's, and is waiting" {
 
 test "nothing alters or removes a submitted order" {
   user_id = each("ann", "bo", "clerk")
-  repriced = order_row("ann", kind: Kind { ..standard, fee: 99 })
+
+  // An edit is also tried along with a move that's allowed, when only this rule can refuse it.
+  status = each(Status.waiting, :ready, :withdrawn)
+  repriced = order_row("ann", status, Kind { ..standard, fee: 99 })
   expect not is_allowed(user_id, db => db.orders.put("waiting", repriced))
-  expect not is_allowed(user_id, db => db.orders.put("waiting", order_row("bo")))
+  expect not is_allowed(user_id, db => db.orders.put("waiting", order_row("bo", status)))
   expect not is_allowed(user_id, db => db.orders.remove("waiting"))
 }
 
 fn may_move(user_id: Str, from: Status, to: Status) -> Bool {
-  is_allowed(user_id, db => db.orders.put(from.name, order_row("ann", to)))
+  moved = Order { ..opened(order_row("ann", to)), moves: 1 }
+  is_allowed(user_id, db => db.orders.put(from.name, Private("ann", moved)))
 }
 
-test "only a clerk marks an order, and only its couple withdraws it, before it's ready" {
-  user_id = each("ann", "bo", "clerk")
-  expect may_move(user_id, :waiting, :ready) == (user_id == "clerk")
-  expect may_move(user_id, :ready, :collected) == (user_id == "clerk")
-  expect may_move(user_id, :waiting, :withdrawn) == (user_id == "ann")
-  expect not may_move(user_id, :ready, :withdrawn) and not may_move(user_id, :withdrawn, :waiting)
+// Tries every pair of statuses, including one that stays the same.
+fn allowed_moves(user_id: Str) -> List<Text> {
+  Status.all.flat_map(from => {
+    Status.all.filter(to => may_move(user_id, from, to)).map(to => "{from.name} to {to.name}")
+  })
+}
+
+test "a clerk moves an order one step at a time, and only its couple withdraws it, while it waits" {
+  expect allowed_moves("clerk")
+    == ["waiting to ready", "ready to waiting", "ready to collected", "collected to ready"]
+  expect allowed_moves("ann") == ["waiting to withdrawn"]
+  expect allowed_moves(each("bo", "")).is_empty()
 }
