@@ -1,4 +1,4 @@
-import ./planner { apostille, errand }
+import ./planner { apostille, errand, standard }
 
 test "a copy that's used twice is paid for once" {
   planned = planner.plan([
@@ -14,3 +14,22 @@ test "a copy that's used twice is paid for once" {
 }
 
 expect lines([]).is_empty() and total([]) == 0
+
+test "kinds with one fee get a line each, a free one gets a line, and no cent is lost" {
+  (card, wallet, free) = (
+    Kind { ..standard, id: "2", name: "Card", fee: 7.35 },
+    Kind { ..standard, id: "1", name: "Wallet", fee: 7.35 },
+    Kind { ..standard, id: "3", name: "Free", fee: 0 },
+  )
+
+  planned = planner.plan([free, card, wallet, card, card].map(it => errand("deed", 1, :kept, it)))
+  expect lines(planned).map(line => "{line.count} {line.kind.name} {line.amount()}")
+    == ["1 Wallet 7.35", "3 Card 22.05", "1 Free 0.00"]
+  expect total(planned) == 29.40
+}
+
+test "the dearest order that a form allows" {
+  dearest = Kind { ..standard, fee: 1_000 }
+  planned = planner.plan(List.filled(30, errand("deed", 1, :kept, dearest)))
+  expect lines(planned).map(line => line.amount()) == [30_000] and total(planned) == 30_000
+}
