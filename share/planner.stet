@@ -8,6 +8,7 @@ import ./demand { demand, none_is_spare, reusing, served, supply, supply_meets_d
 pub fn plan(errands: [Errand]) -> List<PlannedCopy> {
   claim is_permutation(served(result), errands)
   claim has_none_spare(result)
+  claim is_best_plan(result, errands) by { none_spare_is_best(result, errands) }
   claim never panics
 
   var planned = List<PlannedCopy>()
@@ -51,14 +52,28 @@ spec fn has_none_spare(planned: [PlannedCopy]) -> Bool {
   }
 }
 
-// Any other copies that would do for the same errands include at least as many of each kind.
-pub proof fn is_fewest(errands: [Errand], other: [PlannedCopy], kind: Kind) {
-  require is_permutation(served(other), errands)
-  claim supply(plan(errands), kind) <= supply(other, kind)
+// The copies serve just these errands, each once, and no others that do have fewer of any kind.
+pub spec fn is_best_plan(planned: [PlannedCopy], errands: [Errand]) -> Bool {
+  is_permutation(served(planned), errands) and every other: List<PlannedCopy> {
+    if is_permutation(served(other), errands) {
+      every kind: Kind { supply(planned, kind) <= supply(other, kind) }
+    }
+  }
+}
 
-  prove every day: Int {
-    demand(served(plan(errands)), kind, day) <= supply(other, kind)
+proof fn none_spare_is_best(planned: [PlannedCopy], errands: [Errand]) {
+  require is_permutation(served(planned), errands), has_none_spare(planned)
+  claim is_best_plan(planned, errands)
+
+  prove every other: List<PlannedCopy> {
+    if is_permutation(served(other), errands) {
+      every kind: Kind { supply(planned, kind) <= supply(other, kind) }
+    }
   } by {
-    supply_meets_demand(other, kind, day)
+    prove every kind: Kind { supply(planned, kind) <= supply(other, kind) } by {
+      prove every day: Int { demand(served(planned), kind, day) <= supply(other, kind) } by {
+        supply_meets_demand(other, kind, day)
+      }
+    }
   }
 }

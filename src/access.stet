@@ -15,6 +15,7 @@ pub fn uses(db: State, _user: User) -> List<(Text, Use)> { db.uses.all().to_list
 // A couple's order form is theirs alone. Not even a clerk sees it.
 pub fn own_choices(db: State, user: User) -> List<Choice> {
   claim before private_rows.read_as(reader) { reader == user.id }
+  claim result == state.form_of(db, user.id)
 
   stored = db.forms.get(user.id) else return []
   stored.read(private_rows.read_as(user.id)) else panic("a rule keeps each form under its owner")

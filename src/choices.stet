@@ -18,7 +18,11 @@ const max_days_ahead = 730
 // Why a choice can't be planned yet.
 pub type Problem = not_offered | no_date | date_passed | too_far_ahead
 
-pub fn last_allowed(today: Date) -> Date { today.plus_days(max_days_ahead) else today }
+pub fn last_allowed(today: Date) -> Date {
+  claim if today.year < 9_000 { result.day_number() == today.day_number() + 730 }
+
+  today.plus_days(max_days_ahead) else today
+}
 
 pub fn Choice.use_id(self) -> Text? {
   if @reason is :listed(use_id, _) { use_id } else { none }
@@ -42,6 +46,11 @@ pub fn Choice.title(self, db: State) -> Text {
 
 pub fn Choice.as_errand(self, db: State, today: Date) -> Errand fails Problem {
   claim if succeeds { is_errand_for(result, self, db) and today <= result.date }
+  claim if succeeds {
+    asked_for(self, db, today) == result
+  } else {
+    asked_for(self, db, today) is none
+  }
 
   use = @use(db) else fail Problem.not_offered
   kind = db.kinds.get(use.kind_id) else fail Problem.not_offered
@@ -63,4 +72,21 @@ pub spec fn is_errand_for(errand: Errand, choice: Choice, db: State) -> Bool {
     and required is some(use)
     and db.kinds.row(use.kind_id) == errand.kind
     and errand.handling == use.handling
+}
+
+// The errand that a choice asks for today, or none if it can't be planned.
+pub spec fn asked_for(choice: Choice, db: State, today: Date) -> Errand? {
+  use = match choice.reason {
+    :listed(use_id, _) => try db.uses.row(use_id)
+    :own(own) => own
+  }
+
+  kind = try db.kinds.row(use.kind_id)
+  date = try choice.date
+  if not (today <= date <= last_allowed(today)) { return none }
+  Errand { id: choice.id, name: choice.title(db), kind, date, handling: use.handling }
+}
+
+pub spec fn all_asked_for(chosen: [Choice], db: State, today: Date) -> [Errand] {
+  chosen.filter_map(choice => asked_for(choice, db, today))
 }

@@ -35,6 +35,18 @@ pub data OrderForm {
 }
 
 export query mine(user: User, db: State, now: Now, zone: ServerZone) -> OrderForm {
+  spec form = state.form_of(db, user.id)
+  claim succeeds and result.today == office_day.today(zone, now)
+  claim succeeds
+    and planner.is_best_plan(result.copies, choices.all_asked_for(form, db, result.today))
+
+  // An errand is never left off the timeline without its row saying why.
+  claim succeeds and result.rows.size == form.size and every i, row in result.rows {
+    row.id == form[i].id
+      and row.date == form[i].date
+      and (row.problem is none) == (choices.asked_for(form[i], db, result.today) is not none)
+  }
+
   today = office_day.today(zone, now)
   var rows = List<ErrandRow>(), errands = List<Errand>()
   for choice in access.own_choices(db, user) {
