@@ -90,3 +90,12 @@ pub spec fn asked_for(choice: Choice, db: State, today: Date) -> Errand? {
 pub spec fn all_asked_for(chosen: [Choice], db: State, today: Date) -> [Errand] {
   chosen.filter_map(choice => asked_for(choice, db, today))
 }
+
+pub spec fn can_plan_all(chosen: [Choice], db: State, today: Date) -> Bool {
+  every choice in chosen { asked_for(choice, db, today) is not none }
+}
+
+pub spec fn are_errands_for(errands: [Errand], chosen: [Choice], db: State) -> Bool {
+  errands.size == chosen.size
+    and every i, choice in chosen { is_errand_for(errands[i], choice, db) }
+}

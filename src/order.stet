@@ -2,6 +2,7 @@
 import time { Date }
 import ../share/certificates { Name, Note }
 import ../share/copies { PlannedCopy }
+import ../share/demand { served }
 import ./choices { Choice }
 
 // What the clerk needs to find the record.
@@ -22,7 +23,15 @@ pub data Contents {
 pub fn Contents.first_needed(self) -> Date { first_date(@copies) }
 
 pub fn first_date(planned: [PlannedCopy]) -> Date {
+  claim is_first_date(result, planned)
+
   copies.errands_of(planned).map(errand => errand.date).min() else panic("an order has an errand")
+}
+
+// Some errand has this date, and none has an earlier one.
+pub spec fn is_first_date(date: Date, planned: [PlannedCopy]) -> Bool {
+  served(planned).any(errand => errand.date == date)
+    and served(planned).all(errand => date <= errand.date)
 }
 
 pub type Status = waiting | ready | collected | withdrawn

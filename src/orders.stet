@@ -82,9 +82,24 @@ export mutation submit(
   seen: Seen<List<PlannedCopy>>,
   marriage: Marriage,
 ) -> Text {
+  spec form = state.form_of(old db, user.id)
+  spec asked = choices.all_asked_for(form, old db, office_day.today(zone, now))
+
+  // The order is for the whole form, by the list as it stood, and is what the couple saw.
   claim if succeeds {
-    db.orders.row(result) is some(row) and state.copies_in(row) == seen.value
+    state.order_at(db, result) is some(saved)
+      and choices.are_errands_for(asked, form, old db)
+      and planner.is_best_plan(saved.contents.copies, asked)
+      and saved.contents.copies == seen.value
+      and saved.contents.marriage == marriage
+      and saved.contents.chosen == form
   }
+
+  claim if succeeds {
+    every errand in asked { marriage.wedding_date <= errand.date }
+  }
+
+  claim if succeeds { state.form_of(db, tx.user_id).is_empty() }
 
   chosen = access.own_choices(db, user)
   planned = planner.plan(all_errands(db, chosen, office_day.today(zone, now)))
@@ -138,9 +153,10 @@ pub fn move(edit db: State, tx: Tx, id: Str, saved: Order, status: Status) -> Pr
 
 // Unlike the form's own preview, this refuses an errand that has a problem, so none is left out.
 fn all_errands(db: State, chosen: [Choice], today: Date) -> List<Errand> {
+  claim succeeds == (chosen.size > 0 and choices.can_plan_all(chosen, db, today))
   claim if succeeds {
-    result.size == chosen.size > 0
-      and every i, choice in chosen { choices.is_errand_for(result[i], choice, db) }
+    result == choices.all_asked_for(chosen, db, today)
+      and choices.are_errands_for(result, chosen, db)
   }
 
   if chosen.is_empty() {

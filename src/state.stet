@@ -139,7 +139,7 @@ fn is_fair_move(was: Private<Order>?, now: Private<Order>?, user_id: Str, is_cle
 }
 
 // For claims, which never run and so can't give anything away.
-pub spec fn copies_in(row: Private<Order>) -> [PlannedCopy] { opened(row).contents.copies }
+pub spec fn order_at(db: State, id: Str) -> Order? { opened(try db.orders.row(id)) }
 
 pub spec fn form_of(db: State, user_id: Str) -> [Choice] {
   row = db.forms.row(user_id) else return []
