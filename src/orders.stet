@@ -83,7 +83,8 @@ export mutation submit(
   marriage: Marriage,
 ) -> Text {
   spec form = state.form_of(old db, user.id)
-  spec asked = choices.all_asked_for(form, old db, office_day.today(zone, now))
+  spec today = office_day.today(zone, now)
+  spec asked = choices.all_asked_for(form, old db, today)
 
   // The order is for the whole form, by the list as it stood, and is what the couple saw.
   claim if succeeds {
@@ -100,6 +101,15 @@ export mutation submit(
   }
 
   claim if succeeds { state.form_of(db, tx.user_id).is_empty() }
+
+  // A complete form is accepted, along with the copies that `errands.mine` shows for it.
+  claim if not form.is_empty()
+      and choices.can_plan_all(form, old db, today)
+      and every errand in asked { marriage.wedding_date <= errand.date }
+      and planner.plan(asked) returns shown
+      and identical(seen, Seen.of(shown)) {
+    succeeds
+  }
 
   chosen = access.own_choices(db, user)
   planned = planner.plan(all_errands(db, chosen, office_day.today(zone, now)))
