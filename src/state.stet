@@ -1,13 +1,14 @@
 // What the server saves, and the rules that it follows. Rows are held in memory, and each change is
 // synced to a log on disk before the reply is sent.
+import time { Date }
 import server/members
 import server/private_rows { Private }
 import server/saved_state
 import server/store
 import ../share/certificates { Kind, Use }
-import ../share/copies { PlannedCopy }
+import ../share/planner
 import ./choices { Choice }
-import ./order { Order }
+import ./order { Contents, Order }
 import ./roles { Role }
 
 // A form shows the message that follows each `where`.
@@ -89,6 +90,15 @@ pub State is saved_state.Stored {
     kept_beginnings = tx.keeps_rule("a new order is its sender's, and is waiting", begins_right)
     proved require kept_beginnings
 
+    // This one is proved of every route, and isn't run.
+    if not tx.skips_proof {
+      proved require every id: Text {
+        if before.orders.row(id) is none and order_at(after, id) is some(placed) {
+          any today: Date { is_planned_from(placed, before, today) }
+        }
+      }
+    }
+
     none_altered = orders.all_changes(before.orders, (_, was, now) => is_unaltered(was, now))
     kept_contents = tx.keeps_rule("nothing alters or removes a submitted order", none_altered)
     proved require kept_contents
@@ -140,6 +150,13 @@ fn is_fair_move(was: Private<Order>?, now: Private<Order>?, user_id: Str, is_cle
 
 // For claims, which never run and so can't give anything away.
 pub spec fn order_at(db: State, id: Str) -> Order? { opened(try db.orders.row(id)) }
+
+// The order has the best copies for all that was on its form, by the list in `db`.
+pub spec fn is_planned_from(placed: Order, db: State, today: Date) -> Bool {
+  Contents { copies, chosen, .. } = placed.contents
+  choices.can_plan_all(chosen, db, today)
+    and planner.is_best_plan(copies, choices.all_asked_for(chosen, db, today))
+}
 
 pub spec fn form_of(db: State, user_id: Str) -> [Choice] {
   row = db.forms.row(user_id) else return []

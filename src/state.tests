@@ -3,6 +3,7 @@
 import ../share/planner { errand, standard }
 import ./order { Contents, Status }
 import ./orders { marriage_of }
+import ../share/copies { PlannedCopy }
 
 const passport = Use { name: "Passport", kind_id: "standard", handling: :kept }
 
