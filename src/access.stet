@@ -23,9 +23,9 @@ pub fn own_choices(db: State, user: User) -> List<Choice> {
 
 // An order is for its couple and the clerks. Anyone else is told the same as if there were none.
 pub fn order(db: State, user: User, id: Str) -> Order {
-  claim if succeeds {
-    db.orders.row(id) is some(row) and (row.owner == user.id or user.role >= Role.clerk.rank())
-  }
+  claim succeeds
+    == (db.orders.row(id) is some(row) and (row.owner == user.id or user.role >= Role.clerk.rank()))
+  claim if succeeds { state.order_at(db, id) == result }
 
   stored = db.orders.get(id) else fail no_such_order()
   reader = if user.role >= Role.clerk.rank() { stored.owner } else { user.id }
@@ -34,6 +34,9 @@ pub fn order(db: State, user: User, id: Str) -> Order {
 
 // For what a clerk can't do on a couple's behalf.
 pub fn own_order(db: State, user: User, id: Str) -> Order {
+  claim succeeds == (db.orders.row(id)?.owner == user.id)
+  claim if succeeds { state.order_at(db, id) == result }
+
   found = order(db, user, id)
   if db.orders.get(id)?.owner != user.id { fail calls.forbidden("Only the couple can do that.") }
   found

@@ -41,6 +41,8 @@ export query list(clerk: Staff, db: State, status: Status, query: Query) -> Serv
 }
 
 export query one(clerk: Staff, db: State, id: Text) -> Details {
+  claim if succeeds { result.is_as_saved(db, id) }
+
   Details(id, access.order(db, User.of_staff(clerk), id))
 }
 

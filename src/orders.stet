@@ -38,6 +38,8 @@ pub data Details {
 }
 
 pub fn Summary.new(id: Str, saved: Order) -> Summary {
+  claim is_summary_of(result, saved) and result.id == id
+
   Summary {
     id,
     reference: order.reference(id),
@@ -50,6 +52,8 @@ pub fn Summary.new(id: Str, saved: Order) -> Summary {
 }
 
 pub fn Details.new(id: Str, saved: Order) -> Details {
+  claim are_details_of(result, saved) and result.summary.id == id
+
   Contents { marriage, email, copies, submitted_at, .. } = saved.contents
   Details {
     summary: Summary(id, saved),
@@ -61,13 +65,48 @@ pub fn Details.new(id: Str, saved: Order) -> Details {
   }
 }
 
+// What's shown is this order's own, with the bill and the first date that its saved copies come to.
+spec fn is_summary_of(summary: Summary, saved: Order) -> Bool {
+  summary.couple == saved.contents.marriage.couple()
+    and summary.progress == Progress { id: summary.id, status: saved.status, moves: saved.moves }
+    and order.is_first_date(summary.first_needed, saved.contents.copies)
+    and bill.are_lines_for(summary.lines, saved.contents.copies)
+    and summary.total.units == bill.cents_for(saved.contents.copies)
+}
+
+spec fn are_details_of(details: Details, saved: Order) -> Bool {
+  is_summary_of(details.summary, saved)
+    and details.copies == saved.contents.copies
+    and details.marriage == saved.contents.marriage
+    and details.email == saved.contents.email
+}
+
+pub spec fn Summary.is_as_saved(self, db: State) -> Bool {
+  state.order_at(db, @id) is some(saved) and is_summary_of(self, saved)
+}
+
+pub spec fn Details.is_as_saved(self, db: State, id: Str) -> Bool {
+  @summary.id == id and state.order_at(db, id) is some(saved) and are_details_of(self, saved)
+}
+
 // Gives the newest first.
 export query mine(user: User, db: State) -> List<Summary> {
+  claim succeeds and every summary in result {
+    db.orders.row(summary.id)?.owner == user.id and summary.is_as_saved(db)
+  }
+
+  claim succeeds and every id: Text {
+    if db.orders.row(id)?.owner == user.id { result.any(summary => summary.id == id) }
+  }
+
   ids = db.orders.all_with_key(it => it.owner, user.id).reversed().keys()
   ids.map(id => Summary(id, access.order(db, user, id)))
 }
 
 export query one(user: User, db: State, id: Text) -> Details {
+  claim succeeds == (db.orders.row(id)?.owner == user.id)
+  claim if succeeds { result.is_as_saved(db, id) }
+
   Details(id, access.own_order(db, user, id))
 }
 
