@@ -32,12 +32,61 @@ export query workload(clerk: Staff, db: State, now: Now, zone: ServerZone) -> Wo
 
 // Orders come by the first date that they're needed, and then by when they were submitted.
 export query list(clerk: Staff, db: State, status: Status, query: Query) -> ServerPage<Summary> {
+  claim if succeeds {
+    every row in result.rows { row.is_as_saved(db) and row.progress.status == status }
+  }
+
+  claim if succeeds {
+    are_in_order(result.rows, query.order("first_needed").is_descending)
+  }
+
+  query.page_of(matching(db, clerk, status, query))
+}
+
+// Gives the rows of all the pages.
+fn matching(db: State, clerk: Staff, status: Status, query: Query) -> List<Summary> {
+  claim if succeeds {
+    every row in result { row.is_as_saved(db) and row.progress.status == status }
+  }
+
+  claim if succeeds {
+    are_in_order(result, query.order("first_needed").is_descending)
+  }
+
+  claim if succeeds and query.search_words().is_empty() { has_whole_tray(result, db, status) }
+
   words = query.search_words()
   var found = in_tray(db, clerk, status)
   found.retain(it => words.all(word => text_search.contains("{it.couple} {it.reference}", word)))
-  found.sort_by(it => (it.first_needed.day_number(), it.id[..]))
-  if query.order("first_needed").is_descending { found.reverse() }
-  query.page_of(found)
+  put_in_order(edit found, query.order("first_needed").is_descending)
+  found
+}
+
+fn put_in_order(edit rows: List<Summary>, is_reversed: Bool) {
+  claim is_permutation(rows, old rows) and are_in_order(rows, is_reversed)
+
+  rows.sort_by(it => (it.first_needed.day_number(), it.id[..]))
+  if is_reversed { rows.reverse() }
+}
+
+spec fn are_in_order(rows: [Summary], is_reversed: Bool) -> Bool {
+  every j in 0..rows.size {
+    every i in 0..j {
+      if is_reversed { may_precede(rows[j], rows[i]) } else { may_precede(rows[i], rows[j]) }
+    }
+  }
+}
+
+// An order that's submitted later gets an id that sorts later.
+spec fn may_precede(a: Summary, b: Summary) -> Bool {
+  (day, other_day) = (a.first_needed.day_number(), b.first_needed.day_number())
+  day < other_day or (day == other_day and a.id <= b.id)
+}
+
+spec fn has_whole_tray(rows: [Summary], db: State, status: Status) -> Bool {
+  every id: Text {
+    if state.order_at(db, id)?.status == status { rows.any(row => row.id == id) }
+  }
 }
 
 export query one(clerk: Staff, db: State, id: Text) -> Details {
@@ -47,8 +96,19 @@ export query one(clerk: Staff, db: State, id: Text) -> Details {
 }
 
 fn in_tray(db: State, clerk: Staff, status: Status) -> List<Summary> {
+  claim if succeeds {
+    every row in result { row.is_as_saved(db) and row.progress.status == status }
+  }
+
+  claim if succeeds { has_whole_tray(result, db, status) }
+
   ids = db.orders.all_with_key(it => it.status, status.name).keys()
-  ids.map(id => Summary(id, access.order(db, User.of_staff(clerk), id)))
+  prove every id in ids { state.order_at(db, id)?.status == status }
+  prove every id: Text {
+    if state.order_at(db, id)?.status == status { ids.has(id) }
+  }
+
+  orders.summaries(db, User.of_staff(clerk), ids)
 }
 
 // Marks an order ready or collected, or takes that back.

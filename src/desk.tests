@@ -41,6 +41,66 @@ test "orders come by their first date, and a tie by which was submitted first" {
   })
 }
 
+// There are few, so that orders often tie, and they cross the end of a month and of a year.
+table Day  | number: Int {
+  march_9  | 9
+  march_31 | 31
+  april_1  | 32
+  new_year | 307
+}
+
+data DrawnOrder { is_anns: Bool, bank: Day, visa: Day?, is_ready: Bool }
+type DrawnOrders = List<DrawnOrder> where it.size <= 9
+type FewRows = Int where 1 <= it <= 3
+
+fn DrawnOrder.first_day(self) -> Int { min(@bank.number, @visa?.number else @bank.number) }
+
+fn ids_on_all_pages(clerk: TestClient, status: Status, query: Query) -> List<Text> {
+  var ids = List<Text>(), page = 1
+  loop {
+    found = clerk.send(Server.desk.list(status, Query { ..query, page }))
+    ids.append(found.rows.map(row => row.id))
+    if page * query.page_size >= found.total { return ids }
+    page += 1
+  }
+}
+
+test "whatever is ordered, each tray's pages have its orders by first date" (
+  drawn: DrawnOrders,
+  page_size: FewRows,
+) {
+  set_time_limit(2m)
+  play(() => {
+    (office, ann, bo) = (open_office(), joined("ann"), joined("bo"))
+    var ids = List<Text>()
+    for it in drawn {
+      couple = if it.is_anns { ann } else { bo }
+      if it.visa is some(day) { _ = tick(couple, office.visa, day.number) }
+      ids.push(order_for(couple, "Ann", office.bank, it.bank.number))
+    }
+
+    // They're marked from the newest, so that a tray can't just keep the order of arrival.
+    for i, it in reverse drawn {
+      if it.is_ready { mark_as(office.clerk, ids[i], :ready) }
+    }
+
+    for status in [Status.waiting, :ready] {
+      var expected = List<Text>()
+      for day in Day.all {
+        for i, it in drawn {
+          if it.first_day() == day.number and it.is_ready == (status == :ready) {
+            expected.push(ids[i])
+          }
+        }
+      }
+
+      expect ids_on_all_pages(office.clerk, status, Query { page_size }) == expected
+      expect ids_on_all_pages(office.clerk, status, Query { page_size, sort: "-first_needed" })
+        == expected.reversed()
+    }
+  })
+}
+
 test "an order is marked ready and then collected, and each step can be taken back" {
   play(() => {
     (office, ann) = (open_office(), joined("ann"))

@@ -100,6 +100,15 @@ export query mine(user: User, db: State) -> List<Summary> {
   }
 
   ids = db.orders.all_with_key(it => it.owner, user.id).reversed().keys()
+  summaries(db, user, ids)
+}
+
+pub fn summaries(db: State, user: User, ids: [Text]) -> List<Summary> {
+  claim if every id in ids { db.orders.row(id)?.owner == user.id } { succeeds }
+  claim if succeeds {
+    result.size == ids.size and every i, row in result { row.id == ids[i] and row.is_as_saved(db) }
+  }
+
   ids.map(id => Summary(id, access.order(db, user, id)))
 }
 
