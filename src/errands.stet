@@ -48,9 +48,13 @@ export query mine(user: User, db: State, now: Now, zone: ServerZone) -> OrderFor
       and (row.problem is none) == (choices.asked_for(form[i], db, result.today) is not none)
   }
 
-  today = office_day.today(zone, now)
+  form_for(db, access.own_choices(db, user), office_day.today(zone, now))
+}
+
+// This reads only the clerk's list from `db`, which privacy.stet relies on.
+fn form_for(db: State, chosen: [Choice], today: Date) -> OrderForm {
   var rows = List<ErrandRow>(), errands = List<Errand>()
-  for choice in access.own_choices(db, user) {
+  for choice in chosen {
     var row = row_for(db, choice)
     errands.push(choice.as_errand(db, today)) catch problem { row.problem = problem }
     rows.push(row)

@@ -99,8 +99,14 @@ export query mine(user: User, db: State) -> List<Summary> {
     if db.orders.row(id)?.owner == user.id { result.any(summary => summary.id == id) }
   }
 
-  ids = db.orders.all_with_key(it => it.owner, user.id).reversed().keys()
-  summaries(db, user, ids)
+  summaries(db, user, own_ids(db, user))
+}
+
+pub fn own_ids(db: State, user: User) -> List<Text> {
+  claim every id: Text { result.has(id) == (db.orders.row(id)?.owner == user.id) }
+  claim result.strictly_sorted((a, b) => a > b)
+
+  db.orders.all_with_key(it => it.owner, user.id).reversed().keys()
 }
 
 pub fn summaries(db: State, user: User, ids: [Text]) -> List<Summary> {

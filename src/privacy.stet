@@ -1,0 +1,134 @@
+// Proves that no query's reply depends on an order or a form that its caller may not see. Nothing
+// calls this code. Add a case below for each new query.
+import calls { CallError }
+import error
+import extra/data_table { Query, ServerPage }
+import server/backend { Now, ServerZone, Staff, User }
+import server/private_rows { Private }
+import ../share/certificates { Kind }
+import ./account
+import ./choices { Choice }
+import ./desk { Workload }
+import ./errands { OrderForm }
+import ./kinds
+import ./order { Order, Status }
+import ./orders { Details, Summary }
+import ./roles { Role }
+import ./state { State }
+import ./uses { ListedUse }
+
+// Each query that takes the State. The first is for those that a couple may call.
+pub type Question = name | kinds | uses | form | own_orders | order(id: Text)
+pub type DeskQuestion = workload | tray(Status, Query) | order(id: Text)
+
+type Reply =
+  | name(Text)
+  | kinds(List<Kind>)
+  | uses(List<ListedUse>)
+  | form(OrderForm)
+  | own_orders(List<Summary>)
+  | order(Details)
+  | workload(Workload)
+  | tray(ServerPage<Summary>)
+  | refused(CallError)
+  | failed(error.Error)
+
+fn reply_to(question: Question, user: User, db: State, now: Now, zone: ServerZone) -> Reply {
+  or_refusal(() => match question {
+    :name => :name(account.my_name(user, db))
+    :kinds => :kinds(kinds.list(user, db))
+    :uses => :uses(uses.list(user, db))
+    :form => :form(errands.mine(user, db, now, zone))
+    :own_orders => :own_orders(orders.mine(user, db))
+    :order(id) => :order(orders.one(user, db, id))
+  })
+}
+
+fn desk_reply_to(
+  question: DeskQuestion,
+  clerk: Staff,
+  db: State,
+  now: Now,
+  zone: ServerZone,
+) -> Reply {
+  or_refusal(() => match question {
+    :workload => :workload(desk.workload(clerk, db, now, zone))
+    :tray(status, query) => :tray(desk.list(clerk, db, status, query))
+    :order(id) => :order(desk.one(clerk, db, id))
+  })
+}
+
+// A refusal could give a secret away too, so it's compared like any other reply.
+fn or_refusal(call: fn() -> Reply fails CallError | error.Error) -> Reply {
+  call() catch failure {
+    match failure {
+      CallError(refusal) => :refused(refusal)
+      error.Error(fault) => :failed(fault)
+    }
+  }
+}
+
+// Adding, changing or removing another couple's order makes no difference to a couple's replies.
+pub fn hides_others_orders(
+  edit db: State,
+  user: User,
+  now: Now,
+  zone: ServerZone,
+  question: Question,
+  id: Text,
+  other: Private<Order>?,
+) -> ProofOnly<Bool> fails nothing {
+  claim result
+
+  is_theirs = db.orders.get(id)?.owner == user.id or other?.owner == user.id
+  if is_theirs or user.role >= Role.clerk.rank() { return proof_only(true) }
+
+  before = reply_to(question, user, db, now, zone)
+  ids_before = orders.own_ids(db, user)
+  if other is some(row) { db.orders.put(id, row) } else { db.orders.remove(id) }
+  ids_after = orders.own_ids(db, user)
+
+  // The index of owners has changed, but it still gives this couple the same orders.
+  proof same_members_sorted(ids_before, ids_after, (a, b) => a > b)
+  prove identical(ids_before, ids_after) and every own in ids_after { own != id }
+  after = reply_to(question, user, db, now, zone)
+  proof_only(identical(before, after))
+}
+
+// Nor does anyone else's form, whatever the caller's role.
+pub fn hides_others_forms(
+  edit db: State,
+  user: User,
+  now: Now,
+  zone: ServerZone,
+  question: Question,
+  couple_id: Text,
+  other: Private<List<Choice>>?,
+) -> ProofOnly<Bool> fails nothing {
+  claim result
+
+  if couple_id == user.id { return proof_only(true) }
+
+  before = reply_to(question, user, db, now, zone)
+  if other is some(row) { db.forms.put(couple_id, row) } else { db.forms.remove(couple_id) }
+  after = reply_to(question, user, db, now, zone)
+  proof_only(identical(before, after))
+}
+
+// The desk doesn't depend on any form, not even the clerk's own.
+pub fn hides_forms_from_the_desk(
+  edit db: State,
+  clerk: Staff,
+  now: Now,
+  zone: ServerZone,
+  question: DeskQuestion,
+  couple_id: Text,
+  other: Private<List<Choice>>?,
+) -> ProofOnly<Bool> fails nothing {
+  claim result
+
+  before = desk_reply_to(question, clerk, db, now, zone)
+  if other is some(row) { db.forms.put(couple_id, row) } else { db.forms.remove(couple_id) }
+  after = desk_reply_to(question, clerk, db, now, zone)
+  proof_only(identical(before, after))
+}
