@@ -1,15 +1,17 @@
 import calls { Seen }
 import server/access_test { Customer }
-import server/scenarios { TestClient, anonymous }
+import server/scenarios { TestClient, anonymous, checkpoint }
 import server/two_worlds
 import ../share/certificates { KindDetails, Name, Use }
-import ./account { joined, signed_in }
+import ./account { joined, mailed_code, signed_in }
 import ./desk { progress_of }
 import ./errands { tick }
 import ./kinds
 import ./main { play }
+import ./order { Progress }
 import ./orders { order_for, submission }
 import ./people { invited }
+import ./reset
 import ./typical_list
 import ./uses { open_office }
 
@@ -50,8 +52,17 @@ test "another couple can't tell that Ann has ordered" with scenarios {
     (office, ann, bo) = (open_office(), joined("ann"), joined("bo"))
     _ = tick(ann, office.visa, 9)
     submitting = submission(ann)
-    _ = worlds.secretly(owner: ann, outsiders: [bo, anonymous()], () => ann.post_call(submitting))
+    placed =
+      worlds.secretly(owner: ann, outsiders: [bo, anonymous()], () => ann.post_call(submitting))
     try_the_rest(bo, office.bank)
+
+    // Bo has somehow got the order's id, and guesses the rest of what these calls take.
+    seen = Seen.of(Progress { id: placed.text_at(""), status: :waiting, moves: 0 })
+    for (outsider, spare) in [(bo, "cy"), (anonymous(), "di")] {
+      _ = outsider.post_call(Server.orders.withdraw(seen))
+      _ = outsider.post_call(Server.desk.mark(seen, :ready))
+      reset_a_password(outsider, spare)
+    }
   })
 }
 
@@ -61,8 +72,38 @@ test "not even a clerk can tell what's on Ann's form" with scenarios {
     (office, ann, bo) = (open_office(), joined("ann"), joined("bo"))
     ticking = Server.errands.set_ticked(office.visa, true)
     _ = worlds.secretly(owner: ann, outsiders: [office.clerk, bo], () => ann.post_call(ticking))
-    for outsider in [copy office.clerk, bo] { try_the_rest(outsider, office.bank) }
+    for (outsider, spare) in [(copy office.clerk, "cy"), (bo, "di")] {
+      try_the_rest(outsider, office.bank)
+      reset_a_password(outsider, spare)
+    }
   })
+}
+
+// The typical list only loads while there are no kinds, so the scene above can't load it.
+test "a clerk who clears the list and loads the typical one can't tell what Ann needs"
+    with scenarios {
+  set_time_limit(5m)
+  two_worlds.run(play, worlds => {
+    (clerk, ann) = (signed_in("admin"), joined("ann"))
+    only_kind = KindDetails { name: "Standard", fee: 15 }
+    kind_id = clerk.send(Server.kinds.add(only_kind))
+    adding = Server.errands.add_own(Use { name: "Consulate", kind_id, handling: :kept })
+    _ = worlds.secretly(owner: ann, outsiders: [copy clerk], () => ann.post_call(adding))
+    clerk.send(Server.kinds.remove(kind_id, Seen.of(only_kind)))
+    clerk.send(Server.typical_list.load())
+    try_the_rest(clerk, clerk.send(Server.uses.list())[0].id)
+    reset_a_password(clerk, "cy")
+  })
+}
+
+// The outsider asks for a link for Ann, and then uses one for a spare account of their
+// own, since that signs the account out.
+fn reset_a_password(outsider: TestClient, spare: Str) {
+  _ = joined(spare)
+  since = checkpoint()
+  outsider.send(Server.reset.send_link("ann@example.com"))
+  outsider.send(Server.reset.send_link("{spare}@example.com"))
+  outsider.send(Server.reset.set_password(mailed_code(spare, since), "another-password"))
 }
 
 // two_worlds can't make up these calls by itself, so an outsider sends each of them here.
