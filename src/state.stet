@@ -1,11 +1,12 @@
 // What the server saves, and the rules that it follows. Rows are held in memory, and each change is
 // synced to a log on disk before the reply is sent.
 import time { Date }
+import unicode
 import server/members
 import server/private_rows { Private }
 import server/saved_state
 import server/store
-import ../share/certificates { Kind, Use }
+import ../share/certificates { Kind, Name, Use }
 import ../share/planner
 import ./choices { Choice }
 import ./order { Contents, Order }
@@ -76,6 +77,18 @@ pub State is saved_state.Stored {
     kept_list = tx.keeps_rule("only a clerk changes the list", is_clerk or is_same_list)
     proved require kept_list
 
+    kinds_differ = kinds.all_new_values(
+      before.kinds,
+      kind => kind.name,
+      name => is_listed_once(name, kinds.all().values().map(kind => kind.name)),
+    )
+    uses_differ = uses.all_new_values(
+      before.uses,
+      use => use.name,
+      name => is_listed_once(name, uses.all().values().map(use => use.name)),
+    )
+    tx.guard_rule("no two kinds share a name, and nor do two uses", kinds_differ and uses_differ)
+
     only_own_form = forms.all_changes(before.forms, (id, _, form) => {
       id == tx.user_id and (form is none or form?.owner == id)
     })
@@ -125,6 +138,10 @@ pub State is saved_state.Stored {
     kept_kinds = checks.keeps_rule("every use needs a kind that's on the list", has_kinds)
     proved require kept_kinds
   }
+}
+
+fn is_listed_once(name: Str, listed: [Name]) -> Bool {
+  listed.count(other => unicode.name_key(other) == unicode.name_key(name)) == 1
 }
 
 fn is_new_order_of(user_id: Str, now: Private<Order>?) -> Bool {

@@ -51,9 +51,20 @@ test "only a clerk changes the list" {
   expect is_allowed(user_id, db => db.uses.remove("passport")) == (user_id == "clerk")
 }
 
+test "no two kinds share a name, and nor do two uses" {
+  (name, is_taken) = each(("Passport", true), ("PASSPORT ", true), ("Visa", false))
+  expect is_allowed("clerk", db => db.uses.put("new", Use { ..passport, name })) != is_taken
+  expect not is_allowed("clerk", db => db.kinds.put("new", Kind { ..standard, id: "new" }))
+  expect is_allowed("clerk", db => db.kinds.put("new", Kind { ..standard, id: "new", name }))
+}
+
 test "every use needs a kind that's on the list" {
   expect not is_allowed("clerk", db => db.kinds.remove("standard"))
-  expect not is_allowed("clerk", db => db.uses.put("visa", Use { ..passport, kind_id: "gone" }))
+  expect not is_allowed("clerk", db => db.uses.put("visa", Use {
+    ..passport,
+    name: "Visa",
+    kind_id: "gone",
+  }))
 }
 
 test "only its couple changes an order form" {

@@ -100,6 +100,21 @@ test "a use needs a name of its own and a kind that's on offer" {
   })
 }
 
+test "a use or a kind can't be renamed to another's name, but can keep its own" {
+  play(() => {
+    office = open_office()
+    bank = office.use(office.bank)
+    expect office.change_use(office.bank, Use { ..bank, name: "VISA" }) fails e
+      and e.message == "There's already a use with that name."
+    office.change_use(office.bank, Use { ..bank, name: "BANK" })
+
+    standard = KindDetails { name: "Standard", fee: 15 }
+    renaming = Edit.of(standard, KindDetails { ..standard, name: "apostille" })
+    expect office.clerk.send(Server.kinds.update(office.standard, renaming)) fails e
+      and e.message == "There's already a kind with that name."
+  })
+}
+
 test "a kind can't be removed while a use needs it" {
   play(() => {
     office = open_office()
