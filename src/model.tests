@@ -1,0 +1,242 @@
+// Runs drawn steps on both the server and a plain model of NOTES.md, and compares them after each.
+// It covers what no claim does: the edits to a form and to the list, and which moves are accepted.
+import calls { Edit, Seen }
+import time
+import server/scenarios { TestClient, kill, start, wait }
+import ../share/certificates { Handling, KindDetails, Use }
+import ../share/copies { PlannedCopy }
+import ../share/planner { march }
+import ./account { joined }
+import ./desk { progress_of }
+import ./errands
+import ./kinds
+import ./main { play }
+import ./order { Progress, Status }
+import ./orders { submission }
+import ./uses { Office, open_office }
+
+type Couple = ann | bo
+type Listed = bank | visa
+type Day = Int where 1 <= it <= 6
+type Away = Int where 0 <= it <= 2
+
+// A position in a list, which wraps around, so that a step seldom has nothing to act on.
+type Pick = Int where 0 <= it <= 3
+
+type Step =
+  | add(Couple, Listed, Day)
+  | redate(Couple, Pick, Day?)
+  | remove(Couple, Pick)
+  | untick(Couple, Listed)
+  | submit(Couple)
+  | mark(Pick, Status)
+  | withdraw(Couple, Pick)
+  | plan_again(Couple, Pick)
+  | change_use(Listed, is_abroad: Bool, days_away: Away?)
+  | raise_fee
+  | next_day
+  | crash
+
+type Steps = List<Step> where it.size <= 20
+
+data Terms { is_abroad: Bool, days_away: Int? }
+data Ticked { id: Text, use: Listed, day: Int? }
+
+// An errand with all that it takes from the list. A copy that's kept is out until day 1,000.
+data Trip { id: Text, is_abroad: Bool, fee: Int, first_day: Int, last_day: Int }
+data Placed { id: Text, couple: Couple, form: List<Ticked>, trips: List<Trip>, status: Status }
+
+// It starts as `open_office` leaves things. The lists go by the position of a Listed or a Couple.
+data Model {
+  today: Int = 1,
+  standard_fee: Int = 15,
+  terms: List<Terms> = [
+    Terms { is_abroad: false, days_away: 0 },
+    Terms { is_abroad: true, days_away: 30 },
+  ],
+  forms: List<List<Ticked>> = [[], []],
+  orders: List<Placed> = [],
+}
+
+fn Model.trips(self, couple: Couple) -> List<Trip> {
+  @forms[Int(couple)].filter_map(ticked => {
+    (day, terms) = (try ticked.day, @terms[Int(ticked.use)])
+    if day < @today { return none }
+    Trip {
+      id: ticked.id,
+      is_abroad: terms.is_abroad,
+      fee: if terms.is_abroad { 40 } else { @standard_fee },
+      first_day: day,
+      last_day: if terms.days_away is some(days) { day + days } else { 1_000 },
+    }
+  })
+}
+
+// A kind takes as many copies as it has out on its busiest day.
+fn fewest_copies(trips: [Trip]) -> Int {
+  [false, true].sum(is_abroad => {
+    of_kind = trips.filter(it => it.is_abroad == is_abroad)
+    out = of_kind.map(a => of_kind.count(b => b.first_day <= a.first_day <= b.last_day))
+    out.max() else 0
+  })
+}
+
+fn expect_copies_for(planned: [PlannedCopy], trips: [Trip]) {
+  served = copies.errands_of(planned).map(errand => {
+    first_day = time.days_between(march(0), errand.date)
+    Trip {
+      id: errand.id,
+      is_abroad: errand.kind.name == "Apostille",
+      fee: errand.kind.fee.units / 100,
+      first_day,
+      last_day: if errand.handling is :returned(days) { first_day + days } else { 1_000 },
+    }
+  })
+
+  expect served.sorted_by(it => it.id[..]) == trips.sorted_by(it => it.id[..])
+  expect planned.size == fewest_copies(trips)
+}
+
+data Scene { office: Office, couples: List<TestClient> }
+
+fn Scene.use_id(self, use: Listed) -> Str {
+  if use == :bank { @office.bank } else { @office.visa }
+}
+
+fn Scene.seen(self, placed: Placed) -> Seen<Progress> {
+  Seen.of(progress_of(@couples[Int(placed.couple)], placed.id))
+}
+
+fn Scene.expect_same_as(self, model: Model) {
+  for couple in Couple.all {
+    client = @couples[Int(couple)]
+    sheet = client.send(Server.errands.mine())
+    expect sheet.rows.map(row => (row.id, row.date))
+      == model.forms[Int(couple)].map(it => (it.id, it.day.map(day => march(day))))
+    expect_copies_for(sheet.copies, model.trips(couple))
+    expect client.send(Server.orders.mine()).map(it => (it.id, it.progress.status))
+      == model.orders.filter(it => it.couple == couple).map(it => (it.id, it.status)).reversed()
+  }
+
+  for placed in model.orders {
+    expect_copies_for(@office.clerk.send(Server.desk.one(placed.id)).copies, placed.trips)
+  }
+
+  workload = @office.clerk.send(Server.desk.workload())
+  for tray in workload.trays {
+    expect tray.count == model.orders.count(it => it.status == tray.status)
+  }
+
+  expect workload.copies_to_make
+    == model.orders.filter(it => it.status == :waiting).sum(it => fewest_copies(it.trips))
+}
+
+// A stranger is told that there's no such order, whatever its status.
+fn Placed.reply_to(self, sender: Couple, is_allowed: Bool) -> Int {
+  if sender != @couple { 404 } else if is_allowed { 200 } else { 400 }
+}
+
+fn Scene.take_step(self, edit model: Model, step: Step) {
+  match step {
+    :add(couple, use, day) => {
+      client = @couples[Int(couple)]
+      client.send(Server.errands.add_another(@use_id(use)))
+      row = client.send(Server.errands.mine()).rows.last() else panic("it was just added")
+      client.send(Server.errands.set_date(row.id, march(day)))
+      model.forms[Int(couple)].push(Ticked { id: row.id, use, day: Int(day) })
+    }
+    :redate(couple, pick, day) => {
+      edit form = model.forms[Int(couple)]
+      if form.is_empty() { return }
+      edit ticked = form[pick % form.size]
+      @couples[Int(couple)].send(Server.errands.set_date(ticked.id, day.map(it => march(it))))
+      ticked.day = day.map(it => Int(it))
+    }
+    :remove(couple, pick) => {
+      edit form = model.forms[Int(couple)]
+      if form.is_empty() { return }
+      @couples[Int(couple)].send(Server.errands.remove(form.remove(pick % form.size).id))
+    }
+    :untick(couple, use) => {
+      @couples[Int(couple)].send(Server.errands.set_ticked(@use_id(use), false))
+      model.forms[Int(couple)].retain(it => it.use != use)
+    }
+    :submit(couple) => @submit(edit model, couple)
+    :mark(pick, status) => if not model.orders.is_empty() {
+      edit placed = model.orders[pick % model.orders.size]
+      is_one_step = (Int(placed.status) - Int(status)).abs() == 1
+        and placed.status != :withdrawn
+        and status != :withdrawn
+      reply = @office.clerk.post_call(Server.desk.mark(@seen(placed), status))
+      expect reply.status() == if is_one_step { 200 } else { 400 }
+      if is_one_step { placed.status = status }
+    }
+    :withdraw(couple, pick) => if not model.orders.is_empty() {
+      edit placed = model.orders[pick % model.orders.size]
+      reply = @couples[Int(couple)].post_call(Server.orders.withdraw(@seen(placed)))
+      expect reply.status() == placed.reply_to(couple, placed.status is :waiting | :withdrawn)
+      if reply.status() == 200 { placed.status = :withdrawn }
+    }
+    :plan_again(couple, pick) => if not model.orders.is_empty() {
+      placed = model.orders[pick % model.orders.size]
+      reply = @couples[Int(couple)].post_call(Server.orders.plan_again(placed.id))
+      expect reply.status() == placed.reply_to(couple, placed.status == :withdrawn)
+      if reply.status() != 200 { return }
+      edit form = model.forms[Int(couple)]
+      for ticked in placed.form {
+        if form.all(it => it.id != ticked.id) { form.push(ticked) }
+      }
+    }
+    :change_use(use, is_abroad, days_away) => {
+      kind_id = if is_abroad { @office.apostille } else { @office.standard }
+      handling: Handling = if days_away is some(days) { :returned(days) } else { :kept }
+      @office.change_use(@use_id(use), Use { ..@office.use(@use_id(use)), kind_id, handling })
+      model.terms[Int(use)] = Terms { is_abroad, days_away: days_away.map(it => Int(it)) }
+    }
+    :raise_fee => {
+      was = @office.clerk.send(Server.kinds.list())[0].details()
+      raising = Edit.of(was, KindDetails { ..was, fee: was.fee + 1 })
+      _ = @office.clerk.send(Server.kinds.update(@office.standard, raising))
+      model.standard_fee += 1
+    }
+    :next_day => {
+      wait(24h)
+      model.today += 1
+    }
+    :crash => {
+      kill()
+      start([])
+    }
+  }
+}
+
+fn Scene.submit(self, edit model: Model, couple: Couple) {
+  (client, form, trips) = (@couples[Int(couple)], model.forms[Int(couple)], model.trips(couple))
+  reply = client.post_call(submission(client))
+  is_complete = trips.size == form.size > 0
+  expect reply.status() == if is_complete { 200 } else { 400 }
+  if is_complete {
+    model.orders.push(Placed { id: reply.text_at(""), couple, form, trips, status: :waiting })
+    model.forms[Int(couple)] = []
+  }
+}
+
+// Drawn steps alone would seldom get as far as an order, so every run starts with these.
+const opening: List<Step> = [
+  :add(:ann, :bank, 3), :add(:ann, :bank, 4), :submit(:ann), :withdraw(:ann, 0),
+  :add(:bo, :visa, 2), :submit(:bo), :add(:bo, :bank, 5), :add(:bo, :bank, 5),
+  :add(:ann, :visa, 6), :add(:ann, :bank, 2),
+]
+
+test "the server agrees with a plain model of forms and orders" (steps: Steps) with scenarios {
+  set_time_limit(2m)
+  play(() => {
+    scene = Scene { office: open_office(), couples: [joined("ann"), joined("bo")] }
+    var model = Model {}
+    for step in opening { scene.take_step(edit model, step) }
+    for step in steps {
+      scene.take_step(edit model, step)
+      scene.expect_same_as(model)
+    }
+  })
+}
