@@ -39,3 +39,31 @@ test "no mail goes out if the clerk takes it back within a minute" {
     expect since.outgoing_calls("MAIL ann@example.com").is_empty()
   })
 }
+
+test "no mail goes out for an order that's collected within the minute" {
+  play(() => {
+    office = open_office()
+    (id, since) = (order_for(joined("ann"), "Ann", office.visa, 9), checkpoint())
+    mark_as(office.clerk, id, :ready)
+    mark_as(office.clerk, id, :collected)
+    wait(10m)
+    expect since.outgoing_calls("MAIL ann@example.com").is_empty()
+  })
+}
+
+test "the minute starts over if an order is sent back and marked ready again" {
+  play(() => {
+    office = open_office()
+    (id, since) = (order_for(joined("ann"), "Ann", office.visa, 9), checkpoint())
+    mark_as(office.clerk, id, :ready)
+    wait(30s)
+    mark_as(office.clerk, id, :waiting)
+    mark_as(office.clerk, id, :ready)
+    wait(58s)
+    expect since.outgoing_calls("MAIL ann@example.com").is_empty()
+    wait(5s)
+    expect since.outgoing_calls("MAIL ann@example.com").size == 1
+    wait(10m)
+    expect since.outgoing_calls("MAIL ann@example.com").size == 1
+  })
+}
