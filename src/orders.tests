@@ -130,6 +130,27 @@ test "partners who both press Submit get one order" {
   })
 }
 
+test "if a fee goes up just as an order is submitted, the couple never pays the new one" {
+  play(() => {
+    (office, ann) = (open_office(), joined("ann"))
+    _ = tick(ann, office.bank, 2)
+    (submitting, standard) = (submission(ann), KindDetails { name: "Standard", fee: 15 })
+    raising =
+      Server.kinds.update(office.standard, Edit.of(standard, KindDetails { ..standard, fee: 99 }))
+    replies = simulate(only: [], () => tasks.map_index(2, i => {
+      if i == 0 { ann.post_call(submitting) } else { office.clerk.post_call(raising) }
+    }))
+
+    expect replies[1].status() == 200
+    totals = ann.send(Server.orders.mine()).map(it => it.total)
+    if replies[0].status() == 200 {
+      expect totals == [15]
+    } else {
+      expect totals.is_empty() and replies[0].contains("Please look again.")
+    }
+  })
+}
+
 test "an order is saved once, even if the server crashes or its disk fails" {
   play(() => {
     (office, ann) = (open_office(), joined("ann"))
