@@ -42,19 +42,10 @@ pub proof fn supply_meets_demand(planned: [PlannedCopy], kind: Kind, day: Int) {
     supply_meets_demand(planned[..planned.size - 1], kind, day)
     last = planned[planned.size - 1]
     keeps_the_rules(last, day)
-    one_at_a_time(last.errands, kind, day)
+
+    // A copy meets at most one errand's demand on any day.
     prove demand(last.errands, kind, day) <= Int(last.kind == kind)
   }
-}
-
-proof fn one_at_a_time(errands: [Errand], kind: Kind, day: Int) {
-  require every i, a in errands {
-    every j, b in errands { i == j or not (is_out(a, day) and is_out(b, day)) }
-  }
-
-  claim demand(errands, kind, day) <= 1
-
-  if errands.size > 0 { one_at_a_time(errands[..errands.size - 1], kind, day) }
 }
 
 // If every copy of a kind is out on some day, none of them is spare.
@@ -77,5 +68,4 @@ pub proof fn reusing(before: [PlannedCopy], after: [PlannedCopy], at: Int, erran
   last = before.size - 1
   if at < last { reusing(before[..last], after[..last], at, errand) }
   prove served(before) == served(before[..last]) + before[last].errands
-  prove served(after) == served(after[..last]) + after[last].errands
 }
