@@ -14,9 +14,11 @@ Copies
 - No order has more copies of a kind than its errands need.
 
 Orders
+- The clerk makes, and the couple pays for, exactly the copies that were planned.
 - A couple orders exactly what they were shown. If the list or their errands changed meanwhile, they're asked to look again.
 - Nothing alters or removes a submitted order, and that includes later changes to the clerk's list. Only its status moves.
-- Only a clerk marks an order ready or collected. Only its couple withdraws it, and only before it's ready.
+- An order is waiting, then ready, then collected. Only a clerk marks it, one step at a time, forward or back.
+- Only its couple withdraws an order, and only before it's ready.
 
 Who sees and does what
 - A visitor can only sign in or join. Whoever joins is a couple.
@@ -35,11 +37,10 @@ The order form
 - Submitting takes both spouses' names and a wedding date that's no later than the first errand. It empties the form.
 
 Orders
-- An order is waiting, then ready, then collected. A clerk can take either step back.
 - Each order is planned by itself, so it doesn't reuse the copies of an earlier one.
 - To change a waiting order, its couple withdraws it and puts its errands back on the form.
 - The couple is emailed a minute after their order is marked ready, unless it has been moved again by then.
-- On the desk, orders with the same first date come in the order that they were submitted.
+- On the desk, orders with the same first date come in the order that they were submitted. Sorting from the latest date reverses that too.
 - A clerk can order certificates too, and can mark their own order.
 
 The list

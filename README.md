@@ -13,34 +13,52 @@ Open http://127.0.0.1:8081, sign in as that admin, go to **The list**, and press
 It needs Node 22.15 or later, and its tests need Chromium too. `stet prove` and `stet test --scripts` check it.
 
 ## What's proved
-For the planner, with any errands at all:
-- Every errand gets exactly one copy, of the errand's kind. No copy is out for two errands on one day, or used after it has been kept. Each copy is also checked against those rules whenever it's made or read.
+For the planner and the bill, with any errands at all:
+- Every errand gets exactly one copy, of the errand's kind. No copy is out for two errands on one day, or used after it has been kept.
 - No other plan that keeps those rules has fewer copies of any kind. The planner never panics.
+- The bill has one line for each kind that's planned, which counts its copies, and no other lines. The total is one fee for each copy, and the lines add up to it.
 
-For submitting:
-- Either every ticked errand is given the couple's date, and the kind and the days that the list has for it, or the order is refused. That those errands are then what's planned is only tested.
-- The copies that are saved are the ones that the page said the couple had seen.
+For the order form:
+- The plan that a couple is sent serves each errand on their form that can be planned, in the fewest copies. Each has the couple's date, and the kind and the days that the list has for it, or that the couple gave for an errand of their own.
+- An errand can be planned if it's on offer, and dated from today to 730 days ahead. Any other is marked as having a problem.
+- A submitted order serves every errand on the form in that way, in the fewest copies. Those are the copies that the page said the couple had seen. The wedding is no later than any errand, and the form is emptied.
+- A form with at least one errand, no problems and such a wedding date is accepted along with the copies that were sent for it.
 
 For every change that the server can make:
+- A new order is its sender's, and is waiting. It has the fewest copies for the errands that it records, by the list as it stood.
 - A submitted order's contents and owner never change, and it's never removed.
-- A new order is its sender's. Only a clerk marks one, and only its couple withdraws it, while it's waiting.
+- Only a clerk marks an order, one step at a time. Only its couple withdraws it, while it's waiting, and it then stays withdrawn.
 - Only a clerk changes the list, and every use needs a kind that's on it. Only its couple changes an order form.
 
 For reading:
+- A couple's list has all of their orders and no others, and they can open just those.
+- Each order that's sent to a couple or the desk has the status, the bill and the first date needed of the saved order.
+- Each page of the desk has only its tray's orders, by first date needed. With no search, the pages are cut from a list that misses none of the tray.
+- Another couple's orders make no difference to a couple's replies from the six queries that read the tables for them, refusals included. Nor does anyone else's form, and no form makes a difference to the desk's three queries. src/privacy.stet lists them.
 - Apart from the store's own rules and its index of statuses, two functions can look inside a saved order or form. One gives an order only to its couple or a clerk, and the other gives a form only to its couple.
 
-The proofs take Stet's store and sign-in on trust.
+### Where the proofs stop
+- They take Stet's store and sign-in on trust, including who the caller is, that only clerks reach the desk, and that a later order gets a later id. Ties on the desk go by that id.
+- They're about what a query or a mutation returns, and not what the page draws from it. Apart from the planner's, they say nothing of a call that panics, or of how long one takes.
+- They take the office's date for today as it's given, and the wording of an errand's name too.
+- The proof of privacy leaves out replies to mutations, the list of people, mail, and any query that's added without a case in src/privacy.stet.
+- The rules about changes don't cover rows that another release saved.
+
+## What's checked as it runs
+- No two kinds share a name, and nor do two uses. Only a clerk sets someone else's name. A change that would break either is refused, but neither is proved.
+- Each copy is checked against the brief's three rules whenever it's made or read. The rules about changes are checked at each change too, apart from the one that a new order has the fewest copies.
 
 ## What's only tested
-- That no reply gives away another couple's orders, or a form even to a clerk. These tests call the routes with and without the secret, and compare.
-- That what should be allowed is, and that each refusal explains itself.
-- The fees and totals, the order of the desk, the tips that save a copy, and the mail that says an order is ready.
+- That no route, including the mutations, gives away another couple's orders, or a form even to a clerk. These tests call the routes with and without the secret, and compare. `stet test --thorough` notes that one of them can't load the typical list, since its office has a list already. The test after it does that.
+- That ticking, dating and removing errands, editing the list, marking, withdrawing and starting over do what was asked, and are accepted when they should be. src/model.tests compares drawn steps with a plain model.
+- That the desk's pages join up, which is tried on drawn orders, and its search and figures.
+- That each refusal explains itself, who may give out roles, the tips that save a copy, and the mail that says an order is ready.
 - Everything on the page, including where the timeline's bars fall.
 - Stale screens, people acting at once, lost replies, crashes and dates that pass.
 
 ## Finding your way
 - share/ has the types and the planner. Start at copies.stet and planner.stet, whose proof is in demand.stet.
-- src/ is the server. state.stet has what's saved and its rules, and access.stet says who may see what.
+- src/ is the server. state.stet has what's saved and its rules, access.stet says who may see what, and privacy.stet proves that the queries keep to it.
 - site/ is the page, which starts in site/src/app.stet.
 
 The page uses Stet's look, data table, dialogs, tabs, toasts and icons. The timeline is drawn by hand, since Stet has no part for one. An order's two or three priced lines are a plain list and not a data table, since a receipt has nothing to sort or filter.
