@@ -84,13 +84,14 @@ pub fn hides_others_orders(
   if is_theirs or user.role >= Role.clerk.rank() { return proof_only(true) }
 
   before = reply_to(question, user, db, now, zone)
-  ids_before = orders.own_ids(db, user)
+  (ids_before, listed_before) = (orders.own_ids(db, user), reply_to(:own_orders, user, db, now, zone))
   if other is some(row) { db.orders.put(id, row) } else { db.orders.remove(id) }
-  ids_after = orders.own_ids(db, user)
+  (ids_after, listed_after) = (orders.own_ids(db, user), reply_to(:own_orders, user, db, now, zone))
 
   // The index of owners has changed, but it still gives this couple the same orders.
   proof same_members_sorted(ids_before, ids_after, (a, b) => a > b)
   prove identical(ids_before, ids_after) and every own in ids_after { own != id }
+  prove identical(listed_before, listed_after)
   after = reply_to(question, user, db, now, zone)
   proof_only(identical(before, after))
 }
