@@ -84,7 +84,8 @@ pub fn hides_others_orders(
   if is_theirs or user.role >= Role.clerk.rank() { return proof_only(true) }
 
   before = reply_to(question, user, db, now, zone)
-  (ids_before, listed_before) = (orders.own_ids(db, user), reply_to(:own_orders, user, db, now, zone))
+  (ids_before, listed_before) =
+    (orders.own_ids(db, user), reply_to(:own_orders, user, db, now, zone))
   if other is some(row) { db.orders.put(id, row) } else { db.orders.remove(id) }
   (ids_after, listed_after) = (orders.own_ids(db, user), reply_to(:own_orders, user, db, now, zone))
 
