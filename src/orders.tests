@@ -162,6 +162,24 @@ test "an order is saved once, even if the server crashes or its disk fails" {
   })
 }
 
+test "a couple can't fill the server with orders, even by withdrawing them" {
+  play(() => {
+    (office, ann, bo) = (open_office(), joined("ann"), joined("bo"))
+    for i in 0..50 {
+      id = order_for(ann, "Ann", office.bank, 9)
+      if i % 2 == 0 {
+        ann.send(Server.orders.withdraw(Seen.of(progress_of(ann, id))))
+      }
+    }
+
+    expect order_for(ann, "Ann", office.bank, 9) fails e
+      and e.message == "One account can place up to 50 orders, so please ask at the counter."
+    expect ann.send(Server.orders.mine()).size == 50
+    expect ann.send(Server.errands.mine()).rows.size == 1
+    _ = order_for(bo, "Bo", office.bank, 9)
+  })
+}
+
 test "a couple sees only their own orders, newest first" {
   play(() => {
     (office, ann, bo) = (open_office(), joined("ann"), joined("bo"))
