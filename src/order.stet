@@ -5,6 +5,10 @@ import ../share/copies { PlannedCopy }
 import ../share/demand { served }
 import ./choices { Choice }
 
+// Anyone can join and no order is ever removed, so without a limit one account could fill the
+// server. Withdrawn orders count too.
+pub const max_per_couple = 50
+
 // What the clerk needs to find the record.
 pub data Marriage { first_spouse: Name, second_spouse: Name, wedding_date: Date, note: Note = "" }
 

@@ -103,6 +103,13 @@ pub State is saved_state.Stored {
     kept_beginnings = tx.keeps_rule("a new order is its sender's, and is waiting", begins_right)
     proved require kept_beginnings
 
+    has_room = orders.all_changes(before.orders, (_, was, _) => {
+      was is not none or orders.count_by(it => it.owner, tx.user_id) <= order.max_per_couple
+    })
+
+    kept_room = tx.keeps_rule("only a clerk can place orders without limit", is_clerk or has_room)
+    proved require kept_room
+
     // This one is proved of every route, and isn't run.
     if not tx.skips_proof {
       proved require every id: Text {

@@ -79,6 +79,13 @@ test "a new order is its sender's, and is waiting" {
   expect not is_allowed("bo", db => db.orders.put("new", order_row("bo", :ready)))
 }
 
+test "only a clerk can place orders without limit" {
+  (user_id, count) = (each("bo", "clerk"), each(50, 51))
+  expect is_allowed(user_id, db => {
+    for i in 0..count { db.orders.put("new {i}", order_row(user_id)) }
+  }) == (user_id == "clerk" or count == 50)
+}
+
 test "nothing alters or removes a submitted order" {
   user_id = each("ann", "bo", "clerk")
 
