@@ -19,6 +19,7 @@ Orders
 - Nothing alters or removes a submitted order, and that includes later changes to the clerk's list. Only its status moves.
 - An order is waiting, then ready, then collected. Only a clerk marks it, one step at a time, forward or back.
 - Only its couple withdraws an order, and only before it's ready.
+- A couple's account places at most 50 orders, counting withdrawn ones. A clerk's has no limit.
 
 Who sees and does what
 - A visitor can only sign in or join. Whoever joins is a couple.

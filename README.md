@@ -22,10 +22,11 @@ For the order form:
 - The plan that a couple is sent serves each errand on their form that can be planned, in the fewest copies. Each has the couple's date, and the kind and the days that the list has for it, or that the couple gave for an errand of their own.
 - An errand can be planned if it's on offer, and dated from today to 730 days ahead. Any other is marked as having a problem.
 - A submitted order serves every errand on the form in that way, in the fewest copies. Those are the copies that the page said the couple had seen. The wedding is no later than any errand, and the form is emptied.
-- A form with at least one errand, no problems and such a wedding date is accepted along with the copies that were sent for it.
+- A form with at least one errand, no problems and such a wedding date is accepted along with the copies that were sent for it, unless it's from a couple who have placed 50 orders.
 
 For every change that the server can make:
 - A new order is its sender's, and is waiting. It has the fewest copies for the errands that it records, by the list as it stood.
+- Only a clerk can add an order beyond the limit for one account.
 - A submitted order's contents and owner never change, and it's never removed.
 - Only a clerk marks an order, one step at a time. Only its couple withdraws it, while it's waiting, and it then stays withdrawn.
 - Only a clerk changes the list, and every use needs a kind that's on it. Only its couple changes an order form.

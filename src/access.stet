@@ -4,7 +4,7 @@ import server/backend { User }
 import server/private_rows
 import ../share/certificates { Kind, Use }
 import ./choices { Choice }
-import ./order { Order }
+import ./order { Order, max_per_couple }
 import ./roles { Role }
 import ./state { State }
 
@@ -40,6 +40,11 @@ pub fn own_order(db: State, user: User, id: Str) -> Order {
   found = order(db, user, id)
   if db.orders.get(id)?.owner != user.id { fail calls.forbidden("Only the couple can do that.") }
   found
+}
+
+// Clerks have no limit, since one may order for every couple who comes to the counter.
+pub fn may_order(db: State, user: User) -> Bool {
+  user.role >= Role.clerk.rank() or db.orders.count_by(it => it.owner, user.id) < max_per_couple
 }
 
 fn no_such_order() -> calls.CallError { calls.not_found("You have no order at this address.") }

@@ -13,6 +13,7 @@ import ./choices { Choice }
 import ./errands
 import ./office_day
 import ./order { Contents, Marriage, Order, Progress, Status }
+import ./roles { Role }
 import ./state { State }
 
 // An order as a row of a list.
@@ -157,12 +158,20 @@ export mutation submit(
   claim if succeeds { state.form_of(db, tx.user_id).is_empty() }
 
   // A complete form is accepted, along with the copies that `errands.mine` shows for it.
-  claim if not form.is_empty()
+  spec has_room =
+    user.role >= Role.clerk.rank() or (old db).orders.count_by(it => it.owner, user.id) < 50
+  claim if has_room
+      and not form.is_empty()
       and choices.can_plan_all(form, old db, today)
       and every errand in asked { marriage.wedding_date <= errand.date }
       and planner.plan(asked) returns shown
       and identical(seen, Seen.of(shown)) {
     succeeds
+  }
+
+  if not access.may_order(db, user) {
+    limit = order.max_per_couple
+    fail calls.invalid("One account can place up to {limit} orders, so please ask at the counter.")
   }
 
   chosen = access.own_choices(db, user)

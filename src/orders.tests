@@ -180,6 +180,14 @@ test "a couple can't fill the server with orders, even by withdrawing them" {
   })
 }
 
+test "a clerk can order for any number of couples at the counter" {
+  play(() => {
+    office = open_office()
+    for _ in 0..60 { _ = order_for(office.clerk, "Ann", office.bank, 9) }
+    expect office.clerk.send(Server.orders.mine()).size == 60
+  })
+}
+
 test "a couple sees only their own orders, newest first" {
   play(() => {
     (office, ann, bo) = (open_office(), joined("ann"), joined("bo"))
