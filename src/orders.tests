@@ -1,7 +1,7 @@
 import calls { Edit, ExportCall }
 import tasks
 import server/scenarios { TestClient, anonymous, kill, start, wait }
-import ../share/certificates { KindDetails, Name, Use }
+import ../share/certificates { KindDetails, Name, Note, Use }
 import ../share/planner { march }
 import ./account { joined }
 import ./desk { mark_as, progress_of }
@@ -89,6 +89,39 @@ test "a caller can't order copies of their own devising" {
     fewer = ann.send(Server.errands.mine()).copies.filter(it => it.kind.name == "Standard")
     expect ann.send(Server.orders.submit(Seen.of(fewer), marriage_of("Ann"))) fails e
       and e.code == "changed_elsewhere"
+  })
+}
+
+test "a made-up plan that's far larger than any real one is refused unread" {
+  play(() => {
+    (_, ann) = (open_office(), joined("ann"))
+    kind = ann.send(Server.kinds.list())[0]
+    daily = List.filled_by(2_000, day => planner.errand("Bank", day, :returned(0), kind))
+    seen = Seen.of(List.filled(1, PlannedCopy { kind, errands: daily }))
+    expect ann.post_call(Server.orders.submit(seen, marriage_of("Ann"))).status() == 413
+  })
+}
+
+test "the largest real order is accepted" {
+  play(() => {
+    (office, ann) = (open_office(), joined("ann"))
+
+    // JSON takes six bytes for this character, which is the most that it takes for any.
+    (name, note) = (Name("\u{1}".repeat(80)), Note("\u{1}".repeat(300)))
+    kind_id =
+      office.clerk.send(Server.kinds.add(KindDetails { name, description: note, fee: 1_000 }))
+    for _ in 0..30 {
+      ann.send(Server.errands.add_own(Use { name, kind_id, handling: :returned(365) }))
+    }
+
+    for row in ann.send(Server.errands.mine()).rows {
+      ann.send(Server.errands.set_date(row.id, march(9)))
+      ann.send(Server.errands.set_whose(row.id, "\u{1}".repeat(30)))
+    }
+
+    marriage = Marriage { first_spouse: name, second_spouse: name, wedding_date: march(0), note }
+    id = ann.send(submission(ann, marriage))
+    expect ann.send(Server.orders.one(id)).summary.total == 30_000
   })
 }
 
