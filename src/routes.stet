@@ -18,6 +18,9 @@ import ./uses
 pub fn config() -> http.Config {
   http.Config {
     logged_params: ["id"],  // The log shows each mutation's id, so it mustn't be a secret.
+
+    // Reading a plan takes time by the square of its errands. The largest order is under 200 KB.
+    max_body: 256 << 10,
   }
 }
 
