@@ -51,6 +51,19 @@ test "no mail goes out for an order that's collected within the minute" {
   })
 }
 
+test "a couple is still mailed if their order was marked collected by mistake" {
+  play(() => {
+    office = open_office()
+    (id, since) = (order_for(joined("ann"), "Ann", office.visa, 9), checkpoint())
+    mark_as(office.clerk, id, :ready)
+    mark_as(office.clerk, id, :collected)
+    wait(each(5s, 3h))
+    mark_as(office.clerk, id, :ready)
+    wait(10m)
+    expect since.outgoing_calls("MAIL ann@example.com").size == 1
+  })
+}
+
 test "the minute starts over if an order is sent back and marked ready again" {
   play(() => {
     office = open_office()
