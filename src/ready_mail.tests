@@ -80,3 +80,44 @@ test "the minute starts over if an order is sent back and marked ready again" {
     expect since.outgoing_calls("MAIL ann@example.com").size == 1
   })
 }
+
+table Pause | span: Duration {
+  brief     | 1s
+  short     | 50s
+  long      | 5m
+}
+
+// An order stays ready for a while, and is then moved away and back again.
+data Detour { ready_for: Pause, is_collected: Bool, away_for: Pause, restarts: Bool }
+type Detours = List<Detour> where it.size <= 5
+
+test "however an order is moved, its couple is mailed once it has stayed ready for a minute" (
+  detours: Detours,
+) {
+  set_time_limit(2m)
+  play(() => {
+    office = open_office()
+    (id, since) = (order_for(joined("ann"), "Ann", office.visa, 9), checkpoint())
+    var is_told = false, mails = 0
+    for detour in detours {
+      mark_as(office.clerk, id, :ready)
+      wait(detour.ready_for.span)
+      if detour.ready_for == :long and not is_told { (is_told, mails) = (true, mails + 1) }
+
+      // An order that goes back to waiting has to be announced afresh.
+      mark_as(office.clerk, id, if detour.is_collected { :collected } else { :waiting })
+      if not detour.is_collected { is_told = false }
+      if detour.restarts {
+        kill()
+        start([])
+      }
+
+      wait(detour.away_for.span)
+      expect since.outgoing_calls("MAIL ann@example.com").size == mails
+    }
+
+    mark_as(office.clerk, id, :ready)
+    wait(5m)
+    expect since.outgoing_calls("MAIL ann@example.com").size == mails + Int(not is_told)
+  })
+}
