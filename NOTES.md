@@ -40,7 +40,7 @@ The order form
 Orders
 - Each order is planned by itself, so it doesn't reuse the copies of an earlier one.
 - To change a waiting order, its couple withdraws it and puts its errands back on the form.
-- The couple is emailed a minute after their order is marked ready, unless it has been moved again by then.
+- The couple is emailed once their order has stayed ready for a minute. They're only emailed again if it goes back to waiting and is then marked ready.
 - On the desk, orders with the same first date come in the order that they were submitted. Sorting from the latest date reverses that too.
 - A clerk can order certificates too, and can mark their own order.
 

@@ -127,6 +127,6 @@ export mutation mark(
     fail calls.invalid("An order that's {saved.status.name} can't be marked {status.name}.")
   }
 
-  ready_mail.note_move(edit tx, id, saved.status, status)
+  ready_mail.note_move(edit db, edit tx, id, saved.status, status)
   orders.move(edit db, tx, id, saved, status)
 }

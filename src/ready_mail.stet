@@ -5,7 +5,7 @@ import server/mail
 import server/saved_state { Tx }
 import ./mail_settings
 import ./order { Status }
-import ./state { database }
+import ./state { State, database }
 
 // A clerk who marked the wrong order has this long to undo it before the couple hears.
 const time_to_undo = 1m
@@ -15,10 +15,15 @@ data ReadyMails {}
 
 ReadyMails is jobs.Queue { name = "ready-mails" }
 
-// Call this in the change that moves an order. Any move cancels a mail that hasn't gone yet.
-pub fn note_move(edit tx: Tx, order_id: Text, from: Status, to: Status) {
+// Call this in the change that moves an order. A mail that hasn't gone yet is called off if the
+// order goes back to waiting. If it's collected, the mail is held, in case that was a mistake.
+pub fn note_move(edit db: State, edit tx: Tx, order_id: Text, from: Status, to: Status) {
+  is_unsent =
+    from == :waiting or ReadyMails {}.count_for(tx, order_id) > 0 or db.held_mails.has(order_id)
   ReadyMails {}.remove_for(edit tx, order_id)
-  if from == :waiting and to == :ready { ReadyMails {}.add(edit tx, order_id, order_id) }
+  db.held_mails.remove(order_id)
+  if is_unsent and to == :ready { ReadyMails {}.add(edit tx, order_id, order_id) }
+  if is_unsent and to == :collected { db.held_mails.put(order_id, ()) }
 }
 
 // Runs until the server stops. `account_mail.send_links` logs what's wrong with the settings.

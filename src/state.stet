@@ -41,6 +41,9 @@ pub type State {
 
   // By id. A row's owner is its couple, and only access.stet and the rules below can look inside.
   pub orders: store.Table<Text, Private<Order>, store.InMemory, OrderIndexes> = store.Table(),
+
+  // The ids of orders that were marked collected before their ready mail had gone.
+  pub held_mails: store.Table<Text, ()> = store.Table(),
 }
 
 pub State is store.Tables
@@ -66,7 +69,7 @@ pub State is saved_state.Stored {
   // This runs after every change, whichever mutation, job or sign-up made it. If a rule is broken,
   // nothing is saved. Each `proved require` has the prover show that no mutation breaks its rule.
   fn rules(before: State, after: State, edit tx: saved_state.Tx) {
-    State { names, kinds, uses, forms, orders } = after
+    State { names, kinds, uses, forms, orders, held_mails: _ } = after
     is_clerk = tx.role >= Role.clerk.rank()
 
     only_own_name = names.all_changes(before.names, (member_id, _, _) => member_id == tx.user_id)
