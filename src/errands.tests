@@ -115,6 +115,19 @@ test "a couple takes a tip, and needs one copy fewer" with test_tabs {
   })
 }
 
+test "a tip that arrives late doesn't bring forward a date that a partner has set" with test_tabs {
+  play(() => {
+    (office, ann) = (open_office(), joined("ann"))
+    (_, passport) = (tick(ann, office.license, 1), tick(ann, office.passport, 9))
+    tab = ann.open_tab("/plan")
+    tab.set_network(:late_request(5s))
+    tab.click("Move Passport to Mar 12")
+    ann.send(Server.errands.set_date(passport, march(40)))
+    wait(20s)
+    expect ann.send(Server.errands.mine()).rows[1].date == march(40)
+  })
+}
+
 test "a date can be typed a key at a time on a slow connection" with test_tabs {
   play(() => {
     (office, ann) = (open_office(), joined("ann"))
