@@ -128,6 +128,34 @@ test "a tip that arrives late doesn't bring forward a date that a partner has se
   })
 }
 
+type NearDay = Int where 1 <= it <= 20
+
+test "whichever date a partner changes first, a tip is only taken for the plan that it was for" (
+  is_passport: Bool,
+  day: NearDay?,
+) with test_tabs {
+  set_time_limit(2m)
+  play(() => {
+    (office, ann) = (open_office(), joined("ann"))
+    (license, passport) = (tick(ann, office.license, 1), tick(ann, office.passport, 9))
+    tab = ann.open_tab("/plan")
+    tab.set_network(:late_request(5s))
+    shown = ann.send(Server.errands.mine())
+    tab.click("Move Passport to Mar 12")
+    changed = if is_passport { passport } else { license }
+    ann.send(Server.errands.set_date(changed, day.map(it => march(it))))
+    before = ann.send(Server.errands.mine())
+    wait(20s)
+
+    after = ann.send(Server.errands.mine())
+    if before == shown {
+      expect after.rows[1].date == march(12) and after.copies.size == 1
+    } else {
+      expect after == before and tab.has_text(css("body"), "changed")
+    }
+  })
+}
+
 test "a date can be typed a key at a time on a slow connection" with test_tabs {
   play(() => {
     (office, ann) = (open_office(), joined("ann"))
