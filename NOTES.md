@@ -34,7 +34,7 @@ The order form
 - An errand's date is from the office's today to 730 days ahead. An errand without such a date is left off the timeline, and stops the order.
 - A form holds up to 30 errands. A use can be on it more than once, and unticking it removes them all.
 - A couple can add an errand of their own, with any kind that's on offer.
-- A tip only ever moves one errand, and only to a later date.
+- A tip only ever moves one errand, and only to a later date. It's refused if the plan has changed since it was shown.
 - Submitting takes both spouses' names and a wedding date that's no later than the first errand. It empties the form.
 
 Orders

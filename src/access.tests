@@ -5,7 +5,7 @@ import server/two_worlds
 import ../share/certificates { KindDetails, Name, Use }
 import ./account { joined, mailed_code, signed_in }
 import ./desk { progress_of }
-import ./errands { tick }
+import ./errands { tick, tip_for }
 import ./kinds
 import ./main { play }
 import ./order { Progress }
@@ -111,6 +111,7 @@ fn try_the_rest(outsider: TestClient, use_id: Str) {
   withdrawn = order_for(outsider, "Bo", use_id, 9)
   outsider.send(Server.orders.withdraw(Seen.of(progress_of(outsider, withdrawn))))
   outsider.send(Server.orders.plan_again(withdrawn))
+  outsider.send(tip_for(outsider, tick(outsider, use_id, 9), 10))
   waiting = progress_of(outsider, order_for(outsider, "Bo", use_id, 9))
   _ = outsider.post_call(Server.desk.mark(Seen.of(waiting), :ready))
   _ = outsider.post_call(Server.typical_list.load())
@@ -155,6 +156,7 @@ fn place_orders(couple: TestClient, name: Name, use_id: Str) {
   _ = order_for(couple, name, use_id, 6)
   couple.send(Server.orders.withdraw(Seen.of(progress_of(couple, withdrawn))))
   couple.send(Server.orders.plan_again(withdrawn))
+  couple.send(tip_for(couple, tick(couple, use_id, 5), 7))
   couple.send(Server.errands.add_another(use_id))
 }
 

@@ -1,6 +1,6 @@
 // A couple's order form, which is saved as they fill it in. A date that won't do is saved too, and
 // shown with its problem, since a good one can pass while the form waits.
-import calls
+import calls { Seen }
 import time { Date }
 import server/backend { Now, ServerZone, Tx, User }
 import server/private_rows { Private }
@@ -113,6 +113,23 @@ export mutation set_date(user: User, edit db: State, edit tx: Tx, id: Text, date
   at = position(chosen, id)
   chosen[at].date = date
   save(edit db, tx, chosen)
+}
+
+// A tip is only good for the plan that it was worked out from.
+// allow(mass-assignment): `seen` is only compared.
+export mutation take_tip(
+  user: User,
+  edit db: State,
+  edit tx: Tx,
+  now: Now,
+  zone: ServerZone,
+  seen: Seen<List<PlannedCopy>>,
+  id: Text,
+  date: Date,
+) {
+  planned = mine(user, db, now, zone).copies
+  seen.check_unchanged(planned, message: "Your errands have changed. Please look again.")
+  set_date(user, edit db, edit tx, id, date)
 }
 
 export mutation set_whose(user: User, edit db: State, edit tx: Tx, id: Text, whose: Whose) {

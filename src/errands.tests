@@ -1,4 +1,5 @@
 // A scene starts on Monday, March 1, 2027.
+import calls { ExportCall }
 import tasks
 import test_tabs { BrowserTab, css }
 import server/scenarios { TestClient, becomes_true, kill, start, wait }
@@ -15,6 +16,11 @@ pub fn tick(couple: TestClient, use_id: Str, day: Int) -> Text {
   row = couple.send(Server.errands.mine()).rows.last() else panic("it was just ticked")
   couple.send(Server.errands.set_date(row.id, march(day)))
   copy row.id
+}
+
+// The call that a couple's page would make for a tip, on their form as it stands now.
+pub fn tip_for(couple: TestClient, id: Str, day: Int) -> ExportCall<()> {
+  Server.errands.take_tip(Seen.of(couple.send(Server.errands.mine()).copies), id, march(day))
 }
 
 fn problems(couple: TestClient) -> List<Problem?> {
@@ -107,6 +113,9 @@ test "a couple takes a tip, and needs one copy fewer" with test_tabs {
     (office, ann) = (open_office(), joined("ann"))
     _ = (tick(ann, office.license, 1), tick(ann, office.passport, 9))
     tab = ann.open_tab("/plan")
+
+    // Their own change doesn't stop the press, as a partner's would.
+    if each(false, true) { tab.type("Date for Passport", "2027-03-10") }
     expect tab.texts(css(".tip p"))
       == ["If Passport can wait until Mar 12, you'll need one copy fewer and save $15.00."]
     tab.click("Move Passport to Mar 12")
@@ -291,6 +300,7 @@ test "nobody else sees or changes a couple's form, not even a clerk" {
     for other in [joined("bo"), office.clerk] {
       expect other.send(Server.errands.mine()).rows.is_empty()
       expect other.send(Server.errands.set_date(id, none)) fails e and e.kind is :not_found
+      expect other.send(tip_for(other, id, 9)) fails e and e.kind is :not_found
       other.send(Server.errands.remove(id))
     }
 

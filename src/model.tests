@@ -8,7 +8,7 @@ import ../share/copies { PlannedCopy }
 import ../share/planner { march }
 import ./account { joined }
 import ./desk { progress_of }
-import ./errands
+import ./errands { tip_for }
 import ./kinds
 import ./main { play }
 import ./order { Progress, Status }
@@ -26,6 +26,7 @@ type Pick = Int where 0 <= it <= 3
 type Step =
   | add(Couple, Listed, Day)
   | redate(Couple, Pick, Day?)
+  | take_tip(Couple, Pick, Day)
   | remove(Couple, Pick)
   | untick(Couple, Listed)
   | submit(Couple)
@@ -151,6 +152,14 @@ fn Scene.take_step(self, edit model: Model, step: Step) {
       edit ticked = form[pick % form.size]
       @couples[Int(couple)].send(Server.errands.set_date(ticked.id, day.map(it => march(it))))
       ticked.day = day.map(it => Int(it))
+    }
+    :take_tip(couple, pick, day) => {
+      edit form = model.forms[Int(couple)]
+      if form.is_empty() { return }
+      edit ticked = form[pick % form.size]
+      client = @couples[Int(couple)]
+      client.send(tip_for(client, ticked.id, day))
+      ticked.day = Int(day)
     }
     :remove(couple, pick) => {
       edit form = model.forms[Int(couple)]

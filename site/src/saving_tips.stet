@@ -1,4 +1,5 @@
 // Offers to move an errand where that would save a copy.
+import calls
 import icons { Icon }
 import ../../share/copies
 import ../../share/savings
@@ -7,6 +8,7 @@ import ./wording
 
 pub view SavingTips(sheet: OrderForm) {
   live found = savings.find(copies.errands_of(sheet.copies), sheet.last_allowed)
+  live decision = calls.deciding_on(sheet.copies)
 
   for saving in @found key saving.errand.id {
     errand = saving.errand
@@ -21,7 +23,7 @@ pub view SavingTips(sheet: OrderForm) {
       <button
         class="small"
         aria-label="Move {errand.name} to {date}"
-        on.click={await Server.errands.set_date(errand.id, saving.new_date)}
+        on.click={await Server.errands.take_tip(@decision.seen, errand.id, saving.new_date)}
       >
         "Move it"
       </button>
