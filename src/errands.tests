@@ -108,6 +108,14 @@ test "a date in another year says so" with test_tabs {
   })
 }
 
+test "a first errand that's dated next year says so before it's ordered" with test_tabs {
+  play(() => {
+    ann = joined("ann")
+    _ = tick(ann, open_office().passport, 375)
+    expect ann.open_tab("/plan/review").texts(css(".lane small")) == ["Mar 9, 2028, kept"]
+  })
+}
+
 test "a couple takes a tip, and needs one copy fewer" with test_tabs {
   play(() => {
     (office, ann) = (open_office(), joined("ann"))
