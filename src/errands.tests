@@ -116,6 +116,22 @@ test "a first errand that's dated next year says so before it's ordered" with te
   })
 }
 
+test "until it's ordered, each date has its year unless that's this year" with test_tabs {
+  play(() => {
+    (office, ann) = (open_office(), joined("ann"))
+
+    // These are in 2027, 2028 and 2029, and each copy is back in the year that it goes out.
+    days = [9, 375, 700]
+    (first, second) = (each(0..3), each(0..3))
+    _ = (tick(ann, office.license, days[first]), tick(ann, office.visa, days[second]))
+    trips = ann.open_tab(each("/plan", "/plan/review")).texts(css(".lane small"))
+    for i, year in ["2027", "2028", "2029"] {
+      dates = if i == 0 { 0 } else { 2 * [first, second].count(it => it == i) }
+      expect trips.sum(trip => trip.split_text(year).list().size - 1) == dates
+    }
+  })
+}
+
 test "a couple takes a tip, and needs one copy fewer" with test_tabs {
   play(() => {
     (office, ann) = (open_office(), joined("ann"))
