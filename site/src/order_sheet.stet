@@ -23,7 +23,7 @@ pub view OrderHeader(summary: Summary, children: view()) {
 
 pub view OrderSheet(details: Details) {
   <div class="beside">
-    <Timeline planned={details.copies}/>
+    <Timeline planned={details.copies} near={details.summary.first_needed}/>
     <aside class="card stack">
       <OrderLines planned={details.copies}/>
       <Facts details={details}/>

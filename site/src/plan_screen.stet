@@ -46,7 +46,7 @@ view PlanScreen() at "/plan" in Shell {
       if @sheet.copies.is_empty() {
         <BeforeAnyCopies offered={@offered}/>
       } else {
-        <Timeline planned={@sheet.copies}/>
+        <Timeline planned={@sheet.copies} near={@sheet.today}/>
         <SavingTips sheet={@sheet}/>
         <div class="stack checkout">
           <OrderLines planned={@sheet.copies}/>

@@ -29,7 +29,7 @@ view ReviewScreen() at "/plan/review" in Shell {
       if @sheet.rows.is_empty() {
         <p class="empty">"There are no errands on your form."</p>
       }
-      <Timeline planned={@sheet.copies}/>
+      <Timeline planned={@sheet.copies} near={@sheet.today}/>
     </div>
     <SubmitForm sheet={@sheet}/>
   </div>

@@ -7,7 +7,8 @@ import ./layout { KindTag }
 import ./time_scale { TimeScale }
 import ./wording
 
-pub view Timeline(planned: List<PlannedCopy>) {
+// An errand's dates show their year unless it's that of `near`, which the reader has to know.
+pub view Timeline(planned: List<PlannedCopy>, near: Date) {
   scale = TimeScale.covering(copies.errands_of(planned)) else return
 
   <figure class="timeline" aria-label="Which copy goes where">
@@ -17,7 +18,7 @@ pub view Timeline(planned: List<PlannedCopy>) {
       }
     </div>
     for i, planned_copy in planned key i {
-      <CopyLane number={i + 1} planned={planned_copy} scale={scale}/>
+      <CopyLane number={i + 1} planned={planned_copy} scale={scale} near={near}/>
     }
     <figcaption>
       <span><i class="bar"></i>"Out, and coming back"</span>
@@ -28,19 +29,19 @@ pub view Timeline(planned: List<PlannedCopy>) {
   </figure>
 }
 
-view CopyLane(number: Int, planned: PlannedCopy, scale: TimeScale) {
+view CopyLane(number: Int, planned: PlannedCopy, scale: TimeScale, near: Date) {
   <div class="lane tint-{planned.kind.hue}" id="copy-{number}">
     <h3><Icon name={icons.file_badge}/>"Copy {number} " <KindTag kind={planned.kind}/></h3>
     <ol>
       for i, errand in planned.errands {
         home_since = if i > 0 { some(planned.errands[i - 1].last_day()) } else { none }
-        <Leg errand={errand} home_since={home_since} scale={scale}/>
+        <Leg errand={errand} home_since={home_since} scale={scale} near={near}/>
       }
     </ol>
   </div>
 }
 
-view Leg(errand: Errand, home_since: Date?, scale: TimeScale) {
+view Leg(errand: Errand, home_since: Date?, scale: TimeScale, near: Date) {
   live is_kept = errand.handling is :kept
   live start = scale.start_of(errand.date)
   live end = if @is_kept { 100.0 } else { scale.end_of(errand.last_day()) }
@@ -48,7 +49,7 @@ view Leg(errand: Errand, home_since: Date?, scale: TimeScale) {
   <li>
     <div class="titled">
       <strong>{errand.name}</strong>
-      <small>{wording.trip(errand, scale.first)}</small>
+      <small>{wording.trip(errand, near)}</small>
     </div>
     <div class="track" aria-hidden="true">
       if home_since is some(since) {
