@@ -34,12 +34,13 @@ For every change that the server can make:
 For reading:
 - A couple's list has all of their orders and no others, and they can open just those.
 - Each order that's sent to a couple or the desk has the status, the bill and the first date needed of the saved order.
+- A clerk is never refused a page of the desk, or an order that exists.
 - Each page of the desk has only its tray's orders, by first date needed. With no search, the pages are cut from a list that misses none of the tray.
 - Another couple's orders make no difference to a couple's replies from the six queries that read the tables for them, refusals included. Nor does anyone else's form, and no form makes a difference to the desk's three queries. src/privacy.stet lists them.
 - Apart from the store's own rules and its index of statuses, two functions can look inside a saved order or form. One gives an order only to its couple or a clerk, and the other gives a form only to its couple.
 
 ### Where the proofs stop
-- They take Stet's store and sign-in on trust, including who the caller is, that only clerks reach the desk, and that a later order gets a later id. Ties on the desk go by that id.
+- They take Stet's store and sign-in on trust, including who the caller is, that whoever joins has the lowest rank, that only clerks reach the desk, and that a later order gets a later id. Ties on the desk go by that id.
 - They're about what a query or a mutation returns, and not what the page draws from it. Apart from the planner's, they say nothing of a call that panics, or of how long one takes.
 - They take the office's date for today as it's given, and the wording of an errand's name too.
 - The proof of privacy leaves out replies to mutations, the list of people, mail, and any query that's added without a case in src/privacy.stet.

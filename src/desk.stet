@@ -9,6 +9,7 @@ import ./office_day
 import ./order { Progress, Status }
 import ./orders { Details, Summary }
 import ./ready_mail
+import ./roles { Role }
 import ./state { State }
 
 pub data Tray { status: Status, count: Int }
@@ -38,6 +39,16 @@ export query list(clerk: Staff, db: State, status: Status, query: Query) -> Serv
 
   claim if succeeds {
     are_in_order(result.rows, query.order("first_needed").is_descending)
+  }
+
+  // A clerk is never refused, and with no search the pages are cut from the whole tray.
+  claim if User.of_staff(clerk).role >= Role.clerk.rank() { succeeds }
+  claim if succeeds and query.search_words().is_empty() {
+    any rows: List<Summary> {
+      has_whole_tray(rows, db, status)
+        and are_in_order(rows, query.order("first_needed").is_descending)
+        and result == query.page_of(rows)
+    }
   }
 
   query.page_of(matching(db, clerk, status, query))
@@ -90,6 +101,7 @@ spec fn has_whole_tray(rows: [Summary], db: State, status: Status) -> Bool {
 }
 
 export query one(clerk: Staff, db: State, id: Text) -> Details {
+  claim if User.of_staff(clerk).role >= Role.clerk.rank() { succeeds == db.orders.has(id) }
   claim if succeeds { result.is_as_saved(db, id) }
 
   Details(id, access.order(db, User.of_staff(clerk), id))

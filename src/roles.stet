@@ -11,6 +11,9 @@ pub table Role.rank(self) -> Int {
   :admin  => 5
 }
 
+// The claims about who may do what all go by these ranks, and whoever joins is given rank 0.
+claim Role.couple.rank() == 0 and 0 < Role.clerk.rank() < Role.admin.rank()
+
 pub fn with_rank(rank: Int) -> Role {
   Role.all.filter(role => role.rank() <= rank).max_by(role => role.rank()) else :couple
 }
