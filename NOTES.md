@@ -5,6 +5,13 @@
 - **Can one kind stand in for another,** as a long form might for a short one? We say no: an errand gets exactly the kind that it requires.
 - **Is a couple one account or two?** One, which both partners may use at once.
 - **Who takes the money?** The app shows fees in dollars, and the couple pays at the counter.
+- **Is 50 orders enough for one couple's account?** The brief has no limit, but without one a single account can fill the server. A couple who reach it have to ask a clerk, who can order for them.
+- **Should anyone be able to join, and should a clerk be able to remove an order?** We say yes to the first and no to the second. So someone with a few hundred email addresses can still fill a 1 GB server, and disabling an account leaves its orders on the desk. The alternatives are to invite each couple (share/joining.stet), or to let clerks reject and delete orders.
+- **Can a couple order before their wedding?** We say yes, if it's no later than their first errand. So a clerk may get, and mark ready, an order for a marriage that hasn't happened. Saying no would stop couples from ordering ahead.
+- **Does an order number have to be unique?** We say no. It's six characters, and among 10,000 orders about three pairs share one, so a clerk has to check the names too. A longer one would make that rarer, and be harder to say.
+- **Should putting a withdrawn order's errands back skip any that have been ticked again?** We say no, since both partners may need the same one. So a couple who tick Passport again and also put theirs back get two on the form, and can put back errands that they've since ordered.
+- **Should a second order reuse the copies of the first?** We say no, since we can't tell whether the couple still has them. So two orders can come to more copies than one would.
+- **May a clerk mark their own order?** We say yes, since an office may have just one. Saying no would have a second person see every copy that's issued.
 
 ## Rules that always hold
 Copies
@@ -39,11 +46,10 @@ The order form
 - Submitting takes both spouses' names and a wedding date that's no later than the first errand. It empties the form.
 
 Orders
-- Each order is planned by itself, so it doesn't reuse the copies of an earlier one.
 - To change a waiting order, its couple withdraws it and puts its errands back on the form.
-- The couple is emailed once their order has stayed ready for a minute. They're only emailed again if it goes back to waiting and is then marked ready.
+- The couple is emailed once their order has stayed ready for a minute. They're only emailed again if it goes back to waiting and is then marked ready. A mail is given up if the relay rejects the address, or can't be reached for three days.
 - On the desk, orders with the same first date come in the order that they were submitted. Sorting from the latest date reverses that too.
-- A clerk can order certificates too, and can mark their own order.
+- A clerk can order certificates too.
 
 The list
 - No two kinds share a name, and nor do two uses.

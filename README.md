@@ -54,7 +54,8 @@ For reading:
 - That no route, including the mutations, gives away another couple's orders, or a form even to a clerk. These tests call the routes with and without the secret, and compare. `stet test --thorough` notes that one of them can't load the typical list, since its office has a list already. The test after it does that.
 - That ticking, dating and removing errands, editing the list, marking, withdrawing and starting over do what was asked, and are accepted when they should be. src/model.tests compares drawn steps with a plain model.
 - That the desk's pages join up, which is tried on drawn orders, and its search and figures.
-- That each refusal explains itself, who may give out roles, the tips that save a copy, and the mail that says an order is ready.
+- That each refusal explains itself, who may give out roles, the tips that save a copy, and the mail that says an order is ready, which is tried on drawn moves.
+- That the largest order fits in a request, and that a far larger request is refused.
 - Everything on the page, including where the timeline's bars fall.
 - Stale screens, people acting at once, lost replies, crashes and dates that pass.
 
