@@ -39,7 +39,7 @@ Who sees and does what
 The order form
 - It's saved as it's filled in, and follows the clerk's list until it's submitted. If the clerk removes a ticked use, or the kind that a couple's own errand needs, the couple has to remove that errand.
 - An errand's date is from the office's today to 730 days ahead. An errand without such a date is left off the timeline, and stops the order.
-- On the form and its review, a date shows its year unless that's this year.
+- On the form and its review, an errand's date shows its year unless that's this year.
 - A form holds up to 30 errands. A use can be on it more than once, and unticking it removes them all.
 - A couple can add an errand of their own, with any kind that's on offer.
 - A tip only ever moves one errand, and only to a later date. It's refused if the plan has changed since it was shown.
