@@ -1,19 +1,39 @@
-// What it means for a copy to be out, and why no plan can do with fewer copies than there are
-// errands out on one day. Nothing here runs. It's only for the claims in planner.stet.
+// What it means for a copy to be out, and why no plan can do with fewer copies than are needed at
+// one time. Nothing here runs. It's only for the claims in planner.stet.
+//
+// A `time` counts half days. The errands that hand a copy straight back are done one after another
+// in the first half of their day, and any other takes its copy in the second half.
 import ./certificates { Kind }
 import ./copies { Errand, PlannedCopy }
 
-// Whether the errand has a copy on this day, which is a date's `day_number`.
-pub spec fn is_out(errand: Errand, day: Int) -> Bool {
+spec fn first_half(errand: Errand) -> Int { 2 * errand.date.day_number() }
+spec fn second_half(errand: Errand) -> Int { first_half(errand) + 1 }
+
+// Whether the errand has a copy to itself at this time.
+pub spec fn holds(errand: Errand, time: Int) -> Bool {
   match errand.handling {
-    :kept => errand.date.day_number() <= day
-    :returned(days) => errand.date.day_number() <= day <= errand.date.day_number() + days
+    :kept => second_half(errand) <= time
+    :returned(0) => false
+    :returned(days) => second_half(errand) <= time <= second_half(errand) + 2 * days
   }
 }
 
-// How many of the errands have a copy of this kind on this day.
-pub spec fn demand(errands: [Errand], kind: Kind, day: Int) -> Int {
-  errands.count(errand => errand.kind == kind and is_out(errand, day))
+// Whether the errand is shown a copy at this time, and hands it straight back.
+pub spec fn glances(errand: Errand, time: Int) -> Bool {
+  errand.handling is :returned(0) and time == first_half(errand)
+}
+
+spec fn holders(errands: [Errand], kind: Kind, time: Int) -> Int {
+  errands.count(errand => errand.kind == kind and holds(errand, time))
+}
+
+spec fn glancers(errands: [Errand], kind: Kind, time: Int) -> Int {
+  errands.count(errand => errand.kind == kind and glances(errand, time))
+}
+
+// How many copies of this kind the errands need at this time. All those that glance can share one.
+pub spec fn demand(errands: [Errand], kind: Kind, time: Int) -> Int {
+  holders(errands, kind, time) + min(1, glancers(errands, kind, time))
 }
 
 pub spec fn supply(planned: [PlannedCopy], kind: Kind) -> Int {
@@ -23,9 +43,11 @@ pub spec fn supply(planned: [PlannedCopy], kind: Kind) -> Int {
 pub spec fn served(planned: [PlannedCopy]) -> [Errand] { planned.flat_map(it => it.errands) }
 
 // The brief's three rules are true of every PlannedCopy, whatever code made it.
-pub proof fn keeps_the_rules(planned: PlannedCopy, day: Int) {
+pub proof fn keeps_the_rules(planned: PlannedCopy, time: Int) {
   claim every i, a in planned.errands {
-    every j, b in planned.errands { i == j or not (is_out(a, day) and is_out(b, day)) }
+    every j, b in planned.errands {
+      i == j or not (holds(a, time) and (holds(b, time) or glances(b, time)))
+    }
   }
 
   claim every i, errand in planned.errands {
@@ -35,26 +57,36 @@ pub proof fn keeps_the_rules(planned: PlannedCopy, day: Int) {
   claim every errand in planned.errands { errand.kind == planned.kind }
 }
 
-pub proof fn supply_meets_demand(planned: [PlannedCopy], kind: Kind, day: Int) {
-  claim demand(served(planned), kind, day) <= supply(planned, kind)
+// A copy's errands can be done in the order that they're listed. Two only share a day if the first
+// hands it straight back, and none goes out on the day that it's back from any other.
+pub proof fn can_be_done_in_turn(planned: PlannedCopy, i: Int, j: Int) {
+  require 0 <= i < j < planned.errands.size
+
+  spec earlier = planned.errands[i]
+  spec gap = planned.errands[j].date.day_number() - earlier.date.day_number()
+  claim earlier.handling is :returned(days) and (gap > days or gap == days == 0)
+}
+
+pub proof fn supply_meets_demand(planned: [PlannedCopy], kind: Kind, time: Int) {
+  claim demand(served(planned), kind, time) <= supply(planned, kind)
 
   if planned.size > 0 {
-    supply_meets_demand(planned[..planned.size - 1], kind, day)
+    supply_meets_demand(planned[..planned.size - 1], kind, time)
     last = planned[planned.size - 1]
-    keeps_the_rules(last, day)
+    keeps_the_rules(last, time)
 
-    // A copy meets at most one errand's demand on any day.
-    prove demand(last.errands, kind, day) <= Int(last.kind == kind)
+    // A copy meets a demand for at most one at any time.
+    prove demand(last.errands, kind, time) <= Int(last.kind == kind)
   }
 }
 
-// If every copy of a kind is out on some day, none of them is spare.
-pub proof fn none_is_spare(planned: [PlannedCopy], kind: Kind, day: Int) {
+// If every copy of a kind is held at some time, none of them is spare.
+pub proof fn none_is_spare(planned: [PlannedCopy], kind: Kind, time: Int) {
   require every it in planned {
-    it.kind != kind or it.errands.any(errand => is_out(errand, day))
+    it.kind != kind or it.errands.any(errand => holds(errand, time))
   }
 
-  claim supply(planned, kind) <= demand(served(planned), kind, day)
+  claim supply(planned, kind) <= holders(served(planned), kind, time)
 }
 
 // Giving one copy another errand serves that errand too, and takes no more copies.

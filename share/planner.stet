@@ -3,8 +3,8 @@ import ./certificates { Kind }
 import ./copies { Errand, PlannedCopy }
 import ./demand { demand, none_is_spare, reusing, served, supply, supply_meets_demand }
 
-// Takes the errands by date, and gives each a copy of its kind that's home by then, or else a new
-// one. So a copy is only added on a day when all the others of its kind are out.
+// Takes the errands as they start, and gives each a copy of its kind that's home by then, or else a
+// new one. So a copy is only added at a time when all the others of its kind are out.
 pub fn plan(errands: [Errand]) -> List<PlannedCopy> {
   claim is_permutation(served(result), errands)
   claim has_none_spare(result)
@@ -12,9 +12,9 @@ pub fn plan(errands: [Errand]) -> List<PlannedCopy> {
   claim never panics
 
   var planned = List<PlannedCopy>()
-  by_date = errands.sorted_by(it => it.date.day_number())
-  for done, errand in by_date {
-    invariant is_permutation(served(planned), by_date[..done]) and has_none_spare(planned)
+  in_turn = errands.sorted_by(it => start(it))
+  for done, errand in in_turn {
+    invariant is_permutation(served(planned), in_turn[..done]) and has_none_spare(planned)
 
     assign(edit planned, errand)
   }
@@ -22,8 +22,14 @@ pub fn plan(errands: [Errand]) -> List<PlannedCopy> {
   planned
 }
 
+// The half day in which an errand takes its copy. Those that hand it straight back go first, so
+// that it can still go on to one that doesn't.
+fn start(errand: Errand) -> Int {
+  2 * errand.date.day_number() + if errand.is_straight_back() { 0 } else { 1 }
+}
+
 fn assign(edit planned: List<PlannedCopy>, errand: Errand) {
-  proved require every it in served(planned) { it.date.day_number() <= errand.date.day_number() }
+  proved require every it in served(planned) { start(it) <= start(errand) }
   proved require has_none_spare(planned)
   claim is_permutation(served(planned), served(old planned) + [errand])
   claim has_none_spare(planned)
@@ -36,19 +42,19 @@ fn assign(edit planned: List<PlannedCopy>, errand: Errand) {
     }
     none => {
       planned.push(PlannedCopy { kind: errand.kind, errands: [errand] })
-      proof none_is_spare(planned, errand.kind, errand.date.day_number())
+      proof none_is_spare(old planned, errand.kind, start(errand))
     }
   }
 }
 
 fn is_free_for(planned: PlannedCopy, errand: Errand) -> Bool {
-  planned.kind == errand.kind and planned.errands.all(it => it.is_back_before(errand.date))
+  planned.kind == errand.kind and planned.errands.all(it => it.is_back_for(errand.date))
 }
 
-// For each kind, there's a day when all of its copies are needed.
+// For each kind, there's a time when all of its copies are needed.
 spec fn has_none_spare(planned: [PlannedCopy]) -> Bool {
   every kind: Kind {
-    any day: Int { supply(planned, kind) <= demand(served(planned), kind, day) }
+    any time: Int { supply(planned, kind) <= demand(served(planned), kind, time) }
   }
 }
 
@@ -71,8 +77,8 @@ proof fn none_spare_is_best(planned: [PlannedCopy], errands: [Errand]) {
     }
   } by {
     prove every kind: Kind { supply(planned, kind) <= supply(other, kind) } by {
-      prove every day: Int { demand(served(planned), kind, day) <= supply(other, kind) } by {
-        supply_meets_demand(other, kind, day)
+      prove every time: Int { demand(served(planned), kind, time) <= supply(other, kind) } by {
+        supply_meets_demand(other, kind, time)
       }
     }
   }

@@ -26,8 +26,19 @@ test "a copy is free the day after it comes back, and not on that day" {
   expect routes([license, errand("bank", 12, :returned(0))]) == ["license bank"]
 }
 
-test "two errands on one day take two copies" {
-  expect routes([errand("a", 5, :returned(0)), errand("b", 5, :returned(0))]) == ["a", "b"]
+test "a copy that's handed straight back can go out again that day" {
+  (a, b) = (errand("a", 5, :returned(0)), errand("b", 5, :returned(0)))
+  last = errand("last", 5, each(:kept, :returned(1), :returned(42)))
+  expect routes([a, b]) == ["a b"]
+  expect routes(each([last, a, b], [a, last, b], [a, b, last])) == ["a b last"]
+  expect routes([last, a, errand("deed", 5, :kept), b]) == ["a b last", "deed"]
+}
+
+test "a copy that's away for just one day is out on both days" {
+  overnight = errand("overnight", 5, :returned(1))
+  expect routes([overnight, errand("bank", 6, :returned(0))]) == ["overnight", "bank"]
+  expect routes([overnight, errand("deed", each(5, 6), :kept)]) == ["overnight", "deed"]
+  expect routes([overnight, errand("bank", 7, :returned(0))]) == ["overnight bank"]
 }
 
 test "a copy can be kept at the end, but is never used after that" {
@@ -53,7 +64,9 @@ fn Drawn.last_day(self) -> Int {
 }
 
 fn can_share(a: Drawn, b: Drawn) -> Bool {
-  a.is_abroad == b.is_abroad and (a.last_day() < b.day or b.last_day() < a.day)
+  are_apart = a.last_day() < b.day or b.last_day() < a.day
+  can_share_a_day = a.day == b.day and (a.days_away == 0 or b.days_away == 0)
+  a.is_abroad == b.is_abroad and (are_apart or can_share_a_day)
 }
 
 // Tries every way of dealing the errands into piles.
@@ -86,4 +99,5 @@ test "no way of dealing out the errands takes fewer copies" (all_drawn: List<Dra
   planned = plan(errands)
   expect planned.size == fewest_piles(drawn, [])
   expect planned.sum(it => it.errands.size) == drawn.size
+  expect plan(errands.reversed()).size == planned.size
 }

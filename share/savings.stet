@@ -18,7 +18,7 @@ pub fn find(errands: [Errand], last_allowed: Date) -> List<Saving> {
 fn shortest(errands: [Errand], last_allowed: Date) -> Saving? {
   needed = planner.plan(errands).size
   var candidates = List<Saving>()
-  for new_date in days_after_returns(errands) {
+  for new_date in Set.of(errands.filter_map(free_again)) {
     for errand in errands {
       if errand.date < new_date <= last_allowed { candidates.push(Saving { errand, new_date }) }
     }
@@ -28,8 +28,13 @@ fn shortest(errands: [Errand], last_allowed: Date) -> Saving? {
   candidates.first_where(saving => planner.plan(saving.applied_to(errands)).size < needed)
 }
 
-fn days_after_returns(errands: [Errand]) -> Set<Date> {
-  Set.of(errands.filter(it => it.handling != :kept).filter_map(it => it.last_day().plus_days(1)))
+// The first day that the errand's copy can go out again.
+fn free_again(errand: Errand) -> Date? {
+  match errand.handling {
+    :kept => none
+    :returned(0) => errand.date
+    :returned(_) => errand.last_day().plus_days(1)
+  }
 }
 
 fn Saving.applied_to(self, errands: [Errand]) -> List<Errand> {

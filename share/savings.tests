@@ -6,7 +6,14 @@ fn found(errands: List<Errand>, last_day: Int = 700) -> List<(Text, Date)> {
 
 test "of the delays that save a copy, the shortest is offered" {
   errands: List<Errand> = [errand("passport", 1, :returned(42)), errand("bank", 3, :returned(0))]
-  expect found(errands) == [("passport", march(4))]
+  expect found(errands) == [("passport", march(3))]
+}
+
+test "an errand waits until the day after a copy is back, unless that's handed straight back" {
+  bank = errand("bank", 8, :returned(0))
+  expect found([errand("health", 1, :returned(7)), bank]) == [("bank", march(9))]
+  expect found([errand("deed", 6, :kept), bank]) == [("deed", march(8))]
+  expect found([errand("deed", 8, :kept), bank]).is_empty()
 }
 
 test "each kind gets a saving of its own, unless that would be too far ahead" {

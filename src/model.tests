@@ -73,12 +73,22 @@ fn Model.trips(self, couple: Couple) -> List<Trip> {
   })
 }
 
-// A kind takes as many copies as it has out on its busiest day.
+fn Trip.is_straight_back(self) -> Bool { @last_day == @first_day }
+
+// A trip needs a copy besides those that are still out from earlier days. One that's handed
+// straight back can share that with the rest of its day, and each of the day's others needs its
+// own.
+fn copies_needed(trip: Trip, of_kind: [Trip]) -> Int {
+  still_out = of_kind.count(it => it.first_day < trip.first_day <= it.last_day)
+  leaving = of_kind.count(it => it.first_day == trip.first_day and not it.is_straight_back())
+  still_out + max(1, leaving)
+}
+
+// A kind takes as many copies as it needs on its busiest day.
 fn fewest_copies(trips: [Trip]) -> Int {
   [false, true].sum(is_abroad => {
     of_kind = trips.filter(it => it.is_abroad == is_abroad)
-    out = of_kind.map(a => of_kind.count(b => b.first_day <= a.first_day <= b.last_day))
-    out.max() else 0
+    of_kind.map(trip => copies_needed(trip, of_kind)).max() else 0
   })
 }
 
