@@ -6,6 +6,7 @@ import server/scenarios { TestClient, becomes_true, kill, start, wait }
 import ../share/planner { march }
 import ./account { joined }
 import ./main { play, play_in_zone }
+import ./typical_list { open_typical_office, use_named }
 import ./uses { open_office }
 
 with scenarios
@@ -97,6 +98,62 @@ test "the timeline shows which copy goes where, and for which days" with test_ta
     expect days_covered(tab, ".track .at-home", 40.0) == [(11.0, 19.0)]
     expect tab.texts(css(".axis span")) == ["Mar 1", "Mar 8", "Mar 15", "Mar 22", "Mar 29"]
     expect days_covered(tab, ".axis span", 40.0).map(it => it.0) == [0.0, 7.0, 14.0, 21.0, 28.0]
+  })
+}
+
+// Opens the form of a couple who have ticked these uses from the typical list, for these days.
+fn typical_form(ticked: List<(Text, Int)>) -> BrowserTab {
+  (_, ann) = (open_typical_office(), joined("ann"))
+  for (name, day) in ticked { _ = tick(ann, use_named(ann, name), day) }
+  ann.open_tab("/plan")
+}
+
+test "a day's errands share a copy, and the timeline says which to do last" with test_tabs {
+  play(() => {
+    tab = typical_form([("Passport", 8), ("Driver's license", 8), ("Bank account", 8)])
+    expect tab.texts(css(".order-lines li"))
+      == ["1 × Standard at $15.00 $15.00", "1 copy for 3 errands $15.00"]
+    expect tab.texts(css(".lane strong")) == ["Driver's license", "Bank account", "Passport"]
+    expect tab.texts(css("#copy-1 li:last-child .do-last")) == ["Do this last that day"]
+    expect tab.count(css(".do-last")) == 1 and tab.count(css(".track .at-home")) == 0
+    expect tab.is_visible(
+      "A copy that's handed straight back can go out again that day. Any other can go out the day after it's back."
+    )
+
+    // The deed has a copy to itself, so it can be done at any time that day.
+    tab.click("House deed or mortgage")
+    tab.type("Date for House deed or mortgage", "2027-03-08")
+    expect tab.texts(css(".total")) == ["2 copies for 4 errands $30.00"]
+    expect tab.texts(css("#copy-2 strong")) == ["House deed or mortgage"]
+    expect tab.count(css(".do-last")) == 1
+  })
+}
+
+test "a copy that comes back in the mail is still no use until the next day" with test_tabs {
+  play(() => {
+    tab = typical_form([("Health insurance", 1), ("Bank account", 8)])
+    expect tab.texts(css(".total")) == ["2 copies for 2 errands $30.00"]
+    tab.click("Move Bank account to Mar 9")
+    expect tab.texts(css(".total")) == ["1 copy for 2 errands $15.00"]
+    expect tab.count(css(".do-last")) == 0
+  })
+}
+
+test "a tip can move an errand onto the day of one that hands its copy back" with test_tabs {
+  play(() => {
+    tab = typical_form([("House deed or mortgage", 8), ("Bank account", 10)])
+    expect tab.texts(css(".total")) == ["2 copies for 2 errands $30.00"]
+    tab.click("Move House deed or mortgage to Mar 10")
+    expect tab.texts(css(".total")) == ["1 copy for 2 errands $15.00"]
+    expect tab.texts(css(".lane strong")) == ["Bank account", "House deed or mortgage"]
+    expect tab.texts(css("#copy-1 li:last-child .do-last")) == ["Do this last that day"]
+  })
+}
+
+test "nothing is to be done last if the copy's errand before it was on another day" with test_tabs {
+  play(() => {
+    tab = typical_form([("Bank account", 7), ("Passport", 8)])
+    expect tab.count(css(".lane")) == 1 and tab.count(css(".do-last")) == 0
   })
 }
 

@@ -24,7 +24,9 @@ pub view Timeline(planned: List<PlannedCopy>, near: Date) {
       <span><i class="bar"></i>"Out, and coming back"</span>
       <span><i class="at-home"></i>"At home"</span>
       <span><i class="bar kept"></i>"Kept for good"</span>
-      <span>"A copy can go out again the day after it's back."</span>
+      <span>
+        "A copy that's handed straight back can go out again that day. Any other can go out the day after it's back."
+      </span>
     </figcaption>
   </figure>
 }
@@ -34,14 +36,15 @@ view CopyLane(number: Int, planned: PlannedCopy, scale: TimeScale, near: Date) {
     <h3><Icon name={icons.file_badge}/>"Copy {number} " <KindTag kind={planned.kind}/></h3>
     <ol>
       for i, errand in planned.errands {
-        home_since = if i > 0 { some(planned.errands[i - 1].last_day()) } else { none }
-        <Leg errand={errand} home_since={home_since} scale={scale} near={near}/>
+        back_on = if i > 0 { some(planned.errands[i - 1].last_day()) } else { none }
+        <Leg errand={errand} back_on={back_on} scale={scale} near={near}/>
       }
     </ol>
   </div>
 }
 
-view Leg(errand: Errand, home_since: Date?, scale: TimeScale, near: Date) {
+// `back_on` is when the copy comes back from the errand before this one.
+view Leg(errand: Errand, back_on: Date?, scale: TimeScale, near: Date) {
   live is_kept = errand.handling is :kept
   live start = scale.start_of(errand.date)
   live end = if @is_kept { 100.0 } else { scale.end_of(errand.last_day()) }
@@ -50,9 +53,12 @@ view Leg(errand: Errand, home_since: Date?, scale: TimeScale, near: Date) {
     <div class="titled">
       <strong>{errand.name}</strong>
       <small>{wording.trip(errand, near)}</small>
+      if back_on == errand.date and not errand.is_straight_back() {
+        <span class="badge warning do-last">"Do this last that day"</span>
+      }
     </div>
     <div class="track" aria-hidden="true">
-      if home_since is some(since) {
+      if back_on is some(since) and since < errand.date {
         <i class="at-home" style.left="{scale.end_of(since)}%" style.right="{100.0 - @start}%"></i>
       }
       <i class="bar" class.kept={@is_kept} style.left="{@start}%" style.right="{100.0 - @end}%"></i>
