@@ -3,10 +3,10 @@ import calls { Seen }
 import test_tabs { BrowserTab, css }
 import server/scenarios { wait }
 import ../share/certificates { Use }
-import ./account { joined }
+import ./account { joined, signed_in }
 import ./desk { mark_as, progress_of }
 import ./errands { tick }
-import ./main { play }
+import ./main { play, play_on_old_data }
 import ./orders { order_for }
 import ./uses { open_office }
 
@@ -120,6 +120,24 @@ test "a couple withdraws an order, and starts over from its errands" {
     ann.send(Server.orders.plan_again(id))
     expect tab.texts(css(".lane strong")) == ["License", "Bank", "Passport"]
     expect ann.send(Server.errands.mine()).rows.size == 3
+  })
+}
+
+test "an order from before a day's errands could share a copy keeps its copies and its fee" {
+  play_on_old_data(() => {
+    (desk_tab, tab) = (signed_in("admin").open_tab("/desk"), signed_in("ann").open_tab("/orders"))
+    expect desk_tab.texts(css(".lines")) == ["2 Standard"]
+    expect desk_tab.texts(css(".to-pay")) == ["$30.00"]
+    expect tab.texts(css(".orders strong")) == ["2 Standard · $30.00"]
+    desk_tab.click("Ann & Sam")
+    tab.click(css(".orders a"))
+    expect desk_tab.texts(css(".total")) == ["2 copies for 2 errands $30.00"]
+    expect tab.texts(css(".total")) == ["2 copies for 2 errands $30.00"]
+
+    tab.click("Withdraw the order")
+    tab.click("Withdraw")
+    tab.click("Put its errands back on the form")
+    expect tab.address() == "/plan" and tab.texts(css(".total")) == ["1 copy for 2 errands $15.00"]
   })
 }
 

@@ -1,0 +1,2 @@
+
+4102022255 13889 5 3 13722
