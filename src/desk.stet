@@ -100,11 +100,13 @@ spec fn has_whole_tray(rows: [Summary], db: State, status: Status) -> Bool {
   }
 }
 
-export query one(clerk: Staff, db: State, id: Text) -> Details {
+export query one(clerk: Staff, db: State, now: Now, zone: ServerZone, id: Text) -> Details {
   claim if User.of_staff(clerk).role >= Role.clerk.rank() { succeeds == db.orders.has(id) }
-  claim if succeeds { result.is_as_saved(db, id) }
+  claim if succeeds {
+    result.is_as_saved(db, id) and result.today == office_day.today(zone, now)
+  }
 
-  Details(id, access.order(db, User.of_staff(clerk), id))
+  Details(id, access.order(db, User.of_staff(clerk), id), office_day.today(zone, now))
 }
 
 fn in_tray(db: State, clerk: Staff, status: Status) -> List<Summary> {
@@ -128,15 +130,45 @@ export mutation mark(
   clerk: Staff,
   edit db: State,
   edit tx: Tx,
+  now: Now,
+  zone: ServerZone,
   seen: Seen<Progress>,
   status: Status,
 ) -> Progress {
+  spec today = office_day.today(zone, now)
+
+  // No waiting order becomes ready before its wedding day.
+  claim every id: Text {
+    if state.order_at(old db, id) is some(was)
+        and was.status == :waiting
+        and state.order_at(db, id)?.status == :ready {
+      was.contents.marriage.wedding_date <= today
+    }
+  }
+
+  // From that day it can, and no other step waits for the wedding.
+  claim if User.of_staff(clerk).role >= Role.clerk.rank()
+      and state.order_at(old db, seen.value.id) is some(was)
+      and identical(seen, Seen.of(was.progress(seen.value.id)))
+      and match (was.status, status) {
+        (:waiting, :ready) => was.contents.marriage.wedding_date <= today
+        (:ready, :waiting) | (:ready, :collected) | (:collected, :ready) => true
+        else => false
+      } {
+    succeeds
+  }
+
   id = seen.value.id
   saved = access.order(db, User.of_staff(clerk), id)
   if saved.status == :withdrawn { fail calls.invalid("The couple has withdrawn this order.") }
   seen.check_unchanged(saved.progress(id), message: "Another clerk has just marked this order.")
   if order.who_moves(saved.status, status) != :clerk {
     fail calls.invalid("An order that's {saved.status.name} can't be marked {status.name}.")
+  }
+
+  wedding_date = saved.contents.marriage.wedding_date
+  if saved.status == :waiting and office_day.today(zone, now) < wedding_date {
+    fail calls.invalid("This order can't be marked ready before the wedding, on {wedding_date}.")
   }
 
   ready_mail.note_move(edit db, edit tx, id, saved.status, status)

@@ -1,12 +1,13 @@
 import tasks
 import test_tabs { css }
-import server/scenarios { TestClient, becomes_true, wait }
+import server/scenarios { TestClient, becomes_true, checkpoint, wait }
 import ../share/certificates { Name }
-import ./account { joined }
+import ./account { joined, signed_in }
 import ./errands { tick }
-import ./main { play }
-import ./orders { order_for }
+import ./main { play, play_in_zone, play_on_old_data }
+import ./orders { marriage_of, order_for, submission }
 import ./people { invited }
+import ./typical_list { open_typical_office, use_named }
 import ./uses { open_office }
 
 with scenarios
@@ -116,6 +117,50 @@ test "an order is marked ready and then collected, and each step can be taken ba
   })
 }
 
+// Orders a copy for a passport on March 22, with the wedding on March 20.
+fn order_ahead(couple: TestClient) -> Text {
+  _ = tick(couple, use_named(couple, "Passport"), 22)
+  couple.send(submission(couple, marriage_of("Ann", 20)))
+}
+
+test "an order can't be marked ready until its wedding day, by the office's time zone" {
+  // A scene starts just after 09:00 UTC on March 1. This is how long it is until March 20.
+  (zone, hours) = each(("UTC0", 447), ("HST10", 457), ("LINT-14", 433))
+  play_in_zone(zone, () => {
+    (clerk, ann) = (open_typical_office(), joined("ann"))
+    (id, since) = (order_ahead(ann), checkpoint())
+    wait(1h * hours - 20m)
+    expect mark_as(clerk, id, :ready) fails e
+      and e.message == "This order can't be marked ready before the wedding, on 2027-03-20."
+    wait(10m)
+    expect progress_of(ann, id) == Progress { id, status: :waiting, moves: 0 }
+    expect since.outgoing_calls("MAIL ann@example.com").is_empty()
+
+    wait(10m)
+    mark_as(clerk, id, :ready)
+    wait(2m)
+    expect since.outgoing_calls("MAIL ann@example.com").size == 1
+  })
+}
+
+test "an order that was ready before its wedding can take every step but that one" with test_tabs {
+  play_on_old_data(() => {
+    (clerk, bo) = (signed_in("admin"), signed_in("bo"))
+    id = bo.send(Server.orders.mine())[0].id
+    tab = clerk.open_tab("/desk/{id}")
+    tab.click("Mark collected: Bo & Sam")
+    expect progress_of(bo, id).status == :collected
+    tab.click("Not collected after all")
+    wait(1s)
+    tab.click("Not ready after all")
+    expect tab.texts(css(".wedding")) == ["Wedding on Mar 20, 2027"]
+
+    // A scene numbers its calls, and the one that saved the old data has used this one's number.
+    expect mark_as(clerk.with_header("idempotency-key", "new"), id, :ready) fails e
+      and e.message.contains("before the wedding")
+  })
+}
+
 test "of two clerks who mark one order at once, the second is told" {
   play(() => {
     office = open_office()
@@ -183,6 +228,38 @@ test "the desk shows what's waiting, what it comes to and how soon it's needed" 
     tab.type("Name or order number", order.reference(big))
     expect becomes_true(3s, () => tab.texts(css(".lines")) == ["2 Standard, 1 Apostille"])
     expect tab.texts(css(".to-pay")) == ["$70.00"]
+  })
+}
+
+test "until the wedding day, the pages give its date, and the order keeps its place"
+    with test_tabs {
+  play(() => {
+    (clerk, ann, bo) = (open_typical_office(), joined("ann"), joined("bo"))
+    _ = order_for(bo, "Bo", use_named(bo, "Passport"), 40)
+    id = order_ahead(ann)
+    wait(447h - 5m)
+
+    (desk, page) = (clerk.open_tab("/desk"), clerk.open_tab("/desk/{id}"))
+    anns_tab = ann.open_tab("/orders/{id}")
+    expect desk.texts(css("tbody a")) == ["Ann & Sam", "Bo & Sam"]
+    expect desk.texts(css(".stats dd")) == ["2", "1", "2"]
+      and desk.is_visible("Mark ready: Bo & Sam")
+    for tab in [copy desk, copy page] {
+      expect tab.texts(css(".wedding")) == ["Wedding on Mar 20, 2027"]
+      expect not tab.is_visible("Mark ready: Ann & Sam")
+    }
+
+    expect anns_tab.texts(css(".news p")) == [
+      "The office has your order. Your copies can't be made before your wedding on Mar 20, 2027. We'll email you when it's ready.",
+    ]
+
+    // The pages are left open past midnight.
+    wait(6m)
+    expect anns_tab.texts(css(".news p"))
+      == ["The office has your order. We'll email you when it's ready."]
+    expect desk.is_visible("Mark ready: Ann & Sam") and desk.count(css(".wedding")) == 0
+    page.click("Mark ready: Ann & Sam")
+    expect progress_of(ann, id).status == :ready
   })
 }
 

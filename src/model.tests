@@ -12,12 +12,13 @@ import ./errands { tip_for }
 import ./kinds
 import ./main { play }
 import ./order { Progress, Status }
-import ./orders { submission }
+import ./orders { marriage_of, submission }
 import ./uses { Office, open_office }
 
 type Couple = ann | bo
 type Listed = bank | visa
 type Day = Int where 1 <= it <= 6
+type Wedding = Int where 0 <= it <= 3
 type Away = Int where 0 <= it <= 2
 
 // A position in a list, which wraps around, so that a step seldom has nothing to act on.
@@ -29,7 +30,7 @@ type Step =
   | take_tip(Couple, Pick, Day)
   | remove(Couple, Pick)
   | untick(Couple, Listed)
-  | submit(Couple)
+  | submit(Couple, Wedding)
   | mark(Pick, Status)
   | withdraw(Couple, Pick)
   | plan_again(Couple, Pick)
@@ -45,7 +46,15 @@ data Ticked { id: Text, use: Listed, day: Int? }
 
 // An errand with all that it takes from the list. A copy that's kept is out until day 1,000.
 data Trip { id: Text, is_abroad: Bool, fee: Int, first_day: Int, last_day: Int }
-data Placed { id: Text, couple: Couple, form: List<Ticked>, trips: List<Trip>, status: Status }
+
+data Placed {
+  id: Text,
+  couple: Couple,
+  form: List<Ticked>,
+  trips: List<Trip>,
+  wedding: Int,
+  status: Status,
+}
 
 // It starts as `open_office` leaves things. The lists go by the position of a Listed or a Couple.
 data Model {
@@ -180,15 +189,16 @@ fn Scene.take_step(self, edit model: Model, step: Step) {
       @couples[Int(couple)].send(Server.errands.set_ticked(@use_id(use), false))
       model.forms[Int(couple)].retain(it => it.use != use)
     }
-    :submit(couple) => @submit(edit model, couple)
+    :submit(couple, wedding) => @submit(edit model, couple, wedding)
     :mark(pick, status) => if not model.orders.is_empty() {
       edit placed = model.orders[pick % model.orders.size]
       is_one_step = (Int(placed.status) - Int(status)).abs() == 1
         and placed.status != :withdrawn
         and status != :withdrawn
+      is_allowed = is_one_step and (placed.status != :waiting or placed.wedding <= model.today)
       reply = @office.clerk.post_call(Server.desk.mark(@seen(placed), status))
-      expect reply.status() == if is_one_step { 200 } else { 400 }
-      if is_one_step { placed.status = status }
+      expect reply.status() == if is_allowed { 200 } else { 400 }
+      if is_allowed { placed.status = status }
     }
     :withdraw(couple, pick) => if not model.orders.is_empty() {
       edit placed = model.orders[pick % model.orders.size]
@@ -229,21 +239,30 @@ fn Scene.take_step(self, edit model: Model, step: Step) {
   }
 }
 
-fn Scene.submit(self, edit model: Model, couple: Couple) {
+fn Scene.submit(self, edit model: Model, couple: Couple, wedding: Int) {
   (client, form, trips) = (@couples[Int(couple)], model.forms[Int(couple)], model.trips(couple))
-  reply = client.post_call(submission(client))
-  is_complete = trips.size == form.size > 0
+  reply = client.post_call(submission(client, marriage_of("Ann", wedding)))
+  is_complete = trips.size == form.size > 0 and trips.all(it => wedding <= it.first_day)
   expect reply.status() == if is_complete { 200 } else { 400 }
   if is_complete {
-    model.orders.push(Placed { id: reply.text_at(""), couple, form, trips, status: :waiting })
+    model.orders.push(Placed {
+      id: reply.text_at(""),
+      couple,
+      form,
+      trips,
+      wedding,
+      status: :waiting,
+    })
+
     model.forms[Int(couple)] = []
   }
 }
 
 // Drawn steps alone would seldom get as far as an order, so every run starts with these.
 const opening: List<Step> = [
-  :add(:ann, :bank, 3), :add(:ann, :bank, 4), :submit(:ann), :withdraw(:ann, 0),
-  :add(:bo, :visa, 2), :submit(:bo), :add(:bo, :bank, 5), :add(:bo, :bank, 5),
+  :add(:ann, :bank, 3), :add(:ann, :bank, 4), :submit(:ann, 0), :withdraw(:ann, 0),
+  :add(:bo, :visa, 2), :submit(:bo, 0), :add(:bo, :bank, 2), :submit(:bo, 2),
+  :add(:bo, :bank, 5), :add(:bo, :bank, 5),
   :add(:ann, :visa, 6), :add(:ann, :bank, 2),
 ]
 

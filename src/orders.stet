@@ -23,6 +23,7 @@ pub data Summary {
   couple: Text,
   progress: Progress,
   first_needed: Date,
+  wedding_date: Date,
   lines: List<bill.Line>,
   total: Dollars,
 }
@@ -36,6 +37,7 @@ pub data Details {
   copies: List<PlannedCopy>,
   submitted_at: Moment,
   status_since: Moment,
+  today: Date,  // at the office
 }
 
 pub fn Summary.new(id: Str, saved: Order) -> Summary {
@@ -47,13 +49,14 @@ pub fn Summary.new(id: Str, saved: Order) -> Summary {
     couple: saved.contents.marriage.couple(),
     progress: saved.progress(id),
     first_needed: saved.contents.first_needed(),
+    wedding_date: saved.contents.marriage.wedding_date,
     lines: bill.lines(saved.contents.copies),
     total: bill.total(saved.contents.copies),
   }
 }
 
-pub fn Details.new(id: Str, saved: Order) -> Details {
-  claim are_details_of(result, saved) and result.summary.id == id
+pub fn Details.new(id: Str, saved: Order, today: Date) -> Details {
+  claim are_details_of(result, saved) and result.summary.id == id and result.today == today
 
   Contents { marriage, email, copies, submitted_at, .. } = saved.contents
   Details {
@@ -63,6 +66,7 @@ pub fn Details.new(id: Str, saved: Order) -> Details {
     copies,
     submitted_at,
     status_since: saved.status_since,
+    today,
   }
 }
 
@@ -71,6 +75,7 @@ spec fn is_summary_of(summary: Summary, saved: Order) -> Bool {
   summary.couple == saved.contents.marriage.couple()
     and summary.progress == Progress { id: summary.id, status: saved.status, moves: saved.moves }
     and order.is_first_date(summary.first_needed, saved.contents.copies)
+    and summary.wedding_date == saved.contents.marriage.wedding_date
     and bill.are_lines_for(summary.lines, saved.contents.copies)
     and summary.total.units == bill.cents_for(saved.contents.copies)
 }
@@ -119,11 +124,13 @@ pub fn summaries(db: State, user: User, ids: [Text]) -> List<Summary> {
   ids.map(id => Summary(id, access.order(db, user, id)))
 }
 
-export query one(user: User, db: State, id: Text) -> Details {
+export query one(user: User, db: State, now: Now, zone: ServerZone, id: Text) -> Details {
   claim succeeds == (db.orders.row(id)?.owner == user.id)
-  claim if succeeds { result.is_as_saved(db, id) }
+  claim if succeeds {
+    result.is_as_saved(db, id) and result.today == office_day.today(zone, now)
+  }
 
-  Details(id, access.own_order(db, user, id))
+  Details(id, access.own_order(db, user, id), office_day.today(zone, now))
 }
 
 // Turns the couple's form into an order, empties the form, and returns the order's id.

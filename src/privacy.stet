@@ -40,7 +40,7 @@ fn reply_to(question: Question, user: User, db: State, now: Now, zone: ServerZon
     :uses => :uses(uses.list(user, db))
     :form => :form(errands.mine(user, db, now, zone))
     :own_orders => :own_orders(orders.mine(user, db))
-    :order(id) => :order(orders.one(user, db, id))
+    :order(id) => :order(orders.one(user, db, now, zone, id))
   })
 }
 
@@ -54,7 +54,7 @@ fn desk_reply_to(
   or_refusal(() => match question {
     :workload => :workload(desk.workload(clerk, db, now, zone))
     :tray(status, query) => :tray(desk.list(clerk, db, status, query))
-    :order(id) => :order(desk.one(clerk, db, id))
+    :order(id) => :order(desk.one(clerk, db, now, zone, id))
   })
 }
 

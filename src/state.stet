@@ -135,6 +135,14 @@ pub State is saved_state.Stored {
       moves_right,
     )
     proved require kept_moves
+
+    // A rule isn't told the office's time zone, so this one allows for any. `desk.mark` is exact.
+    latest_today = time.date(tx.now + 24h)
+    none_early = orders.all_changes(before.orders, (_, was, now) => {
+      not is_made_ready_early(was, now, latest_today)
+    })
+
+    tx.guard_rule("no waiting order becomes ready before its wedding day", none_early)
   }
 
   // These also hold for the rows that a release starts with.
@@ -173,6 +181,13 @@ fn is_fair_move(was: Private<Order>?, now: Private<Order>?, user_id: Str, is_cle
     (:ready, :waiting) | (:collected, :ready) => is_clerk
     else => false
   }
+}
+
+fn is_made_ready_early(was: Private<Order>?, now: Private<Order>?, today: Date) -> Bool {
+  (some(old_row), some(row)) = (was, now) else return false
+  opened(old_row).status == :waiting
+    and opened(row).status == :ready
+    and today < opened(row).contents.marriage.wedding_date
 }
 
 // For claims, which never run and so can't give anything away.

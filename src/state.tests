@@ -31,9 +31,14 @@ fn sample_state() -> State {
 
 // Returns whether the rules let `user_id` make this edit. Everyone but "clerk" is a couple.
 fn is_allowed(user_id: Str, make_edit: fn(edit State)) -> Bool {
+  is_allowed_at("2027-03-01T09:00:00Z", user_id, make_edit)
+}
+
+fn is_allowed_at(when: Str, user_id: Str, make_edit: fn(edit State)) -> Bool {
+  now = time.parse(when) else panic("that's a time")
   before = sample_state()
   role = if user_id == "clerk" { Role.clerk } else { Role.couple }
-  var after = copy before, tx = saved_state.fake_tx(user_id, Moment.epoch(), role.rank())
+  var after = copy before, tx = saved_state.fake_tx(user_id, now, role.rank())
   make_edit(edit after)
   saved_state.run_rules(before, after, edit tx)
   tx.broken_rule is none
@@ -114,4 +119,17 @@ test "a clerk moves an order one step at a time, and only its couple withdraws i
     == ["waiting to ready", "ready to waiting", "ready to collected", "collected to ready"]
   expect allowed_moves("ann") == ["waiting to withdrawn"]
   expect allowed_moves(each("bo", "")).is_empty()
+}
+
+// Ann's wedding is on February 28, and no time zone is a whole day ahead of UTC.
+test "no waiting order becomes ready before its wedding day" {
+  (when, may_be_the_day) = each(("2027-02-26T23:59:00Z", false), ("2027-02-27T10:00:00Z", true))
+  (from, to) = each(
+    (Status.waiting, Status.ready),
+    (:ready, :waiting),
+    (:ready, :collected),
+    (:collected, :ready),
+  )
+  expect is_allowed_at(when, "clerk", db => db.orders.put(from.name, order_row("ann", to)))
+    == (may_be_the_day or from != :waiting)
 }

@@ -105,7 +105,7 @@ view Cell(row: Summary, field: Text, today: Date) {
     </span>
     "lines" => <span class="lines">{wording.lines(row.lines)}</span>
     "total" => <span class="to-pay">{wording.money(row.total)}</span>
-    else => <NextStepButton summary={row} class="small"/>
+    else => <NextStepButton summary={row} today={today} class="small"/>
   }
 }
 

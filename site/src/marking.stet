@@ -1,5 +1,7 @@
 // A clerk's buttons for moving an order along, and back.
 import calls { Seen }
+import locale
+import time { Date }
 import widgets/toasts
 import ../../src/desk
 import ../../src/order { Progress, Status }
@@ -17,10 +19,16 @@ table step_back(status: Status) -> Status? {
   else       => none
 }
 
-pub view NextStepButton(summary: Summary, ...button) {
+pub fn waits_for_wedding(summary: Summary, today: Date) -> Bool {
+  summary.progress.status == :waiting and today < summary.wedding_date
+}
+
+pub view NextStepButton(summary: Summary, today: Date, ...button) {
   live decision = calls.deciding_on(summary.progress)
 
-  if next_step(summary.progress.status) is some(status) {
+  if waits_for_wedding(summary, today) {
+    <span class="muted wedding">"Wedding on {locale.date(summary.wedding_date)}"</span>
+  } else if next_step(summary.progress.status) is some(status) {
     <button
       aria-label="Mark {status.name}: {summary.couple}"
       disabled={mark.running_for(summary.id)}

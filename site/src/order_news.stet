@@ -4,6 +4,7 @@ import locale
 import router
 import widgets/dialog
 import ../../src/orders { Details }
+import ./marking
 import ./wording
 
 pub view OrderNews(details: Details) {
@@ -33,7 +34,13 @@ pub view OrderNews(details: Details) {
   <div class="news" class.ready={@summary.progress.status == :ready} role="status">
     match @summary.progress.status {
       :waiting => {
-        <p>"The office has your order. We'll email you when it's ready."</p>
+        <p>
+          "The office has your order. "
+          if marking.waits_for_wedding(@summary, details.today) {
+            "Your copies can't be made before your wedding on {locale.date(@summary.wedding_date)}. "
+          }
+          "We'll email you when it's ready."
+        </p>
         <button on.click={await withdraw()}>"Withdraw the order"</button>
       }
       :ready => <p>

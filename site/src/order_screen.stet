@@ -19,7 +19,7 @@ view DeskOrderScreen(id: Text) at "/desk/{id}" in Shell {
 
   <OrderHeader summary={@details.summary}>
     <StepBackButton progress={@details.summary.progress}/>
-    <NextStepButton summary={@details.summary} class="primary"/>
+    <NextStepButton summary={@details.summary} today={@details.today} class="primary"/>
   </OrderHeader>
   <OrderSheet details={@details}/>
 }
