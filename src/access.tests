@@ -4,7 +4,7 @@ import server/scenarios { TestClient, anonymous, checkpoint }
 import server/two_worlds
 import ../share/certificates { KindDetails, Name, Use }
 import ./account { joined, mailed_code, signed_in }
-import ./desk { progress_of }
+import ./desk { progress_of, turn_down_as }
 import ./errands { tick, tip_for }
 import ./kinds
 import ./main { play }
@@ -61,6 +61,7 @@ test "another couple can't tell that Ann has ordered" with scenarios {
     for (outsider, spare) in [(bo, "cy"), (anonymous(), "di")] {
       _ = outsider.post_call(Server.orders.withdraw(seen))
       _ = outsider.post_call(Server.desk.mark(seen, :ready))
+      _ = outsider.post_call(Server.desk.turn_down(seen, "Junk."))
       reset_a_password(outsider, spare)
     }
   })
@@ -114,6 +115,8 @@ fn try_the_rest(outsider: TestClient, use_id: Str) {
   outsider.send(tip_for(outsider, tick(outsider, use_id, 9), 10))
   waiting = progress_of(outsider, order_for(outsider, "Bo", use_id, 9))
   _ = outsider.post_call(Server.desk.mark(Seen.of(waiting), :ready))
+  junk = progress_of(outsider, order_for(outsider, "Bo", use_id, 9))
+  _ = outsider.post_call(Server.desk.turn_down(Seen.of(junk), "Junk."))
   _ = outsider.post_call(Server.typical_list.load())
 }
 
@@ -130,7 +133,7 @@ fn set_up_users(name: Str) -> Customer {
   expect signed_out.post("/_calls/sign_out", "").status() == 204
   ((clerk, _), (leaver, leaver_id)) =
     (invited("clerk-{name}", :clerk), invited("left-{name}", :clerk))
-  place_orders(user, Name.of(name) else panic("that's a name"), listed_use(admin, name))
+  place_orders(user, Name.of(name) else panic("that's a name"), listed_use(admin, name), clerk)
   Customer {
     people: [user],
     staff: [copy admin, copy clerk],  // They may see every user's data.
@@ -150,8 +153,10 @@ fn set_up_users(name: Str) -> Customer {
   }
 }
 
-// Leaves the couple with a withdrawn order, a waiting one, and errands on their form.
-fn place_orders(couple: TestClient, name: Name, use_id: Str) {
+// Leaves the couple with a withdrawn order, a waiting one, one that was turned down, and errands on
+// their form.
+fn place_orders(couple: TestClient, name: Name, use_id: Str, clerk: TestClient) {
+  turn_down_as(clerk, order_for(couple, name, use_id, 4), "We have no record of {name}.")
   withdrawn = order_for(couple, name, use_id, 5)
   _ = order_for(couple, name, use_id, 6)
   couple.send(Server.orders.withdraw(Seen.of(progress_of(couple, withdrawn))))

@@ -6,7 +6,7 @@ import extra/data_table { Query, ServerPage }
 import server/backend { Now, ServerZone, Staff, Tx, User }
 import ./access
 import ./office_day
-import ./order { Progress, Status }
+import ./order { Grounds, Order, Progress, Status }
 import ./orders { Details, Summary }
 import ./ready_mail
 import ./roles { Role }
@@ -159,9 +159,8 @@ export mutation mark(
   }
 
   id = seen.value.id
-  saved = access.order(db, User.of_staff(clerk), id)
-  if saved.status == :withdrawn { fail calls.invalid("The couple has withdrawn this order.") }
-  seen.check_unchanged(saved.progress(id), message: "Another clerk has just marked this order.")
+  saved = still_open(db, clerk, seen)
+  if status == :turned_down { fail calls.invalid("Give a reason to turn an order down.") }
   if order.who_moves(saved.status, status) != :clerk {
     fail calls.invalid("An order that's {saved.status.name} can't be marked {status.name}.")
   }
@@ -173,4 +172,48 @@ export mutation mark(
 
   ready_mail.note_move(edit db, edit tx, id, saved.status, status)
   orders.move(edit db, tx, id, saved, status)
+}
+
+export mutation turn_down(
+  clerk: Staff,
+  edit db: State,
+  edit tx: Tx,
+  seen: Seen<Progress>,
+  reason: Grounds,
+) {
+  // It's accepted for just those orders that are waiting, and haven't moved since the clerk saw
+  // them.
+  spec was = state.order_at(old db, seen.value.id)
+  claim if succeeds { was?.status == :waiting and was?.moves == seen.value.moves }
+  claim if User.of_staff(clerk).role >= Role.clerk.rank()
+      and was is some(waiting)
+      and waiting.status == :waiting
+      and identical(seen, Seen.of(waiting.progress(seen.value.id))) {
+    succeeds
+  }
+
+  claim if succeeds {
+    state.order_at(db, seen.value.id) is some(moved)
+      and moved.status == :turned_down
+      and moved.reason == reason
+      and moved.status_since == tx.now
+  }
+
+  id = seen.value.id
+  saved = still_open(db, clerk, seen)
+  if order.who_moves(saved.status, :turned_down) != :clerk {
+    fail calls.invalid("An order that's {saved.status.name} can't be turned down.")
+  }
+
+  _ = orders.move(edit db, tx, id, saved, :turned_down, reason: reason)
+}
+
+// Gives the order that a clerk has decided on, unless it has ended or moved since they saw it.
+fn still_open(db: State, clerk: Staff, seen: Seen<Progress>) -> Order {
+  id = seen.value.id
+  saved = access.order(db, User.of_staff(clerk), id)
+  if saved.status == :withdrawn { fail calls.invalid("The couple has withdrawn this order.") }
+  if saved.status == :turned_down { fail calls.invalid("This order has been turned down.") }
+  seen.check_unchanged(saved.progress(id), message: "Another clerk has just marked this order.")
+  saved
 }

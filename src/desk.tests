@@ -1,6 +1,6 @@
 import tasks
 import test_tabs { css }
-import server/scenarios { TestClient, becomes_true, checkpoint, wait }
+import server/scenarios { TestClient, becomes_true, checkpoint, kill, start, wait }
 import ../share/certificates { Name }
 import ./account { joined, signed_in }
 import ./errands { tick }
@@ -22,6 +22,10 @@ fn on_desk(clerk: TestClient, id: Str) -> Seen<Progress> {
 
 pub fn mark_as(clerk: TestClient, id: Str, status: Status) {
   _ = clerk.send(Server.desk.mark(on_desk(clerk, id), status))
+}
+
+pub fn turn_down_as(clerk: TestClient, id: Str, reason: Grounds = "Junk.") {
+  clerk.send(Server.desk.turn_down(on_desk(clerk, id), reason))
 }
 
 fn couples_in(clerk: TestClient, status: Status, query: Query = Query {}) -> List<Text> {
@@ -196,6 +200,127 @@ test "a couple can't see the desk, or mark their own order" {
   })
 }
 
+// ## Turning an order down
+
+test "an order that's turned down stays as it is, even across a restart" {
+  play(() => {
+    (clerk, ann, bo) = (open_typical_office(), joined("ann"), joined("bo"))
+    id = order_for(ann, "Ann", use_named(ann, "Passport"), 3)
+    turn_down_as(clerk, id, "We have no record of this marriage.")
+    turned_down = ann.send(Server.orders.one(id))
+    expect turned_down.summary.progress.status == :turned_down
+    expect turned_down.reason == "We have no record of this marriage."
+
+    wait(1h)
+    for status in Status.all {
+      expect mark_as(clerk, id, status) fails e and e.message == "This order has been turned down."
+    }
+
+    expect turn_down_as(clerk, id, "Another reason.") fails e
+      and e.message == "This order has been turned down."
+    expect ann.send(Server.orders.withdraw(Seen.of(progress_of(ann, id)))) fails e
+      and e.message == "The office has turned this order down."
+    ann.send(Server.orders.plan_again(id))
+    kill()
+    start([])
+    expect ann.send(Server.orders.one(id)) == turned_down
+    expect clerk.send(Server.desk.one(id)) == turned_down
+
+    (asked, missing) =
+      (bo.post_call(Server.orders.one(id)), bo.post_call(Server.orders.one("none")))
+    expect asked.status() == missing.status() == 404 and asked.body == missing.body
+    expect bo.send(Server.orders.plan_again(id)) fails e and e.kind is :not_found
+  })
+}
+
+test "a reason has 1 to 300 characters, and no order is turned down without one" {
+  play(() => {
+    (office, ann) = (open_office(), joined("ann"))
+    id = order_for(ann, "Ann", office.bank, 20)
+    before = ann.send(Server.orders.one(id))
+    expect mark_as(office.clerk, id, :turned_down) fails e
+      and e.message == "Give a reason to turn an order down."
+
+    // The page can't make a call with a bad reason, so this edits a good one.
+    call = office.clerk.new_call(Server.desk.turn_down(on_desk(office.clerk, id), "REASON"))
+    for reason in ["", "   ", "\u{a0}\u{200b}", "x".repeat(301)] {
+      reply = office.clerk.post(call.path, call.body.replace("REASON", reason))
+      expect reply.status() == 400 and reply.contains("Give a reason of up to 300 characters.")
+    }
+
+    expect ann.send(Server.orders.one(id)) == before
+    longest = "é".repeat(300)
+    expect office.clerk.post(call.path, call.body.replace("REASON", longest)).status() == 200
+    expect ann.send(Server.orders.one(id)).reason == longest
+  })
+}
+
+test "only a waiting order is turned down, and only by a clerk" {
+  play(() => {
+    (office, ann) = (open_office(), joined("ann"))
+    id = order_for(ann, "Ann", office.bank, 20)
+    expect ann.send(Server.desk.turn_down(Seen.of(progress_of(ann, id)), "Junk.")) fails e
+      and e.kind is :forbidden
+    for status in [Status.ready, :collected] {
+      mark_as(office.clerk, id, status)
+      before = ann.send(Server.orders.one(id))
+      expect turn_down_as(office.clerk, id) fails e
+        and e.message == "An order that's {status.name} can't be turned down."
+      expect ann.send(Server.orders.one(id)) == before
+    }
+  })
+}
+
+test "an order can be turned down before its wedding, and by the clerk who placed it" {
+  play(() => {
+    clerk = open_typical_office()
+    couple = if each(true, false) { joined("ann") } else { copy clerk }
+    turn_down_as(clerk, order_ahead(couple))
+    expect couples_in(clerk, :turned_down) == ["Ann & Sam"]
+  })
+}
+
+test "an order isn't turned down if it has moved since the clerk saw it" {
+  play(() => {
+    (office, ann) = (open_office(), joined("ann"))
+    id = order_for(ann, "Ann", office.bank, 20)
+    late = Server.desk.turn_down(on_desk(office.clerk, id), "Junk.")
+    refusal = if each(true, false) {
+      ann.send(Server.orders.withdraw(Seen.of(progress_of(ann, id))))
+      "The couple has withdrawn this order."
+    } else {
+      mark_as(office.clerk, id, :ready)
+      mark_as(office.clerk, id, :waiting)
+      "Another clerk has just marked this order."
+    }
+
+    before = ann.send(Server.orders.one(id))
+    expect office.clerk.send(late) fails e and e.message == refusal
+    expect ann.send(Server.orders.one(id)) == before
+  })
+}
+
+test "if an order is turned down twice, marked and withdrawn all at once, just one of them happens" {
+  play(() => {
+    (office, ann, (cy, _)) = (open_office(), joined("ann"), invited("cy", :clerk))
+    id = order_for(ann, "Ann", office.bank, 20)
+    seen = on_desk(office.clerk, id)
+    racing = [
+      office.clerk.new_call(Server.desk.turn_down(seen, "One.")),
+      cy.new_call(Server.desk.turn_down(seen, "Two.")),
+      cy.new_call(Server.desk.mark(seen, :ready)),
+      ann.new_call(Server.orders.withdraw(seen)),
+    ]
+
+    replies = simulate(only: [], () => tasks.map_index(4, i => racing[i].send()))
+    after = ann.send(Server.orders.one(id))
+    status = after.summary.progress.status
+    expect replies.map(reply => reply.status() == 200)
+      == [after.reason == "One.", after.reason == "Two.", status == :ready, status == :withdrawn]
+    expect after.summary.progress.moves == 1
+  })
+}
+
 // ## Through the page
 
 test "the desk shows what's waiting, what it comes to and how soon it's needed" with test_tabs {
@@ -213,7 +338,7 @@ test "the desk shows what's waiting, what it comes to and how soon it's needed" 
     tab = office.clerk.open_tab("/")
     expect tab.texts(css(".stats dd")) == ["6", "4", "8"]
     expect tab.texts(css("[role=tab]"))
-      == ["Waiting (6)", "Ready (1)", "Collected (0)", "Withdrawn (0)"]
+      == ["Waiting (6)", "Ready (1)", "Collected (0)", "Withdrawn (0)", "Turned down (0)"]
     expect tab.texts(css("tbody a"))
       == ["Late & Sam", "Now & Sam", "Next & Sam", "Week & Sam", "Far & Sam", "Big & Sam"]
     expect tab.texts(css(".needed")) == [

@@ -32,6 +32,7 @@ type Step =
   | untick(Couple, Listed)
   | submit(Couple, Wedding)
   | mark(Pick, Status)
+  | turn_down(Pick)
   | withdraw(Couple, Pick)
   | plan_again(Couple, Pick)
   | change_use(Listed, is_abroad: Bool, days_away: Away?)
@@ -193,12 +194,18 @@ fn Scene.take_step(self, edit model: Model, step: Step) {
     :mark(pick, status) => if not model.orders.is_empty() {
       edit placed = model.orders[pick % model.orders.size]
       is_one_step = (Int(placed.status) - Int(status)).abs() == 1
-        and placed.status != :withdrawn
-        and status != :withdrawn
+        and placed.status is :waiting | :ready | :collected
+        and status is :waiting | :ready | :collected
       is_allowed = is_one_step and (placed.status != :waiting or placed.wedding <= model.today)
       reply = @office.clerk.post_call(Server.desk.mark(@seen(placed), status))
       expect reply.status() == if is_allowed { 200 } else { 400 }
       if is_allowed { placed.status = status }
+    }
+    :turn_down(pick) => if not model.orders.is_empty() {
+      edit placed = model.orders[pick % model.orders.size]
+      reply = @office.clerk.post_call(Server.desk.turn_down(@seen(placed), "Junk."))
+      expect reply.status() == if placed.status == :waiting { 200 } else { 400 }
+      if placed.status == :waiting { placed.status = :turned_down }
     }
     :withdraw(couple, pick) => if not model.orders.is_empty() {
       edit placed = model.orders[pick % model.orders.size]
@@ -209,7 +216,7 @@ fn Scene.take_step(self, edit model: Model, step: Step) {
     :plan_again(couple, pick) => if not model.orders.is_empty() {
       placed = model.orders[pick % model.orders.size]
       reply = @couples[Int(couple)].post_call(Server.orders.plan_again(placed.id))
-      expect reply.status() == placed.reply_to(couple, placed.status == :withdrawn)
+      expect reply.status() == placed.reply_to(couple, placed.status is :withdrawn | :turned_down)
       if reply.status() != 200 { return }
       edit form = model.forms[Int(couple)]
       for ticked in placed.form {

@@ -6,7 +6,7 @@ import ../share/demand { served }
 import ./choices { Choice }
 
 // Anyone can join and no order is ever removed, so without a limit one account could fill the
-// server. Withdrawn orders count too.
+// server. Orders that were withdrawn or turned down count too.
 pub const max_per_couple = 50
 
 // What the clerk needs to find the record.
@@ -38,13 +38,17 @@ pub spec fn is_first_date(date: Date, planned: [PlannedCopy]) -> Bool {
     and served(planned).all(errand => date <= errand.date)
 }
 
-pub type Status = waiting | ready | collected | withdrawn
+pub type Status = waiting | ready | collected | withdrawn | turned_down
+
+// Why a clerk turned an order down.
+pub type Grounds = Text
+  where not it.is_blank() and it.char_count() <= 300, "Give a reason of up to 300 characters."
 
 pub type Mover = clerk | couple | nobody
 
-// A clerk can take each of their own steps back, in case it was the wrong order.
+// A clerk can take a mark back, in case it was the wrong order. Turning one down is final.
 pub table who_moves(from: Status, to: Status) -> Mover {
-  :waiting   | :ready                 => :clerk
+  :waiting   | :ready or :turned_down => :clerk
   :ready     | :waiting or :collected => :clerk
   :collected | :ready                 => :clerk
   :waiting   | :withdrawn             => :couple
@@ -57,7 +61,8 @@ pub data Order {
   status: Status = :waiting,
   status_since: Moment,
   moves: Int = 0,
-}
+  reason: Grounds? = none,
+} where (status == :turned_down) == (reason is not none)
 
 // What someone has seen of an order when they decide to move it. The rest can't change.
 pub data Progress { key id: Text, status: Status, moves: Int }

@@ -12,7 +12,7 @@ import ./access
 import ./choices { Choice }
 import ./errands
 import ./office_day
-import ./order { Contents, Marriage, Order, Progress, Status }
+import ./order { Contents, Grounds, Marriage, Order, Progress, Status }
 import ./roles { Role }
 import ./state { State }
 
@@ -37,6 +37,7 @@ pub data Details {
   copies: List<PlannedCopy>,
   submitted_at: Moment,
   status_since: Moment,
+  reason: Grounds?,
   today: Date,  // at the office
 }
 
@@ -66,6 +67,7 @@ pub fn Details.new(id: Str, saved: Order, today: Date) -> Details {
     copies,
     submitted_at,
     status_since: saved.status_since,
+    reason: saved.reason,
     today,
   }
 }
@@ -85,6 +87,8 @@ spec fn are_details_of(details: Details, saved: Order) -> Bool {
     and details.copies == saved.contents.copies
     and details.marriage == saved.contents.marriage
     and details.email == saved.contents.email
+    and details.status_since == saved.status_since
+    and details.reason == saved.reason
 }
 
 pub spec fn Summary.is_as_saved(self, db: State) -> Bool {
@@ -203,6 +207,7 @@ export mutation withdraw(user: User, edit db: State, edit tx: Tx, seen: Seen<Pro
   id = seen.value.id
   saved = access.own_order(db, user, id)
   if saved.status == :withdrawn { return }
+  if saved.status == :turned_down { fail calls.invalid("The office has turned this order down.") }
   if order.who_moves(saved.status, :withdrawn) != :couple {
     fail calls.invalid("The office has already made your copies, so please ask at the counter.")
   }
@@ -211,10 +216,11 @@ export mutation withdraw(user: User, edit db: State, edit tx: Tx, seen: Seen<Pro
   _ = move(edit db, tx, id, saved, :withdrawn)
 }
 
-// Adds a withdrawn order's errands to the form, apart from any that are there already.
+// Adds the errands of an order that was withdrawn or turned down to the form, apart from any that
+// are there already.
 export mutation plan_again(user: User, edit db: State, edit tx: Tx, id: Text) {
   saved = access.own_order(db, user, id)
-  if saved.status != :withdrawn {
+  if saved.status is not :withdrawn | :turned_down {
     fail calls.invalid("Withdraw this order first, so that you don't order its copies twice.")
   }
 
@@ -224,9 +230,16 @@ export mutation plan_again(user: User, edit db: State, edit tx: Tx, id: Text) {
 }
 
 // The caller has checked that this user may make the move.
-pub fn move(edit db: State, tx: Tx, id: Str, saved: Order, status: Status) -> Progress {
+pub fn move(
+  edit db: State,
+  tx: Tx,
+  id: Str,
+  saved: Order,
+  status: Status,
+  reason: Grounds? = none,
+) -> Progress {
   owner = db.orders.get(id)?.owner else panic("an order is never removed")
-  moved = Order { ..saved, status, status_since: tx.now, moves: saved.moves + 1 }
+  moved = Order { ..saved, status, status_since: tx.now, moves: saved.moves + 1, reason }
   db.orders.put(id, Private(owner, moved))
   moved.progress(id)
 }

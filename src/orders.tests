@@ -4,7 +4,7 @@ import server/scenarios { TestClient, anonymous, kill, start, wait }
 import ../share/certificates { KindDetails, Name, Note, Use }
 import ../share/planner { march }
 import ./account { joined }
-import ./desk { mark_as, progress_of }
+import ./desk { mark_as, progress_of, turn_down_as }
 import ./errands { tick }
 import ./main { play }
 import ./uses { open_office }
@@ -195,13 +195,15 @@ test "an order is saved once, even if the server crashes or its disk fails" {
   })
 }
 
-test "a couple can't fill the server with orders, even by withdrawing them" {
+test "a couple can't fill the server with orders, even if they're withdrawn or turned down" {
   play(() => {
     (office, ann, bo) = (open_office(), joined("ann"), joined("bo"))
     for i in 0..50 {
       id = order_for(ann, "Ann", office.bank, 9)
       if i % 2 == 0 {
         ann.send(Server.orders.withdraw(Seen.of(progress_of(ann, id))))
+      } else if i % 3 == 0 {
+        turn_down_as(office.clerk, id)
       }
     }
 

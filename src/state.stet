@@ -179,6 +179,7 @@ fn is_fair_move(was: Private<Order>?, now: Private<Order>?, user_id: Str, is_cle
     (:waiting, :withdrawn) => row.owner == user_id
     (:waiting, :ready) | (:ready, :collected) => is_clerk
     (:ready, :waiting) | (:collected, :ready) => is_clerk
+    (:waiting, :turned_down) => is_clerk
     else => false
   }
 }

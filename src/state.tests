@@ -1,7 +1,7 @@
 // These tests break each rule in `State.rules` on purpose. The mutations never do, so nothing else
 // would notice if a rule were weakened or removed.
 import ../share/planner { errand, standard }
-import ./order { Contents, Status }
+import ./order { Contents, Grounds, Status }
 import ./orders { marriage_of }
 import ../share/copies { PlannedCopy }
 
@@ -17,7 +17,8 @@ fn order_row(owner: Str, status: Status = :waiting, kind: Kind = standard) -> Pr
     submitted_at: Moment.epoch(),
   }
 
-  Private(owner, Order { contents, status, status_since: Moment.epoch() })
+  reason = if status == :turned_down { some(Grounds("Junk.")) } else { none }
+  Private(owner, Order { contents, status, status_since: Moment.epoch(), reason })
 }
 
 // Ann has an order with each status, under that status's name.
@@ -81,7 +82,10 @@ test "only its couple changes an order form" {
 test "a new order is its sender's, and is waiting" {
   expect is_allowed("bo", db => db.orders.put("new", order_row("bo")))
   expect not is_allowed(each("ann", "clerk"), db => db.orders.put("new", order_row("bo")))
-  expect not is_allowed("bo", db => db.orders.put("new", order_row("bo", :ready)))
+  expect not is_allowed(
+    "bo",
+    db => db.orders.put("new", order_row("bo", each(:ready, :turned_down))),
+  )
 }
 
 test "only a clerk can place orders without limit" {
@@ -95,7 +99,7 @@ test "nothing alters or removes a submitted order" {
   user_id = each("ann", "bo", "clerk")
 
   // An edit is also tried along with a move that's allowed, when only this rule can refuse it.
-  status = each(Status.waiting, :ready, :withdrawn)
+  status = each(Status.waiting, :ready, :withdrawn, :turned_down)
   repriced = order_row("ann", status, Kind { ..standard, fee: 99 })
   expect not is_allowed(user_id, db => db.orders.put("waiting", repriced))
   expect not is_allowed(user_id, db => db.orders.put("waiting", order_row("bo", status)))
@@ -115,10 +119,23 @@ fn allowed_moves(user_id: Str) -> List<Text> {
 }
 
 test "a clerk moves an order one step at a time, and only its couple withdraws it, while it waits" {
-  expect allowed_moves("clerk")
-    == ["waiting to ready", "ready to waiting", "ready to collected", "collected to ready"]
+  expect allowed_moves("clerk") == [
+    "waiting to ready",
+    "waiting to turned_down",
+    "ready to waiting",
+    "ready to collected",
+    "collected to ready",
+  ]
   expect allowed_moves("ann") == ["waiting to withdrawn"]
   expect allowed_moves(each("bo", "")).is_empty()
+}
+
+test "an order that's turned down keeps its reason and its date, and is never removed" {
+  (user_id, was) = (each("ann", "clerk"), opened(order_row("ann", :turned_down)))
+  edited =
+    each(Order { ..was, reason: "Other." }, Order { ..was, status_since: was.status_since + 1h })
+  expect not is_allowed(user_id, db => db.orders.put("turned_down", Private("ann", edited)))
+  expect not is_allowed(user_id, db => db.orders.remove("turned_down"))
 }
 
 // Ann's wedding is on February 28, and no time zone is a whole day ahead of UTC.

@@ -124,10 +124,11 @@ view Urgency(days: Int) {
 }
 
 table tray_name(status: Status) -> Str {
-  :waiting   => "Waiting"
-  :ready     => "Ready"
-  :collected => "Collected"
-  :withdrawn => "Withdrawn"
+  :waiting     => "Waiting"
+  :ready       => "Ready"
+  :collected   => "Collected"
+  :withdrawn   => "Withdrawn"
+  :turned_down => "Turned down"
 }
 
 fn count_in(workload: Workload, status: Status) -> Int {

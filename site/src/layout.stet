@@ -92,7 +92,12 @@ pub view SaveOrCancel(on.cancel) {
 pub view KindTag(kind: Kind) { <span class="kind-tag tint-{kind.hue}">{kind.name}</span> }
 
 pub view StatusBadge(status: Status) {
-  <span class="badge" class.warning={status == :waiting} class.success={status == :ready}>
+  <span
+    class="badge"
+    class.warning={status == :waiting}
+    class.success={status == :ready}
+    class.danger={status == :turned_down}
+  >
     {wording.status(status)}
   </span>
 }

@@ -49,12 +49,13 @@ pub view OrderNews(details: Details) {
       :collected => <p>
         "You collected this on {@since}. Print this page to keep with your copies."
       </p>
-      :withdrawn => {
-        <p>"You withdrew this order on {@since}."</p>
-        <button class="primary" on.click={await plan_again()}>
-          "Put its errands back on the form"
-        </button>
-      }
+      :withdrawn => <p>"You withdrew this order on {@since}."</p>
+      :turned_down => <p>"The office won't prepare this order, and there's nothing to pay."</p>
+    }
+    if @summary.progress.status is :withdrawn | :turned_down {
+      <button class="primary" on.click={await plan_again()}>
+        "Put its errands back on the form"
+      </button>
     }
   </div>
 }

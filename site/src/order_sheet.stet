@@ -22,6 +22,14 @@ pub view OrderHeader(summary: Summary, children: view()) {
 }
 
 pub view OrderSheet(details: Details) {
+  if details.reason is some(reason) {
+    <div class="alert danger">
+      <div class="titled reason">
+        <strong>"Turned down on {locale.moment_date(details.status_since)}"</strong>
+        <span>{reason}</span>
+      </div>
+    </div>
+  }
   <div class="beside">
     <Timeline planned={details.copies} near={details.summary.first_needed}/>
     <aside class="card stack">

@@ -46,8 +46,9 @@ pub fn lines(ordered: [bill.Line]) -> Text {
 }
 
 pub table status(current: Status) -> Str {
-  :waiting   => "Being prepared"
-  :ready     => "Ready to collect"
-  :collected => "Collected"
-  :withdrawn => "Withdrawn"
+  :waiting     => "Being prepared"
+  :ready       => "Ready to collect"
+  :collected   => "Collected"
+  :withdrawn   => "Withdrawn"
+  :turned_down => "Turned down"
 }
