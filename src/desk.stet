@@ -11,6 +11,7 @@ import ./orders { Details, Summary }
 import ./ready_mail
 import ./roles { Role }
 import ./state { State }
+import ./turned_down_mail
 
 pub data Tray { status: Status, count: Int }
 
@@ -205,6 +206,7 @@ export mutation turn_down(
     fail calls.invalid("An order that's {saved.status.name} can't be turned down.")
   }
 
+  turned_down_mail.add(edit tx, id)
   _ = orders.move(edit db, tx, id, saved, :turned_down, reason: reason)
 }
 

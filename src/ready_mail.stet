@@ -38,7 +38,7 @@ pub fn send_all() {
   })
 }
 
-fn couples_address(order_id: Str) -> smtp.Address? {
+pub fn couples_address(order_id: Str) -> smtp.Address? {
   row = try database.state().orders.get(order_id)
   member = try database.members().get(row.owner)
   smtp.Address.parse_international(member.name)

@@ -11,6 +11,7 @@ import ./people
 import ./ready_mail
 import ./reset
 import ./state { database }
+import ./turned_down_mail
 import ./typical_list
 import ./uses
 
@@ -39,6 +40,7 @@ pub fn add(edit router: backend.Router) {
   router.background(() => account_mail.send_codes(database))
   router.background(() => account_mail.send_links(database))
   router.background(() => ready_mail.send_all())
+  router.background(() => turned_down_mail.send_all())
 }
 
 // Says who sent each request.

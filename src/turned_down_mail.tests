@@ -1,0 +1,72 @@
+import calls { Seen }
+import server/scenarios { checkpoint, kill, last_as_reply, start, wait }
+import ./account { joined }
+import ./desk { mark_as, progress_of, turn_down_as }
+import ./main { play }
+import ./orders { order_for }
+import ./uses { open_office }
+import ./order
+
+with scenarios
+
+test "a couple is mailed once when their order is turned down, with a link and no reason" {
+  play(() => {
+    (office, ann, _) = (open_office(), joined("ann"), joined("bo"))
+    (id, since) = (order_for(ann, "Ann", office.visa, 9), checkpoint())
+    turn_down_as(office.clerk, id, "We have no record of this marriage.")
+    wait(10s)
+    expect since.outgoing_calls("MAIL ann@example.com").size == 1
+    expect turn_down_as(office.clerk, id, "Another reason.") fails _
+    kill()
+    start([])
+    wait(10m)
+
+    expect since.outgoing_calls("MAIL bo@example.com").is_empty()
+    sent = since.outgoing_calls("MAIL ann@example.com")
+    expect sent.size == 1
+    body = copy last_as_reply(sent).body
+    expect body.contains("turned down your order {order.reference(id)}")
+    expect body.contains("https://app.example/orders/{id}")
+    expect not body.contains("no record") and not body.contains("Visa")
+  })
+}
+
+test "the mail outlasts a relay that's down and a restart" {
+  play(() => {
+    office = open_office()
+    id = order_for(joined("ann"), "Ann", office.visa, 9)
+    scenarios.set_peer("smtp", :down)
+    turn_down_as(office.clerk, id)
+    wait(1m)
+    kill()
+    scenarios.set_peer("smtp", :ok)
+    since = checkpoint()
+    start([])
+    wait(30m)
+    expect since.outgoing_calls("MAIL ann@example.com").size == 1
+  })
+}
+
+test "an order that's marked ready, sent back and turned down only gets the last mail" {
+  play(() => {
+    office = open_office()
+    (id, since) = (order_for(joined("ann"), "Ann", office.visa, 9), checkpoint())
+    mark_as(office.clerk, id, :ready)
+    mark_as(office.clerk, id, :waiting)
+    turn_down_as(office.clerk, id)
+    wait(10m)
+    sent = since.outgoing_calls("MAIL ann@example.com")
+    expect sent.size == 1 and last_as_reply(sent).body.contains("turned down")
+  })
+}
+
+test "no mail goes out if turning an order down is refused" {
+  play(() => {
+    (office, ann) = (open_office(), joined("ann"))
+    (id, since) = (order_for(ann, "Ann", office.visa, 9), checkpoint())
+    ann.send(Server.orders.withdraw(Seen.of(progress_of(ann, id))))
+    expect turn_down_as(office.clerk, id) fails _
+    wait(10m)
+    expect since.outgoing_calls("MAIL ann@example.com").is_empty()
+  })
+}
