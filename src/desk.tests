@@ -423,3 +423,75 @@ test "Undo is for the latest order, and doesn't hold the clerk on the page" with
     expect tab.browser_messages().is_empty()
   })
 }
+
+test "a clerk turns an order down, and its couple reads why and starts over" with test_tabs {
+  play(() => {
+    (clerk, ann) = (open_typical_office(), joined("ann"))
+    (id, since) = (order_for(ann, "Ann", use_named(ann, "Passport"), 3), checkpoint())
+    wait(24h)
+    tab = clerk.open_tab("/desk")
+    expect tab.texts(css(".stats dd")) == ["1", "1", "1"]
+    tab.click("Ann & Sam")
+    tab.click("Turn down")
+    tab.type("Reason", "We have no record of this marriage.")
+    tab.click("Turn it down")
+    why: List<Text> = ["Turned down on Mar 2, 2027", "We have no record of this marriage."]
+    expect tab.texts(css(".reason > *")) == why and tab.count(css("dialog[open]")) == 0
+    expect tab.texts(css(".actions button")) == ["Print"]
+
+    tab.click("Desk")
+    expect tab.texts(css(".stats dd")) == ["0", "0", "0"]
+    expect tab.texts(css("[role=tab]"))
+      == ["Waiting (0)", "Ready (0)", "Collected (0)", "Withdrawn (0)", "Turned down (1)"]
+    tab.click("Turned down (1)")
+    expect tab.texts(css("tbody a")) == ["Ann & Sam"] and tab.count(css("tbody button")) == 0
+    expect tab.texts(css(".needed")) == ["Mar 3, 2027"]
+
+    wait(24h)
+    expect since.outgoing_calls("MAIL ann@example.com").size == 1
+    anns_tab = ann.open_tab("/orders/{id}")
+    expect anns_tab.texts(css(".reason > *")) == why and anns_tab.is_visible("Turned down")
+    expect anns_tab.texts(css(".news button")) == ["Put its errands back on the form"]
+    anns_tab.click("Put its errands back on the form")
+    expect anns_tab.is_checked("Passport") and anns_tab.value("Date for Passport") == "2027-03-03"
+  })
+}
+
+test "the dialog asks again for a reason that's blank or too long, and can be left" with test_tabs {
+  play(() => {
+    (office, ann) = (open_office(), joined("ann"))
+    id = order_for(ann, "Ann", office.bank, 20)
+    tab = office.clerk.open_tab("/desk/{id}")
+    tab.click("Turn down")
+    tab.type("Reason", each(Text("   "), "x".repeat(301)))
+    tab.click("Turn it down")
+    expect tab.is_visible("Give a reason of up to 300 characters.")
+    tab.click("Cancel")
+    expect progress_of(ann, id).status == :waiting
+
+    mark_as(office.clerk, id, :ready)
+    expect becomes_true(5s, () => not tab.is_visible("Turn down"))
+  })
+}
+
+test "an order that moves while the clerk types a reason isn't turned down" with test_tabs {
+  play(() => {
+    (office, ann) = (open_office(), joined("ann"))
+    id = order_for(ann, "Ann", office.bank, 20)
+    tab = office.clerk.open_tab("/desk/{id}")
+    tab.click("Turn down")
+    tab.type("Reason", "Junk.")
+    if each(true, false) {
+      ann.send(Server.orders.withdraw(Seen.of(progress_of(ann, id))))
+    } else {
+      mark_as(office.clerk, id, :ready)
+      mark_as(office.clerk, id, :waiting)
+    }
+
+    before = ann.send(Server.orders.one(id))
+    wait(5s)
+    tab.click("Turn it down")
+    expect tab.has_text(css("dialog[open]"), "changed") and tab.value("Reason") == "Junk."
+    expect ann.send(Server.orders.one(id)) == before
+  })
+}

@@ -5,6 +5,7 @@ import ./layout { Shell }
 import ./marking { NextStepButton, StepBackButton }
 import ./order_news { OrderNews }
 import ./order_sheet { OrderHeader, OrderSheet }
+import ./turning_down { TurnDownButton }
 
 view OwnOrderScreen(id: Text) at "/orders/{id}" in Shell {
   live details = await Server.orders.one(id)
@@ -19,6 +20,7 @@ view DeskOrderScreen(id: Text) at "/desk/{id}" in Shell {
 
   <OrderHeader summary={@details.summary}>
     <StepBackButton progress={@details.summary.progress}/>
+    <TurnDownButton summary={@details.summary}/>
     <NextStepButton summary={@details.summary} today={@details.today} class="primary"/>
   </OrderHeader>
   <OrderSheet details={@details}/>
