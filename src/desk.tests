@@ -495,3 +495,16 @@ test "an order that moves while the clerk types a reason isn't turned down" with
     expect ann.send(Server.orders.one(id)) == before
   })
 }
+
+test "neither a wedding date nor the last tray is cut off" with test_tabs {
+  play(() => {
+    clerk = open_typical_office()
+    _ = order_ahead(joined("ann"))
+    tab = clerk.open_tab("/desk")
+    tab.resize(each(390, 1280), 800)
+    table_box = tab.bounding_boxes(css("[role=tabpanel]"))[0]
+    for box in tab.bounding_boxes(css(".wedding, [role=tab]")) {
+      expect box.x + box.width <= table_box.x + table_box.width + 1.0
+    }
+  })
+}

@@ -4,4 +4,7 @@
 
 @media (max-width: 40rem) {
   .search, .search :global(input) { width: 100%; max-width: none }
+
+  /* The trays don't fit on one line, and nothing would show that they scroll. */
+  .trays :global([role=tablist]) { flex-wrap: wrap; row-gap: 0 }
 }

@@ -33,7 +33,7 @@ view DeskScreen(
     data_table.column("first_needed", "First needed"),
     data_table.column("lines", "Copies", cell_class: "wrap", has_data: false),
     data_table.column("total", "To pay", sortable: false, numeric: true),
-    data_table.actions_column("Next step", width: 150),
+    data_table.actions_column("Next step", width: 220),
   ]
   live table = data_table.table(
     @found.rows,
@@ -57,7 +57,7 @@ view DeskScreen(
   }
   <Figures workload={@workload}/>
   <div class="stack">
-    <div class="row">
+    <div class="row trays">
       <tabs.Tabs
         id="trays"
         aria-label="Status"
