@@ -4,7 +4,7 @@ import server/scenarios { TestClient, becomes_true, checkpoint, kill, start, wai
 import ../share/certificates { Name }
 import ./account { joined, signed_in }
 import ./errands { tick }
-import ./main { play, play_in_zone, play_on_old_data }
+import ./main { old_data, play, play_in_zone, play_on }
 import ./orders { marriage_of, order_for, submission }
 import ./people { invited }
 import ./typical_list { open_typical_office, use_named }
@@ -148,7 +148,7 @@ test "an order can't be marked ready until its wedding day, by the office's time
 }
 
 test "an order that was ready before its wedding can take every step but that one" with test_tabs {
-  play_on_old_data(() => {
+  play_on(old_data, () => {
     (clerk, bo) = (signed_in("admin"), signed_in("bo"))
     id = bo.send(Server.orders.mine())[0].id
     tab = clerk.open_tab("/desk/{id}")

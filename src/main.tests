@@ -15,15 +15,13 @@ const old_log: [u8] = embed "../test/old_data/state.0"
 const old_spare_log: [u8] = embed "../test/old_data/state.1"
 const old_log_end: [u8] = embed "../test/old_data/state.end"
 
-pub fn play_on_old_data(scene: fn()) {
-  files: [(Str, [u8])] = [
-    ("data/state.0", old_log),
-    ("data/state.1", old_spare_log),
-    ("data/state.end", old_log_end),
-  ]
+pub const old_data: [(Str, [u8])] = [
+  ("data/state.0", old_log),
+  ("data/state.1", old_spare_log),
+  ("data/state.end", old_log_end),
+]
 
-  play_with("UTC0", files, scene)
-}
+pub fn play_on(files: [(Str, [u8])], scene: fn()) { play_with("UTC0", files, scene) }
 
 fn play_with(zone: Str, files: [(Str, [u8])], scene: fn()) {
   settings: [Str] = [

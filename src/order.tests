@@ -6,7 +6,7 @@ import ../share/certificates { Use }
 import ./account { joined, signed_in }
 import ./desk { mark_as, progress_of }
 import ./errands { tick }
-import ./main { play, play_on_old_data }
+import ./main { old_data, play, play_on }
 import ./orders { order_for }
 import ./uses { open_office }
 
@@ -124,7 +124,7 @@ test "a couple withdraws an order, and starts over from its errands" {
 }
 
 test "an order from before a day's errands could share a copy keeps its copies and its fee" {
-  play_on_old_data(() => {
+  play_on(old_data, () => {
     (desk_tab, tab) = (signed_in("admin").open_tab("/desk"), signed_in("ann").open_tab("/orders"))
     expect desk_tab.texts(css(".lines")) == ["2 Standard"]
     expect desk_tab.texts(css(".to-pay")) == ["$30.00"]
