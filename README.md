@@ -1,8 +1,8 @@
 # How Many Marriage Certificates
 
-A marriage office's order form. A couple ticks their errands and dates them, and the app works out the fewest certificates, reusing those that get handed back. It draws which copy goes where, and points out a short delay that would save a copy. Clerks keep the list of kinds and uses, see orders by the first date needed, and mark them ready.
+A marriage office's order form. A couple ticks their errands and dates them, and the app works out the fewest certificates, reusing those that get handed back. It draws which copy goes where, and points out a short delay that would save a copy. Clerks keep the list of kinds and uses, see orders by the first date needed, and mark them ready once the wedding day has come, or turn them down with a reason.
 
-NOTES.md has the rules, and the questions that the brief leaves open.
+NOTES.md has the rules, and any question that's still open.
 
 ## Starting it
 
@@ -14,7 +14,7 @@ It needs Node 22.15 or later, and its tests need Chromium too. `stet prove` and 
 
 ## What's proved
 For the planner and the bill, with any errands at all:
-- Every errand gets exactly one copy, of the errand's kind. No copy is out for two errands on one day, or used after it has been kept.
+- Every errand gets exactly one copy, of the errand's kind. A copy's errands are listed in an order in which they can be done. It only goes out again on the same day if it was handed straight back, and otherwise not until the day after it's back. It's never used after it has been kept.
 - No other plan that keeps those rules has fewer copies of any kind. The planner never panics.
 - The bill has one line for each kind that's planned, which counts its copies, and no other lines. The total is one fee for each copy, and the lines add up to it.
 
@@ -24,16 +24,21 @@ For the order form:
 - A submitted order serves every errand on the form in that way, in the fewest copies. Those are the copies that the page said the couple had seen. The wedding is no later than any errand, and the form is emptied.
 - A form with at least one errand, no problems and such a wedding date is accepted along with the copies that were sent for it, unless it's from a couple who have placed 50 orders.
 
+For a clerk's decisions:
+- Marking never makes a waiting order ready before its wedding day. From that day it's accepted, and so is each of the clerk's other steps on any day, if the order hasn't moved since they saw it.
+- Turning an order down is accepted just when it's waiting and hasn't moved since the clerk saw it. It saves their reason and the time.
+
 For every change that the server can make:
 - A new order is its sender's, and is waiting. It has the fewest copies for the errands that it records, by the list as it stood.
 - Only a clerk can add an order beyond the limit for one account.
 - A submitted order's contents and owner never change, and it's never removed.
 - Only a clerk marks an order, one step at a time. Only its couple withdraws it, while it's waiting, and it then stays withdrawn.
+- Only a clerk turns an order down, while it's waiting. Nothing about it changes after that, including its reason and date.
 - Only a clerk changes the list, and every use needs a kind that's on it. Only its couple changes an order form.
 
 For reading:
 - A couple's list has all of their orders and no others, and they can open just those.
-- Each order that's sent to a couple or the desk has the status, the bill and the first date needed of the saved order.
+- Each order that's sent to a couple or the desk has the status, the bill, the wedding date and the first date needed of the saved order. One that's opened has its saved reason too, if it was turned down.
 - A clerk is never refused a page of the desk, or an order that exists.
 - Each page of the desk has only its tray's orders, by first date needed. With no search, the pages are cut from a list that misses none of the tray.
 - Another couple's orders make no difference to a couple's replies from the six queries that read the tables for them, refusals included. Nor does anyone else's form, and no form makes a difference to the desk's three queries. src/privacy.stet lists them.
@@ -44,19 +49,22 @@ For reading:
 - They're about what a query or a mutation returns, and not what the page draws from it. Apart from the planner's, they say nothing of a call that panics, or of how long one takes.
 - They take the office's date for today as it's given, and the wording of an errand's name too.
 - The proof of privacy leaves out replies to mutations, the list of people, mail, and any query that's added without a case in src/privacy.stet.
-- The rules about changes don't cover rows that another release saved.
+- The rules about changes don't cover rows that another release saved. So an older order may have more copies than it would get today, or be ready before its wedding.
 
 ## What's checked as it runs
 - No two kinds share a name, and nor do two uses. Only a clerk sets someone else's name. A change that would break either is refused, but neither is proved.
+- Whatever the route, no waiting order becomes ready on a day that's before its wedding in every time zone. The store's rules aren't told the office's zone, so the exact day is only proved of marking, which is the one route that makes an order ready.
+- An order has a reason just when it's turned down, and that's up to 300 characters and not blank.
 - Each copy is checked against the brief's three rules whenever it's made or read. The rules about changes are checked at each change too, apart from the one that a new order has the fewest copies.
 
 ## What's only tested
 - That no route, including the mutations, gives away another couple's orders, or a form even to a clerk. These tests call the routes with and without the secret, and compare. `stet test --thorough` notes that one of them can't load the typical list, since its office has a list already. The test after it does that.
-- That ticking, dating and removing errands, editing the list, marking, withdrawing and starting over do what was asked, and are accepted when they should be. src/model.tests compares drawn steps with a plain model.
+- That ticking, dating and removing errands, editing the list, withdrawing and starting over do what was asked, and are accepted when they should be, and that marking sets the status that was asked for. src/model.tests compares drawn steps with a plain model.
 - That the desk's pages join up, which is tried on drawn orders, and its search and figures.
-- That each refusal explains itself, who may give out roles, the tips that save a copy, and the mail that says an order is ready, which is tried on drawn moves.
+- That each refusal explains itself, who may give out roles, the tips that save a copy, the mail that says an order was turned down, and the mail that says it's ready, which is tried on drawn moves.
 - That the largest order fits in a request, and that a far larger request is refused.
-- Everything on the page, including where the timeline's bars fall.
+- Everything on the page, including where the timeline's bars fall, and which errand it says to do last.
+- That orders from before copies could be shared within a day still open, with their copies and fees. test/old_data has two that the release of that time saved.
 - Stale screens, people acting at once, lost replies, crashes and dates that pass.
 
 ## Finding your way
@@ -75,4 +83,6 @@ For a hosting service, run `stet release --verify --target x86_64-linux-gnu` and
 - DATA is the folder that it saves in, which has to be on a disk that lasts. After the first start, set DATA_THERE=1, so that it won't start empty if that disk is missing. Back it up with `out/backup --from FOLDER --to NEW_FOLDER`, and never with cp.
 - ADMIN_EMAIL and ADMIN_PASSWORD add an admin. Use an address that's yours, since its mail can reset the password. If no admin can sign in, a new address adds another.
 - SMTP is the mail relay's HOST:PORT, and SMTP_LOGIN is user:password@HOST if it needs a login. MAIL_FROM is the sender's address, and SITE_URL is where a mail's links lead.
-- TZ is the office's time zone, such as America/New_York, which decides when a date has passed.
+- TZ is the office's time zone, such as America/New_York, which decides when a date has passed, and when a wedding day has come.
+
+Back up DATA before you upgrade from a release that couldn't turn orders down. That release may not start on what this one has saved.
