@@ -1,19 +1,24 @@
 # Notes
 
 ## Open questions
-- **May a clerk turn down their own order?** The ticket refuses a call from the order's own couple, and lets a clerk mark their own order. We say yes, as with marking. Saying no would leave them to withdraw it.
+- **Should a clerk's own account have a list of copies?** We say yes, since a couple is one account. But a clerk who orders for several couples at the counter is then offered one couple's copy for the next, and has to remove it first. The form warns them. Saying no would make a clerk who marries add their copies by hand.
+- **What if a later order counts on a copy that's never made?** A ready order can go back to waiting, and then be withdrawn or turned down, after a second order has booked its copy. We allow that and leave the second order as it is, since nothing alters an order. Nobody is warned, so its couple has to order for that errand again. The same goes for a booked copy that's lost or late.
+- **Can the list go over 20 added copies?** We count those that are on it when one is added, so a copy that an order keeps makes room for another. If that order is then withdrawn or turned down, the copy comes back even to a full list.
 
 ## Rules that always hold
 Copies
 - No copy is planned for an errand while another has it. One that's returned after 0 days is free again at once, and any other on the day after it's back.
 - No copy is used again after it has been kept.
+- Both of those hold across a couple's form and all their standing orders. An order stands unless it's withdrawn or turned down.
+- No copy that a couple already has is planned before it's free. It's free once it's back from all its errands in all standing orders, and no sooner than any date that they gave for it. It's never fitted between those errands.
 - Every errand gets exactly one copy, of the kind that it requires. No kind stands in for another.
-- No order has more copies of a kind than its errands need, in whatever order they were ticked. An order from before copies could be shared within a day keeps the copies and fees that it was submitted with.
+- No order has more new copies of a kind than its errands need, given the couple's own, in whatever order they were ticked. Among such plans, the first new copy is needed as late as possible. An order from before one of these rules keeps the copies and fees that it was submitted with.
 
 Orders
-- The clerk makes, and the couple pays for, exactly the copies that were planned.
-- A couple orders exactly what they were shown. If the list or their errands changed meanwhile, they're asked to look again.
-- Nothing alters or removes a submitted order, and that includes later changes to the clerk's list. Only its status moves, and it gains a reason if it's turned down.
+- The clerk makes, and the couple pays for, exactly the new copies that were planned. Every order has at least one.
+- A couple orders exactly what they were shown. If the plan changed meanwhile, through the clerk's list, their errands or their copies, they're asked to look again.
+- An order records its whole plan, and books the couple's copies that it uses for as long as it stands.
+- Nothing alters or removes a submitted order, and that includes later changes to the clerk's list or the couple's copies. Only its status moves, and it gains a reason if it's turned down.
 - An order is waiting, then ready, then collected. Only a clerk marks it, one step at a time, forward or back.
 - No waiting order becomes ready while the office's today is before its wedding date. No other step waits for the wedding.
 - Only its couple withdraws an order, and only while it's waiting.
@@ -24,6 +29,7 @@ Who sees and does what
 - A visitor can only sign in or join. Anyone may join, and whoever does is a couple.
 - A couple reads the clerk's list, plans their own errands and sees their own orders. They never see anyone else's.
 - A clerk keeps the list and sees every submitted order. Nobody but the couple sees or changes errands that haven't been submitted.
+- Nobody else sees, changes or plans with a couple's list of copies. Clerks see only those that a submitted order uses, marked as not to be made.
 - An admin is a clerk who also gives out roles.
 - Every use on the list needs a kind that's on the list.
 
@@ -35,23 +41,34 @@ The order form
 - On the form and its review, an errand's date shows its year unless that's this year.
 - A form holds up to 30 errands. A use can be on it more than once, and unticking it removes them all.
 - A couple can add an errand of their own, with any kind that's on offer.
-- The timeline lists a copy's errands in an order in which they can be done. If one keeps or holds the copy, and shares its day with others on that copy, it's marked to be done last that day.
-- A tip offers the shortest delay that saves a copy. It only ever moves one errand, and only to a later date. It's refused if the plan has changed since it was shown.
-- Submitting takes both spouses' names and a wedding date that's no later than the first errand, and may still be ahead. It empties the form.
-- A second order doesn't reuse the first's copies.
+- The timeline lists a copy's errands in an order in which they can be done. If one keeps or holds the copy, and shares its day with others on that copy, even in an earlier order, it's marked to be done last that day.
+- The timeline marks the couple's own copies "Already yours", says where each came from, and leaves out those that aren't used. The bill says how many are used.
+- An errand goes on a copy that's in the plan already if it can, and otherwise on the first of theirs that's free.
+- A tip offers the shortest delay that saves a new copy, which may mean waiting for one of theirs. It only ever moves one errand, and only to a later date. It's refused if the plan, or a copy of theirs that it could wait for, has changed since it was shown.
+- Tips stay in sight with the total. On a phone, "See your copies" says when there's a tip, and stops following the couple while they're in a field.
+- If their copies cover every errand, the form says that there's nothing to order, and offers to print the plan. Submitting is refused, the errands stay on the form, and nothing is booked.
+- Submitting takes both spouses' names and a wedding date that's no later than the first errand on any copy, and may still be ahead. It empties the form.
+
+Copies that a couple already has
+- The list has every copy made for their ready or collected orders, oldest first, and then those that they've added. It leaves out one that a standing order keeps, or whose kind has been removed. A kind that's renamed or repriced is still the same kind.
+- If an order goes back to waiting, its copies leave the list. They come back with their dates and bookings when it's ready again.
+- They can add up to 20 copies from elsewhere, each with a kind on offer and the date that it's free. That's today by default, may have passed, and is at most 730 days ahead.
+- They can say that a copy is late, until a date up to 730 days ahead, and change or clear that. A date that's too early is saved, but never makes a copy free before its errands allow, or before the date that it was added with.
+- Removing a copy is for good, whatever then happens to its order.
 
 Orders
 - Fees are in dollars, and the couple pays at the counter.
+- An order is first needed on the date of its first errand on a new copy. The desk sorts by that, and counts only new copies.
 - An order's number is six characters, and two orders may share one.
 - To change a waiting order, its couple withdraws it and puts its errands back on the form. They can do the same with the errands of one that was turned down.
 - Putting errands back only skips those that are still on the form from putting them back before. One that has been ticked afresh is then there twice.
-- Until its wedding day, a waiting order shows the clerks the wedding date in place of "Mark ready", and tells its couple that their copies can't be made before then. It keeps its place on the desk, and counts in the figures.
+- Until its wedding day, a waiting order shows the clerks the wedding date in place of "Mark ready", and tells its couple that their copies can't be made before then. Its badge says "Waiting for the wedding". It keeps its place on the desk, and counts in the figures.
 - A clerk turns an order down from its page, before the wedding or after. The reason is up to 300 characters, and can't be blank. It's refused if the order has moved since the clerk saw it, even if it has moved back.
 - An order that's turned down has a tray of its own, and isn't in the figures for waiting orders. Its couple and the clerks see the reason and the date. The couple gets one email, at once, which links to the order and leaves out the reason.
 - The couple is emailed once their order has stayed ready for a minute. They're only emailed again if it goes back to waiting and is then marked ready.
 - A mail about an order is given up if the relay rejects the address, or can't be reached for three days.
 - On the desk, orders with the same first date come in the order that they were submitted. Sorting from the latest date reverses that too.
-- A clerk can order certificates too, and may mark their own order.
+- A clerk can order certificates too, and may mark or turn down their own order.
 
 The list
 - No two kinds share a name, and nor do two uses.
