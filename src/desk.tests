@@ -388,6 +388,24 @@ test "until the wedding day, the pages give its date, and the order keeps its pl
   })
 }
 
+test "a waiting order's badge says that it waits for the wedding, until the office's midnight"
+    with test_tabs {
+  play_in_zone("HST10", () => {
+    (clerk, ann) = (open_typical_office(), joined("ann"))
+    ann.send(Server.orders.withdraw(Seen.of(progress_of(ann, order_ahead(ann)))))
+    id = order_ahead(ann)
+    wait(457h - 5m)
+
+    list = ann.open_tab("/orders")
+    pages = [ann.open_tab("/orders/{id}"), clerk.open_tab("/desk/{id}")]
+    for badge in ["Waiting for the wedding", "Being prepared"] {
+      expect list.texts(css(".badge")) == [badge, "Withdrawn"]
+      for page in pages { expect page.texts(css("hgroup .badge")) == [badge] }
+      wait(6m)
+    }
+  })
+}
+
 test "a clerk marks an order ready, undoes that, and sees it through" with test_tabs {
   play(() => {
     (office, ann) = (open_office(), joined("ann"))

@@ -137,6 +137,11 @@ export query one(user: User, db: State, now: Now, zone: ServerZone, id: Text) ->
   Details(id, access.own_order(db, user, id), office_day.today(zone, now))
 }
 
+// The date at the office, for a list of orders to tell which are waiting for their wedding.
+export query office_today(_user: User, now: Now, zone: ServerZone) -> Date {
+  office_day.today(zone, now)
+}
+
 // Turns the couple's form into an order, empties the form, and returns the order's id.
 // allow(mass-assignment): `seen` is only compared. The copies that are saved are planned here.
 export mutation submit(

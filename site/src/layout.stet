@@ -2,11 +2,13 @@
 import avatar { Avatar }
 import icons { Icon }
 import router
+import time { Date }
 import widgets/dialog
 import widgets/toasts
 import ../../share/certificates { Kind }
 import ../../src/account
-import ../../src/order { Status }
+import ../../src/orders { Summary }
+import ./marking
 import ./sign_in { SignInAgain }
 import ./wording
 
@@ -91,13 +93,19 @@ pub view SaveOrCancel(on.cancel) {
 
 pub view KindTag(kind: Kind) { <span class="kind-tag tint-{kind.hue}">{kind.name}</span> }
 
-pub view StatusBadge(status: Status) {
+pub view StatusBadge(summary: Summary, today: Date) {
+  status = summary.progress.status
+
   <span
     class="badge"
     class.warning={status == :waiting}
     class.success={status == :ready}
     class.danger={status == :turned_down}
   >
-    {wording.status(status)}
+    if marking.waits_for_wedding(summary, today) {
+      "Waiting for the wedding"
+    } else {
+      {wording.status(status)}
+    }
   </span>
 }

@@ -10,7 +10,7 @@ import ./turning_down { TurnDownButton }
 view OwnOrderScreen(id: Text) at "/orders/{id}" in Shell {
   live details = await Server.orders.one(id)
 
-  <OrderHeader summary={@details.summary}/>
+  <OrderHeader summary={@details.summary} today={@details.today}/>
   <OrderNews details={@details}/>
   <OrderSheet details={@details}/>
 }
@@ -18,7 +18,7 @@ view OwnOrderScreen(id: Text) at "/orders/{id}" in Shell {
 view DeskOrderScreen(id: Text) at "/desk/{id}" in Shell {
   live details = await Server.desk.one(id)
 
-  <OrderHeader summary={@details.summary}>
+  <OrderHeader summary={@details.summary} today={@details.today}>
     <StepBackButton progress={@details.summary.progress}/>
     <TurnDownButton summary={@details.summary}/>
     <NextStepButton summary={@details.summary} today={@details.today} class="primary"/>

@@ -1,18 +1,19 @@
 // A submitted order, as both its couple and the clerks see it.
 import icons { Icon }
 import locale
+import time { Date }
 import ../../src/orders { Details, Summary }
 import ./layout { StatusBadge }
 import ./order_lines { OrderLines }
 import ./timeline { Timeline }
 
 // `children` are more buttons.
-pub view OrderHeader(summary: Summary, children: view()) {
+pub view OrderHeader(summary: Summary, today: Date, children: view()) {
   <title>"Order {summary.reference}"</title>
   <header>
     <hgroup>
       <h1>{summary.couple}</h1>
-      <p>"Order {summary.reference} " <StatusBadge status={summary.progress.status}/></p>
+      <p>"Order {summary.reference} " <StatusBadge summary={summary} today={today}/></p>
     </hgroup>
     <div class="row actions">
       <button class="ghost" on.click={Window.print()}><Icon name={icons.printer}/>"Print"</button>
