@@ -157,6 +157,51 @@ test "nothing is to be done last if the copy's errand before it was on another d
   })
 }
 
+test "on a wide screen, the tips are in sight whenever the total is" with test_tabs {
+  play(() => {
+    // The first four take a copy each, and the last two bring a second tip.
+    ticked: List<(Text, Int)> = [
+      ("Social Security card", 3), ("Passport", 5), ("Health insurance", 8), ("Bank account", 10),
+      ("Visa for another country", 4), ("Registering the marriage abroad", 9),
+    ]
+    tab = typical_form(ticked[..each(4, 6)])
+    tab.resize(1280, 800)
+    expect tab.count(css(".tip")) == tab.count(css(".lane")) / 2 - 1
+    for (scrolled, distance) in [("h1", 0.0), ("h1", 300.0), ("#copies", 2_000.0)] {
+      tab.scroll_by(css(scrolled), 0.0, distance)
+      (checkout, total) = (tab.bounding_box(css(".checkout")), tab.bounding_box(css(".total")))
+      panel = tab.bounding_box(css("#copies"))
+
+      // The checkout is drawn over the timeline, so a tip can only be seen if it's in there.
+      for tip in tab.bounding_boxes(css(".tip")) {
+        expect max(0.0, max(panel.y, checkout.y)) <= tip.y and tip.y + tip.height <= total.y
+      }
+    }
+  })
+}
+
+test "on a phone, the running total covers neither the date being typed nor the button below"
+    with test_tabs {
+  play(() => {
+    tab = typical_form([("Passport", 5), ("Bank account", 10), ("Green card petition", 12)])
+    tab.resize(390, 800)
+    running_total = css(".running-total")
+    expect tab.bounding_box(running_total).y < 800.0
+
+    expect tab.texts(css(".running-total small")) == ["A tip could save you a copy"]
+
+    target = each("Date for Green card petition", "Add an errand of your own")
+    if target.starts_with("Date") { tab.focus(target) }
+    tab.scroll_by(css("html"), 0.0, -5_000.0)
+    for _ in 0..40 {
+      expect not tab.bounding_box(running_total).overlaps(tab.bounding_box(target))
+      tab.scroll_by(css("html"), 0.0, 40.0)
+    }
+
+    expect tab.bounding_box(target).y < 400.0
+  })
+}
+
 test "a date in another year says so" with test_tabs {
   play(() => {
     ann = joined("ann")

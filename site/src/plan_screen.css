@@ -2,8 +2,13 @@
 .planner > section { margin: 0; scroll-margin-top: 4.5rem }
 .placeholder { border: 1px dashed var(--border); border-radius: var(--radius) }
 
-/* On a narrow screen the copies are far below, so their total follows the couple down. */
+/* On a narrow screen the copies are far below, so their total follows the couple down the checklist. */
 .running-total { position: sticky; bottom: 4.5rem; justify-self: center; align-self: center; box-shadow: 0 2px 12px #0004 }
+.running-total span { display: grid; padding-block: .25rem; line-height: 1.25 }
+.running-total small { color: inherit; font-weight: 400 }
+
+/* It could be over any field, so it stays at the end while one is being filled in. */
+.ticking:has(:global(input:focus:not([type=checkbox]))) .running-total { position: static }
 
 @media screen and (min-width: 60rem) {
   .planner { grid-template-columns: 24rem minmax(0, 1fr) }
@@ -11,5 +16,7 @@
   /* The copies stay in view while the couple works down the checklist. */
   .planner > .answer { position: sticky; top: 4.5rem; max-height: calc(100dvh - 5.5rem); overflow-y: auto }
   .running-total { display: none }
+
+  /* The tips are in here with the total, which would otherwise be drawn over them. */
   .checkout { position: sticky; bottom: 0; padding: .5rem .25rem .25rem; background: var(--background) }
 }

@@ -4,6 +4,8 @@ import locale
 import router
 import ../../share/bill
 import ../../share/certificates { Kind }
+import ../../share/copies { PlannedCopy }
+import ../../share/savings
 import ../../src/errands { OrderForm }
 import ../../src/kinds
 import ../../src/uses
@@ -19,6 +21,7 @@ view PlanScreen() at "/plan" in Shell {
   live offered = await Server.kinds.list()
   live listed = await Server.uses.list()
   live sheet = await Server.errands.mine()
+  live tips = savings.find(copies.errands_of(@sheet.copies), @sheet.last_allowed)
 
   <title>"Plan your copies"</title>
   <header>
@@ -32,14 +35,13 @@ view PlanScreen() at "/plan" in Shell {
   <div class="planner">
     <section class="stack">
       <h2>"Your errands"</h2>
-      <Checklist listed={@listed} sheet={@sheet}/>
+      <div class="stack ticking">
+        <Checklist listed={@listed} sheet={@sheet}/>
+        if not @sheet.copies.is_empty() {
+          <RunningTotal planned={@sheet.copies} has_tip={not @tips.is_empty()}/>
+        }
+      </div>
       if not @offered.is_empty() { <OwnErrandButton offered={@offered}/> }
-      if not @sheet.copies.is_empty() {
-        <a class="button primary running-total" href="#copies">
-          "See your {wording.copies(@sheet.copies.size)} · {wording.money(bill.total(@sheet.copies))}"
-          <Icon name={icons.arrow_down}/>
-        </a>
-      }
     </section>
     <section class="stack answer" id="copies">
       <h2>"Your copies"</h2>
@@ -47,14 +49,24 @@ view PlanScreen() at "/plan" in Shell {
         <BeforeAnyCopies offered={@offered}/>
       } else {
         <Timeline planned={@sheet.copies} near={@sheet.today}/>
-        <SavingTips sheet={@sheet}/>
         <div class="stack checkout">
+          <SavingTips tips={@tips} sheet={@sheet}/>
           <OrderLines planned={@sheet.copies}/>
           <ReviewButton sheet={@sheet}/>
         </div>
       }
     </section>
   </div>
+}
+
+view RunningTotal(planned: List<PlannedCopy>, has_tip: Bool) {
+  <a class="button primary running-total" href="#copies">
+    <span>
+      "See your {wording.copies(planned.size)} · {wording.money(bill.total(planned))}"
+      if has_tip { <small>"A tip could save you a copy"</small> }
+    </span>
+    <Icon name={icons.arrow_down}/>
+  </a>
 }
 
 view BeforeAnyCopies(offered: List<Kind>) {
