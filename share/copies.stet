@@ -26,17 +26,47 @@ pub fn Errand.last_day(self) -> Date {
   }
 }
 
+// The first day that the errand's copy can go out again, or none if it's kept.
+pub fn Errand.free_again(self) -> Date? {
+  match @handling {
+    :kept => none
+    :returned(0) => @date
+    :returned(_) => @last_day().plus_days(1)
+  }
+}
+
+// A copy that the office made is known by its place in that order's plan, which never changes.
+pub type CopyId = made(order_id: Text, position: Int) | added(Text)
+
+// What a plan records of a copy that the couple already has. `back_on` is the last day of the
+// errands that earlier orders have for it.
+pub data Existing { id: CopyId, free_from: Date, back_on: Date? = none }
+
+// A copy on a couple's list.
+pub data OwnCopy { kind: Kind, existing: Existing }
+
 // One certificate, and its errands in the order that it goes on them. The `where` is tested
 // wherever one is made, saved or read.
-pub data PlannedCopy { kind: Kind, errands: List<Errand> }
+pub data PlannedCopy { kind: Kind, errands: List<Errand>, existing: Existing? = none }
   where not errands.is_empty()
     and errands.all(errand => errand.kind == kind)
     and are_in_turn(errands)
+    and are_once_free(errands, existing)
+
+// Whether the office has to make it.
+pub fn PlannedCopy.is_new(self) -> Bool { @existing is none }
 
 fn are_in_turn(errands: [Errand]) -> Bool {
   every later in 0..errands.size {
     every earlier in 0..later { errands[earlier].is_back_for(errands[later].date) }
   }
 }
+
+fn are_once_free(errands: [Errand], existing: Existing?) -> Bool {
+  free_from = existing?.free_from else return true
+  errands.all(errand => free_from.day_number() <= errand.date.day_number())
+}
+
+pub fn new_only(copies: [PlannedCopy]) -> List<PlannedCopy> { copies.filter(it => it.is_new()) }
 
 pub fn errands_of(copies: [PlannedCopy]) -> List<Errand> { copies.flat_map(it => it.errands) }

@@ -4,7 +4,7 @@
 // A `time` counts half days. The errands that hand a copy straight back are done one after another
 // in the first half of their day, and any other takes its copy in the second half.
 import ./certificates { Kind }
-import ./copies { Errand, PlannedCopy }
+import ./copies { Errand, OwnCopy, PlannedCopy }
 
 spec fn first_half(errand: Errand) -> Int { 2 * errand.date.day_number() }
 spec fn second_half(errand: Errand) -> Int { first_half(errand) + 1 }
@@ -36,8 +36,24 @@ pub spec fn demand(errands: [Errand], kind: Kind, time: Int) -> Int {
   holders(errands, kind, time) + min(1, glancers(errands, kind, time))
 }
 
+// How many new copies of this kind there are.
 pub spec fn supply(planned: [PlannedCopy], kind: Kind) -> Int {
-  planned.count(it => it.kind == kind)
+  planned.count(it => it.is_new() and it.kind == kind)
+}
+
+// How many of those have had their first errand's day by this time.
+pub spec fn supply_by(planned: [PlannedCopy], kind: Kind, time: Int) -> Int {
+  planned.count(it => it.is_new() and it.kind == kind and first_half(it.errands[0]) <= time)
+}
+
+// How many of the couple's own copies of this kind are free by this time.
+pub spec fn at_hand(owned: [OwnCopy], kind: Kind, time: Int) -> Int {
+  owned.count(it => it.kind == kind and 2 * it.existing.free_from.day_number() <= time)
+}
+
+// The couple's own copies that a plan uses.
+pub spec fn reused(planned: [PlannedCopy]) -> [OwnCopy] {
+  planned.filter_map(it => OwnCopy { kind: it.kind, existing: try it.existing })
 }
 
 pub spec fn served(planned: [PlannedCopy]) -> [Errand] { planned.flat_map(it => it.errands) }
@@ -55,6 +71,9 @@ pub proof fn keeps_the_rules(planned: PlannedCopy, time: Int) {
   }
 
   claim every errand in planned.errands { errand.kind == planned.kind }
+  claim if planned.existing is some(existing) {
+    every errand in planned.errands { existing.free_from <= errand.date }
+  }
 }
 
 // A copy's errands can be done in the order that they're listed. Two only share a day if the first
@@ -68,15 +87,17 @@ pub proof fn can_be_done_in_turn(planned: PlannedCopy, i: Int, j: Int) {
 }
 
 pub proof fn supply_meets_demand(planned: [PlannedCopy], kind: Kind, time: Int) {
-  claim demand(served(planned), kind, time) <= supply(planned, kind)
+  claim demand(served(planned), kind, time)
+    <= supply_by(planned, kind, time) + at_hand(reused(planned), kind, time)
 
   if planned.size > 0 {
     supply_meets_demand(planned[..planned.size - 1], kind, time)
     last = planned[planned.size - 1]
     keeps_the_rules(last, time)
 
-    // A copy meets a demand for at most one at any time.
+    // A copy meets a demand for at most one at any time, and for none before its first errand.
     prove demand(last.errands, kind, time) <= Int(last.kind == kind)
+    prove if time < first_half(last.errands[0]) { demand(last.errands, kind, time) == 0 }
   }
 }
 
@@ -86,16 +107,18 @@ pub proof fn none_is_spare(planned: [PlannedCopy], kind: Kind, time: Int) {
     it.kind != kind or it.errands.any(errand => holds(errand, time))
   }
 
-  claim supply(planned, kind) <= holders(served(planned), kind, time)
+  claim supply(planned, kind) + at_hand(reused(planned), kind, time)
+    <= holders(served(planned), kind, time)
 }
 
 // Giving one copy another errand serves that errand too, and takes no more copies.
 pub proof fn reusing(before: [PlannedCopy], after: [PlannedCopy], at: Int, errand: Errand) {
   require 0 <= at < before.size, identical(after, before.with_item_at(at, after[at]))
-  require after[at].kind == before[at].kind,
-    identical(after[at].errands, before[at].errands + [errand])
+  require after[at].kind == before[at].kind, after[at].existing == before[at].existing
+  require identical(after[at].errands, before[at].errands + [errand])
   claim is_permutation(served(after), served(before) + [errand])
   claim every kind: Kind { supply(after, kind) == supply(before, kind) }
+  claim reused(after) == reused(before)
 
   last = before.size - 1
   if at < last { reusing(before[..last], after[..last], at, errand) }

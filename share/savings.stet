@@ -16,25 +16,16 @@ pub fn find(errands: [Errand], last_allowed: Date) -> List<Saving> {
 }
 
 fn shortest(errands: [Errand], last_allowed: Date) -> Saving? {
-  needed = planner.plan(errands).size
+  needed = planner.plan(errands, []).size
   var candidates = List<Saving>()
-  for new_date in Set.of(errands.filter_map(free_again)) {
+  for new_date in Set.of(errands.filter_map(it => it.free_again())) {
     for errand in errands {
       if errand.date < new_date <= last_allowed { candidates.push(Saving { errand, new_date }) }
     }
   }
 
   candidates.sort_by(saving => saving.delay())
-  candidates.first_where(saving => planner.plan(saving.applied_to(errands)).size < needed)
-}
-
-// The first day that the errand's copy can go out again.
-fn free_again(errand: Errand) -> Date? {
-  match errand.handling {
-    :kept => none
-    :returned(0) => errand.date
-    :returned(_) => errand.last_day().plus_days(1)
-  }
+  candidates.first_where(saving => planner.plan(saving.applied_to(errands), []).size < needed)
 }
 
 fn Saving.applied_to(self, errands: [Errand]) -> List<Errand> {

@@ -45,7 +45,8 @@ test "no shorter delay saves a copy, trying every errand on every day" (
 
   saves_a_copy = List.filled_by(20, i => i + 1).filter(delay => errands.any(moved => {
     later = Errand { ..moved, date: moved.date.plus_days(delay) else panic("that's a date") }
-    planner.plan(errands.filter(it => it != moved) + [later]).size < planner.plan(errands).size
+    planner.plan(errands.filter(it => it != moved) + [later], []).size
+      < planner.plan(errands, []).size
   }))
 
   expect find(errands, march(700)).first().map(it => it.delay()) == saves_a_copy.first()

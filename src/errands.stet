@@ -38,8 +38,9 @@ export query mine(user: User, db: State, now: Now, zone: ServerZone) -> OrderFor
   spec form = state.form_of(db, user.id)
   claim succeeds and result.today == office_day.today(zone, now)
   claim succeeds
-    and planner.is_best_plan(result.copies, choices.all_asked_for(form, db, result.today))
-  claim succeeds and result.copies == planner.plan(choices.all_asked_for(form, db, result.today))
+    and planner.is_best_plan(result.copies, choices.all_asked_for(form, db, result.today), [])
+  claim succeeds
+    and result.copies == planner.plan(choices.all_asked_for(form, db, result.today), [])
 
   // An errand is never left off the timeline without its row saying why.
   claim succeeds and result.rows.size == form.size and every i, row in result.rows {
@@ -62,7 +63,7 @@ fn form_for(db: State, chosen: [Choice], today: Date) -> OrderForm {
 
   OrderForm {
     rows,
-    copies: planner.plan(errands),
+    copies: planner.plan(errands, []),
     today,
     last_allowed: choices.last_allowed(today),
   }

@@ -161,7 +161,7 @@ export mutation submit(
   claim if succeeds {
     state.order_at(db, result) is some(saved)
       and choices.are_errands_for(asked, form, old db)
-      and planner.is_best_plan(saved.contents.copies, asked)
+      and planner.is_best_plan(saved.contents.copies, asked, [])
       and saved.contents.copies == seen.value
       and saved.contents.marriage == marriage
       and saved.contents.chosen == form
@@ -180,7 +180,7 @@ export mutation submit(
       and not form.is_empty()
       and choices.can_plan_all(form, old db, today)
       and every errand in asked { marriage.wedding_date <= errand.date }
-      and planner.plan(asked) returns shown
+      and planner.plan(asked, []) returns shown
       and identical(seen, Seen.of(shown)) {
     succeeds
   }
@@ -191,7 +191,7 @@ export mutation submit(
   }
 
   chosen = access.own_choices(db, user)
-  planned = planner.plan(all_errands(db, chosen, office_day.today(zone, now)))
+  planned = planner.plan(all_errands(db, chosen, office_day.today(zone, now)), [])
   seen.check_unchanged(
     planned,
     message: "Your copies or their fees have changed. Please look again.",

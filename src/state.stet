@@ -198,7 +198,7 @@ pub spec fn order_at(db: State, id: Str) -> Order? { opened(try db.orders.row(id
 pub spec fn is_planned_from(placed: Order, db: State, today: Date) -> Bool {
   Contents { copies, chosen, .. } = placed.contents
   choices.can_plan_all(chosen, db, today)
-    and planner.is_best_plan(copies, choices.all_asked_for(chosen, db, today))
+    and planner.is_best_plan(copies, choices.all_asked_for(chosen, db, today), [])
 }
 
 pub spec fn form_of(db: State, user_id: Str) -> [Choice] {

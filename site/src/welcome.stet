@@ -33,7 +33,7 @@ pub view Welcome() {
     <div class="door"><SignInForm/></div>
     <div class="example">
       <h2>"Four errands, one copy"</h2>
-      <Timeline planned={planner.plan(example_errands)} near={example_errands[0].date}/>
+      <Timeline planned={planner.plan(example_errands, [])} near={example_errands[0].date}/>
     </div>
   </main>
 }
