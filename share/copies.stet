@@ -28,10 +28,14 @@ pub fn Errand.last_day(self) -> Date {
 
 // The first day that the errand's copy can go out again, or none if it's kept.
 pub fn Errand.free_again(self) -> Date? {
+  claim every date: Date {
+    @is_back_for(date) == (result is some(free) and free <= date)
+  }
+
   match @handling {
     :kept => none
     :returned(0) => @date
-    :returned(_) => @last_day().plus_days(1)
+    :returned(_) => @last_day().plus_days(1) else panic("no errand is planned for the year 9999")
   }
 }
 
@@ -55,6 +59,11 @@ pub data PlannedCopy { kind: Kind, errands: List<Errand>, existing: Existing? = 
 
 // Whether the office has to make it.
 pub fn PlannedCopy.is_new(self) -> Bool { @existing is none }
+
+// Which copy this is, given where it stands in an order's plan.
+pub fn PlannedCopy.id_in(self, order_id: Str, position: Int) -> CopyId {
+  @existing?.id else :made(order_id, position)
+}
 
 fn are_in_turn(errands: [Errand]) -> Bool {
   every later in 0..errands.size {

@@ -1,6 +1,6 @@
 // Finds errands that would save a new copy if they were put off until another copy is free.
 import time { Date }
-import ./copies { Errand, OwnCopy }
+import ./copies { Errand, Existing, OwnCopy, PlannedCopy }
 import ./planner
 
 pub data Saving { errand: Errand, new_date: Date }
@@ -11,6 +11,15 @@ pub fn Saving.delay(self) -> Int { time.days_between(@errand.date, @new_date) }
 // one of these doesn't spoil the others.
 pub fn find(errands: [Errand], owned: [OwnCopy], last_allowed: Date) -> List<Saving> {
   by_kind(errands).filter_map(alike => shortest(alike, soonest_free(alike, owned), last_allowed))
+}
+
+// All that the tips depend on. That's more than the plan, which leaves out a copy that one of them
+// may wait for.
+pub data Basis { planned: List<PlannedCopy>, could_help: List<Existing> }
+
+pub fn basis(planned: [PlannedCopy], owned: [OwnCopy]) -> Basis {
+  could_help = by_kind(copies.errands_of(planned)).flat_map(alike => soonest_free(alike, owned))
+  Basis { planned, could_help: could_help.map(own => own.existing) }
 }
 
 fn by_kind(errands: [Errand]) -> List<List<Errand>> {

@@ -115,7 +115,9 @@ fn try_the_rest(outsider: TestClient, use_id: Str) {
   outsider.send(tip_for(outsider, tick(outsider, use_id, 9), 10))
   waiting = progress_of(outsider, order_for(outsider, "Bo", use_id, 9))
   _ = outsider.post_call(Server.desk.mark(Seen.of(waiting), :ready))
-  junk = progress_of(outsider, order_for(outsider, "Bo", use_id, 9))
+
+  // If that order is now ready, its copy would do for an errand on the same day.
+  junk = progress_of(outsider, order_for(outsider, "Bo", use_id, 8))
   _ = outsider.post_call(Server.desk.turn_down(Seen.of(junk), "Junk."))
   _ = outsider.post_call(Server.typical_list.load())
 }

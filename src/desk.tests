@@ -330,7 +330,7 @@ test "the desk shows what's waiting, what it comes to and how soon it's needed" 
       _ = order_for(ann, Name.of(name) else panic("that's a name"), office.bank, day)
     }
 
-    mark_as(office.clerk, order_for(ann, "Done", office.bank, 4), :ready)
+    mark_as(office.clerk, order_for(joined("bo"), "Done", office.bank, 4), :ready)
     _ = (tick(ann, office.passport, 40), tick(ann, office.license, 41))
     big = order_for(ann, "Big", office.visa, 60)
     wait(24h)

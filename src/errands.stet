@@ -5,12 +5,14 @@ import time { Date }
 import server/backend { Now, ServerZone, Tx, User }
 import server/private_rows { Private }
 import ../share/certificates { Handling, Kind, Use }
-import ../share/copies { Errand, PlannedCopy }
+import ../share/copies { Errand, OwnCopy, PlannedCopy }
 import ../share/planner
+import ../share/savings
 import ./access
 import ./choices { Choice, Problem, Reason, Whose, max_choices }
 import ./kinds
 import ./office_day
+import ./own_copies
 import ./state { State }
 
 pub data Need { kind: Kind, handling: Handling }
@@ -29,6 +31,7 @@ pub data ErrandRow {
 // `copies` is the plan for the rows that have no problem.
 pub data OrderForm {
   rows: List<ErrandRow>,
+  owned: List<OwnCopy>,
   copies: List<PlannedCopy>,
   today: Date,
   last_allowed: Date,
@@ -37,10 +40,9 @@ pub data OrderForm {
 export query mine(user: User, db: State, now: Now, zone: ServerZone) -> OrderForm {
   spec form = state.form_of(db, user.id)
   claim succeeds and result.today == office_day.today(zone, now)
-  claim succeeds
-    and planner.is_best_plan(result.copies, choices.all_asked_for(form, db, result.today), [])
-  claim succeeds
-    and result.copies == planner.plan(choices.all_asked_for(form, db, result.today), [])
+  spec asked = choices.all_asked_for(form, db, office_day.today(zone, now))
+  claim succeeds and planner.is_best_plan(result.copies, asked, result.owned)
+  claim succeeds and result.copies == planner.plan(asked, result.owned)
 
   // An errand is never left off the timeline without its row saying why.
   claim succeeds and result.rows.size == form.size and every i, row in result.rows {
@@ -49,11 +51,11 @@ export query mine(user: User, db: State, now: Now, zone: ServerZone) -> OrderFor
       and (row.problem is none) == (choices.asked_for(form[i], db, result.today) is not none)
   }
 
-  form_for(db, access.own_choices(db, user), office_day.today(zone, now))
+  form_for(db, access.own_choices(db, user), own_copies.list(db, user), office_day.today(zone, now))
 }
 
 // This reads only the clerk's list from `db`, which privacy.stet relies on.
-fn form_for(db: State, chosen: [Choice], today: Date) -> OrderForm {
+fn form_for(db: State, chosen: [Choice], owned: [OwnCopy], today: Date) -> OrderForm {
   var rows = List<ErrandRow>(), errands = List<Errand>()
   for choice in chosen {
     var row = row_for(db, choice)
@@ -63,7 +65,8 @@ fn form_for(db: State, chosen: [Choice], today: Date) -> OrderForm {
 
   OrderForm {
     rows,
-    copies: planner.plan(errands, []),
+    owned,
+    copies: planner.plan(errands, owned),
     today,
     last_allowed: choices.last_allowed(today),
   }
@@ -116,7 +119,7 @@ export mutation set_date(user: User, edit db: State, edit tx: Tx, id: Text, date
   save(edit db, tx, chosen)
 }
 
-// A tip is only good for the plan that it was worked out from.
+// A tip is only good for the plan and the copies that it was worked out from.
 // allow(mass-assignment): `seen` is only compared.
 export mutation take_tip(
   user: User,
@@ -124,12 +127,13 @@ export mutation take_tip(
   edit tx: Tx,
   now: Now,
   zone: ServerZone,
-  seen: Seen<List<PlannedCopy>>,
+  seen: Seen<savings.Basis>,
   id: Text,
   date: Date,
 ) {
-  planned = mine(user, db, now, zone).copies
-  seen.check_unchanged(planned, message: "Your errands have changed. Please look again.")
+  sheet = mine(user, db, now, zone)
+  basis = savings.basis(sheet.copies, sheet.owned)
+  seen.check_unchanged(basis, message: "Your errands or copies have changed. Please look again.")
   set_date(user, edit db, edit tx, id, date)
 }
 

@@ -21,7 +21,8 @@ pub fn tick(couple: TestClient, use_id: Str, day: Int) -> Text {
 
 // The call that a couple's page would make for a tip, on their form as it stands now.
 pub fn tip_for(couple: TestClient, id: Str, day: Int) -> ExportCall<()> {
-  Server.errands.take_tip(Seen.of(couple.send(Server.errands.mine()).copies), id, march(day))
+  sheet = couple.send(Server.errands.mine())
+  Server.errands.take_tip(Seen.of(savings.basis(sheet.copies, sheet.owned)), id, march(day))
 }
 
 fn problems(couple: TestClient) -> List<Problem?> {

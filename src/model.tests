@@ -4,7 +4,7 @@ import calls { Edit, Seen }
 import time
 import server/scenarios { TestClient, kill, start, wait }
 import ../share/certificates { Handling, KindDetails, Use }
-import ../share/copies { PlannedCopy }
+import ../share/copies { CopyId, PlannedCopy }
 import ../share/planner { march }
 import ./account { joined }
 import ./desk { progress_of }
@@ -22,7 +22,7 @@ type Wedding = Int where 0 <= it <= 3
 type Away = Int where 0 <= it <= 2
 
 // A position in a list, which wraps around, so that a step seldom has nothing to act on.
-type Pick = Int where 0 <= it <= 3
+type Pick = Int where 0 <= it <= 5
 
 type Step =
   | add(Couple, Listed, Day)
@@ -48,11 +48,17 @@ data Ticked { id: Text, use: Listed, day: Int? }
 // An errand with all that it takes from the list. A copy that's kept is out until day 1,000.
 data Trip { id: Text, is_abroad: Bool, fee: Int, first_day: Int, last_day: Int }
 
+// A copy that the couple has, and the first day that it can go out.
+data Spare { id: CopyId, is_abroad: Bool, free_day: Int }
+
+// Many plans are as good as each other, so `legs` has the one that the server chose.
 data Placed {
   id: Text,
   couple: Couple,
   form: List<Ticked>,
   trips: List<Trip>,
+  spares: List<Spare>,
+  legs: List<(CopyId, Trip)>,
   wedding: Int,
   status: Status,
 }
@@ -85,6 +91,33 @@ fn Model.trips(self, couple: Couple) -> List<Trip> {
 
 fn Trip.is_straight_back(self) -> Bool { @last_day == @first_day }
 
+fn Model.standing_legs(self, couple: Couple) -> List<(CopyId, Trip)> {
+  standing =
+    @orders.filter(it => it.couple == couple and it.status is :waiting | :ready | :collected)
+  standing.flat_map(it => it.legs)
+}
+
+fn Model.spares(self, couple: Couple) -> List<Spare> {
+  var spares = List<Spare>()
+  for placed in @orders {
+    if placed.couple != couple or placed.status is not :ready | :collected { continue }
+    for (id, trip) in placed.legs {
+      if id is :made(order_id, _) and order_id == placed.id and spares.all(it => it.id != id) {
+        spares.push(Spare { id, is_abroad: trip.is_abroad, free_day: 0 })
+      }
+    }
+  }
+
+  for (id, trip) in @standing_legs(couple) {
+    back = if trip.is_straight_back() { trip.last_day } else { trip.last_day + 1 }
+    for edit spare in spares {
+      if spare.id == id { spare.free_day = max(spare.free_day, back) }
+    }
+  }
+
+  spares.filter(it => it.free_day < 1_000)
+}
+
 // A trip needs a copy besides those that are still out from earlier days. One that's handed
 // straight back can share that with the rest of its day, and each of the day's others needs its
 // own.
@@ -94,28 +127,76 @@ fn copies_needed(trip: Trip, of_kind: [Trip]) -> Int {
   still_out + max(1, leaving)
 }
 
-// A kind takes as many copies as it needs on its busiest day.
-fn fewest_copies(trips: [Trip]) -> Int {
-  [false, true].sum(is_abroad => {
-    of_kind = trips.filter(it => it.is_abroad == is_abroad)
-    of_kind.map(trip => copies_needed(trip, of_kind)).max() else 0
-  })
+// How many of those aren't among the couple's own.
+fn shortfall(trip: Trip, trips: [Trip], spares: [Spare]) -> Int {
+  copies_needed(trip, trips.filter(it => it.is_abroad == trip.is_abroad))
+    - spares.count(it => it.is_abroad == trip.is_abroad and it.free_day <= trip.first_day)
 }
 
-fn expect_copies_for(planned: [PlannedCopy], trips: [Trip]) {
-  served = copies.errands_of(planned).map(errand => {
-    first_day = time.days_between(march(0), errand.date)
-    Trip {
-      id: errand.id,
-      is_abroad: errand.kind.name == "Apostille",
-      fee: errand.kind.fee.units / 100,
-      first_day,
-      last_day: if errand.handling is :returned(days) { first_day + days } else { 1_000 },
-    }
-  })
+// A kind takes as many new copies as it's short of on its worst day.
+fn fewest_new(trips: [Trip], spares: [Spare], is_abroad: Bool) -> Int {
+  of_kind = trips.filter(it => it.is_abroad == is_abroad)
+  max(0, of_kind.map(trip => shortfall(trip, trips, spares)).max() else 0)
+}
 
-  expect served.sorted_by(it => it.id[..]) == trips.sorted_by(it => it.id[..])
-  expect planned.size == fewest_copies(trips)
+fn fewest_copies(trips: [Trip], spares: [Spare]) -> Int {
+  fewest_new(trips, spares, false) + fewest_new(trips, spares, true)
+}
+
+fn first_short_day(trips: [Trip], spares: [Spare]) -> Int? {
+  trips.filter(trip => shortfall(trip, trips, spares) > 0).map(trip => trip.first_day).min()
+}
+
+fn day_of(date: time.Date) -> Int { time.days_between(march(0), date) }
+
+fn legs_of(order_id: Str, planned: [PlannedCopy]) -> List<(CopyId, Trip)> {
+  var legs = List<(CopyId, Trip)>()
+  for position, it in planned {
+    for errand in it.errands {
+      first_day = day_of(errand.date)
+      trip = Trip {
+        id: errand.id,
+        is_abroad: errand.kind.name == "Apostille",
+        fee: errand.kind.fee.units / 100,
+        first_day,
+        last_day: if errand.handling is :returned(days) { first_day + days } else { 1_000 },
+      }
+
+      legs.push((it.existing?.id else :made(order_id, position), trip))
+    }
+  }
+
+  legs
+}
+
+fn expect_copies_for(planned: [PlannedCopy], trips: [Trip], spares: [Spare]) {
+  legs = legs_of("", planned)
+  expect legs.map(it => it.1).sorted_by(it => it.id[..]) == trips.sorted_by(it => it.id[..])
+  expect planned.count(it => it.existing is none) == fewest_copies(trips, spares)
+
+  var days_on_new = List<Int>()
+  for (id, trip) in legs {
+    if id is :made("", _) {
+      days_on_new.push(trip.first_day)
+    } else {
+      expect spares.any(it => {
+        it.id == id and it.is_abroad == trip.is_abroad and it.free_day <= trip.first_day
+      })
+    }
+  }
+
+  expect days_on_new.min() == first_short_day(trips, spares)
+}
+
+// This doesn't go by the list, or by when a copy is said to be free.
+fn expect_no_clash(legs: [(CopyId, Trip)]) {
+  for i, (id, later) in legs {
+    for (other_id, earlier) in legs[..i] {
+      is_home = earlier.last_day < later.first_day
+        or (earlier.is_straight_back() and earlier.last_day == later.first_day)
+      expect id != other_id or is_home
+    }
+  }
 }
 
 data Scene { office: Office, couples: List<TestClient> }
@@ -134,13 +215,28 @@ fn Scene.expect_same_as(self, model: Model) {
     sheet = client.send(Server.errands.mine())
     expect sheet.rows.map(row => (row.id, row.date))
       == model.forms[Int(couple)].map(it => (it.id, it.day.map(day => march(day))))
-    expect_copies_for(sheet.copies, model.trips(couple))
+    expect model.spares(couple) == sheet.owned.map(it => Spare {
+      id: it.existing.id,
+      is_abroad: it.kind.name == "Apostille",
+      free_day: day_of(it.existing.free_from),
+    })
+
+    expect_copies_for(sheet.copies, model.trips(couple), model.spares(couple))
+    expect_no_clash(model.standing_legs(couple) + legs_of("", sheet.copies))
     expect client.send(Server.orders.mine()).map(it => (it.id, it.progress.status))
       == model.orders.filter(it => it.couple == couple).map(it => (it.id, it.status)).reversed()
   }
 
   for placed in model.orders {
-    expect_copies_for(@office.clerk.send(Server.desk.one(placed.id)).copies, placed.trips)
+    details = @office.clerk.send(Server.desk.one(placed.id))
+    expect_copies_for(details.copies, placed.trips, placed.spares)
+    expect legs_of(placed.id, details.copies) == placed.legs
+    expect day_of(details.summary.first_needed) == first_short_day(placed.trips, placed.spares)
+    expect details.summary.total.units
+      == 100 * [false, true].sum(is_abroad => {
+        fee = placed.trips.first_where(it => it.is_abroad == is_abroad)?.fee else 0
+        fee * fewest_new(placed.trips, placed.spares, is_abroad)
+      })
   }
 
   workload = @office.clerk.send(Server.desk.workload())
@@ -148,8 +244,9 @@ fn Scene.expect_same_as(self, model: Model) {
     expect tray.count == model.orders.count(it => it.status == tray.status)
   }
 
-  expect workload.copies_to_make
-    == model.orders.filter(it => it.status == :waiting).sum(it => fewest_copies(it.trips))
+  expect workload.copies_to_make == model.orders
+    .filter(it => it.status == :waiting)
+    .sum(it => fewest_copies(it.trips, it.spares))
 }
 
 // A stranger is told that there's no such order, whatever its status.
@@ -248,8 +345,11 @@ fn Scene.take_step(self, edit model: Model, step: Step) {
 
 fn Scene.submit(self, edit model: Model, couple: Couple, wedding: Int) {
   (client, form, trips) = (@couples[Int(couple)], model.forms[Int(couple)], model.trips(couple))
+  (shown, spares) = (client.send(Server.errands.mine()).copies, model.spares(couple))
   reply = client.post_call(submission(client, marriage_of("Ann", wedding)))
-  is_complete = trips.size == form.size > 0 and trips.all(it => wedding <= it.first_day)
+  is_complete = trips.size == form.size
+    and trips.all(it => wedding <= it.first_day)
+    and fewest_copies(trips, spares) > 0
   expect reply.status() == if is_complete { 200 } else { 400 }
   if is_complete {
     model.orders.push(Placed {
@@ -257,6 +357,8 @@ fn Scene.submit(self, edit model: Model, couple: Couple, wedding: Int) {
       couple,
       form,
       trips,
+      spares,
+      legs: legs_of(reply.text_at(""), shown),
       wedding,
       status: :waiting,
     })
@@ -270,6 +372,8 @@ const opening: List<Step> = [
   :add(:ann, :bank, 3), :add(:ann, :bank, 4), :submit(:ann, 0), :withdraw(:ann, 0),
   :add(:bo, :visa, 2), :submit(:bo, 0), :add(:bo, :bank, 2), :submit(:bo, 2),
   :add(:bo, :bank, 5), :add(:bo, :bank, 5),
+  :add(:ann, :bank, 2), :submit(:ann, 0), :mark(3, :ready),
+  :add(:ann, :visa, 6), :add(:ann, :bank, 3), :submit(:ann, 0),
   :add(:ann, :visa, 6), :add(:ann, :bank, 2),
 ]
 

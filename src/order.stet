@@ -22,9 +22,10 @@ pub data Contents {
   copies: List<PlannedCopy>,
   chosen: List<Choice>,
   submitted_at: Moment,
-} where not copies.is_empty()
+} where copies.any(it => it.is_new())
 
-pub fn Contents.first_needed(self) -> Date { first_date(@copies) }
+// When the office's work is first needed. The couple's own copies may go out before that.
+pub fn Contents.first_needed(self) -> Date { first_date(copies.new_only(@copies)) }
 
 pub fn first_date(planned: [PlannedCopy]) -> Date {
   claim is_first_date(result, planned)
@@ -63,6 +64,8 @@ pub data Order {
   moves: Int = 0,
   reason: Grounds? = none,
 } where (status == :turned_down) == (reason is not none)
+
+pub fn Order.stands(self) -> Bool { @status is not :withdrawn | :turned_down }
 
 // What someone has seen of an order when they decide to move it. The rest can't change.
 pub data Progress { key id: Text, status: Status, moves: Int }

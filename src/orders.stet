@@ -13,6 +13,7 @@ import ./choices { Choice }
 import ./errands
 import ./office_day
 import ./order { Contents, Grounds, Marriage, Order, Progress, Status }
+import ./own_copies
 import ./roles { Role }
 import ./state { State }
 
@@ -76,7 +77,7 @@ pub fn Details.new(id: Str, saved: Order, today: Date) -> Details {
 spec fn is_summary_of(summary: Summary, saved: Order) -> Bool {
   summary.couple == saved.contents.marriage.couple()
     and summary.progress == Progress { id: summary.id, status: saved.status, moves: saved.moves }
-    and order.is_first_date(summary.first_needed, saved.contents.copies)
+    and order.is_first_date(summary.first_needed, saved.contents.copies.filter(it => it.is_new()))
     and summary.wedding_date == saved.contents.marriage.wedding_date
     and bill.are_lines_for(summary.lines, saved.contents.copies)
     and summary.total.units == bill.cents_for(saved.contents.copies)
@@ -191,11 +192,16 @@ export mutation submit(
   }
 
   chosen = access.own_choices(db, user)
-  planned = planner.plan(all_errands(db, chosen, office_day.today(zone, now)), [])
+  wanted = all_errands(db, chosen, office_day.today(zone, now))
+  planned = planner.plan(wanted, own_copies.list(db, user))
   seen.check_unchanged(
     planned,
     message: "Your copies or their fees have changed. Please look again.",
   )
+  if not planned.any(it => it.is_new()) {
+    fail calls.invalid("The copies that you have cover every errand, so there's nothing to order.")
+  }
+
   if marriage.wedding_date > order.first_date(planned) {
     fail calls.invalid("The wedding can't be after your first errand.", field: "wedding_date")
   }

@@ -21,7 +21,7 @@ view PlanScreen() at "/plan" in Shell {
   live offered = await Server.kinds.list()
   live listed = await Server.uses.list()
   live sheet = await Server.errands.mine()
-  live tips = savings.find(copies.errands_of(@sheet.copies), [], @sheet.last_allowed)
+  live tips = savings.find(copies.errands_of(@sheet.copies), @sheet.owned, @sheet.last_allowed)
 
   <title>"Plan your copies"</title>
   <header>

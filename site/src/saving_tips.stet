@@ -6,7 +6,7 @@ import ../../src/errands { OrderForm }
 import ./wording
 
 pub view SavingTips(tips: List<Saving>, sheet: OrderForm) {
-  live decision = calls.deciding_on(sheet.copies)
+  live decision = calls.deciding_on(savings.basis(sheet.copies, sheet.owned))
 
   <div class="tips">
     for saving in tips key saving.errand.id {
