@@ -4,6 +4,7 @@ import server/backend { User }
 import server/private_rows
 import ../share/certificates { Kind, Use }
 import ./choices { Choice }
+import ./drawer { Drawer }
 import ./order { Order, max_per_couple }
 import ./roles { Role }
 import ./state { State }
@@ -19,6 +20,15 @@ pub fn own_choices(db: State, user: User) -> List<Choice> {
 
   stored = db.forms.get(user.id) else return []
   stored.read(private_rows.read_as(user.id)) else panic("a rule keeps each form under its owner")
+}
+
+// So is what they've said about their copies.
+pub fn own_drawer(db: State, user: User) -> Drawer {
+  claim before private_rows.read_as(reader) { reader == user.id }
+  claim identical(result, state.drawer_of(db, user.id) else Drawer {})
+
+  stored = db.drawers.get(user.id) else return Drawer {}
+  stored.read(private_rows.read_as(user.id)) else panic("a rule keeps each drawer under its owner")
 }
 
 // An order is for its couple and the clerks. Anyone else is told the same as if there were none.

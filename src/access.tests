@@ -3,6 +3,8 @@ import server/access_test { Customer }
 import server/scenarios { TestClient, anonymous, checkpoint }
 import server/two_worlds
 import ../share/certificates { KindDetails, Name, Use }
+import ../share/copies { CopyId }
+import ../share/planner { march }
 import ./account { joined, mailed_code, signed_in }
 import ./desk { progress_of, turn_down_as }
 import ./errands { tick, tip_for }
@@ -10,6 +12,7 @@ import ./kinds
 import ./main { play }
 import ./order { Progress }
 import ./orders { order_for, submission }
+import ./own_copies { add_copy }
 import ./people { invited }
 import ./reset
 import ./typical_list
@@ -27,6 +30,7 @@ test "each route keeps users apart" with scenarios {
     :shared_input("/_calls/errands/set_ticked", "use_id"),
     :shared_input("/_calls/errands/add_another", "use_id"),
     :shared_input("/_calls/errands/add_own", "kind_id"),
+    :shared_input("/_calls/own_copies/add", "kind_id"),
   ])
 }
 
@@ -80,7 +84,24 @@ test "not even a clerk can tell what's on Ann's form" with scenarios {
   })
 }
 
-// The typical list only loads while there are no kinds, so the scene above can't load it.
+test "not even a clerk can tell that Ann has a copy that her order doesn't use" with scenarios {
+  set_time_limit(5m)
+  two_worlds.run(play, worlds => {
+    (office, ann, bo) = (open_office(), joined("ann"), joined("bo"))
+    adding = Server.own_copies.add(office.standard, march(2))
+    added = worlds.secretly(owner: ann, outsiders: [office.clerk, bo], () => ann.post_call(adding))
+    _ = order_for(ann, "Ann", office.visa, 9)
+    id = CopyId.added(added.text_at("added"))
+    for (outsider, spare) in [(copy office.clerk, "cy"), (bo, "di")] {
+      _ = outsider.post_call(Server.own_copies.set_late(id, march(90)))
+      _ = outsider.post_call(Server.own_copies.remove(id))
+      try_the_rest(outsider, office.bank)
+      reset_a_password(outsider, spare)
+    }
+  })
+}
+
+// The typical list only loads while there are no kinds, so the scenes above can't load it.
 test "a clerk who clears the list and loads the typical one can't tell what Ann needs"
     with scenarios {
   set_time_limit(5m)
@@ -120,6 +141,13 @@ fn try_the_rest(outsider: TestClient, use_id: Str) {
   junk = progress_of(outsider, order_for(outsider, "Bo", use_id, 8))
   _ = outsider.post_call(Server.desk.turn_down(Seen.of(junk), "Junk."))
   _ = outsider.post_call(Server.typical_list.load())
+  date_and_remove_copies(outsider)
+}
+
+// Leaves the user with one copy, which is free too late for any of their errands.
+fn date_and_remove_copies(user: TestClient) {
+  user.send(Server.own_copies.set_late(add_copy(user), march(90)))
+  user.send(Server.own_copies.remove(add_copy(user)))
 }
 
 // List what a lower role may use after `except`, so that a route that's added later is refused too.
@@ -155,8 +183,8 @@ fn set_up_users(name: Str) -> Customer {
   }
 }
 
-// Leaves the couple with a withdrawn order, a waiting one, one that was turned down, and errands on
-// their form.
+// Leaves the couple with a withdrawn order, a waiting one, one that was turned down, errands on
+// their form, and a copy of their own.
 fn place_orders(couple: TestClient, name: Name, use_id: Str, clerk: TestClient) {
   turn_down_as(clerk, order_for(couple, name, use_id, 4), "We have no record of {name}.")
   withdrawn = order_for(couple, name, use_id, 5)
@@ -165,6 +193,7 @@ fn place_orders(couple: TestClient, name: Name, use_id: Str, clerk: TestClient) 
   couple.send(Server.orders.plan_again(withdrawn))
   couple.send(tip_for(couple, tick(couple, use_id, 5), 7))
   couple.send(Server.errands.add_another(use_id))
+  date_and_remove_copies(couple)
 }
 
 // Both users share a server, so each gets a use of their own. Its name mustn't look like theirs.

@@ -19,7 +19,12 @@ import ./routes
 import ./state { database }
 
 // Only these functions can look inside a private row. The last is private to the store's rules.
-claim never uses private_rows.read_as except [access.own_choices, access.order, state.opened]
+claim never uses private_rows.read_as except [
+  access.own_choices,
+  access.own_drawer,
+  access.order,
+  state.opened,
+]
 
 fn main() {
   system.private_file_modes()  // so that this machine's other users can't read what it saves

@@ -1,5 +1,6 @@
 // Runs drawn steps on both the server and a plain model of NOTES.md, and compares them after each.
-// It covers what no claim does: the edits to a form and to the list, and which moves are accepted.
+// It covers what no claim does: the edits to a form, to a couple's copies and to the clerk's list,
+// and which moves are accepted.
 import calls { Edit, Seen }
 import time
 import server/scenarios { TestClient, kill, start, wait }
@@ -14,6 +15,7 @@ import ./main { play }
 import ./order { Progress, Status }
 import ./orders { marriage_of, submission }
 import ./uses { Office, open_office }
+import ./own_copies
 
 type Couple = ann | bo
 type Listed = bank | visa
@@ -35,6 +37,9 @@ type Step =
   | turn_down(Pick)
   | withdraw(Couple, Pick)
   | plan_again(Couple, Pick)
+  | add_copy(Couple, is_abroad: Bool, Day)
+  | set_late(Couple, Pick, Day?)
+  | remove_copy(Couple, Pick)
   | change_use(Listed, is_abroad: Bool, days_away: Away?)
   | raise_fee
   | next_day
@@ -73,6 +78,9 @@ data Model {
   ],
   forms: List<List<Ticked>> = [[], []],
   orders: List<Placed> = [],
+  added: List<List<Spare>> = [[], []],
+  late_days: Map<CopyId, Int> = Map(),
+  removed: List<CopyId> = [],
 }
 
 fn Model.trips(self, couple: Couple) -> List<Trip> {
@@ -108,6 +116,11 @@ fn Model.spares(self, couple: Couple) -> List<Spare> {
     }
   }
 
+  spares += @added[Int(couple)]
+  for edit spare in spares {
+    spare.free_day = max(spare.free_day, @late_days.get(spare.id) else 0)
+  }
+
   for (id, trip) in @standing_legs(couple) {
     back = if trip.is_straight_back() { trip.last_day } else { trip.last_day + 1 }
     for edit spare in spares {
@@ -115,7 +128,7 @@ fn Model.spares(self, couple: Couple) -> List<Spare> {
     }
   }
 
-  spares.filter(it => it.free_day < 1_000)
+  spares.filter(it => it.free_day < 1_000 and not @removed.has(it.id))
 }
 
 // A trip needs a copy besides those that are still out from earlier days. One that's handed
@@ -254,6 +267,16 @@ fn Placed.reply_to(self, sender: Couple, is_allowed: Bool) -> Int {
   if sender != @couple { 404 } else if is_allowed { 200 } else { 400 }
 }
 
+// The copy may be either couple's, or may have been removed.
+fn Model.picked_copy(self, pick: Pick) -> CopyId {
+  ids = (@spares(:ann) + @spares(:bo)).map(it => it.id) + @removed
+  if ids.is_empty() { :added("none") } else { ids[pick % ids.size] }
+}
+
+fn Model.reply_about(self, id: CopyId, sender: Couple) -> Int {
+  if @spares(sender).any(it => it.id == id) { 200 } else { 404 }
+}
+
 fn Scene.take_step(self, edit model: Model, step: Step) {
   match step {
     :add(couple, use, day) => {
@@ -320,6 +343,24 @@ fn Scene.take_step(self, edit model: Model, step: Step) {
         if form.all(it => it.id != ticked.id) { form.push(ticked) }
       }
     }
+    :add_copy(couple, is_abroad, day) => {
+      kind_id = if is_abroad { @office.apostille } else { @office.standard }
+      id = @couples[Int(couple)].send(Server.own_copies.add(kind_id, march(day)))
+      model.added[Int(couple)].push(Spare { id, is_abroad, free_day: day })
+    }
+    :set_late(couple, pick, day) => {
+      id = model.picked_copy(pick)
+      reply =
+        @couples[Int(couple)].post_call(Server.own_copies.set_late(id, day.map(it => march(it))))
+      expect reply.status() == model.reply_about(id, couple)
+      if reply.status() == 200 { model.late_days[id] = day else 0 }
+    }
+    :remove_copy(couple, pick) => {
+      id = model.picked_copy(pick)
+      reply = @couples[Int(couple)].post_call(Server.own_copies.remove(id))
+      expect reply.status() == model.reply_about(id, couple)
+      if reply.status() == 200 { model.removed.push(id) }
+    }
     :change_use(use, is_abroad, days_away) => {
       kind_id = if is_abroad { @office.apostille } else { @office.standard }
       handling: Handling = if days_away is some(days) { :returned(days) } else { :kept }
@@ -371,7 +412,7 @@ fn Scene.submit(self, edit model: Model, couple: Couple, wedding: Int) {
 const opening: List<Step> = [
   :add(:ann, :bank, 3), :add(:ann, :bank, 4), :submit(:ann, 0), :withdraw(:ann, 0),
   :add(:bo, :visa, 2), :submit(:bo, 0), :add(:bo, :bank, 2), :submit(:bo, 2),
-  :add(:bo, :bank, 5), :add(:bo, :bank, 5),
+  :add(:bo, :bank, 5), :add(:bo, :bank, 5), :add(:bo, :visa, 4), :add_copy(:bo, false, 4),
   :add(:ann, :bank, 2), :submit(:ann, 0), :mark(3, :ready),
   :add(:ann, :visa, 6), :add(:ann, :bank, 3), :submit(:ann, 0),
   :add(:ann, :visa, 6), :add(:ann, :bank, 2),

@@ -2,13 +2,13 @@
 // 1, so April 20 is day 51.
 import calls { Edit, Seen }
 import tasks
+import extra/data_table { Query }
 import server/scenarios { TestClient, kill, start }
 import ../share/certificates { KindDetails, Use }
 import ../share/planner { march }
 import ./account { joined, signed_in }
 import ./desk { mark_as, progress_of, turn_down_as }
 import ./errands { tick, tip_for }
-import ./kinds
 import ./main { old_data, play, play_on }
 import ./order { Status }
 import ./orders { marriage_of, order_for, submission }
@@ -45,6 +45,18 @@ pub fn ready_order(clerk: TestClient, couple: TestClient, name: Str, day: Int) -
   id = order_for(couple, "Ann", use_named(couple, name), day)
   mark_as(clerk, id, :ready)
   id
+}
+
+// Adds a copy of the first kind, which is Standard.
+pub fn add_copy(couple: TestClient, free_day: Int = 1) -> CopyId {
+  couple.send(Server.own_copies.add(couple.send(Server.kinds.list())[0].id, march(free_day)))
+}
+
+// Gives the couple a copy, and a form that needs it and one more.
+pub fn card_and_deed(couple: TestClient) -> CopyId {
+  put_on(couple, "Social Security card", 3)
+  put_on(couple, "House deed or mortgage", 10)
+  add_copy(couple)
 }
 
 test "an order's copy is on the list while that's ready or collected, and free once it's back" {
@@ -131,5 +143,175 @@ test "an order from an earlier release puts its copy on the list, if it's ready"
   play_on(old_data, () => {
     expect listed_for(signed_in("bo")) == ["Standard from 2027-05-04"]
     expect listed_for(signed_in("ann")).is_empty()
+  })
+}
+
+// ## What a couple says about their copies
+
+test "an order is first needed for its first new copy, and their own is booked until it's back" {
+  play(() => {
+    (clerk, ann, bo) = (open_typical_office(), joined("ann"), joined("bo"))
+    _ = card_and_deed(ann)
+    expect plan_of(ann) == ["own: Social Security card", "new: House deed or mortgage"]
+    _ = ann.send(submission(ann))
+    _ = order_for(bo, "Bo", use_named(bo, "Passport"), 5)
+    desk = clerk.send(Server.desk.list(:waiting, Query {})).rows
+    expect desk.map(it => "{it.couple} {it.first_needed} {it.lines[0].count} {it.total}")
+      == ["Bo & Sam 2027-03-05 1 15.00", "Ann & Sam 2027-03-10 1 15.00"]
+    workload = clerk.send(Server.desk.workload())
+    expect workload.copies_to_make == 2 and workload.urgent == 1
+
+    expect listed_for(ann) == ["Standard from 2027-03-18"]
+    put_on(ann, "Bank account", 17)
+    expect plan_of(ann) == ["new: Bank account"]
+    put_on(ann, "Bank account", 18)
+    expect plan_of(ann) == ["own: Bank account"]
+  })
+}
+
+test "an order that's withdrawn or turned down releases their copy for the same plan" {
+  play(() => {
+    (clerk, ann) = (open_typical_office(), joined("ann"))
+    _ = card_and_deed(ann)
+    shown = ann.send(Server.errands.mine()).copies
+    id = ann.send(submission(ann))
+    if each(true, false) {
+      ann.send(Server.orders.withdraw(Seen.of(progress_of(ann, id))))
+    } else {
+      turn_down_as(clerk, id)
+    }
+
+    expect listed_for(ann) == ["Standard from 2027-03-01"]
+    ann.send(Server.orders.plan_again(id))
+    expect ann.send(Server.errands.mine()).copies == shown
+    expect ann.send(Server.orders.one(ann.send(submission(ann)))).summary.total == 15
+  })
+}
+
+test "a copy that a standing order keeps isn't listed" {
+  play(() => {
+    (clerk, ann) = (open_typical_office(), joined("ann"))
+    kept = add_copy(ann)
+    put_on(ann, "Pension or life insurance", 5)
+    id = order_for(ann, "Ann", use_named(ann, "Green card petition"), 12)
+    summary = ann.send(Server.orders.one(id)).summary
+    expect summary.lines.map(it => "{it.count} {it.kind.name}") == ["1 Extended"]
+    expect summary.total == 35 and summary.first_needed == march(12)
+    expect listed_for(ann).is_empty()
+    expect ann.send(Server.own_copies.set_late(kept, march(90))) fails e and e.kind is :not_found
+
+    mark_as(clerk, id, :ready)
+    mark_as(clerk, id, :collected)
+    put_on(ann, "Bank account", 93)
+    expect listed_for(ann).is_empty() and plan_of(ann) == ["new: Bank account"]
+  })
+}
+
+test "a copy can be late, but never early, and once it's removed it stays so" {
+  play(() => {
+    (clerk, ann) = (open_typical_office(), joined("ann"))
+    order_id = ready_order(clerk, ann, "Passport", 8)
+    (id, placed) = (CopyId.made(order_id, 0), ann.send(Server.orders.one(order_id)))
+    for (day, free) in [(some(62), "05-01"), (32, "04-20"), (731, "02-28"), (none, "04-20")] {
+      ann.send(Server.own_copies.set_late(id, day.map(it => march(it))))
+      expect listed_for(ann) == ["Standard from {if day == 731 { 2029 } else { 2027 }}-{free}"]
+    }
+
+    ann.send(Server.own_copies.remove(id))
+    expect ann.send(Server.orders.one(order_id)) == placed
+    mark_as(clerk, order_id, :waiting)
+    mark_as(clerk, order_id, :ready)
+    kill()
+    start([])
+    put_on(ann, "Bank account", 62)
+    expect listed_for(ann).is_empty() and plan_of(ann) == ["new: Bank account"]
+  })
+}
+
+test "the list holds 20 added copies, each of a kind on offer and free within 730 days" {
+  play(() => {
+    (clerk, ann) = (open_typical_office(), joined("ann"))
+    made = CopyId.made(ready_order(clerk, ann, "Passport", 8), 0)
+    too_far = "Choose a date in the next two years."
+    expect add_copy(ann, 732) fails e and e.message == too_far
+    expect ann.send(Server.own_copies.set_late(made, march(732))) fails e and e.message == too_far
+    expect ann.send(Server.own_copies.add("gone", march(1))) fails e
+      and e.message == "That kind is no longer on offer. Choose another."
+
+    added = List.filled_by(20, i => add_copy(ann, if i == 0 { -400 } else { 731 }))
+    expect add_copy(ann) fails e
+      and e.message == "Your list can hold up to 20 copies from elsewhere."
+    expect listed_for(ann).size == 21
+
+    // A copy that has left the list makes room, whether it was removed or is to be kept.
+    ann.send(Server.own_copies.remove(added[5]))
+    put_on(ann, "Pension or life insurance", 5)
+    _ = order_for(ann, "Ann", use_named(ann, "Green card petition"), 12)
+    _ = (add_copy(ann), add_copy(ann))
+    expect add_copy(ann) fails e and e.kind is :invalid
+  })
+}
+
+test "to another couple or a clerk, a couple's copy is like one that doesn't exist" {
+  play(() => {
+    (clerk, ann) = (open_typical_office(), joined("ann"))
+    ids = [CopyId.made(ready_order(clerk, ann, "Passport", 8), 0), add_copy(ann)]
+    before = ann.send(Server.errands.mine())
+    for other in [joined("bo"), clerk] {
+      missing = other.post_call(Server.own_copies.remove(:added("none")))
+      for id in ids {
+        for reply in [
+          other.post_call(Server.own_copies.set_late(id, march(90))),
+          other.post_call(Server.own_copies.set_late(id, march(900))),
+          other.post_call(Server.own_copies.remove(id)),
+        ] {
+          expect reply.status() == missing.status() == 404 and reply.body == missing.body
+        }
+      }
+
+      put_on(other, "Bank account", 90)
+      expect listed_for(other).is_empty() and plan_of(other) == ["new: Bank account"]
+    }
+
+    expect ann.send(Server.errands.mine()) == before
+  })
+}
+
+// ## Partners who act at once
+
+test "if one partner removes a copy as the other submits, the order is as shown or is refused" {
+  play(() => {
+    (_, ann) = (open_typical_office(), joined("ann"))
+    id = card_and_deed(ann)
+    racing = [ann.new_call(submission(ann)), ann.new_call(Server.own_copies.remove(id))]
+    replies = simulate(only: [], () => tasks.map_index(2, i => racing[i].send()))
+    expect replies[1].status() == 200 and listed_for(ann).is_empty()
+    totals = ann.send(Server.orders.mine()).map(it => it.total)
+    if replies[0].status() == 200 {
+      expect totals == [15]
+    } else {
+      expect totals.is_empty() and replies[0].contains("Please look again.")
+      expect plan_of(ann) == ["new: Social Security card", "new: House deed or mortgage"]
+    }
+  })
+}
+
+test "partners who both submit a plan that uses their copy get one order" {
+  play(() => {
+    (_, ann) = (open_typical_office(), joined("ann"))
+    _ = card_and_deed(ann)
+    call = submission(ann)
+    replies = simulate(only: [], () => tasks.map_index(2, _ => ann.post_call(call).status()))
+    expect replies.sorted() == [200, 400] and ann.send(Server.orders.mine()).size == 1
+  })
+}
+
+test "partners who both add a copy to a list with room for one get one" {
+  play(() => {
+    (office, ann) = (open_office(), joined("ann"))
+    for _ in 0..19 { _ = add_copy(ann) }
+    call = Server.own_copies.add(office.standard, march(1))
+    replies = simulate(only: [], () => tasks.map_index(2, _ => ann.post_call(call).status()))
+    expect replies.sorted() == [200, 400] and listed_for(ann).size == 20
   })
 }

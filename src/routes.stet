@@ -7,6 +7,7 @@ import ./desk
 import ./errands
 import ./kinds
 import ./orders
+import ./own_copies
 import ./people
 import ./ready_mail
 import ./reset
@@ -32,6 +33,7 @@ pub fn add(edit router: backend.Router) {
   errands.add_routes(edit router)
   kinds.add_routes(edit router)
   orders.add_routes(edit router)
+  own_copies.add_routes(edit router)
   people.add_routes(edit router)
   reset.add_routes(edit router)
   typical_list.add_routes(edit router)

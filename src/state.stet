@@ -9,6 +9,7 @@ import server/store
 import ../share/certificates { Kind, Name, Use }
 import ../share/planner
 import ./choices { Choice }
+import ./drawer { Drawer }
 import ./order { Contents, Order }
 import ./roles { Role }
 
@@ -38,6 +39,9 @@ pub type State {
 
   // What each couple has ticked and not yet ordered, by user id.
   pub forms: store.Table<Text, Private<List<Choice>>> = store.Table(),
+
+  // What each couple has said about the copies that they already have, by user id.
+  pub drawers: store.Table<Text, Private<Drawer>> = store.Table(),
 
   // By id. A row's owner is its couple, and only access.stet and the rules below can look inside.
   pub orders: store.Table<Text, Private<Order>, store.InMemory, OrderIndexes> = store.Table(),
@@ -69,7 +73,7 @@ pub State is saved_state.Stored {
   // This runs after every change, whichever mutation, job or sign-up made it. If a rule is broken,
   // nothing is saved. Each `proved require` has the prover show that no mutation breaks its rule.
   fn rules(before: State, after: State, edit tx: saved_state.Tx) {
-    State { names, kinds, uses, forms, orders, held_mails: _ } = after
+    State { names, kinds, uses, forms, drawers, orders, held_mails: _ } = after
     is_clerk = tx.role >= Role.clerk.rank()
 
     only_own_name = names.all_changes(before.names, (member_id, _, _) => member_id == tx.user_id)
@@ -98,6 +102,13 @@ pub State is saved_state.Stored {
 
     kept_forms = tx.keeps_rule("only its couple changes an order form", only_own_form)
     proved require kept_forms
+
+    only_own_drawer = drawers.all_changes(before.drawers, (id, _, row) => {
+      id == tx.user_id and (row is none or row?.owner == id)
+    })
+
+    kept_drawers = tx.keeps_rule("only its couple changes a list of copies", only_own_drawer)
+    proved require kept_drawers
 
     begins_right = orders.all_changes(before.orders, (_, was, now) => {
       was is not none or is_new_order_of(tx.user_id, now)
@@ -204,6 +215,11 @@ pub spec fn is_planned_from(placed: Order, db: State, today: Date) -> Bool {
 pub spec fn form_of(db: State, user_id: Str) -> [Choice] {
   row = db.forms.row(user_id) else return []
   row.read(private_rows.read_as(row.owner)) else []
+}
+
+pub spec fn drawer_of(db: State, user_id: Str) -> Drawer? {
+  row = try db.drawers.row(user_id)
+  row.read(private_rows.read_as(row.owner))
 }
 
 fn opened(row: Private<Order>) -> Order {

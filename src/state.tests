@@ -79,6 +79,12 @@ test "only its couple changes an order form" {
     == (user_id == "ann" and owner == "ann")
 }
 
+test "only its couple changes a list of copies" {
+  (user_id, owner) = (each("ann", "bo", "clerk"), each("ann", "bo"))
+  expect is_allowed(user_id, db => db.drawers.put("ann", Private(owner, Drawer {})))
+    == (user_id == "ann" and owner == "ann")
+}
+
 test "a new order is its sender's, and is waiting" {
   expect is_allowed("bo", db => db.orders.put("new", order_row("bo")))
   expect not is_allowed(each("ann", "clerk"), db => db.orders.put("new", order_row("bo")))
