@@ -35,7 +35,7 @@
 }
 
 @media print {
-  .shell > header > .row { display: none }
+  .shell > header > .row, .screen-only { display: none }
 }
 
 .brand { font-family: var(--font-heading) }

@@ -2,6 +2,7 @@ import tasks
 import test_tabs { css }
 import server/scenarios { TestClient, becomes_true, checkpoint, kill, start, wait }
 import ../share/certificates { Name }
+import ../share/order_number
 import ./account { joined, signed_in }
 import ./errands { tick }
 import ./main { old_data, play, play_in_zone, play_on }
@@ -350,7 +351,7 @@ test "the desk shows what's waiting, what it comes to and how soon it's needed" 
       "Apr 9, 2027",
     ]
 
-    tab.type("Name or order number", order.reference(big))
+    tab.type("Name or order number", order_number.reference(big))
     expect becomes_true(3s, () => tab.texts(css(".lines")) == ["2 Standard, 1 Apostille"])
     expect tab.texts(css(".to-pay")) == ["$70.00"]
   })

@@ -14,8 +14,8 @@ import ./kinds
 import ./main { play }
 import ./order { Progress, Status }
 import ./orders { marriage_of, submission }
-import ./uses { Office, open_office }
 import ./own_copies
+import ./uses { Office, open_office }
 
 type Couple = ann | bo
 type Listed = bank | visa

@@ -71,6 +71,3 @@ pub fn Order.stands(self) -> Bool { @status is not :withdrawn | :turned_down }
 pub data Progress { key id: Text, status: Status, moves: Int }
 
 pub fn Order.progress(self, id: Str) -> Progress { Progress { id, status: @status, moves: @moves } }
-
-// What a couple says at the counter. It's from the random end of the order's id.
-pub fn reference(id: Str) -> Text { id[max(0, id.size - 6)..].upper_ascii() }

@@ -3,6 +3,7 @@ import calls { Seen }
 import test_tabs { BrowserTab, css }
 import server/scenarios { wait }
 import ../share/certificates { Use }
+import ../share/order_number
 import ./account { joined, signed_in }
 import ./desk { mark_as, progress_of }
 import ./errands { tick }
@@ -12,7 +13,7 @@ import ./uses { open_office }
 
 with scenarios, test_tabs
 
-fn fill_in(tab: BrowserTab) {
+pub fn fill_in(tab: BrowserTab) {
   tab.type("One spouse's full name", "Ann Lee")
   tab.type("The other's full name", "Sam Roy")
   tab.type("Wedding date", "2027-02-14")
@@ -43,7 +44,7 @@ test "a couple reviews their order, submits it and finds it again" {
     tab.click("Your orders")
     expect tab.texts(css(".orders strong")) == ["2 Standard, 1 Apostille · $70.00"]
     expect tab.texts(css(".orders small")) == ["First needed Mar 9, 2027"]
-    expect tab.is_visible("Order {reference(id)}") and tab.is_visible("Being prepared")
+    expect tab.is_visible("Order {order_number.reference(id)}") and tab.is_visible("Being prepared")
   })
 }
 
@@ -147,8 +148,9 @@ test "a couple whose order is ready is told what to ask for and what to pay" {
     id = order_for(ann, "Ann", office.visa, 20)
     mark_as(office.clerk, id, :ready)
     tab = ann.open_tab("/orders/{id}")
-    expect tab.texts(css(".news p"))
-      == ["Your order is ready. Ask for {reference(id)} at the counter, where you'll pay $40.00."]
+    expect tab.texts(css(".news p")) == [
+      "Your order is ready. Ask for {order_number.reference(id)} at the counter, where you'll pay $40.00.",
+    ]
     expect not tab.is_visible("Withdraw the order")
     expect ann.send(Server.orders.withdraw(Seen.of(progress_of(ann, id)))) fails e
       and e.message == "The office has already made your copies, so please ask at the counter."

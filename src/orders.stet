@@ -7,6 +7,7 @@ import server/private_rows { Private }
 import ../share/bill
 import ../share/certificates { Dollars }
 import ../share/copies { Errand, PlannedCopy }
+import ../share/order_number
 import ../share/planner
 import ./access
 import ./choices { Choice }
@@ -47,7 +48,7 @@ pub fn Summary.new(id: Str, saved: Order) -> Summary {
 
   Summary {
     id,
-    reference: order.reference(id),
+    reference: order_number.reference(id),
     couple: saved.contents.marriage.couple(),
     progress: saved.progress(id),
     first_needed: saved.contents.first_needed(),

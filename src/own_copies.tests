@@ -2,15 +2,17 @@
 // 1, so April 20 is day 51.
 import calls { Edit, Seen }
 import tasks
+import test_tabs { css }
 import extra/data_table { Query }
-import server/scenarios { TestClient, kill, start }
+import server/scenarios { TestClient, becomes_true, kill, start, wait }
 import ../share/certificates { KindDetails, Use }
+import ../share/order_number
 import ../share/planner { march }
 import ./account { joined, signed_in }
 import ./desk { mark_as, progress_of, turn_down_as }
 import ./errands { tick, tip_for }
 import ./main { old_data, play, play_on }
-import ./order { Status }
+import ./order { Status, fill_in }
 import ./orders { marriage_of, order_for, submission }
 import ./typical_list { open_typical_office, use_named }
 import ./uses { open_office }
@@ -313,5 +315,111 @@ test "partners who both add a copy to a list with room for one get one" {
     call = Server.own_copies.add(office.standard, march(1))
     replies = simulate(only: [], () => tasks.map_index(2, _ => ann.post_call(call).status()))
     expect replies.sorted() == [200, 400] and listed_for(ann).size == 20
+  })
+}
+
+// ## Through the page
+
+test "a tip waits for their copy, and there's then a plan to print and nothing to order"
+    with test_tabs {
+  play(() => {
+    (clerk, ann) = (open_typical_office(), joined("ann"))
+    id = ready_order(clerk, ann, "Passport", 8)
+    put_on(ann, "Bank account", 50)
+    tab = ann.open_tab("/plan")
+    expect tab.texts(css(".total")) == ["1 copy for 1 errand $15.00"]
+    expect tab.count(css(".lane")) == 1 and tab.count(css(".already")) == 0
+    tab.click("Move Bank account to Apr 20")
+    expect tab.texts(css(".already, .origin"))
+      == ["Already yours", "From order {order_number.reference(id)}, copy 1"]
+    expect tab.texts(css(".order-lines li"))
+      == ["Uses 1 copy that you already have No charge", "0 new copies for 1 errand $0.00"]
+
+    nothing = "Your copies cover every errand, so there's nothing to order."
+    for address in ["/plan/review", "/plan"] {
+      tab.visit(address)
+      expect tab.is_visible(nothing) and tab.is_visible("Print the plan")
+      expect not tab.is_visible("Review and order") and not tab.is_visible("Submit the order")
+    }
+
+    tab.set_printing(true)
+    expect tab.is_visible("Already yours") and tab.is_visible("Apr 20, back the same day")
+    expect not tab.is_visible("Your errands") and not tab.is_visible("Print the plan")
+    tab.set_printing(false)
+
+    // An errand with no date may still need a copy.
+    tab.click("Passport")
+    expect not tab.is_visible(nothing) and tab.is_disabled("Review and order")
+    tab.click("Passport")
+
+    mark_as(clerk, id, :waiting)
+    expect becomes_true(5s, () => tab.texts(css(".total")) == ["1 copy for 1 errand $15.00"])
+    expect not tab.is_visible(nothing) and tab.is_enabled("Review and order")
+  })
+}
+
+test "an errand that shares its day with an earlier order's is done last" with test_tabs {
+  play(() => {
+    (clerk, ann) = (open_typical_office(), joined("ann"))
+    _ = ready_order(clerk, ann, "Bank account", 8)
+    standard = clerk.send(Server.kinds.list())[0]
+    dearer = KindDetails { ..standard.details(), name: "Certified", fee: 20 }
+    _ = clerk.send(Server.kinds.update(standard.id, Edit.of(standard.details(), dearer)))
+
+    put_on(ann, "Passport", 9)
+    tab = ann.open_tab("/plan")
+    expect tab.count(css(".already")) == 1 and tab.count(css(".do-last, .track .at-home")) == 0
+    tab.type("Date for Passport", "2027-03-08")
+    expect tab.texts(css("#copy-1 :is(h3, .already, .do-last)"))
+      == ["Copy 1 Certified", "Already yours", "Do this last that day"]
+
+    tab.click("Driver's license")
+    tab.type("Date for Driver's license", "2027-03-09")
+    expect tab.texts(css(".total")) == ["1 new copy for 2 errands $20.00"]
+    tab.click("Military spouse benefits")
+    tab.type("Date for Military spouse benefits", "2027-03-02")
+    expect tab.texts(css(".order-lines li")) == [
+      "1 × Certified at $20.00 $20.00",
+      "1 × Extended at $35.00 $35.00",
+      "Uses 1 copy that you already have No charge",
+      "2 new copies for 3 errands $55.00",
+    ]
+
+    id = ann.send(submission(ann))
+    expect ann.open_tab("/orders/{id}").texts(css("#copy-2 .do-last")) == ["Do this last that day"]
+  })
+}
+
+test "a clerk sees just the copy that an order uses, marked as not to be made" with test_tabs {
+  play(() => {
+    (clerk, ann) = (open_typical_office(), joined("ann"))
+    _ = (add_copy(ann, 90), card_and_deed(ann))
+    id = ann.send(submission(ann))
+    tab = clerk.open_tab("/desk")
+    expect tab.texts(css(".needed, .lines, .to-pay")) == ["Mar 10, 2027", "1 Standard", "$15.00"]
+    tab.click("Ann & Sam")
+    expect tab.texts(css(".lane :is(h3, .already, .origin)"))
+      == ["Copy 1 Standard", "Already theirs, not to be made", "From elsewhere", "Copy 2 Standard"]
+    expect tab.texts(css(".order-lines li")) == [
+      "1 × Standard at $15.00 $15.00",
+      "Uses 1 copy that the couple already has No charge",
+      "1 new copy for 2 errands $15.00",
+    ]
+
+    expect ann.open_tab("/orders/{id}").texts(css(".already")) == ["Already yours"]
+  })
+}
+
+test "if a partner removes a copy during the review, the couple looks again" with test_tabs {
+  play(() => {
+    (_, ann) = (open_typical_office(), joined("ann"))
+    id = card_and_deed(ann)
+    tab = ann.open_tab("/plan/review")
+    fill_in(tab)
+    ann.send(Server.own_copies.remove(id))
+    wait(each(0s, 3s))
+    tab.click("Submit the order")
+    expect tab.has_text(css("body"), "changed") and ann.send(Server.orders.mine()).is_empty()
+    expect becomes_true(5s, () => tab.texts(css(".total")) == ["2 copies for 2 errands $30.00"])
   })
 }

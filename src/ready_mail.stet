@@ -3,6 +3,7 @@ import smtp
 import server/jobs
 import server/mail
 import server/saved_state { Tx }
+import ../share/order_number
 import ./mail_settings
 import ./order { Status }
 import ./state { State, database }
@@ -47,12 +48,13 @@ pub fn couples_address(order_id: Str) -> smtp.Address? {
 // This leaves out the errands, which are only for someone who has signed in.
 fn compose(sender: smtp.Address, to: smtp.Address, site_url: Href, order_id: Str) -> smtp.Mail {
   link: Href = "{site_url}/orders/{order_id}"
+  reference = order_number.reference(order_id)
   smtp.Mail {
     sender: smtp.Mailbox { name: "Marriage Office", address: sender },
     to: [smtp.Mailbox { name: "", address: to }],
     subject: "Your marriage certificates are ready",
     text: """
-      Your order is ready. Ask for {order.reference(order_id)} at the marriage office's counter.
+      Your order is ready. Ask for {reference} at the marriage office's counter.
 
       This page has the fee, and shows which copy goes where:
       {link}

@@ -1,4 +1,5 @@
 import server/scenarios { checkpoint, kill, last_as_reply, start, wait }
+import ../share/order_number
 import ./account { joined }
 import ./desk { mark_as }
 import ./main { play }
@@ -23,7 +24,7 @@ test "a couple is mailed once when their order is ready, even across a restart" 
     sent = since.outgoing_calls("MAIL ann@example.com")
     expect sent.size == 1
     body = copy last_as_reply(sent).body
-    expect body.contains("Ask for {order.reference(id)}") and not body.contains("Visa")
+    expect body.contains("Ask for {order_number.reference(id)}") and not body.contains("Visa")
     expect body.contains("https://app.example/orders/{id}")
   })
 }

@@ -3,10 +3,10 @@ import smtp
 import server/jobs
 import server/mail
 import server/saved_state { Tx }
+import ../share/order_number
 import ./mail_settings
 import ./ready_mail { couples_address }
 import ./state { database }
-import ./order
 
 // Each job holds an order's id, which is also its owner.
 data TurnedDownMails {}
@@ -35,7 +35,7 @@ fn compose(sender: smtp.Address, to: smtp.Address, site_url: Href, order_id: Str
     to: [smtp.Mailbox { name: "", address: to }],
     subject: "Your order for marriage certificates was turned down",
     text: """
-      The marriage office has turned down your order {order.reference(order_id)}.
+      The marriage office has turned down your order {order_number.reference(order_id)}.
 
       This page says why, and can put its errands back on your form:
       {link}

@@ -1,11 +1,11 @@
 import calls { Seen }
 import server/scenarios { checkpoint, kill, last_as_reply, start, wait }
+import ../share/order_number
 import ./account { joined }
 import ./desk { mark_as, progress_of, turn_down_as }
 import ./main { play }
 import ./orders { order_for }
 import ./uses { open_office }
-import ./order
 
 with scenarios
 
@@ -25,7 +25,7 @@ test "a couple is mailed once when their order is turned down, with a link and n
     sent = since.outgoing_calls("MAIL ann@example.com")
     expect sent.size == 1
     body = copy last_as_reply(sent).body
-    expect body.contains("turned down your order {order.reference(id)}")
+    expect body.contains("turned down your order {order_number.reference(id)}")
     expect body.contains("https://app.example/orders/{id}")
     expect not body.contains("no record") and not body.contains("Visa")
   })

@@ -12,7 +12,7 @@ view OwnOrderScreen(id: Text) at "/orders/{id}" in Shell {
 
   <OrderHeader summary={@details.summary} today={@details.today}/>
   <OrderNews details={@details}/>
-  <OrderSheet details={@details}/>
+  <OrderSheet details={@details} is_for_clerk={false}/>
 }
 
 view DeskOrderScreen(id: Text) at "/desk/{id}" in Shell {
@@ -23,5 +23,5 @@ view DeskOrderScreen(id: Text) at "/desk/{id}" in Shell {
     <TurnDownButton summary={@details.summary}/>
     <NextStepButton summary={@details.summary} today={@details.today} class="primary"/>
   </OrderHeader>
-  <OrderSheet details={@details}/>
+  <OrderSheet details={@details} is_for_clerk={true}/>
 }

@@ -22,7 +22,7 @@ pub view OrderHeader(summary: Summary, today: Date, children: view()) {
   </header>
 }
 
-pub view OrderSheet(details: Details) {
+pub view OrderSheet(details: Details, is_for_clerk: Bool) {
   if details.reason is some(reason) {
     <div class="alert danger">
       <div class="titled reason">
@@ -32,9 +32,13 @@ pub view OrderSheet(details: Details) {
     </div>
   }
   <div class="beside">
-    <Timeline planned={details.copies} near={details.summary.first_needed}/>
+    <Timeline
+      planned={details.copies}
+      near={details.summary.first_needed}
+      is_for_clerk={is_for_clerk}
+    />
     <aside class="card stack">
-      <OrderLines planned={details.copies}/>
+      <OrderLines planned={details.copies} is_for_clerk={is_for_clerk}/>
       <Facts details={details}/>
     </aside>
   </div>

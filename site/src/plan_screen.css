@@ -20,3 +20,8 @@
   /* The tips are in here with the total, which would otherwise be drawn over them. */
   .checkout { position: sticky; bottom: 0; padding: .5rem .25rem .25rem; background: var(--background) }
 }
+
+/* With nothing to order, it's the plan that's printed. */
+@media print {
+  .covered > .questions { display: none }
+}

@@ -11,6 +11,7 @@ import ../../src/kinds
 import ../../src/uses
 import ./checklist { Checklist }
 import ./layout { KindTag, Shell }
+import ./nothing_to_order { NothingToOrder, is_covered }
 import ./order_lines { OrderLines }
 import ./own_errand { OwnErrandButton }
 import ./saving_tips { SavingTips }
@@ -32,8 +33,8 @@ view PlanScreen() at "/plan" in Shell {
       </p>
     </hgroup>
   </header>
-  <div class="planner">
-    <section class="stack">
+  <div class="planner" class.covered={is_covered(@sheet)}>
+    <section class="stack questions">
       <h2>"Your errands"</h2>
       <div class="stack ticking">
         <Checklist listed={@listed} sheet={@sheet}/>
@@ -52,7 +53,7 @@ view PlanScreen() at "/plan" in Shell {
         <div class="stack checkout">
           <SavingTips tips={@tips} sheet={@sheet}/>
           <OrderLines planned={@sheet.copies}/>
-          <ReviewButton sheet={@sheet}/>
+          if is_covered(@sheet) { <NothingToOrder/> } else { <ReviewButton sheet={@sheet}/> }
         </div>
       }
     </section>

@@ -5,6 +5,7 @@ import router
 import ../../src/errands { OrderForm }
 import ../../src/orders
 import ./layout { Field, Shell }
+import ./nothing_to_order { NothingToOrder, is_covered }
 import ./order_lines { OrderLines }
 import ./timeline { Timeline }
 
@@ -31,7 +32,11 @@ view ReviewScreen() at "/plan/review" in Shell {
       }
       <Timeline planned={@sheet.copies} near={@sheet.today}/>
     </div>
-    <SubmitForm sheet={@sheet}/>
+    if is_covered(@sheet) {
+      <div class="card stack"><OrderLines planned={@sheet.copies}/><NothingToOrder/></div>
+    } else {
+      <SubmitForm sheet={@sheet}/>
+    }
   </div>
 }
 

@@ -26,7 +26,9 @@
   break-inside: avoid;
 }
 
-.lane h3 { display: flex; align-items: center; gap: .5rem; margin: 0 0 .15rem; font-size: .95rem }
+.lane header { display: flex; flex-wrap: wrap; align-items: center; gap: .1rem .6rem; margin-bottom: .15rem }
+.origin { font-size: .8rem }
+.lane h3 { display: flex; align-items: center; gap: .5rem; margin: 0; font-size: .95rem }
 .lane h3 > :global(svg) { color: var(--tint) }
 .lane ol { margin: 0; padding: 0; list-style: none }
 .lane li { display: grid; grid-template-columns: var(--labels) 1fr; align-items: center; min-height: var(--line); margin: 0 }

@@ -8,7 +8,7 @@ import ./time_scale { TimeScale }
 import ./wording
 
 // An errand's dates show their year unless it's that of `near`, which the reader has to know.
-pub view Timeline(planned: List<PlannedCopy>, near: Date) {
+pub view Timeline(planned: List<PlannedCopy>, near: Date, is_for_clerk: Bool = false) {
   scale = TimeScale.covering(copies.errands_of(planned)) else return
 
   <figure class="timeline" aria-label="Which copy goes where">
@@ -18,7 +18,13 @@ pub view Timeline(planned: List<PlannedCopy>, near: Date) {
       }
     </div>
     for i, planned_copy in planned key i {
-      <CopyLane number={i + 1} planned={planned_copy} scale={scale} near={near}/>
+      <CopyLane
+        number={i + 1}
+        planned={planned_copy}
+        scale={scale}
+        near={near}
+        is_for_clerk={is_for_clerk}
+      />
     }
     <figcaption>
       <span><i class="bar"></i>"Out, and coming back"</span>
@@ -31,12 +37,27 @@ pub view Timeline(planned: List<PlannedCopy>, near: Date) {
   </figure>
 }
 
-view CopyLane(number: Int, planned: PlannedCopy, scale: TimeScale, near: Date) {
+view CopyLane(number: Int, planned: PlannedCopy, scale: TimeScale, near: Date, is_for_clerk: Bool) {
   <div class="lane tint-{planned.kind.hue}" id="copy-{number}">
-    <h3><Icon name={icons.file_badge}/>"Copy {number} " <KindTag kind={planned.kind}/></h3>
+    <header>
+      <h3><Icon name={icons.file_badge}/>"Copy {number} " <KindTag kind={planned.kind}/></h3>
+      if planned.existing is some(existing) {
+        <span class="badge success already">
+          if is_for_clerk { "Already theirs, not to be made" } else { "Already yours" }
+        </span>
+        <span class="muted origin">{wording.origin(existing.id)}</span>
+      }
+    </header>
     <ol>
       for i, errand in planned.errands {
-        back_on = if i > 0 { some(planned.errands[i - 1].last_day()) } else { none }
+        // An earlier order's errand isn't drawn, so it only matters if it's on the same day.
+        back_on = if i > 0 {
+          some(planned.errands[i - 1].last_day())
+        } else if planned.existing?.back_on == errand.date {
+          some(errand.date)
+        } else {
+          none
+        }
         <Leg errand={errand} back_on={back_on} scale={scale} near={near}/>
       }
     </ol>

@@ -3,7 +3,8 @@ import locale
 import time { Date }
 import ../../share/bill
 import ../../share/certificates { Dollars, Handling }
-import ../../share/copies { Errand }
+import ../../share/copies { CopyId, Errand }
+import ../../share/order_number
 import ../../src/choices { Problem }
 import ../../src/order { Status }
 
@@ -18,6 +19,7 @@ pub fn handling(how: Handling) -> Text {
 }
 
 pub fn copies(count: Int) -> Text { count.with_noun("copy", "copies") }
+pub fn new_copies(count: Int) -> Text { count.with_noun("new copy", "new copies") }
 pub fn errands(count: Int) -> Text { count.with_noun("errand", "errands") }
 
 pub table problem(why: Problem) -> Str {
@@ -38,6 +40,15 @@ pub fn trip(errand: Errand, near: Date) -> Text {
     :kept => "{out}, kept"
     :returned(0) => "{out}, back the same day"
     :returned(_) => "{out}, back {short_date(errand.last_day(), near)}"
+  }
+}
+
+// The number is the one on that order's timeline.
+pub fn origin(id: CopyId) -> Text {
+  match id {
+    :made(order_id, position) =>
+      "From order {order_number.reference(order_id)}, copy {position + 1}"
+    :added(_) => "From elsewhere"
   }
 }
 
