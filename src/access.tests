@@ -12,7 +12,7 @@ import ./kinds
 import ./main { play }
 import ./order { Progress }
 import ./orders { order_for, submission }
-import ./own_copies { add_copy }
+import ./own_copies { add_copy, late_call }
 import ./people { invited }
 import ./reset
 import ./typical_list
@@ -93,7 +93,7 @@ test "not even a clerk can tell that Ann has a copy that her order doesn't use" 
     _ = order_for(ann, "Ann", office.visa, 9)
     id = CopyId.added(added.text_at("added"))
     for (outsider, spare) in [(copy office.clerk, "cy"), (bo, "di")] {
-      _ = outsider.post_call(Server.own_copies.set_late(id, march(90)))
+      _ = outsider.post_call(late_call(outsider, id, 90))
       _ = outsider.post_call(Server.own_copies.remove(id))
       try_the_rest(outsider, office.bank)
       reset_a_password(outsider, spare)
@@ -146,7 +146,7 @@ fn try_the_rest(outsider: TestClient, use_id: Str) {
 
 // Leaves the user with one copy, which is free too late for any of their errands.
 fn date_and_remove_copies(user: TestClient) {
-  user.send(Server.own_copies.set_late(add_copy(user), march(90)))
+  _ = user.send(late_call(user, add_copy(user), 90))
   user.send(Server.own_copies.remove(add_copy(user)))
 }
 

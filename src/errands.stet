@@ -5,7 +5,7 @@ import time { Date }
 import server/backend { Now, ServerZone, Tx, User }
 import server/private_rows { Private }
 import ../share/certificates { Handling, Kind, Use }
-import ../share/copies { Errand, OwnCopy, PlannedCopy }
+import ../share/copies { CopyId, Errand, OwnCopy, PlannedCopy }
 import ../share/planner
 import ../share/savings
 import ./access
@@ -28,10 +28,12 @@ pub data ErrandRow {
   problem: Problem? = none,
 }
 
-// `copies` is the plan for the rows that have no problem.
+// `owned` has the copies that the couple already has, and `late_until` the dates that they gave for
+// any that are late. `copies` is the plan for the rows that have no problem.
 pub data OrderForm {
   rows: List<ErrandRow>,
   owned: List<OwnCopy>,
+  late_until: Map<CopyId, Date>,
   copies: List<PlannedCopy>,
   today: Date,
   last_allowed: Date,
@@ -51,11 +53,19 @@ export query mine(user: User, db: State, now: Now, zone: ServerZone) -> OrderFor
       and (row.problem is none) == (choices.asked_for(form[i], db, result.today) is not none)
   }
 
-  form_for(db, access.own_choices(db, user), own_copies.list(db, user), office_day.today(zone, now))
+  (chosen, owned) = (access.own_choices(db, user), own_copies.list(db, user))
+  late_until = access.own_drawer(db, user).late_until
+  form_for(db, chosen, owned, late_until, office_day.today(zone, now))
 }
 
 // This reads only the clerk's list from `db`, which privacy.stet relies on.
-fn form_for(db: State, chosen: [Choice], owned: [OwnCopy], today: Date) -> OrderForm {
+fn form_for(
+  db: State,
+  chosen: [Choice],
+  owned: [OwnCopy],
+  late_until: Map<CopyId, Date>,
+  today: Date,
+) -> OrderForm {
   var rows = List<ErrandRow>(), errands = List<Errand>()
   for choice in chosen {
     var row = row_for(db, choice)
@@ -66,6 +76,7 @@ fn form_for(db: State, chosen: [Choice], owned: [OwnCopy], today: Date) -> Order
   OrderForm {
     rows,
     owned,
+    late_until,
     copies: planner.plan(errands, owned),
     today,
     last_allowed: choices.last_allowed(today),

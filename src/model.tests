@@ -14,7 +14,7 @@ import ./kinds
 import ./main { play }
 import ./order { Progress, Status }
 import ./orders { marriage_of, submission }
-import ./own_copies
+import ./own_copies { late_call }
 import ./uses { Office, open_office }
 
 type Couple = ann | bo
@@ -350,8 +350,8 @@ fn Scene.take_step(self, edit model: Model, step: Step) {
     }
     :set_late(couple, pick, day) => {
       id = model.picked_copy(pick)
-      reply =
-        @couples[Int(couple)].post_call(Server.own_copies.set_late(id, day.map(it => march(it))))
+      client = @couples[Int(couple)]
+      reply = client.post_call(late_call(client, id, day.map(it => Int(it))))
       expect reply.status() == model.reply_about(id, couple)
       if reply.status() == 200 { model.late_days[id] = day else 0 }
     }

@@ -1,6 +1,6 @@
 // The copies that a couple already has. The list is worked out from their orders each time, so an
 // order's bookings come and go with its status, and nothing has to release them.
-import calls
+import calls { Edit }
 import time { Date }
 import server/backend { Now, ServerZone, Tx, User }
 import server/private_rows { Private }
@@ -100,6 +100,8 @@ export mutation add(
   :added(id)
 }
 
+pub data Lateness { free_from: Date? }
+
 // Says that a copy won't be free until a date, or takes that back.
 export mutation set_late(
   user: User,
@@ -108,11 +110,12 @@ export mutation set_late(
   now: Now,
   zone: ServerZone,
   id: CopyId,
-  free_from: Date?,
-) {
+  change: Edit<Lateness>,
+) -> Lateness {
   check_listed(db, user, id)
   var said = access.own_drawer(db, user)
-  if free_from is some(date) {
+  late = change.over(Lateness { free_from: said.late_until.get(id) })
+  if late.free_from is some(date) {
     check_not_too_far(date, office_day.today(zone, now))
     said.late_until[id] = date
   } else {
@@ -120,6 +123,7 @@ export mutation set_late(
   }
 
   save(edit db, tx, said)
+  late
 }
 
 export mutation remove(user: User, edit db: State, edit tx: Tx, id: CopyId) {

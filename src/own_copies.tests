@@ -1,8 +1,8 @@
 // Planning with the copies that a couple already has. A scene starts on March 1, 2027, which is day
 // 1, so April 20 is day 51.
-import calls { Edit, Seen }
+import calls { ExportCall, Seen }
 import tasks
-import test_tabs { css }
+import test_tabs { BrowserTab, css }
 import extra/data_table { Query }
 import server/scenarios { TestClient, becomes_true, kill, start, wait }
 import ../share/certificates { KindDetails, Use }
@@ -11,7 +11,7 @@ import ../share/planner { march }
 import ./account { joined, signed_in }
 import ./desk { mark_as, progress_of, turn_down_as }
 import ./errands { tick, tip_for }
-import ./main { old_data, play, play_on }
+import ./main { old_data, play, play_in_zone, play_on }
 import ./order { Status, fill_in }
 import ./orders { marriage_of, order_for, submission }
 import ./typical_list { open_typical_office, use_named }
@@ -52,6 +52,12 @@ pub fn ready_order(clerk: TestClient, couple: TestClient, name: Str, day: Int) -
 // Adds a copy of the first kind, which is Standard.
 pub fn add_copy(couple: TestClient, free_day: Int = 1) -> CopyId {
   couple.send(Server.own_copies.add(couple.send(Server.kinds.list())[0].id, march(free_day)))
+}
+
+// The call that a couple's page would make to date a copy, or to clear its date.
+pub fn late_call(couple: TestClient, id: CopyId, day: Int?) -> ExportCall<Lateness> {
+  was = Lateness { free_from: couple.send(Server.errands.mine()).late_until.get(id) }
+  Server.own_copies.set_late(id, Edit.of(was, Lateness { free_from: day.map(it => march(it)) }))
 }
 
 // Gives the couple a copy, and a form that needs it and one more.
@@ -200,7 +206,7 @@ test "a copy that a standing order keeps isn't listed" {
     expect summary.lines.map(it => "{it.count} {it.kind.name}") == ["1 Extended"]
     expect summary.total == 35 and summary.first_needed == march(12)
     expect listed_for(ann).is_empty()
-    expect ann.send(Server.own_copies.set_late(kept, march(90))) fails e and e.kind is :not_found
+    expect ann.send(late_call(ann, kept, 90)) fails e and e.kind is :not_found
 
     mark_as(clerk, id, :ready)
     mark_as(clerk, id, :collected)
@@ -215,7 +221,7 @@ test "a copy can be late, but never early, and once it's removed it stays so" {
     order_id = ready_order(clerk, ann, "Passport", 8)
     (id, placed) = (CopyId.made(order_id, 0), ann.send(Server.orders.one(order_id)))
     for (day, free) in [(some(62), "05-01"), (32, "04-20"), (731, "02-28"), (none, "04-20")] {
-      ann.send(Server.own_copies.set_late(id, day.map(it => march(it))))
+      _ = ann.send(late_call(ann, id, day))
       expect listed_for(ann) == ["Standard from {if day == 731 { 2029 } else { 2027 }}-{free}"]
     }
 
@@ -236,7 +242,7 @@ test "the list holds 20 added copies, each of a kind on offer and free within 73
     made = CopyId.made(ready_order(clerk, ann, "Passport", 8), 0)
     too_far = "Choose a date in the next two years."
     expect add_copy(ann, 732) fails e and e.message == too_far
-    expect ann.send(Server.own_copies.set_late(made, march(732))) fails e and e.message == too_far
+    expect ann.send(late_call(ann, made, 732)) fails e and e.message == too_far
     expect ann.send(Server.own_copies.add("gone", march(1))) fails e
       and e.message == "That kind is no longer on offer. Choose another."
 
@@ -263,8 +269,8 @@ test "to another couple or a clerk, a couple's copy is like one that doesn't exi
       missing = other.post_call(Server.own_copies.remove(:added("none")))
       for id in ids {
         for reply in [
-          other.post_call(Server.own_copies.set_late(id, march(90))),
-          other.post_call(Server.own_copies.set_late(id, march(900))),
+          other.post_call(late_call(other, id, 90)),
+          other.post_call(late_call(other, id, 900)),
           other.post_call(Server.own_copies.remove(id)),
         ] {
           expect reply.status() == missing.status() == 404 and reply.body == missing.body
@@ -295,6 +301,17 @@ test "if one partner removes a copy as the other submits, the order is as shown 
       expect totals.is_empty() and replies[0].contains("Please look again.")
       expect plan_of(ann) == ["new: Social Security card", "new: House deed or mortgage"]
     }
+  })
+}
+
+test "a date that arrives late doesn't undo the one that a partner has given" {
+  play(() => {
+    (_, ann) = (open_office(), joined("ann"))
+    id = add_copy(ann)
+    stale = late_call(ann, id, 10)
+    _ = ann.send(late_call(ann, id, 20))
+    expect ann.send(stale) fails e and e.code == "changed_elsewhere"
+    expect listed_for(ann) == ["Standard from 2027-03-20"]
   })
 }
 
@@ -421,5 +438,87 @@ test "if a partner removes a copy during the review, the couple looks again" wit
     tab.click("Submit the order")
     expect tab.has_text(css("body"), "changed") and ann.send(Server.orders.mine()).is_empty()
     expect becomes_true(5s, () => tab.texts(css(".total")) == ["2 copies for 2 errands $30.00"])
+  })
+}
+
+fn rows_on(tab: BrowserTab) -> List<Text> { tab.texts(css(".own-copies .titled > *")) }
+
+test "a couple adds copies, which are free today unless they say otherwise" with test_tabs {
+  play_in_zone("HST10", () => {
+    (_, ann) = (open_typical_office(), joined("ann"))
+    put_on(ann, "Bank account", 0)
+    tab = ann.open_tab("/plan")
+    expect tab.is_visible("Copies you already have") and rows_on(tab).is_empty()
+    tab.click("Add a copy from elsewhere")
+    expect tab.value("Free from") == "2027-02-28"
+    tab.type("Its kind", "Standard")
+    tab.click("Save")
+    tab.click("Add a copy from elsewhere")
+    tab.type("Its kind", "Apostille")
+    tab.type("Free from", "2028-01-05")
+    tab.click("Save")
+    expect rows_on(tab) == [
+      "Standard", "From elsewhere", "Free today",
+      "Apostille", "From elsewhere", "Free from Jan 5, 2028",
+    ]
+
+    expect tab.texts(css(".lane h3, .already")) == ["Copy 1 Standard", "Already yours"]
+    tab.resize(390, 800)
+    expect tab.texts(css(".running-total")) == ["See your 1 copy · $0.00"]
+
+    for _ in 0..18 { _ = add_copy(ann) }
+    tab.click("Add a copy from elsewhere")
+    tab.type("Its kind", "Standard")
+    tab.click("Save")
+    expect tab.is_visible("Your list can hold up to 20 copies from elsewhere.")
+  })
+}
+
+fn say_late(tab: BrowserTab, date: Str) {
+  tab.click("It's late: Standard copy 1")
+  tab.type("Not free until", date)
+  tab.click("Save")
+}
+
+test "a couple says that a copy is late and then lost, and its order's page stays as it was"
+    with test_tabs {
+  play(() => {
+    (clerk, ann) = (open_typical_office(), joined("ann"))
+    id = ready_order(clerk, ann, "Passport", 8)
+    put_on(ann, "Bank account", 56)
+    (tab, order_tab) = (ann.open_tab("/plan"), ann.open_tab("/orders/{id}"))
+    as_ordered = order_tab.screen()
+    expect rows_on(tab)
+      == ["Standard", "From order {order_number.reference(id)}, copy 1", "Free from Apr 20"]
+
+    say_late(tab, "2027-05-01")
+    expect tab.texts(css(".free")) == ["Free from May 1, as you said"]
+    expect tab.texts(css(".total")) == ["1 copy for 1 errand $15.00"]
+    tab.click("Move Bank account to May 1")
+    expect tab.texts(css(".total")) == ["0 new copies for 1 errand $0.00"]
+    order_tab.reload()
+    expect order_tab.screen() == as_ordered
+
+    say_late(tab, "2027-04-01")
+    expect tab.texts(css(".free")) == ["Free from Apr 20, though you said Apr 1"]
+    tab.click("It's late: Standard copy 1")
+    expect tab.value("Not free until") == "2027-04-01"
+    tab.click("Clear the date")
+    expect tab.texts(css(".free")) == ["Free from Apr 20"]
+
+    tab.click("Remove Standard copy 1")
+    tab.click("Remove")
+    expect rows_on(tab).is_empty() and tab.texts(css(".total")) == ["1 copy for 1 errand $15.00"]
+    order_tab.reload()
+    expect order_tab.screen() == as_ordered
+  })
+}
+
+test "only a clerk is warned that their account's copies may be another couple's" with test_tabs {
+  play(() => {
+    (clerk, is_clerk) = (open_typical_office(), each(true, false))
+    user = if is_clerk { copy clerk } else { joined("ann") }
+    _ = ready_order(clerk, user, "Passport", 8)
+    expect user.open_tab("/plan").has_text(css("main"), "another couple") == is_clerk
   })
 }

@@ -1,5 +1,6 @@
 .planner { display: grid; gap: 2rem 2.5rem; align-items: start; grid-template-columns: minmax(0, 1fr) }
 .planner > section { margin: 0; scroll-margin-top: 4.5rem }
+.in-hand { margin-top: 1.5rem }
 .placeholder { border: 1px dashed var(--border); border-radius: var(--radius) }
 
 /* On a narrow screen the copies are far below, so their total follows the couple down the checklist. */

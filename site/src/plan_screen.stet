@@ -6,6 +6,7 @@ import ../../share/bill
 import ../../share/certificates { Kind }
 import ../../share/copies { PlannedCopy }
 import ../../share/savings
+import ../../src/account
 import ../../src/errands { OrderForm }
 import ../../src/kinds
 import ../../src/uses
@@ -13,6 +14,7 @@ import ./checklist { Checklist }
 import ./layout { KindTag, Shell }
 import ./nothing_to_order { NothingToOrder, is_covered }
 import ./order_lines { OrderLines }
+import ./own_copy_list { OwnCopyList }
 import ./own_errand { OwnErrandButton }
 import ./saving_tips { SavingTips }
 import ./timeline { Timeline }
@@ -22,13 +24,14 @@ view PlanScreen() at "/plan" in Shell {
   live offered = await Server.kinds.list()
   live listed = await Server.uses.list()
   live sheet = await Server.errands.mine()
+  live is_clerk = await Server.account.is_clerk()
   live tips = savings.find(copies.errands_of(@sheet.copies), @sheet.owned, @sheet.last_allowed)
 
   <title>"Plan your copies"</title>
   <header>
     <hgroup>
       <h1>"How many certificates do you need?"</h1>
-      <p>
+      <p class="screen-only">
         "Tick your errands and date them. A copy that comes back can go out again, so you may need fewer than you think."
       </p>
     </hgroup>
@@ -43,6 +46,9 @@ view PlanScreen() at "/plan" in Shell {
         }
       </div>
       if not @offered.is_empty() { <OwnErrandButton offered={@offered}/> }
+      <div class="stack in-hand">
+        <OwnCopyList sheet={@sheet} offered={@offered} is_clerk={@is_clerk}/>
+      </div>
     </section>
     <section class="stack answer" id="copies">
       <h2>"Your copies"</h2>

@@ -52,6 +52,19 @@ pub fn origin(id: CopyId) -> Text {
   }
 }
 
+// `late_until` is the date that the couple gave, if any.
+pub fn free(from: Date, late_until: Date?, today: Date) -> Text {
+  if from <= today { return "Free today" }
+
+  when = "Free from {short_date(from, today)}"
+  given = late_until else return when
+  if given < from {
+    "{when}, though you said {short_date(given, today)}"
+  } else {
+    "{when}, as you said"
+  }
+}
+
 pub fn lines(ordered: [bill.Line]) -> Text {
   ordered.map(line => "{line.count} {line.kind.name}").join(", ")
 }
