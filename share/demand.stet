@@ -4,7 +4,7 @@
 // A `time` counts half days. The errands that hand a copy straight back are done one after another
 // in the first half of their day, and any other takes its copy in the second half.
 import ./certificates { Kind }
-import ./copies { Errand, OwnCopy, PlannedCopy }
+import ./copies { CopyId, Errand, OwnCopy, PlannedCopy }
 
 spec fn first_half(errand: Errand) -> Int { 2 * errand.date.day_number() }
 spec fn second_half(errand: Errand) -> Int { first_half(errand) + 1 }
@@ -123,4 +123,22 @@ pub proof fn reusing(before: [PlannedCopy], after: [PlannedCopy], at: Int, erran
   last = before.size - 1
   if at < last { reusing(before[..last], after[..last], at, errand) }
   prove served(before) == served(before[..last]) + before[last].errands
+}
+
+pub proof fn at_hand_adds_up(
+  used: [OwnCopy],
+  unused: [OwnCopy],
+  owned: [OwnCopy],
+  kind: Kind,
+  time: Int,
+) {
+  require is_permutation(used + unused, owned)
+  claim at_hand(owned, kind, time) == at_hand(used, kind, time) + at_hand(unused, kind, time)
+}
+
+pub proof fn reused_counts(planned: [PlannedCopy], id: CopyId) {
+  claim reused(planned).count(it => it.existing.id == id)
+    == planned.count(it => it.existing?.id == id)
+
+  if planned.size > 0 { reused_counts(planned[..planned.size - 1], id) }
 }

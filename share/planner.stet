@@ -1,8 +1,9 @@
 // Works out the fewest new copies that will do for some errands, given those that a couple has.
 import ./certificates { Kind }
-import ./copies { Errand, OwnCopy, PlannedCopy }
+import ./copies { CopyId, Errand, OwnCopy, PlannedCopy }
 import ./demand {
-  at_hand, demand, none_is_spare, reused, reusing, served, supply, supply_by, supply_meets_demand,
+  at_hand, at_hand_adds_up, demand, none_is_spare, reused, reused_counts, reusing, served, supply,
+  supply_by, supply_meets_demand,
 }
 
 // Takes the errands as they start, and gives each a copy of its kind that's home by then, or else a
@@ -48,6 +49,7 @@ fn assign(
 
   // allow(slow-guard): A copy has only a few errands.
   if planned.find_where(it => is_free_for(it, errand)) is some(at) {
+    prove planned[at].errands[0].is_back_for(errand.date)
     planned[at].errands.push(errand)
     proof reusing(old planned, planned, at, errand)
   } else if unused.find_where(it => is_at_hand_for(it, errand)) is some(at) {
@@ -55,7 +57,7 @@ fn assign(
     planned.push(PlannedCopy { kind: errand.kind, errands: [errand], existing })
   } else {
     planned.push(PlannedCopy { kind: errand.kind, errands: [errand] })
-    proof none_is_spare(old planned, errand.kind, start(errand))
+    proof adding(old planned, planned, unused, owned, errand)
   }
 }
 
@@ -91,6 +93,20 @@ pub spec fn is_plan_for(planned: [PlannedCopy], errands: [Errand], owned: [OwnCo
     and any unused: List<OwnCopy> { is_permutation(reused(planned) + unused, owned) }
 }
 
+// A copy is in a plan no more often than it's in the couple's list.
+pub proof fn uses_no_more(planned: [PlannedCopy], errands: [Errand], owned: [OwnCopy], id: CopyId) {
+  require is_plan_for(planned, errands, owned)
+  claim planned.count(it => it.existing?.id == id) <= owned.count(it => it.existing.id == id)
+
+  reused_counts(planned, id)
+  prove every unused: List<OwnCopy> {
+    if is_permutation(reused(planned) + unused, owned) {
+      (reused(planned) + unused).count(it => it.existing.id == id)
+        == owned.count(it => it.existing.id == id)
+    }
+  }
+}
+
 // No other plan has fewer new copies of any kind, or needs the first of them later.
 pub spec fn is_best_plan(planned: [PlannedCopy], errands: [Errand], owned: [OwnCopy]) -> Bool {
   is_plan_for(planned, errands, owned) and every other: List<PlannedCopy> {
@@ -108,6 +124,29 @@ spec fn is_new_by(rival: PlannedCopy, planned: PlannedCopy) -> Bool {
   rival.is_new() and rival.kind == planned.kind and rival.errands[0].date <= planned.errands[0].date
 }
 
+// If no copy is free for an errand, the new one that it gets is needed just then.
+proof fn adding(
+  before: [PlannedCopy],
+  after: [PlannedCopy],
+  unused: [OwnCopy],
+  owned: [OwnCopy],
+  errand: Errand,
+) {
+  require identical(after, before + [PlannedCopy { kind: errand.kind, errands: [errand] }])
+  require every it in served(before) { start(it) <= start(errand) }
+  require not before.any(it => is_free_for(it, errand))
+  require not unused.any(it => is_at_hand_for(it, errand))
+  require is_permutation(reused(before) + unused, owned)
+  require has_none_spare(before, owned), has_none_early(before, owned)
+  claim has_none_spare(after, owned) and has_none_early(after, owned)
+
+  (kind, time) = (errand.kind, start(errand))
+  none_is_spare(before, kind, time)
+  at_hand_adds_up(reused(before), unused, owned, kind, time)
+  prove at_hand(unused, kind, time) == 0
+  prove supply(after, kind) + at_hand(owned, kind, time) <= demand(served(after), kind, time)
+}
+
 // At any time, a plan needs new copies for all of the demand that the couple's own can't meet.
 proof fn needs_the_rest(
   planned: [PlannedCopy],
@@ -120,6 +159,13 @@ proof fn needs_the_rest(
   claim demand(errands, kind, time) <= supply_by(planned, kind, time) + at_hand(owned, kind, time)
 
   supply_meets_demand(planned, kind, time)
+  prove every unused: List<OwnCopy> {
+    if is_permutation(reused(planned) + unused, owned) {
+      at_hand(reused(planned), kind, time) <= at_hand(owned, kind, time)
+    }
+  } by {
+    at_hand_adds_up(reused(planned), unused, owned, kind, time)
+  }
 }
 
 proof fn none_spare_is_best(planned: [PlannedCopy], errands: [Errand], owned: [OwnCopy]) {

@@ -13,6 +13,7 @@ import ./choices { Choice, Problem, Reason, Whose, max_choices }
 import ./kinds
 import ./office_day
 import ./own_copies
+import ./own_copy_rules { is_list_of, uses_only_free_copies }
 import ./state { State }
 
 pub data Need { kind: Kind, handling: Handling }
@@ -43,6 +44,8 @@ export query mine(user: User, db: State, now: Now, zone: ServerZone) -> OrderFor
   spec form = state.form_of(db, user.id)
   claim succeeds and result.today == office_day.today(zone, now)
   spec asked = choices.all_asked_for(form, db, office_day.today(zone, now))
+  claim succeeds and is_list_of(result.owned, db, user.id)
+  claim succeeds and uses_only_free_copies(result.copies, db, user.id)
   claim succeeds and planner.is_best_plan(result.copies, asked, result.owned)
   claim succeeds and result.copies == planner.plan(asked, result.owned)
 
@@ -55,7 +58,9 @@ export query mine(user: User, db: State, now: Now, zone: ServerZone) -> OrderFor
 
   (chosen, owned) = (access.own_choices(db, user), own_copies.list(db, user))
   late_until = access.own_drawer(db, user).late_until
-  form_for(db, chosen, owned, late_until, office_day.today(zone, now))
+  sheet = form_for(db, chosen, owned, late_until, office_day.today(zone, now))
+  proof own_copy_rules.plans_with_free_copies(sheet.copies, asked, owned, db, user.id)
+  sheet
 }
 
 // This reads only the clerk's list from `db`, which privacy.stet relies on.
@@ -66,6 +71,10 @@ fn form_for(
   late_until: Map<CopyId, Date>,
   today: Date,
 ) -> OrderForm {
+  spec asked = choices.all_asked_for(chosen, db, today)
+  claim result.owned == owned and planner.is_plan_for(result.copies, asked, owned)
+  claim result.copies == planner.plan(asked, owned)
+
   var rows = List<ErrandRow>(), errands = List<Errand>()
   for choice in chosen {
     var row = row_for(db, choice)

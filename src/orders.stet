@@ -15,6 +15,7 @@ import ./errands
 import ./office_day
 import ./order { Contents, Grounds, Marriage, Order, Progress, Status }
 import ./own_copies
+import ./own_copy_rules { is_best_for, uses_only_free_copies }
 import ./roles { Role }
 import ./state { State }
 
@@ -163,7 +164,8 @@ export mutation submit(
   claim if succeeds {
     state.order_at(db, result) is some(saved)
       and choices.are_errands_for(asked, form, old db)
-      and planner.is_best_plan(saved.contents.copies, asked, [])
+      and is_best_for(saved.contents.copies, asked, old db, user.id)
+      and uses_only_free_copies(saved.contents.copies, old db, user.id)
       and saved.contents.copies == seen.value
       and saved.contents.marriage == marriage
       and saved.contents.chosen == form
@@ -175,14 +177,17 @@ export mutation submit(
 
   claim if succeeds { state.form_of(db, tx.user_id).is_empty() }
 
-  // A complete form is accepted, along with the copies that `errands.mine` shows for it.
+  // A complete form is accepted, along with the copies that `errands.mine` shows for it, if any
+  // of those are new.
   spec has_room =
     user.role >= Role.clerk.rank() or (old db).orders.count_by(it => it.owner, user.id) < 50
   claim if has_room
       and not form.is_empty()
       and choices.can_plan_all(form, old db, today)
       and every errand in asked { marriage.wedding_date <= errand.date }
-      and planner.plan(asked, []) returns shown
+      and own_copies.list(old db, user) returns owned
+      and planner.plan(asked, owned) returns shown
+      and shown.any(it => it.is_new())
       and identical(seen, Seen.of(shown)) {
     succeeds
   }
@@ -194,7 +199,9 @@ export mutation submit(
 
   chosen = access.own_choices(db, user)
   wanted = all_errands(db, chosen, office_day.today(zone, now))
-  planned = planner.plan(wanted, own_copies.list(db, user))
+  in_hand = own_copies.list(db, user)
+  planned = planner.plan(wanted, in_hand)
+  proof own_copy_rules.plans_with_free_copies(planned, wanted, in_hand, db, user.id)
   seen.check_unchanged(
     planned,
     message: "Your copies or their fees have changed. Please look again.",

@@ -1,5 +1,5 @@
-// Proves that no query's reply depends on an order or a form that its caller may not see. Nothing
-// calls this code. Add a case below for each new query.
+// Proves that no query's reply depends on an order, a form or a copy that its caller may not see.
+// Nothing calls this code. Add a case below for each new query.
 import calls { CallError }
 import error
 import extra/data_table { Query, ServerPage }
@@ -9,6 +9,7 @@ import ../share/certificates { Kind }
 import ./account
 import ./choices { Choice }
 import ./desk { Workload }
+import ./drawer { Drawer }
 import ./errands { OrderForm }
 import ./kinds
 import ./order { Order, Status }
@@ -82,6 +83,7 @@ pub fn hides_others_orders(
 
   is_theirs = db.orders.get(id)?.owner == user.id or other?.owner == user.id
   if is_theirs or user.role >= Role.clerk.rank() { return proof_only(true) }
+  if question is :form { return proof_only(true) }  // The next function has this one.
 
   before = reply_to(question, user, db, now, zone)
   (ids_before, listed_before) =
@@ -94,6 +96,28 @@ pub fn hides_others_orders(
   prove identical(ids_before, ids_after) and every own in ids_after { own != id }
   prove identical(listed_before, listed_after)
   after = reply_to(question, user, db, now, zone)
+  proof_only(identical(before, after))
+}
+
+// The form's list of copies comes from orders, but not from anyone else's, even for a clerk.
+pub fn hides_others_orders_from_the_form(
+  edit db: State,
+  user: User,
+  now: Now,
+  zone: ServerZone,
+  id: Text,
+  other: Private<Order>?,
+) -> ProofOnly<Bool> fails nothing {
+  claim result
+
+  if db.orders.get(id)?.owner == user.id or other?.owner == user.id { return proof_only(true) }
+
+  (ids_before, before) = (orders.own_ids(db, user), reply_to(:form, user, db, now, zone))
+  if other is some(row) { db.orders.put(id, row) } else { db.orders.remove(id) }
+  (ids_after, after) = (orders.own_ids(db, user), reply_to(:form, user, db, now, zone))
+
+  proof same_members_sorted(ids_before, ids_after, (a, b) => a > b)
+  prove identical(ids_before, ids_after) and every own in ids_after { own != id }
   proof_only(identical(before, after))
 }
 
@@ -117,6 +141,26 @@ pub fn hides_others_forms(
   proof_only(identical(before, after))
 }
 
+// Nor does what anyone else has said about their copies.
+pub fn hides_others_drawers(
+  edit db: State,
+  user: User,
+  now: Now,
+  zone: ServerZone,
+  question: Question,
+  couple_id: Text,
+  other: Private<Drawer>?,
+) -> ProofOnly<Bool> fails nothing {
+  claim result
+
+  if couple_id == user.id { return proof_only(true) }
+
+  before = reply_to(question, user, db, now, zone)
+  if other is some(row) { db.drawers.put(couple_id, row) } else { db.drawers.remove(couple_id) }
+  after = reply_to(question, user, db, now, zone)
+  proof_only(identical(before, after))
+}
+
 // The desk doesn't depend on any form, not even the clerk's own.
 pub fn hides_forms_from_the_desk(
   edit db: State,
@@ -131,6 +175,24 @@ pub fn hides_forms_from_the_desk(
 
   before = desk_reply_to(question, clerk, db, now, zone)
   if other is some(row) { db.forms.put(couple_id, row) } else { db.forms.remove(couple_id) }
+  after = desk_reply_to(question, clerk, db, now, zone)
+  proof_only(identical(before, after))
+}
+
+// Nor on what anyone has said about their copies.
+pub fn hides_drawers_from_the_desk(
+  edit db: State,
+  clerk: Staff,
+  now: Now,
+  zone: ServerZone,
+  question: DeskQuestion,
+  couple_id: Text,
+  other: Private<Drawer>?,
+) -> ProofOnly<Bool> fails nothing {
+  claim result
+
+  before = desk_reply_to(question, clerk, db, now, zone)
+  if other is some(row) { db.drawers.put(couple_id, row) } else { db.drawers.remove(couple_id) }
   after = desk_reply_to(question, clerk, db, now, zone)
   proof_only(identical(before, after))
 }

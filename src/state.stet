@@ -7,10 +7,10 @@ import server/private_rows { Private }
 import server/saved_state
 import server/store
 import ../share/certificates { Kind, Name, Use }
-import ../share/planner
 import ./choices { Choice }
 import ./drawer { Drawer }
 import ./order { Contents, Order }
+import ./own_copy_rules { is_best_for, uses_only_free_copies }
 import ./roles { Role }
 
 // A form shows the message that follows each `where`.
@@ -128,7 +128,7 @@ pub State is saved_state.Stored {
     if not tx.skips_proof {
       proved require every id: Text {
         if before.orders.row(id) is none and order_at(after, id) is some(placed) {
-          any today: Date { is_planned_from(placed, before, today) }
+          any today: Date { is_planned_from(placed, before, tx.user_id, today) }
         }
       }
     }
@@ -205,11 +205,13 @@ fn is_made_ready_early(was: Private<Order>?, now: Private<Order>?, today: Date) 
 // For claims, which never run and so can't give anything away.
 pub spec fn order_at(db: State, id: Str) -> Order? { opened(try db.orders.row(id)) }
 
-// The order has the best copies for all that was on its form, by the list in `db`.
-pub spec fn is_planned_from(placed: Order, db: State, today: Date) -> Bool {
+// The order has the best copies for all that was on its form, by the clerk's list and the couple's
+// own in `db`.
+pub spec fn is_planned_from(placed: Order, db: State, user_id: Str, today: Date) -> Bool {
   Contents { copies, chosen, .. } = placed.contents
   choices.can_plan_all(chosen, db, today)
-    and planner.is_best_plan(copies, choices.all_asked_for(chosen, db, today), [])
+    and is_best_for(copies, choices.all_asked_for(chosen, db, today), db, user_id)
+    and uses_only_free_copies(copies, db, user_id)
 }
 
 pub spec fn form_of(db: State, user_id: Str) -> [Choice] {
