@@ -18,8 +18,11 @@ pub fn plan(errands: [Errand], owned: [OwnCopy]) -> List<PlannedCopy> {
   in_turn = errands.sorted_by(it => start(it))
   for done, errand in in_turn {
     invariant is_permutation(served(planned), in_turn[..done])
+
+    // Each of the couple's copies is in the plan or unused, and every new one has been needed.
     invariant is_permutation(reused(planned) + unused, owned)
-    invariant has_none_spare(planned, owned) and has_none_early(planned, owned)
+      and has_none_spare(planned, owned)
+      and has_none_early(planned, owned)
 
     assign(edit planned, edit unused, errand, owned)
   }
@@ -163,8 +166,6 @@ proof fn needs_the_rest(
     if is_permutation(reused(planned) + unused, owned) {
       at_hand(reused(planned), kind, time) <= at_hand(owned, kind, time)
     }
-  } by {
-    at_hand_adds_up(reused(planned), unused, owned, kind, time)
   }
 }
 

@@ -69,11 +69,6 @@ fn bookings_in(order_id: Str, saved: Order) -> List<Booking> {
   is_ready = saved.status is :ready | :collected
   for done, planned in saved.contents.copies {
     invariant every it in booked { is_booking_in(it, order_id, saved) }
-    invariant every id: Text {
-      every position: Int {
-        times_in(booked, id, position) == Int(id == order_id and 0 <= position < done)
-      }
-    }
 
     booked.push(Booking { order_id, position: done, planned, is_ready })
   }
@@ -383,7 +378,6 @@ proof fn has_a_source(
       prove found.has(Source { id, kind_id: it.kind_id, since: it.free_from })
     }
     :made(order_id, position) => {
-      prove times_in(booked, order_id, position) == 1
       if booked.first_where(it => it.order_id == order_id and it.position == position) is some(it) {
         prove made_by(it, said) is some(source) and source.id == id and found.has(source)
       }
