@@ -5,7 +5,7 @@ import ../share/certificates { KindDetails, Name, Note, Use }
 import ../share/planner { march }
 import ./account { joined }
 import ./desk { mark_as, progress_of, turn_down_as }
-import ./errands { tick }
+import ./errands { tick, tip_for }
 import ./main { play }
 import ./uses { open_office }
 import ./kinds
@@ -119,9 +119,14 @@ test "the largest real order is accepted" {
       ann.send(Server.errands.set_whose(row.id, "\u{1}".repeat(30)))
     }
 
+    // Copies that the couple already has make the plan longer, and a tip sends more than the plan.
+    owned = each(0, 20)
+    for _ in 0..owned { _ = ann.send(Server.own_copies.add(kind_id, march(1))) }
+    ann.send(tip_for(ann, ann.send(Server.errands.mine()).rows[0].id, 10))
+
     marriage = Marriage { first_spouse: name, second_spouse: name, wedding_date: march(0), note }
     id = ann.send(submission(ann, marriage))
-    expect ann.send(Server.orders.one(id)).summary.total == 30_000
+    expect ann.send(Server.orders.one(id)).summary.total == if owned == 0 { 30_000 } else { 10_000 }
   })
 }
 

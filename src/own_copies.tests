@@ -147,10 +147,15 @@ test "a tip is refused if the copy that it waits for has gone, though the plan i
   })
 }
 
-test "an order from an earlier release puts its copy on the list, if it's ready" {
+test "an earlier release's order is as it was on the desk, and its copy is listed if it's ready" {
   play_on(old_data, () => {
     expect listed_for(signed_in("bo")) == ["Standard from 2027-05-04"]
     expect listed_for(signed_in("ann")).is_empty()
+    desk = [Status.waiting, :ready].flat_map(
+      it => signed_in("admin").send(Server.desk.list(it, Query {})).rows
+    )
+    expect desk.map(it => "{it.couple} {it.first_needed} {it.lines[0].count} {it.total}")
+      == ["Ann & Sam 2027-03-08 2 30.00", "Bo & Sam 2027-03-22 1 15.00"]
   })
 }
 
