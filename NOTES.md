@@ -53,7 +53,7 @@ Copies that a couple already has
 - The list has every copy made for their ready or collected orders, oldest first, and then those that they've added. It leaves out one that a standing order keeps, or whose kind has been removed. A kind that's renamed or repriced is still the same kind.
 - If an order goes back to waiting, its copies leave the list. They come back with their dates and bookings when it's ready again.
 - They can add up to 20 copies from elsewhere, each with a kind on offer and the date that it's free. That's today by default, may have passed, and is at most 730 days ahead.
-- They can say that a copy is late, until a date up to 730 days ahead, and change or clear that. A date that's too early is saved, but never makes a copy free before its errands allow, or before the date that it was added with.
+- They can say that a copy is late, until a date up to 730 days ahead, and change or clear that. A date that's too early is saved, but never makes a copy free before its errands allow, or before the date that it was added with. It's refused if a partner has changed that date meanwhile.
 - Removing a copy is for good, whatever then happens to its order.
 
 Orders

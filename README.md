@@ -1,6 +1,6 @@
 # How Many Marriage Certificates
 
-A marriage office's order form. A couple ticks their errands and dates them, and the app works out the fewest certificates, reusing those that get handed back. It draws which copy goes where, and points out a short delay that would save a copy. Clerks keep the list of kinds and uses, see orders by the first date needed, and mark them ready once the wedding day has come, or turn them down with a reason.
+A marriage office's order form. A couple ticks their errands and dates them, and the app works out the fewest certificates, reusing those that get handed back and any that they already have. It draws which copy goes where, and points out a short delay that would save a copy. Clerks keep the list of kinds and uses, see orders by the first date needed, and mark them ready once the wedding day has come, or turn them down with a reason.
 
 NOTES.md has the rules, and any question that's still open.
 
@@ -13,41 +13,48 @@ Open http://127.0.0.1:8081, sign in as that admin, go to **The list**, and press
 It needs Node 22.15 or later, and its tests need Chromium too. `stet prove` and `stet test --scripts` check it.
 
 ## What's proved
-For the planner and the bill, with any errands at all:
+For the planner and the bill, with any errands and any copies of the couple's own:
 - Every errand gets exactly one copy, of the errand's kind. A copy's errands are listed in an order in which they can be done. It only goes out again on the same day if it was handed straight back, and otherwise not until the day after it's back. It's never used after it has been kept.
-- No other plan that keeps those rules has fewer copies of any kind. The planner never panics.
-- The bill has one line for each kind that's planned, which counts its copies, and no other lines. The total is one fee for each copy, and the lines add up to it.
+- A copy that isn't new is one of the couple's, is in the plan once, and doesn't go out before it's free.
+- No other plan that keeps those rules has fewer new copies of any kind, or needs its first new copy of any kind later. The planner never panics.
+- The bill has one line for each kind that has new copies, which counts them, and no other lines. The total is one fee for each new copy, and the lines add up to it.
+
+For the copies that a couple already has:
+- Their list has each copy that was made for their ready or collected orders, and each that they've added, once and with its kind as that is now. It leaves out just those that they've removed, that a standing order keeps, or whose kind has gone. It has nothing else.
+- Each is free from the first day that it's back from all its errands in all their standing orders, and that isn't before a date saved for it. Saving what they add, date and remove is only tested.
 
 For the order form:
-- The plan that a couple is sent serves each errand on their form that can be planned, in the fewest copies. Each has the couple's date, and the kind and the days that the list has for it, or that the couple gave for an errand of their own.
+- The plan that a couple is sent serves each errand on their form that can be planned, in the fewest new copies for their list. Each has the couple's date, and the kind and the days that the list has for it, or that the couple gave for an errand of their own.
 - An errand can be planned if it's on offer, and dated from today to 730 days ahead. Any other is marked as having a problem.
-- A submitted order serves every errand on the form in that way, in the fewest copies. Those are the copies that the page said the couple had seen. The wedding is no later than any errand, and the form is emptied.
-- A form with at least one errand, no problems and such a wedding date is accepted along with the copies that were sent for it, unless it's from a couple who have placed 50 orders.
+- A submitted order serves every errand on the form in that way, in the fewest new copies. Those are the copies that the page said the couple had seen. The wedding is no later than any errand, and the form is emptied.
+- A form with at least one errand, no problems and such a wedding date is accepted along with the copies that were sent for it, unless none of those is new, or it's from a couple who have placed 50 orders.
 
 For a clerk's decisions:
 - Marking never makes a waiting order ready before its wedding day. From that day it's accepted, and so is each of the clerk's other steps on any day, if the order hasn't moved since they saw it.
 - Turning an order down is accepted just when it's waiting and hasn't moved since the clerk saw it. It saves their reason and the time.
 
 For every change that the server can make:
-- A new order is its sender's, and is waiting. It has the fewest copies for the errands that it records, by the list as it stood.
+- A new order is its sender's, and is waiting. It has the fewest new copies for the errands that it records, by the clerk's list and the couple's as they stood.
+- Any other copy in a new order is on its couple's list, and only goes out once it's back from all its errands in their other standing orders. So it isn't one that they keep. The same is proved of the plan on the form.
 - Only a clerk can add an order beyond the limit for one account.
 - A submitted order's contents and owner never change, and it's never removed.
 - Only a clerk marks an order, one step at a time. Only its couple withdraws it, while it's waiting, and it then stays withdrawn.
 - Only a clerk turns an order down, while it's waiting. Nothing about it changes after that, including its reason and date.
-- Only a clerk changes the list, and every use needs a kind that's on it. Only its couple changes an order form.
+- Only a clerk changes the list, and every use needs a kind that's on it. Only its couple changes an order form, or what they've said about their copies.
 
 For reading:
 - A couple's list has all of their orders and no others, and they can open just those.
-- Each order that's sent to a couple or the desk has the status, the bill, the wedding date and the first date needed of the saved order. One that's opened has its saved reason too, if it was turned down.
+- Each order that's sent to a couple or the desk has the status, the bill, the wedding date and the first date needed of the saved order. The bill and that date go by its new copies alone. One that's opened has its saved reason too, if it was turned down.
 - A clerk is never refused a page of the desk, or an order that exists.
 - Each page of the desk has only its tray's orders, by first date needed. With no search, the pages are cut from a list that misses none of the tray.
-- Another couple's orders make no difference to a couple's replies from the six queries that read the tables for them, refusals included. Nor does anyone else's form, and no form makes a difference to the desk's three queries. src/privacy.stet lists them.
-- Apart from the store's own rules and its index of statuses, two functions can look inside a saved order or form. One gives an order only to its couple or a clerk, and the other gives a form only to its couple.
+- Another couple's orders make no difference to a couple's replies from the six queries that read the tables for them, refusals included. Nor does anyone else's form, or what they've said about their copies, and nobody's makes a difference to the desk's three queries. A clerk's own form doesn't depend on anyone else's orders either. src/privacy.stet lists them.
+- Apart from the store's own rules and its index of statuses, three functions can look inside a private row. One gives an order only to its couple or a clerk. The others give a form, and what's been said about copies, only to their couple.
 
 ### Where the proofs stop
 - They take Stet's store and sign-in on trust, including who the caller is, that whoever joins has the lowest rank, that only clerks reach the desk, and that a later order gets a later id. Ties on the desk go by that id.
 - They're about what a query or a mutation returns, and not what the page draws from it. Apart from the planner's, they say nothing of a call that panics, or of how long one takes.
 - They take the office's date for today as it's given, and the wording of an errand's name too.
+- They're about copies as they stood when an order was placed. A copy that it books may later be lost or late, or never be made, as NOTES.md says. They also take a couple to be one account.
 - The proof of privacy leaves out replies to mutations, the list of people, mail, and any query that's added without a case in src/privacy.stet.
 - The rules about changes don't cover rows that another release saved. So an older order may have more copies than it would get today, or be ready before its wedding.
 
@@ -55,24 +62,26 @@ For reading:
 - No two kinds share a name, and nor do two uses. Only a clerk sets someone else's name. A change that would break either is refused, but neither is proved.
 - Whatever the route, no waiting order becomes ready on a day that's before its wedding in every time zone. The store's rules aren't told the office's zone, so the exact day is only proved of marking, which is the one route that makes an order ready.
 - An order has a reason just when it's turned down, and that's up to 300 characters and not blank.
-- Each copy is checked against the brief's three rules whenever it's made or read. The rules about changes are checked at each change too, apart from the one that a new order has the fewest copies.
+- Each copy is checked against the brief's three rules, and the free date that it records, whenever it's made or read. Each order is checked to have a new copy.
+- The rules about changes are checked at each change too, apart from those on a new order's fewest copies and its bookings.
 
 ## What's only tested
-- That no route, including the mutations, gives away another couple's orders, or a form even to a clerk. These tests call the routes with and without the secret, and compare. `stet test --thorough` notes that one of them can't load the typical list, since its office has a list already. The test after it does that.
-- That ticking, dating and removing errands, editing the list, withdrawing and starting over do what was asked, and are accepted when they should be, and that marking sets the status that was asked for. src/model.tests compares drawn steps with a plain model.
+- That no route, including the mutations, gives away another couple's orders, or a form or an unused copy even to a clerk. These tests call the routes with and without the secret, and compare. `stet test --thorough` notes that two of them can't load the typical list, since their office has a list already. The test after them does that.
+- That ticking, dating and removing errands, adding, dating and removing copies, editing the list, withdrawing and starting over do what was asked, and are accepted when they should be, and that marking sets the status that was asked for. src/model.tests compares drawn steps with a plain model.
+- The limits of 20 added copies and 730 days for a copy's date.
 - That the desk's pages join up, which is tried on drawn orders, and its search and figures.
 - That each refusal explains itself, who may give out roles, the tips that save a copy, the mail that says an order was turned down, and the mail that says it's ready, which is tried on drawn moves.
 - That the largest order fits in a request, and that a far larger request is refused.
-- Everything on the page, including where the timeline's bars fall, and which errand it says to do last.
+- Everything on the page, including where the timeline's bars fall, which errand it says to do last, what's printed, and that tips and fields aren't covered.
 - That orders from before copies could be shared within a day still open, with their copies and fees. test/old_data has two that the release of that time saved.
 - Stale screens, people acting at once, lost replies, crashes and dates that pass.
 
 ## Finding your way
 - share/ has the types and the planner. Start at copies.stet and planner.stet, whose proof is in demand.stet.
-- src/ is the server. state.stet has what's saved and its rules, access.stet says who may see what, and privacy.stet proves that the queries keep to it.
+- src/ is the server. state.stet has what's saved and its rules, access.stet says who may see what, and privacy.stet proves that the queries keep to it. own_copies.stet works out a couple's list of copies, and own_copy_rules.stet says what it has to be.
 - site/ is the page, which starts in site/src/app.stet.
 
-The page uses Stet's look, data table, dialogs, tabs, toasts and icons. The timeline is drawn by hand, since Stet has no part for one. An order's two or three priced lines are a plain list and not a data table, since a receipt has nothing to sort or filter.
+The page uses Stet's look, data table, dialogs, tabs, toasts and icons. The timeline is drawn by hand, since Stet has no part for one. An order's two or three priced lines are a plain list and not a data table, since a receipt has nothing to sort or filter. So are the copies that a couple already has, which are usually a few, in a column that's too narrow for a table.
 
 ## Putting it online
 Stet's pages are experimental.
@@ -85,4 +94,4 @@ For a hosting service, run `stet release --verify --target x86_64-linux-gnu` and
 - SMTP is the mail relay's HOST:PORT, and SMTP_LOGIN is user:password@HOST if it needs a login. MAIL_FROM is the sender's address, and SITE_URL is where a mail's links lead.
 - TZ is the office's time zone, such as America/New_York, which decides when a date has passed, and when a wedding day has come.
 
-Back up DATA before you upgrade from a release that couldn't turn orders down. That release may not start on what this one has saved.
+Back up DATA before you upgrade from a release that didn't plan with a couple's own copies. That release won't start on what this one has saved.
