@@ -1,9 +1,9 @@
 # Notes
 
 ## Open questions
-- **Should a clerk's own account have a list of copies?** We say yes, since a couple is one account. But a clerk who orders for several couples at the counter is then offered one couple's copy for the next, and has to remove it first. The form warns them. Saying no would make a clerk who marries add their copies by hand.
-- **What if a later order counts on a copy that's never made?** A ready order can go back to waiting, and then be withdrawn or turned down, after a second order has booked its copy. We allow that and leave the second order as it is, since nothing alters an order. Nobody is warned, so its couple has to order for that errand again. The same goes for a booked copy that's lost or late.
-- **Can the list go over 20 added copies?** We count those that are on it when one is added, so a copy that an order keeps makes room for another. If that order is then withdrawn or turned down, the copy comes back even to a full list.
+- **What if an order can no longer have a copy that the couple already had?** Withdrawing releases such a copy, and the ticket's reasons for refusing a restore don't cover it. The rules for copies outrank the ticket, so we also refuse if another standing order needs that copy at the same time or has kept it, if the two orders' errands would be fitted between each other, or if the couple has said that it's late for the errand. They can still put the errands back and order afresh.
+- **Should a copy that's gone stop a restore?** We say yes, if the couple has removed it or the order that was to make it no longer stands, since its errand would have no copy. But an order that had stood all along would be left as it is, so this is stricter. A copy whose order has only gone back to waiting doesn't stop one.
+- **May a restored order use a copy before another order does?** We say yes, if it's back in time for all of that order's errands, since things are then as if it had never been withdrawn. The other order's timeline isn't altered, so if it was placed meanwhile and takes the copy on the same day, it doesn't say to do that errand last.
 
 ## Rules that always hold
 Copies
@@ -11,6 +11,7 @@ Copies
 - No copy is used again after it has been kept.
 - Both of those hold across a couple's form and all their standing orders. An order stands unless it's withdrawn or turned down.
 - No copy that a couple already has is planned before it's free. It's free once it's back from all its errands in all standing orders, and no sooner than any date that they gave for it. It's never fitted between those errands.
+- A restored order books the couple's copies again, so it has to take its turn with each: wholly before or wholly after each other standing order's errands on it, and no sooner than any date that they gave for it. The copy mustn't have been removed, or come from an order that no longer stands.
 - Every errand gets exactly one copy, of the kind that it requires. No kind stands in for another.
 - No order has more new copies of a kind than its errands need, given the couple's own, in whatever order they were ticked. Among such plans, the first new copy is needed as late as possible. An order from before one of these rules keeps the copies and fees that it was submitted with.
 
@@ -22,8 +23,9 @@ Orders
 - An order is waiting, then ready, then collected. Only a clerk marks it, one step at a time, forward or back.
 - No waiting order becomes ready while the office's today is before its wedding date. No other step waits for the wedding.
 - Only its couple withdraws an order, and only while it's waiting.
+- Only its couple restores an order, and only one that they withdrew. It's then waiting, is exactly the one that was submitted, and is on the desk once.
 - Only a clerk turns an order down, only while it's waiting, and with a reason. It then stays so, and its reason and date never change.
-- A couple's account places at most 50 orders, counting those that were withdrawn or turned down. A clerk's has no limit.
+- A couple's account places at most 50 orders, counting those that were withdrawn or turned down. Restoring one isn't placing one. A clerk's account has no limit.
 
 Who sees and does what
 - A visitor can only sign in or join. Anyone may join, and whoever does is a couple.
@@ -41,7 +43,7 @@ The order form
 - On the form and its review, an errand's date shows its year unless that's this year.
 - A form holds up to 30 errands. A use can be on it more than once, and unticking it removes them all.
 - A couple can add an errand of their own, with any kind that's on offer.
-- The timeline lists a copy's errands in an order in which they can be done. If one keeps or holds the copy, and shares its day with others on that copy, even in an earlier order, it's marked to be done last that day.
+- The timeline lists a copy's errands in an order in which they can be done. If one keeps or holds the copy, and shares its day with others on that copy, even in an order that stood when it was planned, it's marked to be done last that day.
 - The timeline marks the couple's own copies "Already yours", says where each came from, and leaves out those that aren't used. The bill says how many are used.
 - An errand goes on a copy that's in the plan already if it can, and otherwise on the first of theirs that's free.
 - A tip offers the shortest delay that saves a new copy, which may mean waiting for one of theirs. It only ever moves one errand, and only to a later date. It's refused if the plan, or a copy of theirs that it could wait for, has changed since it was shown.
@@ -51,8 +53,10 @@ The order form
 
 Copies that a couple already has
 - The list has every copy made for their ready or collected orders, oldest first, and then those that they've added. It leaves out one that a standing order keeps, or whose kind has been removed. A kind that's renamed or repriced is still the same kind.
+- A clerk's account has a list too. The form warns them that a copy on it may be another couple's.
 - If an order goes back to waiting, its copies leave the list. They come back with their dates and bookings when it's ready again.
-- They can add up to 20 copies from elsewhere, each with a kind on offer and the date that it's free. That's today by default, may have passed, and is at most 730 days ahead.
+- An order isn't altered, and nobody is warned, if a copy that it has booked is then lost, late or never made.
+- They can add up to 20 copies from elsewhere, each with a kind on offer and the date that it's free. That's today by default, may have passed, and is at most 730 days ahead. A copy that an order keeps doesn't count, and comes back even to a full list if that order stops standing.
 - They can say that a copy is late, until a date up to 730 days ahead, and change or clear that. A date that's too early is saved, but never makes a copy free before its errands allow, or before the date that it was added with. It's refused if a partner has changed that date meanwhile.
 - Removing a copy is for good, whatever then happens to its order.
 
@@ -62,6 +66,10 @@ Orders
 - An order's number is six characters, and two orders may share one.
 - To change a waiting order, its couple withdraws it and puts its errands back on the form. They can do the same with the errands of one that was turned down.
 - Putting errands back only skips those that are still on the form from putting them back before. One that has been ticked afresh is then there twice.
+- A restored order keeps its number, plan, fees, date of submission and place on the desk, whatever has happened to the clerk's list. Restoring sends no mail, and the order can be withdrawn again.
+- Restoring takes the errands that were put back from that order off the form, even if they've been changed. The rest stay, including one that has been ticked afresh.
+- Restoring is refused, with the reason, if any of the order's errands is dated before the office's today, or has been put back and is in another standing order. If the order has moved since the couple saw it, even if it has moved back or a partner has just restored it, they're asked to look again. A refusal changes nothing.
+- Anyone else who tries to restore an order, even a clerk, is told the same as if there were none.
 - Until its wedding day, a waiting order shows the clerks the wedding date in place of "Mark ready", and tells its couple that their copies can't be made before then. Its badge says "Waiting for the wedding". It keeps its place on the desk, and counts in the figures.
 - A clerk turns an order down from its page, before the wedding or after. The reason is up to 300 characters, and can't be blank. It's refused if the order has moved since the clerk saw it, even if it has moved back.
 - An order that's turned down has a tray of its own, and isn't in the figures for waiting orders. Its couple and the clerks see the reason and the date. The couple gets one email, at once, which links to the order and leaves out the reason.
