@@ -52,6 +52,12 @@ pub fn own_order(db: State, user: User, id: Str) -> Order {
   found
 }
 
+// Like `own_order`, but a clerk too is told the same as if there were none.
+pub fn order_to_restore(db: State, user: User, id: Str) -> Order {
+  if db.orders.get(id)?.owner != user.id { fail no_such_order() }
+  order(db, user, id)
+}
+
 // Clerks have no limit, since one may order for every couple who comes to the counter.
 pub fn may_order(db: State, user: User) -> Bool {
   user.role >= Role.clerk.rank() or db.orders.count_by(it => it.owner, user.id) < max_per_couple

@@ -64,6 +64,7 @@ test "another couple can't tell that Ann has ordered" with scenarios {
     seen = Seen.of(Progress { id: placed.text_at(""), status: :waiting, moves: 0 })
     for (outsider, spare) in [(bo, "cy"), (anonymous(), "di")] {
       _ = outsider.post_call(Server.orders.withdraw(seen))
+      _ = outsider.post_call(Server.orders.restore(seen))
       _ = outsider.post_call(Server.desk.mark(seen, :ready))
       _ = outsider.post_call(Server.desk.turn_down(seen, "Junk."))
       reset_a_password(outsider, spare)
@@ -132,6 +133,8 @@ fn reset_a_password(outsider: TestClient, spare: Str) {
 fn try_the_rest(outsider: TestClient, use_id: Str) {
   withdrawn = order_for(outsider, "Bo", use_id, 9)
   outsider.send(Server.orders.withdraw(Seen.of(progress_of(outsider, withdrawn))))
+  outsider.send(Server.orders.restore(Seen.of(progress_of(outsider, withdrawn))))
+  outsider.send(Server.orders.withdraw(Seen.of(progress_of(outsider, withdrawn))))
   outsider.send(Server.orders.plan_again(withdrawn))
   outsider.send(tip_for(outsider, tick(outsider, use_id, 9), 10))
   waiting = progress_of(outsider, order_for(outsider, "Bo", use_id, 9))
@@ -189,6 +192,8 @@ fn place_orders(couple: TestClient, name: Name, use_id: Str, clerk: TestClient) 
   turn_down_as(clerk, order_for(couple, name, use_id, 4), "We have no record of {name}.")
   withdrawn = order_for(couple, name, use_id, 5)
   _ = order_for(couple, name, use_id, 6)
+  couple.send(Server.orders.withdraw(Seen.of(progress_of(couple, withdrawn))))
+  couple.send(Server.orders.restore(Seen.of(progress_of(couple, withdrawn))))
   couple.send(Server.orders.withdraw(Seen.of(progress_of(couple, withdrawn))))
   couple.send(Server.orders.plan_again(withdrawn))
   couple.send(tip_for(couple, tick(couple, use_id, 5), 7))

@@ -27,6 +27,8 @@ pub data Contents {
 // When the office's work is first needed. The couple's own copies may go out before that.
 pub fn Contents.first_needed(self) -> Date { first_date(copies.new_only(@copies)) }
 
+pub fn Contents.has_errand(self, id: Str) -> Bool { @chosen.any(choice => choice.id == id) }
+
 pub fn first_date(planned: [PlannedCopy]) -> Date {
   claim is_first_date(result, planned)
 
@@ -53,6 +55,7 @@ pub table who_moves(from: Status, to: Status) -> Mover {
   :ready     | :waiting or :collected => :clerk
   :collected | :ready                 => :clerk
   :waiting   | :withdrawn             => :couple
+  :withdrawn | :waiting               => :couple
   _          | _                      => :nobody
 }
 

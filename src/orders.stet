@@ -1,4 +1,4 @@
-// Submitting an order, reading it afterward, and withdrawing it.
+// Submitting an order, reading it afterward, and withdrawing and restoring it.
 import calls { Seen }
 import fields
 import time { Date }
@@ -16,6 +16,7 @@ import ./office_day
 import ./order { Contents, Grounds, Marriage, Order, Progress, Status }
 import ./own_copies
 import ./own_copy_rules { is_best_for, uses_only_free_copies }
+import ./restoring
 import ./roles { Role }
 import ./state { State }
 
@@ -246,6 +247,29 @@ export mutation plan_again(user: User, edit db: State, edit tx: Tx, id: Text) {
   chosen = access.own_choices(db, user)
   missing = saved.contents.chosen.filter(choice => not chosen.any(it => it.id == choice.id))
   errands.save(edit db, tx, chosen + missing)
+}
+
+// Makes a withdrawn order wait again, and takes any errands that were put back from it off the
+// form. An errand keeps its id when it's put back, however it's then changed or ordered.
+export mutation restore(
+  user: User,
+  edit db: State,
+  edit tx: Tx,
+  now: Now,
+  zone: ServerZone,
+  seen: Seen<Progress>,
+) {
+  id = seen.value.id
+  saved = access.order_to_restore(db, user, id)
+  seen.check_unchanged(saved.progress(id), message: "This order has changed. Please look again.")
+  if order.who_moves(saved.status, :waiting) != :couple {
+    fail calls.invalid("Only an order that you've withdrawn can be restored.")
+  }
+
+  restoring.check(db, user, saved, office_day.today(zone, now))
+  _ = move(edit db, tx, id, saved, :waiting)
+  kept = access.own_choices(db, user).filter(choice => not saved.contents.has_errand(choice.id))
+  errands.save(edit db, tx, kept)
 }
 
 // The caller has checked that this user may make the move.

@@ -142,7 +142,7 @@ pub State is saved_state.Stored {
     })
 
     kept_moves = tx.keeps_rule(
-      "a clerk moves an order one step at a time, and only its couple withdraws it, while it waits",
+      "a clerk moves an order one step at a time, and only its couple withdraws or restores it",
       moves_right,
     )
     proved require kept_moves
@@ -187,7 +187,7 @@ fn is_unaltered(was: Private<Order>?, now: Private<Order>?) -> Bool {
 fn is_fair_move(was: Private<Order>?, now: Private<Order>?, user_id: Str, is_clerk: Bool) -> Bool {
   (some(old_row), some(row)) = (was, now) else return true
   match (opened(old_row).status, opened(row).status) {
-    (:waiting, :withdrawn) => row.owner == user_id
+    (:waiting, :withdrawn) | (:withdrawn, :waiting) => row.owner == user_id
     (:waiting, :ready) | (:ready, :collected) => is_clerk
     (:ready, :waiting) | (:collected, :ready) => is_clerk
     (:waiting, :turned_down) => is_clerk

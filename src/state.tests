@@ -109,6 +109,7 @@ test "nothing alters or removes a submitted order" {
   repriced = order_row("ann", status, Kind { ..standard, fee: 99 })
   expect not is_allowed(user_id, db => db.orders.put("waiting", repriced))
   expect not is_allowed(user_id, db => db.orders.put("waiting", order_row("bo", status)))
+  expect not is_allowed(user_id, db => db.orders.put("withdrawn", repriced))
   expect not is_allowed(user_id, db => db.orders.remove("waiting"))
 }
 
@@ -124,7 +125,7 @@ fn allowed_moves(user_id: Str) -> List<Text> {
   })
 }
 
-test "a clerk moves an order one step at a time, and only its couple withdraws it, while it waits" {
+test "a clerk moves an order one step at a time, and only its couple withdraws or restores it" {
   expect allowed_moves("clerk") == [
     "waiting to ready",
     "waiting to turned_down",
@@ -132,7 +133,7 @@ test "a clerk moves an order one step at a time, and only its couple withdraws i
     "ready to collected",
     "collected to ready",
   ]
-  expect allowed_moves("ann") == ["waiting to withdrawn"]
+  expect allowed_moves("ann") == ["waiting to withdrawn", "withdrawn to waiting"]
   expect allowed_moves(each("bo", "")).is_empty()
 }
 
