@@ -13,3 +13,11 @@ pub data Drawer {
   late_until: Map<CopyId, Date> = Map(),
   removed: Set<CopyId> = Set(),
 }
+
+// `id` is a copy that has been on the couple's list.
+pub fn Drawer.has_removed(self, id: CopyId) -> Bool {
+  match id {
+    :made(_, _) => @removed.has(id)
+    :added(added_id) => not @added.has(added_id)
+  }
+}

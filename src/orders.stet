@@ -266,7 +266,7 @@ export mutation restore(
     fail calls.invalid("Only an order that you've withdrawn can be restored.")
   }
 
-  restoring.check(db, user, saved, office_day.today(zone, now))
+  restoring.check(db, user, id, saved, office_day.today(zone, now))
   _ = move(edit db, tx, id, saved, :waiting)
   kept = access.own_choices(db, user).filter(choice => not saved.contents.has_errand(choice.id))
   errands.save(edit db, tx, kept)

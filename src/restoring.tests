@@ -13,9 +13,9 @@ import ./kinds
 import ./main { old_data, play, play_in_zone, play_on }
 import ./order { Progress, Status }
 import ./orders { marriage_of, submission }
-import ./own_copies { put_on }
+import ./own_copies { add_copy, late_call, listed_for, put_on, ready_order }
 import ./typical_list { open_typical_office, use_named }
-import ./uses
+import ./uses { open_office }
 
 with scenarios
 
@@ -236,7 +236,177 @@ test "an earlier release's order is restored with its copies, and takes its erra
   })
 }
 
+// ## Copies that the couple already had
+
+// Each order needs a new copy, and this errand is the only one of its kind.
+const petition: (Str, Int) = ("Green card petition", 40)
+
+// Gives the date of each errand that the order has on the couple's own copies.
+fn days_on_own_copies(couple: TestClient, id: Str) -> List<Date> {
+  own = couple.send(Server.orders.one(id)).copies.filter(it => not it.is_new())
+  own.flat_map(it => it.errands).map(it => it.date)
+}
+
+test "a restored order books the couple's copy again, and the form plans around it" {
+  play(() => {
+    (_, ann) = (open_typical_office(), joined("ann"))
+    _ = add_copy(ann)
+    id = withdrawn_order_of(ann, [("Social Security card", 3), petition])
+    put_on(ann, "Bank account", 17)
+    expect ann.send(Server.errands.mine()).copies.map(it => it.is_new()) == [false]
+    restore(ann, id)
+    expect listed_for(ann) == ["Standard from 2027-03-18"]
+    expect ann.send(Server.errands.mine()).copies.map(it => it.is_new()) == [true]
+  })
+}
+
+// The withdrawn order has the copy from March 10, and gets it back on March 24.
+table Rival           | errands: List<(Str, Int)>                       | clashes: Bool {
+  back_the_day_before | [("Health insurance", 2)]                       | false
+  back_that_day       | [("Health insurance", 3)]                       | true
+  handed_back_first   | [("Bank account", 10)]                          | false
+  while_it_is_out     | [("Bank account", 11)]                          | true
+  as_it_comes_back    | [("Bank account", 24)]                          | true
+  the_day_after       | [("Bank account", 25)]                          | false
+  kept_before         | [("House deed or mortgage", 2)]                 | true
+  kept_after          | [("House deed or mortgage", 25)]                | false
+  before_and_after    | [("Bank account", 2), ("Driver's license", 30)] | true
+}
+
+test "an order isn't restored if it would clash with one that has since booked its copy" {
+  play(() => {
+    (clerk, ann) = (open_typical_office(), joined("ann"))
+    (rival, is_added) = (each(Rival.all), each(true, false))
+    if is_added { _ = add_copy(ann) } else { _ = ready_order(clerk, ann, "Bank account", 1) }
+    id = withdrawn_order_of(ann, [("Social Security card", 10), petition])
+    other = order_of(ann, rival.errands + [petition])
+    expect days_on_own_copies(ann, other) == rival.errands.map(it => march(it.1))
+    as_placed = ann.send(Server.orders.one(other))
+
+    if rival.clashes {
+      expect_refusal(ann, id, "its copy 1 is now booked for order {reference(other)}")
+      withdraw(ann, other)
+      restore(ann, id)
+      expect_refusal(ann, other, "its copy 1 is now booked for order {reference(id)}")
+    } else {
+      restore(ann, id)
+      expect ann.send(Server.orders.one(other)) == as_placed
+    }
+  })
+}
+
+test "an order that keeps a copy isn't restored ahead of one that needs it later" {
+  play(() => {
+    (clerk, ann) = (open_typical_office(), joined("ann"))
+    _ = add_copy(ann)
+    id = withdrawn_order_of(ann, [("House deed or mortgage", 5), petition])
+    other = order_of(ann, [("Bank account", 30), petition])
+    mark_as(clerk, other, :ready)
+    mark_as(clerk, other, :collected)
+    expect_refusal(ann, id, "its copy 1 is now booked for order {reference(other)}")
+  })
+}
+
+test "an order goes back between the orders that were planned around it" {
+  play(() => {
+    (_, ann) = (open_typical_office(), joined("ann"))
+    _ = add_copy(ann)
+    ids = [2, 10, 18].map(day => order_of(ann, [("Health insurance", day), petition]))
+    expect ids.flat_map(id => days_on_own_copies(ann, id)) == [march(2), march(10), march(18)]
+    withdraw(ann, ids[1])
+    restore(ann, ids[1])
+    expect listed_for(ann) == ["Standard from 2027-03-26"]
+  })
+}
+
+test "an order isn't restored if its copy is late for its errand, or has been removed" {
+  play(() => {
+    (clerk, ann) = (open_typical_office(), joined("ann"))
+    own = if each(true, false) {
+      add_copy(ann)
+    } else {
+      CopyId.made(ready_order(clerk, ann, "Bank account", 1), 0)
+    }
+
+    id = withdrawn_order_of(ann, [("Passport", 8), petition])
+    _ = ann.send(late_call(ann, own, 9))
+    expect_refusal(ann, id, "you've said that its copy 1 isn't free until 2027-03-09")
+    _ = ann.send(late_call(ann, own, 8))
+    restore(ann, id)
+
+    withdraw(ann, id)
+    ann.send(Server.own_copies.remove(own))
+    expect_refusal(ann, id, "you've removed its copy 1 from your list")
+  })
+}
+
+test "an order that counts on another's copy is only restored while that one stands" {
+  play(() => {
+    (clerk, ann) = (open_typical_office(), joined("ann"))
+    first = ready_order(clerk, ann, "Bank account", 2)
+    second = withdrawn_order_of(ann, [("Passport", 8), petition])
+    mark_as(clerk, first, :waiting)
+    withdraw(ann, first)
+    why = "its copy 1 was to come from order {reference(first)}, which won't be prepared"
+    expect_refusal(ann, second, why)
+    restore(ann, first)
+    restore(ann, second)
+
+    // The second order's booking is no bar to the order that makes the copy.
+    withdraw(ann, first)
+    restore(ann, first)
+    withdraw(ann, second)
+    turn_down_as(clerk, first)
+    expect_refusal(ann, second, why)
+  })
+}
+
+test "what a couple has said about an order's new copy doesn't stop it, and still holds" {
+  play(() => {
+    (clerk, ann) = (open_typical_office(), joined("ann"))
+    id = ready_order(clerk, ann, "Passport", 8)
+    (own, is_lost) = (CopyId.made(id, 0), each(true, false))
+    _ = ann.send(late_call(ann, own, 62))
+    if is_lost { ann.send(Server.own_copies.remove(own)) }
+    mark_as(clerk, id, :waiting)
+    withdraw(ann, id)
+    restore(ann, id)
+    mark_as(clerk, id, :ready)
+    expect listed_for(ann) == if is_lost { [] } else { ["Standard from 2027-05-01"] }
+  })
+}
+
+test "an order is restored even if the kind of the couple's copy is no longer on offer" {
+  play(() => {
+    (office, ann) = (open_office(), joined("ann"))
+    _ = ann.send(Server.own_copies.add(office.apostille, march(1)))
+    id = withdrawn_order_of(ann, [("Visa", 5), ("Bank", 5)])
+    office.remove_use(office.visa)
+    office.remove_apostille()
+    restore(ann, id)
+    expect days_on_own_copies(ann, id) == [march(5)] and listed_for(ann).is_empty()
+  })
+}
+
 // ## People who act at once
+
+test "if two orders want one copy at the same time, only one of them gets it" {
+  play(() => {
+    (clerk, ann) = (open_typical_office(), joined("ann"))
+    _ = add_copy(ann)
+    ids = [8, 9].map(day => withdrawn_order_of(ann, [("Passport", day), petition]))
+    put_on(ann, "Bank account", 10)
+    put_on(ann, petition.0, petition.1)
+    racing = [
+      ann.new_call(restore_call(ann, ids[0])),
+      ann.new_call(restore_call(ann, ids[1])),
+      ann.new_call(submission(ann)),
+    ]
+
+    replies = simulate(only: [], () => tasks.map_index(3, i => racing[i].send().status()))
+    expect replies.count(status => status == 200) == ids_in(clerk, :waiting).size == 1
+  })
+}
 
 test "partners who both restore an order get one, and the second is asked to look again" {
   play(() => {
