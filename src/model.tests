@@ -36,6 +36,7 @@ type Step =
   | mark(Pick, Status)
   | turn_down(Pick)
   | withdraw(Couple, Pick)
+  | restore(Couple, Pick)
   | plan_again(Couple, Pick)
   | add_copy(Couple, is_abroad: Bool, Day)
   | set_late(Couple, Pick, Day?)
@@ -99,10 +100,44 @@ fn Model.trips(self, couple: Couple) -> List<Trip> {
 
 fn Trip.is_straight_back(self) -> Bool { @last_day == @first_day }
 
+// Whether the copy is back from this trip in time for a later one.
+fn Trip.is_home_for(self, later: Trip) -> Bool {
+  @last_day < later.first_day or (@is_straight_back() and @last_day == later.first_day)
+}
+
+fn Model.standing(self, couple: Couple) -> List<Placed> {
+  @orders.filter(it => it.couple == couple and it.status is :waiting | :ready | :collected)
+}
+
+// These go by their days, since a restored order may have a copy after one that was placed later.
 fn Model.standing_legs(self, couple: Couple) -> List<(CopyId, Trip)> {
-  standing =
-    @orders.filter(it => it.couple == couple and it.status is :waiting | :ready | :collected)
-  standing.flat_map(it => it.legs)
+  @standing(couple).flat_map(it => it.legs).sorted_by(it => (it.1.first_day, it.1.last_day))
+}
+
+fn Placed.trips_on(self, id: CopyId) -> List<Trip> {
+  @legs.filter(it => it.0 == id).map(it => it.1)
+}
+
+fn Model.may_restore(self, placed: Placed) -> Bool {
+  others = @standing(placed.couple)
+  placed.status == :withdrawn
+    and placed.trips.all(trip => trip.first_day >= @today)
+    and placed.trips.all(trip => others.all(other => other.trips.all(it => it.id != trip.id)))
+    and placed.spares.all(spare => @may_book_again(spare.id, placed.trips_on(spare.id), others))
+}
+
+fn Model.may_book_again(self, id: CopyId, trips: [Trip], others: [Placed]) -> Bool {
+  if trips.is_empty() { return true }
+  if @removed.has(id) or trips.any(it => it.first_day < (@late_days.get(id) else 0)) {
+    return false
+  }
+
+  if id is :made(order_id, _) and others.all(it => it.id != order_id) { return false }
+  others.all(other => {
+    theirs = other.trips_on(id)
+    trips.all(trip => theirs.all(it => trip.is_home_for(it)))
+      or trips.all(trip => theirs.all(it => it.is_home_for(trip)))
+  })
 }
 
 fn Model.spares(self, couple: Couple) -> List<Spare> {
@@ -204,11 +239,7 @@ fn expect_copies_for(planned: [PlannedCopy], trips: [Trip], spares: [Spare]) {
 // This doesn't go by the list, or by when a copy is said to be free.
 fn expect_no_clash(legs: [(CopyId, Trip)]) {
   for i, (id, later) in legs {
-    for (other_id, earlier) in legs[..i] {
-      is_home = earlier.last_day < later.first_day
-        or (earlier.is_straight_back() and earlier.last_day == later.first_day)
-      expect id != other_id or is_home
-    }
+    for (other_id, earlier) in legs[..i] { expect id != other_id or earlier.is_home_for(later) }
   }
 }
 
@@ -333,6 +364,15 @@ fn Scene.take_step(self, edit model: Model, step: Step) {
       expect reply.status() == placed.reply_to(couple, placed.status is :waiting | :withdrawn)
       if reply.status() == 200 { placed.status = :withdrawn }
     }
+    :restore(couple, pick) => if not model.orders.is_empty() {
+      at = pick % model.orders.size
+      placed = copy model.orders[at]
+      reply = @couples[Int(couple)].post_call(Server.orders.restore(@seen(placed)))
+      expect reply.status() == placed.reply_to(couple, model.may_restore(placed))
+      if reply.status() != 200 { return }
+      model.orders[at].status = :waiting
+      model.forms[Int(couple)].retain(ticked => placed.form.all(it => it.id != ticked.id))
+    }
     :plan_again(couple, pick) => if not model.orders.is_empty() {
       placed = model.orders[pick % model.orders.size]
       reply = @couples[Int(couple)].post_call(Server.orders.plan_again(placed.id))
@@ -418,15 +458,44 @@ const opening: List<Step> = [
   :add(:ann, :visa, 6), :add(:ann, :bank, 2),
 ]
 
-test "the server agrees with a plain model of forms and orders" (steps: Steps) with scenarios {
-  set_time_limit(2m)
+fn compare(first_steps: [Step], steps: [Step]) {
   play(() => {
     scene = Scene { office: open_office(), couples: [joined("ann"), joined("bo")] }
     var model = Model {}
-    for step in opening { scene.take_step(edit model, step) }
+    for step in first_steps { scene.take_step(edit model, step) }
     for step in steps {
       scene.take_step(edit model, step)
       scene.expect_same_as(model)
     }
   })
+}
+
+test "the server agrees with a plain model of forms and orders" (steps: Steps) with scenarios {
+  set_time_limit(2m)
+  compare(opening, steps)
+}
+
+// Drawn steps seldom give two orders a claim on one copy, so this draws whole orders that want it.
+data Rival { day: Day, second_day: Day?, days_away: Away?, is_withdrawn: Bool }
+type Rivals = List<Rival> where 2 <= it.size <= 3
+
+fn Rival.steps(self, pick: Pick) -> List<Step> {
+  var steps: List<Step> = [:change_use(:bank, false, @days_away), :add(:ann, :bank, @day)]
+  if @second_day is some(day) { steps.push(:add(:ann, :bank, day)) }
+  steps += [:add(:ann, :visa, 6), :submit(:ann, 0)]
+  if @is_withdrawn { steps.push(:withdraw(:ann, pick)) }
+  steps
+}
+
+test "it agrees on which orders can be restored, when they want the same copy" (
+  rivals: Rivals,
+  late_day: Day?,
+) with scenarios {
+  set_time_limit(2m)
+  var placing: List<Step> = [:add_copy(:ann, false, 1)]
+  for i, rival in rivals { placing += rival.steps(Pick(i)) }
+  compare(placing, [
+    :set_late(:ann, 0, late_day), :restore(:ann, 0), :restore(:ann, 1), :restore(:ann, 2),
+    :withdraw(:ann, 0), :restore(:ann, 2), :restore(:ann, 1), :restore(:ann, 0),
+  ])
 }
