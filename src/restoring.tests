@@ -1,8 +1,9 @@
 // Restoring an order that was withdrawn. A scene starts on March 1, 2027, which is day 1.
 import calls { Edit, ExportCall, Seen }
 import tasks
+import test_tabs { css }
 import extra/data_table { Query }
-import server/scenarios { TestClient, checkpoint, kill, start, wait }
+import server/scenarios { TestClient, becomes_true, checkpoint, kill, start, wait }
 import ../share/certificates { KindDetails }
 import ../share/order_number { reference }
 import ../share/planner { march }
@@ -460,5 +461,85 @@ test "an order and its form are restored together, even if the server crashes or
     expect names_on_form(ann).is_empty() == (progress_of(ann, id).status == :waiting)
     same_press.send(call)
     expect ids_in(clerk, :waiting) == [id] and names_on_form(ann).is_empty()
+  })
+}
+
+// ## Through the page
+
+test "a couple withdraws an order, restores it, and can withdraw it again" with test_tabs {
+  play(() => {
+    (clerk, ann) = (open_typical_office(), joined("ann"))
+    id = order_of(ann, [("Passport", 8)])
+    (tab, desk_tab) = (ann.open_tab("/orders/{id}"), clerk.open_tab("/desk"))
+    as_submitted = tab.screen()
+    wait(24h)
+    for _ in 0..2 {
+      expect not tab.is_visible("Restore the order")
+      tab.click("Withdraw the order")
+      tab.click("Withdraw")
+      expect becomes_true(5s, () => not desk_tab.is_visible("Ann & Sam"))
+      expect not clerk.open_tab("/desk/{id}").is_visible("Restore the order")
+      tab.click("Restore the order")
+      expect tab.screen() == as_submitted and tab.is_visible("Being prepared")
+      expect tab.texts(css(".total")) == ["1 copy for 1 errand $15.00"]
+      expect becomes_true(5s, () => desk_tab.is_visible("Ann & Sam"))
+    }
+  })
+}
+
+test "an order is restored once, whatever the network does" with test_tabs {
+  play(() => {
+    (_, ann) = (open_typical_office(), joined("ann"))
+    id = withdrawn_order_of(ann, [("Passport", 8)])
+    tab = ann.open_tab("/orders/{id}")
+    tab.set_network(each(:lost_request(1), :lost_reply(1), :repeat(5s)), only: "orders/restore")
+    tab.click("Restore the order")
+    wait(45s)
+    expect progress_of(ann, id) == Progress { id, status: :waiting, moves: 2 }
+    expect tab.is_visible("Being prepared") and not tab.has_text(css("body"), "look again")
+  })
+}
+
+test "the page says why an order can't be restored, and still puts its errands back"
+    with test_tabs {
+  play(() => {
+    (_, ann) = (open_typical_office(), joined("ann"))
+    id = withdrawn_order_of(ann, [("Bank account", 3)])
+    wait(72h)
+    tab = ann.open_tab("/orders/{id}")
+    tab.click("Restore the order")
+    expect tab.is_visible(
+      "This order can't be restored, since Bank account has a date that has passed."
+    )
+    expect tab.is_visible("You withdrew this order on Mar 1, 2027.")
+    tab.click("Put its errands back on the form")
+    expect tab.address() == "/plan" and tab.value("Date for Bank account") == "2027-03-03"
+  })
+}
+
+test "an order that was turned down has no button to restore it" with test_tabs {
+  play(() => {
+    (clerk, ann) = (open_typical_office(), joined("ann"))
+    id = order_of(ann, [("Passport", 8)])
+    turn_down_as(clerk, id)
+    expect ann.open_tab("/orders/{id}").texts(css(".news button"))
+      == ["Put its errands back on the form"]
+  })
+}
+
+test "if a partner restores an order and withdraws it again, the first press is stopped"
+    with test_tabs {
+  play(() => {
+    (_, ann) = (open_typical_office(), joined("ann"))
+    id = withdrawn_order_of(ann, [("Passport", 8)])
+    (tab, pause) = (ann.open_tab("/orders/{id}"), each(0s, 3s))
+    restore(ann, id)
+    wait(pause)
+    withdraw(ann, id)
+    wait(pause)
+    tab.click("Restore the order")
+    expect tab.has_text(css("body"), "changed") and progress_of(ann, id).status == :withdrawn
+    tab.click("Restore the order")
+    expect progress_of(ann, id).status == :waiting
   })
 }

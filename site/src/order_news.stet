@@ -49,7 +49,10 @@ pub view OrderNews(details: Details) {
       :collected => <p>
         "You collected this on {@since}. Print this page to keep with your copies."
       </p>
-      :withdrawn => <p>"You withdrew this order on {@since}."</p>
+      :withdrawn => {
+        <p>"You withdrew this order on {@since}."</p>
+        <button on.click={await Server.orders.restore(@decision.seen)}>"Restore the order"</button>
+      }
       :turned_down => <p>"The office won't prepare this order, and there's nothing to pay."</p>
     }
     if @summary.progress.status is :withdrawn | :turned_down {
