@@ -54,6 +54,9 @@ pub fn own_order(db: State, user: User, id: Str) -> Order {
 
 // Like `own_order`, but a clerk too is told the same as if there were none.
 pub fn order_to_restore(db: State, user: User, id: Str) -> Order {
+  claim succeeds == (db.orders.row(id)?.owner == user.id)
+  claim if succeeds { state.order_at(db, id) == result }
+
   if db.orders.get(id)?.owner != user.id { fail no_such_order() }
   order(db, user, id)
 }

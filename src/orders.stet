@@ -16,6 +16,7 @@ import ./office_day
 import ./order { Contents, Grounds, Marriage, Order, Progress, Status }
 import ./own_copies
 import ./own_copy_rules { is_best_for, uses_only_free_copies }
+import ./restore_rules { can_restore }
 import ./restoring
 import ./roles { Role }
 import ./state { State }
@@ -259,6 +260,40 @@ export mutation restore(
   zone: ServerZone,
   seen: Seen<Progress>,
 ) {
+  spec was = state.order_at(old db, seen.value.id)
+  spec may_restore = (old db).orders.row(seen.value.id)?.owner == user.id
+    and was is some(withdrawn)
+    and withdrawn.status == :withdrawn
+    and withdrawn.moves == seen.value.moves
+    and can_restore(old db, user.id, seen.value.id, withdrawn, office_day.today(zone, now))
+  claim if succeeds { may_restore }
+
+  // Nothing else refuses it. No form is ever saved with more errands than this.
+  spec form = state.form_of(old db, user.id)
+  claim if may_restore
+      and was is some(shown)
+      and identical(seen, Seen.of(shown.progress(seen.value.id)))
+      and form.size <= choices.max_choices {
+    succeeds
+  }
+
+  // It's the same order, with the same id, and no other is added or changed.
+  claim if succeeds {
+    state.order_at(db, seen.value.id) is some(restored)
+      and restored.status == :waiting
+      and restored.contents == was?.contents
+  }
+
+  claim every other: Text {
+    if other != seen.value.id { state.order_at(db, other) == state.order_at(old db, other) }
+  }
+
+  // The form loses just the errands that came from it.
+  claim if succeeds and was is some(submitted) {
+    state.form_of(db, tx.user_id)
+      == form.filter(choice => submitted.contents.chosen.all(it => it.id != choice.id))
+  }
+
   id = seen.value.id
   saved = access.order_to_restore(db, user, id)
   seen.check_unchanged(saved.progress(id), message: "This order has changed. Please look again.")

@@ -8,33 +8,42 @@ import ../share/order_number { reference }
 import ./access
 import ./order { Order }
 import ./orders
+import ./restore_rules { can_restore, can_stand_beside, is_at_hand, take_turns }
 import ./state { State }
 
 // Fails with the reason if the order can't be restored today.
 pub fn check(db: State, user: User, id: Str, withdrawn: Order, today: Date) {
+  claim succeeds == can_restore(db, user.id, id, withdrawn, today)
+
   planned = withdrawn.contents.copies
-  errands = copies.errands_of(planned)
-  if errands.first_where(it => it.date < today) is some(errand) {
+  if copies.errands_of(planned).first_where(it => it.date < today) is some(errand) {
     fail refusal("{errand.name} has a date that has passed")
   }
 
-  for other_id in orders.own_ids(db, user) {
-    other = access.order(db, user, other_id)
-    if not other.stands() { continue }
-    if errands.first_where(it => other.contents.has_errand(it.id)) is some(errand) {
-      fail refusal("{errand.name} has been ordered again, in order {reference(other_id)}")
-    }
-
-    check_takes_turns(id, planned, other_id, other.contents.copies)
-  }
-
+  for other_id in orders.own_ids(db, user) { check_beside(db, user, id, withdrawn, other_id) }
   for position, it in planned {
     if it.existing is some(existing) { check_at_hand(db, user, existing.id, it.errands, position) }
   }
 }
 
+fn check_beside(db: State, user: User, id: Str, withdrawn: Order, other_id: Str) {
+  proved require db.orders.row(other_id)?.owner == user.id
+  claim succeeds == can_stand_beside(db, user.id, id, withdrawn, other_id)
+
+  (planned, other) = (withdrawn.contents.copies, access.order(db, user, other_id))
+  if not other.stands() { return }
+  if copies.errands_of(planned).first_where(it => other.contents.has_errand(it.id))
+      is some(errand) {
+    fail refusal("{errand.name} has been ordered again, in order {reference(other_id)}")
+  }
+
+  check_takes_turns(id, planned, other_id, other.contents.copies)
+}
+
 // Withdrawing released the order's copies, so another order may have booked one since.
 fn check_takes_turns(id: Str, planned: [PlannedCopy], other_id: Str, others: [PlannedCopy]) {
+  claim succeeds == take_turns(id, planned, other_id, others)
+
   for position, it in planned {
     copy_id = it.id_in(id, position)
     for other_position, other in others {
@@ -52,6 +61,8 @@ fn is_back_in_time(first: PlannedCopy, second: PlannedCopy) -> Bool {
 
 // A copy that the couple had may since have been lost or delayed, or its order may have ended.
 fn check_at_hand(db: State, user: User, id: CopyId, errands: [Errand], position: Int) {
+  claim succeeds == is_at_hand(db, user.id, id, errands)
+
   (said, its_copy) = (access.own_drawer(db, user), "its copy {position + 1}")
   if said.has_removed(id) { fail refusal("you've removed {its_copy} from your list") }
   if id is :made(order_id, _) and not access.own_order(db, user, order_id).stands() {

@@ -11,6 +11,7 @@ import ./choices { Choice }
 import ./drawer { Drawer }
 import ./order { Contents, Order }
 import ./own_copy_rules { is_best_for, uses_only_free_copies }
+import ./restore_rules { has_no_clash, has_own_copies }
 import ./roles { Role }
 
 // A form shows the message that follows each `where`.
@@ -124,11 +125,20 @@ pub State is saved_state.Stored {
     kept_room = tx.keeps_rule("only a clerk can place orders without limit", is_clerk or has_room)
     proved require kept_room
 
-    // This one is proved of every route, and isn't run.
+    // These two are proved of every route, and aren't run.
     if not tx.skips_proof {
       proved require every id: Text {
         if before.orders.row(id) is none and order_at(after, id) is some(placed) {
           any today: Date { is_planned_from(placed, before, tx.user_id, today) }
+        }
+      }
+
+      proved require every id: Text {
+        if order_at(before, id)?.status == :withdrawn
+            and order_at(after, id) is some(restored)
+            and restored.stands() {
+          has_no_clash(after, tx.user_id, id, restored)
+            and has_own_copies(before, tx.user_id, restored)
         }
       }
     }
