@@ -1,6 +1,6 @@
 # How Many Marriage Certificates
 
-A marriage office's order form. A couple ticks their errands and dates them, and the app works out the fewest certificates, reusing those that get handed back and any that they already have. It draws which copy goes where, and points out a short delay that would save a copy. Clerks keep the list of kinds and uses, see orders by the first date needed, and mark them ready once the wedding day has come, or turn them down with a reason.
+A marriage office's order form. A couple ticks their errands and dates them, and the app works out the fewest certificates, reusing those that get handed back and any that they already have. It draws which copy goes where, and points out a short delay that would save a copy. They can withdraw an order that's waiting, and restore it. Clerks keep the list of kinds and uses, see orders by the first date needed, and mark them ready once the wedding day has come, or turn them down with a reason.
 
 NOTES.md has the rules, and any question that's still open.
 
@@ -33,12 +33,19 @@ For a clerk's decisions:
 - Marking never makes a waiting order ready before its wedding day. From that day it's accepted, and so is each of the clerk's other steps on any day, if the order hasn't moved since they saw it.
 - Turning an order down is accepted just when it's waiting and hasn't moved since the clerk saw it. It saves their reason and the time.
 
+For restoring an order:
+- It's accepted just when the order is the caller's, is withdrawn, hasn't moved since they saw it, and nothing below stops it. Neither the clerk's list nor the limit of 50 comes into it.
+- It's stopped by an errand that's dated before today, or that's in another of their standing orders. Errands are told apart by their ids, and that one keeps its id when it's put back is only tested.
+- It's also stopped if another standing order uses one of its copies, unless one of the two has finished with that before the other begins. And it's stopped if a copy that the couple already had has been removed, is said to be late for its errand, or comes from an order that no longer stands.
+- The order is then waiting, with the same id and contents, and no other order is added or changed. The form loses just the errands that came from it.
+
 For every change that the server can make:
 - A new order is its sender's, and is waiting. It has the fewest new copies for the errands that it records, by the clerk's list and the couple's as they stood.
 - Any other copy in a new order is on its couple's list, and only goes out once it's back from all its errands in their other standing orders. So it isn't one that they keep. The same is proved of the plan on the form.
 - Only a clerk can add an order beyond the limit for one account.
 - A submitted order's contents and owner never change, and it's never removed.
-- Only a clerk marks an order, one step at a time. Only its couple withdraws it, while it's waiting, and it then stays withdrawn.
+- Only a clerk marks an order, one step at a time. Only its couple withdraws it, while it's waiting. Only they restore it, which makes it waiting again.
+- No errand of an order that's restored wants a copy at the same time as one in another of its couple's standing orders, or after either has kept it. No copy that they already had for it has been removed, is said to be late for it, or comes from an order that no longer stands.
 - Only a clerk turns an order down, while it's waiting. Nothing about it changes after that, including its reason and date.
 - Only a clerk changes the list, and every use needs a kind that's on it. Only its couple changes an order form, or what they've said about their copies.
 
@@ -54,7 +61,7 @@ For reading:
 - They take Stet's store and sign-in on trust, including who the caller is, that whoever joins has the lowest rank, that only clerks reach the desk, and that a later order gets a later id. Ties on the desk go by that id.
 - They're about what a query or a mutation returns, and not what the page draws from it. Apart from the planner's, they say nothing of a call that panics, or of how long one takes.
 - They take the office's date for today as it's given, and the wording of an errand's name too.
-- They're about copies as they stood when an order was placed. A copy that it books may later be lost or late, or never be made, as NOTES.md says. They also take a couple to be one account.
+- They're about copies as they stood when an order was placed or restored. A copy that it books may later be lost or late, or never be made, as NOTES.md says. They also take a couple to be one account.
 - The proof of privacy leaves out replies to mutations, the list of people, mail, and any query that's added without a case in src/privacy.stet.
 - The rules about changes don't cover rows that another release saved. So an older order may have more copies than it would get today, or be ready before its wedding.
 
@@ -63,13 +70,14 @@ For reading:
 - Whatever the route, no waiting order becomes ready on a day that's before its wedding in every time zone. The store's rules aren't told the office's zone, so the exact day is only proved of marking, which is the one route that makes an order ready.
 - An order has a reason just when it's turned down, and that's up to 300 characters and not blank.
 - Each copy is checked against the brief's three rules, and the free date that it records, whenever it's made or read. Each order is checked to have a new copy.
-- The rules about changes are checked at each change too, apart from those on a new order's fewest copies and its bookings.
+- The rules about changes are checked at each change too, apart from those on a new order's fewest copies, and on a new or restored order's bookings.
 
 ## What's only tested
 - That no route, including the mutations, gives away another couple's orders, or a form or an unused copy even to a clerk. These tests call the routes with and without the secret, and compare. `stet test --thorough` notes that two of them can't load the typical list, since their office has a list already. The test after them does that.
 - That ticking, dating and removing errands, adding, dating and removing copies, editing the list, withdrawing and starting over do what was asked, and are accepted when they should be, and that marking sets the status that was asked for. src/model.tests compares drawn steps with a plain model.
 - The limits of 20 added copies and 730 days for a copy's date.
 - That the desk's pages join up, which is tried on drawn orders, and its search and figures.
+- That restoring sends no mail, that a restored order is drawn on the desk once and in its old place, and that anyone else who tries to restore it is told the same as if there were none.
 - That each refusal explains itself, who may give out roles, the tips that save a copy, the mail that says an order was turned down, and the mail that says it's ready, which is tried on drawn moves.
 - That the largest order fits in a request, and that a far larger request is refused.
 - Everything on the page, including where the timeline's bars fall, which errand it says to do last, what's printed, and that tips and fields aren't covered.
@@ -78,7 +86,7 @@ For reading:
 
 ## Finding your way
 - share/ has the types and the planner. Start at copies.stet and planner.stet, whose proof is in demand.stet.
-- src/ is the server. state.stet has what's saved and its rules, access.stet says who may see what, and privacy.stet proves that the queries keep to it. own_copies.stet works out a couple's list of copies, and own_copy_rules.stet says what it has to be.
+- src/ is the server. state.stet has what's saved and its rules, access.stet says who may see what, and privacy.stet proves that the queries keep to it. own_copies.stet works out a couple's list of copies, and own_copy_rules.stet says what it has to be. restoring.stet checks whether an order can be restored, and restore_rules.stet says when it can.
 - site/ is the page, which starts in site/src/app.stet.
 
 The page uses Stet's look, data table, dialogs, tabs, toasts and icons. The timeline is drawn by hand, since Stet has no part for one. An order's two or three priced lines are a plain list and not a data table, since a receipt has nothing to sort or filter. So are the copies that a couple already has, which are usually a few, in a column that's too narrow for a table.
