@@ -60,7 +60,7 @@ For reading:
 ### Where the proofs stop
 - They take Stet's store and sign-in on trust, including who the caller is, that whoever joins has the lowest rank, that only clerks reach the desk, and that a later order gets a later id. Ties on the desk go by that id.
 - They're about what a query or a mutation returns, and not what the page draws from it. Apart from the planner's, they say nothing of a call that panics, or of how long one takes.
-- They take the office's date for today as it's given, and the wording of an errand's name too.
+- They take the office's date for today as it's given, and the wording of an errand's name too. That a restore is accepted takes it that the saved form is within its 30 errands.
 - They're about copies as they stood when an order was placed or restored. A copy that it books may later be lost or late, or never be made, as NOTES.md says. They also take a couple to be one account.
 - The proof of privacy leaves out replies to mutations, the list of people, mail, and any query that's added without a case in src/privacy.stet.
 - The rules about changes don't cover rows that another release saved. So an older order may have more copies than it would get today, or be ready before its wedding.
