@@ -1,5 +1,34 @@
 # Reviews
 
+## January 9, 2027, at 78d5714
+This looked where the review below didn't. There are two small bugs, both on the order form's page. I found no wrong plan or bill, no lost data and no leak. The cases use the typical list, and today is January 9, 2027, unless they say otherwise.
+
+### What I tried
+All of it was on the built server, in Chromium, with a mail relay of my own, apart from one scene for the first question below.
+- **Accounts:** joining with an invited, a taken or an unusual address, a clerk inviting an invited admin again, demoting and disabling someone who has a page open, a password changed during a partner's review, and Back after signing out.
+- **Mail:** a relay that defers one address and rejects another among good ones, and a restart within the minute's wait. The others each came once, and a deferred one came five minutes later.
+- **Upgrades:** orders and an unsent mail saved by the builds of 4bc85e5 and 55fcf95, then restoring those orders, and submitting from a tab left open across the upgrade.
+- **The form:** a minute offline, quick ticks on a slow connection, a partner changing the date that has the focus, typing in "Whose?" or a dialog while changes arrive, other time zones for the browser and the office, and short windows.
+- **The desk and the list:** emptying the last page, sorting and going Back, a new order arriving under the pointer, searching in other scripts, two clerks editing one use, odd names and days, typing carried from one order to the next, and a clerk's account with 1,500 orders.
+
+### Bug 1: in a short window, the tips and the bill cover the form's timeline
+- **Input:** a page area of 1093 × 500, which is a 1366 × 768 laptop at 125%. Add a Standard copy from elsewhere. Tick Social Security card for January 11, Passport for the 16th, Green card petition for the 18th, Military spouse benefits for the 21st, Visa for another country for the 23rd, and Registering the marriage abroad for the 28th.
+- **Right answer:** the couple can read which copy goes where, by scrolling if need be. SPEC.md says that the app draws that timeline, and the tips ask them to change it.
+- **What it did:** the three tips and the bill stayed over it, and left a strip of at most **36 pixels**, however the page or the column was scrolled. None of the six errands fitted in that with its name and its dates. The strip is 62 pixels without the added copy, and 109 with it at 1280 × 585. The review's timeline can be read.
+
+### Bug 2: "Clear the date" is refused once part of the date has been deleted
+- **Input:** say that a copy is late until February 8. Press "It's late" again, press Backspace, which empties only the month, and then press "Clear the date".
+- **Right answer:** the date is cleared. NOTES.md says that they can "change or clear that", and the button has no use for what's in the field.
+- **What it did:** each press got "Please enter a valid value. The field is incomplete or has an invalid date.", and the copy stayed "Free from Feb 8, as you said". The button does work on a whole date, even one that's too far ahead.
+
+### For the owner to decide
+These are besides the seven below. None breaks a rule in NOTES.md, but each could hurt someone. I saw them all, and the worst come first.
+
+1. **A copy that's made late is taken to be back on time.** On March 1, a couple orders Social Security card for March 3, which holds a copy for 14 days. The order is only made ready and collected on March 12, so the copy can't be back from that errand before March 26. Their list says "Free from Mar 18", and Passport for March 19 goes on it, with "nothing to order". They can say that it's late, but nothing asks them to. Should an order that's ready after an errand's date warn them?
+2. **A tip can go against the clerk's advice.** Tick Social Security card for January 11, and Driver's license for the 14th. The tip offers to move the card to the 14th, and save $15. The form then says both "Do this before other name changes" and "Do this last that day" of that errand, and puts the license first. Should a clerk be able to keep a use out of the tips?
+3. **Nobody in the office sees that a couple wasn't told.** If the relay answers the ready mail with "552 mailbox full", it's given up after one try, even though the mailbox works again seconds later. Only the server's log says so, and the order's page on the desk doesn't. The couple was told "We'll email you when it's ready", and may wait past their errand.
+4. **Removing a kind takes its copies off every couple's list, with no warning to anyone.** A couple has collected an Apostille, which is free from February 12. The clerk removes that kind and its uses, is asked only "Remove Apostille?", and then adds it again. The copy doesn't come back, and Registering the marriage abroad for March 10 gets a new one, for $55.
+
 ## January 9, 2027, at ab5dd70
 There's one small bug, and none that I could find in restoring an order. The cases below use the typical list, and begin on March 1, 2027.
 
