@@ -310,6 +310,43 @@ test "a date can be typed a key at a time on a slow connection" with test_tabs {
   })
 }
 
+// Clicks the month in Passport's date, and presses each key in turn.
+fn type_over(tab: BrowserTab, keys: Str, pause: Duration = 0s) {
+  tab.point_at("Date for Passport", 18.0, 18.0)
+  tab.pointer_down()
+  tab.pointer_up()
+  for key in keys.chars {
+    tab.press("{key}")
+    wait(pause)
+  }
+}
+
+test "an impossible or unfinished date leaves the errand with none, which stops the order"
+    with test_tabs {
+  set_time_limit(2m)
+  play(() => {
+    tab = typical_form([("Passport", 8), ("Green card petition", 12)])
+    type_over(tab, each("04312027", "060128"), pause: each(0s, 3s))
+    tab.click(css("h1"))
+    for _ in 0..2 {
+      expect tab.value("Date for Passport") == "" and tab.is_disabled("Review and order")
+      expect tab.texts(css(".lane small")) == ["Mar 12, kept"]
+      tab.reload()
+    }
+  })
+}
+
+test "a good date that's typed over another is saved by the time that it's left" with test_tabs {
+  play(() => {
+    tab = typical_form([("Passport", 8)])
+    type_over(tab, "04152027")
+    tab.click(each(css("h1"), Text("Review and order")))
+    expect tab.texts(css(".lane small")) == ["Apr 15, back May 27"]
+    tab.visit("/plan")
+    expect tab.value("Date for Passport") == "2027-04-15"
+  })
+}
+
 test "both partners can run the same errand, each with a copy" with test_tabs {
   play(() => {
     (office, ann) = (open_office(), joined("ann"))
