@@ -347,6 +347,45 @@ test "a good date that's typed over another is saved by the time that it's left"
   })
 }
 
+type Digit = Int where 0 <= it <= 9
+type Stroke = digit(Digit) | backspace | up | right | pause
+type Strokes = List<Stroke> where it.size <= 8
+
+test "whatever is typed in a date, the errand gets the one that's left there, or else none" (
+  month: Digit,
+  day: Digit,
+  strokes: Strokes,
+) with test_tabs {
+  set_time_limit(5m)
+  play(() => {
+    (_, ann) = (open_typical_office(), joined("ann"))
+    _ = tick(ann, use_named(ann, "Passport"), 8)
+    tab = ann.open_tab("/plan")
+
+    // The field reads several whole dates on the way, and the couple meant none of them.
+    type_over(tab, "0{month}{day}", pause: 200ms)
+    meanwhile = ann.send(Server.errands.mine()).rows[0].date
+    expect meanwhile is none or meanwhile == march(8)
+
+    for stroke in strokes {
+      match stroke {
+        :digit(digit) => tab.press("{digit}")
+        :backspace => tab.press("backspace")
+        :up => tab.press("up")
+        :right => tab.press("right")
+        :pause => wait(3s)
+      }
+    }
+
+    left = Date.parse(tab.value("Date for Passport"))
+    given = if left is some(date) and date.year >= 1_000 { left } else { none }
+    tab.click(css("h1"))
+    wait(3s)
+    expect ann.send(Server.errands.mine()).rows[0].date == given
+    expect Date.parse(tab.value("Date for Passport")) == given
+  })
+}
+
 test "both partners can run the same errand, each with a copy" with test_tabs {
   play(() => {
     (office, ann) = (open_office(), joined("ann"))
