@@ -18,6 +18,7 @@ Copies
 Orders
 - The clerk makes, and the couple pays for, exactly the new copies that were planned. Every order has at least one.
 - A couple orders exactly what they were shown. If the plan changed meanwhile, through the clerk's list, their errands or their copies, they're asked to look again.
+- An errand is never ordered for a date that its couple didn't give.
 - An order records its whole plan, and books the couple's copies that it uses for as long as it stands.
 - Nothing alters or removes a submitted order, and that includes later changes to the clerk's list or the couple's copies. Only its status moves, and it gains a reason if it's turned down.
 - An order is waiting, then ready, then collected. Only a clerk marks it, one step at a time, forward or back.
@@ -40,6 +41,7 @@ The order form
 - A couple is one account, which both partners may use at once.
 - It's saved as it's filled in, and follows the clerk's list until it's submitted. If the clerk removes a ticked use, or the kind that a couple's own errand needs, the couple has to remove that errand.
 - An errand's date is from the office's today to 730 days ahead. An errand without such a date is left off the timeline, and stops the order.
+- An errand has no date while its field is impossible or unfinished, and the field is emptied when it's left like that. A good date is saved once it's picked, typed in full or left, or after a second's pause. If the browser corrects a number as it's typed, as Chromium does a month of 13, the date is the one that the field then shows.
 - On the form and its review, an errand's date shows its year unless that's this year.
 - A form holds up to 30 errands. A use can be on it more than once, and unticking it removes them all.
 - A couple can add an errand of their own, with any kind that's on offer.

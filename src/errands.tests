@@ -326,7 +326,7 @@ test "an impossible or unfinished date leaves the errand with none, which stops 
   set_time_limit(2m)
   play(() => {
     tab = typical_form([("Passport", 8), ("Green card petition", 12)])
-    type_over(tab, each("04312027", "060128"), pause: each(0s, 3s))
+    type_over(tab, each("04312027", "060128", "040"), pause: each(0s, 3s))
     tab.click(css("h1"))
     for _ in 0..2 {
       expect tab.value("Date for Passport") == "" and tab.is_disabled("Review and order")
@@ -344,6 +344,54 @@ test "a good date that's typed over another is saved by the time that it's left"
     expect tab.texts(css(".lane small")) == ["Apr 15, back May 27"]
     tab.visit("/plan")
     expect tab.value("Date for Passport") == "2027-04-15"
+  })
+}
+
+test "a good date is saved while the couple is still in its field" with test_tabs {
+  play(() => {
+    tab = typical_form([("Passport", 8)])
+    tab.set_network(each(:ok, :late_request(900ms)))
+    type_over(tab, "0415", pause: 200ms)
+    wait(5s)
+    expect tab.texts(css(".lane small")) == ["Apr 15, back May 27"]
+    tab.set_network(:ok)
+    tab.press("left")
+    tab.press("up")
+    expect tab.texts(css(".lane small")) == ["Apr 16, back May 28"]
+  })
+}
+
+test "a date that's refused is gone from the errand before its field is left" with test_tabs {
+  play(() => {
+    tab = typical_form([("Passport", 8), ("Green card petition", 12)])
+    type_over(tab, "0431", pause: 3s)
+    tab.reload()
+    expect tab.value("Date for Passport") == "" and tab.is_disabled("Review and order")
+  })
+}
+
+test "tabbing out of a date doesn't finish it" with test_tabs {
+  play(() => {
+    tab = typical_form([("Passport", 8), ("Green card petition", 12)])
+    type_over(tab, "040")
+    for _ in 0..3 { tab.press("tab") }
+    expect not tab.is_focused("Date for Passport")
+    expect tab.value("Date for Passport") == "" and tab.is_disabled("Review and order")
+  })
+}
+
+test "leaving a date as it was doesn't undo a partner's change to it" with test_tabs {
+  play(() => {
+    (office, ann) = (open_office(), joined("ann"))
+    id = tick(ann, office.bank, 9)
+    tab = ann.open_tab("/plan")
+    tab.focus("Date for Bank")
+    ann.send(Server.errands.set_date(id, march(20)))
+    wait(each(0s, 3s))
+    tab.click(css("h1"))
+    wait(5s)
+    expect ann.send(Server.errands.mine()).rows[0].date == march(20)
+    expect tab.value("Date for Bank") == "2027-03-20"
   })
 }
 
