@@ -519,6 +519,18 @@ test "a couple says that a copy is late and then lost, and its order's page stay
   })
 }
 
+test "a late copy's date is cleared whatever its field holds" with test_tabs {
+  play(() => {
+    (_, ann) = (open_typical_office(), joined("ann"))
+    _ = ann.send(late_call(ann, add_copy(ann), 20))
+    tab = ann.open_tab("/plan")
+    tab.click("It's late: Standard copy 1")
+    tab.press_in("Not free until", each("backspace", "0", "up"))
+    tab.click("Clear the date")
+    expect tab.texts(css(".free")) == ["Free today"] and tab.count(css("dialog[open]")) == 0
+  })
+}
+
 test "only a clerk is warned that their account's copies may be another couple's" with test_tabs {
   play(() => {
     (clerk, is_clerk) = (open_typical_office(), each(true, false))
