@@ -88,6 +88,9 @@ view OwnCopyRow(own: OwnCopy, name: Str, late_until: Date?, today: Date, last_al
 view LateDialog(id: CopyId, saved: Lateness, last_allowed: Date, on.close) {
   var draft = Draft.of(saved)
 
+  // Half a date would stay in its field and stop the form, so clearing it draws a new field.
+  var times_cleared = 0
+
   <dialog.Dialog aria-label="A copy that's late" on.close={on.close()}>
     <form
       edits={edit @draft}
@@ -100,6 +103,7 @@ view LateDialog(id: CopyId, saved: Lateness, last_allowed: Date, on.close) {
       <h2>"When will it be free?"</h2>
       <p class="muted">"It's never free earlier than its errands allow."</p>
       <Field
+        key={@times_cleared}
         label="Not free until"
         type="date"
         value={edit @draft.free_from}
@@ -109,7 +113,7 @@ view LateDialog(id: CopyId, saved: Lateness, last_allowed: Date, on.close) {
       <footer>
         <button class="primary">"Save"</button>
         if saved.free_from is not none {
-          <button on.click={@draft.free_from.set(none)}>"Clear the date"</button>
+          <button on.click={@draft.free_from.set(none); @times_cleared += 1}>"Clear the date"</button>
         }
         <button type="button" on.click={on.close()}>"Cancel"</button>
       </footer>
