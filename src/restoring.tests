@@ -21,16 +21,16 @@ import ./uses { open_office }
 with scenarios
 
 // Orders these uses from the typical list, and whatever else is on the form.
-fn order_of(couple: TestClient, ticked: [(Str, Int)]) -> Text {
+pub fn order_of(couple: TestClient, ticked: [(Str, Int)]) -> Text {
   for (name, day) in ticked { put_on(couple, name, day) }
   couple.send(submission(couple, marriage_of("Ann", -1)))
 }
 
-fn withdraw(couple: TestClient, id: Str) {
+pub fn withdraw(couple: TestClient, id: Str) {
   couple.send(Server.orders.withdraw(Seen.of(progress_of(couple, id))))
 }
 
-fn withdrawn_order_of(couple: TestClient, ticked: [(Str, Int)]) -> Text {
+pub fn withdrawn_order_of(couple: TestClient, ticked: [(Str, Int)]) -> Text {
   id = order_of(couple, ticked)
   withdraw(couple, id)
   id
@@ -41,7 +41,7 @@ fn restore_call(couple: TestClient, id: Str) -> ExportCall<()> {
   Server.orders.restore(Seen.of(progress_of(couple, id)))
 }
 
-fn restore(couple: TestClient, id: Str) { couple.send(restore_call(couple, id)) }
+pub fn restore(couple: TestClient, id: Str) { couple.send(restore_call(couple, id)) }
 
 // Also checks that the refusal changes nothing.
 fn expect_refusal(couple: TestClient, id: Str, why: Str) {

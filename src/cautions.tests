@@ -1,0 +1,79 @@
+// What a couple is cautioned about on an order's page. A scene starts on March 1, 2027, which is
+// day 1, so May 1 is day 62.
+import test_tabs { BrowserTab, css }
+import server/scenarios { checkpoint, wait }
+import ../share/order_number { reference }
+import ./account { joined }
+import ./desk { mark_as, turn_down_as }
+import ./main { play, play_in_zone }
+import ./own_copies { add_copy, late_call, ready_order }
+import ./restoring { order_of, restore, withdraw }
+import ./typical_list { open_typical_office }
+import ./orders
+
+with scenarios, test_tabs
+
+// The page is left open, so this gives it time to follow a change.
+fn warnings_on(tab: BrowserTab) -> List<Text> {
+  wait(5s)
+  tab.texts(css(".doubt"))
+}
+
+test "an order warns of a copy whose own order is withdrawn or turned down, and stays as it is" {
+  play(() => {
+    (clerk, ann) = (open_typical_office(), joined("ann"))
+    first = ready_order(clerk, ann, "Passport", 8)
+    second = order_of(ann, [("Bank account", 62), ("Green card petition", 70)])
+    (tab, as_placed) = (ann.open_tab("/orders/{second}"), ann.send(Server.orders.one(second)))
+    mark_as(clerk, first, :waiting)
+    expect warnings_on(tab).is_empty()
+
+    warning = "Don't count on copy 1 for Bank account on May 1, since it was to come from order {reference(first)}"
+    withdraw(ann, first)
+    expect warnings_on(tab) == ["{warning}, which you've withdrawn."]
+    restore(ann, first)
+    expect warnings_on(tab).is_empty()
+    turn_down_as(clerk, first)
+    expect warnings_on(tab) == ["{warning}, which was turned down."]
+    expect ann.send(Server.orders.one(second)) == as_placed
+    expect tab.is_visible("Being prepared")
+    expect tab.texts(css(".total")) == ["1 new copy for 2 errands $35.00"]
+
+    withdraw(ann, second)
+    expect warnings_on(tab).is_empty()
+  })
+}
+
+test "an order warns of a copy that's late or removed until its errand's day is over" {
+  // A scene starts just after 09:00 UTC on March 1. This is how long it is until March 11.
+  (zone, hours) = each(("UTC0", 231), ("LINT-14", 217))
+  play_in_zone(zone, () => {
+    (clerk, ann) = (open_typical_office(), joined("ann"))
+    own = add_copy(ann)
+    id = order_of(ann, [("Bank account", 10), ("Green card petition", 12)])
+    (tab, since) = (ann.open_tab("/orders/{id}"), checkpoint())
+    on_desk = clerk.post_call(Server.desk.one(id)).body
+    warning = "Don't count on copy 1 for Bank account on Mar 10, since"
+
+    _ = ann.send(late_call(ann, own, 10))
+    expect warnings_on(tab).is_empty()
+    _ = ann.send(late_call(ann, own, 11))
+    expect warnings_on(tab) == ["{warning} you've said that it isn't free until Mar 11."]
+    expect clerk.post_call(Server.desk.one(id)).body == on_desk
+    _ = ann.send(late_call(ann, own, none))
+    expect warnings_on(tab).is_empty()
+
+    ann.send(Server.own_copies.remove(own))
+    expect warnings_on(tab) == ["{warning} you've removed it from your list."]
+    expect clerk.post_call(Server.desk.one(id)).body == on_desk
+    expect warnings_on(clerk.open_tab("/desk/{id}")).is_empty()
+
+    tab.close()
+    wait(1h * hours - 20m)
+    later_tab = ann.open_tab("/orders/{id}")
+    expect warnings_on(later_tab).size == 1
+    wait(20m)
+    expect warnings_on(later_tab).is_empty()
+    expect since.outgoing_calls("MAIL ann@example.com").is_empty()
+  })
+}
