@@ -2,6 +2,7 @@
 // It covers what no claim does: the edits to a form, to a couple's copies and to the clerk's list,
 // and which moves are accepted.
 import calls { Edit, Seen }
+import test_tabs { BrowserTab, css }
 import time
 import server/scenarios { TestClient, kill, start, wait }
 import ../share/certificates { Handling, KindDetails, Use }
@@ -498,4 +499,106 @@ test "it agrees on which orders can be restored, when they want the same copy" (
     :set_late(:ann, 0, late_day), :restore(:ann, 0), :restore(:ann, 1), :restore(:ann, 2),
     :withdraw(:ann, 0), :restore(:ann, 2), :restore(:ann, 1), :restore(:ann, 0),
   ])
+}
+
+// ## What an order's page cautions its couple about
+
+// Gives the order's copies as its timeline numbers them.
+fn Placed.copy_ids(self) -> List<CopyId> { Set.of(@legs.map(it => it.0)).keys() }
+
+fn Model.warnings(self, placed: Placed) -> List<Text> {
+  var warnings = List<Text>()
+  if placed.status is :withdrawn | :turned_down { return warnings }
+  for i, id in placed.copy_ids() {
+    if placed.spares.all(it => it.id != id) { continue }
+    for day in placed.trips_on(id).map(it => it.first_day).filter(it => it >= @today) {
+      for why in @reasons_to_doubt(id, day) { warnings.push("{i + 1}, Mar {day}: {why}") }
+    }
+  }
+
+  warnings.sorted()
+}
+
+fn Model.reasons_to_doubt(self, id: CopyId, day: Int) -> List<Text> {
+  var reasons = List<Text>()
+  for maker in @orders {
+    if id is :made(order_id, _) and order_id == maker.id {
+      if maker.status == :withdrawn { reasons.push("withdrawn") }
+      if maker.status == :turned_down { reasons.push("turned down") }
+    }
+  }
+
+  if @removed.has(id) {
+    reasons.push("removed")
+  } else if @late_days.get(id) is some(late) and day < late {
+    reasons.push("until Mar {late}")
+  }
+
+  reasons
+}
+
+// Gives a line for each errand that a warning names, in the model's words.
+fn warnings_read_from(tab: BrowserTab) -> List<Text> {
+  reasons: List<Text> =
+    ["withdrawn", "turned down", "removed"] + List.filled_by(6, i => "until Mar {i + 1}")
+  var warnings = List<Text>()
+  for text in tab.texts(css(".doubt")) {
+    why = reasons.first_where(it => text.contains(it)) else panic("it gives no reason")
+    number = (text.cut_text("copy ").1 else panic("it names no copy")).cut(' ').0
+    for day in 1..=6 {
+      if text.contains("Bank on Mar {day}") { warnings.push("{number}, Mar {day}: {why}") }
+    }
+  }
+
+  warnings.sorted()
+}
+
+// Takes the steps, which are all Ann's or the clerk's, and then reads each order's page.
+fn compare_pages(steps: [Step]) {
+  play(() => {
+    scene = Scene { office: open_office(), couples: [joined("ann"), joined("bo")] }
+    var model = Model {}
+    for step in steps { scene.take_step(edit model, step) }
+    scene.expect_same_as(model)
+    for placed in model.orders {
+      tab = scene.couples[0].open_tab("/orders/{placed.id}")
+      expect warnings_read_from(tab) == model.warnings(placed)
+    }
+  })
+}
+
+type Mishap =
+  | late(Pick, Day?)
+  | lost(Pick)
+  | sent_back
+  | withdrawn(Pick)
+  | restored(Pick)
+  | turned_down(Pick)
+  | next_day
+
+type Mishaps = List<Mishap> where it.size <= 8
+
+table Mishap.steps(self) -> List<Step> {
+  :late(pick, day)   => [:set_late(:ann, pick, day)]
+  :lost(pick)        => [:remove_copy(:ann, pick)]
+  :sent_back         => [:mark(0, :waiting)]
+  :withdrawn(pick)   => [:mark(pick, :waiting), :withdraw(:ann, pick)]
+  :restored(pick)    => [:restore(:ann, pick), :mark(pick, :ready)]
+  :turned_down(pick) => [:mark(pick, :waiting), :turn_down(pick)]
+  :next_day          => [:next_day]
+}
+
+// The second order has the first's copy on days 2 and 4, and one from elsewhere on days 3 and 5.
+const counting_on_two_copies: List<Step> = [
+  :add(:ann, :bank, 1), :submit(:ann, 0), :mark(0, :ready), :add_copy(:ann, false, 1),
+  :change_use(:bank, false, 1),
+  :add(:ann, :bank, 2), :add(:ann, :bank, 3), :add(:ann, :bank, 4), :add(:ann, :bank, 5),
+  :add(:ann, :visa, 6), :submit(:ann, 0),
+]
+
+test "whatever becomes of a couple's copies, each order warns of just what the model does" (
+  mishaps: Mishaps,
+) with scenarios, test_tabs {
+  set_time_limit(2m)
+  compare_pages(counting_on_two_copies + mishaps.flat_map(it => it.steps()))
 }
