@@ -20,7 +20,7 @@ Orders
 - A couple orders exactly what they were shown. If the plan changed meanwhile, through the clerk's list, their errands or their copies, they're asked to look again.
 - An errand is never ordered for a date that its couple didn't give.
 - An order records its whole plan, and books the couple's copies that it uses for as long as it stands.
-- Nothing alters or removes a submitted order, and that includes later changes to the clerk's list or the couple's copies. Only its status moves, and it gains a reason if it's turned down.
+- Nothing alters or removes a submitted order, and that includes later changes to the clerk's list or the couple's copies. Only its status moves, and it gains a reason if it's turned down. A warning or a mark on its page never alters its copies, dates or fees.
 - An order is waiting, then ready, then collected. Only a clerk marks it, one step at a time, forward or back.
 - No waiting order becomes ready while the office's today is before its wedding date. No other step waits for the wedding.
 - Only its couple withdraws an order, and only while it's waiting.
@@ -57,7 +57,6 @@ Copies that a couple already has
 - The list has every copy made for their ready or collected orders, oldest first, and then those that they've added. It leaves out one that a standing order keeps, or whose kind has been removed. A kind that's renamed or repriced is still the same kind.
 - A clerk's account has a list too. The form warns them that a copy on it may be another couple's.
 - If an order goes back to waiting, its copies leave the list. They come back with their dates and bookings when it's ready again.
-- An order isn't altered, and nobody is warned, if a copy that it has booked is then lost, late or never made.
 - They can add up to 20 copies from elsewhere, each with a kind on offer and the date that it's free. That's today by default, may have passed, and is at most 730 days ahead. A copy that an order keeps doesn't count, and comes back even to a full list if that order stops standing.
 - They can say that a copy is late, until a date up to 730 days ahead, and change or clear that. A date that's too early is saved, but never makes a copy free before its errands allow, or before the date that it was added with. It's refused if a partner has changed that date meanwhile.
 - Removing a copy is for good, whatever then happens to its order.
@@ -68,6 +67,7 @@ Orders
 - An order's number is six characters, and two orders may share one.
 - To change a waiting order, its couple withdraws it and puts its errands back on the form. They can do the same with the errands of one that was turned down.
 - Putting errands back only skips those that are still on the form from putting them back before. One that has been ticked afresh is then there twice.
+- A standing order's page warns its couple of each "Already yours" copy that has an errand there today or later, if the order that was to make it is withdrawn or turned down, if they've removed it, or if they've said that it isn't free until after that errand's date. Each reason gets a warning, which names the errands and goes when the reason does. An order that has only gone back to waiting is no reason. There's no mail, and nothing shows on the desk.
 - A restored order keeps its number, plan, fees, date of submission and place on the desk, whatever has happened to the clerk's list. Restoring sends no mail, and the order can be withdrawn again.
 - Restoring takes the errands that were put back from that order off the form, even if they've been changed. The rest stay, including one that has been ticked afresh.
 - Restoring is refused, with the reason, if any of the order's errands is dated before the office's today, or has been put back and is in another standing order. If the order has moved since the couple saw it, even if it has moved back or a partner has just restored it, they're asked to look again. A refusal changes nothing.

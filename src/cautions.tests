@@ -66,9 +66,14 @@ test "an order warns of a copy that's late or removed until its errand's day is 
     ann.send(Server.own_copies.remove(own))
     expect warnings_on(tab) == ["{warning} you've removed it from your list."]
     expect clerk.post_call(Server.desk.one(id)).body == on_desk
-    expect warnings_on(clerk.open_tab("/desk/{id}")).is_empty()
+    desk_tab = clerk.open_tab("/desk/{id}")
+    expect warnings_on(desk_tab).is_empty()
+    expect clerk.send(Server.cautions.for_order(id)) fails e and e.kind is :forbidden
+    expect joined("bo").send(Server.cautions.for_order(id)) fails e and e.kind is :not_found
 
+    // An open tab would ask for changes all through these days.
     tab.close()
+    desk_tab.close()
     wait(1h * hours - 20m)
     later_tab = ann.open_tab("/orders/{id}")
     expect warnings_on(later_tab).size == 1

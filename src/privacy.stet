@@ -7,6 +7,7 @@ import server/backend { Now, ServerZone, Staff, User }
 import server/private_rows { Private }
 import ../share/certificates { Kind }
 import ./account
+import ./cautions { Cautions }
 import ./choices { Choice }
 import ./desk { Workload }
 import ./drawer { Drawer }
@@ -19,7 +20,7 @@ import ./state { State }
 import ./uses { ListedUse }
 
 // Each query that takes the State. The first is for those that a couple may call.
-pub type Question = name | kinds | uses | form | own_orders | order(id: Text)
+pub type Question = name | kinds | uses | form | own_orders | order(id: Text) | cautions(id: Text)
 pub type DeskQuestion = workload | tray(Status, Query) | order(id: Text)
 
 type Reply =
@@ -29,6 +30,7 @@ type Reply =
   | form(OrderForm)
   | own_orders(List<Summary>)
   | order(Details)
+  | cautions(Cautions)
   | workload(Workload)
   | tray(ServerPage<Summary>)
   | refused(CallError)
@@ -42,6 +44,7 @@ fn reply_to(question: Question, user: User, db: State, now: Now, zone: ServerZon
     :form => :form(errands.mine(user, db, now, zone))
     :own_orders => :own_orders(orders.mine(user, db))
     :order(id) => :order(orders.one(user, db, now, zone, id))
+    :cautions(id) => :cautions(cautions.for_order(user, db, now, zone, id))
   })
 }
 

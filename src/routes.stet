@@ -3,6 +3,7 @@ import server/backend
 import server/http
 import ./account
 import ./account_mail
+import ./cautions
 import ./desk
 import ./errands
 import ./kinds
@@ -29,6 +30,7 @@ pub fn config() -> http.Config {
 // A file's add_routes serves its queries and mutations.
 pub fn add(edit router: backend.Router) {
   account.add_routes(edit router)
+  cautions.add_routes(edit router)
   desk.add_routes(edit router)
   errands.add_routes(edit router)
   kinds.add_routes(edit router)

@@ -1,6 +1,8 @@
 // One order's two screens: its couple's, and the clerks'.
+import ../../src/cautions
 import ../../src/desk
 import ../../src/orders
+import ./doubts { Doubts }
 import ./layout { Shell }
 import ./marking { NextStepButton, StepBackButton }
 import ./order_news { OrderNews }
@@ -9,9 +11,11 @@ import ./turning_down { TurnDownButton }
 
 view OwnOrderScreen(id: Text) at "/orders/{id}" in Shell {
   live details = await Server.orders.one(id)
+  live cautioned = await Server.cautions.for_order(id)
 
   <OrderHeader summary={@details.summary} today={@details.today}/>
   <OrderNews details={@details}/>
+  <Doubts doubts={@cautioned.doubts} today={@details.today}/>
   <OrderSheet details={@details} is_for_clerk={false}/>
 }
 
