@@ -7,7 +7,7 @@ import ./account { joined }
 import ./desk { mark_as, turn_down_as }
 import ./main { play, play_in_zone }
 import ./own_copies { add_copy, late_call, ready_order }
-import ./restoring { order_of, restore, withdraw }
+import ./restoring { order_of, restore, withdraw, withdrawn_order_of }
 import ./typical_list { open_typical_office }
 import ./orders
 
@@ -80,5 +80,32 @@ test "an order warns of a copy that's late or removed until its errand's day is 
     wait(20m)
     expect warnings_on(later_tab).is_empty()
     expect since.outgoing_calls("MAIL ann@example.com").is_empty()
+  })
+}
+
+// ## Which errand to do last
+
+test "of two orders that have a copy on one day, the one that parts with it says to do that last" {
+  play(() => {
+    (clerk, ann) = (open_typical_office(), joined("ann"))
+    _ = add_copy(ann)
+    names: List<Text> = [each(Text("House deed or mortgage"), "Passport"), "Bank account"]
+    restored = each(0, 1)
+    first = withdrawn_order_of(ann, [(names[restored], 10), ("Green card petition", 12)])
+    second = order_of(ann, [(names[1 - restored], 10), ("Green card petition", 12)])
+    (parting, bank) = if restored == 0 { (first, second) } else { (second, first) }
+    tab = ann.open_tab("/orders/{parting}")
+    expect tab.count(css(".do-last")) == 0
+
+    restore(ann, first)
+    wait(5s)
+    expect tab.texts(css("#copy-1 :is(strong, .do-last)")) == [names[0], "Do this last that day"]
+    expect tab.count(css(".do-last")) == 1
+    expect ann.open_tab("/orders/{bank}").count(css(".do-last")) == 0
+    expect clerk.open_tab("/desk/{parting}").count(css(".do-last")) == 0
+
+    withdraw(ann, bank)
+    wait(5s)
+    expect tab.count(css(".do-last")) == 0
   })
 }
