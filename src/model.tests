@@ -59,6 +59,7 @@ data Trip { id: Text, is_abroad: Bool, fee: Int, first_day: Int, last_day: Int }
 data Spare { id: CopyId, is_abroad: Bool, free_day: Int }
 
 // Many plans are as good as each other, so `legs` has the one that the server chose.
+// `legs_before` has those of the orders that stood when it was placed.
 data Placed {
   id: Text,
   couple: Couple,
@@ -66,6 +67,7 @@ data Placed {
   trips: List<Trip>,
   spares: List<Spare>,
   legs: List<(CopyId, Trip)>,
+  legs_before: List<(CopyId, Trip)>,
   wedding: Int,
   status: Status,
 }
@@ -441,6 +443,7 @@ fn Scene.submit(self, edit model: Model, couple: Couple, wedding: Int) {
       trips,
       spares,
       legs: legs_of(reply.text_at(""), shown),
+      legs_before: model.standing_legs(couple),
       wedding,
       status: :waiting,
     })
@@ -553,6 +556,18 @@ fn warnings_read_from(tab: BrowserTab) -> List<Text> {
   warnings.sorted()
 }
 
+// Says of each errand on the timeline whether doing it first would leave another with no copy.
+fn Model.to_do_last(self, placed: Placed) -> List<Bool> {
+  var known = placed.legs + placed.legs_before
+  if placed.status is not :withdrawn | :turned_down { known += @standing_legs(placed.couple) }
+  placed.legs.map(((id, trip)) => known.any(((other_id, other)) => {
+    other_id == id
+      and other.is_home_for(trip)
+      and other.first_day == trip.first_day
+      and not trip.is_home_for(other)
+  }))
+}
+
 // Takes the steps, which are all Ann's or the clerk's, and then reads each order's page.
 fn compare_pages(steps: [Step]) {
   play(() => {
@@ -563,6 +578,8 @@ fn compare_pages(steps: [Step]) {
     for placed in model.orders {
       tab = scene.couples[0].open_tab("/orders/{placed.id}")
       expect warnings_read_from(tab) == model.warnings(placed)
+      expect tab.texts(css(".lane li")).map(it => it.contains("Do this last that day"))
+        == model.to_do_last(placed)
     }
   })
 }
@@ -601,4 +618,24 @@ test "whatever becomes of a couple's copies, each order warns of just what the m
 ) with scenarios, test_tabs {
   set_time_limit(2m)
   compare_pages(counting_on_two_copies + mishaps.flat_map(it => it.steps()))
+}
+
+// There are few days and few copies, so that orders often share both.
+data Sharer { is_second_day: Bool, days_away: Away?, is_withdrawn: Bool }
+type Sharers = List<Sharer> where 2 <= it.size <= 4
+type Picks = List<Pick> where it.size <= 4
+
+test "however orders come to share a copy's day, each marks just what the model does last" (
+  sharers: Sharers,
+  restored: Picks,
+  has_two_copies: Bool,
+) with scenarios, test_tabs {
+  set_time_limit(2m)
+  var steps = List.filled(1 + Int(has_two_copies), Step.add_copy(:ann, false, 1))
+  for i, Sharer { is_second_day, days_away, is_withdrawn } in sharers {
+    day: Day = if is_second_day { 2 } else { 1 }
+    steps += Rival { day, second_day: none, days_away, is_withdrawn }.steps(Pick(i))
+  }
+
+  compare_pages(steps + restored.map(pick => Step.restore(:ann, pick)))
 }
