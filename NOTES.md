@@ -1,9 +1,7 @@
 # Notes
 
 ## Open questions
-- **What if an order can no longer have a copy that the couple already had?** Withdrawing releases such a copy, and the ticket's reasons for refusing a restore don't cover it. The rules for copies outrank the ticket, so we also refuse if another standing order needs that copy at the same time or has kept it, if the two orders' errands would be fitted between each other, or if the couple has said that it's late for the errand. They can still put the errands back and order afresh.
-- **Should a copy that's gone stop a restore?** We say yes, if the couple has removed it or the order that was to make it no longer stands, since its errand would have no copy. But an order that had stood all along would be left as it is, so this is stricter. A copy whose order has only gone back to waiting doesn't stop one.
-- **May a restored order use a copy before another order does?** We say yes, if it's back in time for all of that order's errands, since things are then as if it had never been withdrawn. The other order's timeline isn't altered, so if it was placed meanwhile and takes the copy on the same day, it doesn't say to do that errand last.
+None.
 
 ## Rules that always hold
 Copies
@@ -68,9 +66,10 @@ Orders
 - To change a waiting order, its couple withdraws it and puts its errands back on the form. They can do the same with the errands of one that was turned down.
 - Putting errands back only skips those that are still on the form from putting them back before. One that has been ticked afresh is then there twice.
 - A standing order's page warns its couple of each "Already yours" copy that has an errand there today or later, if the order that was to make it is withdrawn or turned down, if they've removed it, or if they've said that it isn't free until after that errand's date. Each reason gets a warning, which names the errands and goes when the reason does. An order that has only gone back to waiting is no reason. There's no mail, and nothing shows on the desk.
+- On its couple's page, a standing order's errand that keeps or holds a copy is also marked to be done last if another of their standing orders has that copy that day, whichever was placed or restored first. The desk only has the marks that the order was planned with.
 - A restored order keeps its number, plan, fees, date of submission and place on the desk, whatever has happened to the clerk's list. Restoring sends no mail, and the order can be withdrawn again.
 - Restoring takes the errands that were put back from that order off the form, even if they've been changed. The rest stay, including one that has been ticked afresh.
-- Restoring is refused, with the reason, if any of the order's errands is dated before the office's today, or has been put back and is in another standing order. If the order has moved since the couple saw it, even if it has moved back or a partner has just restored it, they're asked to look again. A refusal changes nothing.
+- Restoring is refused, with the reason, if any of the order's errands is dated before the office's today, or has been put back and is in another standing order. So it is if the order can't have the couple's copies again, by the rule above, though an order that has only gone back to waiting doesn't stop it. It may have a copy before an order that was placed meanwhile. If the order has moved since the couple saw it, even if it has moved back or a partner has just restored it, they're asked to look again. A refusal changes nothing.
 - Anyone else who tries to restore an order, even a clerk, is told the same as if there were none.
 - Until its wedding day, a waiting order shows the clerks the wedding date in place of "Mark ready", and tells its couple that their copies can't be made before then. Its badge says "Waiting for the wedding". It keeps its place on the desk, and counts in the figures.
 - A clerk turns an order down from its page, before the wedding or after. The reason is up to 300 characters, and can't be blank. It's refused if the order has moved since the clerk saw it, even if it has moved back.

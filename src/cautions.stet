@@ -16,7 +16,8 @@ pub type Cause = withdrawn(order_id: Text) | turned_down(order_id: Text) | remov
 // Why the copy at this position in the plan may not be there for these errands.
 pub data Doubt { position: Int, cause: Cause, errands: List<Errand> }
 
-pub data Cautions { doubts: List<Doubt> = [] }
+// `do_last` has the ids of errands that keep or hold a copy on a day when another order has it.
+pub data Cautions { doubts: List<Doubt> = [], do_last: List<Text> = [] }
 
 data OwnOrder { id: Text, saved: Order }
 
@@ -25,7 +26,10 @@ export query for_order(user: User, db: State, now: Now, zone: ServerZone, id: Te
   if not saved.stands() { return Cautions {} }
 
   (theirs, said) = (own_orders(db, user), access.own_drawer(db, user))
-  Cautions { doubts: doubts(saved, theirs, said, office_day.today(zone, now)) }
+  Cautions {
+    doubts: doubts(saved, theirs, said, office_day.today(zone, now)),
+    do_last: do_last(id, saved, theirs),
+  }
 }
 
 // All the orders are read here and not in a loop, which privacy.stet's proof couldn't follow.
@@ -60,3 +64,23 @@ fn causes(id: CopyId, theirs: [OwnOrder], said: Drawer) -> List<Cause> {
 }
 
 fn Cause.affects(self, errand: Errand) -> Bool { self is not :late(until) or errand.date < until }
+
+// An order records those that stood when it was planned, but a restore can add to them.
+fn do_last(id: Str, saved: Order, theirs: [OwnOrder]) -> List<Text> {
+  var found = List<Text>()
+  for position, planned in saved.contents.copies {
+    copy_id = planned.id_in(id, position)
+    for errand in planned.errands {
+      if errand.is_straight_back() { continue }
+      if theirs.any(it => it.id != id and it.books(copy_id, errand.date)) { found.push(errand.id) }
+    }
+  }
+
+  found
+}
+
+fn OwnOrder.books(self, copy_id: CopyId, date: Date) -> Bool {
+  @saved.stands() and any position, planned in @saved.contents.copies {
+    planned.id_in(@id, position) == copy_id and planned.errands.any(it => it.date == date)
+  }
+}

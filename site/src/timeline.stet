@@ -8,7 +8,8 @@ import ./time_scale { TimeScale }
 import ./wording
 
 // An errand's dates show their year unless it's that of `near`, which the reader has to know.
-pub view Timeline(planned: List<PlannedCopy>, near: Date, is_for_clerk: Bool = false) {
+// `do_last` has the ids of any errands to be done last, besides those that the plan itself shows.
+pub view Timeline(planned: List<PlannedCopy>, near: Date, do_last: List<Text> = [], is_for_clerk: Bool = false) {
   scale = TimeScale.covering(copies.errands_of(planned)) else return
 
   <figure class="timeline" aria-label="Which copy goes where">
@@ -23,6 +24,7 @@ pub view Timeline(planned: List<PlannedCopy>, near: Date, is_for_clerk: Bool = f
         planned={planned_copy}
         scale={scale}
         near={near}
+        do_last={do_last}
         is_for_clerk={is_for_clerk}
       />
     }
@@ -37,7 +39,7 @@ pub view Timeline(planned: List<PlannedCopy>, near: Date, is_for_clerk: Bool = f
   </figure>
 }
 
-view CopyLane(number: Int, planned: PlannedCopy, scale: TimeScale, near: Date, is_for_clerk: Bool) {
+view CopyLane(number: Int, planned: PlannedCopy, scale: TimeScale, near: Date, do_last: List<Text>, is_for_clerk: Bool) {
   <div class="lane tint-{planned.kind.hue}" id="copy-{number}">
     <header>
       <h3><Icon name={icons.file_badge}/>"Copy {number} " <KindTag kind={planned.kind}/></h3>
@@ -58,14 +60,15 @@ view CopyLane(number: Int, planned: PlannedCopy, scale: TimeScale, near: Date, i
         } else {
           none
         }
-        <Leg errand={errand} back_on={back_on} scale={scale} near={near}/>
+        is_last = do_last.has(errand.id) or (back_on == errand.date and not errand.is_straight_back())
+        <Leg errand={errand} back_on={back_on} is_last={is_last} scale={scale} near={near}/>
       }
     </ol>
   </div>
 }
 
 // `back_on` is when the copy comes back from the errand before this one.
-view Leg(errand: Errand, back_on: Date?, scale: TimeScale, near: Date) {
+view Leg(errand: Errand, back_on: Date?, is_last: Bool, scale: TimeScale, near: Date) {
   live is_kept = errand.handling is :kept
   live start = scale.start_of(errand.date)
   live end = if @is_kept { 100.0 } else { scale.end_of(errand.last_day()) }
@@ -74,7 +77,7 @@ view Leg(errand: Errand, back_on: Date?, scale: TimeScale, near: Date) {
     <div class="titled">
       <strong>{errand.name}</strong>
       <small>{wording.trip(errand, near)}</small>
-      if back_on == errand.date and not errand.is_straight_back() {
+      if is_last {
         <span class="badge warning do-last">"Do this last that day"</span>
       }
     </div>
