@@ -290,6 +290,19 @@ test "to another couple or a clerk, a couple's copy is like one that doesn't exi
   })
 }
 
+test "an order that's placed on a late copy doesn't give a clerk the date that the couple gave" {
+  play(() => {
+    (clerk, ann) = (open_typical_office(), joined("ann"))
+    _ = ann.send(late_call(ann, CopyId.made(ready_order(clerk, ann, "Passport", 8), 0), 56))
+    put_on(ann, "Bank account", 62)
+    id = order_for(ann, "Ann", use_named(ann, "Green card petition"), 70)
+    sent = clerk.post_call(Server.desk.one(id))
+    expect sent.contains("2027-05-01") and not sent.contains("2027-04-25")
+    expect routes(clerk.send(Server.desk.one(id)).copies)
+      == ["own: Bank account", "new: Green card petition"]
+  })
+}
+
 // ## Partners who act at once
 
 test "if one partner removes a copy as the other submits, the order is as shown or is refused" {
