@@ -102,6 +102,21 @@ test "not even a clerk can tell that Ann has a copy that her order doesn't use" 
   })
 }
 
+test "not even a clerk can tell that a copy which Ann has ordered with was late" with scenarios {
+  set_time_limit(5m)
+  two_worlds.run(play, worlds => {
+    (office, ann, bo) = (open_office(), joined("ann"), joined("bo"))
+    dating = late_call(ann, add_copy(ann), 5)
+    _ = worlds.secretly(owner: ann, outsiders: [office.clerk, bo], () => ann.post_call(dating))
+    _ = tick(ann, office.bank, 7)
+    _ = order_for(ann, "Ann", office.visa, 9)
+    for (outsider, spare) in [(copy office.clerk, "cy"), (bo, "di")] {
+      try_the_rest(outsider, office.bank)
+      reset_a_password(outsider, spare)
+    }
+  })
+}
+
 // The typical list only loads while there are no kinds, so the scenes above can't load it.
 test "a clerk who clears the list and loads the typical one can't tell what Ann needs"
     with scenarios {
