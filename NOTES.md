@@ -1,7 +1,7 @@
 # Notes
 
 ## Open questions
-None.
+- **May a clerk guess that a copy is gone or late?** They're never sent that, or the date. But they see every order, so they could notice that a later one has a new copy where an earlier one's would have done. We take that to be allowed, since hiding it would mean changing the plan.
 
 ## Rules that always hold
 Copies
@@ -31,6 +31,7 @@ Who sees and does what
 - A couple reads the clerk's list, plans their own errands and sees their own orders. They never see anyone else's.
 - A clerk keeps the list and sees every submitted order. Nobody but the couple sees or changes errands that haven't been submitted.
 - Nobody else sees, changes or plans with a couple's list of copies. Clerks see only those that a submitted order uses, marked as not to be made.
+- Nobody else, not even a clerk, learns that a couple has removed a copy or said that it's late.
 - An admin is a clerk who also gives out roles.
 - Every use on the list needs a kind that's on the list.
 

@@ -4,6 +4,7 @@ import text_search
 import time { Date }
 import extra/data_table { Query, ServerPage }
 import server/backend { Now, ServerZone, Staff, Tx, User }
+import ../share/copies { Existing, PlannedCopy }
 import ./access
 import ./office_day
 import ./order { Grounds, Order, Progress, Status }
@@ -104,10 +105,25 @@ spec fn has_whole_tray(rows: [Summary], db: State, status: Status) -> Bool {
 export query one(clerk: Staff, db: State, now: Now, zone: ServerZone, id: Text) -> Details {
   claim if User.of_staff(clerk).role >= Role.clerk.rank() { succeeds == db.orders.has(id) }
   claim if succeeds {
-    result.is_as_saved(db, id) and result.today == office_day.today(zone, now)
+    state.order_at(db, id)?.contents.copies is some(planned)
+      and Details { ..result, copies: planned }.is_as_saved(db, id)
+      and result.copies == planned.map(without_free_date)
+      and result.today == office_day.today(zone, now)
   }
 
-  Details(id, access.order(db, User.of_staff(clerk), id), office_day.today(zone, now))
+  details = Details(id, access.order(db, User.of_staff(clerk), id), office_day.today(zone, now))
+  Details { ..details, copies: details.copies.map(without_free_date) }
+}
+
+// An order records when a couple's own copy was free, which would tell a clerk that they'd said it
+// was late. So the desk is given the date of its first errand.
+fn without_free_date(planned: PlannedCopy) -> PlannedCopy {
+  claim result.kind == planned.kind and result.errands == planned.errands
+  claim result.existing?.id == planned.existing?.id
+  claim if result.existing is some(it) { it.free_from == planned.errands[0].date }
+
+  existing = planned.existing else return planned
+  PlannedCopy { ..planned, existing: Existing { ..existing, free_from: planned.errands[0].date } }
 }
 
 fn in_tray(db: State, clerk: Staff, status: Status) -> List<Summary> {
