@@ -393,6 +393,46 @@ test "a tip waits for their copy, and there's then a plan to print and nothing t
   })
 }
 
+const check_your_copy = "This plan counts on 1 copy that you already have, so please check that you'll have it. On the form, remove any copy that's gone, or say that it's late."
+
+const books_nothing = "This plan books nothing, so we'll go on offering these copies as free."
+
+test "a plan with nothing to order books nothing, so the next asks them to check their copy"
+    with test_tabs {
+  play(() => {
+    (_, ann) = (open_typical_office(), joined("ann"))
+    _ = add_copy(ann)
+    put_on(ann, "House deed or mortgage", 3)
+    tab = ann.open_tab("/plan")
+    expect tab.is_visible(books_nothing)
+    tab.set_printing(true)
+    expect tab.is_visible(books_nothing)
+    tab.close()
+
+    wait(72h)
+    later_tab = ann.open_tab("/plan")
+    later_tab.click("House deed or mortgage")
+    put_on(ann, "Bank account", 10)
+    put_on(ann, "Green card petition", 10)
+    for (total, is_asked) in [
+      ("1 new copy for 2 errands $35.00", true),
+      ("2 copies for 2 errands $50.00", false),
+    ] {
+      if not is_asked {
+        later_tab.click("Remove Standard copy 1")
+        later_tab.click("Remove")
+      }
+
+      for address in ["/plan/review", "/plan"] {
+        later_tab.visit(address)
+        expect later_tab.texts(css(".total")) == [total]
+        expect later_tab.is_visible(check_your_copy) == is_asked
+        expect not later_tab.is_visible(books_nothing)
+      }
+    }
+  })
+}
+
 test "an errand that shares its day with an earlier order's is done last" with test_tabs {
   play(() => {
     (clerk, ann) = (open_typical_office(), joined("ann"))
