@@ -433,6 +433,32 @@ test "a plan with nothing to order books nothing, so the next asks them to check
   })
 }
 
+test "any plan that uses their copies asks them to check, and any with no order says so"
+    with test_tabs {
+  set_time_limit(2m)
+  play(() => {
+    (clerk, ann) = (open_typical_office(), joined("ann"))
+    (has_made, added_day) = (each(false, true), each(1, 20))
+    if has_made { _ = ready_order(clerk, ann, "Bank account", 1) }
+    _ = add_copy(ann, added_day)
+    put_on(ann, "Passport", 8)
+    put_on(ann, "Health insurance", each(9, 0, 60))
+
+    tab = ann.open_tab("/plan")
+    for address in ["/plan", "/plan/review"] {
+      tab.visit(address)
+      used = tab.count(css(".already"))
+      is_covered = tab.is_visible("Print the plan")
+      for is_printed in [true, false] {
+        tab.set_printing(is_printed)
+        expect tab.has_text(css("main"), "please check that you'll have") == (used > 0)
+        expect tab.has_text(css("main"), "This plan counts on {used} cop") == (used > 0)
+        expect tab.is_visible(books_nothing) == is_covered
+      }
+    }
+  })
+}
+
 test "an errand that shares its day with an earlier order's is done last" with test_tabs {
   play(() => {
     (clerk, ann) = (open_typical_office(), joined("ann"))
