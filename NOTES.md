@@ -49,7 +49,8 @@ The order form
 - An errand goes on a copy that's in the plan already if it can, and otherwise on the first of theirs that's free.
 - A tip offers the shortest delay that saves a new copy, which may mean waiting for one of theirs. It only ever moves one errand, and only to a later date. It's refused if the plan, or a copy of theirs that it could wait for, has changed since it was shown.
 - Tips stay in sight with the total. On a phone, "See your copies" says when there's a tip, and stops following the couple while they're in a field.
-- If their copies cover every errand, the form says that there's nothing to order, and offers to print the plan. Submitting is refused, the errands stay on the form, and nothing is booked.
+- If their copies cover every errand, the form says that there's nothing to order, and offers to print the plan. Submitting is refused, the errands stay on the form, and nothing is booked, which the page and its print both say.
+- Whenever the form or its review plans with a couple's own copies, it asks them to check that they'll have those, and to remove any that's gone or say that it's late. That changes no plan or fee.
 - Submitting takes both spouses' names and a wedding date that's no later than the first errand on any copy, and may still be ahead. It empties the form.
 
 Copies that a couple already has

@@ -2,6 +2,8 @@
 
 A marriage office's order form. A couple ticks their errands and dates them, and the app works out the fewest certificates, reusing those that get handed back and any that they already have. It draws which copy goes where, and points out a short delay that would save a copy. They can withdraw an order that's waiting, and restore it. Clerks keep the list of kinds and uses, see orders by the first date needed, and mark them ready once the wedding day has come, or turn them down with a reason.
 
+The app can't know what a couple has done with a copy. A plan with nothing to order books nothing, and nor does an order that's withdrawn or turned down. So a copy that was handed over for one of those is offered again as free, until the couple removes it or says that it's late. The form and its review ask them to check whenever a plan uses one of their copies.
+
 NOTES.md has the rules, and any question that's still open.
 
 ## Starting it

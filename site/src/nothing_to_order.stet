@@ -11,7 +11,10 @@ pub fn is_covered(sheet: OrderForm) -> Bool {
 
 pub view NothingToOrder() {
   <div class="row nothing-to-order">
-    <span role="status">"Your copies cover every errand, so there's nothing to order."</span>
+    <div class="titled" role="status">
+      <span>"Your copies cover every errand, so there's nothing to order."</span>
+      <small>"This plan books nothing, so we'll go on offering these copies as free."</small>
+    </div>
     <button class="primary end screen-only" on.click={Window.print()}>
       <Icon name={icons.printer}/>"Print the plan"
     </button>

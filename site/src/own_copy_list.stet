@@ -4,7 +4,7 @@ import icons { Icon }
 import time { Date }
 import widgets/dialog
 import ../../share/certificates { Kind }
-import ../../share/copies { CopyId, OwnCopy }
+import ../../share/copies { CopyId, OwnCopy, PlannedCopy }
 import ../../src/errands { OrderForm }
 import ../../src/own_copies { Lateness }
 import ./layout { Field, KindTag, SaveOrCancel }
@@ -41,6 +41,19 @@ pub view OwnCopyList(sheet: OrderForm, offered: List<Kind>, is_clerk: Bool) {
   }
   if @is_adding {
     <AddDialog sheet={sheet} offered={offered} on.close={@is_adding = false}/>
+  }
+}
+
+// The app only knows where a copy goes from standing orders, so one on the list may have gone.
+pub view CheckOwnCopies(planned: List<PlannedCopy>) {
+  live used = planned.count(it => not it.is_new())
+
+  if @used > 0 {
+    <p class="alert">
+      "This plan counts on {wording.copies(@used)} that you already have, so please check that you'll have "
+      if @used == 1 { "it. " } else { "them. " }
+      "On the form, remove any copy that's gone, or say that it's late."
+    </p>
   }
 }
 

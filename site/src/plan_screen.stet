@@ -14,7 +14,7 @@ import ./checklist { Checklist }
 import ./layout { KindTag, Shell }
 import ./nothing_to_order { NothingToOrder, is_covered }
 import ./order_lines { OrderLines }
-import ./own_copy_list { OwnCopyList }
+import ./own_copy_list { CheckOwnCopies, OwnCopyList }
 import ./own_errand { OwnErrandButton }
 import ./saving_tips { SavingTips }
 import ./timeline { Timeline }
@@ -55,6 +55,7 @@ view PlanScreen() at "/plan" in Shell {
       if @sheet.copies.is_empty() {
         <BeforeAnyCopies offered={@offered}/>
       } else {
+        <CheckOwnCopies planned={@sheet.copies}/>
         <Timeline planned={@sheet.copies} near={@sheet.today}/>
         <div class="stack checkout">
           <SavingTips tips={@tips} sheet={@sheet}/>

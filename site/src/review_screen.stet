@@ -7,6 +7,7 @@ import ../../src/orders
 import ./layout { Field, Shell }
 import ./nothing_to_order { NothingToOrder, is_covered }
 import ./order_lines { OrderLines }
+import ./own_copy_list { CheckOwnCopies }
 import ./timeline { Timeline }
 
 view ReviewScreen() at "/plan/review" in Shell {
@@ -30,6 +31,7 @@ view ReviewScreen() at "/plan/review" in Shell {
       if @sheet.rows.is_empty() {
         <p class="empty">"There are no errands on your form."</p>
       }
+      <CheckOwnCopies planned={@sheet.copies}/>
       <Timeline planned={@sheet.copies} near={@sheet.today}/>
     </div>
     if is_covered(@sheet) {
