@@ -1,7 +1,11 @@
 // That all of the form's plan can be scrolled into view. A scene starts on March 1, 2027.
 import test_tabs { BoundingBox, BrowserTab, css }
 import server/scenarios { TestClient }
-import ./account { joined }
+import ../share/certificates { KindDetails, Name, Use }
+import ../share/planner { march }
+import ./account { joined, signed_in }
+import ./errands
+import ./kinds
 import ./main { play }
 import ./own_copies { add_copy, put_on }
 import ./typical_list { open_typical_office }
@@ -33,7 +37,8 @@ fn can_scroll_to(tab: BrowserTab, target: Str, height: Int) -> Bool {
   for _ in 0..8 {
     if is_in_sight(tab, target, height) { return true }
     (box, (top, bottom)) = (tab.bounding_box(css(target)), clear_part(tab, target, height))
-    tab.scroll_by(css(target), 0.0, box.y + box.height / 2.0 - (top + bottom) / 2.0)
+    distance = if box.y < top - 1.0 { box.y - top } else { box.y + box.height - bottom }
+    tab.scroll_by(css(target), 0.0, distance)
   }
 
   false
@@ -89,5 +94,34 @@ test "in a taller one, the tips and the total still follow the couple" {
       tab.scroll_by(css(scrolled), 0.0, distance)
       expect (tips_on(tab) + [".total"]).all(target => is_in_sight(tab, target, 800))
     }
+  })
+}
+
+// Each kind brings a line of the bill, a tip, and two errands whose names are as long as any.
+fn form_with_kinds(ann: TestClient, count: Int) -> BrowserTab {
+  clerk = signed_in("admin")
+  for i in 0..count {
+    name = Name("{i} {"Whom Women Welcome ".repeat(5)}".first_bytes(80))
+    kind_id = clerk.send(Server.kinds.add(KindDetails { name, fee: 15 }))
+    for _ in 0..2 {
+      ann.send(Server.errands.add_own(Use { name, kind_id, handling: :returned(365) }))
+    }
+  }
+
+  for row in ann.send(Server.errands.mine()).rows {
+    ann.send(Server.errands.set_date(row.id, march(9)))
+    ann.send(Server.errands.set_whose(row.id, "Women Whom We Welcome Warmly"))
+  }
+
+  ann.open_tab("/plan")
+}
+
+// The sizes are on both sides of each width and height at which the layout changes.
+test "however long the tips and the bill are, all of the plan can be reached in any window" {
+  set_time_limit(5m)
+  play(() => {
+    tab = form_with_kinds(joined("ann"), each(1, 6))
+    width = each(390, 700, 959, 960, 1280)
+    for height in [400, 767, 768] { expect out_of_reach(tab, width, height) == [] }
   })
 }
