@@ -48,7 +48,8 @@ The order form
 - The timeline marks the couple's own copies "Already yours", says where each came from, and leaves out those that aren't used. The bill says how many are used.
 - An errand goes on a copy that's in the plan already if it can, and otherwise on the first of theirs that's free.
 - A tip offers the shortest delay that saves a new copy, which may mean waiting for one of theirs. It only ever moves one errand, and only to a later date. It's refused if the plan, or a copy of theirs that it could wait for, has changed since it was shown.
-- Tips stay in sight with the total. On a phone, "See your copies" says when there's a tip, and stops following the couple while they're in a field.
+- In any window at least 400 pixels high, scrolling brings each errand wholly into view with its dates, and reaches every tip, the total and the button.
+- Tips stay in sight with the total. They follow the couple in a wide window that's at least 768 pixels high, and come after the timeline in a shorter one. On a phone, "See your copies" says when there's a tip, and stops following the couple while they're in a field.
 - If their copies cover every errand, the form says that there's nothing to order, and offers to print the plan. Submitting is refused, the errands stay on the form, and nothing is booked, which the page and its print both say.
 - Whenever the form or its review plans with a couple's own copies, it asks them to check that they'll have those, and to remove any that's gone or say that it's late. That changes no plan or fee.
 - Submitting takes both spouses' names and a wedding date that's no later than the first errand on any copy, and may still be ahead. It empties the form.

@@ -17,9 +17,14 @@
   /* The copies stay in view while the couple works down the checklist. */
   .planner > .answer { position: sticky; top: 4.5rem; max-height: calc(100dvh - 5.5rem); overflow-y: auto }
   .running-total { display: none }
+  .checkout { padding: .5rem .25rem .25rem }
+}
 
-  /* The tips are in here with the total, which would otherwise be drawn over them. */
-  .checkout { position: sticky; bottom: 0; padding: .5rem .25rem .25rem; background: var(--background) }
+/* The tips are in here with the total, which would otherwise be drawn over them. They only follow
+   the couple in a tall window, and always leave 18rem of the timeline, which holds any errand. */
+@media screen and (min-width: 60rem) and (min-height: 48rem) {
+  .checkout { position: sticky; bottom: 0; max-height: calc(100dvh - 5.5rem - 18rem); overflow-y: auto; background: var(--background) }
+  .checkout, .checkout > :global(*) { flex: none }
 }
 
 /* With nothing to order, it's the plan that's printed. */

@@ -5,6 +5,6 @@
 .tip p { flex: 1; margin: 0; overflow-wrap: anywhere }
 
 /* Here they're drawn over the timeline, so a great many mustn't hide it. */
-@media screen and (min-width: 60rem) {
+@media screen and (min-width: 60rem) and (min-height: 48rem) {
   .tips { max-height: 30dvh; overflow-y: auto }
 }
