@@ -527,6 +527,31 @@ test "an order that was turned down has no button to restore it" with test_tabs 
   })
 }
 
+test "a clerk whose page missed a withdrawal and a restore is asked to look again" with test_tabs {
+  play(() => {
+    (clerk, ann) = (open_typical_office(), joined("ann"))
+    id = order_of(ann, [("Passport", 8)])
+    (tab, is_marking) = (clerk.open_tab("/desk/{id}"), each(true, false))
+    if not is_marking {
+      tab.click("Turn down")
+      tab.type("Reason", "Junk.")
+    }
+
+    tab.set_network(:late_request(5s))
+    tab.click(if is_marking { "Mark ready: Ann & Sam" } else { "Turn it down" })
+    withdraw(ann, id)
+    restore(ann, id)
+    wait(10s)
+    expect tab.is_visible("This order has changed. Please look again.")
+    expect progress_of(ann, id) == Progress { id, status: :waiting, moves: 2 }
+
+    tab.set_network(:ok)
+    if not is_marking { tab.click("Cancel") }
+    tab.click("Mark ready: Ann & Sam")
+    expect progress_of(ann, id).status == :ready
+  })
+}
+
 test "if a partner restores an order and withdraws it again, the first press is stopped"
     with test_tabs {
   play(() => {
