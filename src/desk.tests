@@ -189,6 +189,40 @@ test "a late press doesn't mark an order that has been sent back since" {
   })
 }
 
+type Moves = List<Status> where it.size <= 6
+
+// An order doesn't record who moved it, and here there's no other clerk to have done so.
+test "however an order has moved, a clerk's late decision is refused with only what's known" (
+  moves: Moves,
+) {
+  play(() => {
+    (office, ann) = (open_office(), joined("ann"))
+    id = order_for(ann, "Ann", office.bank, 20)
+    stale = on_desk(office.clerk, id)
+    for status in [Status.withdrawn, :waiting][..each(0, 2)] + moves {
+      seen = on_desk(office.clerk, id)
+      _ = match (seen.value.status, status) {
+        (_, :withdrawn) => ann.post_call(Server.orders.withdraw(seen))
+        (:withdrawn, :waiting) => ann.post_call(Server.orders.restore(seen))
+        (_, :turned_down) => office.clerk.post_call(Server.desk.turn_down(seen, "Junk."))
+        else => office.clerk.post_call(Server.desk.mark(seen, status))
+      }
+    }
+
+    progress = progress_of(ann, id)
+    if progress.moves == 0 { return }
+    refusal = match progress.status {
+      :withdrawn => "The couple has withdrawn this order."
+      :turned_down => "This order has been turned down."
+      else => "This order has changed. Please look again."
+    }
+
+    expect office.clerk.send(Server.desk.mark(stale, :ready)) fails e and e.message == refusal
+    expect office.clerk.send(Server.desk.turn_down(stale, "Junk.")) fails e and e.message == refusal
+    expect progress_of(ann, id) == progress
+  })
+}
+
 test "a couple can't see the desk, or mark their own order" {
   play(() => {
     ann = joined("ann")
