@@ -75,7 +75,8 @@ Orders
 - Restoring is refused, with the reason, if any of the order's errands is dated before the office's today, or has been put back and is in another standing order. So it is if the order can't have the couple's copies again, by the rule above, though an order that has only gone back to waiting doesn't stop it. It may have a copy before an order that was placed meanwhile. If the order has moved since the couple saw it, even if it has moved back or a partner has just restored it, they're asked to look again. A refusal changes nothing.
 - Anyone else who tries to restore an order, even a clerk, is told the same as if there were none.
 - Until its wedding day, a waiting order shows the clerks the wedding date in place of "Mark ready", and tells its couple that their copies can't be made before then. Its badge says "Waiting for the wedding". It keeps its place on the desk, and counts in the figures.
-- A clerk turns an order down from its page, before the wedding or after. The reason is up to 300 characters, and can't be blank. It's refused if the order has moved since the clerk saw it, even if it has moved back.
+- A clerk turns an order down from its page, before the wedding or after. The reason is up to 300 characters, and can't be blank.
+- Marking or turning down is refused if the order has moved since the clerk saw it, even if it has moved back. Unless it's now withdrawn or turned down, they're told that it has changed and to look again, and not who moved it.
 - An order that's turned down has a tray of its own, and isn't in the figures for waiting orders. Its couple and the clerks see the reason and the date. The couple gets one email, at once, which links to the order and leaves out the reason.
 - The couple is emailed once their order has stayed ready for a minute. They're only emailed again if it goes back to waiting and is then marked ready.
 - A mail about an order is given up if the relay rejects the address, or can't be reached for three days.

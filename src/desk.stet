@@ -232,6 +232,6 @@ fn still_open(db: State, clerk: Staff, seen: Seen<Progress>) -> Order {
   saved = access.order(db, User.of_staff(clerk), id)
   if saved.status == :withdrawn { fail calls.invalid("The couple has withdrawn this order.") }
   if saved.status == :turned_down { fail calls.invalid("This order has been turned down.") }
-  seen.check_unchanged(saved.progress(id), message: "Another clerk has just marked this order.")
+  seen.check_unchanged(saved.progress(id), message: "This order has changed. Please look again.")
   saved
 }

@@ -174,7 +174,7 @@ test "of two clerks who mark one order at once, the second is told" {
     marking = Server.desk.mark(on_desk(office.clerk, id), :ready)
     replies = simulate(only: [], () => tasks.map_index(2, i => clerks[i].post_call(marking)))
     expect replies.count(reply => reply.status() == 200) == 1
-    expect replies.count(reply => reply.contains("Another clerk has just marked this order.")) == 1
+    expect replies.count(reply => reply.contains("This order has changed. Please look again.")) == 1
   })
 }
 
@@ -326,7 +326,7 @@ test "an order isn't turned down if it has moved since the clerk saw it" {
     } else {
       mark_as(office.clerk, id, :ready)
       mark_as(office.clerk, id, :waiting)
-      "Another clerk has just marked this order."
+      "This order has changed. Please look again."
     }
 
     before = ann.send(Server.orders.one(id))

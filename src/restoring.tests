@@ -546,7 +546,13 @@ test "a clerk whose page missed a withdrawal and a restore is asked to look agai
     expect progress_of(ann, id) == Progress { id, status: :waiting, moves: 2 }
 
     tab.set_network(:ok)
-    if not is_marking { tab.click("Cancel") }
+    if not is_marking {
+      // This button hasn't been refused yet, so the page stops its first press as well.
+      tab.click("Cancel")
+      tab.click("Mark ready: Ann & Sam")
+      expect tab.has_text(css("body"), "changed") and not tab.has_text(css("body"), "clerk")
+    }
+
     tab.click("Mark ready: Ann & Sam")
     expect progress_of(ann, id).status == :ready
   })
