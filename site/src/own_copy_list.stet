@@ -126,7 +126,14 @@ view LateDialog(id: CopyId, saved: Lateness, last_allowed: Date, on.close) {
       <footer>
         <button class="primary">"Save"</button>
         if saved.free_from is not none {
-          <button on.click={@draft.free_from.set(none); @times_cleared += 1}>"Clear the date"</button>
+          <button
+            on.click={
+              @draft.free_from.set(none)
+              @times_cleared += 1
+            }
+          >
+            "Clear the date"
+          </button>
         }
         <button type="button" on.click={on.close()}>"Cancel"</button>
       </footer>

@@ -9,7 +9,12 @@ import ./wording
 
 // An errand's dates show their year unless it's that of `near`, which the reader has to know.
 // `do_last` has the ids of any errands to be done last, besides those that the plan itself shows.
-pub view Timeline(planned: List<PlannedCopy>, near: Date, do_last: List<Text> = [], is_for_clerk: Bool = false) {
+pub view Timeline(
+  planned: List<PlannedCopy>,
+  near: Date,
+  do_last: List<Text> = [],
+  is_for_clerk: Bool = false,
+) {
   scale = TimeScale.covering(copies.errands_of(planned)) else return
 
   <figure class="timeline" aria-label="Which copy goes where">
@@ -39,7 +44,14 @@ pub view Timeline(planned: List<PlannedCopy>, near: Date, do_last: List<Text> = 
   </figure>
 }
 
-view CopyLane(number: Int, planned: PlannedCopy, scale: TimeScale, near: Date, do_last: List<Text>, is_for_clerk: Bool) {
+view CopyLane(
+  number: Int,
+  planned: PlannedCopy,
+  scale: TimeScale,
+  near: Date,
+  do_last: List<Text>,
+  is_for_clerk: Bool,
+) {
   <div class="lane tint-{planned.kind.hue}" id="copy-{number}">
     <header>
       <h3><Icon name={icons.file_badge}/>"Copy {number} " <KindTag kind={planned.kind}/></h3>
@@ -60,7 +72,8 @@ view CopyLane(number: Int, planned: PlannedCopy, scale: TimeScale, near: Date, d
         } else {
           none
         }
-        is_last = do_last.has(errand.id) or (back_on == errand.date and not errand.is_straight_back())
+        is_last =
+          do_last.has(errand.id) or (back_on == errand.date and not errand.is_straight_back())
         <Leg errand={errand} back_on={back_on} is_last={is_last} scale={scale} near={near}/>
       }
     </ol>
