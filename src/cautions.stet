@@ -2,12 +2,14 @@
 // time, so the order never changes, and it's only for them, since it tells what's in their drawer.
 import time { Date }
 import server/backend { Now, ServerZone, User }
-import ../share/copies { CopyId, Errand }
+import ../share/copies { CopyId, Errand, PlannedCopy }
 import ./access
 import ./drawer { Drawer }
 import ./office_day
 import ./order { Order }
 import ./orders
+import ./own_copy_rules { standing_order }
+import ./restore_rules { is_at_hand }
 import ./state { State }
 
 // An order's id is that of the one that was to make the copy.
@@ -22,6 +24,21 @@ pub data Cautions { doubts: List<Doubt> = [], do_last: List<Text> = [] }
 data OwnOrder { id: Text, saved: Order }
 
 export query for_order(user: User, db: State, now: Now, zone: ServerZone, id: Text) -> Cautions {
+  claim succeeds == (db.orders.row(id)?.owner == user.id)
+  claim if succeeds and standing_order(db, user.id, id) is none { result == Cautions {} }
+
+  // An errand that's still to come is named just if its copy would stop the order being restored.
+  claim if succeeds and standing_order(db, user.id, id) is some(standing) {
+    every position, planned in standing.contents.copies {
+      every errand in planned.errands {
+        names(result.doubts, position, errand)
+          == (office_day.today(zone, now) <= errand.date
+            and planned.existing is some(existing)
+            and not is_at_hand(db, user.id, existing.id, [errand]))
+      }
+    }
+  }
+
   saved = access.own_order(db, user, id)
   if not saved.stands() { return Cautions {} }
 
@@ -34,23 +51,50 @@ export query for_order(user: User, db: State, now: Now, zone: ServerZone, id: Te
 
 // All the orders are read here and not in a loop, which privacy.stet's proof couldn't follow.
 fn own_orders(db: State, user: User) -> List<OwnOrder> {
+  claim succeeds and every it in result {
+    db.orders.row(it.id)?.owner == user.id and state.order_at(db, it.id) == it.saved
+  }
+
+  claim succeeds and every id: Text {
+    if db.orders.row(id)?.owner == user.id { result.any(it => it.id == id) }
+  }
+
   orders.own_ids(db, user).map(id => OwnOrder { id, saved: access.order(db, user, id) })
 }
 
 fn doubts(saved: Order, theirs: [OwnOrder], said: Drawer, today: Date) -> List<Doubt> {
+  claim are_doubts_of(result, saved.contents.copies, theirs, said, today)
+
   var found = List<Doubt>()
   for position, planned in saved.contents.copies {
+    invariant are_doubts_of(found, saved.contents.copies[..position], theirs, said, today)
+
     existing = planned.existing else continue
-    for cause in causes(existing.id, theirs, said) {
-      errands = planned.errands.filter(it => today <= it.date and cause.affects(it))
-      if not errands.is_empty() { found.push(Doubt { position, cause, errands }) }
-    }
+    to_come = planned.errands.filter(it => today <= it.date)
+    found.append(doubts_from(causes(existing.id, theirs, said), position, to_come))
   }
 
   found
 }
 
+fn doubts_from(all_causes: [Cause], position: Int, to_come: [Errand]) -> List<Doubt> {
+  claim every at: Int {
+    every errand: Errand {
+      names(result, at, errand)
+        == (at == position and to_come.has(errand) and all_causes.any(it => it.affects(errand)))
+    }
+  }
+
+  all_causes
+    .map(cause => Doubt { position, cause, errands: to_come.filter(it => cause.affects(it)) })
+    .filter(doubt => not doubt.errands.is_empty())
+}
+
 fn causes(id: CopyId, theirs: [OwnOrder], said: Drawer) -> List<Cause> {
+  claim every errand: Errand {
+    result.any(it => it.affects(errand)) == is_in_doubt(id, errand, theirs, said)
+  }
+
   var found = List<Cause>()
   if id is :made(order_id, _) {
     maker = theirs.first_where(it => it.id == order_id) else panic("their own order made it")
@@ -82,5 +126,37 @@ fn do_last(id: Str, saved: Order, theirs: [OwnOrder]) -> List<Text> {
 fn OwnOrder.books(self, copy_id: CopyId, date: Date) -> Bool {
   @saved.stands() and any position, planned in @saved.contents.copies {
     planned.id_in(@id, position) == copy_id and planned.errands.any(it => it.date == date)
+  }
+}
+
+// ## Why those are the right doubts
+
+spec fn names(found: [Doubt], position: Int, errand: Errand) -> Bool {
+  found.any(it => it.position == position and it.errands.has(errand))
+}
+
+spec fn is_in_doubt(id: CopyId, errand: Errand, theirs: [OwnOrder], said: Drawer) -> Bool {
+  said.has_removed(id)
+    or (said.late_until.get(id) is some(late) and errand.date < late)
+    or (id is :made(order_id, _)
+      and theirs.first_where(it => it.id == order_id)?.saved.stands() != true)
+}
+
+spec fn are_doubts_of(
+  found: [Doubt],
+  plan: [PlannedCopy],
+  theirs: [OwnOrder],
+  said: Drawer,
+  today: Date,
+) -> Bool {
+  every position: Int {
+    every errand: Errand {
+      names(found, position, errand)
+        == (plan.get(position) is some(planned)
+          and planned.errands.has(errand)
+          and today <= errand.date
+          and planned.existing is some(existing)
+          and is_in_doubt(existing.id, errand, theirs, said))
+    }
   }
 }
