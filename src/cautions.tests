@@ -2,6 +2,7 @@
 // day 1, so May 1 is day 62.
 import test_tabs { BrowserTab, css }
 import server/scenarios { checkpoint, wait }
+import ../share/certificates { Name, Use }
 import ../share/order_number { reference }
 import ./account { joined }
 import ./desk { mark_as, turn_down_as }
@@ -9,6 +10,7 @@ import ./main { play, play_in_zone }
 import ./own_copies { add_copy, late_call, ready_order }
 import ./restoring { order_of, restore, withdraw, withdrawn_order_of }
 import ./typical_list { open_typical_office }
+import ./uses { open_office }
 import ./orders
 
 with scenarios, test_tabs
@@ -80,6 +82,22 @@ test "an order warns of a copy that's late or removed until its errand's day is 
     wait(20m)
     expect warnings_on(later_tab).is_empty()
     expect since.outgoing_calls("MAIL ann@example.com").is_empty()
+  })
+}
+
+test "a warning that names the longest errand fits a phone, and is printed" {
+  play(() => {
+    (office, ann) = (open_office(), joined("ann"))
+    (own, name) = (add_copy(ann), Name("W".repeat(80)))
+    office.change_use(office.bank, Use { ..office.use(office.bank), name })
+    id = order_of(ann, [(name, 10), ("Visa", 12)])
+    ann.send(Server.own_copies.remove(own))
+    tab = ann.open_tab("/orders/{id}")
+    tab.resize(390, 800)
+    expect not tab.overflows_horizontally(css("html"))
+    tab.set_printing(true)
+    expect warnings_on(tab)
+      == ["Don't count on copy 1 for {name} on Mar 10, since you've removed it from your list."]
   })
 }
 

@@ -1,0 +1,1 @@
+.doubt { overflow-wrap: anywhere }
