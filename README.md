@@ -1,6 +1,6 @@
 # How Many Marriage Certificates
 
-A marriage office's order form. A couple ticks their errands and dates them, and the app works out the fewest certificates, reusing those that get handed back and any that they already have. It draws which copy goes where, and points out a short delay that would save a copy. They can withdraw an order that's waiting, and restore it. Clerks keep the list of kinds and uses, see orders by the first date needed, and mark them ready once the wedding day has come, or turn them down with a reason.
+A marriage office's order form. A couple ticks their errands and dates them, and the app works out the fewest certificates, reusing those that get handed back and any that they already have. It draws which copy goes where, and points out a short delay that would save a copy. They can withdraw an order that's waiting, and restore it. An order's page warns them if a copy that it counts on is gone, late or won't be made. Clerks keep the list of kinds and uses, see orders by the first date needed, and mark them ready once the wedding day has come, or turn them down with a reason.
 
 The app can't know what a couple has done with a copy. A plan with nothing to order books nothing, and nor does an order that's withdrawn or turned down. So a copy that was handed over for one of those is offered again as free, until the couple removes it or says that it's late. The form and its review ask them to check whenever a plan uses one of their copies.
 
@@ -44,6 +44,10 @@ For restoring an order:
 - The order is then waiting, with the same id and contents, and no other order is added or changed. The form loses just the errands that came from it.
 - These rules know an errand by its id. That it keeps its id when it's put back on the form is only tested.
 
+For the warnings on an order:
+- A standing order's warnings name one of its errands just when that's today or later, is on one of the couple's own copies, and the copy has been removed, is said to be late for it, or comes from an order that no longer stands. Which reason a warning gives is only tested.
+- An order that doesn't stand has none, and only its couple can ask for them.
+
 For every change that the server can make:
 - A new order is its sender's, and is waiting. It has the fewest new copies for the errands that it records, by the clerk's list and the couple's own copies at the time.
 - Any other copy in a new order is one of its couple's own. It only goes out once it's back from all its errands in the orders that already stood, so none of those errands keeps it. The same is proved of the plan on the form.
@@ -59,16 +63,17 @@ For reading:
 - Each order that's sent to a couple or the desk has the status, the bill, the wedding date and the first date needed of the saved order. The bill and that date go by its new copies alone. One that's opened has its saved reason too, if it was turned down.
 - A clerk is never refused a page of a tray, or an order that exists.
 - Each page of a tray has only orders with that status, by first date needed. With no search, the pages are cut from a list that misses none of the tray.
-- Nothing that a couple reads depends on anyone else's orders, form or copies, and nor does a refusal. The same is true of a clerk's own form. The desk doesn't depend on any form, or on what anyone has said about their copies. src/privacy.stet lists the nine queries that this covers.
+- Nothing that a couple reads depends on anyone else's orders, form or copies, and nor does a refusal. The same is true of a clerk's own form. Changing a form, or what anyone has said about their copies, changes nothing on the desk. src/privacy.stet lists the ten queries that this covers.
+- An order records when each of the couple's own copies was free, which may be a date that they gave for a late one. A clerk who opens it is sent the date of that copy's first errand instead.
 - Apart from the store's own rules and its index of statuses, three functions can look inside a private row. One gives an order only to its couple or a clerk. The others give a form, and what's been said about copies, only to their couple.
 
 ### Where the proofs stop
 - They take Stet's store and sign-in on trust, including who the caller is, that whoever joins has the lowest rank, that only clerks reach the desk, and that a later order gets a later id. Ties on the desk go by that id.
 - They're about what the server is sent and what it answers, and not about what's typed or drawn on the page. They don't say how long a call takes, and only the planner is proved never to panic.
 - They take the office's date for today as it's given, and the wording of an errand's name too. The proof that a restore is accepted assumes that the form has at most 30 errands.
-- They only know where a copy goes from standing orders, and from errands on the form whose dates haven't passed. If a couple hands one over for a plan that had nothing to order, or for an order that's then withdrawn or turned down, it's offered again as free. That lasts until they remove it, or say that it's late.
-- They're about copies as they were when an order was placed or restored. A copy that it books may later be lost or late, or never be made, as NOTES.md says. They also take a couple to be one account.
-- They only put errands in order within one plan. After a restore, two orders may share a copy on one day, with neither saying which errand has to come last.
+- They only know where a copy goes from standing orders, and from errands on the form whose dates haven't passed. If a couple hands one over for a plan that had nothing to order, or for an order that's then withdrawn or turned down, it's offered again as free.
+- Apart from the warnings, they're about copies as they were when an order was placed or restored. A copy that it books may later be lost or late, or never be made, and the order isn't altered. They also take a couple to be one account.
+- They only put errands in order within one plan. If two orders share a copy on one day, saying which errand has to come last is only tested.
 - The proof of privacy leaves out replies to mutations, the list of people, mail, and any query that's added without a case in src/privacy.stet.
 - The rules about changes don't cover rows that another release saved. So an older order may have more copies than it would get today, or be ready before its wedding.
 
@@ -80,7 +85,7 @@ For reading:
 - The rules about changes are checked at each change too, apart from those on a new order's fewest copies, and on a new or restored order's bookings.
 
 ## What's only tested
-- That no route, including the mutations, gives away another couple's orders, or a form or an unused copy even to a clerk. These tests call the routes with and without the secret, and compare. `stet test --thorough` notes that two of them can't load the typical list, since their office has a list already. The test after them does that.
+- That no route, including the mutations, gives away another couple's orders, or a form, an unused copy or that a copy was late even to a clerk. These tests call the routes with and without the secret, and compare. `stet test --thorough` notes that three of them can't load the typical list, since their office has a list already. The test after them does that.
 - That ticking, dating and removing errands, adding, dating and removing copies, editing the list, withdrawing and starting over do what was asked, and are accepted when they should be, and that marking sets the status that was asked for. src/model.tests compares drawn steps with a plain model.
 - That submitting places just one order.
 - The limits of 30 errands, 20 added copies and 730 days for a copy's date, and that a couple's limit is 50 orders and no more.
@@ -88,13 +93,15 @@ For reading:
 - That restoring sends no mail, that a restored order is drawn on the desk once and in its old place, and that anyone else who tries to restore it is told the same as if there were none.
 - That each refusal explains itself, who may give out roles, the tips that save a copy, the mail that says an order was turned down, and the mail that says it's ready, which is tried on drawn moves.
 - That the largest order fits in a request, and that a far larger request is refused.
-- Everything on the page, including where the timeline's bars fall, which errand it says to do last, what's printed, and that tips and fields aren't covered.
+- That an errand gets the date that's left in its field, or else none, which is tried on drawn keys in Chromium.
+- What each warning says, and which errand an order says to do last. src/model.tests reads both from the page, after drawn steps.
+- Everything else on the page, including where the timeline's bars fall, that it asks a couple to check their own copies, what's printed, that tips and fields aren't covered, and that all of the plan can be scrolled to in a window as low as 400 pixels.
 - That orders from before copies could be shared within a day still open, with their copies and fees. test/old_data has two that the release of that time saved.
 - Stale screens, people acting at once, lost replies, crashes and dates that pass.
 
 ## Finding your way
 - share/ has the types and the planner. Start at copies.stet and planner.stet, whose proof is in demand.stet.
-- src/ is the server. state.stet has what's saved and its rules, access.stet says who may see what, and privacy.stet proves that the queries keep to it. own_copies.stet works out a couple's list of copies, and own_copy_rules.stet says what it has to be. restoring.stet checks whether an order can be restored, and restore_rules.stet says when it can.
+- src/ is the server. state.stet has what's saved and its rules, access.stet says who may see what, and privacy.stet proves that the queries keep to it. own_copies.stet works out a couple's list of copies, and own_copy_rules.stet says what it has to be. restoring.stet checks whether an order can be restored, and restore_rules.stet says when it can. cautions.stet works out an order's warnings, and which errands to do last because of another order.
 - site/ is the page, which starts in site/src/app.stet.
 
 The page uses Stet's look, data table, dialogs, tabs, toasts and icons. The timeline is drawn by hand, since Stet has no part for one. An order's two or three priced lines are a plain list and not a data table, since a receipt has nothing to sort or filter. So are the copies that a couple already has, which are usually a few, in a column that's too narrow for a table.
