@@ -201,9 +201,10 @@ fn set_up_users(name: Str) -> Customer {
   }
 }
 
-// Leaves the couple with a withdrawn order, a waiting one, one that was turned down, errands on
-// their form, and a copy of their own.
+// Leaves the couple with a withdrawn order, a waiting one, one that was turned down, one that has a
+// warning, errands on their form, and a copy of their own.
 fn place_orders(couple: TestClient, name: Name, use_id: Str, clerk: TestClient) {
+  order_with_a_lost_copy(couple, name, use_id)
   turn_down_as(clerk, order_for(couple, name, use_id, 4), "We have no record of {name}.")
   withdrawn = order_for(couple, name, use_id, 5)
   _ = order_for(couple, name, use_id, 6)
@@ -214,6 +215,15 @@ fn place_orders(couple: TestClient, name: Name, use_id: Str, clerk: TestClient) 
   couple.send(tip_for(couple, tick(couple, use_id, 5), 7))
   couple.send(Server.errands.add_another(use_id))
   date_and_remove_copies(couple)
+}
+
+// The warning names an errand of their own, which has their name.
+fn order_with_a_lost_copy(couple: TestClient, name: Name, use_id: Str) {
+  (own, kind_id) = (add_copy(couple), couple.send(Server.kinds.list())[0].id)
+  couple.send(Server.errands.add_own(Use { name, kind_id, handling: :returned(30) }))
+  couple.send(Server.errands.set_date(couple.send(Server.errands.mine()).rows[0].id, march(2)))
+  _ = order_for(couple, name, use_id, 3)
+  couple.send(Server.own_copies.remove(own))
 }
 
 // Both users share a server, so each gets a use of their own. Its name mustn't look like theirs.
