@@ -5,18 +5,21 @@ import server/two_worlds
 import ../share/certificates { KindDetails, Name, Use }
 import ../share/copies { CopyId }
 import ../share/planner { march }
-import ./account { joined, mailed_code, signed_in }
-import ./desk { progress_of, turn_down_as }
-import ./errands { tick, tip_for }
+import ./desk
+import ./errands
 import ./kinds
 import ./main { play }
 import ./order { Progress }
-import ./orders { order_for, submission }
-import ./own_copies { add_copy, late_call }
-import ./people { invited }
+import ./orders
+import ./own_copies
+import ./people
 import ./reset
+import ./scenes {
+  add_copy, invited, joined, late_call, mailed_code, open_office, order_for, progress_of, signed_in,
+  submission, tick, tip_for, turn_down_as,
+}
 import ./typical_list
-import ./uses { open_office }
+import ./uses
 
 // This fails if a user can see or change what's another's, or use what's only for staff. It finds
 // each export by itself. What the app means to share is listed here.

@@ -4,14 +4,14 @@ import test_tabs { BrowserTab, css }
 import server/scenarios { checkpoint, wait }
 import ../share/certificates { Name, Use }
 import ../share/order_number { reference }
-import ./account { joined }
-import ./desk { mark_as, turn_down_as }
+import ./desk
 import ./main { play, play_in_zone }
-import ./own_copies { add_copy, late_call, ready_order }
-import ./restoring { order_of, restore, withdraw, withdrawn_order_of }
-import ./typical_list { open_typical_office }
-import ./uses { open_office }
 import ./orders
+import ./own_copies
+import ./scenes {
+  add_copy, joined, late_call, mark_as, open_office, open_typical_office, order_of, ready_order,
+  restore, turn_down_as, withdraw, withdrawn_order_of,
+}
 
 with scenarios, test_tabs
 

@@ -3,31 +3,13 @@ import test_tabs { css }
 import server/scenarios { TestClient, becomes_true, checkpoint, kill, start, wait }
 import ../share/certificates { Name }
 import ../share/order_number
-import ./account { joined, signed_in }
-import ./errands { tick }
 import ./main { old_data, play, play_in_zone, play_on }
-import ./orders { marriage_of, order_for, submission }
-import ./people { invited }
-import ./typical_list { open_typical_office, use_named }
-import ./uses { open_office }
+import ./scenes {
+  invited, joined, mark_as, marriage_of, on_desk, open_office, open_typical_office, order_for,
+  progress_of, signed_in, submission, tick, turn_down_as, use_named,
+}
 
 with scenarios
-
-pub fn progress_of(couple: TestClient, id: Str) -> Progress {
-  couple.send(Server.orders.one(id)).summary.progress
-}
-
-fn on_desk(clerk: TestClient, id: Str) -> Seen<Progress> {
-  Seen.of(clerk.send(Server.desk.one(id)).summary.progress)
-}
-
-pub fn mark_as(clerk: TestClient, id: Str, status: Status) {
-  _ = clerk.send(Server.desk.mark(on_desk(clerk, id), status))
-}
-
-pub fn turn_down_as(clerk: TestClient, id: Str, reason: Grounds = "Junk.") {
-  clerk.send(Server.desk.turn_down(on_desk(clerk, id), reason))
-}
 
 fn couples_in(clerk: TestClient, status: Status, query: Query = Query {}) -> List<Text> {
   clerk.send(Server.desk.list(status, query)).rows.map(row => row.couple)

@@ -1,29 +1,12 @@
 // A scene starts on Monday, March 1, 2027.
-import calls { ExportCall }
 import tasks
 import test_tabs { BrowserTab, css }
 import server/scenarios { TestClient, becomes_true, kill, start, wait }
 import ../share/planner { march }
-import ./account { joined }
 import ./main { play, play_in_zone }
-import ./typical_list { open_typical_office, use_named }
-import ./uses { open_office }
+import ./scenes { joined, open_office, open_typical_office, tick, tip_for, use_named }
 
 with scenarios
-
-// Ticks a use and dates it, and returns the errand's id.
-pub fn tick(couple: TestClient, use_id: Str, day: Int) -> Text {
-  couple.send(Server.errands.set_ticked(use_id, true))
-  row = couple.send(Server.errands.mine()).rows.last() else panic("it was just ticked")
-  couple.send(Server.errands.set_date(row.id, march(day)))
-  copy row.id
-}
-
-// The call that a couple's page would make for a tip, on their form as it stands now.
-pub fn tip_for(couple: TestClient, id: Str, day: Int) -> ExportCall<()> {
-  sheet = couple.send(Server.errands.mine())
-  Server.errands.take_tip(Seen.of(savings.basis(sheet.copies, sheet.owned)), id, march(day))
-}
 
 fn problems(couple: TestClient) -> List<Problem?> {
   couple.send(Server.errands.mine()).rows.map(row => row.problem)

@@ -8,15 +8,17 @@ import server/scenarios { TestClient, kill, start, wait }
 import ../share/certificates { Handling, KindDetails, Use }
 import ../share/copies { CopyId, PlannedCopy }
 import ../share/planner { march }
-import ./account { joined }
-import ./desk { progress_of }
-import ./errands { tip_for }
+import ./desk
+import ./errands
 import ./kinds
 import ./main { play }
 import ./order { Progress, Status }
-import ./orders { marriage_of, submission }
-import ./own_copies { late_call }
-import ./uses { Office, open_office }
+import ./orders
+import ./own_copies
+import ./scenes {
+  Office, add_copy, joined, late_call, marriage_of, open_office, progress_of, restore, submission,
+  tip_for, withdraw,
+}
 
 type Couple = ann | bo
 type Listed = bank | visa

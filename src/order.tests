@@ -1,23 +1,15 @@
 // A couple's scenes with an order, through the page. orders.tests calls the server directly.
 import calls { Seen }
-import test_tabs { BrowserTab, css }
+import test_tabs { css }
 import server/scenarios { wait }
 import ../share/certificates { Use }
 import ../share/order_number
-import ./account { joined, signed_in }
-import ./desk { mark_as, progress_of }
-import ./errands { tick }
+import ./errands
 import ./main { old_data, play, play_on }
-import ./orders { order_for }
-import ./uses { open_office }
+import ./orders
+import ./scenes { fill_in, joined, mark_as, open_office, order_for, progress_of, signed_in, tick }
 
 with scenarios, test_tabs
-
-pub fn fill_in(tab: BrowserTab) {
-  tab.type("One spouse's full name", "Ann Lee")
-  tab.type("The other's full name", "Sam Roy")
-  tab.type("Wedding date", "2027-02-14")
-}
 
 test "a couple reviews their order, submits it and finds it again" {
   play(() => {

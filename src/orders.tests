@@ -1,31 +1,17 @@
-import calls { Edit, ExportCall }
+import calls { Edit }
 import tasks
-import server/scenarios { TestClient, anonymous, kill, start, wait }
+import server/scenarios { anonymous, kill, start, wait }
 import ../share/certificates { KindDetails, Name, Note, Use }
 import ../share/planner { march }
-import ./account { joined }
-import ./desk { mark_as, progress_of, turn_down_as }
-import ./errands { tick, tip_for }
-import ./main { play }
-import ./uses { open_office }
+import ./desk
 import ./kinds
+import ./main { play }
+import ./scenes {
+  joined, mark_as, marriage_of, open_office, order_for, progress_of, submission, tick, tip_for,
+  turn_down_as,
+}
 
 with scenarios
-
-pub fn marriage_of(first_spouse: Name, wedding_day: Int = 0) -> Marriage {
-  Marriage { first_spouse, second_spouse: "Sam", wedding_date: march(wedding_day) }
-}
-
-// The call that a couple's page would make for their form as it stands now.
-pub fn submission(couple: TestClient, marriage: Marriage = marriage_of("Ann")) -> ExportCall<Text> {
-  Server.orders.submit(Seen.of(couple.send(Server.errands.mine()).copies), marriage)
-}
-
-// Orders one errand's copy, and returns the order's id.
-pub fn order_for(couple: TestClient, name: Name, use_id: Str, day: Int) -> Text {
-  _ = tick(couple, use_id, day)
-  couple.send(submission(couple, marriage_of(name)))
-}
 
 test "an order has the copies that were planned, and empties the form" {
   play(() => {

@@ -1,28 +1,24 @@
 // Planning with the copies that a couple already has. A scene starts on March 1, 2027, which is day
 // 1, so April 20 is day 51.
-import calls { ExportCall, Seen }
+import calls { Seen }
 import tasks
 import test_tabs { BrowserTab, css }
 import extra/data_table { Query }
 import server/scenarios { TestClient, becomes_true, kill, start, wait }
-import ../share/certificates { KindDetails, Use }
+import ../share/certificates { KindDetails }
 import ../share/order_number
 import ../share/planner { march }
-import ./account { joined, signed_in }
-import ./desk { mark_as, progress_of, turn_down_as }
-import ./errands { tick, tip_for }
+import ./desk
+import ./errands
 import ./main { old_data, play, play_in_zone, play_on }
-import ./order { Status, fill_in }
-import ./orders { marriage_of, order_for, submission }
-import ./typical_list { open_typical_office, use_named }
-import ./uses { open_office }
+import ./order { Status }
+import ./scenes {
+  add_copy, fill_in, joined, late_call, listed_for, mark_as, marriage_of, open_office,
+  open_typical_office, order_for, progress_of, put_on, ready_order, signed_in, submission, tick,
+  tip_for, turn_down_as, use_named,
+}
 
 with scenarios
-
-// Gives each copy on the couple's list, as in "Standard from 2027-04-20".
-pub fn listed_for(couple: TestClient) -> List<Text> {
-  couple.send(Server.errands.mine()).owned.map(it => "{it.kind.name} from {it.existing.free_from}")
-}
 
 // Gives each planned copy and its errands, as in "new: Passport".
 fn routes(planned: [PlannedCopy]) -> List<Text> {
@@ -34,34 +30,8 @@ fn routes(planned: [PlannedCopy]) -> List<Text> {
 
 fn plan_of(couple: TestClient) -> List<Text> { routes(couple.send(Server.errands.mine()).copies) }
 
-// Ticks a use from the typical list, or moves it if it's ticked.
-pub fn put_on(couple: TestClient, name: Str, day: Int) {
-  couple.send(Server.errands.set_ticked(use_named(couple, name), true))
-  for row in couple.send(Server.errands.mine()).rows {
-    if row.name == name { couple.send(Server.errands.set_date(row.id, march(day))) }
-  }
-}
-
-// Orders one errand's copy, which the clerk then makes.
-pub fn ready_order(clerk: TestClient, couple: TestClient, name: Str, day: Int) -> Text {
-  id = order_for(couple, "Ann", use_named(couple, name), day)
-  mark_as(clerk, id, :ready)
-  id
-}
-
-// Adds a copy of the first kind, which is Standard.
-pub fn add_copy(couple: TestClient, free_day: Int = 1) -> CopyId {
-  couple.send(Server.own_copies.add(couple.send(Server.kinds.list())[0].id, march(free_day)))
-}
-
-// The call that a couple's page would make to date a copy, or to clear its date.
-pub fn late_call(couple: TestClient, id: CopyId, day: Int?) -> ExportCall<Lateness> {
-  was = Lateness { free_from: couple.send(Server.errands.mine()).late_until.get(id) }
-  Server.own_copies.set_late(id, Edit.of(was, Lateness { free_from: day.map(it => march(it)) }))
-}
-
 // Gives the couple a copy, and a form that needs it and one more.
-pub fn card_and_deed(couple: TestClient) -> CopyId {
+fn card_and_deed(couple: TestClient) -> CopyId {
   put_on(couple, "Social Security card", 3)
   put_on(couple, "House deed or mortgage", 10)
   add_copy(couple)

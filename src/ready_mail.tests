@@ -1,10 +1,7 @@
 import server/scenarios { checkpoint, kill, last_as_reply, start, wait }
 import ../share/order_number
-import ./account { joined }
-import ./desk { mark_as }
 import ./main { play }
-import ./orders { order_for }
-import ./uses { open_office }
+import ./scenes { joined, mark_as, open_office, order_for }
 
 with scenarios
 

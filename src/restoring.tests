@@ -1,5 +1,5 @@
 // Restoring an order that was withdrawn. A scene starts on March 1, 2027, which is day 1.
-import calls { Edit, ExportCall, Seen }
+import calls { Edit, Seen }
 import tasks
 import test_tabs { css }
 import extra/data_table { Query }
@@ -7,41 +7,20 @@ import server/scenarios { TestClient, becomes_true, checkpoint, kill, start, wai
 import ../share/certificates { KindDetails }
 import ../share/order_number { reference }
 import ../share/planner { march }
-import ./account { joined, signed_in }
-import ./desk { mark_as, progress_of, turn_down_as }
+import ./desk
 import ./errands
 import ./kinds
 import ./main { old_data, play, play_in_zone, play_on }
 import ./order { Progress, Status }
-import ./orders { marriage_of, submission }
-import ./own_copies { add_copy, late_call, listed_for, put_on, ready_order }
-import ./typical_list { open_typical_office, use_named }
-import ./uses { open_office }
+import ./own_copies
+import ./scenes {
+  add_copy, joined, late_call, listed_for, mark_as, open_office, open_typical_office, order_of,
+  progress_of, put_on, ready_order, restore, restore_call, signed_in, submission, turn_down_as,
+  withdraw, withdrawn_order_of,
+}
+import ./uses
 
 with scenarios
-
-// Orders these uses from the typical list, and whatever else is on the form.
-pub fn order_of(couple: TestClient, ticked: [(Str, Int)]) -> Text {
-  for (name, day) in ticked { put_on(couple, name, day) }
-  couple.send(submission(couple, marriage_of("Ann", -1)))
-}
-
-pub fn withdraw(couple: TestClient, id: Str) {
-  couple.send(Server.orders.withdraw(Seen.of(progress_of(couple, id))))
-}
-
-pub fn withdrawn_order_of(couple: TestClient, ticked: [(Str, Int)]) -> Text {
-  id = order_of(couple, ticked)
-  withdraw(couple, id)
-  id
-}
-
-// The call that a couple's page would make for the order as it stands now.
-fn restore_call(couple: TestClient, id: Str) -> ExportCall<()> {
-  Server.orders.restore(Seen.of(progress_of(couple, id)))
-}
-
-pub fn restore(couple: TestClient, id: Str) { couple.send(restore_call(couple, id)) }
 
 // Also checks that the refusal changes nothing.
 fn expect_refusal(couple: TestClient, id: Str, why: Str) {

@@ -1,14 +1,12 @@
 // That all of the form's plan can be scrolled into view. A scene starts on March 1, 2027.
-import test_tabs { BoundingBox, BrowserTab, css }
+import test_tabs { BrowserTab, css }
 import server/scenarios { TestClient }
 import ../share/certificates { KindDetails, Name, Use }
 import ../share/planner { march }
-import ./account { joined, signed_in }
 import ./errands
 import ./kinds
 import ./main { play }
-import ./own_copies { add_copy, put_on }
-import ./typical_list { open_typical_office }
+import ./scenes { add_copy, joined, open_typical_office, put_on, signed_in }
 
 with scenarios, test_tabs
 

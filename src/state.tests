@@ -1,9 +1,9 @@
 // These tests break each rule in `State.rules` on purpose. The mutations never do, so nothing else
 // would notice if a rule were weakened or removed.
 import ../share/planner { errand, standard }
-import ./order { Contents, Grounds, Status }
-import ./orders { marriage_of }
 import ../share/copies { PlannedCopy }
+import ./order { Contents, Grounds, Status }
+import ./scenes { marriage_of }
 
 const passport = Use { name: "Passport", kind_id: "standard", handling: :kept }
 

@@ -1,11 +1,9 @@
 import calls { Seen }
 import server/scenarios { checkpoint, kill, last_as_reply, start, wait }
 import ../share/order_number
-import ./account { joined }
-import ./desk { mark_as, progress_of, turn_down_as }
 import ./main { play }
-import ./orders { order_for }
-import ./uses { open_office }
+import ./orders
+import ./scenes { joined, mark_as, open_office, order_for, progress_of, turn_down_as }
 
 with scenarios
 

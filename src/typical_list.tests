@@ -1,22 +1,10 @@
 import test_tabs { css }
-import server/scenarios { TestClient }
-import ./account { joined, signed_in }
+import server/scenarios
 import ./main { play }
+import ./scenes { joined, signed_in }
 import ./uses
 
 with scenarios
-
-// Returns the office's clerk.
-pub fn open_typical_office() -> TestClient {
-  clerk = signed_in("admin")
-  clerk.send(Server.typical_list.load())
-  clerk
-}
-
-pub fn use_named(client: TestClient, name: Str) -> Text {
-  listed = client.send(Server.uses.list())
-  copy (listed.first_where(it => it.use.name == name) else panic("not listed")).id
-}
 
 test "a new office starts from the typical list, which loads only once" with test_tabs {
   play(() => {

@@ -1,57 +1,11 @@
 import test_tabs { css }
-import server/scenarios { TestClient }
-import ../share/certificates { Handling, KindDetails }
-import ./account { joined, signed_in }
+import server/scenarios
+import ../share/certificates { KindDetails }
 import ./kinds
 import ./main { play }
+import ./scenes { add_use, joined, open_office }
 
 with scenarios
-
-// The ids of the list that most scenes start from.
-pub data Office {
-  clerk: TestClient,
-  standard: Text,
-  apostille: Text,
-  bank: Text,
-  license: Text,
-  passport: Text,
-  visa: Text,
-}
-
-// The standard kind costs $15, and the apostille $40.
-pub fn open_office() -> Office {
-  clerk = signed_in("admin")
-  standard = clerk.send(Server.kinds.add(KindDetails { name: "Standard", fee: 15 }))
-  apostille = clerk.send(Server.kinds.add(KindDetails { name: "Apostille", fee: 40 }))
-  Office {
-    bank: add_use(clerk, "Bank", standard, :returned(0)),
-    license: add_use(clerk, "License", standard, :returned(10)),
-    passport: add_use(clerk, "Passport", standard, :kept),
-    visa: add_use(clerk, "Visa", apostille, :returned(30)),
-    clerk,
-    standard,
-    apostille,
-  }
-}
-
-fn add_use(clerk: TestClient, name: Str, kind_id: Str, handling: Handling) -> Text {
-  clerk.send(Server.uses.add(Use { name, kind_id, handling }))
-}
-
-pub fn Office.use(self, id: Str) -> Use {
-  copy (@clerk.send(Server.uses.list()).first_where(it => it.id == id) else panic("not listed")).use
-}
-
-pub fn Office.change_use(self, id: Str, use: Use) {
-  _ = @clerk.send(Server.uses.update(id, Edit.of(@use(id), use)))
-}
-
-pub fn Office.remove_use(self, id: Str) { @clerk.send(Server.uses.remove(id, Seen.of(@use(id)))) }
-
-pub fn Office.remove_apostille(self) {
-  details = KindDetails { name: "Apostille", fee: 40 }
-  @clerk.send(Server.kinds.remove(@apostille, Seen.of(details)))
-}
 
 test "the list shows each use's kind, and what happens to its copy" with test_tabs {
   play(() => {
