@@ -15,8 +15,8 @@ import ./own_copies
 import ./people
 import ./reset
 import ./scenes {
-  add_copy, invited, joined, late_call, mailed_code, open_office, order_for, progress_of, signed_in,
-  submission, tick, tip_for, turn_down_as,
+  add_copy, add_use, invited, joined, late_call, mailed_code, open_office, order_for, progress_of,
+  restore, signed_in, submission, tick, tip_for, turn_down_as, use_named, withdraw,
 }
 import ./typical_list
 import ./uses
@@ -42,26 +42,26 @@ test "each route keeps users apart" with scenarios {
 test "only staff can tell what a member's email address is" with scenarios {
   set_time_limit(5m)
   two_worlds.run(play, worlds => {
-    (office, admin, (bo, _)) = (open_office(), signed_in("admin"), invited("bo"))
+    (_, admin, (bo, _)) = (open_office(), signed_in("admin"), invited("bo"))
     _ = worlds.secretly_either(
       owner: admin,
       outsiders: [bo, anonymous()],
       () => admin.post_call(Server.people.invite("Ann", "ann@example.com", :couple)),
       () => admin.post_call(Server.people.invite("Ann", "amy@example.com", :couple)),
     )
-    try_the_rest(bo, office.bank)
+    try_the_rest(bo, "Bank")
   })
 }
 
 test "another couple can't tell that Ann has ordered" with scenarios {
   set_time_limit(5m)
   two_worlds.run(play, worlds => {
-    (office, ann, bo) = (open_office(), joined("ann"), joined("bo"))
-    _ = tick(ann, office.visa, 9)
+    (_, ann, bo) = (open_office(), joined("ann"), joined("bo"))
+    tick(ann, "Visa", 9)
     submitting = submission(ann)
     placed =
       worlds.secretly(owner: ann, outsiders: [bo, anonymous()], () => ann.post_call(submitting))
-    try_the_rest(bo, office.bank)
+    try_the_rest(bo, "Bank")
 
     // Bo has somehow got the order's id, and guesses the rest of what these calls take.
     seen = Seen.of(Progress { id: placed.text_at(""), status: :waiting, moves: 0 })
@@ -82,7 +82,7 @@ test "not even a clerk can tell what's on Ann's form" with scenarios {
     ticking = Server.errands.set_ticked(office.visa, true)
     _ = worlds.secretly(owner: ann, outsiders: [office.clerk, bo], () => ann.post_call(ticking))
     for (outsider, spare) in [(copy office.clerk, "cy"), (bo, "di")] {
-      try_the_rest(outsider, office.bank)
+      try_the_rest(outsider, "Bank")
       reset_a_password(outsider, spare)
     }
   })
@@ -94,12 +94,12 @@ test "not even a clerk can tell that Ann has a copy that her order doesn't use" 
     (office, ann, bo) = (open_office(), joined("ann"), joined("bo"))
     adding = Server.own_copies.add(office.standard, march(2))
     added = worlds.secretly(owner: ann, outsiders: [office.clerk, bo], () => ann.post_call(adding))
-    _ = order_for(ann, "Ann", office.visa, 9)
+    _ = order_for(ann, [("Visa", 9)])
     id = CopyId.added(added.text_at("added"))
     for (outsider, spare) in [(copy office.clerk, "cy"), (bo, "di")] {
       _ = outsider.post_call(late_call(outsider, id, 90))
       _ = outsider.post_call(Server.own_copies.remove(id))
-      try_the_rest(outsider, office.bank)
+      try_the_rest(outsider, "Bank")
       reset_a_password(outsider, spare)
     }
   })
@@ -111,10 +111,9 @@ test "not even a clerk can tell that a copy which Ann has ordered with was late"
     (office, ann, bo) = (open_office(), joined("ann"), joined("bo"))
     dating = late_call(ann, add_copy(ann), 5)
     _ = worlds.secretly(owner: ann, outsiders: [office.clerk, bo], () => ann.post_call(dating))
-    _ = tick(ann, office.bank, 7)
-    _ = order_for(ann, "Ann", office.visa, 9)
+    _ = order_for(ann, [("Bank", 7), ("Visa", 9)])
     for (outsider, spare) in [(copy office.clerk, "cy"), (bo, "di")] {
-      try_the_rest(outsider, office.bank)
+      try_the_rest(outsider, "Bank")
       reset_a_password(outsider, spare)
     }
   })
@@ -132,7 +131,7 @@ test "a clerk who clears the list and loads the typical one can't tell what Ann 
     _ = worlds.secretly(owner: ann, outsiders: [copy clerk], () => ann.post_call(adding))
     clerk.send(Server.kinds.remove(kind_id, Seen.of(only_kind)))
     clerk.send(Server.typical_list.load())
-    try_the_rest(clerk, clerk.send(Server.uses.list())[0].id)
+    try_the_rest(clerk, clerk.send(Server.uses.list())[0].use.name)
     reset_a_password(clerk, "cy")
   })
 }
@@ -148,18 +147,18 @@ fn reset_a_password(outsider: TestClient, spare: Str) {
 }
 
 // two_worlds can't make up these calls by itself, so an outsider sends each of them here.
-fn try_the_rest(outsider: TestClient, use_id: Str) {
-  withdrawn = order_for(outsider, "Bo", use_id, 9)
-  outsider.send(Server.orders.withdraw(Seen.of(progress_of(outsider, withdrawn))))
-  outsider.send(Server.orders.restore(Seen.of(progress_of(outsider, withdrawn))))
-  outsider.send(Server.orders.withdraw(Seen.of(progress_of(outsider, withdrawn))))
+fn try_the_rest(outsider: TestClient, use: Str) {
+  withdrawn = order_for(outsider, [(use, 9)], name: "Bo")
+  withdraw(outsider, withdrawn)
+  restore(outsider, withdrawn)
+  withdraw(outsider, withdrawn)
   outsider.send(Server.orders.plan_again(withdrawn))
-  outsider.send(tip_for(outsider, tick(outsider, use_id, 9), 10))
-  waiting = progress_of(outsider, order_for(outsider, "Bo", use_id, 9))
+  outsider.send(tip_for(outsider, tick(outsider, use, 9), 10))
+  waiting = progress_of(outsider, order_for(outsider, [(use, 9)], name: "Bo"))
   _ = outsider.post_call(Server.desk.mark(Seen.of(waiting), :ready))
 
   // If that order is now ready, its copy would do for an errand on the same day.
-  junk = progress_of(outsider, order_for(outsider, "Bo", use_id, 8))
+  junk = progress_of(outsider, order_for(outsider, [(use, 8)], name: "Bo"))
   _ = outsider.post_call(Server.desk.turn_down(Seen.of(junk), "Junk."))
   _ = outsider.post_call(Server.typical_list.load())
   date_and_remove_copies(outsider)
@@ -206,32 +205,34 @@ fn set_up_users(name: Str) -> Customer {
 
 // Leaves the couple with a withdrawn order, a waiting one, one that was turned down, one that has a
 // warning, errands on their form, and a copy of their own.
-fn place_orders(couple: TestClient, name: Name, use_id: Str, clerk: TestClient) {
-  order_with_a_lost_copy(couple, name, use_id)
-  turn_down_as(clerk, order_for(couple, name, use_id, 4), "We have no record of {name}.")
-  withdrawn = order_for(couple, name, use_id, 5)
-  _ = order_for(couple, name, use_id, 6)
-  couple.send(Server.orders.withdraw(Seen.of(progress_of(couple, withdrawn))))
-  couple.send(Server.orders.restore(Seen.of(progress_of(couple, withdrawn))))
-  couple.send(Server.orders.withdraw(Seen.of(progress_of(couple, withdrawn))))
+fn place_orders(couple: TestClient, name: Name, use: Str, clerk: TestClient) {
+  order_with_a_lost_copy(couple, name, use)
+  turn_down_as(clerk, order_for(couple, [(use, 4)], name: name), "We have no record of {name}.")
+  withdrawn = order_for(couple, [(use, 5)], name: name)
+  _ = order_for(couple, [(use, 6)], name: name)
+  withdraw(couple, withdrawn)
+  restore(couple, withdrawn)
+  withdraw(couple, withdrawn)
   couple.send(Server.orders.plan_again(withdrawn))
-  couple.send(tip_for(couple, tick(couple, use_id, 5), 7))
-  couple.send(Server.errands.add_another(use_id))
+  couple.send(tip_for(couple, tick(couple, use, 5), 7))
+  couple.send(Server.errands.add_another(use_named(couple, use)))
   date_and_remove_copies(couple)
 }
 
 // The warning names an errand of their own, which has their name.
-fn order_with_a_lost_copy(couple: TestClient, name: Name, use_id: Str) {
+fn order_with_a_lost_copy(couple: TestClient, name: Name, use: Str) {
   (own, kind_id) = (add_copy(couple), couple.send(Server.kinds.list())[0].id)
   couple.send(Server.errands.add_own(Use { name, kind_id, handling: :returned(30) }))
   couple.send(Server.errands.set_date(couple.send(Server.errands.mine()).rows[0].id, march(2)))
-  _ = order_for(couple, name, use_id, 3)
+  _ = order_for(couple, [(use, 3)], name: name)
   couple.send(Server.own_copies.remove(own))
 }
 
-// Both users share a server, so each gets a use of their own. Its name mustn't look like theirs.
+// Both users share a server, so each gets a use of their own. This returns its name, which mustn't
+// look like theirs.
 fn listed_use(clerk: TestClient, user_name: Str) -> Text {
   name = Name.of("Number {user_name.size}") else panic("that's a name")
   kind_id = clerk.send(Server.kinds.add(KindDetails { name, fee: 15 }))
-  clerk.send(Server.uses.add(Use { name, kind_id, handling: :kept }))
+  _ = add_use(clerk, name, kind_id, :kept)
+  name
 }

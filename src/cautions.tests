@@ -9,8 +9,8 @@ import ./main { play, play_in_zone }
 import ./orders
 import ./own_copies
 import ./scenes {
-  add_copy, joined, late_call, mark_as, open_office, open_typical_office, order_of, ready_order,
-  restore, turn_down_as, withdraw, withdrawn_order_of,
+  add_copy, joined, late_call, mark_as, open_office, open_typical_office, order_for, ready_order,
+  restore, turn_down_as, withdraw, withdrawn_order,
 }
 
 with scenarios, test_tabs
@@ -24,8 +24,8 @@ fn warnings_on(tab: BrowserTab) -> List<Text> {
 test "an order warns of a copy whose own order is withdrawn or turned down, and stays as it is" {
   play(() => {
     (clerk, ann) = (open_typical_office(), joined("ann"))
-    first = ready_order(clerk, ann, "Passport", 8)
-    second = order_of(ann, [("Bank account", 62), ("Green card petition", 70)])
+    first = ready_order(clerk, ann, [("Passport", 8)])
+    second = order_for(ann, [("Bank account", 62), ("Green card petition", 70)])
     (tab, as_placed) = (ann.open_tab("/orders/{second}"), ann.send(Server.orders.one(second)))
     mark_as(clerk, first, :waiting)
     expect warnings_on(tab).is_empty()
@@ -52,7 +52,7 @@ test "an order warns of a copy that's late or removed until its errand's day is 
   play_in_zone(zone, () => {
     (clerk, ann) = (open_typical_office(), joined("ann"))
     own = add_copy(ann)
-    id = order_of(ann, [("Bank account", 10), ("Green card petition", 12)])
+    id = order_for(ann, [("Bank account", 10), ("Green card petition", 12)])
     (tab, since) = (ann.open_tab("/orders/{id}"), checkpoint())
     on_desk = clerk.post_call(Server.desk.one(id)).body
     warning = "Don't count on copy 1 for Bank account on Mar 10, since"
@@ -90,7 +90,7 @@ test "a warning that names the longest errand fits a phone, and is printed" {
     (office, ann) = (open_office(), joined("ann"))
     (own, name) = (add_copy(ann), Name("W".repeat(80)))
     office.change_use(office.bank, Use { ..office.use(office.bank), name })
-    id = order_of(ann, [(name, 10), ("Visa", 12)])
+    id = order_for(ann, [(name, 10), ("Visa", 12)])
     ann.send(Server.own_copies.remove(own))
     tab = ann.open_tab("/orders/{id}")
     tab.resize(390, 800)
@@ -109,8 +109,8 @@ test "of two orders that have a copy on one day, the one that parts with it says
     _ = add_copy(ann)
     names: List<Text> = [each(Text("House deed or mortgage"), "Passport"), "Bank account"]
     restored = each(0, 1)
-    first = withdrawn_order_of(ann, [(names[restored], 10), ("Green card petition", 12)])
-    second = order_of(ann, [(names[1 - restored], 10), ("Green card petition", 12)])
+    first = withdrawn_order(ann, [(names[restored], 10), ("Green card petition", 12)])
+    second = order_for(ann, [(names[1 - restored], 10), ("Green card petition", 12)])
     (parting, bank) = if restored == 0 { (first, second) } else { (second, first) }
     tab = ann.open_tab("/orders/{parting}")
     expect tab.count(css(".do-last")) == 0

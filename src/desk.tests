@@ -5,8 +5,8 @@ import ../share/certificates { Name }
 import ../share/order_number
 import ./main { old_data, play, play_in_zone, play_on }
 import ./scenes {
-  invited, joined, mark_as, marriage_of, on_desk, open_office, open_typical_office, order_for,
-  progress_of, signed_in, submission, tick, turn_down_as, use_named,
+  invited, joined, mark_as, on_desk, open_office, open_typical_office, order_for, progress_of,
+  signed_in, tick, turn_down_as, withdraw,
 }
 
 with scenarios
@@ -18,10 +18,9 @@ fn couples_in(clerk: TestClient, status: Status, query: Query = Query {}) -> Lis
 test "orders come by their first date, and a tie by which was submitted first" {
   play(() => {
     (office, ann) = (open_office(), joined("ann"))
-    _ = order_for(ann, "Zoe", office.bank, 20)
-    _ = order_for(ann, "Ann", office.bank, 20)
-    _ = tick(ann, office.passport, 90)
-    _ = order_for(ann, "Inés", office.visa, 5)
+    _ = order_for(ann, [("Bank", 20)], name: "Zoe")
+    _ = order_for(ann, [("Bank", 20)])
+    _ = order_for(ann, [("Passport", 90), ("Visa", 5)], name: "Inés")
     expect couples_in(office.clerk, :waiting) == ["Inés & Sam", "Zoe & Sam", "Ann & Sam"]
     expect couples_in(office.clerk, :waiting, Query { sort: "-first_needed" })[0] == "Ann & Sam"
     expect couples_in(office.clerk, :waiting, Query { search: "sam ines" }) == ["Inés & Sam"]
@@ -63,8 +62,8 @@ test "whatever is ordered, each tray's pages have its orders by first date" (
     var ids = List<Text>()
     for it in drawn {
       couple = if it.is_anns { ann } else { bo }
-      if it.visa is some(day) { _ = tick(couple, office.visa, day.number) }
-      ids.push(order_for(couple, "Ann", office.bank, it.bank.number))
+      if it.visa is some(day) { tick(couple, "Visa", day.number) }
+      ids.push(order_for(couple, [("Bank", it.bank.number)]))
     }
 
     // They're marked from the newest, so that a tray can't just keep the order of arrival.
@@ -92,7 +91,7 @@ test "whatever is ordered, each tray's pages have its orders by first date" (
 test "an order is marked ready and then collected, and each step can be taken back" {
   play(() => {
     (office, ann) = (open_office(), joined("ann"))
-    id = order_for(ann, "Ann", office.bank, 20)
+    id = order_for(ann, [("Bank", 20)])
     expect mark_as(office.clerk, id, :collected) fails e
       and e.message == "An order that's waiting can't be marked collected."
     expect mark_as(office.clerk, id, :withdrawn) fails e and e.kind is :invalid
@@ -104,18 +103,12 @@ test "an order is marked ready and then collected, and each step can be taken ba
   })
 }
 
-// Orders a copy for a passport on March 22, with the wedding on March 20.
-fn order_ahead(couple: TestClient) -> Text {
-  _ = tick(couple, use_named(couple, "Passport"), 22)
-  couple.send(submission(couple, marriage_of("Ann", 20)))
-}
-
 test "an order can't be marked ready until its wedding day, by the office's time zone" {
   // A scene starts just after 09:00 UTC on March 1. This is how long it is until March 20.
   (zone, hours) = each(("UTC0", 447), ("HST10", 457), ("LINT-14", 433))
   play_in_zone(zone, () => {
     (clerk, ann) = (open_typical_office(), joined("ann"))
-    (id, since) = (order_ahead(ann), checkpoint())
+    (id, since) = (order_for(ann, [("Passport", 22)], wedding_day: 20), checkpoint())
     wait(1h * hours - 20m)
     expect mark_as(clerk, id, :ready) fails e
       and e.message == "This order can't be marked ready before the wedding, on 2027-03-20."
@@ -151,7 +144,7 @@ test "an order that was ready before its wedding can take every step but that on
 test "of two clerks who mark one order at once, the second is told" {
   play(() => {
     office = open_office()
-    id = order_for(joined("ann"), "Ann", office.bank, 20)
+    id = order_for(joined("ann"), [("Bank", 20)])
     clerks = [copy office.clerk, invited("cy", :clerk).0]
     marking = Server.desk.mark(on_desk(office.clerk, id), :ready)
     replies = simulate(only: [], () => tasks.map_index(2, i => clerks[i].post_call(marking)))
@@ -163,7 +156,7 @@ test "of two clerks who mark one order at once, the second is told" {
 test "a late press doesn't mark an order that has been sent back since" {
   play(() => {
     office = open_office()
-    id = order_for(joined("ann"), "Ann", office.bank, 20)
+    id = order_for(joined("ann"), [("Bank", 20)])
     late = Server.desk.mark(on_desk(office.clerk, id), :ready)
     mark_as(office.clerk, id, :ready)
     mark_as(office.clerk, id, :waiting)
@@ -179,7 +172,7 @@ test "however an order has moved, a clerk's late decision is refused with only w
 ) {
   play(() => {
     (office, ann) = (open_office(), joined("ann"))
-    id = order_for(ann, "Ann", office.bank, 20)
+    id = order_for(ann, [("Bank", 20)])
     stale = on_desk(office.clerk, id)
     for status in [Status.withdrawn, :waiting][..each(0, 2)] + moves {
       seen = on_desk(office.clerk, id)
@@ -207,8 +200,8 @@ test "however an order has moved, a clerk's late decision is refused with only w
 
 test "a couple can't see the desk, or mark their own order" {
   play(() => {
-    ann = joined("ann")
-    id = order_for(ann, "Ann", open_office().bank, 20)
+    (_, ann) = (open_office(), joined("ann"))
+    id = order_for(ann, [("Bank", 20)])
     expect couples_in(ann, :waiting) fails e and e.kind is :forbidden
     expect ann.send(Server.desk.workload()) fails e and e.kind is :forbidden
     expect on_desk(ann, id) fails e and e.kind is :forbidden
@@ -222,7 +215,7 @@ test "a couple can't see the desk, or mark their own order" {
 test "an order that's turned down stays as it is, even across a restart" {
   play(() => {
     (clerk, ann, bo) = (open_typical_office(), joined("ann"), joined("bo"))
-    id = order_for(ann, "Ann", use_named(ann, "Passport"), 3)
+    id = order_for(ann, [("Passport", 3)])
     turn_down_as(clerk, id, "We have no record of this marriage.")
     turned_down = ann.send(Server.orders.one(id))
     expect turned_down.summary.progress.status == :turned_down
@@ -235,8 +228,7 @@ test "an order that's turned down stays as it is, even across a restart" {
 
     expect turn_down_as(clerk, id, "Another reason.") fails e
       and e.message == "This order has been turned down."
-    expect ann.send(Server.orders.withdraw(Seen.of(progress_of(ann, id)))) fails e
-      and e.message == "The office has turned this order down."
+    expect withdraw(ann, id) fails e and e.message == "The office has turned this order down."
     ann.send(Server.orders.plan_again(id))
     kill()
     start([])
@@ -253,7 +245,7 @@ test "an order that's turned down stays as it is, even across a restart" {
 test "a reason has 1 to 300 characters, and no order is turned down without one" {
   play(() => {
     (office, ann) = (open_office(), joined("ann"))
-    id = order_for(ann, "Ann", office.bank, 20)
+    id = order_for(ann, [("Bank", 20)])
     before = ann.send(Server.orders.one(id))
     expect mark_as(office.clerk, id, :turned_down) fails e
       and e.message == "Give a reason to turn an order down."
@@ -275,7 +267,7 @@ test "a reason has 1 to 300 characters, and no order is turned down without one"
 test "only a waiting order is turned down, and only by a clerk" {
   play(() => {
     (office, ann) = (open_office(), joined("ann"))
-    id = order_for(ann, "Ann", office.bank, 20)
+    id = order_for(ann, [("Bank", 20)])
     expect ann.send(Server.desk.turn_down(Seen.of(progress_of(ann, id)), "Junk.")) fails e
       and e.kind is :forbidden
     for status in [Status.ready, :collected] {
@@ -292,7 +284,7 @@ test "an order can be turned down before its wedding, and by the clerk who place
   play(() => {
     clerk = open_typical_office()
     couple = if each(true, false) { joined("ann") } else { copy clerk }
-    turn_down_as(clerk, order_ahead(couple))
+    turn_down_as(clerk, order_for(couple, [("Passport", 22)], wedding_day: 20))
     expect couples_in(clerk, :turned_down) == ["Ann & Sam"]
   })
 }
@@ -300,10 +292,10 @@ test "an order can be turned down before its wedding, and by the clerk who place
 test "an order isn't turned down if it has moved since the clerk saw it" {
   play(() => {
     (office, ann) = (open_office(), joined("ann"))
-    id = order_for(ann, "Ann", office.bank, 20)
+    id = order_for(ann, [("Bank", 20)])
     late = Server.desk.turn_down(on_desk(office.clerk, id), "Junk.")
     refusal = if each(true, false) {
-      ann.send(Server.orders.withdraw(Seen.of(progress_of(ann, id))))
+      withdraw(ann, id)
       "The couple has withdrawn this order."
     } else {
       mark_as(office.clerk, id, :ready)
@@ -320,7 +312,7 @@ test "an order isn't turned down if it has moved since the clerk saw it" {
 test "if an order is turned down twice, marked and withdrawn all at once, just one of them happens" {
   play(() => {
     (office, ann, (cy, _)) = (open_office(), joined("ann"), invited("cy", :clerk))
-    id = order_for(ann, "Ann", office.bank, 20)
+    id = order_for(ann, [("Bank", 20)])
     seen = on_desk(office.clerk, id)
     racing = [
       office.clerk.new_call(Server.desk.turn_down(seen, "One.")),
@@ -344,12 +336,11 @@ test "the desk shows what's waiting, what it comes to and how soon it's needed" 
   play(() => {
     (office, ann) = (open_office(), joined("ann"))
     for (name, day) in [("Far", 10), ("Week", 9), ("Late", 1), ("Next", 3), ("Now", 2)] {
-      _ = order_for(ann, Name.of(name) else panic("that's a name"), office.bank, day)
+      _ = order_for(ann, [("Bank", day)], name: Name.of(name) else panic("that's a name"))
     }
 
-    mark_as(office.clerk, order_for(joined("bo"), "Done", office.bank, 4), :ready)
-    _ = (tick(ann, office.passport, 40), tick(ann, office.license, 41))
-    big = order_for(ann, "Big", office.visa, 60)
+    mark_as(office.clerk, order_for(joined("bo"), [("Bank", 4)], name: "Done"), :ready)
+    big = order_for(ann, [("Passport", 40), ("License", 41), ("Visa", 60)], name: "Big")
     wait(24h)
 
     tab = office.clerk.open_tab("/")
@@ -377,8 +368,8 @@ test "until the wedding day, the pages give its date, and the order keeps its pl
     with test_tabs {
   play(() => {
     (clerk, ann, bo) = (open_typical_office(), joined("ann"), joined("bo"))
-    _ = order_for(bo, "Bo", use_named(bo, "Passport"), 40)
-    id = order_ahead(ann)
+    _ = order_for(bo, [("Passport", 40)], name: "Bo")
+    id = order_for(ann, [("Passport", 22)], wedding_day: 20)
     wait(447h - 5m)
 
     (desk, page) = (clerk.open_tab("/desk"), clerk.open_tab("/desk/{id}"))
@@ -409,8 +400,8 @@ test "a waiting order's badge says that it waits for the wedding, until the offi
     with test_tabs {
   play_in_zone("HST10", () => {
     (clerk, ann) = (open_typical_office(), joined("ann"))
-    ann.send(Server.orders.withdraw(Seen.of(progress_of(ann, order_ahead(ann)))))
-    id = order_ahead(ann)
+    withdraw(ann, order_for(ann, [("Passport", 22)], wedding_day: 20))
+    id = order_for(ann, [("Passport", 22)], wedding_day: 20)
     wait(457h - 5m)
 
     list = ann.open_tab("/orders")
@@ -426,7 +417,7 @@ test "a waiting order's badge says that it waits for the wedding, until the offi
 test "a clerk marks an order ready, undoes that, and sees it through" with test_tabs {
   play(() => {
     (office, ann) = (open_office(), joined("ann"))
-    id = order_for(ann, "Ann", office.bank, 20)
+    id = order_for(ann, [("Bank", 20)])
     (tab, anns_tab) = (office.clerk.open_tab("/desk"), ann.open_tab("/orders/{id}"))
     expect not anns_tab.is_visible("Mark ready")
     tab.click("Mark ready: Ann & Sam")
@@ -447,7 +438,7 @@ test "a clerk marks an order ready, undoes that, and sees it through" with test_
 test "Undo is for the latest order, and doesn't hold the clerk on the page" with test_tabs {
   play(() => {
     (office, ann) = (open_office(), joined("ann"))
-    for name in [Name("Ann"), "Bo", "Cy"] { _ = order_for(ann, name, office.bank, 20) }
+    for name in [Name("Ann"), "Bo", "Cy"] { _ = order_for(ann, [("Bank", 20)], name: name) }
     tab = office.clerk.open_tab("/desk")
     tab.click("Mark ready: Ann & Sam")
     tab.click("Mark ready: Bo & Sam")
@@ -462,7 +453,7 @@ test "Undo is for the latest order, and doesn't hold the clerk on the page" with
 test "a clerk turns an order down, and its couple reads why and starts over" with test_tabs {
   play(() => {
     (clerk, ann) = (open_typical_office(), joined("ann"))
-    (id, since) = (order_for(ann, "Ann", use_named(ann, "Passport"), 3), checkpoint())
+    (id, since) = (order_for(ann, [("Passport", 3)]), checkpoint())
     wait(24h)
     tab = clerk.open_tab("/desk")
     expect tab.texts(css(".stats dd")) == ["1", "1", "1"]
@@ -495,7 +486,7 @@ test "a clerk turns an order down, and its couple reads why and starts over" wit
 test "the dialog asks again for a reason that's blank or too long, and can be left" with test_tabs {
   play(() => {
     (office, ann) = (open_office(), joined("ann"))
-    id = order_for(ann, "Ann", office.bank, 20)
+    id = order_for(ann, [("Bank", 20)])
     tab = office.clerk.open_tab("/desk/{id}")
     tab.click("Turn down")
     tab.type("Reason", each(Text("   "), "x".repeat(301)))
@@ -512,12 +503,12 @@ test "the dialog asks again for a reason that's blank or too long, and can be le
 test "an order that moves while the clerk types a reason isn't turned down" with test_tabs {
   play(() => {
     (office, ann) = (open_office(), joined("ann"))
-    id = order_for(ann, "Ann", office.bank, 20)
+    id = order_for(ann, [("Bank", 20)])
     tab = office.clerk.open_tab("/desk/{id}")
     tab.click("Turn down")
     tab.type("Reason", "Junk.")
     if each(true, false) {
-      ann.send(Server.orders.withdraw(Seen.of(progress_of(ann, id))))
+      withdraw(ann, id)
     } else {
       mark_as(office.clerk, id, :ready)
       mark_as(office.clerk, id, :waiting)
@@ -534,7 +525,7 @@ test "an order that moves while the clerk types a reason isn't turned down" with
 test "neither a wedding date nor the last tray is cut off" with test_tabs {
   play(() => {
     clerk = open_typical_office()
-    _ = order_ahead(joined("ann"))
+    _ = order_for(joined("ann"), [("Passport", 22)], wedding_day: 20)
     tab = clerk.open_tab("/desk")
     tab.resize(each(390, 1280), 800)
     table_box = tab.bounding_boxes(css("[role=tabpanel]"))[0]

@@ -4,7 +4,7 @@ import test_tabs { BrowserTab, css }
 import server/scenarios { TestClient, becomes_true, kill, start, wait }
 import ../share/planner { march }
 import ./main { play, play_in_zone }
-import ./scenes { joined, open_office, open_typical_office, tick, tip_for, use_named }
+import ./scenes { joined, open_office, open_typical_office, tick, tip_for }
 
 with scenarios
 
@@ -60,14 +60,9 @@ fn days_covered(tab: BrowserTab, selector: Str, days: F64) -> List<(F64, F64)> {
 
 test "the timeline shows which copy goes where, and for which days" with test_tabs {
   play(() => {
-    (office, ann) = (open_office(), joined("ann"))
-    for (use_id, day) in [
-      (office.passport, 20),
-      (office.visa, 5),
-      (office.bank, 8),
-      (office.license, 1),
-    ] {
-      _ = tick(ann, use_id, day)
+    (_, ann) = (open_office(), joined("ann"))
+    for (use, day) in [("Passport", 20), ("Visa", 5), ("Bank", 8), ("License", 1)] {
+      tick(ann, use, day)
     }
 
     tab = ann.open_tab("/plan")
@@ -88,7 +83,7 @@ test "the timeline shows which copy goes where, and for which days" with test_ta
 // Opens the form of a couple who have ticked these uses from the typical list, for these days.
 fn typical_form(ticked: List<(Text, Int)>) -> BrowserTab {
   (_, ann) = (open_typical_office(), joined("ann"))
-  for (name, day) in ticked { _ = tick(ann, use_named(ann, name), day) }
+  for (name, day) in ticked { tick(ann, name, day) }
   ann.open_tab("/plan")
 }
 
@@ -188,28 +183,29 @@ test "on a phone, the running total covers neither the date being typed nor the 
 
 test "a date in another year says so" with test_tabs {
   play(() => {
-    ann = joined("ann")
-    _ = tick(ann, open_office().visa, 300)
+    (_, ann) = (open_office(), joined("ann"))
+    tick(ann, "Visa", 300)
     expect ann.open_tab("/plan").texts(css(".lane small")) == ["Dec 25, back Jan 24, 2028"]
   })
 }
 
 test "a first errand that's dated next year says so before it's ordered" with test_tabs {
   play(() => {
-    ann = joined("ann")
-    _ = tick(ann, open_office().passport, 375)
+    (_, ann) = (open_office(), joined("ann"))
+    tick(ann, "Passport", 375)
     expect ann.open_tab("/plan/review").texts(css(".lane small")) == ["Mar 9, 2028, kept"]
   })
 }
 
 test "until it's ordered, each date has its year unless that's this year" with test_tabs {
   play(() => {
-    (office, ann) = (open_office(), joined("ann"))
+    (_, ann) = (open_office(), joined("ann"))
 
     // These are in 2027, 2028 and 2029, and each copy is back in the year that it goes out.
     days = [9, 375, 700]
     (first, second) = (each(0..3), each(0..3))
-    _ = (tick(ann, office.license, days[first]), tick(ann, office.visa, days[second]))
+    tick(ann, "License", days[first])
+    tick(ann, "Visa", days[second])
     trips = ann.open_tab(each("/plan", "/plan/review")).texts(css(".lane small"))
     for i, year in ["2027", "2028", "2029"] {
       dates = if i == 0 { 0 } else { 2 * [first, second].count(it => it == i) }
@@ -220,8 +216,9 @@ test "until it's ordered, each date has its year unless that's this year" with t
 
 test "a couple takes a tip, and needs one copy fewer" with test_tabs {
   play(() => {
-    (office, ann) = (open_office(), joined("ann"))
-    _ = (tick(ann, office.license, 1), tick(ann, office.passport, 9))
+    (_, ann) = (open_office(), joined("ann"))
+    tick(ann, "License", 1)
+    tick(ann, "Passport", 9)
     tab = ann.open_tab("/plan")
 
     // Their own change doesn't stop the press, as a partner's would.
@@ -236,8 +233,8 @@ test "a couple takes a tip, and needs one copy fewer" with test_tabs {
 
 test "a tip that arrives late doesn't bring forward a date that a partner has set" with test_tabs {
   play(() => {
-    (office, ann) = (open_office(), joined("ann"))
-    (_, passport) = (tick(ann, office.license, 1), tick(ann, office.passport, 9))
+    (_, ann) = (open_office(), joined("ann"))
+    (_, passport) = (tick(ann, "License", 1), tick(ann, "Passport", 9))
     tab = ann.open_tab("/plan")
     tab.set_network(:late_request(5s))
     tab.click("Move Passport to Mar 12")
@@ -255,8 +252,8 @@ test "whichever date a partner changes first, a tip is only taken for the plan t
 ) with test_tabs {
   set_time_limit(2m)
   play(() => {
-    (office, ann) = (open_office(), joined("ann"))
-    (license, passport) = (tick(ann, office.license, 1), tick(ann, office.passport, 9))
+    (_, ann) = (open_office(), joined("ann"))
+    (license, passport) = (tick(ann, "License", 1), tick(ann, "Passport", 9))
     tab = ann.open_tab("/plan")
     tab.set_network(:late_request(5s))
     shown = ann.send(Server.errands.mine())
@@ -277,8 +274,8 @@ test "whichever date a partner changes first, a tip is only taken for the plan t
 
 test "a date can be typed a key at a time on a slow connection" with test_tabs {
   play(() => {
-    (office, ann) = (open_office(), joined("ann"))
-    _ = tick(ann, office.bank, 9)
+    (_, ann) = (open_office(), joined("ann"))
+    tick(ann, "Bank", 9)
     tab = ann.open_tab("/plan")
     tab.set_network(:late_request(300ms))
     tab.focus("Date for Bank")
@@ -365,8 +362,8 @@ test "tabbing out of a date doesn't finish it" with test_tabs {
 
 test "leaving a date as it was doesn't undo a partner's change to it" with test_tabs {
   play(() => {
-    (office, ann) = (open_office(), joined("ann"))
-    id = tick(ann, office.bank, 9)
+    (_, ann) = (open_office(), joined("ann"))
+    id = tick(ann, "Bank", 9)
     tab = ann.open_tab("/plan")
     tab.focus("Date for Bank")
     ann.send(Server.errands.set_date(id, march(20)))
@@ -390,7 +387,7 @@ test "whatever is typed in a date, the errand gets the one that's left there, or
   set_time_limit(5m)
   play(() => {
     (_, ann) = (open_typical_office(), joined("ann"))
-    _ = tick(ann, use_named(ann, "Passport"), 8)
+    tick(ann, "Passport", 8)
     tab = ann.open_tab("/plan")
 
     // The field reads several whole dates on the way, and the couple meant none of them.
@@ -419,8 +416,8 @@ test "whatever is typed in a date, the errand gets the one that's left there, or
 
 test "both partners can run the same errand, each with a copy" with test_tabs {
   play(() => {
-    (office, ann) = (open_office(), joined("ann"))
-    _ = tick(ann, office.passport, 3)
+    (_, ann) = (open_office(), joined("ann"))
+    tick(ann, "Passport", 3)
     tab = ann.open_tab("/plan")
     tab.click("Add another Passport")
     tab.type("Whose Passport 2", "Sam")
@@ -436,7 +433,7 @@ test "an errand of a couple's own shares copies, for as long as its kind is offe
     with test_tabs {
   play(() => {
     (office, ann) = (open_office(), joined("ann"))
-    _ = tick(ann, office.visa, 1)
+    tick(ann, "Visa", 1)
     tab = ann.open_tab("/plan")
     tab.click("Add an errand of your own")
     tab.type("What it's for", "Parish register")
@@ -472,11 +469,11 @@ test "a form holds 30 errands" with test_tabs {
 
 test "a date can be from today to two years ahead" {
   play(() => {
-    (office, ann) = (open_office(), joined("ann"))
-    _ = tick(ann, office.bank, 0)
-    _ = tick(ann, office.license, 1)
-    _ = tick(ann, office.passport, 731)
-    _ = tick(ann, office.visa, 732)
+    (_, ann) = (open_office(), joined("ann"))
+    tick(ann, "Bank", 0)
+    tick(ann, "License", 1)
+    tick(ann, "Passport", 731)
+    tick(ann, "Visa", 732)
     expect problems(ann) == [some(:date_passed), none, none, some(:too_far_ahead)]
     wait(24h)
     expect problems(ann) == [some(:date_passed), some(:date_passed), none, none]
@@ -485,8 +482,8 @@ test "a date can be from today to two years ahead" {
 
 test "today is the office's date, and not UTC's" {
   play_in_zone("HST10", () => {
-    ann = joined("ann")
-    _ = tick(ann, open_office().bank, 0)
+    (_, ann) = (open_office(), joined("ann"))
+    tick(ann, "Bank", 0)
     expect problems(ann) == [none]
     wait(1h)
     expect problems(ann) == [some(:date_passed)]
@@ -496,7 +493,8 @@ test "today is the office's date, and not UTC's" {
 test "a form follows the clerk's changes, and says when an errand has gone" with test_tabs {
   play(() => {
     (office, ann) = (open_office(), joined("ann"))
-    _ = (tick(ann, office.bank, 2), tick(ann, office.passport, 9))
+    tick(ann, "Bank", 2)
+    tick(ann, "Passport", 9)
     tab = ann.open_tab("/plan")
     office.change_use(office.bank, Use { ..office.use(office.bank), kind_id: office.apostille })
     expect becomes_true(5s, () => tab.texts(css(".total")) == ["2 copies for 2 errands $55.00"])
@@ -530,7 +528,7 @@ test "partners who tick at the same time lose nothing, and get no errand twice" 
 test "nobody else sees or changes a couple's form, not even a clerk" {
   play(() => {
     (office, ann) = (open_office(), joined("ann"))
-    id = tick(ann, office.bank, 2)
+    id = tick(ann, "Bank", 2)
     for other in [joined("bo"), office.clerk] {
       expect other.send(Server.errands.mine()).rows.is_empty()
       expect other.send(Server.errands.set_date(id, none)) fails e and e.kind is :not_found

@@ -1,5 +1,4 @@
 // A couple's scenes with an order, through the page. orders.tests calls the server directly.
-import calls { Seen }
 import test_tabs { css }
 import server/scenarios { wait }
 import ../share/certificates { Use }
@@ -7,14 +6,16 @@ import ../share/order_number
 import ./errands
 import ./main { old_data, play, play_on }
 import ./orders
-import ./scenes { fill_in, joined, mark_as, open_office, order_for, progress_of, signed_in, tick }
+import ./scenes { fill_in, joined, mark_as, open_office, order_for, signed_in, tick, withdraw }
 
 with scenarios, test_tabs
 
 test "a couple reviews their order, submits it and finds it again" {
   play(() => {
-    (office, ann) = (open_office(), joined("ann"))
-    _ = (tick(ann, office.visa, 9), tick(ann, office.passport, 20), tick(ann, office.bank, 22))
+    (_, ann) = (open_office(), joined("ann"))
+    tick(ann, "Visa", 9)
+    tick(ann, "Passport", 20)
+    tick(ann, "Bank", 22)
     tab = ann.open_tab("/")
     tab.click("Review and order")
     fill_in(tab)
@@ -42,8 +43,9 @@ test "a couple reviews their order, submits it and finds it again" {
 
 test "the form says what's left to do before it can be ordered" {
   play(() => {
-    (office, ann) = (open_office(), joined("ann"))
-    _ = (tick(ann, office.visa, 9), tick(ann, office.bank, -3))
+    (_, ann) = (open_office(), joined("ann"))
+    tick(ann, "Visa", 9)
+    tick(ann, "Bank", -3)
     tab = ann.open_tab("/plan")
     expect tab.is_visible("Before you order, date or remove Bank.")
       and tab.is_disabled("Review and order")
@@ -62,7 +64,7 @@ test "the form says what's left to do before it can be ordered" {
 test "a change that arrives during the review stops the first press" {
   play(() => {
     (office, ann) = (open_office(), joined("ann"))
-    _ = tick(ann, office.bank, 9)
+    tick(ann, "Bank", 9)
     tab = ann.open_tab("/plan/review")
     fill_in(tab)
     office.change_use(office.bank, Use { ..office.use(office.bank), kind_id: office.apostille })
@@ -76,8 +78,8 @@ test "a change that arrives during the review stops the first press" {
 
 test "an order is placed once, whatever the network does" {
   play(() => {
-    (office, ann) = (open_office(), joined("ann"))
-    _ = tick(ann, office.bank, 9)
+    (_, ann) = (open_office(), joined("ann"))
+    tick(ann, "Bank", 9)
     tab = ann.open_tab("/plan/review")
     fill_in(tab)
     tab.set_network(each(:lost_request(1), :lost_reply(1), :repeat(5s)), only: "orders/submit")
@@ -90,7 +92,8 @@ test "an order is placed once, whatever the network does" {
 
 test "a stranger who has an order's address sees nothing of it" {
   play(() => {
-    id = order_for(joined("ann"), "Ann", open_office().bank, 9)
+    _ = open_office()
+    id = order_for(joined("ann"), [("Bank", 9)])
     tab = joined("bo").open_tab("/orders/{id}")
     expect tab.is_visible("You have no order at this address.")
     tab.visit("/orders")
@@ -100,10 +103,9 @@ test "a stranger who has an order's address sees nothing of it" {
 
 test "a couple withdraws an order, and starts over from its errands" {
   play(() => {
-    (office, ann) = (open_office(), joined("ann"))
-    _ = tick(ann, office.license, 4)
-    id = order_for(ann, "Ann", office.bank, 20)
-    _ = tick(ann, office.passport, 30)
+    (_, ann) = (open_office(), joined("ann"))
+    id = order_for(ann, [("License", 4), ("Bank", 20)])
+    tick(ann, "Passport", 30)
     wait(24h)
     tab = ann.open_tab("/orders/{id}")
     tab.click("Withdraw the order")
@@ -137,14 +139,14 @@ test "an order from before a day's errands could share a copy keeps its copies a
 test "a couple whose order is ready is told what to ask for and what to pay" {
   play(() => {
     (office, ann) = (open_office(), joined("ann"))
-    id = order_for(ann, "Ann", office.visa, 20)
+    id = order_for(ann, [("Visa", 20)])
     mark_as(office.clerk, id, :ready)
     tab = ann.open_tab("/orders/{id}")
     expect tab.texts(css(".news p")) == [
       "Your order is ready. Ask for {order_number.reference(id)} at the counter, where you'll pay $40.00.",
     ]
     expect not tab.is_visible("Withdraw the order")
-    expect ann.send(Server.orders.withdraw(Seen.of(progress_of(ann, id)))) fails e
+    expect withdraw(ann, id) fails e
       and e.message == "The office has already made your copies, so please ask at the counter."
   })
 }

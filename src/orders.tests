@@ -8,15 +8,17 @@ import ./kinds
 import ./main { play }
 import ./scenes {
   joined, mark_as, marriage_of, open_office, order_for, progress_of, submission, tick, tip_for,
-  turn_down_as,
+  turn_down_as, withdraw,
 }
 
 with scenarios
 
 test "an order has the copies that were planned, and empties the form" {
   play(() => {
-    (office, ann) = (open_office(), joined("ann"))
-    _ = (tick(ann, office.passport, 20), tick(ann, office.visa, 9), tick(ann, office.bank, 4))
+    (_, ann) = (open_office(), joined("ann"))
+    tick(ann, "Passport", 20)
+    tick(ann, "Visa", 9)
+    tick(ann, "Bank", 4)
     order = ann.send(Server.orders.one(ann.send(submission(ann))))
     expect order.copies.map(it => it.errands.map(errand => errand.name).join(" "))
       == ["Bank Passport", "Visa"]
@@ -29,8 +31,7 @@ test "an order has the copies that were planned, and empties the form" {
 test "nothing that the clerk does to the list alters an order, and nor does a restart" {
   play(() => {
     (office, ann) = (open_office(), joined("ann"))
-    _ = tick(ann, office.bank, 2)
-    id = order_for(ann, "Ann", office.visa, 9)
+    id = order_for(ann, [("Bank", 2), ("Visa", 9)])
     submitted = ann.send(Server.orders.one(id))
 
     dearer =
@@ -54,12 +55,12 @@ test "nothing that the clerk does to the list alters an order, and nor does a re
 test "an order is refused if the list or the form changed since the couple looked" {
   play(() => {
     (office, ann) = (open_office(), joined("ann"))
-    _ = tick(ann, office.bank, 2)
+    tick(ann, "Bank", 2)
     as_shown = submission(ann)
     match each("the clerk", "a partner") {
       "the clerk" =>
         office.change_use(office.bank, Use { ..office.use(office.bank), handling: :kept })
-      else => _ = tick(ann, office.visa, 5)
+      else => tick(ann, "Visa", 5)
     }
 
     expect ann.send(as_shown) fails e
@@ -70,8 +71,9 @@ test "an order is refused if the list or the form changed since the couple looke
 
 test "a caller can't order copies of their own devising" {
   play(() => {
-    (office, ann) = (open_office(), joined("ann"))
-    _ = (tick(ann, office.bank, 2), tick(ann, office.visa, 2))
+    (_, ann) = (open_office(), joined("ann"))
+    tick(ann, "Bank", 2)
+    tick(ann, "Visa", 2)
     fewer = ann.send(Server.errands.mine()).copies.filter(it => it.kind.name == "Standard")
     expect ann.send(Server.orders.submit(Seen.of(fewer), marriage_of("Ann"))) fails e
       and e.code == "changed_elsewhere"
@@ -120,11 +122,11 @@ test "an order isn't placed with an errand left out, and the refusal says which"
   play(() => {
     (office, ann) = (open_office(), joined("ann"))
     expect ann.send(submission(ann)) fails e and e.message.starts_with("There are no errands")
-    _ = tick(ann, office.bank, 9)
+    tick(ann, "Bank", 9)
     ann.send(Server.errands.set_ticked(office.visa, true))
     expect ann.send(submission(ann)) fails e and e.message == "Visa needs a date."
 
-    _ = tick(ann, office.visa, 1)
+    tick(ann, "Visa", 1)
     yesterdays = submission(ann)
     wait(24h)
     expect ann.send(yesterdays) fails e and e.message == "Visa has a date that has passed."
@@ -135,8 +137,9 @@ test "an order isn't placed with an errand left out, and the refusal says which"
 
 test "the wedding can be as late as the first errand" {
   play(() => {
-    (office, ann) = (open_office(), joined("ann"))
-    _ = (tick(ann, office.visa, 20), tick(ann, office.bank, 9))
+    (_, ann) = (open_office(), joined("ann"))
+    tick(ann, "Visa", 20)
+    tick(ann, "Bank", 9)
     expect ann.send(submission(ann, marriage_of("Ann", 10))) fails e
       and e.message == "The wedding can't be after your first errand."
     _ = ann.send(submission(ann, marriage_of("Ann", 9)))
@@ -145,8 +148,8 @@ test "the wedding can be as late as the first errand" {
 
 test "partners who both press Submit get one order" {
   play(() => {
-    (office, ann) = (open_office(), joined("ann"))
-    _ = tick(ann, office.bank, 2)
+    (_, ann) = (open_office(), joined("ann"))
+    tick(ann, "Bank", 2)
     call = submission(ann)
     replies = simulate(only: [], () => tasks.map_index(2, _ => ann.post_call(call).status()))
     expect replies.count(status => status == 200) == 1
@@ -157,7 +160,7 @@ test "partners who both press Submit get one order" {
 test "if a fee goes up just as an order is submitted, the couple never pays the new one" {
   play(() => {
     (office, ann) = (open_office(), joined("ann"))
-    _ = tick(ann, office.bank, 2)
+    tick(ann, "Bank", 2)
     (submitting, standard) = (submission(ann), KindDetails { name: "Standard", fee: 15 })
     raising =
       Server.kinds.update(office.standard, Edit.of(standard, KindDetails { ..standard, fee: 99 }))
@@ -177,8 +180,8 @@ test "if a fee goes up just as an order is submitted, the couple never pays the 
 
 test "an order is saved once, even if the server crashes or its disk fails" {
   play(() => {
-    (office, ann) = (open_office(), joined("ann"))
-    _ = tick(ann, office.bank, 2)
+    (_, ann) = (open_office(), joined("ann"))
+    tick(ann, "Bank", 2)
     (call, same_press) = (submission(ann), ann.with_header("idempotency-key", "press"))
     _ = simulate(() => same_press.post_call(call))
     id = same_press.send(call)
@@ -190,36 +193,32 @@ test "a couple can't fill the server with orders, even if they're withdrawn or t
   play(() => {
     (office, ann, bo) = (open_office(), joined("ann"), joined("bo"))
     for i in 0..50 {
-      id = order_for(ann, "Ann", office.bank, 9)
-      if i % 2 == 0 {
-        ann.send(Server.orders.withdraw(Seen.of(progress_of(ann, id))))
-      } else if i % 3 == 0 {
-        turn_down_as(office.clerk, id)
-      }
+      id = order_for(ann, [("Bank", 9)])
+      if i % 2 == 0 { withdraw(ann, id) } else if i % 3 == 0 { turn_down_as(office.clerk, id) }
     }
 
-    expect order_for(ann, "Ann", office.bank, 9) fails e
+    expect order_for(ann, [("Bank", 9)]) fails e
       and e.message == "One account can place up to 50 orders, so please ask at the counter."
     expect ann.send(Server.orders.mine()).size == 50
     expect ann.send(Server.errands.mine()).rows.size == 1
-    _ = order_for(bo, "Bo", office.bank, 9)
+    _ = order_for(bo, [("Bank", 9)], name: "Bo")
   })
 }
 
 test "a clerk can order for any number of couples at the counter" {
   play(() => {
     office = open_office()
-    for _ in 0..60 { _ = order_for(office.clerk, "Ann", office.bank, 9) }
+    for _ in 0..60 { _ = order_for(office.clerk, [("Bank", 9)]) }
     expect office.clerk.send(Server.orders.mine()).size == 60
   })
 }
 
 test "a couple sees only their own orders, newest first" {
   play(() => {
-    (office, ann, bo) = (open_office(), joined("ann"), joined("bo"))
-    first = order_for(ann, "Ann", office.bank, 2)
-    _ = order_for(bo, "Bo", office.bank, 3)
-    second = order_for(ann, "Ann", office.visa, 4)
+    (_, ann, bo) = (open_office(), joined("ann"), joined("bo"))
+    first = order_for(ann, [("Bank", 2)])
+    _ = order_for(bo, [("Bank", 3)], name: "Bo")
+    second = order_for(ann, [("Visa", 4)])
     expect ann.send(Server.orders.mine()).map(it => it.id) == [second, first]
     expect bo.send(Server.orders.one(first)) fails e and e.kind is :not_found
     expect anonymous().send(Server.orders.one(first)) fails e and e.kind is :signed_out
@@ -229,7 +228,7 @@ test "a couple sees only their own orders, newest first" {
 test "only its couple can withdraw an order or start over from it" {
   play(() => {
     (office, ann, bo) = (open_office(), joined("ann"), joined("bo"))
-    id = order_for(ann, "Ann", office.bank, 2)
+    id = order_for(ann, [("Bank", 2)])
     withdrawing = Server.orders.withdraw(Seen.of(progress_of(ann, id)))
     expect bo.send(withdrawing) fails e and e.kind is :not_found
     expect office.clerk.send(withdrawing) fails e and e.kind is :forbidden
@@ -246,7 +245,7 @@ test "only its couple can withdraw an order or start over from it" {
 test "if an order is withdrawn just as it's marked ready, only one of the two happens" {
   play(() => {
     (office, ann) = (open_office(), joined("ann"))
-    id = order_for(ann, "Ann", office.bank, 2)
+    id = order_for(ann, [("Bank", 2)])
     seen = Seen.of(progress_of(ann, id))
     replies = simulate(only: [], () => tasks.map_index(2, i => {
       if i == 0 {

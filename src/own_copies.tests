@@ -14,8 +14,8 @@ import ./main { old_data, play, play_in_zone, play_on }
 import ./order { Status }
 import ./scenes {
   add_copy, fill_in, joined, late_call, listed_for, mark_as, marriage_of, open_office,
-  open_typical_office, order_for, progress_of, put_on, ready_order, signed_in, submission, tick,
-  tip_for, turn_down_as, use_named,
+  open_typical_office, order_for, ready_order, signed_in, submission, tick, tip_for, turn_down_as,
+  withdraw,
 }
 
 with scenarios
@@ -32,24 +32,24 @@ fn plan_of(couple: TestClient) -> List<Text> { routes(couple.send(Server.errands
 
 // Gives the couple a copy, and a form that needs it and one more.
 fn card_and_deed(couple: TestClient) -> CopyId {
-  put_on(couple, "Social Security card", 3)
-  put_on(couple, "House deed or mortgage", 10)
+  tick(couple, "Social Security card", 3)
+  tick(couple, "House deed or mortgage", 10)
   add_copy(couple)
 }
 
 test "an order's copy is on the list while that's ready or collected, and free once it's back" {
   play(() => {
     (clerk, ann) = (open_typical_office(), joined("ann"))
-    id = order_for(ann, "Ann", use_named(ann, "Passport"), 8)
+    id = order_for(ann, [("Passport", 8)])
     expect listed_for(ann).is_empty()
     for status in [Status.ready, :collected, :ready] {
       mark_as(clerk, id, status)
       expect listed_for(ann) == ["Standard from 2027-04-20"]
     }
 
-    put_on(ann, "Bank account", 50)
+    tick(ann, "Bank account", 50)
     expect plan_of(ann) == ["new: Bank account"]
-    put_on(ann, "Bank account", 51)
+    tick(ann, "Bank account", 51)
     expect plan_of(ann) == ["own: Bank account"]
     expect ann.send(submission(ann)) fails e
       and e.message == "The copies that you have cover every errand, so there's nothing to order."
@@ -63,9 +63,9 @@ test "an order's copy is on the list while that's ready or collected, and free o
 test "a second order books the first's copy for as long as it stands, and only pays for new ones" {
   play(() => {
     (clerk, ann) = (open_typical_office(), joined("ann"))
-    first = ready_order(clerk, ann, "Bank account", 2)
-    put_on(ann, "Social Security card", 20)
-    put_on(ann, "House deed or mortgage", 25)
+    first = ready_order(clerk, ann, [("Bank account", 2)])
+    tick(ann, "Social Security card", 20)
+    tick(ann, "House deed or mortgage", 25)
     expect ann.send(submission(ann, marriage_of("Ann", 21))) fails e
       and e.message == "The wedding can't be after your first errand."
     second = ann.send(submission(ann))
@@ -79,7 +79,7 @@ test "a second order books the first's copy for as long as it stands, and only p
     mark_as(clerk, first, :ready)
     kill()
     start([])
-    put_on(ann, "Driver's license", 10)
+    tick(ann, "Driver's license", 10)
     expect listed_for(ann) == ["Standard from 2027-04-04"]
     expect plan_of(ann) == ["new: Driver's license"]
     expect clerk.send(Server.desk.one(second)) == placed
@@ -93,10 +93,10 @@ test "a second order books the first's copy for as long as it stands, and only p
 test "a copy follows its kind when that's renamed or repriced, and leaves the list with it" {
   play(() => {
     (office, ann) = (open_office(), joined("ann"))
-    mark_as(office.clerk, order_for(ann, "Ann", office.visa, 1), :ready)
+    mark_as(office.clerk, order_for(ann, [("Visa", 1)]), :ready)
     (was, now) = (KindDetails { name: "Apostille", fee: 40 }, KindDetails { name: "Hague", fee: 9 })
     _ = office.clerk.send(Server.kinds.update(office.apostille, Edit.of(was, now)))
-    _ = tick(ann, office.visa, 32)
+    tick(ann, "Visa", 32)
     expect listed_for(ann) == ["Hague from 2027-04-01"] and plan_of(ann) == ["own: Visa"]
 
     office.remove_use(office.visa)
@@ -109,8 +109,8 @@ test "a copy follows its kind when that's renamed or repriced, and leaves the li
 test "a tip is refused if the copy that it waits for has gone, though the plan is the same" {
   play(() => {
     (clerk, ann) = (open_typical_office(), joined("ann"))
-    id = ready_order(clerk, ann, "Passport", 8)
-    taking = tip_for(ann, tick(ann, use_named(ann, "Bank account"), 50), 51)
+    id = ready_order(clerk, ann, [("Passport", 8)])
+    taking = tip_for(ann, tick(ann, "Bank account", 50), 51)
     mark_as(clerk, id, :waiting)
     expect ann.send(taking) fails e and e.code == "changed_elsewhere"
     expect ann.send(Server.errands.mine()).rows[0].date == march(50)
@@ -137,7 +137,7 @@ test "an order is first needed for its first new copy, and their own is booked u
     _ = card_and_deed(ann)
     expect plan_of(ann) == ["own: Social Security card", "new: House deed or mortgage"]
     _ = ann.send(submission(ann))
-    _ = order_for(bo, "Bo", use_named(bo, "Passport"), 5)
+    _ = order_for(bo, [("Passport", 5)], name: "Bo")
     desk = clerk.send(Server.desk.list(:waiting, Query {})).rows
     expect desk.map(it => "{it.couple} {it.first_needed} {it.lines[0].count} {it.total}")
       == ["Bo & Sam 2027-03-05 1 15.00", "Ann & Sam 2027-03-10 1 15.00"]
@@ -145,9 +145,9 @@ test "an order is first needed for its first new copy, and their own is booked u
     expect workload.copies_to_make == 2 and workload.urgent == 1
 
     expect listed_for(ann) == ["Standard from 2027-03-18"]
-    put_on(ann, "Bank account", 17)
+    tick(ann, "Bank account", 17)
     expect plan_of(ann) == ["new: Bank account"]
-    put_on(ann, "Bank account", 18)
+    tick(ann, "Bank account", 18)
     expect plan_of(ann) == ["own: Bank account"]
   })
 }
@@ -158,11 +158,7 @@ test "an order that's withdrawn or turned down releases their copy for the same 
     _ = card_and_deed(ann)
     shown = ann.send(Server.errands.mine()).copies
     id = ann.send(submission(ann))
-    if each(true, false) {
-      ann.send(Server.orders.withdraw(Seen.of(progress_of(ann, id))))
-    } else {
-      turn_down_as(clerk, id)
-    }
+    if each(true, false) { withdraw(ann, id) } else { turn_down_as(clerk, id) }
 
     expect listed_for(ann) == ["Standard from 2027-03-01"]
     ann.send(Server.orders.plan_again(id))
@@ -175,8 +171,7 @@ test "a copy that a standing order keeps isn't listed" {
   play(() => {
     (clerk, ann) = (open_typical_office(), joined("ann"))
     kept = add_copy(ann)
-    put_on(ann, "Pension or life insurance", 5)
-    id = order_for(ann, "Ann", use_named(ann, "Green card petition"), 12)
+    id = order_for(ann, [("Pension or life insurance", 5), ("Green card petition", 12)])
     summary = ann.send(Server.orders.one(id)).summary
     expect summary.lines.map(it => "{it.count} {it.kind.name}") == ["1 Extended"]
     expect summary.total == 35 and summary.first_needed == march(12)
@@ -185,7 +180,7 @@ test "a copy that a standing order keeps isn't listed" {
 
     mark_as(clerk, id, :ready)
     mark_as(clerk, id, :collected)
-    put_on(ann, "Bank account", 93)
+    tick(ann, "Bank account", 93)
     expect listed_for(ann).is_empty() and plan_of(ann) == ["new: Bank account"]
   })
 }
@@ -193,7 +188,7 @@ test "a copy that a standing order keeps isn't listed" {
 test "a copy can be late, but never early, and once it's removed it stays so" {
   play(() => {
     (clerk, ann) = (open_typical_office(), joined("ann"))
-    order_id = ready_order(clerk, ann, "Passport", 8)
+    order_id = ready_order(clerk, ann, [("Passport", 8)])
     (id, placed) = (CopyId.made(order_id, 0), ann.send(Server.orders.one(order_id)))
     for (day, free) in [(some(62), "05-01"), (32, "04-20"), (731, "02-28"), (none, "04-20")] {
       _ = ann.send(late_call(ann, id, day))
@@ -206,7 +201,7 @@ test "a copy can be late, but never early, and once it's removed it stays so" {
     mark_as(clerk, order_id, :ready)
     kill()
     start([])
-    put_on(ann, "Bank account", 62)
+    tick(ann, "Bank account", 62)
     expect listed_for(ann).is_empty() and plan_of(ann) == ["new: Bank account"]
   })
 }
@@ -214,7 +209,7 @@ test "a copy can be late, but never early, and once it's removed it stays so" {
 test "the list holds 20 added copies, each of a kind on offer and free within 730 days" {
   play(() => {
     (clerk, ann) = (open_typical_office(), joined("ann"))
-    made = CopyId.made(ready_order(clerk, ann, "Passport", 8), 0)
+    made = CopyId.made(ready_order(clerk, ann, [("Passport", 8)]), 0)
     too_far = "Choose a date in the next two years."
     expect add_copy(ann, 732) fails e and e.message == too_far
     expect ann.send(late_call(ann, made, 732)) fails e and e.message == too_far
@@ -228,8 +223,7 @@ test "the list holds 20 added copies, each of a kind on offer and free within 73
 
     // A copy that has left the list makes room, whether it was removed or is to be kept.
     ann.send(Server.own_copies.remove(added[5]))
-    put_on(ann, "Pension or life insurance", 5)
-    _ = order_for(ann, "Ann", use_named(ann, "Green card petition"), 12)
+    _ = order_for(ann, [("Pension or life insurance", 5), ("Green card petition", 12)])
     _ = (add_copy(ann), add_copy(ann))
     expect add_copy(ann) fails e and e.kind is :invalid
   })
@@ -238,7 +232,7 @@ test "the list holds 20 added copies, each of a kind on offer and free within 73
 test "to another couple or a clerk, a couple's copy is like one that doesn't exist" {
   play(() => {
     (clerk, ann) = (open_typical_office(), joined("ann"))
-    ids = [CopyId.made(ready_order(clerk, ann, "Passport", 8), 0), add_copy(ann)]
+    ids = [CopyId.made(ready_order(clerk, ann, [("Passport", 8)]), 0), add_copy(ann)]
     before = ann.send(Server.errands.mine())
     for other in [joined("bo"), clerk] {
       missing = other.post_call(Server.own_copies.remove(:added("none")))
@@ -252,7 +246,7 @@ test "to another couple or a clerk, a couple's copy is like one that doesn't exi
         }
       }
 
-      put_on(other, "Bank account", 90)
+      tick(other, "Bank account", 90)
       expect listed_for(other).is_empty() and plan_of(other) == ["new: Bank account"]
     }
 
@@ -263,9 +257,8 @@ test "to another couple or a clerk, a couple's copy is like one that doesn't exi
 test "an order that's placed on a late copy doesn't give a clerk the date that the couple gave" {
   play(() => {
     (clerk, ann) = (open_typical_office(), joined("ann"))
-    _ = ann.send(late_call(ann, CopyId.made(ready_order(clerk, ann, "Passport", 8), 0), 56))
-    put_on(ann, "Bank account", 62)
-    id = order_for(ann, "Ann", use_named(ann, "Green card petition"), 70)
+    _ = ann.send(late_call(ann, CopyId.made(ready_order(clerk, ann, [("Passport", 8)]), 0), 56))
+    id = order_for(ann, [("Bank account", 62), ("Green card petition", 70)])
     sent = clerk.post_call(Server.desk.one(id))
     expect sent.contains("2027-05-01") and not sent.contains("2027-04-25")
     expect routes(clerk.send(Server.desk.one(id)).copies)
@@ -329,8 +322,8 @@ test "a tip waits for their copy, and there's then a plan to print and nothing t
     with test_tabs {
   play(() => {
     (clerk, ann) = (open_typical_office(), joined("ann"))
-    id = ready_order(clerk, ann, "Passport", 8)
-    put_on(ann, "Bank account", 50)
+    id = ready_order(clerk, ann, [("Passport", 8)])
+    tick(ann, "Bank account", 50)
     tab = ann.open_tab("/plan")
     expect tab.texts(css(".total")) == ["1 copy for 1 errand $15.00"]
     expect tab.count(css(".lane")) == 1 and tab.count(css(".already")) == 0
@@ -372,7 +365,7 @@ test "a plan with nothing to order books nothing, so the next asks them to check
   play(() => {
     (_, ann) = (open_typical_office(), joined("ann"))
     _ = add_copy(ann)
-    put_on(ann, "House deed or mortgage", 3)
+    tick(ann, "House deed or mortgage", 3)
     tab = ann.open_tab("/plan")
     expect tab.is_visible(books_nothing)
     tab.set_printing(true)
@@ -382,8 +375,8 @@ test "a plan with nothing to order books nothing, so the next asks them to check
     wait(72h)
     later_tab = ann.open_tab("/plan")
     later_tab.click("House deed or mortgage")
-    put_on(ann, "Bank account", 10)
-    put_on(ann, "Green card petition", 10)
+    tick(ann, "Bank account", 10)
+    tick(ann, "Green card petition", 10)
     for (total, is_asked) in [
       ("1 new copy for 2 errands $35.00", true),
       ("2 copies for 2 errands $50.00", false),
@@ -409,10 +402,10 @@ test "any plan that uses their copies asks them to check, and any with no order 
   play(() => {
     (clerk, ann) = (open_typical_office(), joined("ann"))
     (has_made, added_day) = (each(false, true), each(1, 20))
-    if has_made { _ = ready_order(clerk, ann, "Bank account", 1) }
+    if has_made { _ = ready_order(clerk, ann, [("Bank account", 1)]) }
     _ = add_copy(ann, added_day)
-    put_on(ann, "Passport", 8)
-    put_on(ann, "Health insurance", each(9, 0, 60))
+    tick(ann, "Passport", 8)
+    tick(ann, "Health insurance", each(9, 0, 60))
 
     tab = ann.open_tab("/plan")
     for address in ["/plan", "/plan/review"] {
@@ -432,12 +425,12 @@ test "any plan that uses their copies asks them to check, and any with no order 
 test "an errand that shares its day with an earlier order's is done last" with test_tabs {
   play(() => {
     (clerk, ann) = (open_typical_office(), joined("ann"))
-    _ = ready_order(clerk, ann, "Bank account", 8)
+    _ = ready_order(clerk, ann, [("Bank account", 8)])
     standard = clerk.send(Server.kinds.list())[0]
     dearer = KindDetails { ..standard.details(), name: "Certified", fee: 20 }
     _ = clerk.send(Server.kinds.update(standard.id, Edit.of(standard.details(), dearer)))
 
-    put_on(ann, "Passport", 9)
+    tick(ann, "Passport", 9)
     tab = ann.open_tab("/plan")
     expect tab.count(css(".already")) == 1 and tab.count(css(".do-last, .track .at-home")) == 0
     tab.type("Date for Passport", "2027-03-08")
@@ -500,7 +493,7 @@ fn rows_on(tab: BrowserTab) -> List<Text> { tab.texts(css(".own-copies .titled >
 test "a couple adds copies, which are free today unless they say otherwise" with test_tabs {
   play_in_zone("HST10", () => {
     (_, ann) = (open_typical_office(), joined("ann"))
-    put_on(ann, "Bank account", 0)
+    tick(ann, "Bank account", 0)
     tab = ann.open_tab("/plan")
     expect tab.is_visible("Copies you already have") and rows_on(tab).is_empty()
     tab.click("Add a copy from elsewhere")
@@ -538,8 +531,8 @@ test "a couple says that a copy is late and then lost, and its order's page stay
     with test_tabs {
   play(() => {
     (clerk, ann) = (open_typical_office(), joined("ann"))
-    id = ready_order(clerk, ann, "Passport", 8)
-    put_on(ann, "Bank account", 56)
+    id = ready_order(clerk, ann, [("Passport", 8)])
+    tick(ann, "Bank account", 56)
     (tab, order_tab) = (ann.open_tab("/plan"), ann.open_tab("/orders/{id}"))
     as_ordered = order_tab.screen()
     expect rows_on(tab)
@@ -584,7 +577,7 @@ test "only a clerk is warned that their account's copies may be another couple's
   play(() => {
     (clerk, is_clerk) = (open_typical_office(), each(true, false))
     user = if is_clerk { copy clerk } else { joined("ann") }
-    _ = ready_order(clerk, user, "Passport", 8)
+    _ = ready_order(clerk, user, [("Passport", 8)])
     expect user.open_tab("/plan").has_text(css("main"), "another couple") == is_clerk
   })
 }

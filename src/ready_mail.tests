@@ -8,7 +8,7 @@ with scenarios
 test "a couple is mailed once when their order is ready, even across a restart" {
   play(() => {
     (office, ann, _) = (open_office(), joined("ann"), joined("bo"))
-    (id, since) = (order_for(ann, "Ann", office.visa, 9), checkpoint())
+    (id, since) = (order_for(ann, [("Visa", 9)]), checkpoint())
     mark_as(office.clerk, id, :ready)
     kill()
     start([])
@@ -29,7 +29,7 @@ test "a couple is mailed once when their order is ready, even across a restart" 
 test "no mail goes out if the clerk takes it back within a minute" {
   play(() => {
     office = open_office()
-    (id, since) = (order_for(joined("ann"), "Ann", office.visa, 9), checkpoint())
+    (id, since) = (order_for(joined("ann"), [("Visa", 9)]), checkpoint())
     mark_as(office.clerk, id, :ready)
     wait(50s)
     mark_as(office.clerk, id, :waiting)
@@ -41,7 +41,7 @@ test "no mail goes out if the clerk takes it back within a minute" {
 test "no mail goes out for an order that's collected within the minute" {
   play(() => {
     office = open_office()
-    (id, since) = (order_for(joined("ann"), "Ann", office.visa, 9), checkpoint())
+    (id, since) = (order_for(joined("ann"), [("Visa", 9)]), checkpoint())
     mark_as(office.clerk, id, :ready)
     mark_as(office.clerk, id, :collected)
     wait(10m)
@@ -52,7 +52,7 @@ test "no mail goes out for an order that's collected within the minute" {
 test "a couple is still mailed if their order was marked collected by mistake" {
   play(() => {
     office = open_office()
-    (id, since) = (order_for(joined("ann"), "Ann", office.visa, 9), checkpoint())
+    (id, since) = (order_for(joined("ann"), [("Visa", 9)]), checkpoint())
     mark_as(office.clerk, id, :ready)
     mark_as(office.clerk, id, :collected)
     wait(each(5s, 3h))
@@ -65,7 +65,7 @@ test "a couple is still mailed if their order was marked collected by mistake" {
 test "the minute starts over if an order is sent back and marked ready again" {
   play(() => {
     office = open_office()
-    (id, since) = (order_for(joined("ann"), "Ann", office.visa, 9), checkpoint())
+    (id, since) = (order_for(joined("ann"), [("Visa", 9)]), checkpoint())
     mark_as(office.clerk, id, :ready)
     wait(30s)
     mark_as(office.clerk, id, :waiting)
@@ -95,7 +95,7 @@ test "however an order is moved, its couple is mailed once it has stayed ready f
   set_time_limit(2m)
   play(() => {
     office = open_office()
-    (id, since) = (order_for(joined("ann"), "Ann", office.visa, 9), checkpoint())
+    (id, since) = (order_for(joined("ann"), [("Visa", 9)]), checkpoint())
     var is_told = false, mails = 0
     for detour in detours {
       mark_as(office.clerk, id, :ready)

@@ -14,9 +14,9 @@ import ./main { old_data, play, play_in_zone, play_on }
 import ./order { Progress, Status }
 import ./own_copies
 import ./scenes {
-  add_copy, joined, late_call, listed_for, mark_as, open_office, open_typical_office, order_of,
-  progress_of, put_on, ready_order, restore, restore_call, signed_in, submission, turn_down_as,
-  withdraw, withdrawn_order_of,
+  add_copy, joined, late_call, listed_for, mark_as, open_office, open_typical_office, order_for,
+  progress_of, ready_order, restore, restore_call, signed_in, submission, tick, turn_down_as,
+  withdraw, withdrawn_order,
 }
 import ./uses
 
@@ -40,7 +40,7 @@ fn ids_in(clerk: TestClient, tray: Status) -> List<Text> {
 test "a restored order has its number and its place on the desk, and is only mailed when ready" {
   play(() => {
     (clerk, ann, bo) = (open_typical_office(), joined("ann"), joined("bo"))
-    (id, later) = (order_of(ann, [("Passport", 8)]), order_of(bo, [("Passport", 8)]))
+    (id, later) = (order_for(ann, [("Passport", 8)]), order_for(bo, [("Passport", 8)]))
     (submitted, since) = (ann.send(Server.orders.one(id)), checkpoint())
     withdraw(ann, id)
     wait(24h)
@@ -66,7 +66,7 @@ test "a restored order has its number and its place on the desk, and is only mai
 test "a restored order has its own plan and fees, whatever the clerk has done to the list" {
   play(() => {
     (clerk, ann) = (open_typical_office(), joined("ann"))
-    id = withdrawn_order_of(ann, [("Passport", 8)])
+    id = withdrawn_order(ann, [("Passport", 8)])
     standard = clerk.send(Server.kinds.list())[0]
     dearer = KindDetails { ..standard.details(), name: "Certified", fee: 20 }
     _ = clerk.send(Server.kinds.update(standard.id, Edit.of(standard.details(), dearer)))
@@ -88,10 +88,10 @@ test "a restored order has its own plan and fees, whatever the clerk has done to
 test "errands that were put back come off the form, even if they've been changed" {
   play(() => {
     (_, ann) = (open_typical_office(), joined("ann"))
-    id = withdrawn_order_of(ann, [("Social Security card", 3), ("House deed or mortgage", 10)])
+    id = withdrawn_order(ann, [("Social Security card", 3), ("House deed or mortgage", 10)])
     ann.send(Server.orders.plan_again(id))
-    put_on(ann, "House deed or mortgage", 18)
-    put_on(ann, "Green card petition", 12)
+    tick(ann, "House deed or mortgage", 18)
+    tick(ann, "Green card petition", 12)
     restore(ann, id)
 
     restored = ann.send(Server.orders.one(id))
@@ -104,9 +104,9 @@ test "errands that were put back come off the form, even if they've been changed
 test "an errand that was ticked afresh stays on the form, and ordering it doesn't stop a restore" {
   play(() => {
     (_, ann) = (open_typical_office(), joined("ann"))
-    id = withdrawn_order_of(ann, [("Passport", 8)])
-    _ = order_of(ann, [("Passport", 8)])
-    put_on(ann, "Passport", 8)
+    id = withdrawn_order(ann, [("Passport", 8)])
+    _ = order_for(ann, [("Passport", 8)])
+    tick(ann, "Passport", 8)
     restore(ann, id)
     expect names_on_form(ann) == ["Passport"]
   })
@@ -115,9 +115,9 @@ test "an errand that was ticked afresh stays on the form, and ordering it doesn'
 test "an order isn't restored while one of its errands is in another that stands" {
   play(() => {
     (clerk, ann) = (open_typical_office(), joined("ann"))
-    first = withdrawn_order_of(ann, [("Passport", 8)])
+    first = withdrawn_order(ann, [("Passport", 8)])
     ann.send(Server.orders.plan_again(first))
-    second = order_of(ann, [("Passport", 9)])
+    second = order_for(ann, [("Passport", 9)])
     ann.send(Server.orders.plan_again(first))
     for status in [Status.ready, :collected, :ready, :waiting] {
       mark_as(clerk, second, status)
@@ -140,7 +140,7 @@ test "an order can be restored until its first errand's day is over, by the offi
   (zone, hours) = each(("UTC0", 63), ("HST10", 73), ("LINT-14", 49))
   play_in_zone(zone, () => {
     (_, ann) = (open_typical_office(), joined("ann"))
-    id = withdrawn_order_of(ann, [("Bank account", 3)])
+    id = withdrawn_order(ann, [("Bank account", 3)])
     wait(1h * hours - 20m)
     restore(ann, id)
     withdraw(ann, id)
@@ -149,7 +149,7 @@ test "an order can be restored until its first errand's day is over, by the offi
 
     // It's the order's date that counts, and not the form's.
     ann.send(Server.orders.plan_again(id))
-    put_on(ann, "Bank account", 9)
+    tick(ann, "Bank account", 9)
     expect_refusal(ann, id, "Bank account has a date that has passed")
     expect progress_of(ann, id).status == :withdrawn and names_on_form(ann) == ["Bank account"]
   })
@@ -158,7 +158,7 @@ test "an order can be restored until its first errand's day is over, by the offi
 test "to another couple or a clerk, an order to restore is like one that doesn't exist" {
   play(() => {
     (clerk, ann) = (open_typical_office(), joined("ann"))
-    id = withdrawn_order_of(ann, [("Passport", 8)])
+    id = withdrawn_order(ann, [("Passport", 8)])
     seen = progress_of(ann, id)
     for other in [joined("bo"), copy clerk] {
       missing = other.post_call(Server.orders.restore(Seen.of(Progress { ..seen, id: "none" })))
@@ -178,7 +178,7 @@ test "only a withdrawn order is restored, even if it's a clerk's own" {
   play(() => {
     clerk = open_typical_office()
     couple = if each(true, false) { joined("ann") } else { copy clerk }
-    (id, junk) = (order_of(couple, [("Passport", 8)]), order_of(couple, [("Passport", 9)]))
+    (id, junk) = (order_for(couple, [("Passport", 8)]), order_for(couple, [("Passport", 9)]))
     turn_down_as(clerk, junk)
     refusal = "Only an order that you've withdrawn can be restored."
     expect restore(couple, junk) fails e and e.message == refusal
@@ -196,11 +196,11 @@ test "only a withdrawn order is restored, even if it's a clerk's own" {
 test "a couple who have placed 50 orders can restore one, and still can't place another" {
   play(() => {
     (_, ann) = (open_typical_office(), joined("ann"))
-    ids = List.filled_by(50, _ => order_of(ann, [("Passport", 8)]))
+    ids = List.filled_by(50, _ => order_for(ann, [("Passport", 8)]))
     withdraw(ann, ids[49])
     restore(ann, ids[49])
     expect ann.send(Server.orders.mine()).count(it => it.progress.status == :waiting) == 50
-    expect order_of(ann, [("Passport", 8)]) fails e
+    expect order_for(ann, [("Passport", 8)]) fails e
       and e.message == "One account can place up to 50 orders, so please ask at the counter."
   })
 }
@@ -231,8 +231,8 @@ test "a restored order books the couple's copy again, and the form plans around 
   play(() => {
     (_, ann) = (open_typical_office(), joined("ann"))
     _ = add_copy(ann)
-    id = withdrawn_order_of(ann, [("Social Security card", 3), petition])
-    put_on(ann, "Bank account", 17)
+    id = withdrawn_order(ann, [("Social Security card", 3), petition])
+    tick(ann, "Bank account", 17)
     expect ann.send(Server.errands.mine()).copies.map(it => it.is_new()) == [false]
     restore(ann, id)
     expect listed_for(ann) == ["Standard from 2027-03-18"]
@@ -257,9 +257,9 @@ test "an order isn't restored if it would clash with one that has since booked i
   play(() => {
     (clerk, ann) = (open_typical_office(), joined("ann"))
     (rival, is_added) = (each(Rival.all), each(true, false))
-    if is_added { _ = add_copy(ann) } else { _ = ready_order(clerk, ann, "Bank account", 1) }
-    id = withdrawn_order_of(ann, [("Social Security card", 10), petition])
-    other = order_of(ann, rival.errands + [petition])
+    if is_added { _ = add_copy(ann) } else { _ = ready_order(clerk, ann, [("Bank account", 1)]) }
+    id = withdrawn_order(ann, [("Social Security card", 10), petition])
+    other = order_for(ann, rival.errands + [petition])
     expect days_on_own_copies(ann, other) == rival.errands.map(it => march(it.1))
     as_placed = ann.send(Server.orders.one(other))
 
@@ -279,8 +279,8 @@ test "an order that keeps a copy isn't restored ahead of one that needs it later
   play(() => {
     (clerk, ann) = (open_typical_office(), joined("ann"))
     _ = add_copy(ann)
-    id = withdrawn_order_of(ann, [("House deed or mortgage", 5), petition])
-    other = order_of(ann, [("Bank account", 30), petition])
+    id = withdrawn_order(ann, [("House deed or mortgage", 5), petition])
+    other = order_for(ann, [("Bank account", 30), petition])
     mark_as(clerk, other, :ready)
     mark_as(clerk, other, :collected)
     expect_refusal(ann, id, "its copy 1 is now booked for order {reference(other)}")
@@ -291,7 +291,7 @@ test "an order goes back between the orders that were planned around it" {
   play(() => {
     (_, ann) = (open_typical_office(), joined("ann"))
     _ = add_copy(ann)
-    ids = [2, 10, 18].map(day => order_of(ann, [("Health insurance", day), petition]))
+    ids = [2, 10, 18].map(day => order_for(ann, [("Health insurance", day), petition]))
     expect ids.flat_map(id => days_on_own_copies(ann, id)) == [march(2), march(10), march(18)]
     withdraw(ann, ids[1])
     restore(ann, ids[1])
@@ -305,10 +305,10 @@ test "an order isn't restored if its copy is late for its errand, or has been re
     own = if each(true, false) {
       add_copy(ann)
     } else {
-      CopyId.made(ready_order(clerk, ann, "Bank account", 1), 0)
+      CopyId.made(ready_order(clerk, ann, [("Bank account", 1)]), 0)
     }
 
-    id = withdrawn_order_of(ann, [("Passport", 8), petition])
+    id = withdrawn_order(ann, [("Passport", 8), petition])
     _ = ann.send(late_call(ann, own, 9))
     expect_refusal(ann, id, "you've said that its copy 1 isn't free until 2027-03-09")
     _ = ann.send(late_call(ann, own, 8))
@@ -323,8 +323,8 @@ test "an order isn't restored if its copy is late for its errand, or has been re
 test "an order that counts on another's copy is only restored while that one stands" {
   play(() => {
     (clerk, ann) = (open_typical_office(), joined("ann"))
-    first = ready_order(clerk, ann, "Bank account", 2)
-    second = withdrawn_order_of(ann, [("Passport", 8), petition])
+    first = ready_order(clerk, ann, [("Bank account", 2)])
+    second = withdrawn_order(ann, [("Passport", 8), petition])
     mark_as(clerk, first, :waiting)
     withdraw(ann, first)
     why = "its copy 1 was to come from order {reference(first)}, which won't be prepared"
@@ -344,7 +344,7 @@ test "an order that counts on another's copy is only restored while that one sta
 test "what a couple has said about an order's new copy doesn't stop it, and still holds" {
   play(() => {
     (clerk, ann) = (open_typical_office(), joined("ann"))
-    id = ready_order(clerk, ann, "Passport", 8)
+    id = ready_order(clerk, ann, [("Passport", 8)])
     (own, is_lost) = (CopyId.made(id, 0), each(true, false))
     _ = ann.send(late_call(ann, own, 62))
     if is_lost { ann.send(Server.own_copies.remove(own)) }
@@ -360,7 +360,7 @@ test "an order is restored even if the kind of the couple's copy is no longer on
   play(() => {
     (office, ann) = (open_office(), joined("ann"))
     _ = ann.send(Server.own_copies.add(office.apostille, march(1)))
-    id = withdrawn_order_of(ann, [("Visa", 5), ("Bank", 5)])
+    id = withdrawn_order(ann, [("Visa", 5), ("Bank", 5)])
     office.remove_use(office.visa)
     office.remove_apostille()
     restore(ann, id)
@@ -374,9 +374,9 @@ test "if two orders want one copy at the same time, only one of them gets it" {
   play(() => {
     (clerk, ann) = (open_typical_office(), joined("ann"))
     _ = add_copy(ann)
-    ids = [8, 9].map(day => withdrawn_order_of(ann, [("Passport", day), petition]))
-    put_on(ann, "Bank account", 10)
-    put_on(ann, petition.0, petition.1)
+    ids = [8, 9].map(day => withdrawn_order(ann, [("Passport", day), petition]))
+    tick(ann, "Bank account", 10)
+    tick(ann, petition.0, petition.1)
     racing = [
       ann.new_call(restore_call(ann, ids[0])),
       ann.new_call(restore_call(ann, ids[1])),
@@ -391,7 +391,7 @@ test "if two orders want one copy at the same time, only one of them gets it" {
 test "partners who both restore an order get one, and the second is asked to look again" {
   play(() => {
     (clerk, ann) = (open_typical_office(), joined("ann"))
-    id = withdrawn_order_of(ann, [("Passport", 8)])
+    id = withdrawn_order(ann, [("Passport", 8)])
     call = restore_call(ann, id)
     replies = simulate(only: [], () => tasks.map_index(2, _ => ann.post_call(call)))
     expect replies.count(reply => reply.status() == 200) == 1
@@ -403,7 +403,7 @@ test "partners who both restore an order get one, and the second is asked to loo
 test "a late call doesn't undo a restore, or a second withdrawal" {
   play(() => {
     (clerk, ann) = (open_typical_office(), joined("ann"))
-    id = order_of(ann, [("Passport", 8)])
+    id = order_for(ann, [("Passport", 8)])
     as_submitted = Seen.of(progress_of(ann, id))
     withdraw(ann, id)
     late = restore_call(ann, id)
@@ -421,7 +421,7 @@ test "a late call doesn't undo a restore, or a second withdrawal" {
 test "if one partner restores an order as the other orders its errand, it's only ordered once" {
   play(() => {
     (clerk, ann) = (open_typical_office(), joined("ann"))
-    id = withdrawn_order_of(ann, [("Passport", 8)])
+    id = withdrawn_order(ann, [("Passport", 8)])
     ann.send(Server.orders.plan_again(id))
     racing = [ann.new_call(restore_call(ann, id)), ann.new_call(submission(ann))]
     replies = simulate(only: [], () => tasks.map_index(2, i => racing[i].send().status()))
@@ -433,7 +433,7 @@ test "if one partner restores an order as the other orders its errand, it's only
 test "an order and its form are restored together, even if the server crashes or its disk fails" {
   play(() => {
     (clerk, ann) = (open_typical_office(), joined("ann"))
-    id = withdrawn_order_of(ann, [("Passport", 8)])
+    id = withdrawn_order(ann, [("Passport", 8)])
     ann.send(Server.orders.plan_again(id))
     (call, same_press) = (restore_call(ann, id), ann.with_header("idempotency-key", "press"))
     _ = simulate(() => same_press.post_call(call))
@@ -448,7 +448,7 @@ test "an order and its form are restored together, even if the server crashes or
 test "a couple withdraws an order, restores it, and can withdraw it again" with test_tabs {
   play(() => {
     (clerk, ann) = (open_typical_office(), joined("ann"))
-    id = order_of(ann, [("Passport", 8)])
+    id = order_for(ann, [("Passport", 8)])
     (tab, desk_tab) = (ann.open_tab("/orders/{id}"), clerk.open_tab("/desk"))
     as_submitted = tab.screen()
     wait(24h)
@@ -469,7 +469,7 @@ test "a couple withdraws an order, restores it, and can withdraw it again" with 
 test "an order is restored once, whatever the network does" with test_tabs {
   play(() => {
     (_, ann) = (open_typical_office(), joined("ann"))
-    id = withdrawn_order_of(ann, [("Passport", 8)])
+    id = withdrawn_order(ann, [("Passport", 8)])
     tab = ann.open_tab("/orders/{id}")
     tab.set_network(each(:lost_request(1), :lost_reply(1), :repeat(5s)), only: "orders/restore")
     tab.click("Restore the order")
@@ -483,7 +483,7 @@ test "the page says why an order can't be restored, and still puts its errands b
     with test_tabs {
   play(() => {
     (_, ann) = (open_typical_office(), joined("ann"))
-    id = withdrawn_order_of(ann, [("Bank account", 3)])
+    id = withdrawn_order(ann, [("Bank account", 3)])
     wait(72h)
     tab = ann.open_tab("/orders/{id}")
     tab.click("Restore the order")
@@ -499,7 +499,7 @@ test "the page says why an order can't be restored, and still puts its errands b
 test "an order that was turned down has no button to restore it" with test_tabs {
   play(() => {
     (clerk, ann) = (open_typical_office(), joined("ann"))
-    id = order_of(ann, [("Passport", 8)])
+    id = order_for(ann, [("Passport", 8)])
     turn_down_as(clerk, id)
     expect ann.open_tab("/orders/{id}").texts(css(".news button"))
       == ["Put its errands back on the form"]
@@ -509,7 +509,7 @@ test "an order that was turned down has no button to restore it" with test_tabs 
 test "a clerk whose page missed a withdrawal and a restore is asked to look again" with test_tabs {
   play(() => {
     (clerk, ann) = (open_typical_office(), joined("ann"))
-    id = order_of(ann, [("Passport", 8)])
+    id = order_for(ann, [("Passport", 8)])
     (tab, is_marking) = (clerk.open_tab("/desk/{id}"), each(true, false))
     if not is_marking {
       tab.click("Turn down")
@@ -541,7 +541,7 @@ test "if a partner restores an order and withdraws it again, the first press is 
     with test_tabs {
   play(() => {
     (_, ann) = (open_typical_office(), joined("ann"))
-    id = withdrawn_order_of(ann, [("Passport", 8)])
+    id = withdrawn_order(ann, [("Passport", 8)])
     (tab, pause) = (ann.open_tab("/orders/{id}"), each(0s, 3s))
     restore(ann, id)
     wait(pause)

@@ -134,20 +134,14 @@ pub fn Office.remove_apostille(self) {
 
 // ## A couple's form and copies
 
-// Ticks a use and dates it, and returns the errand's id.
-pub fn tick(couple: TestClient, use_id: Str, day: Int) -> Text {
+// Ticks the use with this name if it isn't ticked yet, dates it, and returns the errand's id.
+pub fn tick(couple: TestClient, name: Str, day: Int) -> ignorable Text {
+  use_id = use_named(couple, name)
   couple.send(Server.errands.set_ticked(use_id, true))
-  row = couple.send(Server.errands.mine()).rows.last() else panic("it was just ticked")
+  rows = couple.send(Server.errands.mine()).rows
+  row = rows.last_where(it => it.use_id == use_id) else panic("it was just ticked")
   couple.send(Server.errands.set_date(row.id, march(day)))
   copy row.id
-}
-
-// Ticks a use from the typical list, or moves it if it's ticked.
-pub fn put_on(couple: TestClient, name: Str, day: Int) {
-  couple.send(Server.errands.set_ticked(use_named(couple, name), true))
-  for row in couple.send(Server.errands.mine()).rows {
-    if row.name == name { couple.send(Server.errands.set_date(row.id, march(day))) }
-  }
 }
 
 // The call that a couple's page would make for a tip, on their form as it stands now.
@@ -174,7 +168,9 @@ pub fn listed_for(couple: TestClient) -> List<Text> {
 
 // ## Placing an order
 
-pub fn marriage_of(first_spouse: Name, wedding_day: Int = 0) -> Marriage {
+const february_27 = -1
+
+pub fn marriage_of(first_spouse: Name, wedding_day: Int = february_27) -> Marriage {
   Marriage { first_spouse, second_spouse: "Sam", wedding_date: march(wedding_day) }
 }
 
@@ -183,27 +179,25 @@ pub fn submission(couple: TestClient, marriage: Marriage = marriage_of("Ann")) -
   Server.orders.submit(Seen.of(couple.send(Server.errands.mine()).copies), marriage)
 }
 
-// Orders one errand's copy, and returns the order's id.
-pub fn order_for(couple: TestClient, name: Name, use_id: Str, day: Int) -> Text {
-  _ = tick(couple, use_id, day)
-  couple.send(submission(couple, marriage_of(name)))
+// Ticks these uses for these days, orders all that's then on the form, and returns the order's id.
+pub fn order_for(
+  couple: TestClient,
+  ticked: [(Str, Int)],
+  name: Name = "Ann",
+  wedding_day: Int = february_27,
+) -> Text {
+  for (use, day) in ticked { tick(couple, use, day) }
+  couple.send(submission(couple, marriage_of(name, wedding_day)))
 }
 
-// Orders these uses from the typical list, and whatever else is on the form.
-pub fn order_of(couple: TestClient, ticked: [(Str, Int)]) -> Text {
-  for (name, day) in ticked { put_on(couple, name, day) }
-  couple.send(submission(couple, marriage_of("Ann", -1)))
-}
-
-// Orders one errand's copy, which the clerk then makes.
-pub fn ready_order(clerk: TestClient, couple: TestClient, name: Str, day: Int) -> Text {
-  id = order_for(couple, "Ann", use_named(couple, name), day)
+pub fn ready_order(clerk: TestClient, couple: TestClient, ticked: [(Str, Int)]) -> Text {
+  id = order_for(couple, ticked)
   mark_as(clerk, id, :ready)
   id
 }
 
-pub fn withdrawn_order_of(couple: TestClient, ticked: [(Str, Int)]) -> Text {
-  id = order_of(couple, ticked)
+pub fn withdrawn_order(couple: TestClient, ticked: [(Str, Int)]) -> Text {
+  id = order_for(couple, ticked)
   withdraw(couple, id)
   id
 }

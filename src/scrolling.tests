@@ -6,7 +6,7 @@ import ../share/planner { march }
 import ./errands
 import ./kinds
 import ./main { play }
-import ./scenes { add_copy, joined, open_typical_office, put_on, signed_in }
+import ./scenes { add_copy, joined, open_typical_office, signed_in, tick }
 
 with scenarios, test_tabs
 
@@ -67,7 +67,7 @@ fn form_with_three_tips(ann: TestClient) -> BrowserTab {
     ("Military spouse benefits", 13), ("Visa for another country", 15),
     ("Registering the marriage abroad", 20),
   ] {
-    put_on(ann, name, day)
+    tick(ann, name, day)
   }
 
   ann.open_tab("/plan")

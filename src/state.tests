@@ -10,7 +10,7 @@ const passport = Use { name: "Passport", kind_id: "standard", handling: :kept }
 fn order_row(owner: Str, status: Status = :waiting, kind: Kind = standard) -> Private<Order> {
   planned = PlannedCopy { kind, errands: [errand("Passport", 5, :kept, kind)] }
   contents = Contents {
-    marriage: marriage_of("Ann"),
+    marriage: marriage_of("Ann", 0),
     copies: [planned],
     email: "ann@example.com",
     chosen: [],

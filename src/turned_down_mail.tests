@@ -1,16 +1,14 @@
-import calls { Seen }
 import server/scenarios { checkpoint, kill, last_as_reply, start, wait }
 import ../share/order_number
 import ./main { play }
-import ./orders
-import ./scenes { joined, mark_as, open_office, order_for, progress_of, turn_down_as }
+import ./scenes { joined, mark_as, open_office, order_for, turn_down_as, withdraw }
 
 with scenarios
 
 test "a couple is mailed once when their order is turned down, with a link and no reason" {
   play(() => {
     (office, ann, _) = (open_office(), joined("ann"), joined("bo"))
-    (id, since) = (order_for(ann, "Ann", office.visa, 9), checkpoint())
+    (id, since) = (order_for(ann, [("Visa", 9)]), checkpoint())
     turn_down_as(office.clerk, id, "We have no record of this marriage.")
     wait(10s)
     expect since.outgoing_calls("MAIL ann@example.com").size == 1
@@ -32,7 +30,7 @@ test "a couple is mailed once when their order is turned down, with a link and n
 test "the mail outlasts a relay that's down and a restart" {
   play(() => {
     office = open_office()
-    id = order_for(joined("ann"), "Ann", office.visa, 9)
+    id = order_for(joined("ann"), [("Visa", 9)])
     scenarios.set_peer("smtp", :down)
     turn_down_as(office.clerk, id)
     wait(1m)
@@ -48,7 +46,7 @@ test "the mail outlasts a relay that's down and a restart" {
 test "an order that's marked ready, sent back and turned down only gets the last mail" {
   play(() => {
     office = open_office()
-    (id, since) = (order_for(joined("ann"), "Ann", office.visa, 9), checkpoint())
+    (id, since) = (order_for(joined("ann"), [("Visa", 9)]), checkpoint())
     mark_as(office.clerk, id, :ready)
     mark_as(office.clerk, id, :waiting)
     turn_down_as(office.clerk, id)
@@ -61,8 +59,8 @@ test "an order that's marked ready, sent back and turned down only gets the last
 test "no mail goes out if turning an order down is refused" {
   play(() => {
     (office, ann) = (open_office(), joined("ann"))
-    (id, since) = (order_for(ann, "Ann", office.visa, 9), checkpoint())
-    ann.send(Server.orders.withdraw(Seen.of(progress_of(ann, id))))
+    (id, since) = (order_for(ann, [("Visa", 9)]), checkpoint())
+    withdraw(ann, id)
     expect turn_down_as(office.clerk, id) fails _
     wait(10m)
     expect since.outgoing_calls("MAIL ann@example.com").is_empty()
