@@ -1,5 +1,4 @@
-// What a couple is cautioned about on an order's page. A scene starts on March 1, 2027, which is
-// day 1, so May 1 is day 62.
+// What a couple is cautioned about on an order's page. May 1 is day 62.
 import test_tabs { BrowserTab, css }
 import server/scenarios { checkpoint, wait }
 import ../share/certificates { Name, Use }
@@ -8,10 +7,7 @@ import ./desk
 import ./main { play, play_in_zone }
 import ./orders
 import ./own_copies
-import ./scenes {
-  add_copy, joined, late_call, mark_as, open_office, open_typical_office, order_for, ready_order,
-  restore, turn_down_as, withdraw, withdrawn_order,
-}
+import ./scenes { add_copy, joined, late_call, mark_as, open_office, open_typical_office, order_for, ready_order, restore, turn_down_as, withdraw, withdrawn_order }
 
 with scenarios, test_tabs
 

@@ -1,10 +1,9 @@
-// A scene starts on Monday, March 1, 2027.
 import tasks
 import test_tabs { BrowserTab, css }
 import server/scenarios { TestClient, becomes_true, kill, start, wait }
 import ../share/planner { march }
 import ./main { play, play_in_zone }
-import ./scenes { joined, open_office, open_typical_office, tick, tip_for }
+import ./scenes { joined, open_office, open_typical_office, tick, tip_for, typical_form }
 
 with scenarios
 
@@ -80,13 +79,6 @@ test "the timeline shows which copy goes where, and for which days" with test_ta
   })
 }
 
-// Opens the form of a couple who have ticked these uses from the typical list, for these days.
-fn typical_form(ticked: List<(Text, Int)>) -> BrowserTab {
-  (_, ann) = (open_typical_office(), joined("ann"))
-  for (name, day) in ticked { tick(ann, name, day) }
-  ann.open_tab("/plan")
-}
-
 test "a day's errands share a copy, and the timeline says which to do last" with test_tabs {
   play(() => {
     tab = typical_form([("Passport", 8), ("Driver's license", 8), ("Bank account", 8)])
@@ -139,7 +131,7 @@ test "nothing is to be done last if the copy's errand before it was on another d
 test "on a wide screen, the tips are in sight whenever the total is" with test_tabs {
   play(() => {
     // The first four take a copy each, and the last two bring a second tip.
-    ticked: List<(Text, Int)> = [
+    ticked: [(Str, Int)] = [
       ("Social Security card", 3), ("Passport", 5), ("Health insurance", 8), ("Bank account", 10),
       ("Visa for another country", 4), ("Registering the marriage abroad", 9),
     ]

@@ -1,5 +1,4 @@
-// Planning with the copies that a couple already has. A scene starts on March 1, 2027, which is day
-// 1, so April 20 is day 51.
+// Planning with the copies that a couple already has. April 20 is day 51.
 import calls { Seen }
 import tasks
 import test_tabs { BrowserTab, css }
@@ -12,11 +11,7 @@ import ./desk
 import ./errands
 import ./main { old_data, play, play_in_zone, play_on }
 import ./order { Status }
-import ./scenes {
-  add_copy, fill_in, joined, late_call, listed_for, mark_as, marriage_of, open_office,
-  open_typical_office, order_for, ready_order, signed_in, submission, tick, tip_for, turn_down_as,
-  withdraw,
-}
+import ./scenes { add_copy, fill_in, joined, late_call, listed_for, mark_as, marriage_of, open_office, open_typical_office, order_for, ready_order, signed_in, submission, tick, tip_for, turn_down_as, withdraw }
 
 with scenarios
 

@@ -1,4 +1,4 @@
-// Restoring an order that was withdrawn. A scene starts on March 1, 2027, which is day 1.
+// Restoring an order that was withdrawn.
 import calls { Edit, Seen }
 import tasks
 import test_tabs { css }
@@ -13,11 +13,7 @@ import ./kinds
 import ./main { old_data, play, play_in_zone, play_on }
 import ./order { Progress, Status }
 import ./own_copies
-import ./scenes {
-  add_copy, joined, late_call, listed_for, mark_as, open_office, open_typical_office, order_for,
-  progress_of, ready_order, restore, restore_call, signed_in, submission, tick, turn_down_as,
-  withdraw, withdrawn_order,
-}
+import ./scenes { add_copy, joined, late_call, listed_for, mark_as, open_office, open_typical_office, order_for, progress_of, ready_order, restore, restore_call, signed_in, submission, tick, turn_down_as, withdraw, withdrawn_order }
 import ./uses
 
 with scenarios

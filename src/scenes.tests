@@ -166,6 +166,14 @@ pub fn listed_for(couple: TestClient) -> List<Text> {
   couple.send(Server.errands.mine()).owned.map(it => "{it.kind.name} from {it.existing.free_from}")
 }
 
+// Opens the form of a new couple who have ticked these uses from the typical list, for these days.
+pub fn typical_form(ticked: [(Str, Int)], has_copy: Bool = false) -> BrowserTab {
+  (_, ann) = (open_typical_office(), joined("ann"))
+  if has_copy { _ = add_copy(ann) }
+  for (name, day) in ticked { tick(ann, name, day) }
+  ann.open_tab("/plan")
+}
+
 // ## Placing an order
 
 const february_27 = -1

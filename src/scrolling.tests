@@ -1,4 +1,4 @@
-// That all of the form's plan can be scrolled into view. A scene starts on March 1, 2027.
+// That all of the form's plan can be scrolled into view.
 import test_tabs { BrowserTab, css }
 import server/scenarios { TestClient }
 import ../share/certificates { KindDetails, Name, Use }
@@ -6,7 +6,7 @@ import ../share/planner { march }
 import ./errands
 import ./kinds
 import ./main { play }
-import ./scenes { add_copy, joined, open_typical_office, signed_in, tick }
+import ./scenes { joined, signed_in, typical_form }
 
 with scenarios, test_tabs
 
@@ -60,23 +60,17 @@ fn out_of_reach(tab: BrowserTab, width: Int, height: Int) -> List<Text> {
   targets.filter(target => not can_scroll_to(tab, target, height))
 }
 
-fn form_with_three_tips(ann: TestClient) -> BrowserTab {
-  _ = (open_typical_office(), add_copy(ann))
-  for (name, day) in [
-    ("Social Security card", 3), ("Passport", 8), ("Green card petition", 10),
-    ("Military spouse benefits", 13), ("Visa for another country", 15),
-    ("Registering the marriage abroad", 20),
-  ] {
-    tick(ann, name, day)
-  }
-
-  ann.open_tab("/plan")
-}
+// These bring three tips, if the couple has a copy already.
+const six_errands: [(Str, Int)] = [
+  ("Social Security card", 3), ("Passport", 8), ("Green card petition", 10),
+  ("Military spouse benefits", 13), ("Visa for another country", 15),
+  ("Registering the marriage abroad", 20),
+]
 
 test "in a short window, the tips and the bill don't cover the timeline" {
   set_time_limit(2m)
   play(() => {
-    tab = form_with_three_tips(joined("ann"))
+    tab = typical_form(six_errands, has_copy: true)
     expect tab.count(css(".tip")) == 3 and tab.count(css(".lane li")) == 6
     expect tab.texts(css(".total")) == ["5 new copies for 6 errands $195.00"]
     (width, height) = each((1093, 500), (1280, 400))
@@ -86,7 +80,7 @@ test "in a short window, the tips and the bill don't cover the timeline" {
 
 test "in a taller one, the tips and the total still follow the couple" {
   play(() => {
-    tab = form_with_three_tips(joined("ann"))
+    tab = typical_form(six_errands, has_copy: true)
     tab.resize(1280, 800)
     for (scrolled, distance) in [("h1", 200.0), ("h1", 300.0), ("#copy-1", 100.0)] {
       tab.scroll_by(css(scrolled), 0.0, distance)
