@@ -1,13 +1,17 @@
 // What a couple is cautioned about on an order's page. May 1 is day 62.
 import test_tabs { BrowserTab, css }
-import server/scenarios { checkpoint, wait }
+import server/scenarios { TestClient, checkpoint, wait }
 import ../share/certificates { Name, Use }
+import ../share/copies { CopyId }
 import ../share/order_number { reference }
 import ./desk
 import ./main { play, play_in_zone }
 import ./orders
 import ./own_copies
-import ./scenes { add_copy, joined, late_call, mark_as, open_office, open_typical_office, order_for, ready_order, restore, turn_down_as, withdraw, withdrawn_order }
+import ./scenes {
+  add_copy, expect_refusal, joined, late_call, mark_as, open_office, open_typical_office, order_for,
+  ready_order, restore, turn_down_as, withdraw, withdrawn_order,
+}
 
 with scenarios, test_tabs
 
@@ -97,6 +101,80 @@ test "a warning that names the longest errand fits a phone, and is printed" {
   })
 }
 
+test "a collected order only warns of the errands that are still to come" {
+  play(() => {
+    (clerk, ann) = (open_typical_office(), joined("ann"))
+    own = add_copy(ann)
+    id = order_for(ann, [
+      ("Bank account", 3),
+      ("Health insurance", 10),
+      ("Green card petition", 12),
+    ])
+    ann.send(Server.own_copies.remove(own))
+    mark_as(clerk, id, :ready)
+    mark_as(clerk, id, :collected)
+    wait(72h)
+    expect warnings_on(ann.open_tab("/orders/{id}")) == [
+      "Don't count on copy 1 for Health insurance on Mar 10, since you've removed it from your list.",
+    ]
+  })
+}
+
+// ## Several reasons at once
+
+// The second order has two errands on the first's copy, which is then late for the earlier one. It
+// may be removed as well, and the first order is withdrawn.
+fn orders_on_a_doubtful_copy(ann: TestClient, is_removed: Bool) -> (Text, Text) {
+  clerk = open_typical_office()
+  first = ready_order(clerk, ann, [("Bank account", 3)])
+  second = order_for(ann, [
+    ("Driver's license", 10),
+    ("Health insurance", 15),
+    ("Green card petition", 20),
+  ])
+  _ = ann.send(late_call(ann, CopyId.made(first, 0), 12))
+  if is_removed { ann.send(Server.own_copies.remove(:made(first, 0))) }
+  mark_as(clerk, first, :waiting)
+  withdraw(ann, first)
+  (first, second)
+}
+
+const for_both =
+  "Don't count on copy 1 for Driver's license on Mar 10 and Health insurance on Mar 15, since"
+
+test "an order that has ended comes before a late copy, in the warnings and in a refusal" {
+  play(() => {
+    ann = joined("ann")
+    (first, second) = orders_on_a_doubtful_copy(ann, is_removed: false)
+    from_first = "was to come from order {reference(first)}"
+    expect warnings_on(ann.open_tab("/orders/{second}")) == [
+      "{for_both} it {from_first}, which you've withdrawn.",
+      "Don't count on copy 1 for Driver's license on Mar 10, since you've said that it isn't free until Mar 12.",
+    ]
+
+    withdraw(ann, second)
+    expect_refusal(ann, second, "its copy 1 {from_first}, which won't be prepared")
+    restore(ann, first)
+    expect_refusal(ann, second, "you've said that its copy 1 isn't free until 2027-03-12")
+  })
+}
+
+test "a removed copy comes after an order that has ended in the warnings, but before it in a refusal" {
+  play(() => {
+    ann = joined("ann")
+    (first, second) = orders_on_a_doubtful_copy(ann, is_removed: true)
+    expect warnings_on(ann.open_tab("/orders/{second}")) == [
+      "{for_both} it was to come from order {reference(first)}, which you've withdrawn.",
+      "{for_both} you've removed it from your list.",
+    ]
+
+    withdraw(ann, second)
+    expect_refusal(ann, second, "you've removed its copy 1 from your list")
+    restore(ann, first)
+    expect_refusal(ann, second, "you've removed its copy 1 from your list")
+  })
+}
+
 // ## Which errand to do last
 
 test "of two orders that have a copy on one day, the one that parts with it says to do that last" {
@@ -121,5 +199,19 @@ test "of two orders that have a copy on one day, the one that parts with it says
     withdraw(ann, bank)
     wait(5s)
     expect tab.count(css(".do-last")) == 0
+  })
+}
+
+test "a mark that an order was planned with stays once the other order is withdrawn" {
+  play(() => {
+    (clerk, ann) = (open_typical_office(), joined("ann"))
+    _ = add_copy(ann)
+    first = order_for(ann, [("Bank account", 10), ("Green card petition", 12)])
+    second = order_for(ann, [("House deed or mortgage", 10), ("Green card petition", 12)])
+    withdraw(ann, first)
+    for tab in [ann.open_tab("/orders/{second}"), clerk.open_tab("/desk/{second}")] {
+      expect tab.texts(css("#copy-1 :is(strong, .do-last)"))
+        == ["House deed or mortgage", "Do this last that day"]
+    }
   })
 }

@@ -319,6 +319,17 @@ test "a good date that's typed over another is saved by the time that it's left"
   })
 }
 
+test "a leap day can be typed over a date in a year that has none" with test_tabs {
+  play(() => {
+    tab = typical_form([("Passport", 8)])
+    type_over(tab, "02292028")
+    tab.click(css("h1"))
+    expect tab.texts(css(".lane small")) == ["Feb 29, 2028, back Apr 11, 2028"]
+    tab.reload()
+    expect tab.value("Date for Passport") == "2028-02-29"
+  })
+}
+
 test "a good date is saved while the couple is still in its field" with test_tabs {
   play(() => {
     tab = typical_form([("Passport", 8)])

@@ -13,17 +13,14 @@ import ./kinds
 import ./main { old_data, play, play_in_zone, play_on }
 import ./order { Progress, Status }
 import ./own_copies
-import ./scenes { add_copy, joined, late_call, listed_for, mark_as, open_office, open_typical_office, order_for, progress_of, ready_order, restore, restore_call, signed_in, submission, tick, turn_down_as, withdraw, withdrawn_order }
+import ./scenes {
+  add_copy, expect_refusal, joined, late_call, listed_for, mark_as, open_office,
+  open_typical_office, order_for, progress_of, ready_order, restore, restore_call, signed_in,
+  submission, tick, turn_down_as, withdraw, withdrawn_order,
+}
 import ./uses
 
 with scenarios
-
-// Also checks that the refusal changes nothing.
-fn expect_refusal(couple: TestClient, id: Str, why: Str) {
-  (form, placed) = (couple.send(Server.errands.mine()), couple.send(Server.orders.mine()))
-  expect restore(couple, id) fails e and e.message == "This order can't be restored, since {why}."
-  expect couple.send(Server.errands.mine()) == form and couple.send(Server.orders.mine()) == placed
-}
 
 fn names_on_form(couple: TestClient) -> List<Text> {
   couple.send(Server.errands.mine()).rows.map(row => row.name)

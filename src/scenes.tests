@@ -244,3 +244,10 @@ pub fn restore_call(couple: TestClient, id: Str) -> ExportCall<()> {
 }
 
 pub fn restore(couple: TestClient, id: Str) { couple.send(restore_call(couple, id)) }
+
+// Expects that restoring is refused for this reason, and that the refusal changes nothing.
+pub fn expect_refusal(couple: TestClient, id: Str, why: Str) {
+  (form, placed) = (couple.send(Server.errands.mine()), couple.send(Server.orders.mine()))
+  expect restore(couple, id) fails e and e.message == "This order can't be restored, since {why}."
+  expect couple.send(Server.errands.mine()) == form and couple.send(Server.orders.mine()) == placed
+}

@@ -1,7 +1,10 @@
 import server/scenarios { checkpoint, kill, last_as_reply, start, wait }
 import ../share/order_number
 import ./main { play }
-import ./scenes { joined, mark_as, open_office, order_for, turn_down_as, withdraw }
+import ./scenes {
+  Office, joined, mark_as, open_office, open_typical_office, order_for, ready_order, turn_down_as,
+  withdraw,
+}
 
 with scenarios
 
@@ -53,6 +56,25 @@ test "an order that's marked ready, sent back and turned down only gets the last
     wait(10m)
     sent = since.outgoing_calls("MAIL ann@example.com")
     expect sent.size == 1 and last_as_reply(sent).body.contains("turned down")
+  })
+}
+
+test "an order that stays ready for a while and is then turned down gets both mails" {
+  play(() => {
+    (clerk, ann) = (open_typical_office(), joined("ann"))
+    since = checkpoint()
+    id = ready_order(clerk, ann, [("Passport", 8)])
+    wait(2m)
+    mark_as(clerk, id, :waiting)
+    turn_down_as(clerk, id)
+    wait(10m)
+    sent = since.outgoing_calls("MAIL ann@example.com")
+    expect sent.map(it => it.header("subject")) == [
+      "Your marriage certificates are ready",
+      "Your order for marriage certificates was turned down",
+    ]
+
+    expect sent.all(it => it.header("from") == "Marriage Office <app@example.com>")
   })
 }
 
