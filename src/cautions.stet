@@ -7,8 +7,8 @@ import ./access
 import ./drawer { Drawer }
 import ./office_day
 import ./order { Order }
-import ./orders
 import ./own_copy_rules { standing_order }
+import ./own_orders { OwnOrder }
 import ./restore_rules { is_at_hand }
 import ./state { State }
 
@@ -20,8 +20,6 @@ pub data Doubt { position: Int, cause: Cause, errands: List<Errand> }
 
 // `do_last` has the ids of errands that keep or hold a copy on a day when another order has it.
 pub data Cautions { doubts: List<Doubt> = [], do_last: List<Text> = [] }
-
-data OwnOrder { id: Text, saved: Order }
 
 export query for_order(user: User, db: State, now: Now, zone: ServerZone, id: Text) -> Cautions {
   claim succeeds == (db.orders.row(id)?.owner == user.id)
@@ -42,24 +40,11 @@ export query for_order(user: User, db: State, now: Now, zone: ServerZone, id: Te
   saved = access.own_order(db, user, id)
   if not saved.stands() { return Cautions {} }
 
-  (theirs, said) = (own_orders(db, user), access.own_drawer(db, user))
+  (theirs, said) = (own_orders.all(db, user), access.own_drawer(db, user))
   Cautions {
     doubts: doubts(saved, theirs, said, office_day.today(zone, now)),
     do_last: do_last(id, saved, theirs),
   }
-}
-
-// All the orders are read here and not in a loop, which privacy.stet's proof couldn't follow.
-fn own_orders(db: State, user: User) -> List<OwnOrder> {
-  claim succeeds and every it in result {
-    db.orders.row(it.id)?.owner == user.id and state.order_at(db, it.id) == it.saved
-  }
-
-  claim succeeds and every id: Text {
-    if db.orders.row(id)?.owner == user.id { result.any(it => it.id == id) }
-  }
-
-  orders.own_ids(db, user).map(id => OwnOrder { id, saved: access.order(db, user, id) })
 }
 
 fn doubts(saved: Order, theirs: [OwnOrder], said: Drawer, today: Date) -> List<Doubt> {
@@ -116,16 +101,16 @@ fn do_last(id: Str, saved: Order, theirs: [OwnOrder]) -> List<Text> {
     copy_id = planned.id_in(id, position)
     for errand in planned.errands {
       if errand.is_straight_back() { continue }
-      if theirs.any(it => it.id != id and it.books(copy_id, errand.date)) { found.push(errand.id) }
+      if theirs.any(it => it.id != id and books(it, copy_id, errand.date)) { found.push(errand.id) }
     }
   }
 
   found
 }
 
-fn OwnOrder.books(self, copy_id: CopyId, date: Date) -> Bool {
-  @saved.stands() and any position, planned in @saved.contents.copies {
-    planned.id_in(@id, position) == copy_id and planned.errands.any(it => it.date == date)
+fn books(other: OwnOrder, copy_id: CopyId, date: Date) -> Bool {
+  other.saved.stands() and any position, planned in other.saved.contents.copies {
+    planned.id_in(other.id, position) == copy_id and planned.errands.any(it => it.date == date)
   }
 }
 

@@ -15,7 +15,10 @@ import ./main { play }
 import ./order { Progress, Status }
 import ./orders
 import ./own_copies
-import ./scenes { Office, add_copy, joined, late_call, marriage_of, open_office, progress_of, restore, submission, tip_for, withdraw }
+import ./scenes {
+  Office, add_copy, joined, late_call, marriage_of, open_office, progress_of, restore, submission,
+  tip_for, withdraw,
+}
 
 type Couple = ann | bo
 type Listed = bank | visa

@@ -16,6 +16,7 @@ import ./office_day
 import ./order { Contents, Grounds, Marriage, Order, Progress, Status }
 import ./own_copies
 import ./own_copy_rules { is_best_for, uses_only_free_copies }
+import ./own_orders
 import ./restore_rules { can_restore }
 import ./restoring
 import ./roles { Role }
@@ -114,14 +115,7 @@ export query mine(user: User, db: State) -> List<Summary> {
     if db.orders.row(id)?.owner == user.id { result.any(summary => summary.id == id) }
   }
 
-  summaries(db, user, own_ids(db, user))
-}
-
-pub fn own_ids(db: State, user: User) -> List<Text> {
-  claim every id: Text { result.has(id) == (db.orders.row(id)?.owner == user.id) }
-  claim result.strictly_sorted((a, b) => a > b)
-
-  db.orders.all_with_key(it => it.owner, user.id).reversed().keys()
+  summaries(db, user, own_orders.ids(db, user))
 }
 
 pub fn summaries(db: State, user: User, ids: [Text]) -> List<Summary> {
@@ -241,7 +235,7 @@ export mutation withdraw(user: User, edit db: State, edit tx: Tx, seen: Seen<Pro
 // are there already.
 export mutation plan_again(user: User, edit db: State, edit tx: Tx, id: Text) {
   saved = access.own_order(db, user, id)
-  if saved.status is not :withdrawn | :turned_down {
+  if saved.stands() {
     fail calls.invalid("Withdraw this order first, so that you don't order its copies twice.")
   }
 

@@ -11,8 +11,8 @@ import ./drawer { Added, Drawer, max_added }
 import ./kinds
 import ./office_day
 import ./order { Order }
-import ./orders
 import ./own_copy_rules { is_home_for, is_free_on, is_list_of, kind_of, standing_order }
+import ./own_orders { OwnOrder }
 import ./state { State }
 
 // What one standing order plans for one copy. `is_ready` is also true once it's collected.
@@ -33,23 +33,21 @@ pub fn list(db: State, user: User) -> List<OwnCopy> {
   listed
 }
 
-// The orders are read here and not in a loop, which privacy.stet's proof couldn't follow.
 fn bookings(db: State, user: User) -> List<Booking> {
   claim succeeds and are_bookings_of(result, db, user.id)
 
-  ids = orders.own_ids(db, user)
-  oldest_first(ids, ids.map(id => access.order(db, user, id)))
+  oldest_first(own_orders.all(db, user))
 }
 
-fn oldest_first(ids: [Text], saved: [Order]) -> List<Booking> {
-  proved require ids.size == saved.size and ids.strictly_sorted((a, b) => a > b)
-  claim are_bookings_from(result, ids, saved, 0)
+fn oldest_first(theirs: [OwnOrder]) -> List<Booking> {
+  proved require theirs.strictly_sorted((a, b) => a.id > b.id)
+  claim are_bookings_from(result, theirs, 0)
 
   var booked = List<Booking>()
-  for at, id in reverse ids {
-    invariant are_bookings_from(booked, ids, saved, at)
+  for at, it in reverse theirs {
+    invariant are_bookings_from(booked, theirs, at)
 
-    booked.append(bookings_in(id, saved[at]))
+    booked.append(bookings_in(it.id, it.saved))
   }
 
   booked
@@ -254,14 +252,15 @@ spec fn times_in(booked: [Booking], order_id: Str, position: Int) -> Int {
 }
 
 // There's one for each copy in each of these orders that stands, from the one at `first` on.
-spec fn are_bookings_from(booked: [Booking], ids: [Text], saved: [Order], first: Int) -> Bool {
+spec fn are_bookings_from(booked: [Booking], theirs: [OwnOrder], first: Int) -> Bool {
   every it in booked {
-    any i in first..ids.size { is_booking_in(it, ids[i], saved[i]) }
+    any i in first..theirs.size { is_booking_in(it, theirs[i].id, theirs[i].saved) }
   }
     and every order_id: Text {
       every position: Int {
-        times_in(booked, order_id, position)
-          == Int(any i in first..ids.size { ids[i] == order_id and books(saved[i], position) })
+        times_in(booked, order_id, position) == Int(any i in first..theirs.size {
+          theirs[i].id == order_id and books(theirs[i].saved, position)
+        })
       }
     }
 }

@@ -15,6 +15,7 @@ import ./errands { OrderForm }
 import ./kinds
 import ./order { Order, Status }
 import ./orders { Details, Summary }
+import ./own_orders
 import ./roles { Role }
 import ./state { State }
 import ./uses { ListedUse }
@@ -90,9 +91,9 @@ pub fn hides_others_orders(
 
   before = reply_to(question, user, db, now, zone)
   (ids_before, listed_before) =
-    (orders.own_ids(db, user), reply_to(:own_orders, user, db, now, zone))
+    (own_orders.ids(db, user), reply_to(:own_orders, user, db, now, zone))
   if other is some(row) { db.orders.put(id, row) } else { db.orders.remove(id) }
-  (ids_after, listed_after) = (orders.own_ids(db, user), reply_to(:own_orders, user, db, now, zone))
+  (ids_after, listed_after) = (own_orders.ids(db, user), reply_to(:own_orders, user, db, now, zone))
 
   // The index of owners has changed, but it still gives this couple the same orders.
   proof same_members_sorted(ids_before, ids_after, (a, b) => a > b)
@@ -115,9 +116,9 @@ pub fn hides_others_orders_from_the_form(
 
   if db.orders.get(id)?.owner == user.id or other?.owner == user.id { return proof_only(true) }
 
-  (ids_before, before) = (orders.own_ids(db, user), reply_to(:form, user, db, now, zone))
+  (ids_before, before) = (own_orders.ids(db, user), reply_to(:form, user, db, now, zone))
   if other is some(row) { db.orders.put(id, row) } else { db.orders.remove(id) }
-  (ids_after, after) = (orders.own_ids(db, user), reply_to(:form, user, db, now, zone))
+  (ids_after, after) = (own_orders.ids(db, user), reply_to(:form, user, db, now, zone))
 
   proof same_members_sorted(ids_before, ids_after, (a, b) => a > b)
   prove identical(ids_before, ids_after) and every own in ids_after { own != id }

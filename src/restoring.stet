@@ -7,7 +7,7 @@ import ../share/copies { CopyId, Errand, PlannedCopy }
 import ../share/order_number { reference }
 import ./access
 import ./order { Order }
-import ./orders
+import ./own_orders { OwnOrder }
 import ./restore_rules { can_restore, can_stand_beside, is_at_hand, take_turns }
 import ./state { State }
 
@@ -20,24 +20,24 @@ pub fn check(db: State, user: User, id: Str, withdrawn: Order, today: Date) {
     fail refusal("{errand.name} has a date that has passed")
   }
 
-  for other_id in orders.own_ids(db, user) { check_beside(db, user, id, withdrawn, other_id) }
+  for other in own_orders.all(db, user) { check_beside(db, user, id, withdrawn, other) }
   for position, it in planned {
     if it.existing is some(existing) { check_at_hand(db, user, existing.id, it.errands, position) }
   }
 }
 
-fn check_beside(db: State, user: User, id: Str, withdrawn: Order, other_id: Str) {
-  proved require db.orders.row(other_id)?.owner == user.id
-  claim succeeds == can_stand_beside(db, user.id, id, withdrawn, other_id)
+fn check_beside(db: State, user: User, id: Str, withdrawn: Order, other: OwnOrder) {
+  proved require db.orders.row(other.id)?.owner == user.id
+  proved require state.order_at(db, other.id) == other.saved
+  claim succeeds == can_stand_beside(db, user.id, id, withdrawn, other.id)
 
-  (planned, other) = (withdrawn.contents.copies, access.order(db, user, other_id))
-  if not other.stands() { return }
-  if copies.errands_of(planned).first_where(it => other.contents.has_errand(it.id))
-      is some(errand) {
-    fail refusal("{errand.name} has been ordered again, in order {reference(other_id)}")
+  if not other.saved.stands() { return }
+  (planned, rival) = (withdrawn.contents.copies, other.saved.contents)
+  if copies.errands_of(planned).first_where(it => rival.has_errand(it.id)) is some(errand) {
+    fail refusal("{errand.name} has been ordered again, in order {reference(other.id)}")
   }
 
-  check_takes_turns(id, planned, other_id, other.contents.copies)
+  check_takes_turns(id, planned, other.id, rival.copies)
 }
 
 // Withdrawing released the order's copies, so another order may have booked one since.

@@ -19,6 +19,7 @@ import ./scenes {
   submission, tick, turn_down_as, withdraw, withdrawn_order,
 }
 import ./uses
+import ./orders
 
 with scenarios
 
