@@ -4,6 +4,7 @@ import time { Date }
 import server/backend { Now, ServerZone, User }
 import ../share/copies { CopyId, Errand, PlannedCopy }
 import ./access
+import ./causes { Cause, cannot_count_on }
 import ./drawer { Drawer }
 import ./office_day
 import ./order { Order }
@@ -11,9 +12,6 @@ import ./own_copy_rules { standing_order }
 import ./own_orders { OwnOrder }
 import ./restore_rules { is_at_hand }
 import ./state { State }
-
-// An order's id is that of the one that was to make the copy.
-pub type Cause = withdrawn(order_id: Text) | turned_down(order_id: Text) | removed | late(Date)
 
 // Why the copy at this position in the plan may not be there for these errands.
 pub data Doubt { position: Int, cause: Cause, errands: List<Errand> }
@@ -56,7 +54,7 @@ fn doubts(saved: Order, theirs: [OwnOrder], said: Drawer, today: Date) -> List<D
 
     existing = planned.existing else continue
     to_come = planned.errands.filter(it => today <= it.date)
-    found.append(doubts_from(causes(existing.id, theirs, said), position, to_come))
+    found.append(doubts_from(causes.for_copy(existing.id, theirs, said), position, to_come))
   }
 
   found
@@ -74,25 +72,6 @@ fn doubts_from(all_causes: [Cause], position: Int, to_come: [Errand]) -> List<Do
     .map(cause => Doubt { position, cause, errands: to_come.filter(it => cause.affects(it)) })
     .filter(doubt => not doubt.errands.is_empty())
 }
-
-fn causes(id: CopyId, theirs: [OwnOrder], said: Drawer) -> List<Cause> {
-  claim every errand: Errand {
-    result.any(it => it.affects(errand)) == is_in_doubt(id, errand, theirs, said)
-  }
-
-  var found = List<Cause>()
-  if id is :made(order_id, _) {
-    maker = theirs.first_where(it => it.id == order_id) else panic("their own order made it")
-    if maker.saved.status == :withdrawn { found.push(:withdrawn(order_id)) }
-    if maker.saved.status == :turned_down { found.push(:turned_down(order_id)) }
-  }
-
-  if said.has_removed(id) { found.push(:removed) }
-  if said.late_until.get(id) is some(date) { found.push(:late(date)) }
-  found
-}
-
-fn Cause.affects(self, errand: Errand) -> Bool { self is not :late(until) or errand.date < until }
 
 // An order records those that stood when it was planned, but a restore can add to them.
 fn do_last(id: Str, saved: Order, theirs: [OwnOrder]) -> List<Text> {
@@ -120,13 +99,6 @@ spec fn names(found: [Doubt], position: Int, errand: Errand) -> Bool {
   found.any(it => it.position == position and it.errands.has(errand))
 }
 
-spec fn is_in_doubt(id: CopyId, errand: Errand, theirs: [OwnOrder], said: Drawer) -> Bool {
-  said.has_removed(id)
-    or (said.late_until.get(id) is some(late) and errand.date < late)
-    or (id is :made(order_id, _)
-      and theirs.first_where(it => it.id == order_id)?.saved.stands() != true)
-}
-
 spec fn are_doubts_of(
   found: [Doubt],
   plan: [PlannedCopy],
@@ -141,7 +113,7 @@ spec fn are_doubts_of(
           and planned.errands.has(errand)
           and today <= errand.date
           and planned.existing is some(existing)
-          and is_in_doubt(existing.id, errand, theirs, said))
+          and cannot_count_on(existing.id, errand, theirs, said))
     }
   }
 }

@@ -3,9 +3,10 @@
 import calls { CallError }
 import time { Date }
 import server/backend { User }
-import ../share/copies { CopyId, Errand, PlannedCopy }
+import ../share/copies { PlannedCopy }
 import ../share/order_number { reference }
 import ./access
+import ./causes { Cause }
 import ./order { Order }
 import ./own_orders { OwnOrder }
 import ./restore_rules { can_restore, can_stand_beside, is_at_hand, take_turns }
@@ -20,10 +21,10 @@ pub fn check(db: State, user: User, id: Str, withdrawn: Order, today: Date) {
     fail refusal("{errand.name} has a date that has passed")
   }
 
-  for other in own_orders.all(db, user) { check_beside(db, user, id, withdrawn, other) }
-  for position, it in planned {
-    if it.existing is some(existing) { check_at_hand(db, user, existing.id, it.errands, position) }
-  }
+  theirs = own_orders.all(db, user)
+  for other in theirs { check_beside(db, user, id, withdrawn, other) }
+  prove every other_id: Text { can_stand_beside(db, user.id, id, withdrawn, other_id) }
+  for position, it in planned { check_at_hand(db, user, theirs, it, position) }
 }
 
 fn check_beside(db: State, user: User, id: Str, withdrawn: Order, other: OwnOrder) {
@@ -60,17 +61,33 @@ fn is_back_in_time(first: PlannedCopy, second: PlannedCopy) -> Bool {
 }
 
 // A copy that the couple had may since have been lost or delayed, or its order may have ended.
-fn check_at_hand(db: State, user: User, id: CopyId, errands: [Errand], position: Int) {
-  claim succeeds == is_at_hand(db, user.id, id, errands)
+fn check_at_hand(db: State, user: User, theirs: [OwnOrder], planned: PlannedCopy, position: Int) {
+  proved require own_orders.are_orders_of(theirs, db, user.id)
+  claim succeeds
+    == (planned.existing is not some(own) or is_at_hand(db, user.id, own.id, planned.errands))
 
-  (said, its_copy) = (access.own_drawer(db, user), "its copy {position + 1}")
-  if said.has_removed(id) { fail refusal("you've removed {its_copy} from your list") }
-  if id is :made(order_id, _) and not access.own_order(db, user, order_id).stands() {
-    fail refusal("{its_copy} was to come from order {reference(order_id)}, which won't be prepared")
+  existing = planned.existing else return
+  found = causes.for_copy(existing.id, theirs, access.own_drawer(db, user))
+  in_the_way = found.filter(cause => planned.errands.any(it => cause.affects(it)))
+  if in_the_way.max_by(gravity) is some(cause) {
+    fail refusal(explain(cause, "its copy {position + 1}"))
   }
+}
 
-  if said.late_until.get(id) is some(late) and errands.any(it => it.date < late) {
-    fail refusal("you've said that {its_copy} isn't free until {late}")
+// A refusal gives only the gravest. A copy that's removed is gone for good, an order may yet be
+// restored, and a date is soon changed.
+table gravity(cause: Cause) -> Int {
+  :removed                         => 3
+  :withdrawn(_) or :turned_down(_) => 2
+  :late(_)                         => 1
+}
+
+fn explain(cause: Cause, its_copy: Str) -> Text {
+  match cause {
+    :withdrawn(order_id) | :turned_down(order_id) =>
+      "{its_copy} was to come from order {reference(order_id)}, which won't be prepared"
+    :removed => "you've removed {its_copy} from your list"
+    :late(until) => "you've said that {its_copy} isn't free until {until}"
   }
 }
 

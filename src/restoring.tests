@@ -5,6 +5,7 @@ import test_tabs { css }
 import extra/data_table { Query }
 import server/scenarios { TestClient, becomes_true, checkpoint, kill, start, wait }
 import ../share/certificates { KindDetails }
+import ../share/copies { CopyId }
 import ../share/order_number { reference }
 import ../share/planner { march }
 import ./desk

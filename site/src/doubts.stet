@@ -2,7 +2,8 @@
 import locale
 import time { Date }
 import ../../share/order_number { reference }
-import ../../src/cautions { Cause, Doubt }
+import ../../src/causes { Cause }
+import ../../src/cautions { Doubt }
 import ./wording
 
 pub view Doubts(doubts: List<Doubt>, today: Date) {
