@@ -1,5 +1,7 @@
-// What a couple has to know about a standing order, besides what it records. It's worked out each
-// time, so the order never changes, and it's only for them, since it tells what's in their drawer.
+// A standing order's cautions are its warnings, and the errands to do last because of another
+// order. They're worked out each time, so the order never changes, and they're only for its couple,
+// since they tell what's in their drawer.
+import json { Json }
 import time { Date }
 import server/backend { Now, ServerZone, User }
 import ../share/copies { CopyId, Errand, PlannedCopy }
@@ -14,10 +16,13 @@ import ./restore_rules { is_at_hand }
 import ./state { State }
 
 // Why the copy at this position in the plan may not be there for these errands.
-pub data Doubt { position: Int, cause: Cause, errands: List<Errand> }
+pub data Warning { position: Int, cause: Cause, errands: List<Errand> }
 
 // `do_last` has the ids of errands that keep or hold a copy on a day when another order has it.
-pub data Cautions { doubts: List<Doubt> = [], do_last: List<Text> = [] }
+pub data Cautions { warnings: List<Warning> = [], do_last: List<Text> = [] }
+
+// A tab that was opened before an upgrade still reads them by this name.
+Cautions is Json { warnings as "doubts" }
 
 export query for_order(user: User, db: State, now: Now, zone: ServerZone, id: Text) -> Cautions {
   claim succeeds == (db.orders.row(id)?.owner == user.id)
@@ -27,7 +32,7 @@ export query for_order(user: User, db: State, now: Now, zone: ServerZone, id: Te
   claim if succeeds and standing_order(db, user.id, id) is some(standing) {
     every position, planned in standing.contents.copies {
       every errand in planned.errands {
-        names(result.doubts, position, errand)
+        names(result.warnings, position, errand)
           == (office_day.today(zone, now) <= errand.date
             and planned.existing is some(existing)
             and not is_at_hand(db, user.id, existing.id, [errand]))
@@ -40,27 +45,27 @@ export query for_order(user: User, db: State, now: Now, zone: ServerZone, id: Te
 
   (theirs, said) = (own_orders.all(db, user), access.own_drawer(db, user))
   Cautions {
-    doubts: doubts(saved, theirs, said, office_day.today(zone, now)),
+    warnings: warnings(saved, theirs, said, office_day.today(zone, now)),
     do_last: do_last(id, saved, theirs),
   }
 }
 
-fn doubts(saved: Order, theirs: [OwnOrder], said: Drawer, today: Date) -> List<Doubt> {
-  claim are_doubts_of(result, saved.contents.copies, theirs, said, today)
+fn warnings(saved: Order, theirs: [OwnOrder], said: Drawer, today: Date) -> List<Warning> {
+  claim are_warnings_of(result, saved.contents.copies, theirs, said, today)
 
-  var found = List<Doubt>()
+  var found = List<Warning>()
   for position, planned in saved.contents.copies {
-    invariant are_doubts_of(found, saved.contents.copies[..position], theirs, said, today)
+    invariant are_warnings_of(found, saved.contents.copies[..position], theirs, said, today)
 
     existing = planned.existing else continue
     to_come = planned.errands.filter(it => today <= it.date)
-    found.append(doubts_from(causes.for_copy(existing.id, theirs, said), position, to_come))
+    found.append(warnings_from(causes.for_copy(existing.id, theirs, said), position, to_come))
   }
 
   found
 }
 
-fn doubts_from(all_causes: [Cause], position: Int, to_come: [Errand]) -> List<Doubt> {
+fn warnings_from(all_causes: [Cause], position: Int, to_come: [Errand]) -> List<Warning> {
   claim every at: Int {
     every errand: Errand {
       names(result, at, errand)
@@ -69,8 +74,8 @@ fn doubts_from(all_causes: [Cause], position: Int, to_come: [Errand]) -> List<Do
   }
 
   all_causes
-    .map(cause => Doubt { position, cause, errands: to_come.filter(it => cause.affects(it)) })
-    .filter(doubt => not doubt.errands.is_empty())
+    .map(cause => Warning { position, cause, errands: to_come.filter(it => cause.affects(it)) })
+    .filter(warning => not warning.errands.is_empty())
 }
 
 // An order records those that stood when it was planned, but a restore can add to them.
@@ -93,14 +98,14 @@ fn books(other: OwnOrder, copy_id: CopyId, date: Date) -> Bool {
   }
 }
 
-// ## Why those are the right doubts
+// ## Why those are the right warnings
 
-spec fn names(found: [Doubt], position: Int, errand: Errand) -> Bool {
+spec fn names(found: [Warning], position: Int, errand: Errand) -> Bool {
   found.any(it => it.position == position and it.errands.has(errand))
 }
 
-spec fn are_doubts_of(
-  found: [Doubt],
+spec fn are_warnings_of(
+  found: [Warning],
   plan: [PlannedCopy],
   theirs: [OwnOrder],
   said: Drawer,

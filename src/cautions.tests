@@ -21,6 +21,14 @@ fn warnings_on(tab: BrowserTab) -> List<Text> {
   tab.texts(css(".doubt"))
 }
 
+test "the warnings are sent under the name that earlier releases' pages read" {
+  play(() => {
+    (_, ann) = (open_office(), joined("ann"))
+    reply = ann.post_call(Server.cautions.for_order(order_for(ann, [("Bank", 10)])))
+    expect reply.body == `{"doubts":[],"do_last":[]}`
+  })
+}
+
 test "an order warns of a copy whose own order is withdrawn or turned down, and stays as it is" {
   play(() => {
     (clerk, ann) = (open_typical_office(), joined("ann"))
@@ -124,7 +132,7 @@ test "a collected order only warns of the errands that are still to come" {
 
 // The second order has two errands on the first's copy, which is then late for the earlier one. It
 // may be removed as well, and the first order is withdrawn.
-fn orders_on_a_doubtful_copy(ann: TestClient, is_removed: Bool) -> (Text, Text) {
+fn orders_on_a_late_copy(ann: TestClient, is_removed: Bool) -> (Text, Text) {
   clerk = open_typical_office()
   first = ready_order(clerk, ann, [("Bank account", 3)])
   second = order_for(ann, [
@@ -145,7 +153,7 @@ const for_both =
 test "an order that has ended comes before a late copy, in the warnings and in a refusal" {
   play(() => {
     ann = joined("ann")
-    (first, second) = orders_on_a_doubtful_copy(ann, is_removed: false)
+    (first, second) = orders_on_a_late_copy(ann, is_removed: false)
     from_first = "was to come from order {reference(first)}"
     expect warnings_on(ann.open_tab("/orders/{second}")) == [
       "{for_both} it {from_first}, which you've withdrawn.",
@@ -162,7 +170,7 @@ test "an order that has ended comes before a late copy, in the warnings and in a
 test "a removed copy comes after an order that has ended in the warnings, but before it in a refusal" {
   play(() => {
     ann = joined("ann")
-    (first, second) = orders_on_a_doubtful_copy(ann, is_removed: true)
+    (first, second) = orders_on_a_late_copy(ann, is_removed: true)
     expect warnings_on(ann.open_tab("/orders/{second}")) == [
       "{for_both} it was to come from order {reference(first)}, which you've withdrawn.",
       "{for_both} you've removed it from your list.",

@@ -517,14 +517,14 @@ fn Model.warnings(self, placed: Placed) -> List<Text> {
   for i, id in placed.copy_ids() {
     if placed.spares.all(it => it.id != id) { continue }
     for day in placed.trips_on(id).map(it => it.first_day).filter(it => it >= @today) {
-      for why in @reasons_to_doubt(id, day) { warnings.push("{i + 1}, Mar {day}: {why}") }
+      for why in @reasons_to_warn(id, day) { warnings.push("{i + 1}, Mar {day}: {why}") }
     }
   }
 
   warnings.sorted()
 }
 
-fn Model.reasons_to_doubt(self, id: CopyId, day: Int) -> List<Text> {
+fn Model.reasons_to_warn(self, id: CopyId, day: Int) -> List<Text> {
   var reasons = List<Text>()
   for maker in @orders {
     if id is :made(order_id, _) and order_id == maker.id {

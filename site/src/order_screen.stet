@@ -2,12 +2,12 @@
 import ../../src/cautions
 import ../../src/desk
 import ../../src/orders
-import ./doubts { Doubts }
 import ./layout { Shell }
 import ./marking { NextStepButton, StepBackButton }
 import ./order_news { OrderNews }
 import ./order_sheet { OrderHeader, OrderSheet }
 import ./turning_down { TurnDownButton }
+import ./warnings { Warnings }
 
 view OwnOrderScreen(id: Text) at "/orders/{id}" in Shell {
   live details = await Server.orders.one(id)
@@ -15,7 +15,7 @@ view OwnOrderScreen(id: Text) at "/orders/{id}" in Shell {
 
   <OrderHeader summary={@details.summary} today={@details.today}/>
   <OrderNews details={@details}/>
-  <Doubts doubts={@cautioned.doubts} today={@details.today}/>
+  <Warnings warnings={@cautioned.warnings} today={@details.today}/>
   <OrderSheet details={@details} is_for_clerk={false} do_last={@cautioned.do_last}/>
 }
 

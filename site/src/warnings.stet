@@ -3,14 +3,14 @@ import locale
 import time { Date }
 import ../../share/order_number { reference }
 import ../../src/causes { Cause }
-import ../../src/cautions { Doubt }
+import ../../src/cautions { Warning }
 import ./wording
 
-pub view Doubts(doubts: List<Doubt>, today: Date) {
-  for i, doubt in doubts key i {
-    errands = doubt.errands.map(it => "{it.name} on {wording.short_date(it.date, today)}")
+pub view Warnings(warnings: List<Warning>, today: Date) {
+  for i, warning in warnings key i {
+    errands = warning.errands.map(it => "{it.name} on {wording.short_date(it.date, today)}")
     <p class="alert warning doubt" role="status">
-      "Don't count on copy {doubt.position + 1} for {locale.list(errands)}, since {why(doubt.cause, today)}."
+      "Don't count on copy {warning.position + 1} for {locale.list(errands)}, since {why(warning.cause, today)}."
     </p>
   }
 }
