@@ -4,7 +4,8 @@
 import json { Json }
 import time { Date }
 import server/backend { Now, ServerZone, User }
-import ../share/copies { CopyId, Errand, PlannedCopy }
+import ../share/copies { Errand, PlannedCopy }
+import ../share/do_last { Plan }
 import ./access
 import ./causes { Cause, cannot_count_on }
 import ./drawer { Drawer }
@@ -18,7 +19,7 @@ import ./state { State }
 // Why the copy at this position in the plan may not be there for these errands.
 pub data Warning { position: Int, cause: Cause, errands: List<Errand> }
 
-// `do_last` has the ids of errands that keep or hold a copy on a day when another order has it.
+// `do_last` has errands' ids.
 pub data Cautions { warnings: List<Warning> = [], do_last: List<Text> = [] }
 
 // A tab that was opened before an upgrade still reads them by this name.
@@ -44,9 +45,10 @@ export query for_order(user: User, db: State, now: Now, zone: ServerZone, id: Te
   if not saved.stands() { return Cautions {} }
 
   (theirs, said) = (own_orders.all(db, user), access.own_drawer(db, user))
+  plan = Plan { order_id: id, copies: saved.contents.copies }
   Cautions {
     warnings: warnings(saved, theirs, said, office_day.today(zone, now)),
-    do_last: do_last(id, saved, theirs),
+    do_last: do_last.for_other_orders(plan, other_standing_plans(id, theirs)),
   }
 }
 
@@ -78,24 +80,15 @@ fn warnings_from(all_causes: [Cause], position: Int, to_come: [Errand]) -> List<
     .filter(warning => not warning.errands.is_empty())
 }
 
-// An order records those that stood when it was planned, but a restore can add to them.
-fn do_last(id: Str, saved: Order, theirs: [OwnOrder]) -> List<Text> {
-  var found = List<Text>()
-  for position, planned in saved.contents.copies {
-    copy_id = planned.id_in(id, position)
-    for errand in planned.errands {
-      if errand.is_straight_back() { continue }
-      if theirs.any(it => it.id != id and books(it, copy_id, errand.date)) { found.push(errand.id) }
+fn other_standing_plans(id: Str, theirs: [OwnOrder]) -> List<Plan> {
+  var plans = List<Plan>()
+  for it in theirs {
+    if it.id != id and it.saved.stands() {
+      plans.push(Plan { order_id: it.id, copies: it.saved.contents.copies })
     }
   }
 
-  found
-}
-
-fn books(other: OwnOrder, copy_id: CopyId, date: Date) -> Bool {
-  other.saved.stands() and any position, planned in other.saved.contents.copies {
-    planned.id_in(other.id, position) == copy_id and planned.errands.any(it => it.date == date)
-  }
+  plans
 }
 
 // ## Why those are the right warnings

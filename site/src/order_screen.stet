@@ -16,7 +16,7 @@ view OwnOrderScreen(id: Text) at "/orders/{id}" in Shell {
   <OrderHeader summary={@details.summary} today={@details.today}/>
   <OrderNews details={@details}/>
   <Warnings warnings={@cautioned.warnings} today={@details.today}/>
-  <OrderSheet details={@details} is_for_clerk={false} do_last={@cautioned.do_last}/>
+  <OrderSheet details={@details} is_for_clerk={false} sent_as_last={@cautioned.do_last}/>
 }
 
 view DeskOrderScreen(id: Text) at "/desk/{id}" in Shell {

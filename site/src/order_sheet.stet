@@ -22,7 +22,7 @@ pub view OrderHeader(summary: Summary, today: Date, children: view()) {
   </header>
 }
 
-pub view OrderSheet(details: Details, is_for_clerk: Bool, do_last: List<Text> = []) {
+pub view OrderSheet(details: Details, is_for_clerk: Bool, sent_as_last: List<Text> = []) {
   if details.reason is some(reason) {
     <div class="alert danger">
       <div class="titled reason">
@@ -35,7 +35,7 @@ pub view OrderSheet(details: Details, is_for_clerk: Bool, do_last: List<Text> = 
     <Timeline
       planned={details.copies}
       near={details.summary.first_needed}
-      do_last={do_last}
+      sent_as_last={sent_as_last}
       is_for_clerk={is_for_clerk}
     />
     <aside class="card stack">

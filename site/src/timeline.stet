@@ -3,16 +3,17 @@
 import icons { Icon }
 import time { Date }
 import ../../share/copies { Errand, PlannedCopy }
+import ../../share/do_last
 import ./layout { KindTag }
 import ./time_scale { TimeScale }
 import ./wording
 
 // An errand's dates show their year unless it's that of `near`, which the reader has to know.
-// `do_last` has the ids of any errands to be done last, besides those that the plan itself shows.
+// `sent_as_last` has the ids of any errands to be done last because of another order.
 pub view Timeline(
   planned: List<PlannedCopy>,
   near: Date,
-  do_last: List<Text> = [],
+  sent_as_last: List<Text> = [],
   is_for_clerk: Bool = false,
 ) {
   scale = TimeScale.covering(copies.errands_of(planned)) else return
@@ -29,7 +30,7 @@ pub view Timeline(
         planned={planned_copy}
         scale={scale}
         near={near}
-        do_last={do_last}
+        sent_as_last={sent_as_last}
         is_for_clerk={is_for_clerk}
       />
     }
@@ -49,7 +50,7 @@ view CopyLane(
   planned: PlannedCopy,
   scale: TimeScale,
   near: Date,
-  do_last: List<Text>,
+  sent_as_last: List<Text>,
   is_for_clerk: Bool,
 ) {
   <div class="lane tint-{planned.kind.hue}" id="copy-{number}">
@@ -64,23 +65,19 @@ view CopyLane(
     </header>
     <ol>
       for i, errand in planned.errands {
-        // An earlier order's errand isn't drawn, so it only matters if it's on the same day.
-        back_on = if i > 0 {
-          some(planned.errands[i - 1].last_day())
-        } else if planned.existing?.back_on == errand.date {
-          some(errand.date)
-        } else {
-          none
-        }
-        is_last =
-          do_last.has(errand.id) or (back_on == errand.date and not errand.is_straight_back())
-        <Leg errand={errand} back_on={back_on} is_last={is_last} scale={scale} near={near}/>
+        <Leg
+          errand={errand}
+          back_on={if i > 0 { some(planned.errands[i - 1].last_day()) } else { none }}
+          is_last={do_last.is_marked(planned, i, sent_as_last)}
+          scale={scale}
+          near={near}
+        />
       }
     </ol>
   </div>
 }
 
-// `back_on` is when the copy comes back from the errand before this one.
+// `back_on` is when the copy comes back from the errand above, and its dotted line starts.
 view Leg(errand: Errand, back_on: Date?, is_last: Bool, scale: TimeScale, near: Date) {
   live is_kept = errand.handling is :kept
   live start = scale.start_of(errand.date)
