@@ -1,17 +1,13 @@
 // The mail that tells a couple that their order is ready.
-import smtp
 import server/jobs
-import server/mail
 import server/saved_state { Tx }
-import ../share/order_number
-import ./mail_settings
 import ./order { Status }
-import ./state { State, database }
+import ./order_mail { Letter }
+import ./state { State }
 
 // A clerk who marked the wrong order has this long to undo it before the couple hears.
 const time_to_undo = 1m
 
-// Each job holds an order's id, which is also its owner.
 data ReadyMails {}
 
 ReadyMails is jobs.Queue { name = "ready-mails" }
@@ -27,31 +23,13 @@ pub fn note_move(edit db: State, edit tx: Tx, order_id: Text, from: Status, to: 
   if is_unsent and to == :collected { db.held_mails.put(order_id, ()) }
 }
 
-// Runs until the server stops. `account_mail.send_links` logs what's wrong with the settings.
 pub fn send_all() {
-  (mailer, site_url) = (mail_settings.mailer(), mail_settings.site_url()) catch _ { return }
-  ReadyMails {}.run_calls(database, :one_peer, job => {
-    time_left = job.added_at + time_to_undo - Clock.now()
-    if time_left > 0s { fail jobs.again_in(time_left) }
-    address = couples_address(job.value) else return
-    message = compose(mailer.sender, address, site_url, job.value)
-    jobs.require_sent(mail.try_send_smtp(mailer.relay, job.idempotency_key, message))
-  })
-}
-
-pub fn couples_address(order_id: Str) -> smtp.Address? {
-  row = try database.state().orders.get(order_id)
-  member = try database.members().get(row.owner)
-  smtp.Address.parse_international(member.name)
+  order_mail.send_all(ReadyMails {}, letter, delay: time_to_undo)
 }
 
 // This leaves out the errands, which are only for someone who has signed in.
-fn compose(sender: smtp.Address, to: smtp.Address, site_url: Href, order_id: Str) -> smtp.Mail {
-  link: Href = "{site_url}/orders/{order_id}"
-  reference = order_number.reference(order_id)
-  smtp.Mail {
-    sender: smtp.Mailbox { name: "Marriage Office", address: sender },
-    to: [smtp.Mailbox { name: "", address: to }],
+fn letter(reference: Str, link: Href) -> Letter {
+  Letter {
     subject: "Your marriage certificates are ready",
     text: """
       Your order is ready. Ask for {reference} at the marriage office's counter.

@@ -5,6 +5,9 @@ import ./scenes { joined, mark_as, open_office, order_for }
 
 with scenarios
 
+// Mail that an earlier release queued is saved under this name.
+expect ReadyMails.name == "ready-mails"
+
 test "a couple is mailed once when their order is ready, even across a restart" {
   play(() => {
     (office, ann, _) = (open_office(), joined("ann"), joined("bo"))

@@ -8,6 +8,9 @@ import ./scenes {
 
 with scenarios
 
+// Mail that an earlier release queued is saved under this name.
+expect TurnedDownMails.name == "turned-down-mails"
+
 test "a couple is mailed once when their order is turned down, with a link and no reason" {
   play(() => {
     (office, ann, _) = (open_office(), joined("ann"), joined("bo"))
