@@ -10,9 +10,9 @@ import ../share/planner
 import ../share/savings
 import ./access
 import ./choices { Choice, Problem, Reason, Whose, max_choices }
+import ./copy_list
 import ./kinds
 import ./office_day
-import ./own_copies
 import ./own_copy_rules { is_list_of, uses_only_free_copies }
 import ./state { State }
 
@@ -56,7 +56,7 @@ export query mine(user: User, db: State, now: Now, zone: ServerZone) -> OrderFor
       and (row.problem is none) == (choices.asked_for(form[i], db, result.today) is not none)
   }
 
-  (chosen, owned) = (access.own_choices(db, user), own_copies.list(db, user))
+  (chosen, owned) = (access.own_choices(db, user), copy_list.for_couple(db, user))
   late_until = access.own_drawer(db, user).late_until
   sheet = form_for(db, chosen, owned, late_until, office_day.today(zone, now))
   proof own_copy_rules.plans_with_free_copies(sheet.copies, asked, owned, db, user.id)

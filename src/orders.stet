@@ -11,10 +11,10 @@ import ../share/order_number
 import ../share/planner
 import ./access
 import ./choices { Choice }
+import ./copy_list
 import ./errands
 import ./office_day
 import ./order { Contents, Grounds, Marriage, Order, Progress, Status }
-import ./own_copies
 import ./own_copy_rules { is_best_for, uses_only_free_copies }
 import ./own_orders
 import ./restore_rules { can_restore }
@@ -181,7 +181,7 @@ export mutation submit(
       and not form.is_empty()
       and choices.can_plan_all(form, old db, today)
       and every errand in asked { marriage.wedding_date <= errand.date }
-      and own_copies.list(old db, user) returns owned
+      and copy_list.for_couple(old db, user) returns owned
       and planner.plan(asked, owned) returns shown
       and shown.any(it => it.is_new())
       and identical(seen, Seen.of(shown)) {
@@ -195,7 +195,7 @@ export mutation submit(
 
   chosen = access.own_choices(db, user)
   wanted = all_errands(db, chosen, office_day.today(zone, now))
-  in_hand = own_copies.list(db, user)
+  in_hand = copy_list.for_couple(db, user)
   planned = planner.plan(wanted, in_hand)
   proof own_copy_rules.plans_with_free_copies(planned, wanted, in_hand, db, user.id)
   seen.check_unchanged(

@@ -11,6 +11,7 @@ import ./scenes {
   fill_in, joined, mark_as, marriage_of, open_office, order_for, progress_of, signed_in, submission,
   tick, tip_for, turn_down_as, withdraw,
 }
+import ./own_copies
 
 with scenarios
 

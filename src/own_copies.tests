@@ -5,6 +5,7 @@ import test_tabs { BrowserTab, css }
 import extra/data_table { Query }
 import server/scenarios { TestClient, becomes_true, kill, start, wait }
 import ../share/certificates { KindDetails }
+import ../share/copies { PlannedCopy }
 import ../share/order_number
 import ../share/planner { march }
 import ./desk

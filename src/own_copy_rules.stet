@@ -1,5 +1,5 @@
 // What belongs on a couple's list of copies, said of the saved rows. Nothing here runs. It's only
-// for claims, and shares no code with own_copies.stet, which works the list out.
+// for claims, and shares no code with copy_list.stet, which works the list out.
 import time { Date }
 import ../share/certificates { Kind }
 import ../share/copies { CopyId, Errand, OwnCopy, PlannedCopy }
