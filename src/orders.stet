@@ -299,6 +299,7 @@ export mutation restore(
   _ = move(edit db, tx, id, saved, :waiting)
   kept = access.own_choices(db, user).filter(choice => not saved.contents.has_errand(choice.id))
   errands.save(edit db, tx, kept)
+  proof restore_rules.restores_with_no_clash(old db, db, user.id, id, saved)
 }
 
 // The caller has checked that this user may make the move.

@@ -95,3 +95,20 @@ pub spec fn has_no_clash(db: State, user_id: Str, id: Str, saved: Order) -> Bool
     }
   }
 }
+
+// Taking turns is enough to avoid that harm, so long as no other order changes.
+pub proof fn restores_with_no_clash(
+  before: State,
+  after: State,
+  user_id: Str,
+  id: Str,
+  withdrawn: Order,
+) {
+  require every other_id: Text { can_stand_beside(before, user_id, id, withdrawn, other_id) }
+  require every other_id: Text {
+    other_id == id
+      or standing_order(after, user_id, other_id) == standing_order(before, user_id, other_id)
+  }
+
+  claim has_no_clash(after, user_id, id, withdrawn)
+}

@@ -14,6 +14,8 @@ import ./own_copy_rules { is_best_for, uses_only_free_copies }
 import ./restore_rules { has_no_clash, has_own_copies }
 import ./roles { Role }
 
+part state_rules
+
 // A form shows the message that follows each `where`.
 pub type UserName = Text
   where not it.is_blank() and it.char_count() <= 100, "Enter a name of up to 100 characters."
@@ -72,98 +74,54 @@ pub State is saved_state.Stored {
   staff_role = Role.clerk.rank()  // The lowest rank for an export that takes `Staff`.
 
   // This runs after every change, whichever mutation, job or sign-up made it. If a rule is broken,
-  // nothing is saved. Each `proved require` has the prover show that no mutation breaks its rule.
+  // nothing is saved. state_rules.stet has what each one asks. Each `proved require` has the prover
+  // show that no mutation breaks its rule, which it only does from this function.
   fn rules(before: State, after: State, edit tx: saved_state.Tx) {
-    State { names, kinds, uses, forms, drawers, orders, held_mails: _ } = after
-    is_clerk = tx.role >= Role.clerk.rank()
+    // A new table won't compile until it's listed here, so that its rules aren't forgotten.
+    State { names: _, kinds: _, uses: _, forms: _, drawers: _, orders: _, held_mails: _ } = after
+    change = Change {
+      before,
+      after,
+      user_id: tx.user_id,
+      is_by_clerk: tx.role >= Role.clerk.rank(),
+    }
 
-    only_own_name = names.all_changes(before.names, (member_id, _, _) => member_id == tx.user_id)
-    tx.guard_rule("only a clerk can set someone else's name", only_own_name or is_clerk)
+    tx.guard_rule("only a clerk can set someone else's name", change.may_set_names())
 
-    is_same_list = kinds.all_changes(before.kinds, (_, _, _) => false)
-      and uses.all_changes(before.uses, (_, _, _) => false)
-    kept_list = tx.keeps_rule("only a clerk changes the list", is_clerk or is_same_list)
+    kept_list = tx.keeps_rule("only a clerk changes the list", change.may_edit_list())
     proved require kept_list
+    tx.guard_rule("no two kinds share a name, and nor do two uses", change.lists_no_name_twice())
 
-    kinds_differ = kinds.all_new_values(
-      before.kinds,
-      kind => kind.name,
-      name => is_listed_once(name, kinds.all().values().map(kind => kind.name)),
-    )
-    uses_differ = uses.all_new_values(
-      before.uses,
-      use => use.name,
-      name => is_listed_once(name, uses.all().values().map(use => use.name)),
-    )
-    tx.guard_rule("no two kinds share a name, and nor do two uses", kinds_differ and uses_differ)
-
-    only_own_form = forms.all_changes(before.forms, (id, _, form) => {
-      id == tx.user_id and (form is none or form?.owner == id)
-    })
-
-    kept_forms = tx.keeps_rule("only its couple changes an order form", only_own_form)
+    kept_forms = tx.keeps_rule("only its couple changes an order form", change.keeps_to_own_form())
     proved require kept_forms
-
-    only_own_drawer = drawers.all_changes(before.drawers, (id, _, row) => {
-      id == tx.user_id and (row is none or row?.owner == id)
-    })
-
-    kept_drawers = tx.keeps_rule("only its couple changes a list of copies", only_own_drawer)
+    kept_drawers =
+      tx.keeps_rule("only its couple changes a list of copies", change.keeps_to_own_drawer())
     proved require kept_drawers
 
-    begins_right = orders.all_changes(before.orders, (_, was, now) => {
-      was is not none or is_new_order_of(tx.user_id, now)
-    })
-
-    kept_beginnings = tx.keeps_rule("a new order is its sender's, and is waiting", begins_right)
+    kept_beginnings =
+      tx.keeps_rule("a new order is its sender's, and is waiting", change.begins_orders_right())
     proved require kept_beginnings
-
-    has_room = orders.all_changes(before.orders, (_, was, _) => {
-      was is not none or orders.count_by(it => it.owner, tx.user_id) <= order.max_per_couple
-    })
-
-    kept_room = tx.keeps_rule("only a clerk can place orders without limit", is_clerk or has_room)
+    kept_room = tx.keeps_rule("only a clerk can place orders without limit", change.has_room())
     proved require kept_room
+
+    kept_contents =
+      tx.keeps_rule("nothing alters or removes a submitted order", change.alters_no_order())
+    proved require kept_contents
+    kept_moves = tx.keeps_rule(
+      "a clerk moves an order one step at a time, and only its couple withdraws or restores it",
+      change.moves_orders_fairly(),
+    )
+    proved require kept_moves
+    tx.guard_rule(
+      "no waiting order becomes ready before its wedding day",
+      change.waits_for_weddings(tx.now),
+    )
 
     // These two are proved of every route, and aren't run.
     if not tx.skips_proof {
-      proved require every id: Text {
-        if before.orders.row(id) is none and order_at(after, id) is some(placed) {
-          any today: Date { is_planned_from(placed, before, tx.user_id, today) }
-        }
-      }
-
-      proved require every id: Text {
-        if order_at(before, id)?.status == :withdrawn
-            and order_at(after, id) is some(restored)
-            and restored.stands() {
-          has_no_clash(after, tx.user_id, id, restored)
-            and has_own_copies(before, tx.user_id, restored)
-        }
-      }
+      proved require plans_new_orders(before, after, tx.user_id)
+      proved require restores_safely(before, after, tx.user_id)
     }
-
-    none_altered = orders.all_changes(before.orders, (_, was, now) => is_unaltered(was, now))
-    kept_contents = tx.keeps_rule("nothing alters or removes a submitted order", none_altered)
-    proved require kept_contents
-
-    moves_right = orders.all_changes(before.orders, (_, was, now) => {
-      is_fair_move(was, now, tx.user_id, is_clerk)
-    })
-
-    kept_moves = tx.keeps_rule(
-      "a clerk moves an order one step at a time, and only its couple withdraws or restores it",
-      moves_right,
-    )
-    proved require kept_moves
-
-    // A rule isn't told the office's time zone, so this one allows for any. `desk.mark` is exact.
-    latest_today = time.date(tx.now + 24h)
-    none_early = orders.all_changes(before.orders, (_, was, now) => {
-      not is_made_ready_early(was, now, latest_today)
-    })
-
-    tx.guard_rule("no waiting order becomes ready before its wedding day", none_early)
   }
 
   // These also hold for the rows that a release starts with.
@@ -179,50 +137,8 @@ pub State is saved_state.Stored {
   }
 }
 
-fn is_listed_once(name: Str, listed: [Name]) -> Bool {
-  listed.count(other => unicode.name_key(other) == unicode.name_key(name)) == 1
-}
-
-fn is_new_order_of(user_id: Str, now: Private<Order>?) -> Bool {
-  now is some(row) and row.owner == user_id and opened(row).status == :waiting
-}
-
-fn is_unaltered(was: Private<Order>?, now: Private<Order>?) -> Bool {
-  submitted = was else return true
-  row = now else return false
-  row.owner == submitted.owner and opened(row).contents == opened(submitted).contents
-}
-
-// This doesn't use `order.who_moves`, as the mutations do, so that it would catch a slip there.
-fn is_fair_move(was: Private<Order>?, now: Private<Order>?, user_id: Str, is_clerk: Bool) -> Bool {
-  (some(old_row), some(row)) = (was, now) else return true
-  match (opened(old_row).status, opened(row).status) {
-    (:waiting, :withdrawn) | (:withdrawn, :waiting) => row.owner == user_id
-    (:waiting, :ready) | (:ready, :collected) => is_clerk
-    (:ready, :waiting) | (:collected, :ready) => is_clerk
-    (:waiting, :turned_down) => is_clerk
-    else => false
-  }
-}
-
-fn is_made_ready_early(was: Private<Order>?, now: Private<Order>?, today: Date) -> Bool {
-  (some(old_row), some(row)) = (was, now) else return false
-  opened(old_row).status == :waiting
-    and opened(row).status == :ready
-    and today < opened(row).contents.marriage.wedding_date
-}
-
 // For claims, which never run and so can't give anything away.
 pub spec fn order_at(db: State, id: Str) -> Order? { opened(try db.orders.row(id)) }
-
-// The order has the best copies for all that was on its form, by the clerk's list and the couple's
-// own in `db`.
-pub spec fn is_planned_from(placed: Order, db: State, user_id: Str, today: Date) -> Bool {
-  Contents { copies, chosen, .. } = placed.contents
-  choices.can_plan_all(chosen, db, today)
-    and is_best_for(copies, choices.all_asked_for(chosen, db, today), db, user_id)
-    and uses_only_free_copies(copies, db, user_id)
-}
 
 pub spec fn form_of(db: State, user_id: Str) -> [Choice] {
   row = db.forms.row(user_id) else return []
