@@ -9,8 +9,8 @@ import ./copies { CopyId, Errand, PlannedCopy }
 
 // Whether the copy's errand at this index is marked. `sent` is the server's `for_other_orders`.
 pub fn is_marked(planned: PlannedCopy, at: Int, sent: [Text]) -> Bool {
-  errand = planned.errands[at]
-  back_on = if at > 0 { some(planned.errands[at - 1].last_day()) } else { planned.existing?.back_on }
+  (errand, before) = (planned.errands[at], planned.errands[..at].last())
+  back_on = if before is some(it) { some(it.last_day()) } else { planned.existing?.back_on }
   keeps_or_holds(errand) and (back_on == errand.date or sent.has(errand.id))
 }
 
