@@ -13,14 +13,10 @@ import ./errands
 import ./kinds
 import ./main { old_data, play, play_in_zone, play_on }
 import ./order { Progress, Status }
-import ./own_copies
-import ./scenes {
-  add_copy, expect_refusal, joined, late_call, listed_for, mark_as, open_office,
-  open_typical_office, order_for, progress_of, ready_order, restore, restore_call, signed_in,
-  submission, tick, turn_down_as, withdraw, withdrawn_order,
-}
-import ./uses
 import ./orders
+import ./own_copies
+import ./scenes { add_copy, expect_refusal, joined, late_call, listed_for, mark_as, open_office, open_typical_office, order_for, progress_of, ready_order, restore, restore_call, signed_in, submission, tick, turn_down_as, withdraw, withdrawn_order }
+import ./uses
 
 with scenarios
 
