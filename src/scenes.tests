@@ -7,7 +7,6 @@ import server/scenarios {
 }
 import ../share/certificates { Handling, KindDetails, Name, Use }
 import ../share/copies { CopyId }
-import ../share/joining { anyone_may_join }
 import ../share/planner { march }
 import ../share/savings
 import ./account
@@ -28,7 +27,6 @@ import ./uses
 // `Server.FILE.NAME(…)` makes the call that the page would. A client's `send` sends it and returns
 // the result, or fails as it would on the page. `post_call` returns the whole reply.
 pub fn joined(name: Str) -> TestClient {
-  if not anyone_may_join { return invited(name).0 }
   since = checkpoint()
   _ = post_join(name, none)
   as_user(name).with_login(post_join(name, mailed_code(name, since)))
