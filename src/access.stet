@@ -42,7 +42,7 @@ pub fn order(db: State, user: User, id: Str) -> Order {
   stored.read(private_rows.read_as(reader)) else fail no_such_order()
 }
 
-// For what a clerk can't do on a couple's behalf.
+// For what a clerk can't do on a couple's behalf. They can read the order, so they're told why not.
 pub fn own_order(db: State, user: User, id: Str) -> Order {
   claim succeeds == (db.orders.row(id)?.owner == user.id)
   claim if succeeds { state.order_at(db, id) == result }
@@ -52,7 +52,8 @@ pub fn own_order(db: State, user: User, id: Str) -> Order {
   found
 }
 
-// Like `own_order`, but a clerk too is told the same as if there were none.
+// Like `own_order`, but a clerk too is told the same as if there were none, because the owner asked
+// for a restore to refuse everyone else alike (NOTES.md). It hides nothing from a clerk.
 pub fn order_to_restore(db: State, user: User, id: Str) -> Order {
   claim succeeds == (db.orders.row(id)?.owner == user.id)
   claim if succeeds { state.order_at(db, id) == result }

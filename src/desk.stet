@@ -107,17 +107,17 @@ export query one(clerk: Staff, db: State, now: Now, zone: ServerZone, id: Text) 
   claim if succeeds {
     state.order_at(db, id)?.contents.copies is some(planned)
       and Details { ..result, copies: planned }.is_as_saved(db, id)
-      and result.copies == planned.map(without_free_date)
+      and result.copies == planned.map(free_from_first_errand)
       and result.today == office_day.today(zone, now)
   }
 
   details = Details(id, access.order(db, User.of_staff(clerk), id), office_day.today(zone, now))
-  Details { ..details, copies: details.copies.map(without_free_date) }
+  Details { ..details, copies: details.copies.map(free_from_first_errand) }
 }
 
 // An order records when a couple's own copy was free, which would tell a clerk that they'd said it
-// was late. So the desk is given the date of its first errand.
-fn without_free_date(planned: PlannedCopy) -> PlannedCopy {
+// was late. So the desk is given the date of its first errand in place of that.
+fn free_from_first_errand(planned: PlannedCopy) -> PlannedCopy {
   claim result.kind == planned.kind and result.errands == planned.errands
   claim result.existing?.id == planned.existing?.id
   claim if result.existing is some(it) { it.free_from == planned.errands[0].date }
