@@ -1,18 +1,18 @@
 // The controls for one errand on the order form.
 import icons { Icon }
 import ../../src/errands { ErrandRow, OrderForm }
+import ./date_typing { Typing }
 import ./wording
 
-const digits_in_a_date = 8
 const typing_pause = 1s
 
 // The errand has the date that the field reads, or none while that's impossible or unfinished.
+// It's saved when the field changes and when it's left, and `Typing.saving` says how.
 pub view DateField(row: ErrandRow, name: Str, sheet: OrderForm) {
   live sending = Server.errands.set_date.pending_for(row.id)
   live saved = if @sending is some(sent) { sent.date } else { row.date }
   var entered = row.date
-  var digits_typed = 0  // since any other key or press
-  var has_lone_zero = false
+  var typing = Typing {}
 
   task follow_saved {
     restart on @saved
@@ -23,18 +23,16 @@ pub view DateField(row: ErrandRow, name: Str, sheet: OrderForm) {
   action save() {
     restart if running
 
-    // Chromium turns a day or a month of 0 into 1 as it's left.
-    if @has_lone_zero { @entered = none }
+    match @typing.saving(@entered) {
+      :at_once => {}
+      :after_a_pause => await sleep(typing_pause)
+      :as_no_date => @entered = none
+    }
 
-    // A date that's being typed passes through others, as April 31 does through April 3.
-    if @entered is not none and @digits_typed % digits_in_a_date != 0 { await sleep(typing_pause) }
     if @entered != @saved { Server.errands.set_date(row.id, @entered) }
   }
 
-  fn stop_typing() {
-    @digits_typed = 0
-    @has_lone_zero = false
-  }
+  fn stop_typing() { @typing = Typing {} }
 
   <input
     type="date"
@@ -42,11 +40,8 @@ pub view DateField(row: ErrandRow, name: Str, sheet: OrderForm) {
     min="{sheet.today}"
     max="{sheet.last_allowed}"
     value={edit @entered}
-    on.keydown={
-      @digits_typed = if event.key.to_int() is none { 0 } else { @digits_typed + 1 }
-      if event.key != "Tab" { @has_lone_zero = false }
-    }
-    on.keyup={@has_lone_zero = event.key == "0" and @entered is none}
+    on.keydown={@typing.key_down(event.key)}
+    on.keyup={@typing.key_up(event.key, @entered)}
     on.pointerdown={stop_typing()}
     on.input={save()}
     on.blur={
