@@ -18,7 +18,7 @@ Orders
 - An order is waiting, then ready, then collected. Only a clerk marks it, one step at a time, forward or back. No waiting order becomes ready while the office's today is before its wedding date.
 - Only a clerk turns an order down, only while it's waiting, and with a reason. It then stays so, and its reason and date never change.
 - Only its couple withdraws an order, and only while it's waiting.
-- Only its couple restores an order, and only one that they withdrew. Anyone else who tries, even a clerk, is told the same as if there were none. It's then waiting, is exactly the one that was submitted, and is on the desk once, in its old place. Restoring is refused, with the reason, if:
+- Only its couple restores an order, and only one that they withdrew. Anyone else who tries, even a clerk, is told the same as if there were none. It's then waiting, is exactly the one that was submitted, and is on the desk once, in its old place. Restoring is refused with the reason, and changes nothing, if:
   - one of its errands is dated before the office's today, or has been put back and is in another standing order;
   - it can't have each copy wholly before, or wholly after, each other standing order's errands on that copy; or
   - it uses a copy that they can't count on.

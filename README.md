@@ -1,110 +1,83 @@
 # How Many Marriage Certificates
 
-A marriage office's order form. A couple ticks their errands and dates them, and the app works out the fewest certificates, reusing those that get handed back and any that they already have. It draws which copy goes where, and points out a short delay that would save a copy. They can withdraw an order that's waiting, and restore it. An order's page warns them if a copy that it counts on is gone, late or won't be made. Clerks keep the list of kinds and uses, see orders by the first date needed, and mark them ready once the wedding day has come, or turn them down with a reason.
+This is a marriage office's order form. Newlyweds need certificates for errands such as a passport or a bank account, and many of those hand the copy back. So a couple ticks their errands and dates them, and the app works out the fewest copies to buy, counting any that they already have. It draws which copy goes where, and points out a short delay that would save one.
 
-The app can't know what a couple has done with a copy. A plan with nothing to order books nothing, and nor does an order that's withdrawn or turned down. So a copy that was handed over for one of those is offered again as free, until the couple removes it or says that it's late. The form and its review ask them to check whenever a plan uses one of their copies.
+Clerks keep the list of kinds of certificate and their uses. They see orders by the first date needed, and mark each one ready or turn it down. Until then, a couple can withdraw their order, and restore it later. An order's page warns them if a copy that it counts on is gone, late or won't be made. NOTES.md has the exact rules.
 
-NOTES.md has the rules, and any question that's still open.
+## Try it
+You need Stet, and Node 22.15 or later. Start the server in this folder. It saves in data/, which this example expects not to exist yet.
 
-## Starting it
+    ADMIN_EMAIL=admin@example.com ADMIN_PASSWORD=a-long-password stet run
 
-    ADMIN_EMAIL=you@example.com ADMIN_PASSWORD=a-long-password stet run --watch
+1. **Open the office.** Go to http://127.0.0.1:8080, and sign in with that address and password. Go to **The list**, and press **Start from a typical list**.
+2. **Join as a couple.** Open the same address in a private window, and press **Create an account**. Give ann@example.com, a name and a long password, and press **Join**. The server prints its mail instead of sending it, so copy the code from your terminal, and press **Join** again.
+3. **Tick four errands, and date them.** Make Driver's license tomorrow, Bank account in two days, and both Passport and Green card petition in three.
+4. **Read the plan.** The first two errands hand their copy straight back, so it can go on to the passport office. The petition needs another kind.
 
-Open http://127.0.0.1:8081, sign in as that admin, go to **The list**, and press **Start from a typical list** or write your own. To try it as a couple, create an account in another browser. `stet run` prints the mail that it would send, including the code to join. Admins add clerks under **People**, and can demote or disable each other.
+   | Copy | Its errands | Fee |
+   |-|-|-|
+   | Copy 1, Standard | Driver's license, Bank account, Passport | $15.00 |
+   | Copy 2, Extended | Green card petition | $35.00 |
+   | 2 copies for 4 errands | | $50.00 |
 
-It needs Node 22.15 or later, and its tests need Chromium too. `stet prove` and `stet test --scripts` check it.
+5. **Order it.** Press **Review and order**. Give the names Ann Lee and Sam Roy, with yesterday as the wedding date, and press **Submit the order**. Its page says "Being prepared".
+6. **Mark it ready.** In the first window, go to **Desk**, and press **Mark ready** beside Ann Lee & Sam Roy. The couple's page now says "Ready to collect", and a minute later the server prints their email.
+
+An admin adds more clerks under **People**, and admins can demote or disable each other.
+
+## Limits
+- The app only knows where a copy goes from orders that stand, which are those that aren't withdrawn or turned down. A copy that's handed over for any other plan is offered again as free, until the couple removes it or says that it's late. So the form and its review ask them to check whenever a plan uses one of their copies.
+- A copy that's made after its errand's date is still taken to be back on the planned day.
+- A tip may go against the clerk's advice.
+- A mail that meets a full mailbox isn't tried again, and the desk doesn't show that.
+- Removing a kind takes its copies off every couple's list for good.
+- A withdrawn order's errands can be put back and ordered more than once.
+- A clerk who orders at the counter is warned that a copy may be another couple's on the form, but not on its review.
 
 ## What's proved
-An order *stands* unless it's withdrawn or turned down. A couple's *own copies* are those that they already have.
+`stet prove` shows that these hold for every input.
 
-For the planner and the bill, with any errands and any copies of the couple's own:
-- Every errand gets exactly one copy, of the errand's kind. A copy's errands are listed in an order in which they can be done. It only goes out again on the same day if it was handed straight back, and otherwise not until the day after it's back. It's never used after it has been kept.
-- A copy that isn't new is one of the couple's, is in the plan once, and doesn't go out before it's free.
-- No other plan that keeps those rules has fewer new copies of any kind, or needs its first new copy of any kind later. The planner never panics.
-- The bill has one line for each kind that has new copies, which counts them, and no other lines. The total is one fee for each new copy, and the lines add up to it.
+Plans and fees
+- Every errand gets exactly one copy, of the kind that it needs. No copy goes out while another errand has it, after it has been kept, or before it's free.
+- No other such plan has fewer new copies, or needs its first new one later. The bill is one fee for each new copy.
+- The form shows such a plan, and an order has the one that the page says the couple saw. Both go by the clerk's list, the couple's dates and their own copies. A complete form that needs a new copy is accepted, up to the account's limit on orders.
+- A couple's list of their own copies has each that was made for their ready or collected orders, or that they've added, unless it's removed, kept or of a kind that has gone. It has the first day that each is free. Saving what they add, date and remove is only tested.
 
-For a couple's own copies:
-- Their list of copies has each one that was made for their ready or collected orders, and each that they've added, once and with its kind as that is now. It leaves out just those that they've removed, that a standing order keeps, or whose kind has gone. It has nothing else.
-- Each is free from the first day that it's back from all its errands in all their standing orders, and that isn't before a date saved for it. Saving what they add, date and remove is only tested.
+Orders
+- A submitted order's contents never change, and it's never removed.
+- Only a clerk changes the list, marks an order or turns it down. Only its couple withdraws or restores an order, or changes their form or their copies.
+- Marking never makes a waiting order ready before its wedding day. A clerk's step that the rules allow is accepted, if the order hasn't moved since they saw it.
+- A withdrawn order that hasn't moved is restored just when NOTES.md allows, and then clashes with none of the couple's other standing orders. That an errand keeps its id when it's put back on the form, which this relies on, is only tested.
+- A standing order's warnings name just the errands that are still to come, and whose copies the couple can't count on. The reason that a warning or a refusal gives is only tested.
 
-For the order form:
-- The plan that a couple is sent serves each errand on their form that can be planned, in the fewest new copies, given their own. Each errand has the couple's date. Its kind, and when its copy comes back, are from the clerk's list, or from the couple if it's an errand of their own.
-- An errand can be planned if it's on offer, and dated from today to 730 days ahead. Any other is marked as having a problem.
-- A submitted order serves every errand on the form in that way, in the fewest new copies. Its plan is the one that the page says the couple saw. The wedding is no later than any errand, and the form is emptied.
-- A form is accepted, with the plan that was sent for it, if it has at least one errand, no problems and such a wedding date. It also has to need a new copy, and be from a clerk or from a couple who have placed fewer than 50 orders.
-
-For a clerk's decisions:
-- Marking never makes a waiting order ready before its wedding day. From that day it's accepted, and so is each of the clerk's other steps on any day, if the order hasn't moved since they saw it.
-- Turning an order down is accepted just when it's waiting and hasn't moved since the clerk saw it. It saves their reason and the time.
-
-For restoring an order:
-- It's accepted just when the order is the caller's, is withdrawn, hasn't moved since they saw it, and neither of the next two rules stops it. Neither the clerk's list nor the limit of 50 comes into it.
-- It's stopped by an errand that's dated before today, or that has been put back and is in another of their standing orders.
-- It's also stopped if another standing order uses one of its copies, unless one order has finished with the copy before the other begins. And it's stopped if a copy that the couple already had has been removed, is said to be late for its errand, or comes from an order that no longer stands.
-- The order is then waiting, with the same id and contents, and no other order is added or changed. The form loses just the errands that came from it.
-- These rules know an errand by its id. That it keeps its id when it's put back on the form is only tested.
-
-For the warnings on an order:
-- A standing order's warnings name one of its errands just when that's today or later, is on one of the couple's own copies, and the copy has been removed, is said to be late for it, or comes from an order that no longer stands. Which reason a warning gives is only tested.
-- An order that doesn't stand has none, and only its couple can ask for them.
-
-For every change that the server can make:
-- A new order is its sender's, and is waiting. It has the fewest new copies for the errands that it records, by the clerk's list and the couple's own copies at the time.
-- Any other copy in a new order is one of its couple's own. It only goes out once it's back from all its errands in the orders that already stood, so none of those errands keeps it. The same is proved of the plan on the form.
-- Only a clerk can add an order beyond the limit for one account.
-- A submitted order's contents and owner never change, and it's never removed.
-- Only a clerk marks an order, one step at a time. Only its couple withdraws it, while it's waiting. Only they restore it, which makes it waiting again.
-- When an order is restored, it doesn't clash with another of its couple's standing orders. The two never need a copy at the same time, and neither needs one after the other has kept it. None of their own copies that it uses has been removed, is said to be late for it, or comes from an order that no longer stands.
-- Only a clerk turns an order down, while it's waiting. Nothing about it changes after that, including its reason and date.
-- Only a clerk changes the list, and every use needs a kind that's on it. Only its couple changes an order form, or what they've said about their copies.
-
-For reading:
-- A couple is sent all of their orders and no others, and can open just those.
-- Each order that's sent to a couple or the desk has the status, the bill, the wedding date and the first date needed of the saved order. The bill and that date go by its new copies alone. One that's opened has its saved reason too, if it was turned down.
-- A clerk is never refused a page of a tray, or an order that exists.
-- Each page of a tray has only orders with that status, by first date needed. With no search, the pages are cut from a list that misses none of the tray.
-- Nothing that a couple reads depends on anyone else's orders, form or copies, and nor does a refusal. The same is true of a clerk's own form. Changing a form, or what anyone has said about their copies, changes nothing on the desk. src/privacy.stet lists the ten queries that this covers.
-- An order records when each of the couple's own copies was free, which may be a date that they gave for a late one. A clerk who opens it is sent the date of that copy's first errand instead.
-- Apart from the store's own rules and its index of statuses, three functions can look inside a private row. One gives an order only to its couple or a clerk. The others give a form, and what's been said about copies, only to their couple.
+Who sees what
+- A couple is sent all of their own orders, with the right status, bill and first date. Nothing that they read depends on anyone else's orders, form or copies.
+- The desk's pages are cut from all the orders with one status, by first date needed. Changing a form, or what a couple has said about their copies, changes nothing there.
 
 ### Where the proofs stop
-- They take Stet's store and sign-in on trust, including who the caller is, that whoever joins has the lowest rank, that only clerks reach the desk, and that a later order gets a later id. Ties on the desk go by that id.
-- They're about what the server is sent and what it answers, and not about what's typed or drawn on the page. They don't say how long a call takes, and only the planner is proved never to panic.
-- They take the office's date for today as it's given, and the wording of an errand's name too. The proof that a restore is accepted assumes that the form has at most 30 errands.
-- They only know where a copy goes from standing orders, and from errands on the form whose dates haven't passed. If a couple hands one over for a plan that had nothing to order, or for an order that's then withdrawn or turned down, it's offered again as free.
-- Apart from the warnings, they're about copies as they were when an order was placed or restored. A copy that it books may later be lost or late, or never be made, and the order isn't altered. They also take a couple to be one account.
-- They only put errands in order within one plan. If two orders share a copy on one day, saying which errand has to come last is only tested.
-- The proof of privacy leaves out replies to mutations, the list of people, mail, and any query that's added without a case in src/privacy.stet.
-- The rules about changes don't cover rows that another release saved. So an older order may have more copies than it would get today, or be ready before its wedding.
-
-## What's checked as it runs
-- No two kinds share a name, and nor do two uses. Only a clerk sets someone else's name. A change that would break either is refused, but neither is proved.
-- Whatever the route, no waiting order becomes ready on a day that's before its wedding in every time zone. The store's rules aren't told the office's zone, so the exact day is only proved of marking, which is the one route that makes an order ready.
-- An order has a reason just when it's turned down, and that's up to 300 characters and not blank.
-- Each copy is checked against SPEC.md's three rules, and the free date that it records, whenever it's made or read. Each order is checked to have a new copy.
-- The rules about changes are checked at each change too, apart from those on a new order's fewest copies, and on a new or restored order's bookings.
+- They take Stet's store and sign-in on trust, along with the office's date for today. They take a couple to be one account.
+- They're about what the server is sent and what it answers, and not about the page. They don't say how long a call takes, and only the planner is proved never to panic. The proof that a restore is accepted assumes a form of at most 30 errands.
+- Apart from the warnings, they're about copies as they were when an order was placed or restored. An order that an earlier release saved may have more copies than it would get today, or be ready before its wedding.
+- The proof of privacy covers the ten queries in src/privacy.stet. It leaves out replies to changes, the list of people and mail.
 
 ## What's only tested
-- That no route, including the mutations, gives away another couple's orders, or a form, an unused copy or that a copy was late even to a clerk. These tests call the routes with and without the secret, and compare. `stet test --thorough` notes that three of them can't load the typical list, since their office has a list already. The test after them does that.
-- That ticking, dating and removing errands, adding, dating and removing copies, editing the list, withdrawing and starting over do what was asked, and are accepted when they should be, and that marking sets the status that was asked for. src/model.tests compares drawn steps with a plain model.
-- That submitting places just one order.
-- The limits of 30 errands, 20 added copies and 730 days for a copy's date, and that a couple's limit is 50 orders and no more.
-- That the desk's pages join up, which is tried on drawn orders, and its search and figures.
-- That restoring sends no mail, that a restored order is drawn on the desk once and in its old place, and that anyone else who tries to restore it is told the same as if there were none.
-- That each refusal explains itself, who may give out roles, the tips that save a copy, the mail that says an order was turned down, and the mail that says it's ready, which is tried on drawn moves.
-- That the largest order fits in a request, and that a far larger request is refused.
-- That an errand gets the date that's left in its field, or else none, which is tried on drawn keys in Chromium.
-- What each warning says, and which errand an order says to do last. src/model.tests reads both from the page, after drawn steps.
-- Everything else on the page, including where the timeline's bars fall, that it asks a couple to check their own copies, what's printed, that tips and fields aren't covered, and that all of the plan can be scrolled to in a window as low as 400 pixels.
-- That orders from before copies could be shared within a day still open, with their copies and fees. test/old_data has two that the release of that time saved.
-- Stale screens, people acting at once, lost replies, crashes and dates that pass.
+`stet test --scripts` runs the tests, which need Chromium. Take anything that isn't listed above as unproved. These are the main things that the tests check.
+- Editing a form, a couple's copies and the clerk's list does what was asked, and so do withdrawing and marking. Random steps are compared with a plain model.
+- No route gives away another couple's orders. Nor does one give a clerk a couple's form, their unused copies or a late copy's date.
+- The page shows the right things, including the timeline, the tips, what each warning says and which errand to do last. So does the example above.
+- The mails, the roles, the desk's search and figures, and the limits on how many and how far ahead all follow NOTES.md.
+- The app copes with stale screens, people acting at once, lost replies, crashes and an earlier release's data.
+
+A few rules aren't proved, but are checked on every change, which is refused if it would break one. No two kinds or uses share a name, only a clerk sets someone else's name, and an order has a reason just when it's turned down.
 
 ## Finding your way
-- share/ has the types and the planner. Start at copies.stet and planner.stet, whose proof is in demand.stet.
-- src/ is the server. state.stet has what's saved and its rules, access.stet says who may see what, and privacy.stet proves that the queries keep to it. own_copies.stet works out a couple's list of copies, and own_copy_rules.stet says what it has to be. restoring.stet checks whether an order can be restored, and restore_rules.stet says when it can. cautions.stet works out an order's warnings, and which errands to do last because of another order.
+- share/ has the types, the planner and the other rules that both the server and the page use. Start at copies.stet and planner.stet.
+- src/ is the server. Start at state.stet, which has what's saved, and access.stet, which says who may see it. The scenes that test the server and the page together are here too.
 - site/ is the page, which starts in site/src/app.stet.
 
-The page uses Stet's look, data table, dialogs, tabs, toasts and icons. The timeline is drawn by hand, since Stet has no part for one. An order's two or three priced lines are a plain list and not a data table, since a receipt has nothing to sort or filter. So are the copies that a couple already has, which are usually a few, in a column that's too narrow for a table.
+AGENTS.md says what to know before you change anything. `stet run --watch` takes each edit as you make it, and serves the page at http://127.0.0.1:8081.
+
+The page uses Stet's look, data table, dialogs, tabs, toasts and icons. The timeline is drawn by hand, since Stet has no part for one. An order's priced lines and a couple's own copies are plain lists and not data tables, since they're a few rows in a narrow column, with nothing to sort or filter.
 
 ## Putting it online
 Stet's pages are experimental.
