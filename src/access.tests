@@ -14,7 +14,10 @@ import ./orders
 import ./own_copies
 import ./people
 import ./reset
-import ./scenes { add_copy, add_use, invited, joined, late_call, mailed_code, open_office, order_for, progress_of, restore, signed_in, submission, tick, tip_for, turn_down_as, use_named, withdraw }
+import ./scenes {
+  add_copy, add_use, invited, joined, late_call, mailed_code, open_office, order_for, progress_of,
+  restore, signed_in, submission, tick, tip_for, turn_down_as, use_named, withdraw,
+}
 import ./typical_list
 import ./uses
 

@@ -8,7 +8,10 @@ import ./desk
 import ./main { play, play_in_zone }
 import ./orders
 import ./own_copies
-import ./scenes { add_copy, expect_refusal, joined, late_call, mark_as, open_office, open_typical_office, order_for, ready_order, restore, turn_down_as, withdraw, withdrawn_order }
+import ./scenes {
+  add_copy, expect_refusal, joined, late_call, mark_as, open_office, open_typical_office, order_for,
+  ready_order, restore, turn_down_as, withdraw, withdrawn_order,
+}
 
 with scenarios, test_tabs
 

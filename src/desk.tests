@@ -4,7 +4,10 @@ import server/scenarios { TestClient, becomes_true, checkpoint, kill, start, wai
 import ../share/certificates { Name }
 import ../share/order_number
 import ./main { old_data, play, play_in_zone, play_on }
-import ./scenes { invited, joined, mark_as, on_desk, open_office, open_typical_office, order_for, progress_of, signed_in, tick, turn_down_as, withdraw }
+import ./scenes {
+  invited, joined, mark_as, on_desk, open_office, open_typical_office, order_for, progress_of,
+  signed_in, tick, turn_down_as, withdraw,
+}
 
 with scenarios
 

@@ -11,11 +11,17 @@ import ./desk
 import ./errands
 import ./kinds
 import ./main { play }
-import ./model { Couple, Listed, Model, Placed, Spare, Terms, Ticked, Trip, fewest_copies, fewest_new, first_short_day }
+import ./model {
+  Couple, Listed, Model, Placed, Spare, Terms, Ticked, Trip, fewest_copies, fewest_new,
+  first_short_day,
+}
 import ./order { Progress, Status }
 import ./orders
 import ./own_copies
-import ./scenes { Office, add_copy, joined, late_call, marriage_of, open_office, progress_of, restore, submission, tip_for, withdraw }
+import ./scenes {
+  Office, add_copy, joined, late_call, marriage_of, open_office, progress_of, restore, submission,
+  tip_for, withdraw,
+}
 
 pub type Day = Int where 1 <= it <= 6
 type Wedding = Int where 0 <= it <= 3

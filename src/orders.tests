@@ -8,7 +8,10 @@ import ./desk
 import ./kinds
 import ./main { old_data, play, play_on }
 import ./own_copies
-import ./scenes { fill_in, joined, mark_as, marriage_of, open_office, order_for, progress_of, signed_in, submission, tick, tip_for, turn_down_as, withdraw }
+import ./scenes {
+  fill_in, joined, mark_as, marriage_of, open_office, order_for, progress_of, signed_in, submission,
+  tick, tip_for, turn_down_as, withdraw,
+}
 
 with scenarios
 

@@ -13,7 +13,11 @@ import ./errands
 import ./main { old_data, play, play_in_zone, play_on }
 import ./order { Status }
 import ./orders
-import ./scenes { add_copy, fill_in, joined, late_call, listed_for, mark_as, marriage_of, open_office, open_typical_office, order_for, ready_order, signed_in, submission, tick, tip_for, turn_down_as, withdraw }
+import ./scenes {
+  add_copy, fill_in, joined, late_call, listed_for, mark_as, marriage_of, open_office,
+  open_typical_office, order_for, ready_order, signed_in, submission, tick, tip_for, turn_down_as,
+  withdraw,
+}
 
 with scenarios
 

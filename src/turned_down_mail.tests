@@ -1,7 +1,10 @@
 import server/scenarios { checkpoint, kill, last_as_reply, start, wait }
 import ../share/order_number
 import ./main { play }
-import ./scenes { Office, joined, mark_as, open_office, open_typical_office, order_for, ready_order, turn_down_as, withdraw }
+import ./scenes {
+  Office, joined, mark_as, open_office, open_typical_office, order_for, ready_order, turn_down_as,
+  withdraw,
+}
 
 with scenarios
 
