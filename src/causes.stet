@@ -3,7 +3,7 @@
 import time { Date }
 import ../share/copies { CopyId, Errand }
 import ./drawer { Drawer }
-import ./own_orders { OwnOrder }
+import ./order { Status }
 
 // An order's id is that of the one that was to make the copy.
 pub type Cause = withdrawn(order_id: Text) | turned_down(order_id: Text) | removed | late(Date)
@@ -12,27 +12,19 @@ pub fn Cause.affects(self, errand: Errand) -> Bool {
   self is not :late(until) or errand.date < until
 }
 
-// `id` is a copy that one of their orders uses. Its causes come in the order of their warnings.
-pub fn for_copy(id: CopyId, theirs: [OwnOrder], said: Drawer) -> List<Cause> {
-  claim every errand: Errand {
-    result.any(it => it.affects(errand)) == cannot_count_on(id, errand, theirs, said)
-  }
-
+// `id` is a copy that one of their orders uses, and `status_of` gives the status of any of their
+// orders. The causes come in the order of their warnings.
+pub fn for_copy<E>(id: CopyId, said: Drawer, status_of: fn(Str) -> Status fails E) -> List<Cause> {
   var found = List<Cause>()
   if id is :made(order_id, _) {
-    maker = theirs.first_where(it => it.id == order_id) else panic("their own order made it")
-    if maker.saved.status == :withdrawn { found.push(:withdrawn(order_id)) }
-    if maker.saved.status == :turned_down { found.push(:turned_down(order_id)) }
+    match status_of(order_id) {
+      :withdrawn => found.push(:withdrawn(order_id))
+      :turned_down => found.push(:turned_down(order_id))
+      :waiting | :ready | :collected => {}
+    }
   }
 
   if said.has_removed(id) { found.push(:removed) }
   if said.late_until.get(id) is some(date) { found.push(:late(date)) }
   found
-}
-
-pub spec fn cannot_count_on(id: CopyId, errand: Errand, theirs: [OwnOrder], said: Drawer) -> Bool {
-  said.has_removed(id)
-    or (said.late_until.get(id) is some(late) and errand.date < late)
-    or (id is :made(order_id, _)
-      and theirs.first_where(it => it.id == order_id)?.saved.stands() != true)
 }

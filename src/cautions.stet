@@ -4,10 +4,10 @@
 import json { Json }
 import time { Date }
 import server/backend { Now, ServerZone, User }
-import ../share/copies { Errand, PlannedCopy }
+import ../share/copies { CopyId, Errand, PlannedCopy }
 import ../share/do_last { Plan }
 import ./access
-import ./causes { Cause, cannot_count_on }
+import ./causes { Cause }
 import ./drawer { Drawer }
 import ./office_day
 import ./order { Order }
@@ -61,7 +61,7 @@ fn warnings(saved: Order, theirs: [OwnOrder], said: Drawer, today: Date) -> List
 
     existing = planned.existing else continue
     to_come = planned.errands.filter(it => today <= it.date)
-    found.append(warnings_from(causes.for_copy(existing.id, theirs, said), position, to_come))
+    found.append(warnings_from(causes_of(existing.id, theirs, said), position, to_come))
   }
 
   found
@@ -80,6 +80,16 @@ fn warnings_from(all_causes: [Cause], position: Int, to_come: [Errand]) -> List<
     .filter(warning => not warning.errands.is_empty())
 }
 
+fn causes_of(id: CopyId, theirs: [OwnOrder], said: Drawer) -> List<Cause> {
+  claim every errand: Errand {
+    result.any(it => it.affects(errand)) == cannot_count_on(id, errand, theirs, said)
+  }
+
+  causes.for_copy(id, said, order_id => {
+    theirs.first_where(it => it.id == order_id)?.saved.status else panic("their own order made it")
+  })
+}
+
 fn other_standing_plans(id: Str, theirs: [OwnOrder]) -> List<Plan> {
   var plans = List<Plan>()
   for it in theirs {
@@ -95,6 +105,13 @@ fn other_standing_plans(id: Str, theirs: [OwnOrder]) -> List<Plan> {
 
 spec fn names(found: [Warning], position: Int, errand: Errand) -> Bool {
   found.any(it => it.position == position and it.errands.has(errand))
+}
+
+spec fn cannot_count_on(id: CopyId, errand: Errand, theirs: [OwnOrder], said: Drawer) -> Bool {
+  said.has_removed(id)
+    or (said.late_until.get(id) is some(late) and errand.date < late)
+    or (id is :made(order_id, _)
+      and theirs.first_where(it => it.id == order_id)?.saved.stands() != true)
 }
 
 spec fn are_warnings_of(

@@ -25,7 +25,7 @@ pub spec fn can_stand_beside(
     and take_turns(id, saved.contents.copies, other_id, other.contents.copies)
 }
 
-spec fn share_no_errand(saved: Order, other: Order) -> Bool {
+pub spec fn share_no_errand(saved: Order, other: Order) -> Bool {
   every errand in served(saved.contents.copies) {
     every choice in other.contents.chosen { choice.id != errand.id }
   }

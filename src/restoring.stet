@@ -3,13 +3,13 @@
 import calls { CallError }
 import time { Date }
 import server/backend { User }
-import ../share/copies { PlannedCopy }
+import ../share/copies { CopyId, Errand, PlannedCopy }
 import ../share/order_number { reference }
 import ./access
 import ./causes { Cause }
 import ./order { Order }
 import ./own_orders { OwnOrder }
-import ./restore_rules { can_restore, can_stand_beside, is_at_hand, take_turns }
+import ./restore_rules { can_restore, can_stand_beside, is_at_hand, share_no_errand, take_turns }
 import ./state { State }
 
 // Fails with the reason if the order can't be restored today.
@@ -21,24 +21,33 @@ pub fn check(db: State, user: User, id: Str, withdrawn: Order, today: Date) {
     fail refusal("{errand.name} has a date that has passed")
   }
 
-  theirs = own_orders.all(db, user)
-  for other in theirs { check_beside(db, user, id, withdrawn, other) }
-  prove every other_id: Text { can_stand_beside(db, user.id, id, withdrawn, other_id) }
-  for position, it in planned { check_at_hand(db, user, theirs, it, position) }
+  own_orders.for_each(db, user, other => check_beside(db, user, id, withdrawn, other))
+  for position, it in planned {
+    if it.existing is some(existing) { check_at_hand(db, user, existing.id, it.errands, position) }
+  }
 }
 
 fn check_beside(db: State, user: User, id: Str, withdrawn: Order, other: OwnOrder) {
-  proved require db.orders.row(other.id)?.owner == user.id
-  proved require state.order_at(db, other.id) == other.saved
-  claim succeeds == can_stand_beside(db, user.id, id, withdrawn, other.id)
-
-  if not other.saved.stands() { return }
-  (planned, rival) = (withdrawn.contents.copies, other.saved.contents)
-  if copies.errands_of(planned).first_where(it => rival.has_errand(it.id)) is some(errand) {
-    fail refusal("{errand.name} has been ordered again, in order {reference(other.id)}")
+  claim if db.orders.row(other.id)?.owner == user.id
+      and state.order_at(db, other.id) == other.saved {
+    succeeds == can_stand_beside(db, user.id, id, withdrawn, other.id)
   }
 
-  check_takes_turns(id, planned, other.id, rival.copies)
+  if not other.saved.stands() { return }
+  check_shares_no_errand(withdrawn, other)
+  check_takes_turns(id, withdrawn.contents.copies, other.id, other.saved.contents.copies)
+}
+
+fn check_shares_no_errand(withdrawn: Order, other: OwnOrder) {
+  claim succeeds == share_no_errand(withdrawn, other.saved)
+
+  for planned in withdrawn.contents.copies {
+    for errand in planned.errands {
+      if other.saved.contents.has_errand(errand.id) {
+        fail refusal("{errand.name} has been ordered again, in order {reference(other.id)}")
+      }
+    }
+  }
 }
 
 // Withdrawing released the order's copies, so another order may have booked one since.
@@ -61,14 +70,13 @@ fn is_back_in_time(first: PlannedCopy, second: PlannedCopy) -> Bool {
 }
 
 // A copy that the couple had may since have been lost or delayed, or its order may have ended.
-fn check_at_hand(db: State, user: User, theirs: [OwnOrder], planned: PlannedCopy, position: Int) {
-  proved require own_orders.are_orders_of(theirs, db, user.id)
-  claim succeeds
-    == (planned.existing is not some(own) or is_at_hand(db, user.id, own.id, planned.errands))
+fn check_at_hand(db: State, user: User, id: CopyId, errands: [Errand], position: Int) {
+  proved require not errands.is_empty()
+  claim succeeds == is_at_hand(db, user.id, id, errands)
 
-  existing = planned.existing else return
-  found = causes.for_copy(existing.id, theirs, access.own_drawer(db, user))
-  in_the_way = found.filter(cause => planned.errands.any(it => cause.affects(it)))
+  said = access.own_drawer(db, user)
+  found = causes.for_copy(id, said, order_id => access.own_order(db, user, order_id).status)
+  in_the_way = found.filter(cause => errands.any(it => cause.affects(it)))
   if in_the_way.max_by(gravity) is some(cause) {
     fail refusal(explain(cause, "its copy {position + 1}"))
   }

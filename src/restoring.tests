@@ -5,7 +5,6 @@ import test_tabs { css }
 import extra/data_table { Query }
 import server/scenarios { TestClient, becomes_true, checkpoint, kill, start, wait }
 import ../share/certificates { KindDetails }
-import ../share/copies { CopyId }
 import ../share/order_number { reference }
 import ../share/planner { march }
 import ./desk
@@ -15,7 +14,11 @@ import ./main { old_data, play, play_in_zone, play_on }
 import ./order { Progress, Status }
 import ./orders
 import ./own_copies
-import ./scenes { add_copy, expect_refusal, joined, late_call, listed_for, mark_as, open_office, open_typical_office, order_for, progress_of, ready_order, restore, restore_call, signed_in, submission, tick, turn_down_as, withdraw, withdrawn_order }
+import ./scenes {
+  add_copy, expect_refusal, joined, late_call, listed_for, mark_as, open_office,
+  open_typical_office, order_for, progress_of, ready_order, restore, restore_call, signed_in,
+  submission, tick, turn_down_as, withdraw, withdrawn_order,
+}
 import ./uses
 
 with scenarios
