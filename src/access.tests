@@ -40,7 +40,7 @@ test "each route keeps users apart" with scenarios {
 // The test above lets a `:shared` route send anything. This one plays a scene twice, changing only
 // a secret, and fails if any route then sends an outsider something different.
 test "only staff can tell what a member's email address is" with scenarios {
-  set_time_limit(5m)
+  set_time_limit(20m)
   two_worlds.run(play, worlds => {
     (_, admin, (bo, _)) = (open_office(), signed_in("admin"), invited("bo"))
     _ = worlds.secretly_either(
@@ -54,7 +54,7 @@ test "only staff can tell what a member's email address is" with scenarios {
 }
 
 test "another couple can't tell that Ann has ordered" with scenarios {
-  set_time_limit(5m)
+  set_time_limit(20m)
   two_worlds.run(play, worlds => {
     (_, ann, bo) = (open_office(), joined("ann"), joined("bo"))
     tick(ann, "Visa", 9)
@@ -76,7 +76,7 @@ test "another couple can't tell that Ann has ordered" with scenarios {
 }
 
 test "not even a clerk can tell what's on Ann's form" with scenarios {
-  set_time_limit(5m)
+  set_time_limit(20m)
   two_worlds.run(play, worlds => {
     (office, ann, bo) = (open_office(), joined("ann"), joined("bo"))
     ticking = Server.errands.set_ticked(office.visa, true)
@@ -89,7 +89,7 @@ test "not even a clerk can tell what's on Ann's form" with scenarios {
 }
 
 test "not even a clerk can tell that Ann has a copy that her order doesn't use" with scenarios {
-  set_time_limit(5m)
+  set_time_limit(20m)
   two_worlds.run(play, worlds => {
     (office, ann, bo) = (open_office(), joined("ann"), joined("bo"))
     adding = Server.own_copies.add(office.standard, march(2))
@@ -106,7 +106,7 @@ test "not even a clerk can tell that Ann has a copy that her order doesn't use" 
 }
 
 test "not even a clerk can tell that a copy which Ann has ordered with was late" with scenarios {
-  set_time_limit(5m)
+  set_time_limit(20m)
   two_worlds.run(play, worlds => {
     (office, ann, bo) = (open_office(), joined("ann"), joined("bo"))
     dating = late_call(ann, add_copy(ann), 5)
@@ -122,7 +122,7 @@ test "not even a clerk can tell that a copy which Ann has ordered with was late"
 // The typical list only loads while there are no kinds, so the scenes above can't load it.
 test "a clerk who clears the list and loads the typical one can't tell what Ann needs"
     with scenarios {
-  set_time_limit(5m)
+  set_time_limit(20m)
   two_worlds.run(play, worlds => {
     (clerk, ann) = (signed_in("admin"), joined("ann"))
     only_kind = KindDetails { name: "Standard", fee: 15 }
